@@ -1,0 +1,35 @@
+# Notes
+
+## Open questions
+- **What if the coach mistyped a handover, and people wrote notes before it was corrected?** The app can't tell a correction from a move, so those notes keep their place on the road. Their writers can change the distances, or write them again.
+- **Who says which leg someone ran?** The coach or a manager does. So that they needn't type in every old team, a member can also put their own name on an empty leg of an earlier year, on trust.
+- **Does a note about one spot describe the road around it?** We say no. It divides an undescribed stretch in two, and takes nothing off its length.
+- **What if the road itself changes?** The brief says that it's the same road, so there are no detours. The start and the finish may move along it, as the handovers do.
+
+## Rules that must always hold
+### Who may do what
+One server holds one team's notebook, for one road.
+
+| Who | May |
+|-|-|
+| A visitor | Only sign in. People join by invitation, so a rival team can't read the notes |
+| A member, who is a runner or one of the alumni | Read every course, briefing and note. Write notes on a leg that they ran. Edit, retire or delete their own notes. Put their name on an empty leg of an earlier year, or take it off |
+| A manager | Also say who runs each leg, see email addresses, and invite or disable members |
+| A coach | Also enter, move and remove a year's handovers, write on any leg, retire or delete any note, and give out roles |
+
+### The course and its notes
+1. A note keeps its place on the road when handovers move, or when a year is removed.
+2. A note that spans a handover appears in both legs, and no distance is lost or counted twice.
+3. A note saved from an old screen is placed using the legs that its writer was looking at.
+4. A note lies within the leg that it was written for, and its writer ran that leg or is a coach.
+5. A briefing has every note on its leg that isn't retired, measured from that runner's own start.
+6. Each metre of a leg is either described by a note or shown as undescribed, and never both.
+7. A year's legs follow one another along the road, and each has some length.
+8. Only a coach enters or moves handovers.
+9. Nobody writes in someone else's name, or changes someone else's words or distances.
+10. A leg has one runner, and nobody runs two legs in one year.
+11. Nobody's save silently undoes someone else's.
+
+## Other rules
+- Distances are in kilometres, exact to the metre.
+- "This year" is the newest year that the coach has entered.

@@ -1,0 +1,59 @@
+// A course is the points at which one year's race starts, hands over and finishes.
+import ./road { Km, Stretch }
+
+// The longest ekiden that has been run had 72 legs over 1,064 km.
+pub const max_legs = 100
+
+pub type Year = Int where 1900 <= it <= 9999, "Enter a year, such as 2027."
+
+// The road's km 0 never moves, so a start that's moved back past it is below zero.
+pub type RoadKm = Km where -2_000 <= it <= 2_000, "Enter a distance of up to 2,000 km."
+
+pub type PlaceName = Text
+  where not it.is_blank() and it.char_count() <= 60, "Name the place, in up to 60 characters."
+
+// The id lets two coaches' edits of one list be matched up.
+pub data Point { key id: Int, name: PlaceName, km: RoadKm }
+
+pub data Course { points: List<Point> }
+  where 2 <= points.size <= max_legs + 1 and first_out_of_order(points) is none
+
+// Returns the position of the first point that isn't further along than the one before it.
+pub fn first_out_of_order(points: [Point]) -> Int? {
+  claim (result is none) == every i in 1..points.size { points[i - 1].km < points[i].km }
+
+  for i in 1..points.size {
+    if points[i].km <= points[i - 1].km { return i }
+  }
+
+  none
+}
+
+// Legs are numbered from 1.
+pub data Leg { key number: Int, start_name: Text, finish_name: Text, road: Stretch }
+
+pub fn Course.leg_count(self) -> Int { @points.size - 1 }
+
+pub fn Course.leg(self, number: Int) -> Leg? {
+  claim (result is none) == (number < 1 or number >= @points.size)
+  claim if result is some(leg) {
+    leg.number == number
+      and leg.road.from == @points[number - 1].km
+      and leg.road.to == @points[number].km
+      and leg.road.from < leg.road.to
+  }
+
+  if not 1 <= number <= @leg_count() { return none }
+  (start, finish) = (@points[number - 1], @points[number])
+  Leg {
+    number,
+    start_name: start.name,
+    finish_name: finish.name,
+    road: Stretch { from: start.km, to: finish.km },
+  }
+}
+
+// From the start to the finish.
+pub fn Course.road(self) -> Stretch {
+  Stretch { from: @points[0].km, to: @points[@leg_count()].km }
+}

@@ -1,0 +1,20 @@
+// Distances along the road.
+
+// Kilometres, exact to the metre, so that adding and subtracting them never rounds.
+pub type Km = Decimal(3)
+
+// A part of the road or of a leg. If it has no length, it's a spot, such as a corner.
+pub data Stretch { from: Km, to: Km } where from <= to
+
+pub fn Stretch.length(self) -> Km { @to - @from }
+
+// As in "3.0" or "21.097". It drops only zeros, so the figures on a screen add up.
+pub fn figure(distance: Km) -> Text {
+  digits = distance.text().without_trailing_zeros()
+  if digits.has('.') { "{digits}" } else { "{digits}.0" }
+}
+
+pub fn km(distance: Km) -> Text { "{figure(distance)} km" }
+
+expect km(3) == "3.0 km" and km(10) == "10.0 km" and km(0) == "0.0 km"
+expect km(21.097) == "21.097 km" and km(-0.25) == "-0.25 km"

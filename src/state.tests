@@ -19,7 +19,7 @@ fn broken_rule(user_id: Str, role: Role, make_edit: fn(edit State)) -> Text {
 
 test "only staff can set someone else's name" {
   expect broken_rule("ann", :member, db => db.names.put("ann", "Ann")) == ""
-  expect broken_rule("bo", :staff, db => db.names.put("ann", "Ann")) == ""
+  expect broken_rule("bo", :manager, db => db.names.put("ann", "Ann")) == ""
   expect broken_rule("bo", :member, db => db.names.put("ann", "Ann"))
     == "only staff can set someone else's name"
 }
@@ -27,7 +27,7 @@ test "only staff can set someone else's name" {
 test "legs that someone may have seen are kept" {
   rule = "legs that someone may have seen are kept"
   moved = Version { year: 2026, course: course_at([0, 6, 12]) }
-  expect broken_rule("coach", :admin, db => db.versions.put("v2", moved)) == ""
-  expect broken_rule("coach", :admin, db => db.versions.put("v1", moved)) == rule
-  expect broken_rule("coach", :admin, db => db.versions.remove("v1")) == rule
+  expect broken_rule("coach", :coach, db => db.versions.put("v2", moved)) == ""
+  expect broken_rule("coach", :coach, db => db.versions.put("v1", moved)) == rule
+  expect broken_rule("coach", :coach, db => db.versions.remove("v1")) == rule
 }

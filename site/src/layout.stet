@@ -1,4 +1,11 @@
 // What the screens share.
+import avatar { Avatar }
+import icons { Icon }
+import router
+import widgets/dialog
+import widgets/toasts
+import widgets/tooltips
+import ../../src/account
 import ./sign_in { SignInAgain }
 
 // Goes around every screen.
@@ -6,13 +13,54 @@ pub view Layout(children: view()) {
   <title>"Relay Course Notebook"</title>
   if Server.session_ended { <SignInAgain/> }
 
-  // Put any header in here too. An invisible screen keeps its typing and its scroll position.
-  <div class.signed-out={Server.session_ended}>
-    <main class="flow narrow">children()</main>
-  </div>
+  // An invisible screen keeps its typing and its scroll position.
+  <div class.signed-out={Server.session_ended}>children()</div>
+  <dialog.ConfirmDialog/>
+  <toasts.ToastList/>
+  <tooltips.Tooltips/>
 
   // The last title wins, and the screen's may be private.
   if Server.session_ended { <title>"Sign in again"</title> }
+}
+
+pub view VisitorLayout(children: view()) in Layout {
+  <main class="flow narrow">children()</main>
+}
+
+// Goes around the screens that need an account.
+pub view Shell(children: view()) in Layout {
+  live me = await Server.account.me()
+
+  task live { await Server.follow_changes() }
+
+  <div class="shell">
+    <header>
+      <a class="brand" href="/"><Icon name={icons.route}/>"Course Notebook"</a>
+      <nav>
+        <NavLink href="/" sections={["", "course"]}><Icon name={icons.map}/>"Course"</NavLink>
+        if @me.is_staff {
+          <NavLink href="/people" sections={["people"]}><Icon name={icons.users}/>"People"</NavLink>
+        }
+      </nav>
+      <div class="row">
+        <a class="button ghost" href="/account" aria-label="Your account">
+          <Avatar name={@me.name}/>
+          <span class="wide-only">{@me.name}</span>
+        </a>
+        <button class="ghost" on.click={Server.sign_out("/")}>"Sign out"</button>
+      </div>
+    </header>
+    <main class="flow">children()</main>
+  </div>
+}
+
+// The link is marked as current while the address begins with one of `sections`.
+view NavLink(sections: [Str], children: view(), ...a) {
+  live section: Text = router.segments().first() else ""
+
+  <a aria-current={if sections.has(@section) { "page" }} ...>
+    children()
+  </a>
 }
 
 // An input and its label. If what's typed is refused, Stet puts the reason after the label, inside

@@ -1,9 +1,11 @@
+import calls { Seen }
 import server/access_test { Customer }
-import server/scenarios { anonymous }
+import server/scenarios { TestClient, anonymous }
 import server/two_worlds
 import ./account { joined, signed_in }
 import ./main { play }
 import ./people { invited }
+import ./years { add_year, edition_of, move_to }
 
 // This fails if a user can see or change what's another's, or use what's only for staff. It finds
 // each export by itself. What the team is meant to share is listed here.
@@ -12,7 +14,7 @@ test "each route keeps users apart" with scenarios {
   access_test.run(play, set_up_users, [
     :shared("/_calls/account/join"),
     :shared("/_calls/reset/*"),
-    :shared("/_calls/years/*"),
+    :shared("/_calls/years/list"),
   ])
 }
 
@@ -37,6 +39,8 @@ const only_for_coaches = """
   /_calls/people/set_disabled
   """
 
+const changes_course = "/_calls/years/* except /_calls/years/list"
+
 // This is called for each of two users, on one server. If the test can't make an export work, it
 // prints a line to add here, and a release waits for that.
 fn set_up_users(name: Str) -> Customer {
@@ -44,11 +48,26 @@ fn set_up_users(name: Str) -> Customer {
   expect signed_out.post("/_calls/sign_out", "").status() == 204
   ((clerk, _), (leaver, leaver_id)) =
     (invited("clerk-{name}", :manager), invited("left-{name}", :manager))
+  set_up_years(coach, first_year(name))
   Customer {
     people: [user],
     staff: [copy coach, copy clerk],  // They may see every user's data.
-    staff_only: ["/_calls/people/*"],
-    refused: [(signed_out, "/_calls/account/me"), (clerk, only_for_coaches)],
+    staff_only: ["/_calls/people/*", changes_course],
+    refused: [
+      (signed_out, "/_calls/account/me"),
+      (copy clerk, only_for_coaches),
+      (clerk, changes_course),
+    ],
     leavers: [(leaver, coach.new_call(Server.people.set_disabled(leaver_id, true)))],
   }
+}
+
+fn first_year(name: Str) -> Int {
+  if name == access_test.names[0] { 2010 } else { 2020 }
+}
+
+fn set_up_years(coach: TestClient, year: Int) {
+  for later in 0..3 { add_year(coach, year + later, [0, 5, 12, 20]) }
+  move_to(coach, year, [0, 6, 12, 20])
+  coach.send(Server.years.remove(Seen.of(edition_of(coach, year + 2))))
 }

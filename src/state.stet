@@ -19,6 +19,7 @@ pub type State {
   // By user id. Show these to others, and not email addresses.
   pub names: store.Table<Text, UserName> = store.Table(),
   pub versions: store.Table<Text, Version> = store.Table(),  // by id
+  pub years: store.Table<Int, Text> = store.Table(),  // the id of each year's current version
 }
 
 pub State is store.Tables
@@ -43,7 +44,7 @@ pub State is saved_state.Stored {
   // This runs after every change, whichever mutation, job or sign-up made it. If a rule is broken,
   // nothing is saved.
   fn rules(before: State, after: State, edit tx: saved_state.Tx) {
-    State { names, versions } = after
+    State { names, versions, years } = after
 
     only_own_name = names.all_changes(before.names, (member_id, _, _) => member_id == tx.user_id)
     tx.guard_rule(
@@ -54,5 +55,22 @@ pub State is saved_state.Stored {
     versions_are_fixed = versions.all_old_rows(before.versions, _ => false)
     kept_versions = tx.keeps_rule("legs that someone may have seen are kept", versions_are_fixed)
     proved require kept_versions
+
+    is_same_course = versions.all_changes(before.versions, (_, _, _) => false)
+      and years.all_changes(before.years, (_, _, _) => false)
+    is_coach = tx.role >= Role.coach.rank()
+    kept_course = tx.keeps_rule("only a coach changes the course", is_same_course or is_coach)
+    proved require kept_course
+  }
+
+  // These are also tested on the saved rows whenever a new release starts.
+  fn invariants(before: State, after: State, edit checks: saved_state.Checks) {
+    has_course = after.years.all_changes(before.years, (year, _, current) => {
+      id = current else return true
+      after.versions.get(id) is some(version) and version.year == year
+    })
+
+    kept_years = checks.keeps_rule("each year has a course of its own", has_course)
+    proved require kept_years
   }
 }

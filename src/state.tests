@@ -5,6 +5,7 @@ import ../share/course { course_at }
 fn sample_state() -> State {
   var sample = State {}
   sample.versions.insert("v1", Version { year: 2026, course: course_at([0, 5, 12]) })
+  sample.years.insert(2026, "v1")
   sample
 }
 
@@ -30,4 +31,17 @@ test "legs that someone may have seen are kept" {
   expect broken_rule("coach", :coach, db => db.versions.put("v2", moved)) == ""
   expect broken_rule("coach", :coach, db => db.versions.put("v1", moved)) == rule
   expect broken_rule("coach", :coach, db => db.versions.remove("v1")) == rule
+}
+
+test "only a coach changes the course" {
+  (rule, role) = ("only a coach changes the course", each(Role.member, Role.manager))
+  moved = Version { year: 2026, course: course_at([0, 6, 12]) }
+  expect broken_rule("ann", role, db => db.versions.put("v2", moved)) == rule
+  expect broken_rule("ann", role, db => db.years.remove(2026)) == rule
+  expect broken_rule("coach", :coach, db => db.years.remove(2026)) == ""
+}
+
+test "each year has a course of its own" {
+  expect broken_rule("coach", :coach, db => db.years.put(2027, each("v1", "missing")))
+    == "each year has a course of its own"
 }

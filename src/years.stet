@@ -1,12 +1,83 @@
-// Each year's handover points.
-import server/backend { User }
-import ../share/course { Course, Year }
-import ./state { State }
+// Each year's handover points, which the coach enters.
+import calls { Edit, Seen }
+import time
+import server/backend { Now, Tx, User }
+import ../share/course { Course, Point, Year, first_out_of_order, max_legs }
+import ../share/road { km }
+import ./access
+import ./state { State, Version }
 
-pub data Edition { key version_id: Text, year: Year, course: Course }
+// One year's race, as one version of its course has it.
+pub data Edition { version_id: Text, key year: Year, course: Course }
 
-export query list(_: User, db: State) -> List<Edition> {
-  db.versions.all().reversed().map(row => {
-    Edition { version_id: row.key(), year: row.value().year, course: row.value().course }
-  })
+// The newest year comes first.
+export query list(_: User, db: State) -> List<Edition> { access.editions(db) }
+
+export mutation add(
+  user: User,
+  now: Now,
+  edit db: State,
+  edit tx: Tx,
+  year: Year,
+  points: List<Point>,
+) {
+  access.check_is_coach(user)
+  if db.years.has(year) {
+    fail calls.invalid("{year} already has a course.", field: "year")
+  }
+
+  // The newest year is the one that everyone is briefed on, so a slip such as 2072 would hide it.
+  if year > time.date(now).year + 1 {
+    fail calls.invalid("You can only plan as far ahead as next year.", field: "year")
+  }
+
+  save_version(edit db, edit tx, year, checked_course(points))
+}
+
+export mutation move_handovers(
+  user: User,
+  edit db: State,
+  edit tx: Tx,
+  year: Year,
+  points: Edit<List<Point>>,
+) -> List<Point> {
+  access.check_is_coach(user)
+  saved = access.edition(db, year).course
+  course = checked_course(points.over(saved.points))
+  if course != saved { save_version(edit db, edit tx, year, course) }
+  course.points
+}
+
+// The year's versions stay, since notes were written from them.
+export mutation remove(user: User, edit db: State, seen: Seen<Edition>) {
+  access.check_is_coach(user)
+  seen.check_unchanged(access.edition(db, seen.value.year))
+  db.years.remove(seen.value.year)
+}
+
+fn save_version(edit db: State, edit tx: Tx, year: Year, course: Course) {
+  id = tx.new_id()
+  db.versions.insert(id, Version { year, course })
+  db.years.put(year, id)
+}
+
+// Points that are out of order aren't sorted, since one of them has most likely been mistyped.
+fn checked_course(points: [Point]) -> Course {
+  if not 2 <= points.size <= max_legs + 1 {
+    fail calls.invalid("A course needs a start, a finish, and at most {max_legs} legs.")
+  }
+
+  if Set.of(points.map(point => point.id)).size != points.size {
+    fail calls.invalid("A point is listed twice.")
+  }
+
+  if first_out_of_order(points) is some(i) {
+    previous = points[i - 1]
+    fail calls.invalid(
+      "This has to be further along than {previous.name}, at {km(previous.km)}.",
+      field: "points[{i}].km",
+    )
+  }
+
+  Course { points }
 }

@@ -1,7 +1,77 @@
 import test_tabs { open_tab }
-import server/scenarios
-import ./account { join_by_form }
+import server/scenarios { TestClient }
+import ../share/course { course_at }
+import ../share/road { Km }
+import ./account { join_by_form, signed_in }
 import ./main { play }
+import ./people { invited }
+
+pub fn edition_of(reader: TestClient, year: Int) -> Edition {
+  reader.send(Server.years.list()).first_where(it => it.year == year) else panic("no such year")
+}
+
+pub fn add_year(coach: TestClient, year: Year, distances: [Km]) {
+  coach.send(Server.years.add(year, course_at(distances).points))
+}
+
+pub fn move_to(coach: TestClient, year: Year, distances: [Km]) {
+  change = Edit.of(edition_of(coach, year).course.points, course_at(distances).points)
+  _ = coach.send(Server.years.move_handovers(year, change))
+}
+
+test "the coach adds years in any order, moves a handover and removes a year" with scenarios {
+  play(() => {
+    coach = signed_in("coach")
+    for year in [2026, 2028, 2025] { add_year(coach, year, [0, 5, 12]) }
+    move_to(coach, 2026, [0, 6, 12])
+    coach.send(Server.years.remove(Seen.of(edition_of(coach, 2025))))
+    listed = coach.send(Server.years.list()).map(it => "{it.year} {it.course.points[1].km}")
+    expect listed == ["2028 5.000", "2026 6.000"]
+  })
+}
+
+test "a course that makes no sense is refused, with the reason" with scenarios {
+  play(() => {
+    (coach, points) = (signed_in("coach"), course_at([0, 5, 12]).points)
+    add_year(coach, 2026, [0, 5, 12])
+    cases: List<(Year, List<Point>, Text)> = [
+      (2026, points, "2026 already has a course."),
+      (2029, points, "You can only plan as far ahead as next year."),
+      (2027, [], "A course needs a start, a finish, and at most 100 legs."),
+      (2027, [points[0]], "A course needs a start, a finish, and at most 100 legs."),
+      (2027, points.reversed(), "This has to be further along than C, at 12.0 km."),
+      (2027, [points[0], Point { ..points[1], id: 0 }], "A point is listed twice."),
+    ]
+
+    for (year, wrong, reason) in cases {
+      expect coach.send(Server.years.add(year, wrong)) fails e and e.message == reason
+    }
+  })
+}
+
+test "nobody but a coach can change the course" with scenarios {
+  play(() => {
+    (coach, (other, _)) = (signed_in("coach"), invited("Mio", each(:member, :manager)))
+    add_year(coach, 2026, [0, 5, 12])
+    expect add_year(other, 2027, [0, 5]) fails e and e.kind is :forbidden
+    expect move_to(other, 2026, [0, 6, 12]) fails e and e.kind is :forbidden
+    expect other.send(Server.years.remove(Seen.of(edition_of(other, 2026)))) fails e
+      and e.message == "Only a coach can change the course."
+  })
+}
+
+test "a coach on an old screen can't undo another coach's move" with scenarios {
+  play(() => {
+    (first, (second, _)) = (signed_in("coach"), invited("Oda", :coach))
+    add_year(first, 2027, [0, 5, 12])
+    seen = edition_of(second, 2027)
+    move_to(first, 2027, [0, 6, 12])
+    late = Edit.of(seen.course.points, course_at([0, 5, 13]).points)
+    expect second.send(Server.years.move_handovers(2027, late)) fails e
+      and e.code == "changed_elsewhere"
+    expect second.send(Server.years.remove(Seen.of(seen))) fails e and e.code == "changed_elsewhere"
+  })
+}
 
 test "a new notebook is empty, and a sign-out clears every tab" with scenarios, test_tabs {
   play(() => {

@@ -53,6 +53,8 @@ pub fn Course.leg(self, number: Int) -> Leg? {
   }
 }
 
+pub fn Course.legs(self) -> List<Leg> { List.filled_by(@leg_count(), i => @leg(i + 1) else never) }
+
 // From the start to the finish.
 pub fn Course.road(self) -> Stretch {
   Stretch { from: @points[0].km, to: @points[@leg_count()].km }

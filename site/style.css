@@ -10,6 +10,7 @@
 
 .brand svg { color: var(--sash) }
 .columns.top { align-items: start }
+.tiles { display: grid; grid-template-columns: repeat(auto-fill, minmax(min(19rem, 100%), 1fr)); gap: 1rem }
 
 .welcome {
   display: grid;

@@ -14,7 +14,8 @@ test "each route keeps users apart" with scenarios {
   access_test.run(play, set_up_users, [
     :shared("/_calls/account/join"),
     :shared("/_calls/reset/*"),
-    :shared("/_calls/years/list"),
+    :shared("/_calls/years/list /_calls/years/one"),
+    :shared_input("/_calls/lineups/add_self", "version_id"),
   ])
 }
 
@@ -39,7 +40,7 @@ const only_for_coaches = """
   /_calls/people/set_disabled
   """
 
-const changes_course = "/_calls/years/* except /_calls/years/list"
+const changes_course = "/_calls/years/* except /_calls/years/list /_calls/years/one"
 
 // This is called for each of two users, on one server. If the test can't make an export work, it
 // prints a line to add here, and a release waits for that.
@@ -52,7 +53,11 @@ fn set_up_users(name: Str) -> Customer {
   Customer {
     people: [user],
     staff: [copy coach, copy clerk],  // They may see every user's data.
-    staff_only: ["/_calls/people/*", changes_course],
+    staff_only: [
+      "/_calls/people/*",
+      "/_calls/lineups/of_year /_calls/lineups/save",
+      changes_course,
+    ],
     refused: [
       (signed_out, "/_calls/account/me"),
       (copy clerk, only_for_coaches),

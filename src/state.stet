@@ -14,12 +14,27 @@ pub type UserName = Text
 // the old one, since someone may still be looking at it.
 pub data Version { year: Year, course: Course }
 
+pub data RunnerIndexes { entry: store.Index<(Text, Text)> }
+
+// This is unique, so nobody runs two legs in one year.
+pub RunnerIndexes is store.Indexes<(Text, Int), Text> {
+  fn add_keys(edit self, key: (Text, Int), user_id: Text) { @entry.add_unique((key.0, user_id)) }
+}
+
 // The whole team may read all of these rows.
 pub type State {
   // By user id. Show these to others, and not email addresses.
   pub names: store.Table<Text, UserName> = store.Table(),
   pub versions: store.Table<Text, Version> = store.Table(),  // by id
   pub years: store.Table<Int, Text> = store.Table(),  // the id of each year's current version
+
+  // The user id of each leg's runner, by the version's id and the leg's number.
+  pub runners: store.Table<(Text, Int), Text, store.InMemory, RunnerIndexes> = store.Table(),
+}
+
+pub fn State.leg_run_by(self, version_id: Str, user_id: Str) -> Int? {
+  ((_, leg), _) = try @runners.find(it => it.entry, (version_id, user_id))
+  leg
 }
 
 pub State is store.Tables
@@ -44,13 +59,11 @@ pub State is saved_state.Stored {
   // This runs after every change, whichever mutation, job or sign-up made it. If a rule is broken,
   // nothing is saved.
   fn rules(before: State, after: State, edit tx: saved_state.Tx) {
-    State { names, versions, years } = after
+    State { names, versions, years, runners } = after
+    (is_staff, is_coach) = (tx.role >= Role.manager.rank(), tx.role >= Role.coach.rank())
 
     only_own_name = names.all_changes(before.names, (member_id, _, _) => member_id == tx.user_id)
-    tx.guard_rule(
-      "only staff can set someone else's name",
-      only_own_name or tx.role >= Role.manager.rank(),
-    )
+    tx.guard_rule("only staff can set someone else's name", only_own_name or is_staff)
 
     versions_are_fixed = versions.all_old_rows(before.versions, _ => false)
     kept_versions = tx.keeps_rule("legs that someone may have seen are kept", versions_are_fixed)
@@ -58,9 +71,14 @@ pub State is saved_state.Stored {
 
     is_same_course = versions.all_changes(before.versions, (_, _, _) => false)
       and years.all_changes(before.years, (_, _, _) => false)
-    is_coach = tx.role >= Role.coach.rank()
     kept_course = tx.keeps_rule("only a coach changes the course", is_same_course or is_coach)
     proved require kept_course
+
+    only_own_leg = runners.all_old_rows(before.runners, id => id == tx.user_id)
+      and runners.all_new_values(before.runners, id => id, id => id == tx.user_id)
+    kept_lineups =
+      tx.keeps_rule("only staff say which leg someone else runs", only_own_leg or is_staff)
+    proved require kept_lineups
   }
 
   // These are also tested on the saved rows whenever a new release starts.

@@ -6,6 +6,7 @@ fn sample_state() -> State {
   var sample = State {}
   sample.versions.insert("v1", Version { year: 2026, course: course_at([0, 5, 12]) })
   sample.years.insert(2026, "v1")
+  sample.runners.insert(("v1", 2), "ann")
   sample
 }
 
@@ -44,4 +45,13 @@ test "only a coach changes the course" {
 test "each year has a course of its own" {
   expect broken_rule("coach", :coach, db => db.years.put(2027, each("v1", "missing")))
     == "each year has a course of its own"
+}
+
+test "only staff say which leg someone else runs" {
+  rule = "only staff say which leg someone else runs"
+  expect broken_rule("bo", :member, db => db.runners.put(("v1", 1), "bo")) == ""
+  expect broken_rule("bo", :member, db => db.runners.put(("v1", 1), "cy")) == rule
+  expect broken_rule("bo", :member, db => db.runners.put(("v1", 2), "bo")) == rule
+  expect broken_rule("bo", :member, db => db.runners.remove(("v1", 2))) == rule
+  expect broken_rule("bo", :manager, db => db.runners.put(("v1", 2), "cy")) == ""
 }

@@ -5,6 +5,7 @@ import server/backend { Now, Tx, User }
 import ../share/course { Course, Point, Year, first_out_of_order, max_legs }
 import ../share/road { km }
 import ./access
+import ./lineups
 import ./state { State, Version }
 
 // One year's race, as one version of its course has it.
@@ -12,6 +13,8 @@ pub data Edition { version_id: Text, key year: Year, course: Course }
 
 // The newest year comes first.
 export query list(_: User, db: State) -> List<Edition> { access.editions(db) }
+
+export query one(_: User, db: State, year: Int) -> Edition { access.edition(db, year) }
 
 export mutation add(
   user: User,
@@ -42,9 +45,13 @@ export mutation move_handovers(
   points: Edit<List<Point>>,
 ) -> List<Point> {
   access.check_is_coach(user)
-  saved = access.edition(db, year).course
-  course = checked_course(points.over(saved.points))
-  if course != saved { save_version(edit db, edit tx, year, course) }
+  saved = access.edition(db, year)
+  course = checked_course(points.over(saved.course.points))
+  if course != saved.course {
+    save_version(edit db, edit tx, year, course)
+    lineups.carry_over(edit db, saved, access.edition(db, year))
+  }
+
   course.points
 }
 

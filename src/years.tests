@@ -1,4 +1,4 @@
-import test_tabs { open_tab }
+import test_tabs { BrowserTab, css, open_tab }
 import server/scenarios { TestClient }
 import ../share/course { course_at }
 import ../share/road { Km }
@@ -73,6 +73,8 @@ test "a coach on an old screen can't undo another coach's move" with scenarios {
   })
 }
 
+// ## Through the page
+
 test "a new notebook is empty, and a sign-out clears every tab" with scenarios, test_tabs {
   play(() => {
     tab = open_tab("/")
@@ -82,3 +84,55 @@ test "a new notebook is empty, and a sign-out clears every tab" with scenarios, 
     expect tab.is_visible("Sign in") and not tab.is_visible("No course yet")
   })
 }
+
+test "the coach enters the first course, and is shown a point that's out of order"
+    with scenarios, test_tabs {
+  play(() => {
+    coach = signed_in("coach")
+    tab = coach.open_tab("/")
+    tab.click("Enter the first course")
+    expect tab.value("Year") == "2027"
+    tab.type("Start: place", "Castle")
+    tab.click("Split leg 1")
+    tab.type("Handover 1: place", "Bridge")
+    tab.type("Handover 1: road km", "8.195")
+    tab.type("Finish: place", "Lake")
+    tab.type("Finish: road km", "2")
+    tab.click("Save course")
+    expect tab.is_visible("This has to be further along than Bridge, at 8.195 km.")
+
+    tab.type("Finish: road km", "20")
+    expect tab.texts(css(".leg-length")) == ["Leg 1 · 8.195 km", "Leg 2 · 11.805 km"]
+    tab.click("Save course")
+    saved = edition_of(coach, 2027).course.points.map(it => "{it.name} {it.km}")
+    expect saved == ["Castle 0.000", "Bridge 8.195", "Lake 20.000"]
+  })
+}
+
+test "a new year starts from the last one, and the years are drawn on one road"
+    with scenarios, test_tabs {
+  play(() => {
+    coach = signed_in("coach")
+    add_year(coach, 2026, [0, 5, 12, 18])
+    tab = coach.open_tab("/years")
+    tab.click("Add a year")
+    tab.type("Start: road km", "-2")
+    tab.click("Save course")
+    tab.click("Years")
+    tab.click("Move 2027's handovers")
+    tab.click("Remove Handover 1")
+    tab.click("Save course")
+    tab.click("Years")
+    expect tab.texts(css(".list small"))
+      == ["2 legs · 20.0 km · A to D", "3 legs · 18.0 km · A to D"]
+    expect drawn_at(tab, "2027, leg 2: C to D, 6.0 km") == "left: 70%; width: 30%;"
+    expect drawn_at(tab, "2026, leg 1: A to B, 5.0 km") == "left: 10%; width: 25%;"
+
+    tab.click("Remove 2026")
+    tab.click("Remove")
+    expect tab.texts(css(".list small")) == ["2 legs · 20.0 km · A to D"]
+  })
+}
+
+// Where a part of a road chart is drawn.
+pub fn drawn_at(tab: BrowserTab, target: Str) -> Text { tab.attribute(target, "style") else "" }

@@ -4,10 +4,13 @@ import calls { CallError }
 import site
 import ./layout { Layout }
 import ./account_screen
-import ./years_screen
+import ./course_screen
+import ./handover_screens
+import ./lineup_screen
 import ./people_screen
 import ./reset_screens
 import ./sign_in { Welcome }
+import ./years_screen
 
 // The page's settings, which an ordinary app leaves as they are.
 const config = site.Config {}

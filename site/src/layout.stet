@@ -38,6 +38,7 @@ pub view Shell(children: view()) in Layout {
       <a class="brand" href="/"><Icon name={icons.route}/>"Course Notebook"</a>
       <nav>
         <NavLink href="/" sections={["", "course"]}><Icon name={icons.map}/>"Course"</NavLink>
+        <NavLink href="/years" sections={["years"]}><Icon name={icons.calendar}/>"Years"</NavLink>
         if @me.is_staff {
           <NavLink href="/people" sections={["people"]}><Icon name={icons.users}/>"People"</NavLink>
         }

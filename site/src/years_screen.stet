@@ -1,12 +1,76 @@
-import ../../share/road { km }
-import ../../src/years
+// Every year's legs on the same road, which shows how the handovers have moved.
+import calls
+import icons { Icon }
+import widgets/dialog
+import ../../share/road { Stretch, km }
+import ../../src/account
+import ../../src/years { Edition }
+import ./course_screen { NoCourse }
 import ./layout { Shell }
+import ./road_chart { Chart, LegsLane }
 
-view YearsScreen() at "/" in Shell {
+view YearsScreen() at "/years" in Shell {
+  live me = await Server.account.me()
   live editions = await Server.years.list()
 
-  if @editions.is_empty() { <h1>"No course yet"</h1> }
-  for edition in @editions {
-    <p>"{edition.year}: {km(edition.course.road().length())}"</p>
+  <title>"Years"</title>
+  if road_under(@editions) is some(whole) {
+    <header>
+      <hgroup>
+        <h1>"Handovers through the years"</h1>
+        <p>"It's the same road, divided differently each year."</p>
+      </hgroup>
+      if @me.is_coach {
+        <a class="button primary" href="/years/new"><Icon name={icons.plus}/>"Add a year"</a>
+      }
+    </header>
+    <Chart whole={whole} label="Each year's legs" unit="Road km">
+      for edition in @editions { <LegsLane whole={whole} edition={edition}/> }
+    </Chart>
+    <ul class="list" tabindex="-1">
+      for edition in @editions { <YearRow edition={edition} is_coach={@me.is_coach}/> }
+    </ul>
+  } else {
+    <NoCourse/>
   }
+}
+
+// The shortest stretch that has all of these courses on it.
+fn road_under(editions: [Edition]) -> Stretch? {
+  roads = editions.map(edition => edition.course.road())
+  Stretch { from: try roads.map(it => it.from).min(), to: try roads.map(it => it.to).max() }
+}
+
+view YearRow(edition: Edition, is_coach: Bool) {
+  live decision = calls.deciding_on(edition)
+
+  action remove() {
+    skip if running
+
+    is_sure = await dialog.confirm(
+      "Remove the {edition.year} course?",
+      detail: "Its handovers and lineup will go. Its notes will stay where they are on the road.",
+      accept: "Remove",
+      is_destructive: true,
+    )
+
+    if is_sure { await Server.years.remove(@decision.seen) }
+  }
+
+  (year, course) = (edition.year, edition.course)
+  legs = course.leg_count().with_noun("leg", "legs")
+  (start, finish) = (course.points[0], course.points[course.leg_count()])
+
+  <li>
+    <div>
+      <a href="/course/{year}"><strong>"The {year} course"</strong></a>
+      <small>"{legs} · {km(course.road().length())} · {start.name} to {finish.name}"</small>
+    </div>
+    if is_coach {
+      <a class="button small" href="/years/{year}/edit" aria-label="Move {year}'s handovers">
+        "Move handovers"
+      </a>
+      <button class="ghost small" aria-label="Remove {year}" on.click={remove()}>"Remove"</button>
+    }
+  </li>
 }

@@ -1,0 +1,157 @@
+// The coach's forms for entering a year's handovers, and for moving them.
+import editing { Draft }
+import icons { Icon }
+import router
+import time
+import ../../share/course { Point, Year, max_legs }
+import ../../share/road { km }
+import ../../src/account
+import ../../src/years { Edition }
+import ./layout { Field, Shell }
+
+view NewYear() at "/years/new" in Shell {
+  live me = await Server.account.me()
+  live editions = await Server.years.list()
+
+  <title>"Add a year"</title>
+  <hgroup>
+    <h1>"Add a year"</h1>
+    <p>
+      if @editions.first() is some(last) {
+        "These are {last.year}'s points, so change just the ones that differ. "
+      }
+      "Add earlier years too, so that alumni can write about the legs that they ran."
+    </p>
+  </hgroup>
+  if @me.is_coach { <NewYearForm key={1} last={@editions.first()}/> } else { <OnlyCoaches/> }
+}
+
+view NewYearForm(last: Edition?) {
+  var suggested = year_to_plan(last, time.date(Clock.now()).year)
+  var draft = Draft<List<Point>>.blank().preset((edit points) => start_from(edit points, last))
+
+  action add(year: Year, points: List<Point>) {
+    skip if running
+
+    await Server.years.add(year, points)
+    router.push("/course/{year}")
+  }
+
+  <form class="card handovers" edits={edit @draft} key={1} on.submit={add(form)}>
+    <div class="year">
+      <Field label="Year" name="year" inputmode="numeric" value="{@suggested}" required/>
+    </div>
+    <PointFields points={edit @draft}/>
+  </form>
+}
+
+fn year_to_plan(last: Edition?, calendar_year: Int) -> Int {
+  if last?.year == calendar_year { calendar_year + 1 } else { calendar_year }
+}
+
+fn start_from(edit points: Draft<List<Point>>, last: Edition?) {
+  if last is some(edition) { return points.set(edition.course.points) }
+  for id in 0..2 { points.add().id.set(id) }
+  points[0].km.set(0)
+}
+
+view MoveHandovers(year: Int) at "/years/{year}/edit" in Shell {
+  live me = await Server.account.me()
+  live edition = await Server.years.one(year)
+  var draft = Draft.of(@edition.course.points)
+
+  <title>"The {year} handovers"</title>
+  <hgroup>
+    <h1>"The {year} handovers"</h1>
+    <p>"Every note keeps its place on the road, and the briefings are measured again."</p>
+  </hgroup>
+  if @me.is_coach {
+    <form
+      class="card handovers"
+      edits={edit @draft}
+      key={year}
+      on.submit={
+        await Server.years.move_handovers(@edition.year, form)
+        router.push("/course/{year}")
+      }
+    >
+      <PointFields points={edit @draft}/>
+    </form>
+  } else {
+    <OnlyCoaches/>
+  }
+}
+
+view OnlyCoaches() { <p class="alert">"Only a coach can change the course."</p> }
+
+view PointFields(edit points: Draft<List<Point>>) {
+  fn split_after(index: Int) {
+    var added = Draft<Point>.blank()
+    added.id.set(Random.below(1 << 50))
+    @points.insert(index + 1, added)
+  }
+
+  <p class="muted">
+    "Measure every year from the same km 0, such as the first year's start line. If the start has moved, give its own distance from there, with a minus if it's further back."
+  </p>
+  <ol>
+    for i, point in @points {
+      is_finish = i == @points.size - 1
+      title: Text = if i == 0 { "Start" } else if is_finish { "Finish" } else { "Handover {i}" }
+      <li>
+        <div class="point">
+          <strong>{title}</strong>
+          <div>
+            <input
+              aria-label="{title}: place"
+              placeholder="Place"
+              value={edit @points[i].name}
+              required
+            />
+          </div>
+          <div>
+            <label class="input">
+              <input aria-label="{title}: road km" value={edit @points[i].km} required/>
+              "km"
+            </label>
+          </div>
+          if @points.size > 2 {
+            <button
+              type="button"
+              class="ghost icon"
+              aria-label="Remove {title}"
+              on.click={_ = @points.remove(i)}
+            >
+              <Icon name={icons.x}/>
+            </button>
+          }
+        </div>
+        if not is_finish {
+          <div class="between">
+            <span class="leg-length">"Leg {i + 1}{length_between(point, @points[i + 1])}"</span>
+            if @points.size <= max_legs {
+              <button
+                type="button"
+                class="link"
+                aria-label="Split leg {i + 1}"
+                on.click={split_after(i)}
+              >
+                "Split with a handover"
+              </button>
+            }
+          </div>
+        }
+      </li>
+    }
+  </ol>
+  <footer>
+    <button class="primary">"Save course"</button>
+    <button type="button" on.click={router.push("/years")}>"Cancel"</button>
+  </footer>
+}
+
+// This is empty until both points have distances that are in order.
+fn length_between(start: Draft<Point>, finish: Draft<Point>) -> Text {
+  (some(from), some(to)) = (start.km.value(), finish.km.value()) else return ""
+  if from < to { " · {km(to - from)}" } else { "" }
+}

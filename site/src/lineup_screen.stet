@@ -1,0 +1,74 @@
+// Where a coach or a manager says who runs each leg.
+import editing { Draft }
+import router
+import text_search
+import widgets/combobox { Option }
+import ../../share/course { Leg }
+import ../../share/road { km }
+import ../../src/lineups
+import ../../src/people { Person }
+import ../../src/years
+import ./layout { Shell }
+import ./road_chart { route }
+
+view LineupScreen(year: Int) at "/course/{year}/lineup" in Shell {
+  live edition = await Server.years.one(year)
+  live lineup = await Server.lineups.of_year(year)
+  live everyone = await Server.people.list()
+  live team = as_options(@everyone)
+  var draft = Draft.of(@lineup)
+
+  <title>"The {year} lineup"</title>
+  <hgroup>
+    <h1>"The {year} lineup"</h1>
+    <p>"Each runner can write notes on their own leg. Leave a leg empty if you don't know yet."</p>
+  </hgroup>
+  <form
+    class="card"
+    edits={edit @draft}
+    key={year}
+    on.submit={
+      await Server.lineups.save(@edition.year, form)
+      router.push("/course/{year}")
+    }
+  >
+    <div class="tiles">
+      for i, slot in @draft {
+        leg = @edition.course.leg(slot.leg.value() else 0) else continue
+        <RunnerField leg={leg} team={@team} runner_id={edit @draft[i].runner_id}/>
+      }
+    </div>
+    <footer>
+      <button class="primary">"Save lineup"</button>
+      <button type="button" on.click={router.push("/course/{year}")}>"Cancel"</button>
+    </footer>
+  </form>
+}
+
+view RunnerField(leg: Leg, team: List<Option>, edit runner_id: Draft<Text?>) {
+  var search = ""
+
+  <div>
+    <label for="runner-{leg.number}">"Leg {leg.number}"</label>
+    <combobox.SelectField
+      id="runner-{leg.number}"
+      placeholder="Nobody yet"
+      value={edit @runner_id}
+      saved={team.first_where(option => option.value == @runner_id.text())}
+      options={team.filter(option => text_search.contains(option.label, @search))}
+      on.search={@search = value}
+    />
+    <small class="muted">"{route(leg)} · {km(leg.road.length())}"</small>
+  </div>
+}
+
+// Two people with the same name are told apart by their addresses.
+fn as_options(everyone: [Person]) -> List<Option> {
+  options = everyone.map(person => {
+    is_shared = everyone.count(other => other.name == person.name) > 1
+    label: Text = if is_shared { "{person.name} ({person.email})" } else { person.name }
+    Option { value: person.id, label }
+  })
+
+  options.sorted_by(option => text_search.fold(option.label))
+}

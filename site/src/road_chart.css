@@ -1,0 +1,72 @@
+.chart {
+  display: grid;
+  grid-template-columns: auto minmax(0, 1fr);
+  gap: 0.25rem 1rem;
+  margin-inline: 0;
+  padding: 1rem 1.5rem 0.75rem 1rem;
+  border: 1px solid var(--border);
+  border-radius: var(--radius);
+  background: var(--card);
+  print-color-adjust: exact;
+  break-inside: avoid;
+}
+
+.lane { display: contents }
+.lane > span {
+  display: flex;
+  align-items: center;
+  gap: 0.4rem;
+  font-size: 0.8125rem;
+  color: var(--muted-foreground);
+}
+.lane strong { color: var(--foreground) }
+
+.track {
+  position: relative;
+  height: 1.375rem;
+  background: linear-gradient(var(--border), var(--border)) center / 100% 1px no-repeat;
+}
+.track:has(.leg) { height: 2.5rem }
+
+.mark {
+  position: absolute;
+  inset-block: 0.3rem;
+  min-width: 2px;
+  border-radius: 3px;
+  background: color-mix(in srgb, var(--kind) 75%, transparent);
+}
+.mark:hover { filter: brightness(1.2) }
+.mark.spot {
+  min-width: 0.775rem;
+  border-radius: 50%;
+  background: var(--kind);
+  box-shadow: 0 0 0 2px var(--card);
+  translate: -50%;
+}
+
+.mark.leg {
+  display: grid;
+  place-items: center;
+  overflow: hidden;
+  border-inline: 1px solid var(--card);
+  background: var(--primary);
+  color: var(--primary-foreground);
+  font-weight: 600;
+  text-decoration: none;
+}
+.mark.own { background: var(--sash); color: var(--background) }
+
+.axis .track { border-top: 1px solid var(--muted-foreground); background: none; margin-top: 0.25rem }
+.tick {
+  position: absolute;
+  padding-top: 0.3rem;
+  background: linear-gradient(currentColor, currentColor) top / 1px 0.25rem no-repeat;
+  color: var(--muted-foreground);
+  font-size: 0.75rem;
+  translate: -50%;
+}
+
+@media (width < 40rem) {
+  .chart { column-gap: 0.6rem; padding-inline: 0.6rem 1rem }
+  .axis > span { max-width: 2.2rem; font-size: 0.7rem; line-height: 1 }
+}

@@ -1,0 +1,82 @@
+// The parts of a drawing in which the road runs from left to right. Each takes the `whole` stretch
+// that the drawing covers.
+import ../../share/course { Leg }
+import ../../share/road { Km, Stretch, km }
+import ../../src/years { Edition }
+
+pub view Chart(whole: Stretch, label: Str, unit: Str, children: view()) {
+  <figure class="chart" aria-label={label}>
+    children()
+    <div class="lane axis" aria-hidden="true">
+      <span>{unit}</span>
+      <div class="track">
+        for tick in ticks(whole) key tick.units {
+          <span class="tick" style.left="{percent(tick - whole.from, whole)}%">
+            {tick.text().without_trailing_zeros()}
+          </span>
+        }
+      </div>
+    </div>
+  </figure>
+}
+
+pub view Lane(label: view(), children: view()) {
+  <div class="lane">
+    <span>label()</span>
+    <div class="track">children()</div>
+  </div>
+}
+
+// A link that's drawn over the stretch `at`.
+pub view Mark(whole: Stretch, at: Stretch, label: Str, children: view(), ...a) {
+  <a
+    class="mark"
+    class.spot={at.from == at.to}
+    style.left="{percent(at.from - whole.from, whole)}%"
+    style.width="{percent(at.length(), whole)}%"
+    aria-label={label}
+    data-tip={label}
+    ...
+  >
+    children()
+  </a>
+}
+
+// One year's legs, each of which links to its briefing.
+pub view LegsLane(whole: Stretch, edition: Edition, own_leg: Int? = none) {
+  <Lane>
+    view label() { <strong>"{edition.year}"</strong> }
+    for leg in edition.course.legs() {
+      <Mark
+        whole={whole}
+        at={leg.road}
+        label="{edition.year}, leg {leg.number}: {route(leg)}, {km(leg.road.length())}"
+        href="/course/{edition.year}/legs/{leg.number}"
+        class={if own_leg == leg.number { "leg own" } else { "leg" }}
+      >
+        "{leg.number}"
+      </Mark>
+    }
+  </Lane>
+}
+
+pub fn route(leg: Leg) -> Text { "{leg.start_name} to {leg.finish_name}" }
+
+fn percent(distance: Km, whole: Stretch) -> F64 {
+  F64(distance.units * 10_000 / whole.length().units) / 100.0
+}
+
+const tick_steps = [100, 200, 500, 1_000, 2_000, 5_000, 10_000, 20_000, 50_000, 100_000, 200_000]
+
+// Round distances, and few enough of them to fit on a phone.
+fn ticks(whole: Stretch) -> List<Km> {
+  metres = tick_steps.first_where(step => whole.length().units <= step * 10) else 500_000
+  var found = List<Km>()
+  for i in whole.from.units.ceil_div(metres)..=whole.to.units.floor_div(metres) {
+    found.push(Km.units(i * metres))
+  }
+
+  found
+}
+
+expect ticks(Stretch { from: -2.5, to: 9.9 }) == [-2, 0, 2, 4, 6, 8]

@@ -1,0 +1,122 @@
+import tasks
+import test_tabs
+import server/scenarios { TestClient }
+import ./account { signed_in }
+import ./main { play }
+import ./people { invited }
+import ./years { add_year, edition_of, move_to }
+
+// An id of "" leaves that leg empty.
+pub fn set_lineup(staff: TestClient, year: Int, runner_ids: [Str]) {
+  var chosen = List<Slot>()
+  for i, id in runner_ids {
+    chosen.push(Slot { leg: i + 1, runner_id: if id == "" { none } else { Text(id) } })
+  }
+
+  saved = staff.send(Server.lineups.of_year(year))
+  _ = staff.send(Server.lineups.save(year, Edit.of(saved, chosen)))
+}
+
+fn lineup_of(staff: TestClient, year: Int) -> List<Text> {
+  staff.send(Server.lineups.of_year(year)).map(slot => slot.runner_id else "")
+}
+
+fn coach_with_two_years() -> TestClient {
+  coach = signed_in("coach")
+  for year in [2026, 2027] { add_year(coach, year, [0, 5, 12, 20]) }
+  coach
+}
+
+test "runners swap legs, and keep their numbers when the handovers move" with scenarios {
+  play(() => {
+    (coach, (_, aiko), (mio, mio_id)) =
+      (coach_with_two_years(), invited("Aiko"), invited("Mio", :manager))
+    set_lineup(mio, 2027, [aiko, "", mio_id])
+    set_lineup(mio, 2027, [mio_id, "", aiko])
+    move_to(coach, 2027, [0, 6, 11, 20])
+    expect lineup_of(coach, 2027) == [mio_id, "", aiko]
+
+    move_to(coach, 2027, [0, 6, 20])
+    move_to(coach, 2027, [0, 6, 11, 20])
+    expect lineup_of(coach, 2027) == [mio_id, "", ""] and lineup_of(coach, 2026) == ["", "", ""]
+  })
+}
+
+test "a lineup that's wrong, out of date or sent by a member changes nothing" with scenarios {
+  play(() => {
+    (coach, (aiko, id)) = (coach_with_two_years(), invited("Aiko"))
+    empty = coach.send(Server.lineups.of_year(2027))
+    set_lineup(coach, 2027, ["", id, ""])
+    expect set_lineup(coach, 2027, [id, id, ""]) fails e and e.message == "Aiko already has leg 1."
+    expect set_lineup(coach, 2027, ["who", "", ""]) fails e
+      and e.message == "They aren't on the team."
+    expect set_lineup(coach, 2027, ["", "", "", id]) fails e and e.message.contains("each leg once")
+    expect set_lineup(aiko, 2027, [id, "", ""]) fails e and e.kind is :forbidden
+    expect coach.send(Server.lineups.save(2027, Edit.of(empty, empty))) fails e
+      and e.code == "changed_elsewhere"
+    expect lineup_of(coach, 2027) == ["", id, ""]
+  })
+}
+
+test "a member can put their name on one empty leg of an earlier year" with scenarios {
+  play(() => {
+    (coach, (aiko, id), (ben, _)) = (coach_with_two_years(), invited("Aiko"), invited("Ben"))
+    (earlier, newest) = (edition_of(aiko, 2026).version_id, edition_of(aiko, 2027).version_id)
+    expect aiko.send(Server.lineups.add_self(newest, 1)) fails e and e.kind is :forbidden
+    expect aiko.send(Server.lineups.add_self(earlier, 4)) fails e and e.kind is :not_found
+    aiko.send(Server.lineups.add_self(earlier, 2))
+    expect aiko.send(Server.lineups.add_self(earlier, 3)) fails e
+      and e.message == "You're already down for leg 2 in 2026."
+    expect ben.send(Server.lineups.remove_self(earlier, 2)) fails e and e.kind is :forbidden
+    expect lineup_of(coach, 2026) == ["", id, ""]
+
+    aiko.send(Server.lineups.remove_self(earlier, 2))
+    move_to(coach, 2026, [0, 6, 12, 20])
+    expect aiko.send(Server.lineups.add_self(earlier, 2)) fails e and e.message.contains("changed")
+    expect lineup_of(coach, 2026) == ["", "", ""]
+  })
+}
+
+test "of three people who say at once that they ran a leg, one gets it" with scenarios {
+  play(() => {
+    simulate(only: [], () => {
+      id = edition_of(coach_with_two_years(), 2026).version_id
+      alumni = ["Aiko", "Ben", "Chie"].map(name => invited(name).0)
+      replies = tasks.map_index(3, i => alumni[i].post_call(Server.lineups.add_self(id, 1)))
+      expect replies.count(reply => reply.status() == 200) == 1
+      expect replies.count(reply => reply.contains("is already down for that leg")) == 2
+    })
+  })
+}
+
+test "withdrawing an invitation frees that person's leg" with scenarios {
+  play(() => {
+    coach = coach_with_two_years()
+    coach.send(Server.people.invite("Aiko", "aiko@example.com", :member))
+    id = (coach.send(Server.people.list()).first_where(it => it.is_invited) else never).id
+    set_lineup(coach, 2027, [id, "", ""])
+    coach.send(Server.people.withdraw(id))
+    expect lineup_of(coach, 2027) == ["", "", ""]
+  })
+}
+
+test "a manager picks the lineup, and is told if someone has two legs" with scenarios, test_tabs {
+  play(() => {
+    (coach, (_, aiko), (mio, mio_id)) =
+      (coach_with_two_years(), invited("Aiko"), invited("Mio", :manager))
+    tab = mio.open_tab("/course/2027/lineup")
+    tab.type("Leg 1", "Aiko")
+    tab.type("Leg 3", "Aiko")
+    tab.click("Save lineup")
+    expect tab.is_visible("Aiko already has leg 1.")
+    tab.type("Leg 3", "Mio")
+    tab.click("Save lineup")
+    expect lineup_of(coach, 2027) == [aiko, "", mio_id]
+
+    tab.visit("/course/2027/lineup")
+    expect tab.value("Leg 1") == "Aiko"
+    tab.type("Leg 1", "")
+    tab.click("Save lineup")
+    expect lineup_of(coach, 2027) == ["", "", mio_id]
+  })
+}

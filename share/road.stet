@@ -7,6 +7,11 @@ pub type Km = Decimal(3)
 pub data Stretch { from: Km, to: Km } where from <= to
 
 pub fn Stretch.length(self) -> Km { @to - @from }
+pub fn Stretch.is_spot(self) -> Bool { @from == @to }
+
+pub fn Stretch.measured_from(self, start: Km) -> Stretch {
+  Stretch { from: @from - start, to: @to - start }
+}
 
 // As in "3.0" or "21.097". It drops only zeros, so the figures on a screen add up.
 pub fn figure(distance: Km) -> Text {

@@ -3,8 +3,10 @@
 import calls
 import server/backend { User }
 import ../share/course { Leg }
+import ../share/note { Note }
+import ./notes
 import ./roles { Role }
-import ./state { State }
+import ./state { SavedNote, State }
 import ./years { Edition }
 
 pub fn is_coach(user: User) -> Bool { user.role >= Role.coach.rank() }
@@ -50,4 +52,50 @@ pub fn earlier_edition(db: State, version_id: Str) -> Edition {
   }
 
   seen
+}
+
+// ## Notes
+
+// In the order that they come along the road.
+pub fn all_notes(db: State) -> List<Note> {
+  var found = db.notes.all().map(row => notes.shown(db, row.key(), row.value()))
+  found.sort_by(it => (it.place.from, it.place.to))
+  found
+}
+
+pub fn may_write_on(db: State, user: User, version_id: Str, number: Int) -> Bool {
+  is_coach(user) or db.runners.get((version_id, number)) == user.id
+}
+
+pub fn leg_to_write_on(db: State, user: User, version_id: Str, number: Int) -> Leg {
+  seen = version(db, version_id)
+  if not may_write_on(db, user, version_id, number) {
+    fail calls.forbidden(
+      "You aren't down for leg {number} in {seen.year}, so you can't write on it."
+    )
+  }
+
+  leg(seen, number)
+}
+
+// To remove a note is to retire it or delete it.
+pub type NoteAction = read | update | remove
+
+// Returns why `user` may not do `action` to this note, or none if they may.
+pub fn note_refusal(user: User, saved: SavedNote, action: NoteAction) -> Str? {
+  note_rules(action, is_author: saved.author_id == user.id, by_coach: is_coach(user))
+}
+
+table note_rules(action: NoteAction, is_author: Bool, by_coach: Bool) -> Str? {
+  :read   | _     | _     => none
+  _       | true  | _     => none
+  :update | false | _     => "Only its writer can change a note."
+  :remove | false | true  => none
+  :remove | false | false => "Only its writer or a coach can retire or delete a note."
+}
+
+pub fn note(db: State, user: User, id: Str, action: NoteAction) -> SavedNote {
+  saved = db.notes.get(id) else fail calls.not_found("That note has been deleted.")
+  if note_refusal(user, saved, action) is some(reason) { fail calls.forbidden(reason) }
+  saved
 }

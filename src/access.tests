@@ -1,10 +1,13 @@
-import calls { Seen }
+import calls { Edit, Seen }
 import server/access_test { Customer }
 import server/scenarios { TestClient, anonymous }
 import server/two_worlds
 import ./account { joined, signed_in }
+import ./lineups { set_lineup }
 import ./main { play }
+import ./notes { as_seen }
 import ./people { invited }
+import ./team { write }
 import ./years { add_year, edition_of, move_to }
 
 // This fails if a user can see or change what's another's, or use what's only for staff. It finds
@@ -15,6 +18,7 @@ test "each route keeps users apart" with scenarios {
     :shared("/_calls/account/join"),
     :shared("/_calls/reset/*"),
     :shared("/_calls/years/list /_calls/years/one"),
+    :shared("/_calls/notes/list /_calls/notes/one"),
     :shared_input("/_calls/lineups/add_self", "version_id"),
   ])
 }
@@ -50,6 +54,7 @@ fn set_up_users(name: Str) -> Customer {
   ((clerk, _), (leaver, leaver_id)) =
     (invited("clerk-{name}", :manager), invited("left-{name}", :manager))
   set_up_years(coach, first_year(name))
+  set_up_notes(coach, user, leaver, name)
   Customer {
     people: [user],
     staff: [copy coach, copy clerk],  // They may see every user's data.
@@ -75,4 +80,15 @@ fn set_up_years(coach: TestClient, year: Int) {
   for later in 0..3 { add_year(coach, year + later, [0, 5, 12, 20]) }
   move_to(coach, year, [0, 6, 12, 20])
   coach.send(Server.years.remove(Seen.of(edition_of(coach, year + 2))))
+}
+
+fn set_up_notes(coach: TestClient, runner: TestClient, leaver: TestClient, name: Str) {
+  (year, me) = (first_year(name), Server.account.me())
+  set_lineup(coach, year, [runner.send(me).id, leaver.send(me).id, ""])
+  id = write(runner, year, 1, 1, 2, "The hill of {name}")
+  written = runner.send(Server.notes.one(id)).writing
+  _ = runner.send(Server.notes.update(id, Edit.of(written, written)))
+  runner.send(
+    Server.notes.delete(as_seen(runner, write(runner, year, 1, 3, 4, "A slip by {name}")))
+  )
 }

@@ -4,6 +4,8 @@ import server/members
 import server/saved_state
 import server/store
 import ../share/course { Course, Year }
+import ../share/note { Kind, NoteText }
+import ../share/road { Stretch }
 import ./roles { Role }
 
 // A form shows the message that follows each `where`.
@@ -13,6 +15,20 @@ pub type UserName = Text
 // One year's course, as the coach saved it at one time. Moving a handover adds a version and keeps
 // the old one, since someone may still be looking at it.
 pub data Version { year: Year, course: Course }
+
+// `place` is measured along the road, so it doesn't depend on any handover. `version_id` and `leg`
+// record what the writer measured from.
+pub data SavedNote {
+  author_id: Text,
+  version_id: Text,
+  leg: Int,
+  place: Stretch,
+  kind: Kind,
+  text: NoteText,
+  written_at: Moment,
+  is_retired: Bool = false,
+  revision: Int = 0,
+}
 
 pub data RunnerIndexes { entry: store.Index<(Text, Text)> }
 
@@ -30,6 +46,7 @@ pub type State {
 
   // The user id of each leg's runner, by the version's id and the leg's number.
   pub runners: store.Table<(Text, Int), Text, store.InMemory, RunnerIndexes> = store.Table(),
+  pub notes: store.Table<Text, SavedNote> = store.Table(),  // by id
 }
 
 pub fn State.leg_run_by(self, version_id: Str, user_id: Str) -> Int? {
@@ -59,7 +76,7 @@ pub State is saved_state.Stored {
   // This runs after every change, whichever mutation, job or sign-up made it. If a rule is broken,
   // nothing is saved.
   fn rules(before: State, after: State, edit tx: saved_state.Tx) {
-    State { names, versions, years, runners } = after
+    State { names, versions, years, runners, notes } = after
     (is_staff, is_coach) = (tx.role >= Role.manager.rank(), tx.role >= Role.coach.rank())
 
     only_own_name = names.all_changes(before.names, (member_id, _, _) => member_id == tx.user_id)
@@ -79,6 +96,28 @@ pub State is saved_state.Stored {
     kept_lineups =
       tx.keeps_rule("only staff say which leg someone else runs", only_own_leg or is_staff)
     proved require kept_lineups
+
+    is_same_notes = notes.all_changes(before.notes, (_, _, _) => false)
+    kept_places =
+      tx.keeps_rule("changing the course never touches a note", is_same_course or is_same_notes)
+    proved require kept_places
+
+    from_own_leg = notes.all_new_values(
+      before.notes,
+      note => (note.author_id, note.version_id, note.leg),
+      ((author_id, version_id, leg)) => author_id == tx.user_id
+        and (is_coach or before.runners.get((version_id, leg)) == author_id),
+    )
+    kept_writers = tx.keeps_rule("people write in their own name, on their own leg", from_own_leg)
+    proved require kept_writers
+
+    only_own_words = notes.all_changes(before.notes, (_, old_note, new_note) => {
+      was = old_note else return true
+      was.author_id == tx.user_id or (is_coach and says_nothing_new(was, new_note))
+    })
+
+    kept_words = tx.keeps_rule("only its writer rewords or moves a note", only_own_words)
+    proved require kept_words
   }
 
   // These are also tested on the saved rows whenever a new release starts.
@@ -90,5 +129,22 @@ pub State is saved_state.Stored {
 
     kept_years = checks.keeps_rule("each year has a course of its own", has_course)
     proved require kept_years
+
+    within_leg = after.notes.all_new_values(
+      before.notes,
+      note => (note.version_id, note.leg, note.place),
+      ((version_id, number, place)) => after.versions.get(version_id) is some(version)
+        and version.course.leg(number) is some(leg)
+        and leg.road.from <= place.from
+        and place.to <= leg.road.to,
+    )
+    kept_within_leg = checks.keeps_rule("a note lies within its writer's leg", within_leg)
+    proved require kept_within_leg
   }
+}
+
+// Whether the note was only retired, brought back or deleted.
+fn says_nothing_new(was: SavedNote, changed: SavedNote?) -> Bool {
+  now = changed else return true
+  now == SavedNote { ..was, is_retired: now.is_retired, revision: now.revision }
 }

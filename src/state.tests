@@ -2,11 +2,23 @@
 // would notice if a rule were weakened or removed.
 import ../share/course { course_at }
 
+const hill = SavedNote {
+  author_id: "ann",
+  version_id: "v1",
+  leg: 2,
+  place: Stretch { from: 6, to: 7 },
+  kind: :climb,
+  text: "Hill",
+  written_at: Moment.epoch(),
+}
+
+// Ann ran leg 2, from road km 5 to 12, and has written about its hill.
 fn sample_state() -> State {
   var sample = State {}
   sample.versions.insert("v1", Version { year: 2026, course: course_at([0, 5, 12]) })
   sample.years.insert(2026, "v1")
   sample.runners.insert(("v1", 2), "ann")
+  sample.notes.insert("hill", hill)
   sample
 }
 
@@ -54,4 +66,42 @@ test "only staff say which leg someone else runs" {
   expect broken_rule("bo", :member, db => db.runners.put(("v1", 2), "bo")) == rule
   expect broken_rule("bo", :member, db => db.runners.remove(("v1", 2))) == rule
   expect broken_rule("bo", :manager, db => db.runners.put(("v1", 2), "cy")) == ""
+}
+
+test "changing the course never touches a note" {
+  broken = broken_rule("ann", :coach, db => {
+    db.years.remove(2026)
+    db.notes.remove("hill")
+  })
+
+  expect broken == "changing the course never touches a note"
+}
+
+test "people write in their own name, on their own leg" {
+  (rule, bos) =
+    ("people write in their own name, on their own leg", SavedNote { ..hill, author_id: "bo" })
+  expect broken_rule("ann", :member, db => db.notes.put("new", hill)) == ""
+  expect broken_rule("bo", :coach, db => db.notes.put("new", hill)) == rule
+  expect broken_rule("bo", :manager, db => db.notes.put("new", bos)) == rule
+  expect broken_rule("bo", :coach, db => db.notes.put("new", bos)) == ""
+}
+
+test "only its writer rewords or moves a note" {
+  rule = "only its writer rewords or moves a note"
+  edited = each(
+    SavedNote { ..hill, text: "Flat" },
+    SavedNote { ..hill, place: Stretch { from: 6, to: 8 } },
+  )
+  retired = SavedNote { ..hill, is_retired: true }
+  expect broken_rule("ann", :member, db => db.notes.put("hill", edited)) == ""
+  expect broken_rule("bo", :coach, db => db.notes.put("hill", edited)) == rule
+  expect broken_rule("bo", :coach, db => db.notes.put("hill", retired)) == ""
+  expect broken_rule("bo", :manager, db => db.notes.put("hill", retired)) == rule
+  expect broken_rule("bo", :manager, db => db.notes.remove("hill")) == rule
+}
+
+test "a note lies within its writer's leg" {
+  place = each(Stretch { from: 4.999, to: 7 }, Stretch { from: 6, to: 12.001 })
+  expect broken_rule("ann", :member, db => db.notes.put("hill", SavedNote { ..hill, place }))
+    == "a note lies within its writer's leg"
 }

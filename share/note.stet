@@ -1,0 +1,31 @@
+// What a note says.
+import ./road { Km, Stretch }
+
+pub table Kind | label: Str {
+  climb        | "Climb"
+  descent      | "Descent"
+  wind         | "Wind"
+  corner       | "Corner"
+  landmark     | "Landmark"
+  surface      | "Surface"
+  tactics      | "Tactics"
+}
+
+pub type NoteText = Text
+  where not it.is_blank() and it.char_count() <= 1_000, "Write a note of up to 1,000 characters."
+
+// A note as its writer gives it, measured from the start of their own leg. A spot has no `to`.
+pub data Writing { kind: Kind, from: Km, to: Km?, text: NoteText }
+
+// A note as the team reads it. `place` is on the road, and `year` and `leg` say what its writer
+// ran.
+pub data Note {
+  key id: Text,
+  kind: Kind,
+  text: Text,
+  place: Stretch,
+  author: Text,
+  year: Int,
+  leg: Int,
+  is_retired: Bool,
+}

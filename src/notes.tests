@@ -1,0 +1,125 @@
+import tasks
+import server/scenarios { TestClient, anonymous, kill, start }
+import ../share/road { Km }
+import ./lineups { set_lineup }
+import ./main { play }
+import ./team { Team, small_team, write }
+import ./years { edition_of, move_to }
+
+const hill = Writing { kind: :climb, from: 1, to: 2.5, text: "Hill" }
+
+fn places(reader: TestClient) -> List<Text> {
+  reader.send(Server.notes.list()).map(note => "{note.text} {note.place.from} {note.place.to}")
+}
+
+pub fn as_seen(reader: TestClient, id: Str) -> Seen<Revision> {
+  Seen.of(reader.send(Server.notes.one(id)).revision)
+}
+
+test "a note keeps its place when its handovers move, its year goes or it's reworded"
+    with scenarios {
+  play(() => {
+    Team { coach, ben, .. } = small_team()
+    id = write(ben, 2026, 2, 1, 2.5, "Hill")
+    move_to(coach, 2026, [-1, 7, 12, 20])
+    expect places(ben) == ["Hill 6.000 7.500"]
+    coach.send(Server.years.remove(Seen.of(edition_of(coach, 2026))))
+    _ = ben.send(Server.notes.update(id, Edit.of(hill, Writing { ..hill, text: "Wall" })))
+    kill()
+    start([])
+    expect places(ben) == ["Wall 6.000 7.500"]
+  })
+}
+
+test "a note from an old screen goes by the old legs, even if its leg has gone" with scenarios {
+  play(() => {
+    Team { coach, chie, .. } = small_team()
+    seen = edition_of(chie, 2027).version_id
+    move_to(coach, 2027, [0, 20])
+    _ = chie.send(Server.notes.add(seen, 2, hill))
+    expect places(chie) == ["Hill 5.000 6.500"]
+  })
+}
+
+test "a note that's saved while the handovers move lands in one place" with scenarios {
+  play(() => {
+    Team { coach, chie, .. } = small_team()
+    seen = edition_of(chie, 2027).version_id
+    simulate(only: [], () => {
+      _ = tasks.map_index(2, i => {
+        if i == 0 {
+          move_to(coach, 2027, [0, 9, 14, 20])
+        } else {
+          _ = chie.send(Server.notes.add(seen, 2, hill))
+        }
+      })
+    })
+
+    expect places(chie) == ["Hill 5.000 6.500"]
+  })
+}
+
+test "a note is saved once, even if the server crashes or its disk fails" with scenarios {
+  set_time_limit(2m)
+  play(() => {
+    chie = small_team().chie
+    adding = Server.notes.add(edition_of(chie, 2027).version_id, 2, hill)
+    same_call = chie.with_header("idempotency-key", "first-note")
+    _ = simulate(() => same_call.post_call(adding))
+    _ = same_call.send(adding)
+    expect places(chie) == ["Hill 5.000 6.500"]
+  })
+}
+
+test "a note has to lie within its leg, ends included" with scenarios {
+  play(() => {
+    ben = small_team().ben
+    outside: List<(Km, Km?)> = [(-0.001, 1), (7.001, none), (6, 7.001), (1, 9_000_000_000_000_000)]
+    for (from, to) in outside {
+      expect write(ben, 2026, 2, from, to, "No") fails e
+        and e.message == "Leg 2 runs from 0 to 7.0 km."
+    }
+
+    expect write(ben, 2026, 2, 3, 2, "No") fails e and e.message.contains("end before it begins")
+    _ = write(ben, 2026, 2, 7, none, "Line")
+    id = write(ben, 2026, 2, 1, 2.5, "Hill")
+    expect ben.send(Server.notes.update(id, Edit.of(hill, Writing { ..hill, to: 8 }))) fails e
+      and e.field == "to"
+    _ = ben.send(Server.notes.update(id, Edit.of(hill, Writing { ..hill, from: 0, to: 7 })))
+    expect places(ben) == ["Hill 5.000 12.000", "Line 12.000 12.000"]
+  })
+}
+
+test "only a leg's runner or a coach can write on it" with scenarios {
+  play(() => {
+    Team { coach, aiko, chie, .. } = small_team()
+    expect write(aiko, 2026, 2, 1, 2, "No") fails e and e.kind is :forbidden
+    expect write(aiko, 2027, 1, 1, 2, "No") fails e and e.kind is :forbidden
+    set_lineup(coach, 2027, ["", "", ""])
+    expect write(chie, 2027, 2, 1, 2, "No") fails e and e.kind is :forbidden
+    expect write(coach, 2027, 4, 1, 2, "No") fails e and e.kind is :not_found
+    _ = write(coach, 2027, 3, 1, 2, "Yes")
+    expect places(aiko) == ["Yes 15.000 16.000"]
+    expect places(anonymous()) fails e and e.kind is :signed_out
+  })
+}
+
+test "a coach can retire or delete a note, but only its writer can reword it" with scenarios {
+  play(() => {
+    Team { coach, aiko, ben, .. } = small_team()
+    id = write(ben, 2026, 2, 1, 2.5, "Hill")
+    seen = as_seen(aiko, id)
+    for other in [copy coach, copy aiko] {
+      expect other.send(Server.notes.update(id, Edit.of(hill, hill))) fails e
+        and e.kind is :forbidden
+    }
+
+    expect aiko.send(Server.notes.set_retired(seen, true)) fails e and e.kind is :forbidden
+    expect aiko.send(Server.notes.delete(seen)) fails e and e.kind is :forbidden
+    coach.send(Server.notes.set_retired(seen, true))
+    ben.send(Server.notes.set_retired(as_seen(ben, id), false))
+    expect coach.send(Server.notes.delete(seen)) fails e and e.code == "changed_elsewhere"
+    coach.send(Server.notes.delete(as_seen(coach, id)))
+    expect as_seen(ben, id) fails e and e.message == "That note has been deleted."
+  })
+}

@@ -9,6 +9,9 @@ pub data Stretch { from: Km, to: Km } where from <= to
 pub fn Stretch.length(self) -> Km { @to - @from }
 pub fn Stretch.is_spot(self) -> Bool { @from == @to }
 
+// Whether it has the metre of road that begins at this distance.
+pub fn Stretch.covers(self, metre: Km) -> Bool { @from <= metre < @to }
+
 pub fn Stretch.measured_from(self, start: Km) -> Stretch {
   Stretch { from: @from - start, to: @to - start }
 }
@@ -20,6 +23,10 @@ pub fn figure(distance: Km) -> Text {
 }
 
 pub fn km(distance: Km) -> Text { "{figure(distance)} km" }
+
+pub fn span(stretch: Stretch) -> Text {
+  if stretch.is_spot() { km(stretch.from) } else { "{figure(stretch.from)}–{km(stretch.to)}" }
+}
 
 expect km(3) == "3.0 km" and km(10) == "10.0 km" and km(0) == "0.0 km"
 expect km(21.097) == "21.097 km" and km(-0.25) == "-0.25 km"

@@ -29,3 +29,8 @@ pub data Note {
   leg: Int,
   is_retired: Bool,
 }
+
+pub fn Note.excerpt(self) -> Text {
+  start = @text.first_bytes(90)
+  if start.size == @text.size { @text } else { "{start.trim()}…" }
+}

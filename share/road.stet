@@ -12,6 +12,8 @@ pub fn Stretch.is_spot(self) -> Bool { @from == @to }
 // Whether it has the metre of road that begins at this distance.
 pub fn Stretch.covers(self, metre: Km) -> Bool { @from <= metre < @to }
 
+pub fn Stretch.overlaps(self, other: Stretch) -> Bool { @from < other.to and other.from < @to }
+
 pub fn Stretch.measured_from(self, start: Km) -> Stretch {
   Stretch { from: @from - start, to: @to - start }
 }

@@ -8,9 +8,21 @@
   --sash: light-dark(#c2381f, #ff8a6e);
 }
 
-.brand svg { color: var(--sash) }
 .columns.top { align-items: start }
 .tiles { display: grid; grid-template-columns: repeat(auto-fill, minmax(min(19rem, 100%), 1fr)); gap: 1rem }
+.with-aside { display: grid; align-items: start; gap: 3rem; padding-top: 1.25rem }
+@media screen and (width >= 60rem) { .with-aside { grid-template-columns: minmax(0, 1fr) 19rem } }
+@media print { .screen-only { display: none } }
+
+.kind-climb { --kind: light-dark(#b8400f, #fb9a62) }
+.kind-descent { --kind: light-dark(#1f7a45, #67cf93) }
+.kind-wind { --kind: light-dark(#0b6fa3, #6cc3f0) }
+.kind-corner { --kind: light-dark(#7a43c2, #c0a0f5) }
+.kind-landmark { --kind: light-dark(#8f6400, #e6bd4f) }
+.kind-surface { --kind: light-dark(#566270, #aab6c4) }
+.kind-tactics { --kind: light-dark(#b42d6e, #f58cbc) }
+.kind { display: inline-flex; align-items: center; gap: 0.35rem; color: var(--kind); font-weight: 600 }
+.note-text { max-width: 65ch; font-size: 1rem; white-space: pre-line; overflow-wrap: anywhere }
 
 .welcome {
   display: grid;

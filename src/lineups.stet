@@ -1,6 +1,7 @@
 // Who runs each leg.
 import calls { Edit }
 import server/backend { Staff, User }
+import ../share/course { Leg }
 import ./access
 import ./account
 import ./state { State }
@@ -8,10 +9,22 @@ import ./years { Edition }
 
 pub data Teammate { key id: Text, name: Text }
 pub data Slot { key leg: Int, runner_id: Text? }
+pub data Run { version_id: Text, year: Int, leg: Leg, runner: Teammate, is_own: Bool }
 
 pub fn runner_of(db: State, edition: Edition, leg: Int) -> Teammate? {
   id = try db.runners.get((edition.version_id, leg))
   Teammate { id, name: account.name_of(db, id) }
+}
+
+// Every leg that has a runner, with the newest year first.
+pub fn all_runs(db: State, user: User) -> List<Run> {
+  access.editions(db).flat_map(edition => {
+    Edition { version_id, year, course } = edition
+    course.legs().filter_map(leg => {
+      runner = try runner_of(db, edition, leg.number)
+      some(Run { version_id, year, leg, is_own: runner.id == user.id, runner })
+    })
+  })
 }
 
 fn slots(db: State, edition: Edition) -> List<Slot> {

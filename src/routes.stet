@@ -4,6 +4,7 @@ import server/http
 import ./account
 import ./account_mail
 import ./years
+import ./briefings
 import ./lineups
 import ./notes
 import ./people
@@ -21,6 +22,7 @@ pub fn config() -> http.Config {
 pub fn add(edit router: backend.Router) {
   account.add_routes(edit router)
   years.add_routes(edit router)
+  briefings.add_routes(edit router)
   lineups.add_routes(edit router)
   notes.add_routes(edit router)
   people.add_routes(edit router)

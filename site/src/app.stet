@@ -4,6 +4,7 @@ import calls { CallError }
 import site
 import ./layout { Layout }
 import ./account_screen
+import ./briefing_screen
 import ./course_screen
 import ./handover_screens
 import ./lineup_screen

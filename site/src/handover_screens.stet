@@ -112,7 +112,7 @@ view PointFields(edit points: Draft<List<Point>>) {
           <div>
             <label class="input">
               <input aria-label="{title}: road km" value={edit @points[i].km} required/>
-              "km"
+              <span>"km"</span>
             </label>
           </div>
           if @points.size > 2 {

@@ -43,6 +43,10 @@
   box-shadow: 0 0 0 2px var(--card);
   translate: -50%;
 }
+.mark.gap {
+  border: 1px solid var(--input);
+  background: repeating-linear-gradient(135deg, var(--input) 0 1px, var(--card) 1px 5px);
+}
 
 .mark.leg {
   display: grid;

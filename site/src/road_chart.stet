@@ -1,8 +1,12 @@
 // The parts of a drawing in which the road runs from left to right. Each takes the `whole` stretch
 // that the drawing covers.
+import icons { Icon }
+import ../../share/briefing { Briefing, Entry }
 import ../../share/course { Leg }
-import ../../share/road { Km, Stretch, km }
+import ../../share/note { Kind }
+import ../../share/road { Km, Stretch, km, span }
 import ../../src/years { Edition }
+import ./kinds { KindIcon }
 
 pub view Chart(whole: Stretch, label: Str, unit: Str, children: view()) {
   <figure class="chart" aria-label={label}>
@@ -58,6 +62,65 @@ pub view LegsLane(whole: Stretch, edition: Edition, own_leg: Int? = none) {
       </Mark>
     }
   </Lane>
+}
+
+// A lane for each kind of note that's among `entries`.
+pub view KindLanes(entries: [Entry], mark: view(Entry)) {
+  for kind in Kind.all if entries.any(entry => entry.note.kind == kind) {
+    <Lane>
+      view label() {
+        <KindIcon kind={kind}/>
+        <span class="wide-only">{kind.label}</span>
+      }
+      for entry in entries.filter(it => it.note.kind == kind) key entry.note.id { mark(entry) }
+    </Lane>
+  }
+}
+
+pub view NoteMark(whole: Stretch, entry: Entry, href: Href) {
+  kind = entry.note.kind
+
+  <Mark
+    whole={whole}
+    at={entry.at}
+    label="{kind.label}, {span(entry.at)}: {entry.note.excerpt()}"
+    href={href}
+    class="kind-{kind.name}"
+  />
+}
+
+pub view GapLane(children: view()) {
+  <Lane>
+    view label() {
+      <Icon name={icons.circle_dashed}/>
+      <span class="wide-only">"Undescribed"</span>
+    }
+    children()
+  </Lane>
+}
+
+// Its marks link to the rows of the leg's briefing.
+pub view LegChart(briefing: Briefing) {
+  whole = Stretch { from: 0, to: briefing.leg.road.length() }
+
+  <Chart whole={whole} label="The leg at a glance" unit="Leg km">
+    <KindLanes entries={briefing.entries}>
+      view mark(entry) {
+        <NoteMark whole={whole} entry={entry} href="#note-{entry.note.id}"/>
+      }
+    </KindLanes>
+    <GapLane>
+      for gap in briefing.gaps key gap.from.units {
+        <Mark
+          whole={whole}
+          at={gap}
+          label="Undescribed, {span(gap)}"
+          href="#gap-{gap.from.units}"
+          class="gap"
+        />
+      }
+    </GapLane>
+  </Chart>
 }
 
 pub fn route(leg: Leg) -> Text { "{leg.start_name} to {leg.finish_name}" }

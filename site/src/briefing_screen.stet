@@ -1,0 +1,98 @@
+// One leg's briefing, measured from its runner's own start.
+import icons { Icon }
+import ../../share/briefing { part_on }
+import ../../share/road { km, span }
+import ../../src/briefings { LegPage }
+import ../../src/lineups
+import ./layout { Shell }
+import ./road_chart { LegChart, route }
+import ./timeline { Timeline }
+
+view BriefingScreen(year: Int, number: Int) at "/course/{year}/legs/{number}" in Shell {
+  live page = await Server.briefings.for_leg(year, number)
+
+  briefing = @page.briefing
+
+  <title>"Leg {number}, {year}"</title>
+  <LegLinks year={year} number={number} count={@page.edition.course.leg_count()}/>
+  <header>
+    <hgroup>
+      <h1>"Leg {number}: {route(briefing.leg)}"</h1>
+      <p>"The {year} briefing. Distances are measured from {briefing.leg.start_name}."</p>
+    </hgroup>
+    <button class="screen-only" on.click={Window.print()}>
+      <Icon name={icons.printer}/>"Print"
+    </button>
+  </header>
+  <dl class="stats">
+    <div><dt>"Runner"</dt><dd>{@page.runner?.name else "Nobody yet"}</dd></div>
+    <div><dt>"Length"</dt><dd>{km(briefing.leg.road.length())}</dd></div>
+    <div><dt>"Notes"</dt><dd>"{briefing.entries.size}"</dd></div>
+    <div><dt>"Undescribed"</dt><dd>{km(briefing.undescribed())}</dd></div>
+  </dl>
+  <LegChart briefing={briefing}/>
+  <div class="with-aside">
+    <Timeline page={@page}/>
+    <aside class="stack screen-only">
+      <OwnName page={@page}/>
+      <OtherRuns page={@page}/>
+    </aside>
+  </div>
+}
+
+view LegLinks(year: Int, number: Int, count: Int) {
+  <nav class="row screen-only" aria-label="Legs">
+    <a href="/course/{year}">"The {year} course"</a>
+    <span class="row end">
+      if number > 1 {
+        <a href="/course/{year}/legs/{number - 1}">"← Leg {number - 1}"</a>
+      }
+      if number < count {
+        <a href="/course/{year}/legs/{number + 1}">"Leg {number + 1} →"</a>
+      }
+    </span>
+  </nav>
+}
+
+view OwnName(page: LegPage) {
+  (version_id, number) = (page.edition.version_id, page.briefing.leg.number)
+
+  if page.may_add_self {
+    <div class="card stack">
+      <p>"Was this your leg in {page.edition.year}? Put your name on it, and you can add notes."</p>
+      <button class="primary" on.click={await Server.lineups.add_self(version_id, number)}>
+        "I ran this leg"
+      </button>
+    </div>
+  }
+  if page.may_remove_self {
+    <button on.click={await Server.lineups.remove_self(version_id, number)}>
+      "I didn't run this leg"
+    </button>
+  }
+}
+
+view OtherRuns(page: LegPage) {
+  others = page.runs.filter(run => run.year != page.edition.year)
+
+  <h2>"Who else knows this road"</h2>
+  if others.is_empty() {
+    <p class="muted">"Nobody is down for it in another year."</p>
+  }
+  <ul class="list other-runs">
+    for run in others key "{run.year} {run.leg.number}" {
+      shared = part_on(page.briefing.leg.road, run.leg.road) else continue
+      <li>
+        <div>
+          {run.runner.name}
+          <small>
+            <a href="/course/{run.year}/legs/{run.leg.number}">
+              "{run.year}, leg {run.leg.number}"
+            </a>
+          </small>
+        </div>
+        <span class="number muted">{span(shared)}</span>
+      </li>
+    }
+  </ul>
+}

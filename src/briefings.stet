@@ -1,0 +1,35 @@
+// The notes, measured again for one year's legs.
+import server/backend { User }
+import ../share/briefing { Briefing, brief }
+import ./access
+import ./lineups { Run, Teammate }
+import ./state { State }
+import ./years { Edition }
+
+// `runs` has everyone who has had any of this road in their leg, in any year.
+pub data LegPage {
+  edition: Edition,
+  briefing: Briefing,
+  runner: Teammate?,
+  runs: List<Run>,
+  may_write: Bool,
+  may_add_self: Bool,
+  may_remove_self: Bool,
+}
+
+export query for_leg(user: User, db: State, year: Int, number: Int) -> LegPage {
+  edition = access.edition(db, year)
+  leg = access.leg(edition, number)
+  runner = lineups.runner_of(db, edition, number)
+  own_leg = db.leg_run_by(edition.version_id, user.id)
+  is_earlier = access.is_earlier_year(db, year)
+  LegPage {
+    edition,
+    briefing: brief(leg, access.all_notes(db)),
+    runner,
+    runs: lineups.all_runs(db, user).filter(run => run.leg.road.overlaps(leg.road)),
+    may_write: access.may_write_on(db, user, edition.version_id, number),
+    may_add_self: is_earlier and runner is none and own_leg is none,
+    may_remove_self: is_earlier and own_leg == number,
+  }
+}

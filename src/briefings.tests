@@ -1,0 +1,75 @@
+import test_tabs { BrowserTab, becomes_true, css }
+import server/scenarios
+import ./main { play }
+import ./team { Team, small_team, write }
+import ./years { drawn_at, move_to }
+
+// On the road, there's a hill from km 3 to 4.5, wind from 6 to 9, and a shrine at 10.
+fn team_with_notes() -> Team {
+  team = small_team()
+  _ = write(team.ben, 2026, 2, 5, none, "Shrine", kind: :landmark)
+  _ = write(team.ben, 2026, 2, 1, 4, "Headwind", kind: :wind)
+  _ = write(team.aiko, 2026, 1, 3, 4.5, "Hill")
+  team
+}
+
+pub fn timeline(tab: BrowserTab) -> List<Text> { tab.texts(css(".timeline > li")) }
+
+test "last year's notes are measured from this year's start" with scenarios, test_tabs {
+  play(() => {
+    tab = team_with_notes().aiko.open_tab("/course/2027/legs/2")
+    expect tab.texts(css(".stats dd")) == ["Chie", "10.0 km", "3", "6.5 km"]
+    expect timeline(tab) == [
+      "0.0 km Take the sash at B",
+      "0.0–0.5 km Climb Hill Aiko · 2026, leg 1 Begins 1.0 km before this leg",
+      "0.5–2.0 km Nobody has described these 1.5 km.",
+      "2.0–5.0 km Wind Headwind Ben · 2026, leg 2",
+      "5.0–6.0 km Nobody has described these 1.0 km.",
+      "6.0 km Landmark Shrine Ben · 2026, leg 2",
+      "6.0–10.0 km Nobody has described these 4.0 km.",
+      "10.0 km Hand over at C",
+    ]
+    expect tab.texts(css(".other-runs li"))
+      == ["Aiko 2026, leg 1 0.0–1.0 km", "Ben 2026, leg 2 1.0–8.0 km"]
+    expect drawn_at(tab, "Wind, 2.0–5.0 km: Headwind") == "left: 20%; width: 30%;"
+    expect drawn_at(tab, "Undescribed, 6.0–10.0 km") == "left: 60%; width: 40%;"
+
+    tab.click("← Leg 1")
+    expect timeline(tab) == [
+      "0.0 km Start at A",
+      "0.0–3.0 km Nobody has described these 3.0 km.",
+      "3.0–4.0 km Climb Hill Aiko · 2026, leg 1 Goes on 0.5 km past this leg",
+      "4.0 km Hand over at B",
+    ]
+  })
+}
+
+test "an open briefing is measured again when the coach moves its start" with scenarios, test_tabs {
+  play(() => {
+    team = team_with_notes()
+    tab = team.chie.open_tab("/course/2027/legs/2")
+    move_to(team.coach, 2027, [0, 7.25, 14, 20])
+    expect becomes_true(5s, () => tab.texts(css(".entry .distance")) == ["0.0–1.75 km", "2.75 km"])
+  })
+}
+
+test "a leg with no notes is one gap, and a leg that doesn't exist says so"
+    with scenarios, test_tabs {
+  play(() => {
+    tab = small_team().chie.open_tab("/course/2027/legs/3")
+    expect tab.texts(css(".stats dd")) == ["Nobody yet", "6.0 km", "0", "6.0 km"]
+    expect timeline(tab).last() == "6.0 km Finish at D" and not tab.is_visible("I ran this leg")
+    tab.visit("/course/2027/legs/4")
+    expect tab.is_visible("There's no leg 4 in 2027.")
+  })
+}
+
+test "a member puts their name on an old leg, and takes it off" with scenarios, test_tabs {
+  play(() => {
+    tab = small_team().chie.open_tab("/course/2026/legs/3")
+    tab.click("I ran this leg")
+    expect tab.texts(css(".stats dd"))[0] == "Chie"
+    tab.click("I didn't run this leg")
+    expect tab.texts(css(".stats dd"))[0] == "Nobody yet"
+  })
+}

@@ -32,6 +32,11 @@ pub fn first_out_of_order(points: [Point]) -> Int? {
 // Legs are numbered from 1.
 pub data Leg { key number: Int, start_name: Text, finish_name: Text, road: Stretch }
 
+// `at` is measured from the leg's start.
+pub fn Leg.on_road(self, at: Stretch) -> Stretch {
+  Stretch { from: @road.from + at.from, to: @road.from + at.to }
+}
+
 pub fn Course.leg_count(self) -> Int { @points.size - 1 }
 
 pub fn Course.leg(self, number: Int) -> Leg? {

@@ -1,6 +1,7 @@
 // The notes, measured again for one year's legs.
 import server/backend { User }
 import ../share/briefing { Briefing, brief }
+import ../share/course { Leg }
 import ./access
 import ./lineups { Run, Teammate }
 import ./state { State }
@@ -31,5 +32,26 @@ export query for_leg(user: User, db: State, year: Int, number: Int) -> LegPage {
     may_write: access.may_write_on(db, user, edition.version_id, number),
     may_add_self: is_earlier and runner is none and own_leg is none,
     may_remove_self: is_earlier and own_leg == number,
+  }
+}
+
+// `edition` and `briefing` are for the version that the writer has open. `leg_now` is what that
+// year's leg of the same number has since become.
+pub data WritingPage {
+  edition: Edition,
+  briefing: Briefing,
+  leg_now: Leg?,
+  this_year: Edition?,
+  may_write: Bool,
+}
+
+export query for_writing(user: User, db: State, version_id: Text, number: Int) -> WritingPage {
+  (edition, current) = (access.version(db, version_id), access.editions(db))
+  WritingPage {
+    edition,
+    briefing: brief(access.leg(edition, number), access.all_notes(db)),
+    leg_now: current.first_where(it => it.year == edition.year)?.course.leg(number),
+    this_year: current.first(),
+    may_write: access.may_write_on(db, user, version_id, number),
   }
 }

@@ -138,7 +138,7 @@ fn checked_place(leg: Leg, writing: Writing) -> Stretch {
     fail calls.invalid("A note can't end before it begins.", field: "to")
   }
 
-  Stretch { from: leg.road.from + from, to: leg.road.from + to }
+  leg.on_road(Stretch { from, to })
 }
 
 fn as_written(saved: SavedNote, leg: Leg) -> Writing {

@@ -1,4 +1,5 @@
 import tasks
+import test_tabs { BrowserTab, becomes_true, css, wait }
 import server/scenarios { TestClient, anonymous, kill, start }
 import ../share/road { Km }
 import ./lineups { set_lineup }
@@ -121,5 +122,71 @@ test "a coach can retire or delete a note, but only its writer can reword it" wi
     expect coach.send(Server.notes.delete(seen)) fails e and e.code == "changed_elsewhere"
     coach.send(Server.notes.delete(as_seen(coach, id)))
     expect as_seen(ben, id) fails e and e.message == "That note has been deleted."
+  })
+}
+
+// ## Through the page
+
+fn fill_in(tab: BrowserTab, from: Str, to: Str) {
+  tab.type("At km", from)
+  tab.type("Until km", to)
+  tab.click(css("input[value=climb]"))
+  tab.type("What should the next runner know?", "Hill")
+}
+
+fn open_form(writer: TestClient, year: Int, leg: Int) -> BrowserTab {
+  tab = writer.open_tab("/course/{year}/legs/{leg}")
+  tab.click("Add notes")
+  tab
+}
+
+test "a writer sees where their note falls this year, and is told of a slip"
+    with scenarios, test_tabs {
+  play(() => {
+    aiko = small_team().aiko
+    tab = open_form(aiko, 2026, 1)
+    fill_in(tab, "3", "45")
+    tab.click("Save note")
+    expect tab.texts(css(".field-error")) == ["Leg 1 runs from 0 to 5.0 km."]
+    tab.type("Until km", "4.5")
+    expect tab.is_visible("In 2027: leg 1 at 3.0–4.0 km, then leg 2 at 0.0–0.5 km")
+    tab.click("Save note")
+    fill_in(tab, "0.25", "")
+    tab.click("Save note")
+    expect places(aiko) == ["Hill 0.250 0.250", "Hill 3.000 4.500"]
+
+    tab.click("Describe 0.25–3.0 km")
+    expect (tab.value("At km"), tab.value("Until km")) == ("0.250", "3.000")
+    tab.type("Metres to its end", "1500")
+    expect (tab.value("At km"), tab.value("Until km")) == ("0.250", "1.500")
+  })
+}
+
+test "an open form keeps its legs when the handovers move, even through a reload"
+    with scenarios, test_tabs {
+  play(() => {
+    Team { coach, chie, .. } = small_team()
+    tab = open_form(chie, 2027, 2)
+    fill_in(tab, "1.02", "9.5")
+    move_to(coach, 2027, [0, 8, 14, 20])
+    expect becomes_true(5s, () => tab.has_text(css("main"), "The coach has changed this leg."))
+    wait(2s)
+    if each(false, true) { tab.reload() }
+    expect tab.is_visible("In 2027: leg 1 at 5.02–8.0 km, then leg 2 at 0.0–5.5 km")
+    tab.click("Save note")
+    expect places(chie) == ["Hill 5.020 13.500"]
+  })
+}
+
+test "a note that's delayed past a move is saved once, by the old legs" with scenarios, test_tabs {
+  play(() => {
+    Team { coach, chie, .. } = small_team()
+    tab = open_form(chie, 2027, 2)
+    fill_in(tab, "1", "2.5")
+    tab.set_network(each(:late_request(5s), :lost_request(1), :lost_reply(1)))
+    tab.click("Save note")
+    move_to(coach, 2027, [0, 8, 14, 20])
+    wait(45s)
+    expect places(chie) == ["Hill 5.000 6.500"] and tab.value("At km") == ""
   })
 }

@@ -11,6 +11,7 @@ import ./lineup_screen
 import ./people_screen
 import ./reset_screens
 import ./sign_in { Welcome }
+import ./write_screen
 import ./years_screen
 
 // The page's settings, which an ordinary app leaves as they are.

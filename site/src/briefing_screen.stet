@@ -20,9 +20,7 @@ view BriefingScreen(year: Int, number: Int) at "/course/{year}/legs/{number}" in
       <h1>"Leg {number}: {route(briefing.leg)}"</h1>
       <p>"The {year} briefing. Distances are measured from {briefing.leg.start_name}."</p>
     </hgroup>
-    <button class="screen-only" on.click={Window.print()}>
-      <Icon name={icons.printer}/>"Print"
-    </button>
+    <Buttons page={@page}/>
   </header>
   <dl class="stats">
     <div><dt>"Runner"</dt><dd>{@page.runner?.name else "Nobody yet"}</dd></div>
@@ -33,10 +31,7 @@ view BriefingScreen(year: Int, number: Int) at "/course/{year}/legs/{number}" in
   <LegChart briefing={briefing}/>
   <div class="with-aside">
     <Timeline page={@page}/>
-    <aside class="stack screen-only">
-      <OwnName page={@page}/>
-      <OtherRuns page={@page}/>
-    </aside>
+    <aside class="stack screen-only"><OtherRuns page={@page}/></aside>
   </div>
 }
 
@@ -54,22 +49,30 @@ view LegLinks(year: Int, number: Int, count: Int) {
   </nav>
 }
 
-view OwnName(page: LegPage) {
+view Buttons(page: LegPage) {
   (version_id, number) = (page.edition.version_id, page.briefing.leg.number)
 
-  if page.may_add_self {
-    <div class="card stack">
-      <p>"Was this your leg in {page.edition.year}? Put your name on it, and you can add notes."</p>
-      <button class="primary" on.click={await Server.lineups.add_self(version_id, number)}>
+  <div class="row screen-only">
+    if page.may_remove_self {
+      <button class="ghost" on.click={await Server.lineups.remove_self(version_id, number)}>
+        "I didn't run this leg"
+      </button>
+    }
+    <button class="ghost" on.click={Window.print()}><Icon name={icons.printer}/>"Print"</button>
+    if page.may_add_self {
+      <button
+        class.primary={not page.may_write}
+        on.click={await Server.lineups.add_self(version_id, number)}
+      >
         "I ran this leg"
       </button>
-    </div>
-  }
-  if page.may_remove_self {
-    <button on.click={await Server.lineups.remove_self(version_id, number)}>
-      "I didn't run this leg"
-    </button>
-  }
+    }
+    if page.may_write {
+      <a class="button primary" href="/write/{version_id}/{number}">
+        <Icon name={icons.pencil}/>"Add notes"
+      </a>
+    }
+  </div>
 }
 
 view OtherRuns(page: LegPage) {

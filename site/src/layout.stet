@@ -1,5 +1,6 @@
 // What the screens share.
 import avatar { Avatar }
+import drafts
 import icons { Icon }
 import router
 import widgets/dialog
@@ -37,7 +38,9 @@ pub view Shell(children: view()) in Layout {
     <header>
       <a class="brand" href="/"><Icon name={icons.route}/>"Course Notebook"</a>
       <nav>
-        <NavLink href="/" sections={["", "course"]}><Icon name={icons.map}/>"Course"</NavLink>
+        <NavLink href="/" sections={["", "course", "write"]}>
+          <Icon name={icons.map}/>"Course"
+        </NavLink>
         <NavLink href="/years" sections={["years"]}><Icon name={icons.calendar}/>"Years"</NavLink>
         if @me.is_staff {
           <NavLink href="/people" sections={["people"]}><Icon name={icons.users}/>"People"</NavLink>
@@ -51,7 +54,10 @@ pub view Shell(children: view()) in Layout {
         <button class="ghost" on.click={Server.sign_out("/")}>"Sign out"</button>
       </div>
     </header>
-    <main class="flow">children()</main>
+    <main class="flow">
+      children()
+      <drafts.UnsavedDrafts/>
+    </main>
   </div>
 }
 

@@ -1,0 +1,121 @@
+// The fields for writing or editing a note.
+import editing { Draft }
+import widgets/range_slider { Range }
+import ../../share/briefing { part_on }
+import ../../share/note { Kind, Writing }
+import ../../share/road { Km, Stretch, km, span }
+import ../../src/briefings { WritingPage }
+import ../../src/years { Edition }
+import ./kinds { KindLabel }
+import ./road_chart { Chart, GapLane, KindLanes, Lane, Mark, NoteMark }
+
+pub view NoteFields(page: WritingPage, edit draft: Draft<Writing>) {
+  live leg = page.briefing.leg
+  live typed = typed_stretch(@draft, @leg.road.length())
+
+  <PlacePicker
+    page={page}
+    typed={@typed}
+    on.pick={
+      @draft.from.set(value.from)
+      @draft.to.set(if value.is_spot() { none } else { some(value.to) })
+    }
+  />
+  <div class="distances">
+    <div>
+      <label>"At km" <input inputmode="decimal" value={edit @draft.from} required/></label>
+      <small class="muted">"{@leg.start_name} is 0."</small>
+    </div>
+    <div>
+      <label>"Until km" <input inputmode="decimal" value={edit @draft.to}/></label>
+      <small class="muted">"Leave this empty for one spot."</small>
+    </div>
+    <p role="status">
+      if @typed is some(at) and page.this_year is some(newest) and newest != page.edition {
+        "In {newest.year}: {whereabouts(newest, @leg.on_road(at))}"
+      }
+    </p>
+  </div>
+  <fieldset class="kinds">
+    <legend>"What's there?"</legend>
+    for kind in Kind.all {
+      <label class="kind-{kind.name}">
+        <input type="radio" value={kind.name} checked={edit @draft.kind}/>
+        <KindLabel kind={kind}/>
+      </label>
+    }
+  </fieldset>
+  <div>
+    <label>
+      "What should the next runner know?"
+      <textarea value={edit @draft.text} required></textarea>
+    </label>
+  </div>
+}
+
+// This is none until the distances make a stretch of the leg.
+fn typed_stretch(draft: Draft<Writing>, length: Km) -> Stretch? {
+  from = try draft.from.value()
+  to = draft.to.value() else from
+  if 0 <= from <= to <= length { Stretch { from, to } } else { none }
+}
+
+// Where a place on the road falls in one year's legs.
+pub fn whereabouts(edition: Edition, place: Stretch) -> Text {
+  parts = edition.course.legs().filter_map(leg => {
+    part_on(leg.road, place).map(at => "leg {leg.number} at {span(at)}")
+  })
+
+  if parts.is_empty() { "off the course" } else { parts.join(", then ") }
+}
+
+const slider_step = 50
+
+// Shows what's known of the leg, over a slider in metres. A press on a gap picks all of that.
+view PlacePicker(page: WritingPage, typed: Stretch?, on.pick: Stretch) {
+  live whole = Stretch { from: 0, to: page.briefing.leg.road.length() }
+  var range = Range { low: 0, high: 0 }
+
+  task follow_fields {
+    restart on typed
+
+    @range = Range { low: typed?.from.units else 0, high: typed?.to.units else 0 }
+  }
+
+  // The slider's last step may be past the end of the leg.
+  fn slid_to(metres: Int) -> Km { min(Km.units(metres), @whole.to) }
+
+  <Chart whole={@whole} label="The leg, which is {km(@whole.to)} long" unit="Leg km">
+    <KindLanes entries={page.briefing.entries}>
+      view mark(entry) {
+        <NoteMark whole={@whole} entry={entry} href="/notes/{entry.note.id}"/>
+      }
+    </KindLanes>
+    <GapLane>
+      for gap in page.briefing.gaps key gap.from.units {
+        <Mark
+          whole={@whole}
+          at={gap}
+          label="Describe {span(gap)}"
+          href="#"
+          role="button"
+          class="gap"
+          on.click.prevent={on.pick(gap)}
+        />
+      }
+    </GapLane>
+    <Lane>
+      view label() { <strong>"Yours"</strong> }
+      <range_slider.Slider
+        class="slider"
+        aria-label="Where your note goes"
+        low_label="Metres to its start"
+        high_label="Metres to its end"
+        max={@whole.to.units.ceil_div(slider_step) * slider_step}
+        step={slider_step}
+        value={edit @range}
+        on.input={on.pick(Stretch { from: slid_to(@range.low), to: slid_to(@range.high) })}
+      />
+    </Lane>
+  </Chart>
+}

@@ -14,6 +14,13 @@ pub fn Stretch.covers(self, metre: Km) -> Bool { @from <= metre < @to }
 
 pub fn Stretch.overlaps(self, other: Stretch) -> Bool { @from < other.to and other.from < @to }
 
+// The shortest stretch that has this one and all the others in it.
+pub fn Stretch.extended_over(self, others: [Stretch]) -> Stretch {
+  var from = @from, to = @to
+  for other in others { (from, to) = (min(from, other.from), max(to, other.to)) }
+  Stretch { from, to }
+}
+
 pub fn Stretch.measured_from(self, start: Km) -> Stretch {
   Stretch { from: @from - start, to: @to - start }
 }

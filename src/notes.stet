@@ -7,17 +7,16 @@ import ../share/road { Stretch, km }
 import ./access
 import ./account
 import ./state { SavedNote, State }
-import ./years { Edition }
 
 // Which note someone decided about, and how many changes it had had when they saw it.
 pub data Revision { note_id: Text, number: Int }
 
-// `edition` and `leg` are the ones that the note was written from.
+// `version_id` and `leg` are the ones that the note was written from.
 pub data NoteDetail {
   note: Note,
   revision: Revision,
   writing: Writing,
-  edition: Edition,
+  version_id: Text,
   leg: Leg,
   written_at: Moment,
   may_edit: Bool,
@@ -41,13 +40,12 @@ export query list(_: User, db: State) -> List<Note> { access.all_notes(db) }
 
 export query one(user: User, db: State, id: Text) -> NoteDetail {
   saved = access.note(db, user, id, :read)
-  edition = access.version(db, saved.version_id)
-  leg = access.leg(edition, saved.leg)
+  leg = writers_leg(db, saved)
   NoteDetail {
     note: shown(db, id, saved),
     revision: Revision { note_id: id, number: saved.revision },
     writing: as_written(saved, leg),
-    edition,
+    version_id: saved.version_id,
     leg,
     written_at: saved.written_at,
     may_edit: access.note_refusal(user, saved, :update) is none,
@@ -91,7 +89,7 @@ export mutation add(
 // The distances are still measured in the leg that the note was first written from.
 export mutation update(user: User, edit db: State, id: Text, change: Edit<Writing>) -> Writing {
   saved = access.note(db, user, id, :update)
-  leg = access.leg(access.version(db, saved.version_id), saved.leg)
+  leg = writers_leg(db, saved)
   writing = change.over(as_written(saved, leg))
   edited = SavedNote {
     ..saved,
@@ -127,6 +125,10 @@ fn note_as_seen(
   saved = access.note(db, user, seen.value.note_id, action)
   seen.check_unchanged(Revision { note_id: seen.value.note_id, number: saved.revision })
   saved
+}
+
+fn writers_leg(db: State, saved: SavedNote) -> Leg {
+  access.leg(access.version(db, saved.version_id), saved.leg)
 }
 
 fn checked_place(leg: Leg, writing: Writing) -> Stretch {

@@ -6,6 +6,7 @@ import ./lineups { set_lineup }
 import ./main { play }
 import ./team { Team, small_team, write }
 import ./years { edition_of, move_to }
+import ./briefings
 
 const hill = Writing { kind: :climb, from: 1, to: 2.5, text: "Hill" }
 
@@ -188,5 +189,55 @@ test "a note that's delayed past a move is saved once, by the old legs" with sce
     move_to(coach, 2027, [0, 8, 14, 20])
     wait(45s)
     expect places(chie) == ["Hill 5.000 6.500"] and tab.value("At km") == ""
+  })
+}
+
+test "the notebook lists notes along the road, and finds one" with scenarios, test_tabs {
+  play(() => {
+    Team { aiko, ben, chie, .. } = small_team()
+    tab = chie.open_tab("/notes")
+    expect tab.has_text(css("main"), "There are no notes yet.")
+    ben.send(
+      Server.notes.set_retired(
+        as_seen(ben, write(ben, 2026, 2, 5, none, "Shrine", kind: :landmark)),
+        true,
+      )
+    )
+    _ = write(aiko, 2026, 1, 3, 4.5, "Hill")
+    tab.reload()
+    expect tab.texts(css("tbody tr"))
+      == ["Hill Climb 3.0–4.5 km Aiko 2026 In use", "Shrine Landmark 10.0 km Ben 2026 Retired"]
+
+    tab.type("Search", "aiko")
+    expect becomes_true(2s, () => tab.count(css("tbody tr")) == 1)
+    tab.click("Hill")
+    expect tab.texts(css(".list li"))
+      == ["In 2027: leg 1 at 3.0–4.0 km, then leg 2 at 0.0–0.5 km", "In 2026: leg 1 at 3.0–4.5 km"]
+    for button in ["Edit", "Retire", "Delete"] { expect not tab.is_visible(button) }
+  })
+}
+
+test "a writer corrects a note in its own leg's distances, retires it and deletes it"
+    with scenarios, test_tabs {
+  play(() => {
+    Team { coach, ben, .. } = small_team()
+    _ = write(ben, 2026, 2, 1, 2.5, "Hill")
+    move_to(coach, 2026, [0, 3, 12, 20])
+    tab = ben.open_tab("/course/2027/legs/2")
+    tab.click("Ben · 2026, leg 2")
+    tab.click("Edit")
+    expect tab.value("At km") == "1.000"
+    tab.type("Until km", "3")
+    tab.click("Save note")
+    expect tab.is_visible("Leg 2 in 2026, 1.0–3.0 km from B")
+      and places(ben) == ["Hill 6.000 8.000"]
+
+    tab.click("Retire")
+    expect ben.send(Server.briefings.for_leg(2027, 2)).briefing.undescribed() == 10
+    tab.click("Bring back")
+    expect ben.send(Server.briefings.for_leg(2027, 2)).briefing.undescribed() == 8
+    tab.click("Delete")
+    tab.click("Delete it")
+    expect tab.address() == "/notes" and places(ben).is_empty()
   })
 }

@@ -8,6 +8,8 @@ import ./briefing_screen
 import ./course_screen
 import ./handover_screens
 import ./lineup_screen
+import ./note_screens
+import ./notebook_screen
 import ./people_screen
 import ./reset_screens
 import ./sign_in { Welcome }

@@ -41,6 +41,9 @@ pub view Shell(children: view()) in Layout {
         <NavLink href="/" sections={["", "course", "write"]}>
           <Icon name={icons.map}/>"Course"
         </NavLink>
+        <NavLink href="/notes" sections={["notes"]}>
+          <Icon name={icons.notebook_text}/>"Notebook"
+        </NavLink>
         <NavLink href="/years" sections={["years"]}><Icon name={icons.calendar}/>"Years"</NavLink>
         if @me.is_staff {
           <NavLink href="/people" sections={["people"]}><Icon name={icons.users}/>"People"</NavLink>

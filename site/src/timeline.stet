@@ -73,7 +73,9 @@ view EntryText(entry: Entry, leg: Leg) {
   <KindLabel kind={note.kind}/>
   <p class="note-text">{note.text}</p>
   <div class="row details">
-    <small class="muted">"{note.author} · {note.year}, leg {note.leg}"</small>
+    <small>
+      <a class="muted" href="/notes/{note.id}">"{note.author} · {note.year}, leg {note.leg}"</a>
+    </small>
     if note.place.from < leg.road.from {
       <span class="badge">"Begins {km(leg.road.from - note.place.from)} before this leg"</span>
     }

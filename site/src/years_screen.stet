@@ -14,7 +14,8 @@ view YearsScreen() at "/years" in Shell {
   live editions = await Server.years.list()
 
   <title>"Years"</title>
-  if road_under(@editions) is some(whole) {
+  if @editions.first() is some(newest) {
+    whole = newest.course.road().extended_over(@editions.map(edition => edition.course.road()))
     <header>
       <hgroup>
         <h1>"Handovers through the years"</h1>
@@ -33,12 +34,6 @@ view YearsScreen() at "/years" in Shell {
   } else {
     <NoCourse/>
   }
-}
-
-// The shortest stretch that has all of these courses on it.
-fn road_under(editions: [Edition]) -> Stretch? {
-  roads = editions.map(edition => edition.course.road())
-  Stretch { from: try roads.map(it => it.from).min(), to: try roads.map(it => it.to).max() }
 }
 
 view YearRow(edition: Edition, is_coach: Bool) {

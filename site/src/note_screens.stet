@@ -1,0 +1,136 @@
+// One note, with where it has fallen each year, and its writer's form for changing it.
+import calls
+import editing { Draft }
+import locale
+import router
+import widgets/dialog
+import ../../share/briefing { Entry }
+import ../../share/road { span }
+import ../../src/briefings { WritingPage }
+import ../../src/notes { NoteDetail }
+import ../../src/years { Edition }
+import ./kinds { KindLabel }
+import ./layout { Shell }
+import ./note_fields { NoteFields, whereabouts }
+import ./road_chart { Chart, KindLanes, LegsLane, NoteMark }
+
+view NoteScreen(id: Text) at "/notes/{id}" in Shell {
+  live detail = await Server.notes.one(id)
+  live editions = await Server.years.list()
+
+  (note, leg) = (@detail.note, @detail.leg)
+
+  <title>"A note by {note.author}"</title>
+  <nav><a href="/notes">"All notes"</a></nav>
+  <header>
+    <hgroup>
+      <h1>"A note by {note.author}"</h1>
+      <p>
+        "Leg {note.leg} in {note.year}, {span(note.place.measured_from(leg.road.from))} from {leg.start_name}"
+      </p>
+    </hgroup>
+    <Buttons detail={@detail}/>
+  </header>
+  if note.is_retired {
+    <p class="alert">"This note is retired, so it's left out of the briefings."</p>
+  }
+  <div class="card stack">
+    <KindLabel kind={note.kind}/>
+    <p class="note-text">{note.text}</p>
+    <small class="muted">"Written {locale.date_time(@detail.written_at)}"</small>
+  </div>
+  <EachYear detail={@detail} editions={@editions}/>
+}
+
+view Buttons(detail: NoteDetail) {
+  live decision = calls.deciding_on(detail.revision)
+
+  action delete() {
+    skip if running
+
+    is_sure = await dialog.confirm(
+      "Delete this note for good?",
+      detail: "If it's only out of date, retire it instead.",
+      accept: "Delete it",
+      is_destructive: true,
+    )
+
+    if not is_sure { return }
+    await Server.notes.delete(@decision.seen)
+    router.replace("/notes")
+  }
+
+  note = detail.note
+
+  <div class="row">
+    if detail.may_remove {
+      <button class="ghost" on.click={delete()}>"Delete"</button>
+      <button on.click={await Server.notes.set_retired(@decision.seen, not note.is_retired)}>
+        if note.is_retired { "Bring back" } else { "Retire" }
+      </button>
+    }
+    if detail.may_edit {
+      <a class="button primary" href="/notes/{note.id}/edit">"Edit"</a>
+    }
+  </div>
+}
+
+view EachYear(detail: NoteDetail, editions: [Edition]) {
+  note = detail.note
+  whole = note.place.extended_over(editions.map(edition => edition.course.road()))
+
+  <h2>"The same place, year by year"</h2>
+  <Chart whole={whole} label="The note over each year's legs" unit="Road km">
+    <KindLanes entries={[Entry { note, at: note.place }]}>
+      view mark(entry) {
+        <NoteMark whole={whole} entry={entry} href="/notes/{note.id}"/>
+      }
+    </KindLanes>
+    for edition in editions { <LegsLane whole={whole} edition={edition}/> }
+  </Chart>
+  <ul class="list">
+    for edition in editions {
+      <li><div>"In {edition.year}: {whereabouts(edition, note.place)}"</div></li>
+    }
+  </ul>
+}
+
+view EditScreen(id: Text) at "/notes/{id}/edit" in Shell {
+  live detail = await Server.notes.one(id)
+  live page = Server.briefings.for_writing(@detail.version_id, @detail.leg.number)
+
+  <title>"Edit a note"</title>
+  <hgroup>
+    <h1>"Edit a note"</h1>
+    <p>
+      "The distances are on leg {@detail.note.leg} of {@detail.note.year}, as it was when the note was written."
+    </p>
+  </hgroup>
+  if not @detail.may_edit {
+    <p class="alert">"Only its writer can change a note."</p>
+  } else if @page is some(page) {
+    <EditForm key={id} detail={@detail} page={page}/>
+  }
+}
+
+view EditForm(detail: NoteDetail, page: WritingPage) {
+  var draft = Draft.of(detail.writing)
+
+  id = detail.note.id
+
+  <form
+    class="card"
+    edits={edit @draft}
+    key={id}
+    on.submit={
+      await Server.notes.update(id, form)
+      router.return_to("/notes/{id}")
+    }
+  >
+    <NoteFields page={page} draft={edit @draft}/>
+    <footer>
+      <button class="primary">"Save note"</button>
+      <button type="button" on.click={router.return_to("/notes/{id}")}>"Cancel"</button>
+    </footer>
+  </form>
+}

@@ -32,6 +32,8 @@ pub fn first_out_of_order(points: [Point]) -> Int? {
 // Legs are numbered from 1.
 pub data Leg { key number: Int, start_name: Text, finish_name: Text, road: Stretch }
 
+pub fn Leg.route(self) -> Text { "{@start_name} to {@finish_name}" }
+
 // `at` is measured from the leg's start.
 pub fn Leg.on_road(self, at: Stretch) -> Stretch {
   Stretch { from: @road.from + at.from, to: @road.from + at.to }
@@ -64,3 +66,5 @@ pub fn Course.legs(self) -> List<Leg> { List.filled_by(@leg_count(), i => @leg(i
 pub fn Course.road(self) -> Stretch {
   Stretch { from: @points[0].km, to: @points[@leg_count()].km }
 }
+
+pub fn Course.route(self) -> Text { "{@points[0].name} to {@points[@leg_count()].name}" }

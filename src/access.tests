@@ -19,7 +19,7 @@ test "each route keeps users apart" with scenarios {
     :shared("/_calls/reset/*"),
     :shared("/_calls/years/list /_calls/years/one"),
     :shared("/_calls/notes/list /_calls/notes/one"),
-    :shared("/_calls/briefings/*"),
+    :shared("/_calls/briefings/* /_calls/overview/*"),
     :shared_input("/_calls/lineups/add_self", "version_id"),
   ])
 }

@@ -7,6 +7,7 @@ import ./years
 import ./briefings
 import ./lineups
 import ./notes
+import ./overview
 import ./people
 import ./reset
 import ./state { database }
@@ -25,6 +26,7 @@ pub fn add(edit router: backend.Router) {
   briefings.add_routes(edit router)
   lineups.add_routes(edit router)
   notes.add_routes(edit router)
+  overview.add_routes(edit router)
   people.add_routes(edit router)
   reset.add_routes(edit router)
   backend.add_sign_out(edit router, database)

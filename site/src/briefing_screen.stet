@@ -5,7 +5,7 @@ import ../../share/road { km, span }
 import ../../src/briefings { LegPage }
 import ../../src/lineups
 import ./layout { Shell }
-import ./road_chart { LegChart, route }
+import ./road_chart { LegChart }
 import ./timeline { Timeline }
 
 view BriefingScreen(year: Int, number: Int) at "/course/{year}/legs/{number}" in Shell {
@@ -17,7 +17,7 @@ view BriefingScreen(year: Int, number: Int) at "/course/{year}/legs/{number}" in
   <LegLinks year={year} number={number} count={@page.edition.course.leg_count()}/>
   <header>
     <hgroup>
-      <h1>"Leg {number}: {route(briefing.leg)}"</h1>
+      <h1>"Leg {number}: {briefing.leg.route()}"</h1>
       <p>"The {year} briefing. Distances are measured from {briefing.leg.start_name}."</p>
     </hgroup>
     <Buttons page={@page}/>

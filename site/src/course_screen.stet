@@ -1,37 +1,130 @@
 // One year's course at a glance.
 import icons { Icon }
-import ../../src/account
-import ../../src/years
+import ../../share/briefing { Briefing }
+import ../../share/note { Note }
+import ../../share/road { km, span }
+import ../../src/account { Me }
+import ../../src/overview { Overview }
+import ./kinds { KindIcon }
 import ./layout { Shell }
-import ./road_chart { Chart, LegsLane }
+import ./legs_table { LegsTable }
+import ./road_chart { Chart, GapLane, KindLanes, LegsLane, Mark, NoteMark }
 
 view ThisYear() at "/" in Shell {
-  live editions = await Server.years.list()
+  live me = await Server.account.me()
+  live found = await Server.overview.of_year(none)
 
-  if @editions.first() is some(edition) { <CourseView edition={edition}/> } else { <NoCourse/> }
+  <CourseView found={@found} me={@me}/>
 }
 
 view OneYear(year: Int) at "/course/{year}" in Shell {
-  live edition = await Server.years.one(year)
+  live me = await Server.account.me()
+  live found = await Server.overview.of_year(year)
 
-  <CourseView edition={@edition}/>
+  <CourseView found={@found} me={@me}/>
 }
 
-view CourseView(edition: years.Edition) {
-  <h1>"The {edition.year} course"</h1>
-  <Chart whole={edition.course.road()} label="The course" unit="Road km">
-    <LegsLane whole={edition.course.road()} edition={edition}/>
+view CourseView(found: Overview?, me: Me) {
+  if found is some(page) {
+    <Heading page={page} me={me}/>
+    if page.own_leg is some(number) {
+      <OwnLeg year={page.edition.year} briefing={page.legs[number - 1].briefing}/>
+    }
+    <dl class="stats">
+      <div><dt>"Length"</dt><dd>{km(page.edition.course.road().length())}</dd></div>
+      <div><dt>"Legs"</dt><dd>"{page.legs.size}"</dd></div>
+      <div><dt>"Notes"</dt><dd>"{page.on_course.size}"</dd></div>
+      <div><dt>"Undescribed"</dt><dd>{km(page.legs.sum(it => it.briefing.undescribed()))}</dd></div>
+    </dl>
+    <CourseChart page={page}/>
+    <h2>"The briefings"</h2>
+    <LegsTable year={page.edition.year} legs={page.legs}/>
+    if not page.off_course.is_empty() { <OffCourse notes={page.off_course}/> }
+  } else {
+    <NoCourse is_coach={me.is_coach}/>
+  }
+}
+
+view Heading(page: Overview, me: Me) {
+  year = page.edition.year
+
+  <title>"The {year} course"</title>
+  <header>
+    <hgroup>
+      <h1>"The {year} course"</h1>
+      <p>{page.edition.course.route()}</p>
+    </hgroup>
+    if me.is_staff {
+      <a class="button" href="/course/{year}/lineup">"Pick the lineup"</a>
+    }
+    if me.is_coach {
+      <a class="button" href="/years/{year}/edit">"Move handovers"</a>
+    }
+  </header>
+}
+
+view OwnLeg(year: Int, briefing: Briefing) {
+  leg = briefing.leg
+
+  <div class="own-leg row">
+    <hgroup>
+      <h2>"Leg {leg.number} is yours"</h2>
+      <p>
+        "{leg.route()} · {km(leg.road.length())} · {briefing.entries.size.with_noun("note", "notes")}"
+      </p>
+    </hgroup>
+    <a class="button primary" href="/course/{year}/legs/{leg.number}">"Read your briefing"</a>
+  </div>
+}
+
+view CourseChart(page: Overview) {
+  whole = page.edition.course.road()
+
+  <Chart whole={whole} label="The course at a glance" unit="Road km">
+    <LegsLane whole={whole} edition={page.edition} own_leg={page.own_leg}/>
+    <KindLanes entries={page.on_course}>
+      view mark(entry) {
+        <NoteMark whole={whole} entry={entry} href="/notes/{entry.note.id}"/>
+      }
+    </KindLanes>
+    <GapLane>
+      for summary in page.legs key summary.briefing.leg.number {
+        leg = summary.briefing.leg
+        for gap in summary.briefing.gaps key gap.from.units {
+          <Mark
+            whole={whole}
+            at={leg.on_road(gap)}
+            label="Undescribed, leg {leg.number} at {span(gap)}"
+            href="/course/{page.edition.year}/legs/{leg.number}#gap-{gap.from.units}"
+            class="gap"
+          />
+        }
+      }
+    </GapLane>
   </Chart>
 }
 
-pub view NoCourse() {
-  live me = Server.account.me()
+view OffCourse(notes: [Note]) {
+  <hgroup>
+    <h2>"Off this course"</h2>
+    <p>"These are before the start or after the finish. They'll be back if the race is."</p>
+  </hgroup>
+  <ul class="list off-course">
+    for note in notes {
+      <li>
+        <KindIcon kind={note.kind}/>
+        <div><a href="/notes/{note.id}">{note.excerpt()}</a></div>
+      </li>
+    }
+  </ul>
+}
 
+pub view NoCourse(is_coach: Bool) {
   <div class="empty">
     <Icon name={icons.route}/>
     <h2>"No course yet"</h2>
     <p>"The notebook opens once a coach has entered a year's handover points."</p>
-    if @me?.is_coach == true {
+    if is_coach {
       <a class="button primary" href="/years/new">"Enter the first course"</a>
     }
   </div>

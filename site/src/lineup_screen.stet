@@ -9,7 +9,6 @@ import ../../src/lineups
 import ../../src/people { Person }
 import ../../src/years
 import ./layout { Shell }
-import ./road_chart { route }
 
 view LineupScreen(year: Int) at "/course/{year}/lineup" in Shell {
   live edition = await Server.years.one(year)
@@ -58,7 +57,7 @@ view RunnerField(leg: Leg, team: List<Option>, edit runner_id: Draft<Text?>) {
       options={team.filter(option => text_search.contains(option.label, @search))}
       on.search={@search = value}
     />
-    <small class="muted">"{route(leg)} · {km(leg.road.length())}"</small>
+    <small class="muted">"{leg.route()} · {km(leg.road.length())}"</small>
   </div>
 }
 

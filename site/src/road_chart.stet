@@ -2,7 +2,6 @@
 // that the drawing covers.
 import icons { Icon }
 import ../../share/briefing { Briefing, Entry }
-import ../../share/course { Leg }
 import ../../share/note { Kind }
 import ../../share/road { Km, Stretch, km, span }
 import ../../src/years { Edition }
@@ -54,7 +53,7 @@ pub view LegsLane(whole: Stretch, edition: Edition, own_leg: Int? = none) {
       <Mark
         whole={whole}
         at={leg.road}
-        label="{edition.year}, leg {leg.number}: {route(leg)}, {km(leg.road.length())}"
+        label="{edition.year}, leg {leg.number}: {leg.route()}, {km(leg.road.length())}"
         href="/course/{edition.year}/legs/{leg.number}"
         class={if own_leg == leg.number { "leg own" } else { "leg" }}
       >
@@ -122,8 +121,6 @@ pub view LegChart(briefing: Briefing) {
     </GapLane>
   </Chart>
 }
-
-pub fn route(leg: Leg) -> Text { "{leg.start_name} to {leg.finish_name}" }
 
 fn percent(distance: Km, whole: Stretch) -> F64 {
   F64(distance.units * 10_000 / whole.length().units) / 100.0

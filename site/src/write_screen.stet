@@ -10,7 +10,6 @@ import ../../src/briefings { WritingPage }
 import ../../src/notes
 import ./layout { Shell }
 import ./note_fields { NoteFields }
-import ./road_chart { route }
 
 view WriteScreen(
   version_id: Text,
@@ -36,7 +35,7 @@ view WriteScreen(
   </nav>
   <hgroup>
     <h1>"Add notes to leg {number}, {year}"</h1>
-    <p>"{route(leg)}, {km(leg.road.length())}. Give the distances as your watch showed them."</p>
+    <p>"{leg.route()}, {km(leg.road.length())}. Give the distances as your watch showed them."</p>
   </hgroup>
   <Warning page={@page}/>
   <form

@@ -32,7 +32,7 @@ view YearsScreen() at "/years" in Shell {
       for edition in @editions { <YearRow edition={edition} is_coach={@me.is_coach}/> }
     </ul>
   } else {
-    <NoCourse/>
+    <NoCourse is_coach={@me.is_coach}/>
   }
 }
 
@@ -54,12 +54,11 @@ view YearRow(edition: Edition, is_coach: Bool) {
 
   (year, course) = (edition.year, edition.course)
   legs = course.leg_count().with_noun("leg", "legs")
-  (start, finish) = (course.points[0], course.points[course.leg_count()])
 
   <li>
     <div>
       <a href="/course/{year}"><strong>"The {year} course"</strong></a>
-      <small>"{legs} · {km(course.road().length())} · {start.name} to {finish.name}"</small>
+      <small>"{legs} · {km(course.road().length())} · {course.route()}"</small>
     </div>
     if is_coach {
       <a class="button small" href="/years/{year}/edit" aria-label="Move {year}'s handovers">

@@ -1,0 +1,47 @@
+// A year's legs, with how much is known about each.
+import fields
+import extra/data_table { column }
+import ../../share/road { Km, km }
+import ../../src/overview { LegSummary }
+
+data LegRow { number: Int, route: Text, runner: Text?, length: Km, notes: Int, undescribed: Km }
+
+LegRow is fields.Fields
+
+fn LegRow.new(summary: LegSummary) -> LegRow {
+  LegSummary { briefing, runner } = summary
+  LegRow {
+    number: briefing.leg.number,
+    route: briefing.leg.route(),
+    runner: runner?.name,
+    length: briefing.leg.road.length(),
+    notes: briefing.entries.size,
+    undescribed: briefing.undescribed(),
+  }
+}
+
+pub view LegsTable(year: Int, legs: [LegSummary]) {
+  live rows = legs.map(summary => LegRow(summary))
+  live columns = [
+    column("route", "Leg", sortable: false, cell_class: "wrap"),
+    column("runner", "Runner"),
+    column("length", "Length"),
+    column("notes", "Notes"),
+    column("undescribed", "Undescribed"),
+  ]
+  live table = data_table.table(@rows, row => "{row.number}", @columns, is_paged: false)
+
+  <data_table.Table table={@table} label="Legs">
+    view cell(row, field) {
+      match field {
+        "route" => <a class="row-link" href="/course/{year}/legs/{row.number}">
+          "Leg {row.number}: {row.route}"
+        </a>
+        "runner" => <span class.muted={row.runner is none}>{row.runner else "Nobody yet"}</span>
+        "length" => "{km(row.length)}"
+        "undescribed" => "{km(row.undescribed)}"
+        else => "{row.notes}"
+      }
+    }
+  </data_table.Table>
+}

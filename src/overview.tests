@@ -1,0 +1,34 @@
+import test_tabs { css }
+import server/scenarios
+import ./main { play }
+import ./notes { as_seen }
+import ./team { Team, small_team, write }
+import ./years { drawn_at, move_to }
+
+test "the course counts a shared note once, and keeps one that's now off it"
+    with scenarios, test_tabs {
+  play(() => {
+    Team { coach, aiko, ben, chie } = small_team()
+    _ = write(aiko, 2026, 1, 0, 2, "Moat")
+    _ = write(aiko, 2026, 1, 1, 4.5, "Hill")
+    ben.send(Server.notes.set_retired(as_seen(ben, write(ben, 2026, 2, 1, 4, "Roadworks")), true))
+    move_to(coach, 2027, [2, 4, 14, 22])
+
+    tab = chie.open_tab("/")
+    expect tab.texts(css(".own-leg hgroup")) == ["Leg 2 is yours B to C · 10.0 km · 1 note"]
+    expect tab.texts(css(".stats dd")) == ["20.0 km", "3", "1", "17.5 km"]
+    expect tab.texts(css("tbody tr", showing: "Leg")) == [
+      "Leg 1: A to B Ben 2.0 km 1 0.0 km",
+      "Leg 2: B to C Chie 10.0 km 1 9.5 km",
+      "Leg 3: C to D Nobody yet 8.0 km 0 8.0 km",
+    ]
+    expect tab.texts(css(".off-course li")) == ["Moat"]
+    expect drawn_at(tab, "Climb, 2.0–4.5 km: Hill") == "left: 0%; width: 12.5%;"
+    expect drawn_at(tab, "Undescribed, leg 2 at 0.5–10.0 km") == "left: 12.5%; width: 47.5%;"
+    expect not tab.is_visible("Move handovers") and not tab.is_visible("Pick the lineup")
+
+    tab.visit("/course/2026")
+    expect tab.texts(css(".stats dd")) == ["20.0 km", "3", "2", "15.5 km"]
+    expect tab.count(css(".own-leg")) == 0
+  })
+}

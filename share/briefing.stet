@@ -60,9 +60,7 @@ pub fn part_on(leg: Stretch, place: Stretch) -> Stretch? {
     }
   }
 
-  (from, to) = (max(leg.from, place.from), min(leg.to, place.to))
-  if from > to or (from == to and not place.is_spot()) { return none }
-  Stretch { from, to }.measured_from(leg.from)
+  (try place.clipped_to(leg)).measured_from(leg.from)
 }
 
 // ## No distance is lost at a handover

@@ -21,6 +21,12 @@ pub fn Stretch.extended_over(self, others: [Stretch]) -> Stretch {
   Stretch { from, to }
 }
 
+// The part that's within `bounds`. A spot on their edge is, and a stretch that only touches isn't.
+pub fn Stretch.clipped_to(self, bounds: Stretch) -> Stretch? {
+  (from, to) = (max(@from, bounds.from), min(@to, bounds.to))
+  if from < to or (from == to and @is_spot()) { Stretch { from, to } } else { none }
+}
+
 pub fn Stretch.measured_from(self, start: Km) -> Stretch {
   Stretch { from: @from - start, to: @to - start }
 }

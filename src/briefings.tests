@@ -13,7 +13,7 @@ fn team_with_notes() -> Team {
   team
 }
 
-pub fn timeline(tab: BrowserTab) -> List<Text> { tab.texts(css(".timeline > li")) }
+fn timeline(tab: BrowserTab) -> List<Text> { tab.texts(css(".timeline > li")) }
 
 test "last year's notes are measured from this year's start" with scenarios, test_tabs {
   play(() => {
@@ -22,11 +22,11 @@ test "last year's notes are measured from this year's start" with scenarios, tes
     expect timeline(tab) == [
       "0.0 km Take the sash at B",
       "0.0–0.5 km Climb Hill Aiko · 2026, leg 1 Begins 1.0 km before this leg",
-      "0.5–2.0 km Nobody has described these 1.5 km.",
+      "0.5–2.0 km Nobody has described these 1.5 km. Ask Ben. Describe it",
       "2.0–5.0 km Wind Headwind Ben · 2026, leg 2",
-      "5.0–6.0 km Nobody has described these 1.0 km.",
+      "5.0–6.0 km Nobody has described these 1.0 km. Ask Ben.",
       "6.0 km Landmark Shrine Ben · 2026, leg 2",
-      "6.0–10.0 km Nobody has described these 4.0 km.",
+      "6.0–10.0 km Nobody has described these 4.0 km. Ask Ben.",
       "10.0 km Hand over at C",
     ]
     expect tab.texts(css(".other-runs li"))
@@ -37,7 +37,7 @@ test "last year's notes are measured from this year's start" with scenarios, tes
     tab.click("← Leg 1")
     expect timeline(tab) == [
       "0.0 km Start at A",
-      "0.0–3.0 km Nobody has described these 3.0 km.",
+      "0.0–3.0 km Nobody has described these 3.0 km. Describe it",
       "3.0–4.0 km Climb Hill Aiko · 2026, leg 1 Goes on 0.5 km past this leg",
       "4.0 km Hand over at B",
     ]

@@ -1,8 +1,7 @@
 // One year's whole course.
 import server/backend { User }
-import ../share/briefing { Briefing, Entry, brief, part_on }
+import ../share/briefing { Briefing, Entry, brief }
 import ../share/note { Note }
-import ../share/road { Stretch }
 import ./access
 import ./lineups { Teammate }
 import ./state { State }
@@ -32,12 +31,8 @@ export query of_year(user: User, db: State, year: Int?) -> Overview? {
   Overview {
     edition,
     legs,
-    on_course: in_use.filter_map(note => clipped_to(road, note)),
-    off_course: in_use.filter(note => part_on(road, note.place) is none),
+    on_course: in_use.filter_map(note => note.place.clipped_to(road).map(at => Entry { note, at })),
+    off_course: in_use.filter(note => note.place.clipped_to(road) is none),
     own_leg: db.leg_run_by(edition.version_id, user.id),
   }
-}
-
-fn clipped_to(road: Stretch, note: Note) -> Entry? {
-  Entry { note, at: (try part_on(road, note.place)).measured_from(-road.from) }
 }

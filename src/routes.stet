@@ -3,6 +3,7 @@ import server/backend
 import server/http
 import ./account
 import ./account_mail
+import ./wanted
 import ./years
 import ./briefings
 import ./lineups
@@ -22,6 +23,7 @@ pub fn config() -> http.Config {
 // A file's add_routes serves its queries and mutations.
 pub fn add(edit router: backend.Router) {
   account.add_routes(edit router)
+  wanted.add_routes(edit router)
   years.add_routes(edit router)
   briefings.add_routes(edit router)
   lineups.add_routes(edit router)

@@ -5,16 +5,19 @@ import ../../share/note { Note }
 import ../../share/road { km, span }
 import ../../src/account { Me }
 import ../../src/overview { Overview }
+import ../../src/wanted
 import ./kinds { KindIcon }
 import ./layout { Shell }
 import ./legs_table { LegsTable }
+import ./own_runs { OwnRuns }
 import ./road_chart { Chart, GapLane, KindLanes, LegsLane, Mark, NoteMark }
 
 view ThisYear() at "/" in Shell {
   live me = await Server.account.me()
   live found = await Server.overview.of_year(none)
+  live runs = await Server.wanted.from_me()
 
-  <CourseView found={@found} me={@me}/>
+  <CourseView found={@found} me={@me}><OwnRuns runs={@runs}/></CourseView>
 }
 
 view OneYear(year: Int) at "/course/{year}" in Shell {
@@ -24,7 +27,7 @@ view OneYear(year: Int) at "/course/{year}" in Shell {
   <CourseView found={@found} me={@me}/>
 }
 
-view CourseView(found: Overview?, me: Me) {
+view CourseView(found: Overview?, me: Me, children: view()) {
   if found is some(page) {
     <Heading page={page} me={me}/>
     if page.own_leg is some(number) {
@@ -39,6 +42,7 @@ view CourseView(found: Overview?, me: Me) {
     <CourseChart page={page}/>
     <h2>"The briefings"</h2>
     <LegsTable year={page.edition.year} legs={page.legs}/>
+    children()
     if not page.off_course.is_empty() { <OffCourse notes={page.off_course}/> }
   } else {
     <NoCourse is_coach={me.is_coach}/>

@@ -1,9 +1,10 @@
 // A leg's notes and gaps, in the order that its runner will meet them.
-import ../../share/briefing { Briefing, Entry }
+import ../../share/briefing { Briefing, Entry, part_on }
 import ../../share/course { Leg }
 import ../../share/road { Stretch, km, span }
 import ../../src/briefings { LegPage }
 import ./kinds { KindLabel }
+import ./own_runs { write_link }
 
 type Step = note(Entry) | gap(Stretch)
 
@@ -49,7 +50,9 @@ pub view Timeline(page: LegPage) {
         >
           <EntryText entry={entry} leg={leg}/>
         </Row>
-        :gap(at) => <Row at={at} id="gap-{at.from.units}" class="gap"><GapText at={at}/></Row>
+        :gap(at) => <Row at={at} id="gap-{at.from.units}" class="gap">
+          <GapText at={at} page={page}/>
+        </Row>
       }
     }
     <Row at={Stretch { from: leg.road.length(), to: leg.road.length() }} class="handover">
@@ -85,8 +88,41 @@ view EntryText(entry: Entry, leg: Leg) {
   </div>
 }
 
-view GapText(at: Stretch) {
+view GapText(at: Stretch, page: LegPage) {
+  names = whom_to_ask(page, at)
+
   <div class="row unknown">
-    <p>"Nobody has described these {km(at.length())}."</p>
+    <p>
+      "Nobody has described these {km(at.length())}."
+      if not names.is_empty() { " Ask {names.join(" or ")}." }
+    </p>
+    if link_to_describe(page, at) is some(link) {
+      <a class="end screen-only" href={link}>"Describe it"</a>
+    }
   </div>
+}
+
+const max_to_ask = 3
+
+// The other people who have most recently had some of the gap in their leg.
+fn whom_to_ask(page: LegPage, gap: Stretch) -> List<Text> {
+  place = page.briefing.leg.on_road(gap)
+  var names = List<Text>()
+  for run in page.runs.filter(it => not it.is_own and it.leg.road.overlaps(place)) {
+    if run.year != page.edition.year and not names.has(run.runner.name) {
+      names.push(run.runner.name)
+    }
+  }
+
+  names.truncate(max_to_ask)
+  names
+}
+
+// Someone who can't write on this leg may have run some of the gap in another year.
+fn link_to_describe(page: LegPage, gap: Stretch) -> Href? {
+  leg = page.briefing.leg
+  if page.may_write { return write_link(page.edition.version_id, leg.number, gap) }
+  place = leg.on_road(gap)
+  run = try page.runs.first_where(it => it.is_own and it.leg.road.overlaps(place))
+  write_link(run.version_id, run.leg.number, try part_on(run.leg.road, place))
 }

@@ -40,8 +40,13 @@ pub fn figure(distance: Km) -> Text {
 pub fn km(distance: Km) -> Text { "{figure(distance)} km" }
 
 pub fn span(stretch: Stretch) -> Text {
-  if stretch.is_spot() { km(stretch.from) } else { "{figure(stretch.from)}–{km(stretch.to)}" }
+  if stretch.is_spot() { return km(stretch.from) }
+
+  // A dash is hard to read beside a minus sign.
+  joiner = if stretch.from < 0 { " to " } else { "–" }
+  "{figure(stretch.from)}{joiner}{km(stretch.to)}"
 }
 
 expect km(3) == "3.0 km" and km(10) == "10.0 km" and km(0) == "0.0 km"
 expect km(21.097) == "21.097 km" and km(-0.25) == "-0.25 km"
+expect span(Stretch { from: -1.2, to: -0.6 }) == "-1.2 to -0.6 km"

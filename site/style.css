@@ -8,8 +8,10 @@
   --sash: light-dark(#c2381f, #ff8a6e);
 }
 
+form.full { max-width: none }
 .columns.top { align-items: start }
 .tiles { display: grid; grid-template-columns: repeat(auto-fill, minmax(min(19rem, 100%), 1fr)); gap: 1rem }
+.tiles input { width: 100%; margin-block: 0.25rem }
 .with-aside { display: grid; align-items: start; gap: 3rem; padding-top: 1.25rem }
 @media screen and (width >= 60rem) { .with-aside { grid-template-columns: minmax(0, 1fr) 19rem } }
 @media print { .screen-only { display: none } }
@@ -21,7 +23,14 @@
 .kind-landmark { --kind: light-dark(#8f6400, #e6bd4f) }
 .kind-surface { --kind: light-dark(#566270, #aab6c4) }
 .kind-tactics { --kind: light-dark(#b42d6e, #f58cbc) }
-.kind { display: inline-flex; align-items: center; gap: 0.35rem; color: var(--kind); font-weight: 600 }
+.kind {
+  display: inline-flex;
+  align-items: center;
+  gap: 0.35rem;
+  color: var(--kind);
+  font-weight: 600;
+  vertical-align: top;
+}
 .note-text { max-width: 65ch; font-size: 1rem; white-space: pre-line; overflow-wrap: anywhere }
 
 .welcome {

@@ -33,7 +33,7 @@ test "the first screen asks only about road that's still raced" with scenarios, 
     Team { coach, ben, .. } = small_team()
     move_to(coach, 2027, [5.5, 6, 11])
     _ = write(ben, 2026, 2, 0.5, 4, "Headwind")
-    expect ben.open_tab("/").texts(css(".own-runs article")) == [
+    expect ben.open_tab("/").texts(css(".own-runs .card")) == [
       "Your leg 1, 2027 A to B It has no gaps on this year's course.",
       "Your leg 2, 2026 B to C This year's team has nothing on: 4.0–6.0 km",
     ]

@@ -2,7 +2,7 @@
 import icons { Icon }
 import ../../share/briefing { Briefing }
 import ../../share/note { Note }
-import ../../share/road { km, span }
+import ../../share/road { Stretch, km, span }
 import ../../src/account { Me }
 import ../../src/overview { Overview }
 import ../../src/wanted
@@ -10,14 +10,14 @@ import ./kinds { KindIcon }
 import ./layout { Shell }
 import ./legs_table { LegsTable }
 import ./own_runs { OwnRuns }
-import ./road_chart { Chart, GapLane, KindLanes, LegsLane, Mark, NoteMark }
+import ./road_chart { Chart, GapLane, Guides, KindLanes, LegsLane, Mark, NoteMark }
 
 view ThisYear() at "/" in Shell {
   live me = await Server.account.me()
   live found = await Server.overview.of_year(none)
   live runs = await Server.wanted.from_me()
 
-  <CourseView found={@found} me={@me}><OwnRuns runs={@runs}/></CourseView>
+  <CourseView found={@found} me={@me}><section><OwnRuns runs={@runs}/></section></CourseView>
 }
 
 view OneYear(year: Int) at "/course/{year}" in Shell {
@@ -43,7 +43,7 @@ view CourseView(found: Overview?, me: Me, children: view()) {
     <h2>"The briefings"</h2>
     <LegsTable year={page.edition.year} legs={page.legs}/>
     children()
-    if not page.off_course.is_empty() { <OffCourse notes={page.off_course}/> }
+    if not page.off_course.is_empty() { <section><OffCourse notes={page.off_course}/></section> }
   } else {
     <NoCourse is_coach={me.is_coach}/>
   }
@@ -84,7 +84,10 @@ view OwnLeg(year: Int, briefing: Briefing) {
 view CourseChart(page: Overview) {
   whole = page.edition.course.road()
 
+  handovers = page.edition.course.points.map(point => Stretch { from: point.km, to: point.km })
+
   <Chart whole={whole} label="The course at a glance" unit="Road km">
+    <Guides whole={whole} stretches={handovers}/>
     <LegsLane whole={whole} edition={page.edition} own_leg={page.own_leg}/>
     <KindLanes entries={page.on_course}>
       view mark(entry) {

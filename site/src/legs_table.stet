@@ -24,10 +24,10 @@ pub view LegsTable(year: Int, legs: [LegSummary]) {
   live rows = legs.map(summary => LegRow(summary))
   live columns = [
     column("route", "Leg", sortable: false, cell_class: "wrap"),
-    column("runner", "Runner"),
-    column("length", "Length"),
-    column("notes", "Notes"),
-    column("undescribed", "Undescribed"),
+    column("runner", "Runner", width: 180),
+    column("length", "Length", width: 120),
+    column("notes", "Notes", width: 100),
+    column("undescribed", "Undescribed", width: 140),
   ]
   live table = data_table.table(@rows, row => "{row.number}", @columns, is_paged: false)
 

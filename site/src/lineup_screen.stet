@@ -23,7 +23,7 @@ view LineupScreen(year: Int) at "/course/{year}/lineup" in Shell {
     <p>"Each runner can write notes on their own leg. Leave a leg empty if you don't know yet."</p>
   </hgroup>
   <form
-    class="card"
+    class="card full"
     edits={edit @draft}
     key={year}
     on.submit={

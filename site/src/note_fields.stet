@@ -1,5 +1,6 @@
 // The fields for writing or editing a note.
 import editing { Draft }
+import icons { Icon }
 import widgets/range_slider { Range }
 import ../../share/briefing { part_on }
 import ../../share/note { Kind, Writing }
@@ -105,7 +106,10 @@ view PlacePicker(page: WritingPage, typed: Stretch?, on.pick: Stretch) {
       }
     </GapLane>
     <Lane>
-      view label() { <strong>"Yours"</strong> }
+      view label() {
+        <Icon name={icons.pencil}/>
+        <strong class="wide-only">"Your note"</strong>
+      }
       <range_slider.Slider
         class="slider"
         aria-label="Where your note goes"

@@ -12,7 +12,7 @@ import ../../src/years { Edition }
 import ./kinds { KindLabel }
 import ./layout { Shell }
 import ./note_fields { NoteFields, whereabouts }
-import ./road_chart { Chart, KindLanes, LegsLane, NoteMark }
+import ./road_chart { Chart, Guides, KindLanes, LegsLane, NoteMark }
 
 view NoteScreen(id: Text) at "/notes/{id}" in Shell {
   live detail = await Server.notes.one(id)
@@ -87,6 +87,7 @@ view EachYear(detail: NoteDetail, editions: [Edition]) {
       }
     </KindLanes>
     for edition in editions { <LegsLane whole={whole} edition={edition}/> }
+    <Guides whole={whole} stretches={[note.place]}/>
   </Chart>
   <ul class="list">
     for edition in editions {
@@ -119,7 +120,7 @@ view EditForm(detail: NoteDetail, page: WritingPage) {
   id = detail.note.id
 
   <form
-    class="card"
+    class="card full"
     edits={edit @draft}
     key={id}
     on.submit={

@@ -23,7 +23,7 @@ pub view OwnRuns(runs: [OwnRun]) {
 view RunCard(own: OwnRun) {
   (run, leg) = (own.run, own.run.leg)
 
-  <article class="card stack">
+  <div class="card stack">
     <hgroup>
       <h3>
         <a href="/course/{run.year}/legs/{leg.number}">"Your leg {leg.number}, {run.year}"</a>
@@ -44,5 +44,5 @@ view RunCard(own: OwnRun) {
         </a>
       }
     </div>
-  </article>
+  </div>
 }

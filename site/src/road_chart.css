@@ -1,4 +1,5 @@
 .chart {
+  position: relative;
   display: grid;
   grid-template-columns: auto minmax(0, 1fr);
   gap: 0.25rem 1rem;
@@ -59,6 +60,14 @@
   text-decoration: none;
 }
 .mark.own { background: var(--sash); color: var(--background) }
+
+.guides { position: absolute; grid-column: 2 / 3; inset: 1rem 0 2.125rem; pointer-events: none }
+.guides span {
+  position: absolute;
+  inset-block: 0;
+  min-width: 1px;
+  background: color-mix(in srgb, var(--sash) 45%, transparent);
+}
 
 .axis .track { border-top: 1px solid var(--muted-foreground); background: none; margin-top: 0.25rem }
 .tick {

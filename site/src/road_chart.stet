@@ -45,6 +45,18 @@ pub view Mark(whole: Stretch, at: Stretch, label: Str, children: view(), ...a) {
   </a>
 }
 
+// Shades each stretch through all the lanes. A spot is drawn as a line.
+pub view Guides(whole: Stretch, stretches: [Stretch]) {
+  <div class="guides" aria-hidden="true">
+    for i, at in stretches key i {
+      <span
+        style.left="{percent(at.from - whole.from, whole)}%"
+        style.width="{percent(at.length(), whole)}%"
+      ></span>
+    }
+  </div>
+}
+
 // One year's legs, each of which links to its briefing.
 pub view LegsLane(whole: Stretch, edition: Edition, own_leg: Int? = none) {
   <Lane>

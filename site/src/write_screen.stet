@@ -39,7 +39,7 @@ view WriteScreen(
   </hgroup>
   <Warning page={@page}/>
   <form
-    class="card"
+    class="card full"
     edits={edit @draft}
     key={1}
     on.submit={

@@ -73,3 +73,12 @@ test "a member puts their name on an old leg, and takes it off" with scenarios, 
     expect tab.texts(css(".stats dd"))[0] == "Nobody yet"
   })
 }
+
+test "a target pace gives the time at which each note begins" with scenarios, test_tabs {
+  play(() => {
+    tab = team_with_notes().chie.open_tab("/course/2027/legs/2")
+    tab.type("Target pace", "3:20")
+    expect tab.texts(css(".entry .time")) == ["0:00", "6:40", "20:00"]
+    expect tab.texts(css(".handover .time")) == ["0:00", "33:20"]
+  })
+}

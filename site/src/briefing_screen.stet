@@ -5,10 +5,16 @@ import ../../share/road { km, span }
 import ../../src/briefings { LegPage }
 import ../../src/lineups
 import ./layout { Shell }
+import ./pace
 import ./road_chart { LegChart }
 import ./timeline { Timeline }
 
-view BriefingScreen(year: Int, number: Int) at "/course/{year}/legs/{number}" in Shell {
+// The target pace is in the address, so a coach can send a runner a link that has it.
+view BriefingScreen(
+  year: Int,
+  number: Int,
+  edit target: Text = "",
+) at "/course/{year}/legs/{number}" in Shell {
   live page = await Server.briefings.for_leg(year, number)
 
   briefing = @page.briefing
@@ -30,7 +36,14 @@ view BriefingScreen(year: Int, number: Int) at "/course/{year}/legs/{number}" in
   </dl>
   <LegChart briefing={briefing}/>
   <div class="with-aside">
-    <Timeline page={@page}/>
+    <div class="stack">
+      <label class="pace screen-only">
+        "Target pace"
+        <input placeholder="3:20" aria-label="Target pace" value={edit @target}/>
+        <small>"Minutes and seconds per km, to see when you'll reach each note."</small>
+      </label>
+      <Timeline page={@page} pace={pace.read(@target)}/>
+    </div>
     <aside class="stack screen-only"><OtherRuns page={@page}/></aside>
   </div>
 }

@@ -18,6 +18,7 @@ li {
 }
 
 .distance { font-weight: 600; font-variant-numeric: tabular-nums; text-align: end; white-space: nowrap }
+.time { display: block; color: var(--primary-text) }
 li:target .distance { color: var(--sash) }
 
 .body {

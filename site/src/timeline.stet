@@ -5,6 +5,7 @@ import ../../share/road { Stretch, km, span }
 import ../../src/briefings { LegPage }
 import ./kinds { KindLabel }
 import ./own_runs { write_link }
+import ./pace { Pace }
 
 type Step = note(Entry) | gap(Stretch)
 
@@ -27,12 +28,12 @@ fn steps(briefing: Briefing) -> List<Step> {
   all.sorted_by(step => (step.at().from, step.at().to))
 }
 
-pub view Timeline(page: LegPage) {
+pub view Timeline(page: LegPage, pace: Pace?) {
   leg = page.briefing.leg
   is_last = leg.number == page.edition.course.leg_count()
 
   <ol class="timeline" aria-label="Briefing">
-    <Row at={Stretch { from: 0, to: 0 }} class="handover">
+    <Row pace={pace} at={Stretch { from: 0, to: 0 }} class="handover">
       <strong>
         if leg.number == 1 {
           "Start at {leg.start_name}"
@@ -44,18 +45,23 @@ pub view Timeline(page: LegPage) {
     for step in steps(page.briefing) key step.id() {
       match step {
         :note(entry) => <Row
+          pace={pace}
           at={entry.at}
           id="note-{entry.note.id}"
           class="entry kind-{entry.note.kind.name}"
         >
           <EntryText entry={entry} leg={leg}/>
         </Row>
-        :gap(at) => <Row at={at} id="gap-{at.from.units}" class="gap">
+        :gap(at) => <Row pace={pace} at={at} id="gap-{at.from.units}" class="gap">
           <GapText at={at} page={page}/>
         </Row>
       }
     }
-    <Row at={Stretch { from: leg.road.length(), to: leg.road.length() }} class="handover">
+    <Row
+      pace={pace}
+      at={Stretch { from: leg.road.length(), to: leg.road.length() }}
+      class="handover"
+    >
       <strong>
         if is_last { "Finish at {leg.finish_name}" } else { "Hand over at {leg.finish_name}" }
       </strong>
@@ -63,9 +69,12 @@ pub view Timeline(page: LegPage) {
   </ol>
 }
 
-view Row(at: Stretch, children: view(), ...li) {
+view Row(pace: Pace?, at: Stretch, children: view(), ...li) {
   <li ...>
-    <div class="distance">{span(at)}</div>
+    <div class="distance">
+      {span(at)}
+      if pace is some(target) { <small class="time">{target.time_at(at.from)}</small> }
+    </div>
     <div class="body">children()</div>
   </li>
 }

@@ -36,6 +36,14 @@ test "only staff can tell what a member's email address is" with scenarios {
       () => coach.post_call(Server.people.invite("Ann", "ann@example.com", :member)),
       () => coach.post_call(Server.people.invite("Ann", "amy@example.com", :member)),
     )
+
+    // The test can't make up a valid course, so Bo tries these calls here.
+    add_year(coach, 2026, [0, 5])
+    expect add_year(bo, 2027, [0, 5]) fails _
+    lineup = coach.send(Server.lineups.of_year(2026))
+    expect bo.send(Server.lineups.save(2026, Edit.of(lineup, lineup))) fails _
+    expect move_to(bo, 2026, [0, 6]) fails _
+    expect bo.send(Server.years.remove(Seen.of(edition_of(bo, 2026)))) fails _
   })
 }
 
@@ -54,8 +62,8 @@ fn set_up_users(name: Str) -> Customer {
   expect signed_out.post("/_calls/sign_out", "").status() == 204
   ((clerk, _), (leaver, leaver_id)) =
     (invited("clerk-{name}", :manager), invited("left-{name}", :manager))
-  set_up_years(coach, first_year(name))
   set_up_notes(coach, user, leaver, name)
+  change_course(coach, first_year(name) + 2)
   Customer {
     people: [user],
     staff: [copy coach, copy clerk],  // They may see every user's data.
@@ -77,15 +85,17 @@ fn first_year(name: Str) -> Int {
   if name == access_test.names[0] { 2010 } else { 2020 }
 }
 
-fn set_up_years(coach: TestClient, year: Int) {
-  for later in 0..3 { add_year(coach, year + later, [0, 5, 12, 20]) }
+fn change_course(coach: TestClient, year: Int) {
+  add_year(coach, year, [0, 5, 12, 20])
   move_to(coach, year, [0, 6, 12, 20])
-  coach.send(Server.years.remove(Seen.of(edition_of(coach, year + 2))))
+  coach.send(Server.years.remove(Seen.of(edition_of(coach, year))))
 }
 
 fn set_up_notes(coach: TestClient, runner: TestClient, leaver: TestClient, name: Str) {
   (year, me) = (first_year(name), Server.account.me())
+  for later in 0..2 { add_year(coach, year + later, [0, 5, 12, 20]) }
   set_lineup(coach, year, [runner.send(me).id, leaver.send(me).id, ""])
+  _ = write(leaver, year, 2, 1, 2, "A last note for {name}")
   id = write(runner, year, 1, 1, 2, "The hill of {name}")
   written = runner.send(Server.notes.one(id)).writing
   _ = runner.send(Server.notes.update(id, Edit.of(written, written)))

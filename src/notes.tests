@@ -241,3 +241,16 @@ test "a writer corrects a note in its own leg's distances, retires it and delete
     expect tab.address() == "/notes" and places(ben).is_empty()
   })
 }
+
+test "a runner who is taken off the leg is told, and keeps what they typed"
+    with scenarios, test_tabs {
+  play(() => {
+    Team { coach, chie, .. } = small_team()
+    tab = open_form(chie, 2027, 2)
+    fill_in(tab, "1", "2.5")
+    set_lineup(coach, 2027, ["", "", ""])
+    expect becomes_true(5s, () => tab.is_disabled("Save note"))
+    expect tab.is_visible("You aren't down for this leg, so you can't write on it.")
+    expect tab.value("What should the next runner know?") == "Hill"
+  })
+}

@@ -14,7 +14,7 @@ form.full { max-width: none }
 .tiles input { width: 100%; margin-block: 0.25rem }
 .with-aside { display: grid; align-items: start; gap: 3rem; padding-top: 1.25rem }
 @media screen and (width >= 60rem) { .with-aside { grid-template-columns: minmax(0, 1fr) 19rem } }
-@media print { .screen-only { display: none } }
+@media print { .shell > header, .screen-only { display: none !important } }
 
 .kind-climb { --kind: light-dark(#b8400f, #fb9a62) }
 .kind-descent { --kind: light-dark(#1f7a45, #67cf93) }

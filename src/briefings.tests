@@ -82,3 +82,18 @@ test "a target pace gives the time at which each note begins" with scenarios, te
     expect tab.texts(css(".handover .time")) == ["0:00", "33:20"]
   })
 }
+
+test "what only reaches a handover isn't said to cross it" with scenarios, test_tabs {
+  play(() => {
+    Team { coach, ben, chie, .. } = small_team()
+    _ = write(ben, 2026, 2, 0, 7, "Hill")
+    move_to(coach, 2027, [0, 5, 12, 20])
+    tab = chie.open_tab("/course/2027/legs/2")
+    expect tab.texts(css(".entry")) == ["0.0–7.0 km Climb Hill Ben · 2026, leg 2"]
+    expect tab.count(css(".gap")) == 0
+    tab.click("← Leg 1")
+    expect timeline(tab)[1] == "0.0–5.0 km Nobody has described these 5.0 km. Ask Aiko."
+    tab.visit("/course/2027/legs/3")
+    expect timeline(tab)[1] == "0.0–8.0 km Nobody has described these 8.0 km."
+  })
+}

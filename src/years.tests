@@ -127,6 +127,7 @@ test "a new year starts from the last one, and the years are drawn on one road"
       == ["2 legs · 20.0 km · A to D", "3 legs · 18.0 km · A to D"]
     expect drawn_at(tab, "2027, leg 2: C to D, 6.0 km") == "left: 70%; width: 30%;"
     expect drawn_at(tab, "2026, leg 1: A to B, 5.0 km") == "left: 10%; width: 25%;"
+    expect drawn_at(tab, css(".tick", text: "4")) == "left: 30%;"
 
     tab.click("Remove 2026")
     tab.click("Remove")

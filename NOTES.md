@@ -33,3 +33,14 @@ One server holds one team's notebook, for one road.
 ## Other rules
 - Distances are in kilometres, exact to the metre.
 - "This year" is the newest year that the coach has entered.
+- A year can be entered as far ahead as the next calendar year, and has at most 100 legs.
+- Every year is measured from the same km 0. A start that's further back than that has a negative distance.
+- Points that are out of order are refused, and not sorted.
+- A spot that's exactly at a handover is in both legs. A stretch that only ends there is in one.
+- A note that's wholly before a year's start or after its finish is listed under "Off this course".
+- A retired note stays in the notebook, and describes nothing until it's brought back.
+- A note is edited in the distances of the leg that it was written from, and can't be moved out of that leg.
+- When handovers move, each runner keeps their leg's number. A runner whose number has gone leaves the lineup.
+- Whether someone ran a leg goes by the version of the course that they have open. So a move never stops a note from being saved, but being taken off that version's lineup does.
+- Removing a year drops its lineup, and keeps its notes.
+- Someone who is disabled keeps their notes and their place in the lineups. Withdrawing an invitation frees that person's legs.

@@ -64,7 +64,7 @@ pub fn all_notes(db: State) -> List<Note> {
 }
 
 pub fn may_write_on(db: State, user: User, version_id: Str, number: Int) -> Bool {
-  is_coach(user) or db.runners.get((version_id, number)) == user.id
+  is_coach(user) or db.has_leg(user.id, version_id, number)
 }
 
 pub fn leg_to_write_on(db: State, user: User, version_id: Str, number: Int) -> Leg {

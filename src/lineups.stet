@@ -46,6 +46,7 @@ export mutation save(_: Staff, edit db: State, year: Int, lineup: Edit<List<Slot
     fail calls.invalid("A lineup has to list each leg once, in order.")
   }
 
+  _ = db.cut_legs.remove_range(:under(year))
   for slot in saved { db.runners.remove((edition.version_id, slot.leg)) }
   for i, slot in chosen {
     id = slot.runner_id else continue
@@ -73,6 +74,7 @@ export mutation add_self(user: User, edit db: State, version_id: Text, leg: Int)
     fail calls.invalid("You're already down for leg {other} in {edition.year}.")
   }
 
+  _ = db.cut_legs.remove_range(:under((edition.year, user.id)))
   db.runners.put((version_id, leg), user.id)
 }
 
@@ -89,8 +91,11 @@ export mutation remove_self(user: User, edit db: State, version_id: Text, leg: I
 // version keeps its lineup too, which lets a runner finish a note on an old screen.
 pub fn carry_over(edit db: State, from: Edition, to: Edition) {
   for slot in slots(db, from) {
-    if slot.runner_id is some(id) and slot.leg <= to.course.leg_count() {
+    id = slot.runner_id else continue
+    if slot.leg <= to.course.leg_count() {
       db.runners.put((to.version_id, slot.leg), id)
+    } else {
+      db.cut_legs.put((to.year, id, slot.leg), ())
     }
   }
 }
@@ -98,5 +103,9 @@ pub fn carry_over(edit db: State, from: Edition, to: Edition) {
 pub fn remove_everywhere(edit db: State, runner_id: Str) {
   for key in db.runners.all().keys() {
     if db.runners.get(key) == runner_id { db.runners.remove(key) }
+  }
+
+  for key in db.cut_legs.all().keys() {
+    if key.1 == runner_id { db.cut_legs.remove(key) }
   }
 }

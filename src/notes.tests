@@ -5,7 +5,7 @@ import ../share/road { Km }
 import ./lineups { set_lineup }
 import ./main { play }
 import ./team { Team, small_team, write }
-import ./years { edition_of, move_to }
+import ./years { add_year, edition_of, move_to }
 import ./briefings
 
 const hill = Writing { kind: :climb, from: 1, to: 2.5, text: "Hill" }
@@ -123,6 +123,80 @@ test "a coach can retire or delete a note, but only its writer can reword it" wi
     expect coach.send(Server.notes.delete(seen)) fails e and e.code == "changed_elsewhere"
     coach.send(Server.notes.delete(as_seen(coach, id)))
     expect as_seen(ben, id) fails e and e.message == "That note has been deleted."
+  })
+}
+
+// ## Losing a leg after its handovers have moved
+
+// Tries a note from that version's screen, which has to have said whether it would be taken.
+fn can_write(writer: TestClient, version_id: Str, leg: Int) -> Bool {
+  is_offered = writer.send(Server.briefings.for_writing(version_id, leg)).may_write
+  status = writer.post_call(Server.notes.add(version_id, leg, hill)).status()
+  expect status == if is_offered { 200 } else { 403 }
+  is_offered
+}
+
+fn own_id(person: TestClient) -> Text { person.send(Server.account.me()).id }
+
+test "a runner who is taken off a leg can't write on any version of it, until they're put back"
+    with scenarios {
+  play(() => {
+    Team { coach, ben, chie, .. } = small_team()
+    seen = edition_of(chie, 2027).version_id
+    for handover in [Km(5), 6] { move_to(coach, 2027, [0, handover, 14, 20]) }
+    set_lineup(coach, 2027, [own_id(ben), "", own_id(chie)])
+    expect not can_write(chie, seen, 2) and can_write(ben, seen, 1)
+    expect not can_write(chie, seen, 3)
+    set_lineup(coach, 2027, [own_id(ben), own_id(chie), ""])
+    expect can_write(chie, seen, 2)
+  })
+}
+
+test "a member who takes their name off a leg can't write on any version of it" with scenarios {
+  play(() => {
+    Team { coach, ben, .. } = small_team()
+    seen = edition_of(ben, 2026).version_id
+    move_to(coach, 2026, [0, 6, 12, 20])
+    ben.send(Server.lineups.remove_self(edition_of(ben, 2026).version_id, 2))
+    expect not can_write(ben, seen, 2)
+    move_to(coach, 2026, [0, 20])
+    expect not can_write(ben, seen, 2)
+  })
+}
+
+test "a runner whose leg was cut can write on it until that year's lineup is saved" with scenarios {
+  play(() => {
+    Team { coach, ben, chie, .. } = small_team()
+    seen = edition_of(chie, 2027).version_id
+    move_to(coach, 2027, [0, 20])
+    move_to(coach, 2027, [0, 9, 20])
+    set_lineup(coach, 2026, ["", "", ""])
+    expect can_write(chie, seen, 2)
+    set_lineup(coach, 2027, [own_id(ben), ""])
+    expect not can_write(chie, seen, 2) and can_write(ben, seen, 1)
+  })
+}
+
+test "a member whose leg was cut gives it up by putting their name on another" with scenarios {
+  play(() => {
+    Team { coach, ben, .. } = small_team()
+    set_lineup(coach, 2026, ["", own_id(ben), ""])
+    seen = edition_of(ben, 2026).version_id
+    move_to(coach, 2026, [0, 20])
+    ben.send(Server.lineups.add_self(edition_of(ben, 2026).version_id, 1))
+    expect not can_write(ben, seen, 2)
+  })
+}
+
+test "a removed year's runners can't write on it, even once it's entered again" with scenarios {
+  play(() => {
+    Team { coach, aiko, ben, .. } = small_team()
+    seen = edition_of(ben, 2026).version_id
+    move_to(coach, 2026, [0, 20])
+    coach.send(Server.years.remove(Seen.of(edition_of(coach, 2026))))
+    if each(false, true) { add_year(coach, 2026, [0, 5, 12, 20]) }
+    expect not can_write(aiko, seen, 1) and not can_write(ben, seen, 2)
+    expect can_write(coach, seen, 1)
   })
 }
 
@@ -248,9 +322,21 @@ test "a runner who is taken off the leg is told, and keeps what they typed"
     Team { coach, chie, .. } = small_team()
     tab = open_form(chie, 2027, 2)
     fill_in(tab, "1", "2.5")
+    if each(false, true) { move_to(coach, 2027, [0, 8, 14, 20]) }
     set_lineup(coach, 2027, ["", "", ""])
     expect becomes_true(5s, () => tab.is_disabled("Save note"))
     expect tab.is_visible("You aren't down for this leg, so you can't write on it.")
     expect tab.value("What should the next runner know?") == "Hill"
+  })
+}
+
+test "saving the lineup as it stands is enough to close a leg that was cut"
+    with scenarios, test_tabs {
+  play(() => {
+    Team { coach, chie, .. } = small_team()
+    seen = edition_of(chie, 2027).version_id
+    move_to(coach, 2027, [0, 20])
+    coach.open_tab("/course/2027/lineup").click("Save lineup")
+    expect not can_write(chie, seen, 2)
   })
 }

@@ -47,6 +47,22 @@ pub type State {
   // The user id of each leg's runner, by the version's id and the leg's number.
   pub runners: store.Table<(Text, Int), Text, store.InMemory, RunnerIndexes> = store.Table(),
   pub notes: store.Table<Text, SavedNote> = store.Table(),  // by id
+
+  // The year, user id and leg of each runner who left the lineup because a move cut their leg from
+  // the course. They can still finish a note on it, until that lineup is next saved.
+  pub cut_legs: store.Table<(Int, Text, Int), ()> = store.Table(),
+}
+
+// Who is down for this leg in the year's lineup as it stands.
+pub fn State.runner_now(self, year: Int, leg: Int) -> Text? {
+  @runners.get((try @years.get(year), leg))
+}
+
+// A runner has a leg of some version if they were down for it then, and haven't been taken off it.
+pub fn State.has_leg(self, user_id: Str, version_id: Str, leg: Int) -> Bool {
+  year = @versions.read(version_id, it => it.year) else return false
+  @runners.get((version_id, leg)) == user_id
+    and (@runner_now(year, leg) == user_id or @cut_legs.has((year, user_id, leg)))
 }
 
 pub fn State.leg_run_by(self, version_id: Str, user_id: Str) -> Int? {
@@ -76,7 +92,7 @@ pub State is saved_state.Stored {
   // This runs after every change, whichever mutation, job or sign-up made it. If a rule is broken,
   // nothing is saved.
   fn rules(before: State, after: State, edit tx: saved_state.Tx) {
-    State { names, versions, years, runners, notes } = after
+    State { names, versions, years, runners, notes, cut_legs } = after
     (is_staff, is_coach) = (tx.role >= Role.manager.rank(), tx.role >= Role.coach.rank())
 
     only_own_name = names.all_changes(before.names, (member_id, _, _) => member_id == tx.user_id)
@@ -93,9 +109,17 @@ pub State is saved_state.Stored {
 
     only_own_leg = runners.all_old_rows(before.runners, id => id == tx.user_id)
       and runners.all_new_values(before.runners, id => id, id => id == tx.user_id)
+      and cut_legs.all_changes(before.cut_legs, ((_, id, _), _, _) => id == tx.user_id)
     kept_lineups =
       tx.keeps_rule("only staff say which leg someone else runs", only_own_leg or is_staff)
     proved require kept_lineups
+
+    was_theirs = cut_legs.all_changes(before.cut_legs, ((year, id, leg), _, added) => {
+      added is none or before.runner_now(year, leg) == id
+    })
+
+    kept_cut_legs = tx.keeps_rule("a cut leg stays open only to its last runner", was_theirs)
+    proved require kept_cut_legs
 
     is_same_notes = notes.all_changes(before.notes, (_, _, _) => false)
     kept_places =
@@ -106,7 +130,7 @@ pub State is saved_state.Stored {
       before.notes,
       note => (note.author_id, note.version_id, note.leg),
       ((author_id, version_id, leg)) => author_id == tx.user_id
-        and (is_coach or before.runners.get((version_id, leg)) == author_id),
+        and (is_coach or before.has_leg(author_id, version_id, leg)),
     )
     kept_writers = tx.keeps_rule("people write in their own name, on their own leg", from_own_leg)
     proved require kept_writers

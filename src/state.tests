@@ -12,10 +12,13 @@ const hill = SavedNote {
   written_at: Moment.epoch(),
 }
 
-// Ann ran leg 2, from road km 5 to 12, and has written about its hill.
+// Ann ran leg 2, from road km 5 to 12, and has written about its hill. Dai was down for it in an
+// earlier version.
 fn sample_state() -> State {
   var sample = State {}
   sample.versions.insert("v1", Version { year: 2026, course: course_at([0, 5, 12]) })
+  sample.versions.insert("v0", Version { year: 2026, course: course_at([0, 4, 12]) })
+  sample.runners.insert(("v0", 2), "dai")
   sample.years.insert(2026, "v1")
   sample.runners.insert(("v1", 2), "ann")
   sample.notes.insert("hill", hill)
@@ -65,7 +68,15 @@ test "only staff say which leg someone else runs" {
   expect broken_rule("bo", :member, db => db.runners.put(("v1", 1), "cy")) == rule
   expect broken_rule("bo", :member, db => db.runners.put(("v1", 2), "bo")) == rule
   expect broken_rule("bo", :member, db => db.runners.remove(("v1", 2))) == rule
+  expect broken_rule("bo", :member, db => db.cut_legs.put((2026, "ann", 2), ())) == rule
   expect broken_rule("bo", :manager, db => db.runners.put(("v1", 2), "cy")) == ""
+}
+
+test "a cut leg stays open only to its last runner" {
+  rule = "a cut leg stays open only to its last runner"
+  expect broken_rule("coach", :coach, db => db.cut_legs.put((2026, "ann", 2), ())) == ""
+  expect broken_rule("coach", :coach, db => db.cut_legs.put((2026, "ann", 1), ())) == rule
+  expect broken_rule("dai", :member, db => db.cut_legs.put((2026, "dai", 2), ())) == rule
 }
 
 test "changing the course never touches a note" {
@@ -84,6 +95,9 @@ test "people write in their own name, on their own leg" {
   expect broken_rule("bo", :coach, db => db.notes.put("new", hill)) == rule
   expect broken_rule("bo", :manager, db => db.notes.put("new", bos)) == rule
   expect broken_rule("bo", :coach, db => db.notes.put("new", bos)) == ""
+
+  dais = SavedNote { ..hill, author_id: "dai", version_id: "v0" }
+  expect broken_rule("dai", :member, db => db.notes.put("new", dais)) == rule
 }
 
 test "only its writer rewords or moves a note" {

@@ -60,6 +60,7 @@ export mutation remove(user: User, edit db: State, seen: Seen<Edition>) {
   access.check_is_coach(user)
   seen.check_unchanged(access.edition(db, seen.value.year))
   db.years.remove(seen.value.year)
+  _ = db.cut_legs.remove_range(:under(seen.value.year))
 }
 
 fn save_version(edit db: State, edit tx: Tx, year: Year, course: Course) {

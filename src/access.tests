@@ -1,4 +1,4 @@
-import calls { Edit, Seen }
+import calls { Edit }
 import server/access_test { Customer }
 import server/scenarios { TestClient, anonymous }
 import server/two_worlds
@@ -8,7 +8,7 @@ import ./main { play }
 import ./notes { as_seen }
 import ./people { invited }
 import ./team { write }
-import ./years { add_year, edition_of, move_to }
+import ./years { add_year, edition_of, move_to, remove_year }
 
 // This fails if a user can see or change what's another's, or use what's only for staff. It finds
 // each export by itself. What the team is meant to share is listed here.
@@ -17,7 +17,7 @@ test "each route keeps users apart" with scenarios {
   access_test.run(play, set_up_users, [
     :shared("/_calls/account/join"),
     :shared("/_calls/reset/*"),
-    :shared("/_calls/years/list /_calls/years/one"),
+    :shared("/_calls/years/list /_calls/years/one /_calls/years/seasons"),
     :shared("/_calls/notes/list /_calls/notes/one"),
     :shared("/_calls/briefings/* /_calls/overview/*"),
     :shared_input("/_calls/lineups/add_self", "version_id"),
@@ -43,7 +43,7 @@ test "only staff can tell what a member's email address is" with scenarios {
     lineup = coach.send(Server.lineups.of_year(2026))
     expect bo.send(Server.lineups.save(2026, Edit.of(lineup, lineup))) fails _
     expect move_to(bo, 2026, [0, 6]) fails _
-    expect bo.send(Server.years.remove(Seen.of(edition_of(bo, 2026)))) fails _
+    expect remove_year(bo, 2026) fails _
   })
 }
 
@@ -53,7 +53,8 @@ const only_for_coaches = """
   /_calls/people/set_disabled
   """
 
-const changes_course = "/_calls/years/* except /_calls/years/list /_calls/years/one"
+const changes_course =
+  "/_calls/years/* except /_calls/years/list /_calls/years/one /_calls/years/seasons"
 
 // This is called for each of two users, on one server. If the test can't make an export work, it
 // prints a line to add here, and a release waits for that.
@@ -88,7 +89,7 @@ fn first_year(name: Str) -> Int {
 fn change_course(coach: TestClient, year: Int) {
   add_year(coach, year, [0, 5, 12, 20])
   move_to(coach, year, [0, 6, 12, 20])
-  coach.send(Server.years.remove(Seen.of(edition_of(coach, year))))
+  remove_year(coach, year)
 }
 
 fn set_up_notes(coach: TestClient, runner: TestClient, leaver: TestClient, name: Str) {

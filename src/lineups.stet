@@ -27,7 +27,7 @@ pub fn all_runs(db: State, user: User) -> List<Run> {
   })
 }
 
-fn slots(db: State, edition: Edition) -> List<Slot> {
+pub fn slots(db: State, edition: Edition) -> List<Slot> {
   edition.course.legs().map(leg => {
     Slot { leg: leg.number, runner_id: db.runners.get((edition.version_id, leg.number)) }
   })

@@ -5,7 +5,7 @@ import ../share/road { Km }
 import ./lineups { set_lineup }
 import ./main { play }
 import ./team { Team, small_team, write }
-import ./years { add_year, edition_of, move_to }
+import ./years { add_year, edition_of, move_to, remove_year }
 import ./briefings
 
 const hill = Writing { kind: :climb, from: 1, to: 2.5, text: "Hill" }
@@ -25,7 +25,7 @@ test "a note keeps its place when its handovers move, its year goes or it's rewo
     id = write(ben, 2026, 2, 1, 2.5, "Hill")
     move_to(coach, 2026, [-1, 7, 12, 20])
     expect places(ben) == ["Hill 6.000 7.500"]
-    coach.send(Server.years.remove(Seen.of(edition_of(coach, 2026))))
+    remove_year(coach, 2026)
     _ = ben.send(Server.notes.update(id, Edit.of(hill, Writing { ..hill, text: "Wall" })))
     kill()
     start([])
@@ -193,7 +193,7 @@ test "a removed year's runners can't write on it, even once it's entered again" 
     Team { coach, aiko, ben, .. } = small_team()
     seen = edition_of(ben, 2026).version_id
     move_to(coach, 2026, [0, 20])
-    coach.send(Server.years.remove(Seen.of(edition_of(coach, 2026))))
+    remove_year(coach, 2026)
     if each(false, true) { add_year(coach, 2026, [0, 5, 12, 20]) }
     expect not can_write(aiko, seen, 1) and not can_write(ben, seen, 2)
     expect can_write(coach, seen, 1)

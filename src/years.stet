@@ -5,14 +5,25 @@ import server/backend { Now, Tx, User }
 import ../share/course { Course, Point, Year, first_out_of_order, max_legs }
 import ../share/road { km }
 import ./access
-import ./lineups
+import ./lineups { Slot }
 import ./state { State, Version }
 
 // One year's race, as one version of its course has it.
 pub data Edition { version_id: Text, key year: Year, course: Course }
 
+// All that goes when a year is removed.
+pub data Season { edition: Edition, lineup: List<Slot> }
+
+fn season(db: State, edition: Edition) -> Season {
+  Season { edition, lineup: lineups.slots(db, edition) }
+}
+
 // The newest year comes first.
 export query list(_: User, db: State) -> List<Edition> { access.editions(db) }
+
+export query seasons(_: User, db: State) -> List<Season> {
+  access.editions(db).map(edition => season(db, edition))
+}
 
 export query one(_: User, db: State, year: Int) -> Edition { access.edition(db, year) }
 
@@ -56,11 +67,12 @@ export mutation move_handovers(
 }
 
 // The year's versions stay, since notes were written from them.
-export mutation remove(user: User, edit db: State, seen: Seen<Edition>) {
+export mutation remove(user: User, edit db: State, seen: Seen<Season>) {
   access.check_is_coach(user)
-  seen.check_unchanged(access.edition(db, seen.value.year))
-  db.years.remove(seen.value.year)
-  _ = db.cut_legs.remove_range(:under(seen.value.year))
+  year = seen.value.edition.year
+  seen.check_unchanged(season(db, access.edition(db, year)))
+  db.years.remove(year)
+  _ = db.cut_legs.remove_range(:under(year))
 }
 
 fn save_version(edit db: State, edit tx: Tx, year: Year, course: Course) {

@@ -1,10 +1,12 @@
-import test_tabs { BrowserTab, css, open_tab }
+import test_tabs { BrowserTab, css, open_tab, wait }
 import server/scenarios { TestClient }
 import ../share/course { course_at }
 import ../share/road { Km }
 import ./account { join_by_form, signed_in }
+import ./lineups { set_lineup }
 import ./main { play }
 import ./people { invited }
+import ./team { Team, small_team }
 
 pub fn edition_of(reader: TestClient, year: Int) -> Edition {
   reader.send(Server.years.list()).first_where(it => it.year == year) else panic("no such year")
@@ -19,12 +21,21 @@ pub fn move_to(coach: TestClient, year: Year, distances: [Km]) {
   _ = coach.send(Server.years.move_handovers(year, change))
 }
 
+fn season_as_seen(reader: TestClient, year: Int) -> Seen<Season> {
+  listed = reader.send(Server.years.seasons())
+  Seen.of(listed.first_where(it => it.edition.year == year) else panic("no such year"))
+}
+
+pub fn remove_year(coach: TestClient, year: Int) {
+  coach.send(Server.years.remove(season_as_seen(coach, year)))
+}
+
 test "the coach adds years in any order, moves a handover and removes a year" with scenarios {
   play(() => {
     coach = signed_in("coach")
     for year in [2026, 2028, 2025] { add_year(coach, year, [0, 5, 12]) }
     move_to(coach, 2026, [0, 6, 12])
-    coach.send(Server.years.remove(Seen.of(edition_of(coach, 2025))))
+    remove_year(coach, 2025)
     listed = coach.send(Server.years.list()).map(it => "{it.year} {it.course.points[1].km}")
     expect listed == ["2028 5.000", "2026 6.000"]
   })
@@ -55,8 +66,7 @@ test "nobody but a coach can change the course" with scenarios {
     add_year(coach, 2026, [0, 5, 12])
     expect add_year(other, 2027, [0, 5]) fails e and e.kind is :forbidden
     expect move_to(other, 2026, [0, 6, 12]) fails e and e.kind is :forbidden
-    expect other.send(Server.years.remove(Seen.of(edition_of(other, 2026)))) fails e
-      and e.message == "Only a coach can change the course."
+    expect remove_year(other, 2026) fails e and e.message == "Only a coach can change the course."
   })
 }
 
@@ -64,12 +74,29 @@ test "a coach on an old screen can't undo another coach's move" with scenarios {
   play(() => {
     (first, (second, _)) = (signed_in("coach"), invited("Oda", :coach))
     add_year(first, 2027, [0, 5, 12])
-    seen = edition_of(second, 2027)
+    (seen, whole) = (edition_of(second, 2027), season_as_seen(second, 2027))
     move_to(first, 2027, [0, 6, 12])
     late = Edit.of(seen.course.points, course_at([0, 5, 13]).points)
     expect second.send(Server.years.move_handovers(2027, late)) fails e
       and e.code == "changed_elsewhere"
-    expect second.send(Server.years.remove(Seen.of(seen))) fails e and e.code == "changed_elsewhere"
+    expect second.send(Server.years.remove(whole)) fails e and e.code == "changed_elsewhere"
+  })
+}
+
+test "a year isn't removed if its lineup has changed since the coach looked" with scenarios {
+  play(() => {
+    Team { coach, chie, .. } = small_team()
+    seen = season_as_seen(coach, 2026)
+    if each(true, false) {
+      chie.send(Server.lineups.add_self(seen.value.edition.version_id, 3))
+    } else {
+      ids = seen.value.lineup.filter_map(slot => slot.runner_id)
+      set_lineup(coach, 2026, [ids[1], ids[0], ""])
+    }
+
+    lineup = coach.send(Server.lineups.of_year(2026))
+    expect coach.send(Server.years.remove(seen)) fails e and e.code == "changed_elsewhere"
+    expect coach.send(Server.lineups.of_year(2026)) == lineup
   })
 }
 
@@ -137,3 +164,26 @@ test "a new year starts from the last one, and the years are drawn on one road"
 
 // Where a part of a road chart is drawn.
 pub fn drawn_at(tab: BrowserTab, target: Str) -> Text { tab.attribute(target, "style") else "" }
+
+test "a coach is stopped if someone takes a leg while they're being asked to confirm"
+    with scenarios, test_tabs {
+  play(() => {
+    Team { coach, chie, .. } = small_team()
+    tab = coach.open_tab("/years")
+    tab.click("Remove 2026")
+    expect tab.screen().contains("its lineup of 2 runners")
+    chie.send(Server.lineups.add_self(edition_of(chie, 2026).version_id, 3))
+
+    // The server stops them, unless their page has had time to hear of the change itself.
+    (delay, warning) = each((0s, "changed since you saw it"), (5s, "changed since you opened it"))
+    wait(delay)
+    tab.click("Remove")
+    expect coach.send(Server.years.list()).size == 2
+    expect tab.screen().contains(warning)
+
+    tab.click("Remove 2026")
+    expect tab.screen().contains("its lineup of 3 runners")
+    tab.click("Remove")
+    expect coach.send(Server.years.list()).size == 1
+  })
+}

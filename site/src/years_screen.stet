@@ -4,14 +4,15 @@ import icons { Icon }
 import widgets/dialog
 import ../../share/road { Stretch, km }
 import ../../src/account
-import ../../src/years { Edition }
+import ../../src/years { Season }
 import ./course_screen { NoCourse }
 import ./layout { Shell }
 import ./road_chart { Chart, LegsLane }
 
 view YearsScreen() at "/years" in Shell {
   live me = await Server.account.me()
-  live editions = await Server.years.list()
+  live seasons = await Server.years.seasons()
+  live editions = @seasons.map(season => season.edition)
 
   <title>"Years"</title>
   if @editions.first() is some(newest) {
@@ -29,22 +30,25 @@ view YearsScreen() at "/years" in Shell {
       for edition in @editions { <LegsLane whole={whole} edition={edition}/> }
     </Chart>
     <ul class="list" tabindex="-1">
-      for edition in @editions { <YearRow edition={edition} is_coach={@me.is_coach}/> }
+      for season in @seasons key season.edition.year {
+        <YearRow season={season} is_coach={@me.is_coach}/>
+      }
     </ul>
   } else {
     <NoCourse is_coach={@me.is_coach}/>
   }
 }
 
-view YearRow(edition: Edition, is_coach: Bool) {
-  live decision = calls.deciding_on(edition)
+view YearRow(season: Season, is_coach: Bool) {
+  live decision = calls.deciding_on(season)
 
   action remove() {
     skip if running
 
+    runners = season.lineup.count(slot => slot.runner_id is not none).with_noun("runner", "runners")
     is_sure = await dialog.confirm(
-      "Remove the {edition.year} course?",
-      detail: "Its handovers and lineup will go. Its notes will stay where they are on the road.",
+      "Remove the {season.edition.year} course?",
+      detail: "Its handovers and its lineup of {runners} will go. Its notes will stay where they are on the road.",
       accept: "Remove",
       is_destructive: true,
     )
@@ -52,7 +56,7 @@ view YearRow(edition: Edition, is_coach: Bool) {
     if is_sure { await Server.years.remove(@decision.seen) }
   }
 
-  (year, course) = (edition.year, edition.course)
+  (year, course) = (season.edition.year, season.edition.course)
   legs = course.leg_count().with_noun("leg", "legs")
 
   <li>

@@ -2,22 +2,28 @@
 """Fills the built server with 30 years of the longest course and 3,000 of the longest notes.
 
 It then checks that the newest year's briefings come quickly, and that they lose no distance.
+Last, it opens the page in Chromium, and reads back what each screen shows.
 """
 import http.cookiejar
 import json
 import os
+import shutil
 import subprocess
 import tempfile
 import time
 import urllib.request
 from concurrent.futures import ThreadPoolExecutor
+from contextlib import contextmanager
 from decimal import Decimal
+
+from chromium import Tab
 
 URL = os.environ["URL"].rstrip("/")
 EMAIL, PASSWORD = "coach@example.com", "a-password"
 YEARS, LEGS, NOTE_KM = range(1990, 2020), 100, 4
+cookies = http.cookiejar.CookieJar()
 browser = urllib.request.build_opener(
-    urllib.request.ProxyHandler({}), urllib.request.HTTPCookieProcessor(http.cookiejar.CookieJar())
+    urllib.request.ProxyHandler({}), urllib.request.HTTPCookieProcessor(cookies)
 )
 
 
@@ -43,13 +49,26 @@ def points_for(year):
     return [{"id": i, "name": f"Point {i}", "km": km} for i, km in enumerate(distances)]
 
 
+def text_for(year, leg):
+    """Each note ends with a character of its own, to search for."""
+    return "風" * 999 + chr(ord("一") + (year - YEARS[0]) * LEGS + leg)
+
+
 def write_on_every_leg(edition):
-    writing = {"kind": "wind", "from": 1, "to": 1 + NOTE_KM, "text": "風" * 1000}
     for leg in range(1, LEGS + 1):
+        text = text_for(edition["year"], leg)
+        writing = {"kind": "wind", "from": 1, "to": 1 + NOTE_KM, "text": text}
         call("notes/add", version_id=edition["version_id"], leg=leg, writing=writing)
 
 
-def check():
+@contextmanager
+def timed(what):
+    began = time.monotonic()
+    yield
+    print(f"{what} took {time.monotonic() - began:.2f} s.")
+
+
+def check_server():
     wait_for_server()
     call("account/sign_in", email=EMAIL, password=PASSWORD)
     for year in YEARS:
@@ -57,19 +76,60 @@ def check():
     with ThreadPoolExecutor(8) as pool:
         list(pool.map(write_on_every_leg, call("years/list")))
 
-    began = time.monotonic()
-    legs = call("overview/of_year", year=YEARS[-1])["legs"]
-    print(f"The whole course took {time.monotonic() - began:.2f} s.")
+    with timed("The whole course"):
+        legs = call("overview/of_year", year=YEARS[-1])["legs"]
     parts = [entry["at"] for leg in legs for entry in leg["briefing"]["entries"]]
     assert len(parts) > len(YEARS) * LEGS, "some notes should span a handover"
     assert sum(at["to"] - at["from"] for at in parts) == len(YEARS) * LEGS * NOTE_KM
 
 
-with tempfile.TemporaryDirectory() as folder:
+def texts(selector):
+    return f"[...document.querySelectorAll('{selector}')].map(it => it.textContent)"
+
+
+def check_page(tab):
+    for cookie in cookies:
+        tab.send("Network.setCookie", name=cookie.name, value=cookie.value, url=URL)
+    version_id, stats = call("years/list")[0]["version_id"], texts(".stats dd")
+
+    def visit(path, script, expected):
+        with timed(f"The screen at {path}"):
+            tab.send("Page.navigate", url=URL + path)
+            tab.wait_for(script, expected)
+
+    # Nobody has described road km 0 to 1, 5 to 11, or 1,002.25 to 1,010.
+    visit("/", stats, ["1010.0 km", "100", "3000", "14.75 km"])
+    with timed("Showing a note that was saved elsewhere"):
+        writing = {"kind": "climb", "from": 0, "to": 1, "text": "Hill"}
+        note_id = call("notes/add", version_id=version_id, leg=1, writing=writing)
+        tab.wait_for(stats, ["1010.0 km", "100", "3001", "13.75 km"])
+
+    # Leg 2 has 20 years' notes on leg 2, and 25 years' notes on leg 3.
+    visit(f"/course/{YEARS[-1]}/legs/2", texts(".entry") + ".length", 45)
+    visit(f"/write/{version_id}/2", texts(".mark.kind-wind") + ".length", 45)
+    for path in ["/years", f"/notes/{note_id}"]:
+        visit(path, texts(".mark.leg") + ".length", len(YEARS) * LEGS)
+
+    rows = texts("tbody .row-link")
+    visit("/notes", rows + "[0]", "Hill")
+    with timed("Finding the last note"):
+        wanted = text_for(YEARS[-1], LEGS)
+        tab.evaluate("document.querySelector('input[type=search]').focus()")
+        tab.send("Input.insertText", text=wanted[-1])
+        tab.wait_for(rows, [wanted])
+
+
+with tempfile.TemporaryDirectory(ignore_cleanup_errors=True) as folder:
     settings = {"DATA": f"{folder}/data", "ADMIN_EMAIL": EMAIL, "ADMIN_PASSWORD": PASSWORD}
     server = subprocess.Popen([os.environ["PROGRAM"]], env=os.environ | settings)
     try:
-        check()
+        check_server()
+        if program := os.environ.get("CHROME_PATH") or shutil.which("chromium"):
+            with Tab(program, f"{folder}/profile") as tab:
+                check_page(tab)
+        else:
+            with open(os.environ["SKIP_FILE"], "w") as reason:
+                reason.write("The server passed, but there's no Chromium to open the page in.")
     finally:
         server.terminate()
         server.wait()

@@ -50,8 +50,10 @@
 }
 
 .mark.leg {
-  display: grid;
-  place-items: center;
+  display: flex;
+  flex-wrap: wrap;
+  align-items: center;
+  justify-content: center;
   overflow: hidden;
   border-inline: 1px solid var(--card);
   background: var(--primary);
@@ -59,6 +61,8 @@
   font-weight: 600;
   text-decoration: none;
 }
+/* A number that doesn't fit wraps below this and out of sight, so that 47 is never cut to 4. */
+.mark.leg::before { content: ""; height: 100% }
 .mark.own { background: var(--sash); color: var(--background) }
 
 .guides { position: absolute; grid-column: 2 / 3; inset: 1rem 0 2.125rem; pointer-events: none }

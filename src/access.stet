@@ -68,6 +68,8 @@ pub fn may_write_on(db: State, user: User, version_id: Str, number: Int) -> Bool
 }
 
 pub fn leg_to_write_on(db: State, user: User, version_id: Str, number: Int) -> Leg {
+  claim never panics
+
   seen = version(db, version_id)
   if not may_write_on(db, user, version_id, number) {
     fail calls.forbidden(

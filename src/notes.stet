@@ -6,6 +6,8 @@ import ../share/note { Note, Writing }
 import ../share/road { Stretch, km }
 import ./access
 import ./account
+import ./meaning { fits, ran, records, road_of }
+import ./roles { Role }
 import ./state { SavedNote, State }
 
 // Which note someone decided about, and how many changes it had had when they saw it.
@@ -39,6 +41,14 @@ pub fn shown(db: State, id: Str, saved: SavedNote) -> Note {
 export query list(_: User, db: State) -> List<Note> { access.all_notes(db) }
 
 export query one(user: User, db: State, id: Text) -> NoteDetail {
+  // The form for editing starts from the same leg that `update` will measure in.
+  claim if succeeds {
+    db.notes.row(id) is some(it)
+      and road_of(db, it.version_id, it.leg) == result.leg.road
+      and (result.version_id, result.leg.number) == (it.version_id, it.leg)
+      and records(it, result.writing, result.leg.road)
+  }
+
   saved = access.note(db, user, id, :read)
   leg = writers_leg(db, saved)
   NoteDetail {
@@ -62,12 +72,19 @@ export mutation add(
   leg: Int,
   writing: Writing,
 ) -> Text {
+  spec seen = road_of(old db, version_id, leg)
+  spec may_write = user.role >= Role.coach.rank() or ran(old db, user.id, version_id, leg)
+
+  // A valid note is accepted however old its screen is, and no other is.
+  claim succeeds == (may_write and seen is some(road) and fits(writing, road))
   claim if succeeds {
     db.notes.row(result) is some(saved)
-      and db.versions.row(version_id) is some(seen)
-      and 1 <= leg < seen.course.points.size
-      and saved.place.from == seen.course.points[leg - 1].km + writing.from
-      and saved.place.to == seen.course.points[leg - 1].km + (writing.to else writing.from)
+      and seen is some(road)
+      and records(saved, writing, road)
+      and (saved.author_id, saved.version_id, saved.leg) == (user.id, version_id, leg)
+      and not saved.is_retired
+      and (old db).notes.row(result) is none
+      and db.notes.differs_only_at(old db.notes, result)
   }
 
   place = checked_place(access.leg_to_write_on(db, user, version_id, leg), writing)
@@ -88,6 +105,20 @@ export mutation add(
 
 // The distances are still measured in the leg that the note was first written from.
 export mutation update(user: User, edit db: State, id: Text, change: Edit<Writing>) -> Writing {
+  // What was typed replaces just what was seen, and both are measured from the same start. So an
+  // edit that leaves the distances alone leaves the note where it was.
+  claim if succeeds {
+    (old db).notes.row(id) is some(was)
+      and db.notes.row(id) is some(now)
+      and road_of(old db, was.version_id, was.leg) is some(road)
+      and now.is_retired == was.is_retired
+      and db.notes.differs_only_at(old db.notes, id)
+      and records(now, result, road)
+      and any seen: Writing {
+        records(was, seen, road) and change.over(seen) returns typed and records(now, typed, road)
+      }
+  }
+
   saved = access.note(db, user, id, :update)
   leg = writers_leg(db, saved)
   writing = change.over(as_written(saved, leg))
@@ -107,11 +138,26 @@ export mutation update(user: User, edit db: State, id: Text, change: Edit<Writin
 
 // A retired note stays in the notebook, and is left out of the briefings.
 export mutation set_retired(user: User, edit db: State, seen: Seen<Revision>, is_retired: Bool) {
+  spec id = seen.value.note_id
+  claim db.notes.differs_only_at(old db.notes, id)
+  claim if succeeds {
+    (old db).notes.row(id) is some(was)
+      and was.revision == seen.value.number
+      and db.notes.row(id) is some(now)
+      and now == SavedNote { ..was, is_retired, revision: now.revision }
+  }
+
   saved = note_as_seen(db, user, seen, :remove)
   db.notes.put(seen.value.note_id, SavedNote { ..saved, is_retired, revision: saved.revision + 1 })
 }
 
 export mutation delete(user: User, edit db: State, seen: Seen<Revision>) {
+  spec id = seen.value.note_id
+  claim db.notes.differs_only_at(old db.notes, id)
+  claim if succeeds {
+    (old db).notes.row(id)?.revision == seen.value.number and db.notes.row(id) is none
+  }
+
   _ = note_as_seen(db, user, seen, :remove)
   db.notes.remove(seen.value.note_id)
 }
@@ -132,6 +178,9 @@ fn writers_leg(db: State, saved: SavedNote) -> Leg {
 }
 
 fn checked_place(leg: Leg, writing: Writing) -> Stretch {
+  proved require -2_000 <= leg.road.from and leg.road.to <= 2_000
+  claim never panics
+
   (from, to, length) = (writing.from, writing.to else writing.from, leg.road.length())
   outside: Text = "Leg {leg.number} runs from 0 to {km(length)}."
   if not 0 <= from <= length { fail calls.invalid(outside, field: "from") }

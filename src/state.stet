@@ -142,6 +142,31 @@ pub State is saved_state.Stored {
 
     kept_words = tx.keeps_rule("only its writer rewords or moves a note", only_own_words)
     proved require kept_words
+
+    has_same_leg = notes.all_changes(before.notes, (_, old_note, new_note) => {
+      (some(was), some(now)) = (old_note, new_note) else return true
+      now.version_id == was.version_id and now.leg == was.leg
+    })
+
+    kept_legs = tx.keeps_rule("a note stays with the leg that it was written from", has_same_leg)
+    proved require kept_legs
+
+    only_retires = notes.all_changes(before.notes, (_, old_note, new_note) => {
+      was = old_note else return true
+      new_note?.is_retired == was.is_retired or says_nothing_new(was, new_note)
+    })
+
+    kept_retired = tx.keeps_rule("retiring a note or bringing it back does no more", only_retires)
+    proved require kept_retired
+
+    // Otherwise someone could delete a note over a change that they hadn't seen.
+    is_counted = notes.all_changes(before.notes, (_, old_note, new_note) => {
+      (some(was), some(now)) = (old_note, new_note) else return true
+      now.revision > was.revision
+    })
+
+    kept_revisions = tx.keeps_rule("each change to a note is a new revision", is_counted)
+    proved require kept_revisions
   }
 
   // These are also tested on the saved rows whenever a new release starts.

@@ -103,10 +103,10 @@ test "people write in their own name, on their own leg" {
 test "only its writer rewords or moves a note" {
   rule = "only its writer rewords or moves a note"
   edited = each(
-    SavedNote { ..hill, text: "Flat" },
-    SavedNote { ..hill, place: Stretch { from: 6, to: 8 } },
+    SavedNote { ..hill, text: "Flat", revision: 1 },
+    SavedNote { ..hill, place: Stretch { from: 6, to: 8 }, revision: 1 },
   )
-  retired = SavedNote { ..hill, is_retired: true }
+  retired = SavedNote { ..hill, is_retired: true, revision: 1 }
   expect broken_rule("ann", :member, db => db.notes.put("hill", edited)) == ""
   expect broken_rule("bo", :coach, db => db.notes.put("hill", edited)) == rule
   expect broken_rule("bo", :coach, db => db.notes.put("hill", retired)) == ""
@@ -114,8 +114,37 @@ test "only its writer rewords or moves a note" {
   expect broken_rule("bo", :manager, db => db.notes.remove("hill")) == rule
 }
 
+// The rule that Ann would break by saving this over her note, even as a coach.
+fn broken_by_own_edit(edited: SavedNote) -> Text {
+  broken_rule("ann", :coach, db => db.notes.put("hill", edited))
+}
+
+test "a note stays with the leg that it was written from" {
+  next = SavedNote { ..hill, revision: 1 }
+  moved = each(SavedNote { ..next, version_id: "v0" }, SavedNote { ..next, leg: 1 })
+  expect broken_by_own_edit(moved) == "a note stays with the leg that it was written from"
+}
+
+test "retiring a note or bringing it back does no more" {
+  retired = SavedNote { ..hill, is_retired: true, revision: 1 }
+  changed = each(
+    SavedNote { ..retired, text: "Flat" },
+    SavedNote { ..retired, place: Stretch { from: 6, to: 8 } },
+  )
+  expect broken_by_own_edit(retired) == ""
+  expect broken_by_own_edit(changed) == "retiring a note or bringing it back does no more"
+}
+
+test "each change to a note is a new revision" {
+  expect broken_by_own_edit(SavedNote { ..hill, text: "Flat" })
+    == "each change to a note is a new revision"
+}
+
 test "a note lies within its writer's leg" {
   place = each(Stretch { from: 4.999, to: 7 }, Stretch { from: 6, to: 12.001 })
-  expect broken_rule("ann", :member, db => db.notes.put("hill", SavedNote { ..hill, place }))
-    == "a note lies within its writer's leg"
+  expect broken_rule("ann", :member, db => db.notes.put("hill", SavedNote {
+    ..hill,
+    place,
+    revision: 1,
+  })) == "a note lies within its writer's leg"
 }

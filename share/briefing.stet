@@ -2,7 +2,7 @@
 import ./course { Course, Leg }
 import ./gaps { gaps_between }
 import ./note { Note }
-import ./road { Km, Stretch }
+import ./road { Km, Stretch, is_on }
 
 // `at` is the part of the note that's on the leg.
 pub data Entry { note: Note, at: Stretch }
@@ -15,9 +15,23 @@ pub fn Briefing.undescribed(self) -> Km { @gaps.sum(gap => gap.length()) }
 pub fn brief(leg: Leg, notes: [Note]) -> Briefing {
   claim result.leg == leg
   claim is_permutation(result.entries, notes.filter_map(note => entry_for(leg, note)))
+  claim every id: Text {
+    result.entries.count(entry => entry.note.id == id)
+      == notes.count(note => note.id == id and not note.is_retired and is_on(leg.road, note.place))
+  }
+
+  claim every entry in result.entries {
+    notes.has(entry.note)
+      and leg.road.from + entry.at.from == max(leg.road.from, entry.note.place.from)
+      and leg.road.from + entry.at.to == min(leg.road.to, entry.note.place.to)
+  }
+
   claim every i in 1..result.entries.size {
     result.entries[i - 1].at.from <= result.entries[i].at.from
   }
+
+  claim every gap in result.gaps { 0 <= gap.from < gap.to <= leg.road.to - leg.road.from }
+  claim every i in 1..result.gaps.size { result.gaps[i - 1].to <= result.gaps[i].from }
 
   // A runner is never left with a metre that has neither a note nor a warning that there's none.
   claim every metre: Km {

@@ -4,6 +4,7 @@ import calls
 import server/backend { User }
 import ../share/course { Leg }
 import ../share/note { Note }
+import ./meaning { is_as_saved }
 import ./notes
 import ./roles { Role }
 import ./state { SavedNote, State }
@@ -58,6 +59,11 @@ pub fn earlier_edition(db: State, version_id: Str) -> Edition {
 
 // In the order that they come along the road.
 pub fn all_notes(db: State) -> List<Note> {
+  claim every note in result { is_as_saved(db, note) }
+  claim every id: Text {
+    result.count(note => note.id == id) == if db.notes.row(id) is none { 0 } else { 1 }
+  }
+
   var found = db.notes.all().map(row => notes.shown(db, row.key(), row.value()))
   found.sort_by(it => (it.place.from, it.place.to))
   found

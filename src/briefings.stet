@@ -4,6 +4,7 @@ import ../share/briefing { Briefing, brief }
 import ../share/course { Leg }
 import ./access
 import ./lineups { Run, Teammate }
+import ./meaning { is_briefing_for, road_of }
 import ./state { State }
 import ./years { Edition }
 
@@ -19,6 +20,15 @@ pub data LegPage {
 }
 
 export query for_leg(user: User, db: State, year: Int, number: Int) -> LegPage {
+  claim if db.is_valid() {
+    succeeds == (db.years.row(year) is some(id) and road_of(db, id, number) is not none)
+  }
+
+  claim if succeeds {
+    db.years.row(year) == result.edition.version_id
+      and is_briefing_for(db, result.edition.version_id, number, result.briefing)
+  }
+
   edition = access.edition(db, year)
   leg = access.leg(edition, number)
   runner = lineups.runner_of(db, edition, number)
@@ -46,6 +56,8 @@ pub data WritingPage {
 }
 
 export query for_writing(user: User, db: State, version_id: Text, number: Int) -> WritingPage {
+  claim if succeeds { is_briefing_for(db, version_id, number, result.briefing) }
+
   (edition, current) = (access.version(db, version_id), access.editions(db))
   WritingPage {
     edition,

@@ -1,7 +1,8 @@
 // What the rules' words mean, for claims to use. These go by the saved rows alone, and call none of
 // the code that they judge.
-import ../share/note { Writing }
-import ../share/road { Stretch }
+import ../share/briefing { Briefing, Entry }
+import ../share/note { Note, Writing }
+import ../share/road { Km, Stretch, is_on }
 import ./state { SavedNote, State }
 
 // The road that a leg covered in one version of a course.
@@ -33,4 +34,49 @@ pub spec fn records(saved: SavedNote, writing: Writing, road: Stretch) -> Bool {
     and saved.text == writing.text
     and saved.place.from == road.from + writing.from
     and saved.place.to == road.from + (writing.to else writing.from)
+}
+
+// ## What's sent to a reader
+
+pub spec fn is_as_saved(db: State, note: Note) -> Bool {
+  db.notes.row(note.id) is some(saved)
+    and note.kind == saved.kind
+    and note.text == saved.text
+    and note.place == saved.place
+    and note.is_retired == saved.is_retired
+}
+
+// The entries are the notes in use on this road, once each, cut to it and measured from `zero`.
+pub spec fn has_notes_on(db: State, road: Stretch, zero: Km, entries: [Entry]) -> Bool {
+  has_each_once = every id: Text {
+    is_due = db.notes.row(id) is some(saved) and not saved.is_retired and is_on(road, saved.place)
+    entries.count(entry => entry.note.id == id) == if is_due { 1 } else { 0 }
+  }
+
+  has_each_once and every entry in entries {
+    is_as_saved(db, entry.note)
+      and zero + entry.at.from == max(road.from, entry.note.place.from)
+      and zero + entry.at.to == min(road.to, entry.note.place.to)
+  }
+}
+
+// The gaps are the rest of the leg, with no metre twice.
+pub spec fn has_right_gaps(briefing: Briefing) -> Bool {
+  Briefing { leg, entries, gaps } = briefing
+  length = leg.road.to - leg.road.from
+  are_within = every gap in gaps { 0 <= gap.from < gap.to <= length }
+  are_in_order = every i in 1..gaps.size { gaps[i - 1].to <= gaps[i].from }
+  are_within and are_in_order and every metre: Km {
+    if 0 <= metre < length {
+      gaps.any(gap => gap.covers(metre)) != entries.any(it => it.at.covers(metre))
+    }
+  }
+}
+
+pub spec fn is_briefing_for(db: State, version_id: Text, leg: Int, briefing: Briefing) -> Bool {
+  road = briefing.leg.road
+  briefing.leg.number == leg
+    and road_of(db, version_id, leg) == road
+    and has_notes_on(db, road, road.from, briefing.entries)
+    and has_right_gaps(briefing)
 }

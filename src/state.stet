@@ -70,6 +70,14 @@ pub fn State.leg_run_by(self, version_id: Str, user_id: Str) -> Int? {
   leg
 }
 
+pub spec fn State.is_valid(self) -> Bool {
+  every year: Int {
+    if @years.row(year) is some(id) { @versions.row(id) is some(version) and version.year == year }
+  }
+}
+
+pub proof fn new_state_is_valid() { claim State {}.is_valid() }
+
 pub State is store.Tables
 
 pub const database = saved_state.Database<State>.new()
@@ -189,6 +197,8 @@ pub State is saved_state.Stored {
     )
     kept_within_leg = checks.keeps_rule("a note lies within its writer's leg", within_leg)
     proved require kept_within_leg
+
+    proved require if before.is_valid() and checks.have_passed() { after.is_valid() }
   }
 }
 

@@ -21,7 +21,18 @@ pub fn check_is_coach(user: User) {
 
 // Each year's course as it stands, with the newest year first.
 pub fn editions(db: State) -> List<Edition> {
-  db.years.all().reversed().values().map(id => version(db, id))
+  claim if succeeds and db.is_valid() and result.first() is some(first) {
+    every year: Int { db.years.row(year) is none or year <= first.year }
+  }
+
+  newest_first(db).map(year => edition(db, year))
+}
+
+fn newest_first(db: State) -> List<Int> {
+  claim every year: Int { result.has(year) == (db.years.row(year) is not none) }
+  claim every year in result { year <= result[0] }
+
+  db.years.all().keys().reversed()
 }
 
 // A year's course as it stands.

@@ -2,8 +2,10 @@
 import server/backend { User }
 import ../share/briefing { Briefing, Entry, brief }
 import ../share/note { Note }
+import ../share/road { Stretch, is_on }
 import ./access
 import ./lineups { Teammate }
+import ./meaning { has_notes_on, is_as_saved, is_briefing_for }
 import ./state { State }
 import ./years { Edition }
 
@@ -21,18 +23,118 @@ pub data Overview {
 
 // Without a `year` it's for the newest one, and is none if there's no course yet.
 export query of_year(user: User, db: State, year: Int?) -> Overview? {
-  edition = access.edition(db, year else (try access.editions(db).first()).year)
-  in_use = access.all_notes(db).filter(note => not note.is_retired)
-  road = edition.course.road()
-  legs = edition.course.legs().map(leg => {
-    LegSummary { briefing: brief(leg, in_use), runner: lineups.runner_of(db, edition, leg.number) }
-  })
+  claim if db.is_valid() {
+    fails == (year is some(asked) and db.years.row(asked) is none)
+  }
 
+  claim if succeeds and result is none {
+    every any_year: Int { db.years.row(any_year) is none }
+  }
+
+  claim if succeeds and result is some(page) and db.is_valid() { is_for(db, year, page.edition) }
+  claim if succeeds and result is some(page) { has_every_leg(db, page) }
+  claim if succeeds and result is some(page) { has_every_note(db, page) }
+
+  edition = access.edition(db, year else (try access.editions(db).first()).year)
+  in_use = notes_in_use(db)
+  road = edition.course.road()
   Overview {
     edition,
-    legs,
-    on_course: in_use.filter_map(note => note.place.clipped_to(road).map(at => Entry { note, at })),
-    off_course: in_use.filter(note => note.place.clipped_to(road) is none),
+    legs: summaries(db, edition, in_use),
+    on_course: notes_on(road, in_use),
+    off_course: notes_off(road, in_use),
     own_leg: db.leg_run_by(edition.version_id, user.id),
   }
+}
+
+fn notes_in_use(db: State) -> List<Note> {
+  claim are_all_in_use(db, result)
+
+  access.all_notes(db).filter(note => not note.is_retired)
+}
+
+fn summaries(db: State, edition: Edition, notes: [Note]) -> List<LegSummary> {
+  proved require are_all_in_use(db, notes)
+  proved require db.versions.row(edition.version_id)?.course == edition.course
+  claim result.size == edition.course.points.size - 1
+  claim every i, leg in result { is_briefing_for(db, edition.version_id, i + 1, leg.briefing) }
+
+  var found = List<LegSummary>()
+  for done, leg in edition.course.legs() {
+    invariant found.size == done
+    invariant every i, it in found { is_briefing_for(db, edition.version_id, i + 1, it.briefing) }
+
+    briefing = brief(leg, notes)
+    prove every id: Text {
+      briefing.entries.count(entry => entry.note.id == id)
+        == if db.notes.row(id) is some(it) and not it.is_retired and is_on(leg.road, it.place) {
+          1
+        } else {
+          0
+        }
+    }
+
+    prove has_notes_on(db, leg.road, leg.road.from, briefing.entries)
+    found.push(LegSummary { briefing, runner: lineups.runner_of(db, edition, leg.number) })
+  }
+
+  found
+}
+
+fn notes_on(road: Stretch, notes: [Note]) -> List<Entry> {
+  claim every id: Text {
+    result.count(entry => entry.note.id == id)
+      == notes.count(note => note.id == id and is_on(road, note.place))
+  }
+
+  claim every entry in result {
+    notes.has(entry.note)
+      and entry.at.from == max(road.from, entry.note.place.from)
+      and entry.at.to == min(road.to, entry.note.place.to)
+  }
+
+  notes.filter_map(note => note.place.clipped_to(road).map(at => Entry { note, at }))
+}
+
+fn notes_off(road: Stretch, notes: [Note]) -> List<Note> {
+  claim result == notes.filter(note => not is_on(road, note.place))
+
+  notes.filter(note => note.place.clipped_to(road) is none)
+}
+
+// ## What the claims mean
+
+spec fn are_all_in_use(db: State, notes: [Note]) -> Bool {
+  has_each_once = every id: Text {
+    notes.count(note => note.id == id) == if db.notes.row(id)?.is_retired == false { 1 } else { 0 }
+  }
+
+  has_each_once and every note in notes { is_as_saved(db, note) }
+}
+
+spec fn is_for(db: State, year: Int?, edition: Edition) -> Bool {
+  is_newest = every other: Int { db.years.row(other) is none or other <= edition.year }
+  db.years.row(edition.year) == edition.version_id
+    and if year is some(asked) { edition.year == asked } else { is_newest }
+}
+
+spec fn has_every_leg(db: State, page: Overview) -> Bool {
+  Edition { version_id, course, .. } = page.edition
+  db.versions.row(version_id)?.course == course
+    and page.legs.size == course.points.size - 1
+    and every i, leg in page.legs { is_briefing_for(db, version_id, i + 1, leg.briefing) }
+}
+
+// Each note that's in use is listed once, as on the course or as off it.
+spec fn has_every_note(db: State, page: Overview) -> Bool {
+  points = page.edition.course.points
+  whole = Stretch { from: points[0].km, to: points[points.size - 1].km }
+  has_the_rest = every id: Text {
+    is_off = db.notes.row(id) is some(it) and not it.is_retired and not is_on(whole, it.place)
+    page.off_course.count(note => note.id == id) == if is_off { 1 } else { 0 }
+  }
+
+  has_notes_on(db, whole, 0, page.on_course)
+    and has_the_rest
+    and every note in page.off_course { is_as_saved(db, note) }
 }

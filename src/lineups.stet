@@ -4,6 +4,7 @@ import server/backend { Staff, User }
 import ../share/course { Leg }
 import ./access
 import ./account
+import ./meaning { is_in_lineup, is_lineup_of, ran_in }
 import ./state { State }
 import ./years { Edition }
 
@@ -39,6 +40,23 @@ export query of_year(_: Staff, db: State, year: Int) -> List<Slot> {
 
 // The whole lineup is saved at once, so that two runners can swap legs.
 export mutation save(_: Staff, edit db: State, year: Int, lineup: Edit<List<Slot>>) -> List<Slot> {
+  // What was chosen is saved, and only over the lineup that was seen.
+  claim if succeeds { is_lineup_of(db, year, result) }
+  claim if succeeds {
+    any seen: List<Slot> {
+      is_lineup_of(old db, year, seen) and lineup.over(seen) returns typed and typed == result
+    }
+  }
+
+  // Nobody else is left with a way to write on any version of this year's legs.
+  claim if succeeds {
+    every id: Text {
+      every leg: Int {
+        if ran_in(db, id, year, leg) { is_in_lineup(db, id, year, leg) }
+      }
+    }
+  }
+
   edition = access.edition(db, year)
   saved = slots(db, edition)
   chosen = lineup.over(saved)
@@ -47,23 +65,45 @@ export mutation save(_: Staff, edit db: State, year: Int, lineup: Edit<List<Slot
   }
 
   _ = db.cut_legs.remove_range(:under(year))
-  for slot in saved { db.runners.remove((edition.version_id, slot.leg)) }
+  set_runners(edit db, edition.version_id, chosen)
+  chosen
+}
+
+fn set_runners(edit db: State, version_id: Text, chosen: [Slot]) {
+  proved require every i, slot in chosen { slot.leg == i + 1 }
+  claim if succeeds {
+    every slot in chosen { db.runners.row((version_id, slot.leg)) == slot.runner_id }
+  }
+
+  for done, slot in chosen {
+    invariant every leg in 1..=done { db.runners.row((version_id, leg)) is none }
+
+    db.runners.remove((version_id, slot.leg))
+  }
+
   for i, slot in chosen {
+    invariant every at, it in chosen {
+      db.runners.row((version_id, it.leg)) == if at < i { it.runner_id } else { none }
+    }
+
     id = slot.runner_id else continue
     field: Text = "lineup[{i}].runner_id"
     name = db.names.get(id) else fail calls.invalid("They aren't on the team.", field: field)
-    if db.leg_run_by(edition.version_id, id) is some(leg) {
+    if db.leg_run_by(version_id, id) is some(leg) {
       fail calls.invalid("{name} already has leg {leg}.", field: field)
     }
 
-    db.runners.put((edition.version_id, slot.leg), id)
+    db.runners.put((version_id, slot.leg), id)
   }
-
-  chosen
 }
 
 // Alumni fill in the old teams themselves.
 export mutation add_self(user: User, edit db: State, version_id: Text, leg: Int) {
+  claim db.runners.differs_only_at(old db.runners, (version_id, leg))
+  claim if succeeds {
+    (old db).runners.row((version_id, leg)) is none and db.runners.row((version_id, leg)) == user.id
+  }
+
   edition = access.earlier_edition(db, version_id)
   _ = access.leg(edition, leg)
   if runner_of(db, edition, leg) is some(runner) {
@@ -79,24 +119,58 @@ export mutation add_self(user: User, edit db: State, version_id: Text, leg: Int)
 }
 
 export mutation remove_self(user: User, edit db: State, version_id: Text, leg: Int) {
-  _ = access.earlier_edition(db, version_id)
+  claim if succeeds {
+    db.versions.row(version_id) is some(seen) and not ran_in(db, user.id, seen.year, leg)
+  }
+
+  edition = access.earlier_edition(db, version_id)
   if db.runners.get((version_id, leg)) != user.id {
     fail calls.forbidden("You aren't down for that leg.")
   }
 
   db.runners.remove((version_id, leg))
+  db.cut_legs.remove((edition.year, user.id, leg))
 }
 
 // A runner is entered for a leg by its number, so they keep that when its handovers move. The old
 // version keeps its lineup too, which lets a runner finish a note on an old screen.
 pub fn carry_over(edit db: State, from: Edition, to: Edition) {
-  for slot in slots(db, from) {
-    id = slot.runner_id else continue
-    if slot.leg <= to.course.leg_count() {
-      db.runners.put((to.version_id, slot.leg), id)
+  claim if from.version_id != to.version_id {
+    is_carried_over(old db, db, from, to, from.course.points.size - 1)
+  }
+
+  for leg in 1..from.course.points.size {
+    invariant if from.version_id != to.version_id { is_carried_over(old db, db, from, to, leg - 1) }
+
+    id = db.runners.get((from.version_id, leg)) else continue
+    if leg <= to.course.leg_count() {
+      db.runners.put((to.version_id, leg), id)
     } else {
-      db.cut_legs.put((to.year, id, slot.leg), ())
+      db.cut_legs.put((to.year, id, leg), ())
     }
+  }
+}
+
+// The runners of the first so many legs have been carried over, and no others have changed.
+spec fn is_carried_over(
+  before: State,
+  after: State,
+  from: Edition,
+  to: Edition,
+  legs: Int,
+) -> Bool {
+  kept = to.course.points.size - 1
+  keeps_runners = every key: (Text, Int) {
+    runner = before.runners.row((from.version_id, key.1))
+    is_kept = key.0 == to.version_id and 1 <= key.1 <= min(legs, kept) and runner is not none
+    after.runners.row(key) == if is_kept { runner } else { before.runners.row(key) }
+  }
+
+  keeps_runners and every key: (Int, Text, Int) {
+    (year, id, leg) = key
+    is_cut =
+      year == to.year and kept < leg <= legs and before.runners.row((from.version_id, leg)) == id
+    (after.cut_legs.row(key) is not none) == (is_cut or before.cut_legs.row(key) is not none)
   }
 }
 

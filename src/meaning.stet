@@ -3,6 +3,7 @@
 import ../share/briefing { Briefing, Entry }
 import ../share/note { Note, Writing }
 import ../share/road { Km, Stretch, is_on }
+import ./lineups { Slot }
 import ./state { SavedNote, State }
 
 // The road that a leg covered in one version of a course.
@@ -20,8 +21,24 @@ pub spec fn ran(db: State, user_id: Text, version_id: Text, leg: Int) -> Bool {
       or db.cut_legs.row((seen.year, user_id, leg)) is not none)
 }
 
+pub spec fn ran_in(db: State, user_id: Text, year: Int, leg: Int) -> Bool {
+  any id: Text {
+    db.versions.row(id) is some(it) and it.year == year and ran(db, user_id, id, leg)
+  }
+}
+
 pub spec fn is_in_lineup(db: State, user_id: Text, year: Int, leg: Int) -> Bool {
   db.years.row(year) is some(current) and db.runners.row((current, leg)) == user_id
+}
+
+// The slots are the year's lineup as it stands, with one for each leg.
+pub spec fn is_lineup_of(db: State, year: Int, slots: [Slot]) -> Bool {
+  current = db.years.row(year) else return false
+  db.versions.row(current) is some(version)
+    and slots.size == version.course.points.size - 1
+    and every i, slot in slots {
+      slot.leg == i + 1 and slot.runner_id == db.runners.row((current, i + 1))
+    }
 }
 
 pub spec fn fits(writing: Writing, road: Stretch) -> Bool {

@@ -71,8 +71,14 @@ pub fn State.leg_run_by(self, version_id: Str, user_id: Str) -> Int? {
 }
 
 pub spec fn State.is_valid(self) -> Bool {
-  every year: Int {
+  has_courses = every year: Int {
     if @years.row(year) is some(id) { @versions.row(id) is some(version) and version.year == year }
+  }
+
+  has_courses and every key: (Text, Int) {
+    if @runners.row(key) is not none {
+      @versions.row(key.0) is some(version) and 1 <= key.1 < version.course.points.size
+    }
   }
 }
 
@@ -186,6 +192,14 @@ pub State is saved_state.Stored {
 
     kept_years = checks.keeps_rule("each year has a course of its own", has_course)
     proved require kept_years
+
+    has_legs = after.runners.all_changes(before.runners, ((id, leg), _, runner) => {
+      runner is none
+        or (after.versions.read(id, it => 1 <= leg <= it.course.leg_count()) else false)
+    })
+
+    kept_runners = checks.keeps_rule("a runner's leg is part of the course", has_legs)
+    proved require kept_runners
 
     within_leg = after.notes.all_new_values(
       before.notes,

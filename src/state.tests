@@ -62,6 +62,12 @@ test "each year has a course of its own" {
     == "each year has a course of its own"
 }
 
+test "a runner's leg is part of the course" {
+  key: (Text, Int) = each(("v1", 0), ("v1", 3), ("missing", 1))
+  expect broken_rule("coach", :coach, db => db.runners.put(key, "bo"))
+    == "a runner's leg is part of the course"
+}
+
 test "only staff say which leg someone else runs" {
   rule = "only staff say which leg someone else runs"
   expect broken_rule("bo", :member, db => db.runners.put(("v1", 1), "bo")) == ""

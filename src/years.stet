@@ -6,6 +6,7 @@ import ../share/course { Course, Point, Year, first_out_of_order, max_legs }
 import ../share/road { km }
 import ./access
 import ./lineups { Slot }
+import ./meaning { is_lineup_of, ran, ran_in }
 import ./state { State, Version }
 
 // One year's race, as one version of its course has it.
@@ -55,6 +56,23 @@ export mutation move_handovers(
   year: Year,
   points: Edit<List<Point>>,
 ) -> List<Point> {
+  // What was typed is saved, and only over the points that were seen.
+  claim if succeeds {
+    points_now(old db, year) is some(seen)
+      and points.over(seen) returns typed
+      and points_now(db, year) == typed
+  }
+
+  // A move never stops a note from an old screen, and never lets anyone new write from one.
+  claim if succeeds and (old db).is_valid() {
+    every key: (Text, Text, Int) {
+      (runner_id, version_id, leg) = key
+      if (old db).versions.row(version_id) is not none {
+        ran(db, runner_id, version_id, leg) == ran(old db, runner_id, version_id, leg)
+      }
+    }
+  }
+
   access.check_is_coach(user)
   saved = access.edition(db, year)
   course = checked_course(points.over(saved.course.points))
@@ -68,11 +86,27 @@ export mutation move_handovers(
 
 // The year's versions stay, since notes were written from them.
 export mutation remove(user: User, edit db: State, seen: Seen<Season>) {
+  spec edition = seen.value.edition
+  claim if succeeds {
+    (old db).years.row(edition.year) == edition.version_id
+      and is_lineup_of(old db, edition.year, seen.value.lineup)
+  }
+
+  claim if succeeds {
+    every id: Text {
+      every leg: Int { not ran_in(db, id, edition.year, leg) }
+    }
+  }
+
   access.check_is_coach(user)
   year = seen.value.edition.year
   seen.check_unchanged(season(db, access.edition(db, year)))
   db.years.remove(year)
   _ = db.cut_legs.remove_range(:under(year))
+}
+
+spec fn points_now(db: State, year: Int) -> List<Point>? {
+  db.versions.row(try db.years.row(year))?.course.points
 }
 
 fn save_version(edit db: State, edit tx: Tx, year: Year, course: Course) {

@@ -1,10 +1,12 @@
 import tasks
 import test_tabs
-import server/scenarios { TestClient }
+import server/scenarios { TestClient, kill, start }
+import ../share/road { Km }
 import ./account { signed_in }
 import ./main { play }
+import ./notes { can_write }
 import ./people { invited }
-import ./years { add_year, edition_of, move_to }
+import ./years { add_year, edition_of, move_to, remove_year }
 
 // An id of "" leaves that leg empty.
 pub fn set_lineup(staff: TestClient, year: Int, runner_ids: [Str]) {
@@ -97,6 +99,61 @@ test "withdrawing an invitation frees that person's leg" with scenarios {
     set_lineup(coach, 2027, [id, "", ""])
     coach.send(Server.people.withdraw(id))
     expect lineup_of(coach, 2027) == ["", "", ""]
+  })
+}
+
+type LegNumber = Int where 1 <= it <= 2
+type Event = set_legs(LegNumber) | pick(LegNumber?) | own_name | enter_again | crash
+type Events = List<Event> where 4 <= it.size <= 10
+
+// Aiko starts on leg 2. `own` is her leg now, `cut` is the one that a move took from her, and
+// `earlier` has her leg in each version that has been replaced.
+test "through any history of a year, a runner can write just where a plain model says" (
+  events: Events,
+) with scenarios {
+  set_time_limit(2m)
+  play(() => {
+    (coach, (aiko, id)) = (signed_in("coach"), invited("Aiko"))
+    for year in [2026, 2027] { add_year(coach, year, [0, 5, 10]) }
+    set_lineup(coach, 2026, ["", id])
+    var legs = 2, own: Int? = 2, cut: Int? = none, earlier = Map<Text, Int?>()
+    for turn, event in events {
+      was = edition_of(coach, 2026).version_id
+      match event {
+        :set_legs(count) => {
+          move_to(coach, 2026, List.filled_by(count + 1, i => Km.units(i * (6_000 + turn))))
+          earlier[was] = own
+          legs = count
+          if (own else 0) > legs { cut = own.take() }
+        }
+        :pick(leg) => {
+          (own, cut) = (leg.map(it => min(Int(it), legs)), none)
+          set_lineup(coach, 2026, List.filled_by(legs, i => if own == i + 1 { id[..] } else { "" }))
+        }
+        :own_name => if own.take() is some(leg) {
+          aiko.send(Server.lineups.remove_self(was, leg))
+        } else {
+          aiko.send(Server.lineups.add_self(was, legs))
+          (own, cut) = (some(legs), none)
+        }
+        :enter_again => {
+          remove_year(coach, 2026)
+          add_year(coach, 2026, [0, 5, 10])
+          earlier[was] = own
+          (legs, own, cut) = (2, none, none)
+        }
+        :crash => {
+          kill()
+          start([])
+        }
+      }
+
+      expect can_write(aiko, edition_of(coach, 2026).version_id, legs) == (own == legs)
+      for version_id, had in earlier {
+        expect can_write(aiko, version_id, had else 1)
+          == (had is not none and (had == own or had == cut))
+      }
+    }
   })
 }
 

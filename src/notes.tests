@@ -126,10 +126,24 @@ test "a coach can retire or delete a note, but only its writer can reword it" wi
   })
 }
 
+test "a late edit can't undo another, and doesn't bring back a retired note" with scenarios {
+  play(() => {
+    Team { coach, ben, .. } = small_team()
+    id = write(ben, 2026, 2, 1, 2.5, "Hill")
+    coach.send(Server.notes.set_retired(as_seen(coach, id), true))
+    (seen, gust) = (as_seen(coach, id), Writing { kind: :wind, from: 3, to: none, text: "Gust" })
+    expect ben.send(Server.notes.update(id, Edit.of(hill, gust))) == gust
+    expect ben.send(Server.notes.update(id, Edit.of(hill, Writing { ..hill, to: 4 }))) fails e
+      and e.code == "changed_elsewhere"
+    expect coach.send(Server.notes.delete(seen)) fails e and e.code == "changed_elsewhere"
+    expect places(ben) == ["Gust 8.000 8.000"] and ben.send(Server.notes.one(id)).note.is_retired
+  })
+}
+
 // ## Losing a leg after its handovers have moved
 
 // Tries a note from that version's screen, which has to have said whether it would be taken.
-fn can_write(writer: TestClient, version_id: Str, leg: Int) -> Bool {
+pub fn can_write(writer: TestClient, version_id: Str, leg: Int) -> Bool {
   is_offered = writer.send(Server.briefings.for_writing(version_id, leg)).may_write
   status = writer.post_call(Server.notes.add(version_id, leg, hill)).status()
   expect status == if is_offered { 200 } else { 403 }
@@ -197,6 +211,23 @@ test "a removed year's runners can't write on it, even once it's entered again" 
     if each(false, true) { add_year(coach, 2026, [0, 5, 12, 20]) }
     expect not can_write(aiko, seen, 1) and not can_write(ben, seen, 2)
     expect can_write(coach, seen, 1)
+  })
+}
+
+test "someone who is taken off a leg still looks after their notes on it" with scenarios {
+  play(() => {
+    Team { coach, ben, .. } = small_team()
+    id = write(ben, 2026, 2, 1, 2.5, "Hill")
+    move_to(coach, 2026, [0, 7, 12, 20])
+    set_lineup(coach, 2026, ["", "", ""])
+    _ = ben.send(Server.notes.update(id, Edit.of(hill, Writing { ..hill, to: 3 })))
+    for is_retired in [true, false] {
+      ben.send(Server.notes.set_retired(as_seen(ben, id), is_retired))
+      expect places(ben) == ["Hill 6.000 8.000"]
+    }
+
+    ben.send(Server.notes.delete(as_seen(ben, id)))
+    expect places(ben).is_empty()
   })
 }
 

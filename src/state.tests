@@ -68,6 +68,11 @@ test "a runner's leg is part of the course" {
     == "a runner's leg is part of the course"
 }
 
+test "the store won't give anyone a second leg of one course" {
+  runners = sample_state().runners
+  expect runners.has_conflict(("v1", 1), "ann") and not runners.has_conflict(("v1", 1), "dai")
+}
+
 test "only staff say which leg someone else runs" {
   rule = "only staff say which leg someone else runs"
   expect broken_rule("bo", :member, db => db.runners.put(("v1", 1), "bo")) == ""

@@ -1,3 +1,4 @@
+import tasks
 import test_tabs { BrowserTab, css, open_tab, wait }
 import server/scenarios { TestClient }
 import ../share/course { course_at }
@@ -97,6 +98,25 @@ test "a year isn't removed if its lineup has changed since the coach looked" wit
     lineup = coach.send(Server.lineups.of_year(2026))
     expect coach.send(Server.years.remove(seen)) fails e and e.code == "changed_elsewhere"
     expect coach.send(Server.lineups.of_year(2026)) == lineup
+  })
+}
+
+test "if a year is removed as someone puts their name on it, just one of them succeeds"
+    with scenarios {
+  play(() => {
+    (coach, (aiko, _)) = (signed_in("coach"), invited("Aiko"))
+    for year in [2026, 2027] { add_year(coach, year, [0, 5]) }
+    seen = season_as_seen(coach, 2026)
+    statuses = simulate(only: [], () => tasks.map_index(2, i => {
+      if i == 0 {
+        coach.post_call(Server.years.remove(seen)).status()
+      } else {
+        aiko.post_call(Server.lineups.add_self(seen.value.edition.version_id, 1)).status()
+      }
+    }))
+
+    is_removed = coach.send(Server.years.list()).size == 1
+    expect statuses == if is_removed { [200, 400] } else { [400, 200] }
   })
 }
 

@@ -2,6 +2,7 @@ import calls { Edit }
 import server/access_test { Customer }
 import server/scenarios { TestClient, anonymous }
 import server/two_worlds
+import ../share/note { Kind, Writing }
 import ./account { joined, signed_in }
 import ./lineups { set_lineup }
 import ./main { play }
@@ -98,6 +99,12 @@ fn set_up_notes(coach: TestClient, runner: TestClient, leaver: TestClient, name:
   set_lineup(coach, year, [runner.send(me).id, leaver.send(me).id, ""])
   _ = write(leaver, year, 2, 1, 2, "A last note for {name}")
   id = write(runner, year, 1, 1, 2, "The hill of {name}")
+  for kind in Kind.all {
+    before = runner.send(Server.notes.one(id)).writing
+    _ = runner.send(Server.notes.update(id, Edit.of(before, Writing { ..before, kind })))
+  }
+
+  // This changes nothing, so the test can send it again.
   written = runner.send(Server.notes.one(id)).writing
   _ = runner.send(Server.notes.update(id, Edit.of(written, written)))
   runner.send(

@@ -3,6 +3,7 @@
 ## Open questions
 - **What if the coach mistyped a handover, and people wrote notes before it was corrected?** The app can't tell a correction from a move, so those notes keep their place on the road. Their writers can change the distances, or write them again.
 - **Who says which leg someone ran?** The coach or a manager does. So that they needn't type in every old team, a member can also put their own name on an empty leg of an earlier year, on trust.
+- **Should a coach be warned before cutting a leg that has a runner?** The form for handovers doesn't show the lineup, so that runner leaves it even if they were added a moment ago. We take that as what the coach meant, and not as a breach of rule 11.
 - **Does a note about one spot describe the road around it?** We say no. It divides an undescribed stretch in two, and takes nothing off its length.
 - **What if the road itself changes?** The brief says that it's the same road, so there are no detours. The start and the finish may move along it, as the handovers do.
 

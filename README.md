@@ -15,26 +15,47 @@ A note is saved at its distance along the road, and never by its distance in a l
 - NOTES.md has the rules in plain words, and the open questions.
 
 ## What's proved
-`stet prove` shows these for every change that the server can make:
+`stet prove` shows these for every change that the server can make. They're checked again at each save.
 - Changing the course never touches a note, and no version of a course is ever altered or dropped.
 - Only a coach changes the course. Only a coach or a manager changes which leg someone else runs.
-- A note is in its writer's name, and lies within a leg that they were down for. A coach can write on any leg.
-- Only its writer rewords or moves a note.
+- A new note is in its writer's name, on a leg that they were down for and haven't been taken off. A coach can write on any leg.
+- A note stays within the leg that it was written from, and only its writer rewords or moves it.
+- Retiring a note or bringing it back leaves its place and its words alone, whoever does it.
 
-It shows these of the functions that do the arithmetic:
-- If a new note is accepted, it's saved at exactly the distances given, from the leg's start in the version that was named.
-- A briefing has each note on its leg once, in order and measured from the leg's start, and has no retired note.
+It shows these of the calls that save:
+- A new note is accepted exactly when it fits its leg and its writer may write there, however old their screen is. It's saved at the distances given, from the leg's start in the version that was named.
+- An edited note is measured from that same start. Adding, editing, retiring or deleting a note touches no other.
+- Moving handovers changes nobody's right to write from an old screen. Once a lineup is saved, a runner can write on no version of a leg that it doesn't give them. The same goes for a leg that they took their name off, and for a year that's removed.
+- A year is only removed if its handovers and its lineup are as the coach saw them. A note, a lineup or a year's handovers are only saved over what was seen, and a member only takes a leg that's empty.
+
+It shows these of what the server sends:
+- Every leg has a briefing, which goes by its year's current handovers. The form for notes gets the one for the version that it names.
+- A briefing has each saved note that's on its leg and isn't retired, once, with its own words, cut to the leg and measured from its start. It has no others.
+- Each metre of the leg is in a note or in a gap, and never in both.
+- The whole course is for the year that was asked for, or else the newest. It has such a briefing for each leg, and lists each note in use once, as on the course or off it.
+
+And of the arithmetic:
+- A briefing's notes are put in the order that they're run.
 - However the course is divided, a note's parts add up to all of it that lies between the start and the finish.
-- Each metre of a leg is in a note or in a gap, and never in both.
+
+### Where the proofs stop
+- They begin at a call's arguments and end at its reply, so they say nothing of the page.
+- They trust Stet's store and sign-in, and leave out a call that panics or a disk that fails. Checking a new note's writer and distances is proved not to panic.
+- Some rest on each year having its course, and each runner a leg that exists. That's proved of every change, and checked on the saved rows when a new release starts.
+- A claim's words, such as "ran" and "is on", are defined in src/meaning.stet and share/road.stet.
+
+## What's only checked at run time
+- Only staff set someone else's name.
+- Nobody has two legs in one lineup.
 
 ## What's only tested
 `stet test --thorough --scripts` covers the rest. Its scripts need Python 3 and Chromium.
-- That the page names the version that its writer saw, including after a reload, a late request or a lost reply.
-- That the queries give a briefing the right leg and all the notes, and that the screens show the right figures and drawings.
-- That valid changes are accepted, where an edited note lands, and who is asked about a gap.
+- That the page names the version that its writer saw, including after a reload, a late request or a lost reply, and sends what a coach saw with a removal.
+- That the screens show the right figures and drawings, and the right names of places, runners and writers.
+- That valid changes other than a new note are accepted, that members pick their own leg only in earlier years, and who is asked about a gap.
 - That visitors see nothing, and members see no email addresses. No table is private, since the whole team may read every one.
-- Lineups, saves from out-of-date screens, people acting at once, and crashes.
-- That the server copes with 30 years of 100 legs and 3,000 notes. The page loads all the notes at once, and hasn't been tried with that many.
+- People acting at once, crashes, and who can write after a long history of moves and lineups.
+- That the server and the page cope with 30 years of 100 legs and 3,000 of the longest notes. On one desktop machine the first screen then takes 2 seconds, and the others under one. It loads every note, so a phone on a slow line will take longer, and that hasn't been tried.
 
 ## Stet's parts
 The page uses the starter's look, data_table, icons, avatar, dialog, toasts, menus, tooltips, combobox and range_slider. It leaves out zoomable, since each leg of the chart links to a larger chart of its own, and tabs, since each year and leg needs an address to share.

@@ -4,7 +4,7 @@ import ../share/briefing { Briefing, brief }
 import ../share/course { Leg }
 import ./access
 import ./lineups { Run, Teammate }
-import ./meaning { is_briefing_for, road_of }
+import ./meaning { has_each_once, has_notes_on, has_right_gaps, is_briefing_for, road_of }
 import ./state { State }
 import ./years { Edition }
 
@@ -36,7 +36,7 @@ export query for_leg(user: User, db: State, year: Int, number: Int) -> LegPage {
   is_earlier = access.is_earlier_year(db, year)
   LegPage {
     edition,
-    briefing: brief(leg, access.all_notes(db)),
+    briefing: from_all_notes(db, leg),
     runner,
     runs: lineups.all_runs(db, user).filter(run => run.leg.road.overlaps(leg.road)),
     may_write: access.may_write_on(db, user, edition.version_id, number),
@@ -61,9 +61,18 @@ export query for_writing(user: User, db: State, version_id: Text, number: Int) -
   (edition, current) = (access.version(db, version_id), access.editions(db))
   WritingPage {
     edition,
-    briefing: brief(access.leg(edition, number), access.all_notes(db)),
+    briefing: from_all_notes(db, access.leg(edition, number)),
     leg_now: current.first_where(it => it.year == edition.year)?.course.leg(number),
     this_year: current.first(),
     may_write: access.may_write_on(db, user, version_id, number),
   }
+}
+
+fn from_all_notes(db: State, leg: Leg) -> Briefing {
+  claim result.leg == leg and has_right_gaps(result)
+  claim has_notes_on(db, leg.road, leg.road.from, result.entries)
+
+  briefing = brief(leg, access.all_notes(db))
+  prove has_each_once(db, leg.road, briefing.entries)
+  briefing
 }

@@ -65,15 +65,17 @@ pub spec fn is_as_saved(db: State, note: Note) -> Bool {
 
 // The entries are the notes in use on this road, once each, cut to it and measured from `zero`.
 pub spec fn has_notes_on(db: State, road: Stretch, zero: Km, entries: [Entry]) -> Bool {
-  has_each_once = every id: Text {
-    is_due = db.notes.row(id) is some(saved) and not saved.is_retired and is_on(road, saved.place)
-    entries.count(entry => entry.note.id == id) == if is_due { 1 } else { 0 }
-  }
-
-  has_each_once and every entry in entries {
+  has_each_once(db, road, entries) and every entry in entries {
     is_as_saved(db, entry.note)
       and zero + entry.at.from == max(road.from, entry.note.place.from)
       and zero + entry.at.to == min(road.to, entry.note.place.to)
+  }
+}
+
+pub spec fn has_each_once(db: State, road: Stretch, entries: [Entry]) -> Bool {
+  every id: Text {
+    is_due = db.notes.row(id) is some(saved) and not saved.is_retired and is_on(road, saved.place)
+    entries.count(entry => entry.note.id == id) == if is_due { 1 } else { 0 }
   }
 }
 

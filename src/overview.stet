@@ -5,7 +5,7 @@ import ../share/note { Note }
 import ../share/road { Stretch, is_on }
 import ./access
 import ./lineups { Teammate }
-import ./meaning { has_notes_on, is_as_saved, is_briefing_for }
+import ./meaning { has_each_once, has_notes_on, is_as_saved, is_briefing_for }
 import ./state { State }
 import ./years { Edition }
 
@@ -38,11 +38,18 @@ export query of_year(user: User, db: State, year: Int?) -> Overview? {
   edition = access.edition(db, year else (try access.editions(db).first()).year)
   in_use = notes_in_use(db)
   road = edition.course.road()
+  on_course = notes_on(road, in_use)
+  prove has_each_once(db, road, on_course)
+  prove has_notes_on(db, road, 0, on_course)
+
+  off_course = in_use.filter(note => note.place.clipped_to(road) is none)
+  prove has_notes_off(db, road, off_course)
+
   Overview {
     edition,
     legs: summaries(db, edition, in_use),
-    on_course: notes_on(road, in_use),
-    off_course: notes_off(road, in_use),
+    on_course,
+    off_course,
     own_leg: db.leg_run_by(edition.version_id, user.id),
   }
 }
@@ -65,15 +72,7 @@ fn summaries(db: State, edition: Edition, notes: [Note]) -> List<LegSummary> {
     invariant every i, it in found { is_briefing_for(db, edition.version_id, i + 1, it.briefing) }
 
     briefing = brief(leg, notes)
-    prove every id: Text {
-      briefing.entries.count(entry => entry.note.id == id)
-        == if db.notes.row(id) is some(it) and not it.is_retired and is_on(leg.road, it.place) {
-          1
-        } else {
-          0
-        }
-    }
-
+    prove has_each_once(db, leg.road, briefing.entries)
     prove has_notes_on(db, leg.road, leg.road.from, briefing.entries)
     found.push(LegSummary { briefing, runner: lineups.runner_of(db, edition, leg.number) })
   }
@@ -96,20 +95,14 @@ fn notes_on(road: Stretch, notes: [Note]) -> List<Entry> {
   notes.filter_map(note => note.place.clipped_to(road).map(at => Entry { note, at }))
 }
 
-fn notes_off(road: Stretch, notes: [Note]) -> List<Note> {
-  claim result == notes.filter(note => not is_on(road, note.place))
-
-  notes.filter(note => note.place.clipped_to(road) is none)
-}
-
 // ## What the claims mean
 
 spec fn are_all_in_use(db: State, notes: [Note]) -> Bool {
-  has_each_once = every id: Text {
+  is_complete = every id: Text {
     notes.count(note => note.id == id) == if db.notes.row(id)?.is_retired == false { 1 } else { 0 }
   }
 
-  has_each_once and every note in notes { is_as_saved(db, note) }
+  is_complete and every note in notes { is_as_saved(db, note) }
 }
 
 spec fn is_for(db: State, year: Int?, edition: Edition) -> Bool {
@@ -129,12 +122,14 @@ spec fn has_every_leg(db: State, page: Overview) -> Bool {
 spec fn has_every_note(db: State, page: Overview) -> Bool {
   points = page.edition.course.points
   whole = Stretch { from: points[0].km, to: points[points.size - 1].km }
-  has_the_rest = every id: Text {
-    is_off = db.notes.row(id) is some(it) and not it.is_retired and not is_on(whole, it.place)
-    page.off_course.count(note => note.id == id) == if is_off { 1 } else { 0 }
+  has_notes_on(db, whole, 0, page.on_course) and has_notes_off(db, whole, page.off_course)
+}
+
+spec fn has_notes_off(db: State, road: Stretch, notes: [Note]) -> Bool {
+  is_complete = every id: Text {
+    is_off = db.notes.row(id) is some(it) and not it.is_retired and not is_on(road, it.place)
+    notes.count(note => note.id == id) == if is_off { 1 } else { 0 }
   }
 
-  has_notes_on(db, whole, 0, page.on_course)
-    and has_the_rest
-    and every note in page.off_course { is_as_saved(db, note) }
+  is_complete and every note in notes { is_as_saved(db, note) }
 }

@@ -268,6 +268,15 @@ test "a writer sees where their note falls this year, and is told of a slip"
   })
 }
 
+test "sliding a note's end leaves its start as it was typed" with scenarios, test_tabs {
+  play(() => {
+    tab = open_form(small_team().aiko, 2026, 1)
+    fill_in(tab, "1.02", "2.5")
+    tab.press_in("Metres to its end", "right")
+    expect (tab.value("At km"), tab.value("Until km")) == ("1.020", "2.550")
+  })
+}
+
 test "an open form keeps its legs when the handovers move, even through a reload"
     with scenarios, test_tabs {
   play(() => {

@@ -2,6 +2,7 @@ import tasks
 import test_tabs { BrowserTab, becomes_true, css, wait }
 import server/scenarios { TestClient, anonymous, kill, start }
 import ../share/road { Km }
+import ./account { signed_in }
 import ./lineups { set_lineup }
 import ./main { play }
 import ./team { Team, small_team, write }
@@ -276,6 +277,30 @@ test "sliding a note's end leaves its start as it was typed" with scenarios, tes
     expect (tab.value("At km"), tab.value("Until km")) == ("1.020", "2.550")
   })
 }
+
+type Metres = Int where 100 <= it <= 1_000
+
+test "a thumb moves its own end of a note the way that it's pressed, and never the other" (
+  before: Metres,
+  length: Metres,
+  after: Metres,
+) with scenarios, test_tabs {
+  play(() => {
+    (coach, from, to) = (signed_in("coach"), Km.units(before), Km.units(before + length))
+    add_year(coach, 2027, [0, to + Km.units(after)])
+    tab = open_form(coach, 2027, 1)
+    for end, thumb in ["Metres to its start", "Metres to its end"] {
+      for (key, direction) in [("left", -1), ("right", 1)] {
+        fill_in(tab, "{from}", "{to}")
+        tab.press_in(thumb, key)
+        moves = [km_in(tab, "At km") - from, km_in(tab, "Until km") - to]
+        expect moves[1 - end] == 0 and 25 <= moves[end].units * direction <= 75
+      }
+    }
+  })
+}
+
+fn km_in(tab: BrowserTab, field: Str) -> Km { Km.read(tab.value(field)) else panic("no distance") }
 
 test "an open form keeps its legs when the handovers move, even through a reload"
     with scenarios, test_tabs {

@@ -72,19 +72,35 @@ pub fn whereabouts(edition: Edition, place: Stretch) -> Text {
 
 const slider_step = 50
 
+fn nearest_step(distance: Km) -> Int {
+  (distance.units + slider_step / 2) / slider_step * slider_step
+}
+
+// A thumb can only rest on a step. So one that's on the step of either end of the note stands for
+// that end's exact distance.
+fn distance_at(step: Int, ends: [Km]) -> Km {
+  ends.first_where(end => nearest_step(end) == step) else Km.units(step)
+}
+
 // Shows what's known of the leg, over a slider in metres. A press on a gap picks all of that.
 view PlacePicker(page: WritingPage, typed: Stretch?, on.pick: Stretch) {
   live whole = Stretch { from: 0, to: page.briefing.leg.road.length() }
+  live placed = typed else Stretch { from: 0, to: 0 }
   var range = Range { low: 0, high: 0 }
 
   task follow_fields {
     restart on typed
 
-    @range = Range { low: typed?.from.units else 0, high: typed?.to.units else 0 }
+    @range = Range { low: nearest_step(@placed.from), high: nearest_step(@placed.to) }
   }
 
   // The slider's last step may be past the end of the leg.
-  fn slid_to(metres: Int) -> Km { min(Km.units(metres), @whole.to) }
+  fn between_thumbs() -> Stretch {
+    Stretch {
+      from: min(distance_at(@range.low, [@placed.from, @placed.to]), @whole.to),
+      to: min(distance_at(@range.high, [@placed.to, @placed.from]), @whole.to),
+    }
+  }
 
   <Chart whole={@whole} label="The leg, which is {km(@whole.to)} long" unit="Leg km">
     <KindLanes entries={page.briefing.entries}>
@@ -118,7 +134,7 @@ view PlacePicker(page: WritingPage, typed: Stretch?, on.pick: Stretch) {
         max={@whole.to.units.ceil_div(slider_step) * slider_step}
         step={slider_step}
         value={edit @range}
-        on.input={on.pick(Stretch { from: slid_to(@range.low), to: slid_to(@range.high) })}
+        on.input={on.pick(between_thumbs())}
       />
     </Lane>
   </Chart>

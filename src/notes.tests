@@ -318,6 +318,23 @@ test "an open form keeps its legs when the handovers move, even through a reload
   })
 }
 
+test "a half-written note can be found again after the handovers move" with scenarios, test_tabs {
+  play(() => {
+    Team { coach, chie, .. } = small_team()
+    first = open_form(chie, 2027, 2)
+    fill_in(first, "1", "2.5")
+    wait(2s)
+    first.close()
+    move_to(coach, 2027, [0, 8, 14, 20])
+
+    tab = open_form(chie, 2027, 2)
+    expect tab.value("At km") == ""
+    tab.click("Finish your note")
+    tab.click("Save note")
+    expect places(chie) == ["Hill 5.000 6.500"]
+  })
+}
+
 test "a note that's delayed past a move is saved once, by the old legs" with scenarios, test_tabs {
   play(() => {
     Team { coach, chie, .. } = small_team()

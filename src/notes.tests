@@ -11,7 +11,7 @@ import ./briefings
 
 const hill = Writing { kind: :climb, from: 1, to: 2.5, text: "Hill" }
 
-fn places(reader: TestClient) -> List<Text> {
+pub fn places(reader: TestClient) -> List<Text> {
   reader.send(Server.notes.list()).map(note => "{note.text} {note.place.from} {note.place.to}")
 }
 
@@ -234,14 +234,14 @@ test "someone who is taken off a leg still looks after their notes on it" with s
 
 // ## Through the page
 
-fn fill_in(tab: BrowserTab, from: Str, to: Str) {
+pub fn fill_in(tab: BrowserTab, from: Str, to: Str) {
   tab.type("At km", from)
   tab.type("Until km", to)
   tab.click(css("input[value=climb]"))
   tab.type("What should the next runner know?", "Hill")
 }
 
-fn open_form(writer: TestClient, year: Int, leg: Int) -> BrowserTab {
+pub fn open_form(writer: TestClient, year: Int, leg: Int) -> BrowserTab {
   tab = writer.open_tab("/course/{year}/legs/{leg}")
   tab.click("Add notes")
   tab

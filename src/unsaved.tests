@@ -13,6 +13,7 @@ type Meanwhile = nothing | moved | leg_cut | taken_off | year_removed | year_add
 
 test "whatever becomes of its leg, the first screen leads back to a half-written note"
     with scenarios, test_tabs {
+  set_time_limit(2m)
   play(() => {
     Team { coach, chie, .. } = small_team()
     first = open_form(chie, 2027, 2)

@@ -58,10 +58,22 @@ pub view Shell(children: view()) in Layout {
       </div>
     </header>
     <main class="flow">
+      <DraftsElsewhere/>
       children()
       <drafts.UnsavedDrafts/>
     </main>
   </div>
+}
+
+// A draft is kept under its form's address. A note's names a version of the course, so once that
+// has been replaced, this is the only link to it.
+view DraftsElsewhere() {
+  for draft in drafts.on_other_screens() key draft.id {
+    address = Href.on_this_site(draft.path) else panic("a draft's path is on this site")
+    <p class="alert screen-only">
+      <span>"You have unsaved work. " <a href={address}>"Finish your note"</a></span>
+    </p>
+  }
 }
 
 // The link is marked as current while the address begins with one of `sections`.

@@ -156,6 +156,18 @@ test "the coach enters the first course, and is shown a point that's out of orde
   })
 }
 
+test "a course that's being entered is still there after a reload" with scenarios, test_tabs {
+  play(() => {
+    tab = signed_in("coach").open_tab("/years/new")
+    tab.type("Year", "2015")
+    tab.click("Split leg 1")
+    tab.type("Handover 1: place", "Bridge")
+    wait(2s)
+    tab.reload()
+    expect (tab.value("Year"), tab.value("Handover 1: place")) == ("2015", "Bridge")
+  })
+}
+
 test "a new year starts from the last one, and the years are drawn on one road"
     with scenarios, test_tabs {
   play(() => {

@@ -1,10 +1,10 @@
 // Nothing that someone has begun in a form is lost before they've saved it or given it up.
-import test_tabs { wait }
+import test_tabs { BrowserTab, wait }
 import server/scenarios
 import ./main { play }
 import ./notes { fill_in, open_form }
 import ./lineups { set_lineup }
-import ./team { Team, small_team }
+import ./team { Team, small_team, write }
 import ./years { add_year, move_to, remove_year }
 
 const words = "What should the next runner know?"
@@ -36,5 +36,52 @@ test "whatever becomes of its leg, the first screen leads back to a half-written
     tab.click("Discard")
     tab.click("Course")
     expect not tab.is_visible("Finish your note")
+  })
+}
+
+// `field` is one that `begin` fills in with `entry`.
+table Form  | field: Str          | entry: Str | save: Str     | reminder: Str {
+  new_year  | "Handover 1: place" | "Bridge"   | "Save course" | "Finish the course"
+  handovers | "Handover 1: place" | "Bridge"   | "Save course" | "Finish the course"
+  lineup    | "Leg 3"             | "Chie"     | "Save lineup" | "Finish the lineup"
+  old_note  | "Until km"          | "7.000"    | "Save note"   | "Finish your note"
+}
+
+// Each begins with more than typing, since a page keeps plain typing by itself.
+fn begin(form: Form, team: Team) -> BrowserTab {
+  tab = team.coach.open_tab(match form {
+    :new_year => "/years/new"
+    :handovers => "/years/2026/edit"
+    :lineup => "/course/2026/lineup"
+    :old_note => "/notes/{write(team.coach, 2026, 2, 1, 2.5, "Hill")}/edit"
+  })
+
+  match form {
+    :new_year | :handovers => {
+      tab.click("Split leg 1")
+      tab.type(form.field, form.entry)
+      tab.type("Handover 1: road km", "2")
+    }
+    :lineup => tab.type(form.field, form.entry)
+    :old_note => tab.click("Describe 2.5–7.0 km")
+  }
+
+  wait(2s)
+  tab
+}
+
+test "every other form keeps its work through a reload and a link, until it's saved or canceled"
+    with scenarios, test_tabs {
+  set_time_limit(5m)
+  play(() => {
+    form = each(Form.all)
+    tab = begin(form, small_team())
+    tab.reload()
+    expect tab.value(form.field) == form.entry
+    tab.click("Years")
+    tab.click(form.reminder)
+    expect tab.value(form.field) == form.entry
+    tab.click(each(form.save, "Cancel"))
+    expect not tab.is_visible(form.save) and not tab.is_visible(form.reminder)
   })
 }

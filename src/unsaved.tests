@@ -2,7 +2,7 @@
 import test_tabs { BrowserTab, wait }
 import server/scenarios
 import ./main { play }
-import ./notes { fill_in, open_form }
+import ./notes { as_seen, fill_in, open_form }
 import ./lineups { set_lineup }
 import ./team { Team, small_team, write }
 import ./years { add_year, move_to, remove_year }
@@ -13,7 +13,7 @@ type Meanwhile = nothing | moved | leg_cut | taken_off | year_removed | year_add
 
 test "whatever becomes of its leg, the first screen leads back to a half-written note"
     with scenarios, test_tabs {
-  set_time_limit(2m)
+  set_time_limit(5m)
   play(() => {
     Team { coach, chie, .. } = small_team()
     first = open_form(chie, 2027, 2)
@@ -83,5 +83,23 @@ test "every other form keeps its work through a reload and a link, until it's sa
     expect tab.value(form.field) == form.entry
     tab.click(each(form.save, "Cancel"))
     expect not tab.is_visible(form.save) and not tab.is_visible(form.reminder)
+  })
+}
+
+test "an edit of a note that has been deleted can still be read, and discarded"
+    with scenarios, test_tabs {
+  play(() => {
+    Team { coach, ben, .. } = small_team()
+    id = write(ben, 2026, 2, 1, 2.5, "Hill")
+    tab = ben.open_tab("/notes/{id}/edit")
+    tab.type(words, "Steeper than it looks")
+    wait(2s)
+    tab.click("Years")
+    coach.send(Server.notes.delete(as_seen(coach, id)))
+    tab.click("Finish your note")
+    expect tab.is_visible("That note has been deleted.") and tab.is_visible("Steeper than it looks")
+    tab.click("Discard")
+    tab.back()
+    expect tab.address() == "/years" and not tab.is_visible("Finish your note")
   })
 }

@@ -147,6 +147,7 @@ test "the coach enters the first course, and is shown a point that's out of orde
     tab.type("Finish: road km", "2")
     tab.click("Save course")
     expect tab.is_visible("This has to be further along than Bridge, at 8.195 km.")
+    expect tab.is_focused("Finish: road km")
 
     tab.type("Finish: road km", "20")
     expect tab.texts(css(".leg-length")) == ["Leg 1 · 8.195 km", "Leg 2 · 11.805 km"]

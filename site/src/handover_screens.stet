@@ -1,4 +1,5 @@
 // The coach's forms for entering a year's handovers, and for moving them.
+import drafts
 import editing { Draft }
 import icons { Icon }
 import router
@@ -7,7 +8,7 @@ import ../../share/course { Point, Year, max_legs }
 import ../../share/road { km }
 import ../../src/account
 import ../../src/years { Edition }
-import ./layout { Field, Shell }
+import ./layout { Shell }
 
 view NewYear() at "/years/new" in Shell {
   live me = await Server.account.me()
@@ -26,22 +27,48 @@ view NewYear() at "/years/new" in Shell {
   if @me.is_coach { <NewYearForm key={1} last={@editions.first()}/> } else { <OnlyCoaches/> }
 }
 
+// The year is in the draft too, so that points which are brought back keep theirs.
+data Plan { year: Year, points: List<Point> }
+
 view NewYearForm(last: Edition?) {
   var suggested = year_to_plan(last, time.date(Clock.now()).year)
-  var draft = Draft<List<Point>>.blank().preset((edit points) => start_from(edit points, last))
+  var draft = Draft<Plan>.blank().preset((edit plan) => {
+    plan.year.set(@suggested)
+    start_from(edit plan.points, last)
+  })
 
-  action add(year: Year, points: List<Point>) {
-    skip if running
-
-    await Server.years.add(year, points)
-    router.push("/course/{year}")
+  fn add(plan: Plan) -> Year {
+    await Server.years.add(plan.year, plan.points)
+    plan.year
   }
 
-  <form class="card handovers" edits={edit @draft} key={1} on.submit={add(form)}>
+  <form
+    class="card handovers"
+    edits={edit @draft}
+    key={1}
+    on.submit={
+      year = await add(form)
+      form.reset()
+      router.push("/course/{year}")
+    }
+  >
     <div class="year">
-      <Field label="Year" name="year" inputmode="numeric" value="{@suggested}" required/>
+      <label>"Year" <input inputmode="numeric" value={edit @draft.year} required/></label>
     </div>
-    <PointFields points={edit @draft}/>
+    <PointFields points={edit @draft.points}/>
+    <drafts.Autosave name="course"/>
+    <footer>
+      <button class="primary">"Save course"</button>
+      <button
+        type="button"
+        on.click={
+          form.reset()
+          router.push("/years")
+        }
+      >
+        "Cancel"
+      </button>
+    </footer>
   </form>
 }
 
@@ -76,6 +103,19 @@ view MoveHandovers(year: Int) at "/years/{year}/edit" in Shell {
       }
     >
       <PointFields points={edit @draft}/>
+      <drafts.Autosave name="course"/>
+      <footer>
+        <button class="primary">"Save course"</button>
+        <button
+          type="button"
+          on.click={
+            form.reset()
+            router.push("/years")
+          }
+        >
+          "Cancel"
+        </button>
+      </footer>
     </form>
   } else {
     <OnlyCoaches/>
@@ -144,10 +184,6 @@ view PointFields(edit points: Draft<List<Point>>) {
       </li>
     }
   </ol>
-  <footer>
-    <button class="primary">"Save course"</button>
-    <button type="button" on.click={router.push("/years")}>"Cancel"</button>
-  </footer>
 }
 
 // This is empty until both points have distances that are in order.

@@ -71,9 +71,14 @@ view DraftsElsewhere() {
   for draft in drafts.on_other_screens() key draft.id {
     address = Href.on_this_site(draft.path) else panic("a draft's path is on this site")
     <p class="alert screen-only">
-      <span>"You have unsaved work. " <a href={address}>"Finish your note"</a></span>
+      <span>"You have unsaved work. " <a href={address}>"Finish {work_at(draft.path)}"</a></span>
     </p>
   }
+}
+
+fn work_at(path: Str) -> Text {
+  if path.starts_with("/years/") { return "the course" }
+  if path.ends_with("/lineup") { "the lineup" } else { "your note" }
 }
 
 // The link is marked as current while the address begins with one of `sections`.

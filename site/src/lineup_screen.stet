@@ -1,4 +1,5 @@
 // Where a coach or a manager says who runs each leg.
+import drafts
 import editing { Draft }
 import router
 import text_search
@@ -37,9 +38,18 @@ view LineupScreen(year: Int) at "/course/{year}/lineup" in Shell {
         <RunnerField leg={leg} team={@team} runner_id={edit @draft[i].runner_id}/>
       }
     </div>
+    <drafts.Autosave name="lineup"/>
     <footer>
       <button class="primary">"Save lineup"</button>
-      <button type="button" on.click={router.push("/course/{year}")}>"Cancel"</button>
+      <button
+        type="button"
+        on.click={
+          form.reset()
+          router.push("/course/{year}")
+        }
+      >
+        "Cancel"
+      </button>
     </footer>
   </form>
 }

@@ -1,5 +1,6 @@
 // One note, with where it has fallen each year, and its writer's form for changing it.
 import calls
+import drafts
 import editing { Draft }
 import locale
 import router
@@ -129,9 +130,18 @@ view EditForm(detail: NoteDetail, page: WritingPage) {
     }
   >
     <NoteFields page={page} draft={edit @draft}/>
+    <drafts.Autosave name="note"/>
     <footer>
       <button class="primary">"Save note"</button>
-      <button type="button" on.click={router.return_to("/notes/{id}")}>"Cancel"</button>
+      <button
+        type="button"
+        on.click={
+          form.reset()
+          router.return_to("/notes/{id}")
+        }
+      >
+        "Cancel"
+      </button>
     </footer>
   </form>
 }

@@ -220,3 +220,23 @@ test "a coach is stopped if someone takes a leg while they're being asked to con
     expect coach.send(Server.years.list()).size == 1
   })
 }
+
+test "a coach who cuts a leg is stopped if it has just been given a runner"
+    with scenarios, test_tabs {
+  play(() => {
+    (coach, (mio, mio_id)) = (signed_in("coach"), invited("Mio", :manager))
+    add_year(coach, 2027, [0, 4, 14, 20])
+    tab = coach.open_tab("/years/2027/edit")
+    tab.click("Remove Handover 1")
+    set_lineup(mio, 2027, ["", "", mio_id])
+
+    // The server stops them, unless their page has had time to hear of the change itself.
+    wait(each(0s, 5s))
+    tab.click("Save course")
+    expect coach.send(Server.lineups.of_year(2027)).last()?.runner_id == mio_id
+    expect tab.is_visible("Mio will leave the lineup, since there will be no leg 3.")
+
+    tab.click("Save course")
+    expect edition_of(coach, 2027).course.leg_count() == 2
+  })
+}

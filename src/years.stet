@@ -6,7 +6,7 @@ import ../share/course { Course, Point, Year, first_out_of_order, max_legs }
 import ../share/road { km }
 import ./access
 import ./lineups { Slot }
-import ./meaning { is_lineup_of, ran, ran_in }
+import ./meaning { is_in_lineup, is_lineup_of, ran, ran_in }
 import ./state { State, Version }
 
 // One year's race, as one version of its course has it.
@@ -54,6 +54,7 @@ export mutation move_handovers(
   edit db: State,
   edit tx: Tx,
   year: Year,
+  lineup: Seen<List<Slot>>,
   points: Edit<List<Point>>,
 ) -> List<Point> {
   // What was typed is saved, and only over the points that were seen.
@@ -61,6 +62,16 @@ export mutation move_handovers(
     points_now(old db, year) is some(seen)
       and points.over(seen) returns typed
       and points_now(db, year) == typed
+  }
+
+  // Nobody leaves the lineup unless the coach saw them on a leg that's being cut.
+  claim if succeeds and (old db).is_valid() {
+    every key: (Text, Int) {
+      (id, leg) = key
+      if is_in_lineup(old db, id, year, leg) and not is_in_lineup(db, id, year, leg) {
+        leg >= result.size and lineup.value.get(leg - 1)?.runner_id == id
+      }
+    }
   }
 
   // A move never stops a note from an old screen, and never lets anyone new write from one.

@@ -19,7 +19,8 @@ pub fn add_year(coach: TestClient, year: Year, distances: [Km]) {
 
 pub fn move_to(coach: TestClient, year: Year, distances: [Km]) {
   change = Edit.of(edition_of(coach, year).course.points, course_at(distances).points)
-  _ = coach.send(Server.years.move_handovers(year, change))
+  lineup = Seen.of(season_as_seen(coach, year).value.lineup)
+  _ = coach.send(Server.years.move_handovers(year, lineup, change))
 }
 
 fn season_as_seen(reader: TestClient, year: Int) -> Seen<Season> {
@@ -78,7 +79,7 @@ test "a coach on an old screen can't undo another coach's move" with scenarios {
     (seen, whole) = (edition_of(second, 2027), season_as_seen(second, 2027))
     move_to(first, 2027, [0, 6, 12])
     late = Edit.of(seen.course.points, course_at([0, 5, 13]).points)
-    expect second.send(Server.years.move_handovers(2027, late)) fails e
+    expect second.send(Server.years.move_handovers(2027, Seen.of(whole.value.lineup), late)) fails e
       and e.code == "changed_elsewhere"
     expect second.send(Server.years.remove(whole)) fails e and e.code == "changed_elsewhere"
   })

@@ -1,4 +1,5 @@
 // The coach's forms for entering a year's handovers, and for moving them.
+import calls
 import drafts
 import editing { Draft }
 import icons { Icon }
@@ -7,6 +8,7 @@ import time
 import ../../share/course { Point, Year, max_legs }
 import ../../share/road { km }
 import ../../src/account
+import ../../src/lineups
 import ../../src/years { Edition }
 import ./layout { Shell }
 
@@ -85,6 +87,8 @@ fn start_from(edit points: Draft<List<Point>>, last: Edition?) {
 view MoveHandovers(year: Int) at "/years/{year}/edit" in Shell {
   live me = await Server.account.me()
   live edition = await Server.years.one(year)
+  live lineup = await Server.lineups.of_year(year)
+  live decision = calls.deciding_on(@lineup)
   var draft = Draft.of(@edition.course.points)
 
   <title>"The {year} handovers"</title>
@@ -98,7 +102,7 @@ view MoveHandovers(year: Int) at "/years/{year}/edit" in Shell {
       edits={edit @draft}
       key={year}
       on.submit={
-        await Server.years.move_handovers(@edition.year, form)
+        await Server.years.move_handovers(@edition.year, @decision.seen, form)
         router.push("/course/{year}")
       }
     >

@@ -3,7 +3,6 @@
 ## Open questions
 - **What if the coach mistyped a handover, and people wrote notes before it was corrected?** The app can't tell a correction from a move, so those notes keep their place on the road. Their writers can change the distances, or write them again.
 - **Who says which leg someone ran?** The coach or a manager does. So that they needn't type in every old team, a member can also put their own name on an empty leg of an earlier year, on trust.
-- **Should a coach be warned before cutting a leg that has a runner?** The form for handovers doesn't show the lineup, so that runner leaves it even if they were added a moment ago. We take that as what the coach meant, and not as a breach of rule 11.
 - **Does a note about one spot describe the road around it?** We say no. It divides an undescribed stretch in two, and takes nothing off its length.
 - **What if the road itself changes?** The brief says that it's the same road, so there are no detours. The start and the finish may move along it, as the handovers do.
 
@@ -41,7 +40,7 @@ One server holds one team's notebook, for one road.
 - A note that's wholly before a year's start or after its finish is listed under "Off this course".
 - A retired note stays in the notebook, and describes nothing until it's brought back.
 - A note is edited in the distances of the leg that it was written from, and can't be moved out of that leg.
-- When handovers move, each runner keeps their leg's number. A runner whose number has gone leaves the lineup.
+- When handovers move, each runner keeps their leg's number. A runner whose number has gone leaves the lineup, and the coach's form names them first. A move is refused if the lineup has changed since the coach looked.
 - A runner can write on their leg in any version of the course in which they were down for it, so a move never stops a note from being saved. Being taken off the leg closes every version of it, and being put back opens them again.
 - A runner whose number has gone can still write on that leg from an old screen. That ends when the year's lineup is next saved, even unchanged, or when they put their name on another of its legs.
 - Someone who is taken off a leg can still edit, retire or delete the notes that they wrote on it.

@@ -87,6 +87,7 @@ export mutation move_handovers(
   access.check_is_coach(user)
   saved = access.edition(db, year)
   course = checked_course(points.over(saved.course.points))
+  lineup.check_unchanged(lineups.slots(db, saved))
   if course != saved.course {
     save_version(edit db, edit tx, year, course)
     lineups.carry_over(edit db, saved, access.edition(db, year))

@@ -8,7 +8,8 @@ import time
 import ../../share/course { Point, Year, max_legs }
 import ../../share/road { km }
 import ../../src/account
-import ../../src/lineups
+import ../../src/lineups { Slot }
+import ../../src/people { Person }
 import ../../src/years { Edition }
 import ./layout { Shell }
 
@@ -88,6 +89,7 @@ view MoveHandovers(year: Int) at "/years/{year}/edit" in Shell {
   live me = await Server.account.me()
   live edition = await Server.years.one(year)
   live lineup = await Server.lineups.of_year(year)
+  live everyone = await Server.people.list()
   live decision = calls.deciding_on(@lineup)
   var draft = Draft.of(@edition.course.points)
 
@@ -107,6 +109,7 @@ view MoveHandovers(year: Int) at "/years/{year}/edit" in Shell {
       }
     >
       <PointFields points={edit @draft}/>
+      <CutRunners cut={@lineup.filter(slot => slot.leg >= @draft.size)} everyone={@everyone}/>
       <drafts.Autosave name="course"/>
       <footer>
         <button class="primary">"Save course"</button>
@@ -123,6 +126,15 @@ view MoveHandovers(year: Int) at "/years/{year}/edit" in Shell {
     </form>
   } else {
     <OnlyCoaches/>
+  }
+}
+
+view CutRunners(cut: [Slot], everyone: [Person]) {
+  for slot in cut {
+    runner = everyone.first_where(person => slot.runner_id == person.id) else continue
+    <p class="alert warning" role="alert">
+      "{runner.name} will leave the lineup, since there will be no leg {slot.leg}."
+    </p>
   }
 }
 

@@ -1,10 +1,12 @@
-import test_tabs { open_tab }
+import test_tabs { open_tab, wait }
 import server/scenarios { TestClient, anonymous, checkpoint }
 import ./account { mailed_code, signed_in }
+import ./lineups { set_lineup }
 import ./main { play }
 import ./people
 import ./reset
 import ./roles { Role }
+import ./years { add_year }
 
 // Returns someone whom the coach has invited, and their account's id.
 pub fn invited(name: Str, role: Role = :member) -> (TestClient, Text) {
@@ -59,5 +61,29 @@ test "a coach can disable another, even the first, but not themselves" with scen
     ann.send(Server.people.set_disabled(id_of(ann, "coach"), true))
     expect first.send(Server.people.list()) fails e and e.kind is :signed_out
     expect ann.send(Server.people.set_disabled(ann_id, true)) fails e and e.kind is :forbidden
+  })
+}
+
+test "withdrawing an invitation is stopped if its person has just been given a leg"
+    with scenarios, test_tabs {
+  set_time_limit(2m)
+  play(() => {
+    (coach, (mio, _)) = (signed_in("coach"), invited("Mio", :manager))
+    add_year(coach, 2027, [0, 4, 20])
+    coach.send(Server.people.invite("Ann", "ann@example.com", :member))
+    (tab, ann_id) = (coach.open_tab("/people"), id_of(coach, "ann"))
+    tab.click("Change ann@example.com")
+    set_lineup(mio, 2027, ["", ann_id])
+    wait(each(0s, 5s))
+    tab.click("Withdraw invitation")
+    expect coach.send(Server.lineups.of_year(2027))[1].runner_id == ann_id
+    tab.click("Withdraw")
+    expect coach.send(Server.lineups.of_year(2027))[1].runner_id == ann_id
+
+    tab.click("Change ann@example.com")
+    tab.click("Withdraw invitation")
+    expect tab.screen().contains("They'll be taken off leg 2 in 2027.")
+    tab.click("Withdraw")
+    expect coach.send(Server.lineups.of_year(2027))[1].runner_id is none
   })
 }

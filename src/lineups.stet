@@ -12,6 +12,17 @@ pub data Teammate { key id: Text, name: Text }
 pub data Slot { key leg: Int, runner_id: Text? }
 pub data Run { version_id: Text, year: Int, leg: Leg, runner: Teammate, is_own: Bool }
 
+// The year and number of each leg that someone has in the lineups as they stand.
+pub data Placings { runner_id: Text, legs: List<(Int, Int)> }
+
+pub fn placings(db: State, runner_id: Str) -> Placings {
+  legs = db.years.all().keys().filter_map(year => {
+    some((year, try db.leg_run_by(try db.years.get(year), runner_id)))
+  })
+
+  Placings { runner_id, legs }
+}
+
 pub fn runner_of(db: State, edition: Edition, leg: Int) -> Teammate? {
   id = try db.runners.get((edition.version_id, leg))
   Teammate { id, name: account.name_of(db, id) }

@@ -97,7 +97,7 @@ test "withdrawing an invitation frees that person's leg" with scenarios {
     coach.send(Server.people.invite("Aiko", "aiko@example.com", :member))
     id = (coach.send(Server.people.list()).first_where(it => it.is_invited) else never).id
     set_lineup(coach, 2027, [id, "", ""])
-    coach.send(Server.people.withdraw(id))
+    coach.send(Server.people.withdraw(calls.Seen.of(Placings { runner_id: id, legs: [(2027, 1)] })))
     expect lineup_of(coach, 2027) == ["", "", ""]
   })
 }

@@ -4,6 +4,7 @@
 //
 // Nothing here sets a password or an address, since whoever can do that can sign in as anyone, and
 // read what's private to them. People choose their own passwords, by a link that's mailed to them.
+import calls { Seen }
 import fields
 import server/backend { After, Staff, Tx }
 import server/members
@@ -11,7 +12,8 @@ import server/password_reset
 import ./account
 import ./account { UserName }
 import ./account_mail
-import ./lineups
+import ./lineups { Placings }
+import ./meaning { is_in_lineup }
 import ./roles
 import ./roles { Role }
 import ./state { database, State }
@@ -36,6 +38,7 @@ pub data Person {
   is_invited: Bool,
   is_disabled: Bool,
   may_change: Bool,
+  placings: Placings,
 }
 
 pub Person is fields.Fields
@@ -50,6 +53,7 @@ export query list(staff: Staff) -> List<Person> {
     is_disabled: member.disabled,
     may_change: member.role < staff.role
       or (member.role == staff.role and staff.role >= Role.coach.rank() and member.id != staff.id),
+    placings: lineups.placings(database.state(), member.id),
   })
 }
 
@@ -73,7 +77,18 @@ Invitation is backend.Change {
 }
 
 // Removes someone who hasn't accepted, which ends their link and frees their address.
-export mutation withdraw(staff: Staff, edit db: State, edit tx: Tx, id: Text) {
+export mutation withdraw(staff: Staff, edit db: State, edit tx: Tx, seen: Seen<Placings>) {
+  // Nobody else leaves a lineup, and they only lose the legs that they were seen to have.
+  claim if succeeds {
+    every key: (Text, Int, Int) {
+      (runner_id, year, leg) = key
+      if is_in_lineup(old db, runner_id, year, leg) and not is_in_lineup(db, runner_id, year, leg) {
+        runner_id == seen.value.runner_id and seen.value.legs.has((year, leg))
+      }
+    }
+  }
+
+  id = seen.value.runner_id
   members.withdraw_invitation(edit tx, id, members.as_staff(staff), database)
   db.names.remove(id)
   lineups.remove_everywhere(edit db, id)

@@ -1,4 +1,5 @@
 // The staff's list of accounts. For anyone else the query is refused, and they get the error page.
+import calls
 import icons { Icon }
 import extra/data_table { DataTable, column }
 import widgets/menus { Menu, MenuItem }
@@ -79,6 +80,8 @@ view Name(person: Person) {
 }
 
 view PersonMenu(person: Person, is_coach: Bool) {
+  live decision = calls.deciding_on(person.placings)
+
   <Menu class="ghost icon" aria-label="Change {person.email}">
     view label() { <Icon name={icons.ellipsis}/> }
     for role in Role.all.filter(it => is_coach and it != person.role) key role {
@@ -90,7 +93,9 @@ view PersonMenu(person: Person, is_coach: Bool) {
       if person.is_disabled { "Enable" } else { "Disable" }
     </MenuItem>
     if person.is_invited {
-      <MenuItem on.click={await Server.people.withdraw(person.id)}>"Withdraw invitation"</MenuItem>
+      <MenuItem on.click={await Server.people.withdraw(@decision.seen)}>
+        "Withdraw invitation"
+      </MenuItem>
     }
   </Menu>
 }

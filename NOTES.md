@@ -45,4 +45,4 @@ One server holds one team's notebook, for one road.
 - A runner whose number has gone can still write on that leg from an old screen. That ends when the year's lineup is next saved, even unchanged, or when they put their name on another of its legs.
 - Someone who is taken off a leg can still edit, retire or delete the notes that they wrote on it.
 - Removing a year drops its lineup, so only a coach can still write on it, and keeps its notes. It's refused if the handovers or the lineup have changed since the coach looked.
-- Someone who is disabled keeps their notes and their place in the lineups. Withdrawing an invitation frees that person's legs.
+- Someone who is disabled keeps their notes and their place in the lineups. Withdrawing an invitation frees that person's legs, which it lists first. It's refused if they've changed since.

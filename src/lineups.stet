@@ -15,12 +15,21 @@ pub data Run { version_id: Text, year: Int, leg: Leg, runner: Teammate, is_own: 
 // The year and number of each leg that someone has in the lineups as they stand.
 pub data Placings { runner_id: Text, legs: List<(Int, Int)> }
 
-pub fn placings(db: State, runner_id: Str) -> Placings {
-  legs = db.years.all().keys().filter_map(year => {
-    some((year, try db.leg_run_by(try db.years.get(year), runner_id)))
-  })
+pub fn placings(db: State, runner_id: Text) -> Placings {
+  claim every key: (Int, Int) {
+    result.legs.has(key) == is_in_lineup(db, runner_id, key.0, key.1)
+  }
 
-  Placings { runner_id, legs }
+  Placings { runner_id, legs: db.years.all().keys().flat_map(year => legs_in(db, runner_id, year)) }
+}
+
+fn legs_in(db: State, runner_id: Text, year: Int) -> List<(Int, Int)> {
+  claim every key: (Int, Int) {
+    result.has(key) == (key.0 == year and is_in_lineup(db, runner_id, year, key.1))
+  }
+
+  current = db.years.get(year) else return []
+  db.runners.all_with_key(it => it.entry, (current, runner_id)).keys().map(key => (year, key.1))
 }
 
 pub fn runner_of(db: State, edition: Edition, leg: Int) -> Teammate? {
@@ -186,11 +195,21 @@ spec fn is_carried_over(
 }
 
 pub fn remove_everywhere(edit db: State, runner_id: Str) {
+  claim keeps_others(old db, db, runner_id)
+
   for key in db.runners.all().keys() {
+    invariant keeps_others(old db, db, runner_id)
+
     if db.runners.get(key) == runner_id { db.runners.remove(key) }
   }
 
   for key in db.cut_legs.all().keys() {
     if key.1 == runner_id { db.cut_legs.remove(key) }
+  }
+}
+
+spec fn keeps_others(before: State, after: State, runner_id: Str) -> Bool {
+  every key: (Text, Int) {
+    before.runners.row(key) == runner_id or after.runners.row(key) == before.runners.row(key)
   }
 }

@@ -90,6 +90,7 @@ export mutation withdraw(staff: Staff, edit db: State, edit tx: Tx, seen: Seen<P
 
   id = seen.value.runner_id
   members.withdraw_invitation(edit tx, id, members.as_staff(staff), database)
+  seen.check_unchanged(lineups.placings(db, id))
   db.names.remove(id)
   lineups.remove_everywhere(edit db, id)
 }

@@ -2,6 +2,7 @@
 import calls
 import icons { Icon }
 import extra/data_table { DataTable, column }
+import widgets/dialog
 import widgets/menus { Menu, MenuItem }
 import widgets/toasts
 import ../../src/account
@@ -82,6 +83,24 @@ view Name(person: Person) {
 view PersonMenu(person: Person, is_coach: Bool) {
   live decision = calls.deciding_on(person.placings)
 
+  action withdraw() {
+    skip if running
+
+    legs = person.placings.legs.map(((year, leg)) => "leg {leg} in {year}").join(" and ")
+    is_sure = await dialog.confirm(
+      "Withdraw the invitation to {person.name}?",
+      detail: if legs == "" {
+        "They aren't in any lineup."
+      } else {
+        "They'll be taken off {legs}."
+      },
+      accept: "Withdraw",
+      is_destructive: true,
+    )
+
+    if is_sure { await Server.people.withdraw(@decision.seen) }
+  }
+
   <Menu class="ghost icon" aria-label="Change {person.email}">
     view label() { <Icon name={icons.ellipsis}/> }
     for role in Role.all.filter(it => is_coach and it != person.role) key role {
@@ -93,9 +112,7 @@ view PersonMenu(person: Person, is_coach: Bool) {
       if person.is_disabled { "Enable" } else { "Disable" }
     </MenuItem>
     if person.is_invited {
-      <MenuItem on.click={await Server.people.withdraw(@decision.seen)}>
-        "Withdraw invitation"
-      </MenuItem>
+      <MenuItem on.click={withdraw()}>"Withdraw invitation"</MenuItem>
     }
   </Menu>
 }

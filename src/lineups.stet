@@ -4,7 +4,7 @@ import server/backend { Staff, User }
 import ../share/course { Leg }
 import ./access
 import ./account
-import ./meaning { is_in_lineup, is_lineup_of, ran_in }
+import ./meaning { changes_only_year, is_in_lineup, is_lineup_of, ran_in }
 import ./state { State }
 import ./years { Edition }
 
@@ -60,6 +60,8 @@ export query of_year(_: Staff, db: State, year: Int) -> List<Slot> {
 
 // The whole lineup is saved at once, so that two runners can swap legs.
 export mutation save(_: Staff, edit db: State, year: Int, lineup: Edit<List<Slot>>) -> List<Slot> {
+  claim if succeeds and (old db).is_valid() { changes_only_year(old db, db, year) }
+
   // What was chosen is saved, and only over the lineup that was seen.
   claim if succeeds { is_lineup_of(db, year, result) }
   claim if succeeds {
@@ -139,6 +141,8 @@ export mutation add_self(user: User, edit db: State, version_id: Text, leg: Int)
 }
 
 export mutation remove_self(user: User, edit db: State, version_id: Text, leg: Int) {
+  claim db.runners.differs_only_at(old db.runners, (version_id, leg))
+  claim if succeeds { (old db).runners.row((version_id, leg)) == user.id }
   claim if succeeds {
     db.versions.row(version_id) is some(seen) and not ran_in(db, user.id, seen.year, leg)
   }

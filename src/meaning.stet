@@ -31,6 +31,15 @@ pub spec fn is_in_lineup(db: State, user_id: Text, year: Int, leg: Int) -> Bool 
   db.years.row(year) is some(current) and db.runners.row((current, leg)) == user_id
 }
 
+// Every other year has the course and the lineup that it had.
+pub spec fn changes_only_year(before: State, after: State, year: Int) -> Bool {
+  after.years.differs_only_at(before.years, year) and every key: (Text, Int) {
+    if before.versions.row(key.0) is some(version) and version.year != year {
+      after.runners.row(key) == before.runners.row(key)
+    }
+  }
+}
+
 // The slots are the year's lineup as it stands, with one for each leg.
 pub spec fn is_lineup_of(db: State, year: Int, slots: [Slot]) -> Bool {
   current = db.years.row(year) else return false

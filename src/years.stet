@@ -6,7 +6,7 @@ import ../share/course { Course, Point, Year, first_out_of_order, max_legs }
 import ../share/road { km }
 import ./access
 import ./lineups { Slot }
-import ./meaning { is_in_lineup, is_lineup_of, ran, ran_in }
+import ./meaning { changes_only_year, is_in_lineup, is_lineup_of, ran, ran_in }
 import ./state { State, Version }
 
 // One year's race, as one version of its course has it.
@@ -36,6 +36,12 @@ export mutation add(
   year: Year,
   points: List<Point>,
 ) {
+  claim if succeeds {
+    (old db).years.row(year) is none and points_now(db, year) == points
+  }
+
+  claim if succeeds { changes_only_year(old db, db, year) }
+
   access.check_is_coach(user)
   if db.years.has(year) {
     fail calls.invalid("{year} already has a course.", field: "year")
@@ -57,6 +63,8 @@ export mutation move_handovers(
   lineup: Seen<List<Slot>>,
   points: Edit<List<Point>>,
 ) -> List<Point> {
+  claim if succeeds { changes_only_year(old db, db, year) }
+
   // What was typed is saved, and only over the points that were seen.
   claim if succeeds {
     points_now(old db, year) is some(seen)
@@ -99,6 +107,7 @@ export mutation move_handovers(
 // The year's versions stay, since notes were written from them.
 export mutation remove(user: User, edit db: State, seen: Seen<Season>) {
   spec edition = seen.value.edition
+  claim if succeeds { changes_only_year(old db, db, edition.year) }
   claim if succeeds {
     (old db).years.row(edition.year) == edition.version_id
       and is_lineup_of(old db, edition.year, seen.value.lineup)

@@ -15,7 +15,7 @@ import ./years { add_year, edition_of, move_to, remove_year }
 // each export by itself. What the team is meant to share is listed here.
 test "each route keeps users apart" with scenarios {
   set_time_limit(5m)
-  access_test.run(play, set_up_users, [
+  access_test.run(with_years, set_up_users, [
     :shared("/_calls/account/join"),
     :shared("/_calls/reset/*"),
     :shared("/_calls/years/list /_calls/years/one /_calls/years/seasons"),
@@ -83,6 +83,17 @@ fn set_up_users(name: Str) -> Customer {
   }
 }
 
+fn with_years(scene: fn()) {
+  play(() => {
+    coach = signed_in("coach")
+    for name in access_test.names {
+      for later in 0..2 { add_year(coach, first_year(name) + later, [0, 5, 12, 20]) }
+    }
+
+    scene()
+  })
+}
+
 fn first_year(name: Str) -> Int {
   if name == access_test.names[0] { 2010 } else { 2020 }
 }
@@ -95,8 +106,14 @@ fn change_course(coach: TestClient, year: Int) {
 
 fn set_up_notes(coach: TestClient, runner: TestClient, leaver: TestClient, name: Str) {
   (year, me) = (first_year(name), Server.account.me())
-  for later in 0..2 { add_year(coach, year + later, [0, 5, 12, 20]) }
+  version_id = edition_of(coach, year).version_id
+  runner.send(Server.lineups.add_self(version_id, 1))
+  leaver.send(Server.lineups.add_self(version_id, 2))
+
+  // These change nothing, so the test can have each user try them.
   set_lineup(coach, year, [runner.send(me).id, leaver.send(me).id, ""])
+  move_to(coach, year, [0, 5, 12, 20])
+
   _ = write(leaver, year, 2, 1, 2, "A last note for {name}")
   id = write(runner, year, 1, 1, 2, "The hill of {name}")
   for kind in Kind.all {

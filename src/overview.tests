@@ -1,5 +1,5 @@
 import test_tabs { css }
-import server/scenarios
+import server/scenarios { TestClient }
 import ./main { play }
 import ./notes { as_seen }
 import ./team { Team, small_team, write }
@@ -30,5 +30,20 @@ test "the course counts a shared note once, and keeps one that's now off it"
     tab.visit("/course/2026")
     expect tab.texts(css(".stats dd")) == ["20.0 km", "3", "2", "15.5 km"]
     expect tab.count(css(".own-leg")) == 0
+  })
+}
+
+fn bytes_sent(reader: TestClient) -> Int {
+  reply = reader.post_call(Server.overview.of_year(none))
+  expect reply.status() == 200
+  reply.body.size
+}
+
+test "the first screen doesn't load a long note in full" with scenarios {
+  play(() => {
+    aiko = small_team().aiko
+    (before, text) = (bytes_sent(aiko), "風".repeat(1_000))
+    _ = write(aiko, 2026, 1, 0, 5, text)
+    expect bytes_sent(aiko) - before < text.size
   })
 }

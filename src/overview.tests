@@ -1,9 +1,11 @@
 import test_tabs { css }
 import server/scenarios { TestClient }
+import ../share/road { Km }
+import ./account { signed_in }
 import ./main { play }
 import ./notes { as_seen }
 import ./team { Team, small_team, write }
-import ./years { drawn_at, move_to }
+import ./years { add_year, drawn_at, move_to }
 
 test "the course counts a shared note once, and keeps one that's now off it"
     with scenarios, test_tabs {
@@ -45,5 +47,25 @@ test "the first screen doesn't load a long note in full" with scenarios {
     (before, text) = (bytes_sent(aiko), "風".repeat(1_000))
     _ = write(aiko, 2026, 1, 0, 5, text)
     expect bytes_sent(aiko) - before < text.size
+  })
+}
+
+type LegCount = Int where 1 <= it <= 20
+type Metre = Int where 0 <= it <= 20_000
+type Characters = Int where 1 <= it <= 1_000
+
+test "a note adds little to the whole course, however long it is and however many legs it crosses" (
+  legs: LegCount,
+  written: List<(Metre, Metre, Characters)>,
+) with scenarios {
+  play(() => {
+    coach = signed_in("coach")
+    add_year(coach, 2026, [0, 20])
+    add_year(coach, 2027, List.filled_by(legs + 1, i => Km.units(i * 1_000)))
+    for (a, b, characters) in written {
+      before = bytes_sent(coach)
+      _ = write(coach, 2026, 1, Km.units(min(a, b)), Km.units(max(a, b)), "風".repeat(characters))
+      expect bytes_sent(coach) - before <= 300
+    }
   })
 }

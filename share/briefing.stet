@@ -1,7 +1,7 @@
 // Turns notes on the road into one leg's briefing.
 import ./course { Course, Leg }
 import ./gaps { gaps_between }
-import ./note { Note }
+import ./note { Note, Pin }
 import ./road { Km, Stretch, is_on }
 
 // `at` is the part of the note that's on the leg.
@@ -10,7 +10,17 @@ pub data Entry { note: Note, at: Stretch }
 // The entries and the gaps are measured from the leg's start, and come in the order they're run.
 pub data Briefing { leg: Leg, entries: List<Entry>, gaps: List<Stretch> }
 
-pub fn Briefing.undescribed(self) -> Km { @gaps.sum(gap => gap.length()) }
+pub fn Briefing.undescribed(self) -> Km { @outline().undescribed() }
+pub fn Briefing.pins(self) -> List<Pin> { @entries.map(entry => entry.note.pin(entry.at)) }
+
+// A briefing without its notes, for a screen that shows every leg.
+pub data Outline { leg: Leg, note_count: Int, gaps: List<Stretch> }
+
+pub fn Briefing.outline(self) -> Outline {
+  Outline { leg: @leg, note_count: @entries.size, gaps: @gaps }
+}
+
+pub fn Outline.undescribed(self) -> Km { @gaps.sum(gap => gap.length()) }
 
 pub fn brief(leg: Leg, notes: [Note]) -> Briefing {
   claim result.leg == leg

@@ -30,7 +30,17 @@ pub data Note {
   is_retired: Bool,
 }
 
-pub fn Note.excerpt(self) -> Text {
-  start = @text.first_bytes(90)
-  if start.size == @text.size { @text } else { "{start.trim()}…" }
+// As much of a note as a chart or a list shows.
+pub data Pin { key id: Text, kind: Kind, excerpt: Text, at: Stretch }
+
+pub fn Note.pin(self, at: Stretch) -> Pin {
+  Pin { id: @id, kind: @kind, excerpt: excerpt_of(@text), at }
 }
+
+pub fn excerpt_of(text: Str) -> Text {
+  start = text.first_bytes(90)
+  if start.size == text.size { text } else { "{start.trim()}…" }
+}
+
+expect excerpt_of("風".repeat(30)) == "風".repeat(30)
+expect excerpt_of("a" + "風".repeat(30)) == "a" + "風".repeat(29) + "…"

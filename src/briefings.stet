@@ -70,7 +70,7 @@ export query for_writing(user: User, db: State, version_id: Text, number: Int) -
 
 fn from_all_notes(db: State, leg: Leg) -> Briefing {
   claim result.leg == leg and has_right_gaps(result)
-  claim has_notes_on(db, leg.road, leg.road.from, result.entries)
+  claim has_notes_on(db, leg.road, result.entries)
 
   briefing = brief(leg, access.all_notes(db))
   prove has_each_once(db, leg.road, briefing.entries)

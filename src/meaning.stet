@@ -72,12 +72,12 @@ pub spec fn is_as_saved(db: State, note: Note) -> Bool {
     and note.is_retired == saved.is_retired
 }
 
-// The entries are the notes in use on this road, once each, cut to it and measured from `zero`.
-pub spec fn has_notes_on(db: State, road: Stretch, zero: Km, entries: [Entry]) -> Bool {
+// The entries are the notes in use on this road, once each, cut to it and measured from its start.
+pub spec fn has_notes_on(db: State, road: Stretch, entries: [Entry]) -> Bool {
   has_each_once(db, road, entries) and every entry in entries {
     is_as_saved(db, entry.note)
-      and zero + entry.at.from == max(road.from, entry.note.place.from)
-      and zero + entry.at.to == min(road.to, entry.note.place.to)
+      and road.from + entry.at.from == max(road.from, entry.note.place.from)
+      and road.from + entry.at.to == min(road.to, entry.note.place.to)
   }
 }
 
@@ -105,6 +105,6 @@ pub spec fn is_briefing_for(db: State, version_id: Text, leg: Int, briefing: Bri
   road = briefing.leg.road
   briefing.leg.number == leg
     and road_of(db, version_id, leg) == road
-    and has_notes_on(db, road, road.from, briefing.entries)
+    and has_notes_on(db, road, briefing.entries)
     and has_right_gaps(briefing)
 }

@@ -1,7 +1,7 @@
 // One year's course at a glance.
 import icons { Icon }
-import ../../share/briefing { Briefing }
-import ../../share/note { Note }
+import ../../share/briefing { Outline }
+import ../../share/note { Pin }
 import ../../share/road { Stretch, km, span }
 import ../../src/account { Me }
 import ../../src/overview { Overview }
@@ -31,19 +31,19 @@ view CourseView(found: Overview?, me: Me, children: view()) {
   if found is some(page) {
     <Heading page={page} me={me}/>
     if page.own_leg is some(number) {
-      <OwnLeg year={page.edition.year} briefing={page.legs[number - 1].briefing}/>
+      <OwnLeg year={page.edition.year} outline={page.legs[number - 1].outline}/>
     }
     <dl class="stats">
       <div><dt>"Length"</dt><dd>{km(page.edition.course.road().length())}</dd></div>
       <div><dt>"Legs"</dt><dd>"{page.legs.size}"</dd></div>
       <div><dt>"Notes"</dt><dd>"{page.on_course.size}"</dd></div>
-      <div><dt>"Undescribed"</dt><dd>{km(page.legs.sum(it => it.briefing.undescribed()))}</dd></div>
+      <div><dt>"Undescribed"</dt><dd>{km(page.legs.sum(it => it.outline.undescribed()))}</dd></div>
     </dl>
     <CourseChart page={page}/>
     <h2>"The briefings"</h2>
     <LegsTable year={page.edition.year} legs={page.legs}/>
     children()
-    if not page.off_course.is_empty() { <section><OffCourse notes={page.off_course}/></section> }
+    if not page.off_course.is_empty() { <section><OffCourse pins={page.off_course}/></section> }
   } else {
     <NoCourse is_coach={me.is_coach}/>
   }
@@ -67,14 +67,14 @@ view Heading(page: Overview, me: Me) {
   </header>
 }
 
-view OwnLeg(year: Int, briefing: Briefing) {
-  leg = briefing.leg
+view OwnLeg(year: Int, outline: Outline) {
+  leg = outline.leg
 
   <div class="own-leg row">
     <hgroup>
       <h2>"Leg {leg.number} is yours"</h2>
       <p>
-        "{leg.route()} · {km(leg.road.length())} · {briefing.entries.size.with_noun("note", "notes")}"
+        "{leg.route()} · {km(leg.road.length())} · {outline.note_count.with_noun("note", "notes")}"
       </p>
     </hgroup>
     <a class="button primary" href="/course/{year}/legs/{leg.number}">"Read your briefing"</a>
@@ -89,15 +89,15 @@ view CourseChart(page: Overview) {
   <Chart whole={whole} label="The course at a glance" unit="Road km">
     <Guides whole={whole} stretches={handovers}/>
     <LegsLane whole={whole} edition={page.edition} own_leg={page.own_leg}/>
-    <KindLanes entries={page.on_course}>
-      view mark(entry) {
-        <NoteMark whole={whole} entry={entry} href="/notes/{entry.note.id}"/>
+    <KindLanes pins={page.on_course}>
+      view mark(pin) {
+        <NoteMark whole={whole} pin={pin} href="/notes/{pin.id}"/>
       }
     </KindLanes>
     <GapLane>
-      for summary in page.legs key summary.briefing.leg.number {
-        leg = summary.briefing.leg
-        for gap in summary.briefing.gaps key gap.from.units {
+      for summary in page.legs key summary.outline.leg.number {
+        leg = summary.outline.leg
+        for gap in summary.outline.gaps key gap.from.units {
           <Mark
             whole={whole}
             at={leg.on_road(gap)}
@@ -111,16 +111,16 @@ view CourseChart(page: Overview) {
   </Chart>
 }
 
-view OffCourse(notes: [Note]) {
+view OffCourse(pins: [Pin]) {
   <hgroup>
     <h2>"Off this course"</h2>
     <p>"These are before the start or after the finish. They'll be back if the race is."</p>
   </hgroup>
   <ul class="list off-course">
-    for note in notes {
+    for pin in pins {
       <li>
-        <KindIcon kind={note.kind}/>
-        <div><a href="/notes/{note.id}">{note.excerpt()}</a></div>
+        <KindIcon kind={pin.kind}/>
+        <div><a href="/notes/{pin.id}">{pin.excerpt}</a></div>
       </li>
     }
   </ul>

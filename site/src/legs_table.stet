@@ -9,14 +9,14 @@ data LegRow { number: Int, route: Text, runner: Text?, length: Km, notes: Int, u
 LegRow is fields.Fields
 
 fn LegRow.new(summary: LegSummary) -> LegRow {
-  LegSummary { briefing, runner } = summary
+  LegSummary { outline, runner } = summary
   LegRow {
-    number: briefing.leg.number,
-    route: briefing.leg.route(),
+    number: outline.leg.number,
+    route: outline.leg.route(),
     runner: runner?.name,
-    length: briefing.leg.road.length(),
-    notes: briefing.entries.size,
-    undescribed: briefing.undescribed(),
+    length: outline.leg.road.length(),
+    notes: outline.note_count,
+    undescribed: outline.undescribed(),
   }
 }
 

@@ -103,9 +103,9 @@ view PlacePicker(page: WritingPage, typed: Stretch?, on.pick: Stretch) {
   }
 
   <Chart whole={@whole} label="The leg, which is {km(@whole.to)} long" unit="Leg km">
-    <KindLanes entries={page.briefing.entries}>
-      view mark(entry) {
-        <NoteMark whole={@whole} entry={entry} href="/notes/{entry.note.id}"/>
+    <KindLanes pins={page.briefing.pins()}>
+      view mark(pin) {
+        <NoteMark whole={@whole} pin={pin} href="/notes/{pin.id}"/>
       }
     </KindLanes>
     <GapLane>

@@ -5,7 +5,6 @@ import editing { Draft }
 import locale
 import router
 import widgets/dialog
-import ../../share/briefing { Entry }
 import ../../share/road { span }
 import ../../src/briefings { WritingPage }
 import ../../src/notes { NoteDetail }
@@ -82,9 +81,9 @@ view EachYear(detail: NoteDetail, editions: [Edition]) {
 
   <h2>"The same place, year by year"</h2>
   <Chart whole={whole} label="The note over each year's legs" unit="Road km">
-    <KindLanes entries={[Entry { note, at: note.place }]}>
-      view mark(entry) {
-        <NoteMark whole={whole} entry={entry} href="/notes/{note.id}"/>
+    <KindLanes pins={[note.pin(note.place)]}>
+      view mark(pin) {
+        <NoteMark whole={whole} pin={pin} href="/notes/{note.id}"/>
       }
     </KindLanes>
     for edition in editions { <LegsLane whole={whole} edition={edition}/> }

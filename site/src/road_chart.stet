@@ -1,8 +1,8 @@
 // The parts of a drawing in which the road runs from left to right. Each takes the `whole` stretch
 // that the drawing covers.
 import icons { Icon }
-import ../../share/briefing { Briefing, Entry }
-import ../../share/note { Kind }
+import ../../share/briefing { Briefing }
+import ../../share/note { Kind, Pin }
 import ../../share/road { Km, Stretch, km, span }
 import ../../src/years { Edition }
 import ./kinds { KindIcon }
@@ -75,28 +75,26 @@ pub view LegsLane(whole: Stretch, edition: Edition, own_leg: Int? = none) {
   </Lane>
 }
 
-// A lane for each kind of note that's among `entries`.
-pub view KindLanes(entries: [Entry], mark: view(Entry)) {
-  for kind in Kind.all if entries.any(entry => entry.note.kind == kind) {
+// A lane for each kind of note that's among `pins`.
+pub view KindLanes(pins: [Pin], mark: view(Pin)) {
+  for kind in Kind.all if pins.any(pin => pin.kind == kind) {
     <Lane>
       view label() {
         <KindIcon kind={kind}/>
         <span class="wide-only">{kind.label}</span>
       }
-      for entry in entries.filter(it => it.note.kind == kind) key entry.note.id { mark(entry) }
+      for pin in pins.filter(it => it.kind == kind) { mark(pin) }
     </Lane>
   }
 }
 
-pub view NoteMark(whole: Stretch, entry: Entry, href: Href) {
-  kind = entry.note.kind
-
+pub view NoteMark(whole: Stretch, pin: Pin, href: Href) {
   <Mark
     whole={whole}
-    at={entry.at}
-    label="{kind.label}, {span(entry.at)}: {entry.note.excerpt()}"
+    at={pin.at}
+    label="{pin.kind.label}, {span(pin.at)}: {pin.excerpt}"
     href={href}
-    class="kind-{kind.name}"
+    class="kind-{pin.kind.name}"
   />
 }
 
@@ -115,9 +113,9 @@ pub view LegChart(briefing: Briefing) {
   whole = Stretch { from: 0, to: briefing.leg.road.length() }
 
   <Chart whole={whole} label="The leg at a glance" unit="Leg km">
-    <KindLanes entries={briefing.entries}>
-      view mark(entry) {
-        <NoteMark whole={whole} entry={entry} href="#note-{entry.note.id}"/>
+    <KindLanes pins={briefing.pins()}>
+      view mark(pin) {
+        <NoteMark whole={whole} pin={pin} href="#note-{pin.id}"/>
       }
     </KindLanes>
     <GapLane>

@@ -17,7 +17,7 @@ A note is saved at its distance along the road, and never by its distance in a l
 ## What's proved
 `stet prove` shows these for every change that the server can make. They're checked again at each save.
 - Changing the course never touches a note, and no version of a course is ever altered or dropped.
-- Only a coach changes the course. Only a coach or a manager changes which leg someone else runs.
+- Only a coach changes the course. Only a coach or a manager changes someone else's name, or which leg they run.
 - A new note is in its writer's name, on a leg that they were down for and haven't been taken off. A coach can write on any leg.
 - A note stays within the leg that it was written from, and only its writer rewords or moves it.
 - Retiring a note or bringing it back leaves its place and its words alone, whoever does it.
@@ -45,7 +45,6 @@ And of the arithmetic:
 - A claim's words, such as "ran" and "is on", are defined in src/meaning.stet and share/road.stet.
 
 ## What's only checked at run time
-- Only staff set someone else's name.
 - Nobody has two legs in one lineup.
 
 ## What's only tested

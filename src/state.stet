@@ -110,7 +110,8 @@ pub State is saved_state.Stored {
     (is_staff, is_coach) = (tx.role >= Role.manager.rank(), tx.role >= Role.coach.rank())
 
     only_own_name = names.all_changes(before.names, (member_id, _, _) => member_id == tx.user_id)
-    tx.guard_rule("only staff can set someone else's name", only_own_name or is_staff)
+    kept_names = tx.keeps_rule("only staff can set someone else's name", only_own_name or is_staff)
+    proved require kept_names
 
     versions_are_fixed = versions.all_old_rows(before.versions, _ => false)
     kept_versions = tx.keeps_rule("legs that someone may have seen are kept", versions_are_fixed)

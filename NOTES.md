@@ -1,8 +1,12 @@
 # Notes
 
 ## Open questions
-- **What if the coach mistyped a handover, and people wrote notes before it was corrected?** The app can't tell a correction from a move, so those notes keep their place on the road. Their writers can change the distances, or write them again.
-- **Who says which leg someone ran?** The coach or a manager does. So that they needn't type in every old team, a member can also put their own name on an empty leg of an earlier year, on trust.
+- **What if the coach mistyped a handover, and people wrote notes before it was corrected?** The app can't tell a correction from a move, so those notes keep their place on the road. Their writers can change the distances within the mistyped leg, or else have to write them again. The alternative is a "this was a typo" choice that shifts those notes.
+- **Who says which leg someone ran?** The coach or a manager does. So that they needn't type in every old team, a member can also put their own name on an empty leg of an earlier year, on trust. So a member can write on every such leg in turn, or take back one that a manager has just emptied. The alternative is for staff to approve each.
+- **When does a year become an earlier one?** As soon as a later one is entered, since the app doesn't know the race's date. So if the coach plans 2028 before the 2027 race, the first screen shows 2028, and members can leave the 2027 lineup or take its empty legs. A gap may also say to ask someone who has yet to run it. The alternative is for the coach to mark a year as run.
+- **May two people have the same name?** They may, and members choose their own. So a member can take a teammate's, and their notes then look like that teammate's, despite rule 9. The alternative is for names to be unique, or set by staff.
+- **Should runners follow their road when a handover is added or removed?** They keep their leg's number. So adding a forgotten handover to an old year puts the later runners on road that they never ran, until the lineup is corrected.
+- **Should there be a limit on one person's notes?** There's none. A member with a script can save 40,000 of the longest in under a minute, and the first screen then fails for everyone. Notes can only be deleted one at a time.
 - **Does a note about one spot describe the road around it?** We say no. It divides an undescribed stretch in two, and takes nothing off its length.
 - **What if the road itself changes?** The brief says that it's the same road, so there are no detours. The start and the finish may move along it, as the handovers do.
 
@@ -45,4 +49,5 @@ One server holds one team's notebook, for one road.
 - A runner whose number has gone can still write on that leg from an old screen. That ends when the year's lineup is next saved, even unchanged, or when they put their name on another of its legs.
 - Someone who is taken off a leg can still edit, retire or delete the notes that they wrote on it.
 - Removing a year drops its lineup, so only a coach can still write on it, and keeps its notes. It's refused if the handovers or the lineup have changed since the coach looked.
+- An unsaved note, course or lineup stays on that device until it's saved, canceled or discarded, and the other screens link to it.
 - Someone who is disabled keeps their notes and their place in the lineups. Withdrawing an invitation frees that person's legs, which it lists first. It's refused if they've changed since.

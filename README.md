@@ -18,21 +18,23 @@ A note is saved at its distance along the road, and never by its distance in a l
 `stet prove` shows these for every change that the server can make. They're checked again at each save.
 - Changing the course never touches a note, and no version of a course is ever altered or dropped.
 - Only a coach changes the course. Only a coach or a manager changes someone else's name, or which leg they run.
-- A new note is in its writer's name, on a leg that they were down for and haven't been taken off. A coach can write on any leg.
+- A new note is saved under its writer's account, on a leg that they were down for and haven't been taken off. A coach can write on any leg.
 - A note stays within the leg that it was written from, and only its writer rewords or moves it.
 - Retiring a note or bringing it back leaves its place and its words alone, whoever does it.
 
 It shows these of the calls that save:
 - A new note is accepted exactly when it fits its leg and its writer may write there, however old their screen is. It's saved at the distances given, from the leg's start in the version that was named.
 - An edited note is measured from that same start. Adding, editing, retiring or deleting a note touches no other.
-- Moving handovers changes nobody's right to write from an old screen. Once a lineup is saved, a runner can write on no version of a leg that it doesn't give them. The same goes for a leg that they took their name off, and for a year that's removed.
-- A year is only removed if its handovers and its lineup are as the coach saw them. A note, a lineup or a year's handovers are only saved over what was seen, and a member only takes a leg that's empty.
+- Moving handovers changes nobody's right to write from an old screen. Once a lineup is saved, a runner can write on no version of a leg that it doesn't give them. The same goes for a leg that they took their name off, and for a year that's removed. Nothing stops them from then taking an empty leg of an earlier year.
+- A year is only removed if its handovers and its lineup are as the coach saw them. A note, a lineup or a year's handovers are only saved over what was seen, and a member only takes a leg that's empty and only gives up their own.
+- A move only takes a runner out of the lineup if their leg is cut, and the coach saw them on it. Withdrawing an invitation only empties the legs that its person was seen to have.
+- Adding a year never replaces one. Adding, moving or removing a year, or saving its lineup, leaves every other year's course and lineup alone.
 
 It shows these of what the server sends:
 - Every leg has a briefing, which goes by its year's current handovers. The form for notes gets the one for the version that it names.
 - A briefing has each saved note that's on its leg and isn't retired, once, with its own words, cut to the leg and measured from its start. It has no others.
 - Each metre of the leg is in a note or in a gap, and never in both.
-- The whole course is for the year that was asked for, or else the newest. It has such a briefing for each leg, and lists each note in use once, as on the course or off it.
+- The whole course is for the year that was asked for, or else the newest. It has the gaps and the count of notes of such a briefing for each leg, and lists each note in use once, at its place, as on the course or off it. Cutting a note to its first words is only tested.
 
 And of the arithmetic:
 - A briefing's notes are put in the order that they're run.
@@ -42,19 +44,21 @@ And of the arithmetic:
 - They begin at a call's arguments and end at its reply, so they say nothing of the page.
 - They trust Stet's store and sign-in, and leave out a call that panics or a disk that fails. Checking a new note's writer and distances is proved not to panic.
 - Some rest on each year having its course, and each runner a leg that exists. That's proved of every change, and checked on the saved rows when a new release starts.
-- A claim's words, such as "ran" and "is on", are defined in src/meaning.stet and share/road.stet.
+- A claim's words, such as "ran" and "is on", are defined in src/meaning.stet, src/overview.stet and share/road.stet.
+- They go by accounts, and the screens show names. A member can take a teammate's name.
 
 ## What's only checked at run time
 - Nobody has two legs in one lineup.
 
 ## What's only tested
 `stet test --thorough --scripts` covers the rest. Its scripts need Python 3 and Chromium.
-- That the page names the version that its writer saw, including after a reload, a late request or a lost reply, and sends what a coach saw with a removal.
+- That the page names the version that its writer saw, including after a reload, a late request or a lost reply, and sends what was seen with a move, a removal or a withdrawal.
+- That the slider and the links from gaps fill in the right distances, and that unsaved work is kept and can be found again.
 - That the screens show the right figures and drawings, and the right names of places, runners and writers.
 - That valid changes other than a new note are accepted, that members pick their own leg only in earlier years, and who is asked about a gap.
-- That visitors see nothing, and members see no email addresses. No table is private, since the whole team may read every one.
+- That visitors see nothing, members see no email addresses, and only the right people invite, disable or give out roles. No table is private, since the whole team may read every one.
 - People acting at once, crashes, and who can write after a long history of moves and lineups.
-- That the server and the page cope with 30 years of 100 legs and 3,000 of the longest notes. On one desktop machine the first screen then takes 2 seconds, and the others under one. It loads every note, so a phone on a slow line will take longer, and that hasn't been tried.
+- That the server and the page cope with 30 years of 100 legs and 3,000 of the longest notes. With Chromium slowed by hand to a phone on a 1.6 Mbit/s line, the first screen then takes 5 seconds and a briefing one. The Notebook screen takes 27, since it loads every note to search them.
 
 ## Stet's parts
 The page uses the starter's look, data_table, icons, avatar, dialog, toasts, menus, tooltips, combobox and range_slider. It leaves out zoomable, since each leg of the chart links to a larger chart of its own, and tabs, since each year and leg needs an address to share.

@@ -78,7 +78,11 @@ def check_server():
 
     with timed("The whole course"):
         legs = call("overview/of_year", year=YEARS[-1])["legs"]
-    parts = [entry["at"] for leg in legs for entry in leg["briefing"]["entries"]]
+    with timed("Every briefing"):
+        pages = [call("briefings/for_leg", year=YEARS[-1], number=i + 1) for i in range(LEGS)]
+    entries = [page["briefing"]["entries"] for page in pages]
+    assert [leg["outline"]["note_count"] for leg in legs] == [len(on_leg) for on_leg in entries]
+    parts = [entry["at"] for on_leg in entries for entry in on_leg]
     assert len(parts) > len(YEARS) * LEGS, "some notes should span a handover"
     assert sum(at["to"] - at["from"] for at in parts) == len(YEARS) * LEGS * NOTE_KM
 

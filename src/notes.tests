@@ -280,23 +280,29 @@ test "sliding a note's end leaves its start as it was typed" with scenarios, tes
 
 type Metres = Int where 100 <= it <= 1_000
 
+table Press  | thumb: Str            | end: Int | arrow: Str | direction: Int {
+  start_back | "Metres to its start" | 0        | "left"     | -1
+  start_on   | "Metres to its start" | 0        | "right"    | 1
+  end_back   | "Metres to its end"   | 1        | "left"     | -1
+  end_on     | "Metres to its end"   | 1        | "right"    | 1
+}
+
 test "a thumb moves its own end of a note the way that it's pressed, and never the other" (
   before: Metres,
   length: Metres,
   after: Metres,
+  press: Press,
 ) with scenarios, test_tabs {
+  set_time_limit(5m)
   play(() => {
     (coach, from, to) = (signed_in("coach"), Km.units(before), Km.units(before + length))
     add_year(coach, 2027, [0, to + Km.units(after)])
-    tab = open_form(coach, 2027, 1)
-    for end, thumb in ["Metres to its start", "Metres to its end"] {
-      for (key, direction) in [("left", -1), ("right", 1)] {
-        fill_in(tab, "{from}", "{to}")
-        tab.press_in(thumb, key)
-        moves = [km_in(tab, "At km") - from, km_in(tab, "Until km") - to]
-        expect moves[1 - end] == 0 and 25 <= moves[end].units * direction <= 75
-      }
-    }
+    tab = coach.open_tab("/write/{edition_of(coach, 2027).version_id}/1")
+    tab.type("At km", "{from}")
+    tab.type("Until km", "{to}")
+    tab.press_in(press.thumb, press.arrow)
+    moves = [km_in(tab, "At km") - from, km_in(tab, "Until km") - to]
+    expect moves[1 - press.end] == 0 and 25 <= moves[press.end].units * press.direction <= 75
   })
 }
 

@@ -96,6 +96,8 @@ fn pins_off(road: Stretch, notes: [Note]) -> List<Pin> {
       == notes.count(note => note.id == id and not is_on(road, note.place))
   }
 
+  claim every pin in result { notes.any(note => pin == note.pin(note.place)) }
+
   notes.filter(note => note.place.clipped_to(road) is none).map(note => note.pin(note.place))
 }
 

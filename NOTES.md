@@ -1,14 +1,8 @@
 # Notes
 
 ## Open questions
-- **What if the coach mistyped a handover, and people wrote notes before it was corrected?** The app can't tell a correction from a move, so those notes keep their place on the road. Their writers can change the distances within the mistyped leg, or else have to write them again. The alternative is a "this was a typo" choice that shifts those notes.
-- **Who says which leg someone ran?** The coach or a manager does. So that they needn't type in every old team, a member can also put their own name on an empty leg of an earlier year, on trust. So a member can write on every such leg in turn, or take back one that a manager has just emptied. The alternative is for staff to approve each.
-- **When does a year become an earlier one?** As soon as a later one is entered, since the app doesn't know the race's date. So if the coach plans 2028 before the 2027 race, the first screen shows 2028, and members can leave the 2027 lineup or take its empty legs. A gap may also say to ask someone who has yet to run it. The alternative is for the coach to mark a year as run.
 - **May two people have the same name?** They may, and members choose their own. So a member can take a teammate's, and their notes then look like that teammate's, despite rule 9. The alternative is for names to be unique, or set by staff.
 - **Should runners follow their road when a handover is added or removed?** They keep their leg's number. So adding a forgotten handover to an old year puts the later runners on road that they never ran, until the lineup is corrected.
-- **Should there be a limit on one person's notes?** There's none. A member with a script can save 40,000 of the longest in under a minute, and the first screen then fails for everyone. Notes can only be deleted one at a time.
-- **Does a note about one spot describe the road around it?** We say no. It divides an undescribed stretch in two, and takes nothing off its length.
-- **What if the road itself changes?** The brief says that it's the same road, so there are no detours. The start and the finish may move along it, as the handovers do.
 
 ## Rules that must always hold
 ### Who may do what
@@ -36,11 +30,17 @@ One server holds one team's notebook, for one road.
 
 ## Other rules
 - Distances are in kilometres, exact to the metre.
-- "This year" is the newest year that the coach has entered.
+- "This year" is the newest year that the coach has entered. A year becomes an earlier one as soon as a later one is entered, even if its race hasn't been run.
+- Before the coach saves a year that's later than the newest, the form says that it will become this year, and that members can then change their own place in the lineup of the year that it replaces.
+- Earlier years' lineups are on trust, even for a leg that staff have just emptied. Staff can disable someone who abuses that.
 - A year can be entered as far ahead as the next calendar year, and has at most 100 legs.
 - Every year is measured from the same km 0. A start that's further back than that has a negative distance.
+- The road itself doesn't change, so there are no detours. The start and the finish may move along it, as the handovers do.
+- Correcting a mistyped handover counts as a move, so the notes that were written from it keep their place on the road.
 - Points that are out of order are refused, and not sorted.
 - A spot that's exactly at a handover is in both legs. A stretch that only ends there is in one.
+- A spot describes no length. It divides an undescribed stretch in two, and takes nothing off it.
+- There's no limit on one person's notes, since everyone is invited.
 - A note that's wholly before a year's start or after its finish is listed under "Off this course".
 - A retired note stays in the notebook, and describes nothing until it's brought back.
 - A note is edited in the distances of the leg that it was written from, and can't be moved out of that leg.

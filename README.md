@@ -60,6 +60,8 @@ And of the arithmetic:
 - People acting at once, crashes, and who can write after a long history of moves and lineups.
 - That the server and the page cope with 30 years of 100 legs and 3,000 of the longest notes. With Chromium slowed by hand to a phone on a 1.6 Mbit/s line, the first screen then takes 5 seconds and a briefing one. The Notebook screen takes 27, since it loads every note to search them.
 
+That's the largest notebook that's known to work. Nothing limits the number of notes, and when 40,000 of the longest were tried, the first screen failed for everyone.
+
 ## Stet's parts
 The page uses the starter's look, data_table, icons, avatar, dialog, toasts, menus, tooltips, combobox and range_slider. It leaves out zoomable, since each leg of the chart links to a larger chart of its own, and tabs, since each year and leg needs an address to share.
 

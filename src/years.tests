@@ -196,6 +196,29 @@ test "a new year starts from the last one, and the years are drawn on one road"
   })
 }
 
+fn warnings(tab: BrowserTab) -> List<Text> { tab.texts(css("form .alert.warning")) }
+
+test "the form for a new year says when it will replace this year" with scenarios, test_tabs {
+  play(() => {
+    coach = signed_in("coach")
+    tab = coach.open_tab("/years/new")
+    tab.type("Year", "2028")
+    expect warnings(tab).is_empty()
+    tab.click("Cancel")
+
+    for year in [2027, 2020] { add_year(coach, year, [0, 10]) }
+    tab.visit("/years/new")
+    for year in ["2024", "2027", ""] {
+      tab.type("Year", year)
+      expect warnings(tab).is_empty()
+    }
+
+    tab.type("Year", "2028")
+    expect warnings(tab)
+      == ["2028 will become this year. Members can then change their own place in the 2027 lineup."]
+  })
+}
+
 // Where a part of a road chart is drawn.
 pub fn drawn_at(tab: BrowserTab, target: Str) -> Text { tab.attribute(target, "style") else "" }
 

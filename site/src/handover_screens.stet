@@ -59,6 +59,11 @@ view NewYearForm(last: Edition?) {
       <label>"Year" <input inputmode="numeric" value={edit @draft.year} required/></label>
     </div>
     <PointFields points={edit @draft.points}/>
+    if last is some(newest) and @draft.year.value() is some(year) and year > newest.year {
+      <p class="alert warning" role="alert">
+        "{year} will become this year. Members can then change their own place in the {newest.year} lineup."
+      </p>
+    }
     <drafts.Autosave name="course"/>
     <footer>
       <button class="primary">"Save course"</button>

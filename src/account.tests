@@ -1,5 +1,5 @@
 // Scenes get their users from `joined`, `signed_in` and `join_by_form`, and from people.tests.
-import test_tabs { BrowserTab, open_tab }
+import test_tabs { BrowserTab, css, open_tab }
 import server/scenarios {
   Checkpoint, Reply, TestClient, anonymous, as_user, becomes_true, checkpoint, last_as_reply,
 }
@@ -88,5 +88,38 @@ test "a member changes the name that signs their notes" with scenarios, test_tab
     tab.type("Your name", "Ann Sato")
     tab.click("Save name")
     expect ann.send(Server.account.me()).name == "Ann Sato"
+  })
+}
+
+// ## Names
+
+fn name_now(person: TestClient) -> UserName { person.send(Server.account.me()).name }
+
+fn rename_to(person: TestClient, name: UserName) {
+  _ = person.send(Server.account.rename(Edit.of(name_now(person), name)))
+}
+
+pub const name_is_taken = "Someone else has that name. Add something to it, such as a class year."
+
+test "a member can respell their name, but can't take a teammate's" with scenarios, test_tabs {
+  play(() => {
+    (coach, _, ben) = (signed_in("coach"), joined("Aiko"), joined("Ben"))
+    (ken, ken_id) = invited("Ken")
+    rename_to(ken, "佐藤 健")
+    coach.send(Server.people.set_disabled(ken_id, true))
+
+    tab = ben.open_tab("/account")
+    for name in ["Aiko", " AIKO", "coach", "佐藤健", "佐藤\u{3000}健"] {
+      tab.type("Your name", name)
+      tab.click("Save name")
+      expect name_now(ben) == "Ben"
+      expect tab.texts(css("label + .field-error")) == [name_is_taken]
+    }
+
+    for name in ["BEN", "Aiko (2019)"] {
+      tab.type("Your name", name)
+      tab.click("Save name")
+      expect name_now(ben) == name
+    }
   })
 }

@@ -1,6 +1,6 @@
-import test_tabs { open_tab, wait }
+import test_tabs { css, open_tab, wait }
 import server/scenarios { TestClient, anonymous, checkpoint }
-import ./account { mailed_code, signed_in }
+import ./account { mailed_code, name_is_taken, signed_in }
 import ./lineups { set_lineup }
 import ./main { play }
 import ./people
@@ -85,5 +85,34 @@ test "withdrawing an invitation is stopped if its person has just been given a l
     expect tab.screen().contains("They'll be taken off leg 2 in 2027.")
     tab.click("Withdraw")
     expect coach.send(Server.lineups.of_year(2027))[1].runner_id is none
+  })
+}
+
+test "nobody is invited under a teammate's name" with scenarios, test_tabs {
+  play(() => {
+    (_, (mio, _)) = (invited("Aiko"), invited("Mio", :manager))
+    (tab, since) = (mio.open_tab("/people"), checkpoint())
+    tab.type("Their name", "aiko")
+    tab.type("Their email", "new@example.com")
+    tab.click("Invite")
+    wait(1m)
+    expect mio.send(Server.people.list()).size == 3 and since.outgoing_calls("MAIL").is_empty()
+    expect tab.texts(css(".field-error")) == [name_is_taken] and tab.is_focused("Their name")
+  })
+}
+
+test "an invitation can be sent again, and holds its name until it's withdrawn" with scenarios {
+  play(() => {
+    (mio, _) = invited("Mio", :manager)
+    for _ in 0..2 {
+      since = checkpoint()
+      mio.send(Server.people.invite("Chie", "chie@example.com", :member))
+      _ = mailed_code("Chie", since)
+    }
+
+    another = Server.people.invite("Chie", "other@example.com", :member)
+    expect mio.send(another) fails e and e.message == name_is_taken
+    mio.send(Server.people.withdraw(Seen.of(Placings { runner_id: id_of(mio, "Chie"), legs: [] })))
+    mio.send(another)
   })
 }

@@ -4,6 +4,7 @@ import server/backend { Password, Session, User }
 import ../share/joining { anyone_may_join }
 import ./access
 import ./account_mail
+import ./meaning { shares_no_new_name }
 import ./state { database, State }
 
 pub type UserName = state.UserName
@@ -22,6 +23,8 @@ export query me(user: User, db: State) -> Me {
 }
 
 export mutation rename(user: User, edit db: State, name: Edit<UserName>) -> UserName {
+  claim shares_no_new_name(old db, db)
+
   new_name = name.over(own_name(db, user))
   db.names.put(user.id, new_name)
   new_name

@@ -4,7 +4,21 @@ import ../share/briefing { Briefing, Entry }
 import ../share/note { Note, Writing }
 import ../share/road { Km, Stretch, is_on }
 import ./lineups { Slot }
-import ./state { SavedNote, State }
+import ./state { SavedNote, State, name_key }
+
+pub spec fn is_called(db: State, user_id: Text, name: Text) -> Bool {
+  db.names.row(user_id) is some(own) and name_key(own) == name_key(name)
+}
+
+spec fn share_a_name(db: State, one: Text, other: Text) -> Bool {
+  one != other and db.names.row(one) is some(name) and is_called(db, other, name)
+}
+
+pub spec fn shares_no_new_name(before: State, after: State) -> Bool {
+  every pair: (Text, Text) {
+    if share_a_name(after, pair.0, pair.1) { share_a_name(before, pair.0, pair.1) }
+  }
+}
 
 // The road that a leg covered in one version of a course.
 pub spec fn road_of(db: State, version_id: Text, leg: Int) -> Stretch? {

@@ -13,7 +13,7 @@ import ./account
 import ./account { UserName }
 import ./account_mail
 import ./lineups { Placings }
-import ./meaning { is_in_lineup }
+import ./meaning { is_in_lineup, shares_no_new_name }
 import ./roles
 import ./roles { Role }
 import ./state { database, State }
@@ -69,6 +69,8 @@ data Invitation { name: UserName, email: Text, role: Role }
 
 Invitation is backend.Change {
   fn save(self, staff: Staff, edit db: State, edit tx: Tx) {
+    claim shares_no_new_name(old db, db)
+
     if @role is not :member { roles.check_at_least(staff.role, :coach) }
     member = password_reset.invite(edit tx, @email, members.as_staff(staff), database)
     members.set_role(edit tx, member.id, @role.rank(), members.as_staff(staff), database)

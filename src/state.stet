@@ -1,5 +1,6 @@
 // What the server saves, and the rules that it follows. Rows are held in memory, and each change is
 // synced to a log on disk before the reply is sent.
+import unicode
 import server/members
 import server/saved_state
 import server/store
@@ -11,6 +12,11 @@ import ./roles { Role }
 // A form shows the message that follows each `where`.
 pub type UserName = Text
   where not it.is_blank() and it.char_count() <= 100, "Enter a name of up to 100 characters."
+
+// Two names are the same if their keys are. Unicode doesn't count a zero-width space as a space.
+pub fn name_key(name: Str) -> Text {
+  unicode.name_key(unicode.words(name.replace("\u{200b}", "")).join(""))
+}
 
 // One year's course, as the coach saved it at one time. Moving a handover adds a version and keeps
 // the old one, since someone may still be looking at it.
@@ -51,6 +57,14 @@ pub type State {
   // The year, user id and leg of each runner who left the lineup because a move cut their leg from
   // the course. They can still finish a note on it, until that lineup is next saved.
   pub cut_legs: store.Table<(Int, Text, Int), ()> = store.Table(),
+}
+
+fn State.has_name(self, user_id: Str, name: Str) -> Bool {
+  @names.get(user_id) is some(own) and name_key(own) == name_key(name)
+}
+
+fn State.is_anothers_name(self, user_id: Str, name: Str) -> Bool {
+  @names.all().keys().any(id => id != user_id and @has_name(id, name))
 }
 
 // Who is down for this leg in the year's lineup as it stands.
@@ -112,6 +126,17 @@ pub State is saved_state.Stored {
     only_own_name = names.all_changes(before.names, (member_id, _, _) => member_id == tx.user_id)
     kept_names = tx.keeps_rule("only staff can set someone else's name", only_own_name or is_staff)
     proved require kept_names
+
+    // This isn't an invariant, since older notebooks may have shared names. Only the server's
+    // settings add someone as a coach by a change of their own, and that always has to work.
+    is_unshared = names.all_changes(before.names, (id, old_name, new_name) => {
+      name = new_name else return true
+      is_from_settings = old_name is none and id == tx.user_id and is_coach
+      is_from_settings or before.has_name(id, name) or not after.is_anothers_name(id, name)
+    })
+
+    kept_apart = tx.keeps_rule("nobody takes a name that someone else has", is_unshared)
+    proved require kept_apart
 
     versions_are_fixed = versions.all_old_rows(before.versions, _ => false)
     kept_versions = tx.keeps_rule("legs that someone may have seen are kept", versions_are_fixed)

@@ -13,7 +13,7 @@ const hill = SavedNote {
 }
 
 // Ann ran leg 2, from road km 5 to 12, and has written about its hill. Dai was down for it in an
-// earlier version.
+// earlier version. Two others have been called Aiko since before names had to differ.
 fn sample_state() -> State {
   var sample = State {}
   sample.versions.insert("v1", Version { year: 2026, course: course_at([0, 5, 12]) })
@@ -22,6 +22,8 @@ fn sample_state() -> State {
   sample.years.insert(2026, "v1")
   sample.runners.insert(("v1", 2), "ann")
   sample.notes.insert("hill", hill)
+  for id in ["aiko-1", "aiko-2"] { sample.names.insert(id, "Aiko") }
+  sample.names.insert("dai", "Dai")
   sample
 }
 
@@ -39,6 +41,27 @@ test "only staff can set someone else's name" {
   expect broken_rule("bo", :manager, db => db.names.put("ann", "Ann")) == ""
   expect broken_rule("bo", :member, db => db.names.put("ann", "Ann"))
     == "only staff can set someone else's name"
+}
+
+test "nobody takes a name that someone else has" {
+  rule = "nobody takes a name that someone else has"
+  expect broken_rule("dai", each(Role.all), db => db.names.put("dai", "ai ko")) == rule
+  expect broken_rule("dai", :coach, db => db.names.put("new", "Dai")) == rule
+  expect broken_rule("new", :member, db => db.names.put("new", "Dai")) == rule
+  expect broken_rule("dai", :coach, db => {
+    for id in ["a", "b"] { db.names.put(id, "Eri") }
+  }) == rule
+
+  expect broken_rule("aiko-1", :member, db => db.names.put("aiko-1", "AIKO")) == ""
+  expect broken_rule("new", :coach, db => db.names.put("new", "Dai")) == ""
+}
+
+test "names are compared without their case or their spaces" {
+  space = each(" ", "\t", "\n", "\u{a0}", "\u{2009}", "\u{200b}", "\u{3000}", "\u{feff}")
+  expect name_key("{space}佐藤{space}{space}健{space}") == name_key("佐藤健")
+  expect name_key("ŌNO") == name_key(each("ōno", "o\u{304}no"))
+  expect name_key("Ōno") != name_key(each("Ono", "Ōno (2019)", "Ōno S"))
+  expect name_key("佐藤健") != name_key("佐藤建")
 }
 
 test "legs that someone may have seen are kept" {

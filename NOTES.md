@@ -1,7 +1,6 @@
 # Notes
 
 ## Open questions
-- **May two people have the same name?** They may, and members choose their own. So a member can take a teammate's, and their notes then look like that teammate's, despite rule 9. The alternative is for names to be unique, or set by staff.
 - **Should runners follow their road when a handover is added or removed?** They keep their leg's number. So adding a forgotten handover to an old year puts the later runners on road that they never ran, until the lineup is corrected.
 
 ## Rules that must always hold
@@ -27,6 +26,7 @@ One server holds one team's notebook, for one road.
 9. Nobody writes in someone else's name, or changes someone else's words or distances.
 10. A leg has one runner, and nobody runs two legs in one year.
 11. Nobody's save silently undoes someone else's.
+12. No rename or invitation makes two people share a name who didn't already.
 
 ## Other rules
 - Distances are in kilometres, exact to the metre.
@@ -51,3 +51,6 @@ One server holds one team's notebook, for one road.
 - Removing a year drops its lineup, so only a coach can still write on it, and keeps its notes. It's refused if the handovers or the lineup have changed since the coach looked.
 - An unsaved note, course or lineup stays on that device until it's saved, canceled or discarded, and the other screens link to it.
 - Someone who is disabled keeps their notes and their place in the lineups. Withdrawing an invitation frees that person's legs, which it lists first. It's refused if they've changed since.
+- A rename or an invitation is refused if someone else has that name, even someone who is disabled or only invited. Letter case and all spaces are ignored. The message is at the name, and suggests adding something such as a class year.
+- People can respell their own name, and an invitation can be sent again, even if the name is shared.
+- People who already share a name keep it, but can't go back to it once they've changed it. A coach who is added from the server's settings is called "Coach", even if someone else is.

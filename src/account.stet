@@ -1,10 +1,11 @@
 // Joining, signing in, and a user's own account.
 import calls { Edit }
+import error
 import server/backend { Password, Session, User }
 import ../share/joining { anyone_may_join }
 import ./access
 import ./account_mail
-import ./meaning { shares_no_new_name }
+import ./meaning { is_called, shares_no_new_name }
 import ./state { database, State }
 
 pub type UserName = state.UserName
@@ -22,12 +23,30 @@ export query me(user: User, db: State) -> Me {
   }
 }
 
-export mutation rename(user: User, edit db: State, name: Edit<UserName>) -> UserName {
+// A form can only show a refusal at its field if that's part of a record.
+pub data Profile { name: UserName }
+
+export mutation rename(user: User, edit db: State, change: Edit<Profile>) -> Profile {
   claim shares_no_new_name(old db, db)
 
-  new_name = name.over(own_name(db, user))
-  db.names.put(user.id, new_name)
-  new_name
+  profile = change.over(Profile { name: own_name(db, user) })
+  set_name(edit db, user.id, profile.name)
+  profile
+}
+
+pub const name_is_taken = "Someone else has that name. Add something to it, such as a class year."
+
+pub fn set_name(edit db: State, user_id: Text, name: UserName) {
+  // People can respell their own name, even if they already share it.
+  spec is_in_use = any id: Text { is_called(old db, id, name) }
+  claim fails == (is_in_use and not is_called(old db, user_id, name))
+  claim if succeeds { db.names.row(user_id) == name }
+
+  if db.is_anothers_name(user_id, name) and not db.has_name(user_id, name) {
+    fail calls.invalid(name_is_taken, field: "name")
+  }
+
+  db.names.put(user_id, name)
 }
 
 fn own_name(db: State, user: User) -> UserName {
@@ -50,7 +69,7 @@ export mutation join(
   if not anyone_may_join { fail calls.forbidden("You need an invitation to join.") }
   account_mail.check_can_send()
   backend.sign_up_with_code(edit session, email, password, code, database, (draft, user) => {
-    draft.state.names.insert(user.id, name)
+    set_name(edit draft.state, user.id, name) catch _ { fail error.new(400, name_is_taken) }
   })
 }
 

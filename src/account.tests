@@ -1,10 +1,16 @@
 // Scenes get their users from `joined`, `signed_in` and `join_by_form`, and from people.tests.
+import tasks
 import test_tabs { BrowserTab, css, open_tab }
 import server/scenarios {
-  Checkpoint, Reply, TestClient, anonymous, as_user, becomes_true, checkpoint, last_as_reply,
+  Checkpoint, Reply, TestClient, anonymous, as_user, becomes_true, checkpoint, kill, last_as_reply,
+  start,
 }
+import ./lineups { set_lineup }
 import ./main { play }
 import ./people { invited }
+import ./team { write }
+import ./years { add_year }
+import ./notes
 
 // `Server.FILE.NAME(…)` makes the call that the page would. A client's `send` sends it and returns
 // the result, or fails as it would on the page. `post_call` returns the whole reply.
@@ -95,11 +101,13 @@ test "a member changes the name that signs their notes" with scenarios, test_tab
 
 fn name_now(person: TestClient) -> UserName { person.send(Server.account.me()).name }
 
-fn rename_to(person: TestClient, name: UserName) {
-  _ = person.send(Server.account.rename(Edit.of(name_now(person), name)))
+fn renaming(from: UserName, to: UserName) -> Edit<Profile> {
+  Edit.of(Profile { name: from }, Profile { name: to })
 }
 
-pub const name_is_taken = "Someone else has that name. Add something to it, such as a class year."
+fn rename_to(person: TestClient, name: UserName) {
+  _ = person.send(Server.account.rename(renaming(name_now(person), name)))
+}
 
 test "a member can respell their name, but can't take a teammate's" with scenarios, test_tabs {
   play(() => {
@@ -113,7 +121,8 @@ test "a member can respell their name, but can't take a teammate's" with scenari
       tab.type("Your name", name)
       tab.click("Save name")
       expect name_now(ben) == "Ben"
-      expect tab.texts(css("label + .field-error")) == [name_is_taken]
+      expect tab.texts(css("label + .field-error"))
+        == ["Someone else has that name. Add something to it, such as a class year."]
     }
 
     for name in ["BEN", "Aiko (2019)"] {
@@ -121,5 +130,50 @@ test "a member can respell their name, but can't take a teammate's" with scenari
       tab.click("Save name")
       expect name_now(ben) == name
     }
+  })
+}
+
+test "of three people who take one name at once, one gets it" with scenarios {
+  play(() => {
+    (coach, members) = (signed_in("coach"), ["Aiko", "Ben"].map(name => (joined(name), name)))
+    replies = simulate(only: [], () => tasks.map_index(3, i => {
+      if members.get(i) is some((member, name)) {
+        member.post_call(Server.account.rename(renaming(name, "Chie")))
+      } else {
+        coach.post_call(Server.people.invite("chie", "chie@example.com", :member))
+      }
+    }))
+
+    expect replies.count(reply => reply.status() == 200) == 1
+    expect replies.count(reply => reply.contains(name_is_taken)) == 2
+  })
+}
+
+// The settings call every coach whom they add "Coach". That saves the same rows as an older
+// notebook has for two members who chose one name.
+test "a notebook with a shared name opens and works, and the settings can always add a coach"
+    with scenarios {
+  play(() => {
+    for name in ["one", "two"] {
+      kill()
+      start(["ADMIN_EMAIL={name}@example.com"])
+    }
+
+    (coach, ben, namesakes) = (signed_in("coach"), joined("Ben"), ["one", "two"].map(signed_in))
+    ids = namesakes.map(person => person.send(Server.account.me()).id)
+    for id in ids { coach.send(Server.people.set_role(id, :member)) }
+    rename_to(coach, "Oda")
+    kill()
+    start([])
+
+    add_year(coach, 2027, [0, 5, 10])
+    set_lineup(coach, 2027, [ids[0], ids[1]])
+    for i, name in ["one", "two"] { _ = write(signed_in(name), 2027, i + 1, 1, 2, "Hill") }
+    expect ben.send(Server.notes.list()).map(note => note.author) == ["Coach", "Coach"]
+    expect rename_to(ben, "Coach") fails e and e.message == name_is_taken
+
+    rename_to(namesakes[0], "COACH")
+    rename_to(namesakes[0], "Coach S")
+    expect rename_to(namesakes[0], "Coach") fails e and e.message == name_is_taken
   })
 }

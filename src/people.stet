@@ -26,7 +26,11 @@ pub fn add_first_coach() {
     "ADMIN_PASSWORD",
     database,
     Role.coach.rank(),
-    (draft, coach) => { draft.state.names.insert(coach.id, "Coach") },
+    (draft, coach) => {
+      // The rule about shared names only lets this through as a coach's own change.
+      if draft.tx.role < Role.coach.rank() { panic("the change is made with the role given above") }
+      draft.state.names.insert(coach.id, "Coach")
+    },
   )
 }
 
@@ -74,7 +78,7 @@ Invitation is backend.Change {
     if @role is not :member { roles.check_at_least(staff.role, :coach) }
     member = password_reset.invite(edit tx, @email, members.as_staff(staff), database)
     members.set_role(edit tx, member.id, @role.rank(), members.as_staff(staff), database)
-    db.names.put(member.id, @name)
+    account.set_name(edit db, member.id, @name)
   }
 }
 

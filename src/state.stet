@@ -59,11 +59,11 @@ pub type State {
   pub cut_legs: store.Table<(Int, Text, Int), ()> = store.Table(),
 }
 
-fn State.has_name(self, user_id: Str, name: Str) -> Bool {
+pub fn State.has_name(self, user_id: Str, name: Str) -> Bool {
   @names.get(user_id) is some(own) and name_key(own) == name_key(name)
 }
 
-fn State.is_anothers_name(self, user_id: Str, name: Str) -> Bool {
+pub fn State.is_anothers_name(self, user_id: Str, name: Str) -> Bool {
   @names.all().keys().any(id => id != user_id and @has_name(id, name))
 }
 

@@ -1,5 +1,5 @@
 import tasks
-import test_tabs
+import test_tabs { BrowserTab, css, wait }
 import server/scenarios { TestClient, kill, start }
 import ../share/road { Km }
 import ./account { signed_in }
@@ -175,5 +175,46 @@ test "a manager picks the lineup, and is told if someone has two legs" with scen
     tab.type("Leg 1", "")
     tab.click("Save lineup")
     expect lineup_of(coach, 2027) == ["", "", mio_id]
+  })
+}
+
+// ## Legs that change while a lineup is being picked
+
+// How the page that has the form learns of a change.
+type Hearing = not_yet | live | by_reload
+
+fn hear(tab: BrowserTab, how: Hearing) {
+  if how is :live { wait(5s) }
+  if how is :by_reload { tab.reload() }
+}
+
+fn legs_shown(tab: BrowserTab) -> List<Text> { tab.texts(css(".tiles small.muted")) }
+fn says_legs_changed(tab: BrowserTab) -> Bool { tab.screen().contains("legs have changed") }
+
+test "a lineup is stopped once if its legs have changed, and keeps its choices"
+    with scenarios, test_tabs {
+  set_time_limit(5m)
+  play(() => {
+    (coach, (mio, _)) = (signed_in("coach"), invited("Mio", :manager))
+    ((_, aiko), (_, ben)) = (invited("Aiko"), invited("Ben"))
+    add_year(coach, 2027, [0, 10, 20])
+    tab = mio.open_tab("/course/2027/lineup")
+    tab.type("Leg 1", "Aiko")
+    tab.type("Leg 2", "Ben")
+    wait(2s)
+    if each(true, false) {
+      remove_year(coach, 2027)
+      add_year(coach, 2027, [0, 3, 40])
+    } else {
+      move_to(coach, 2027, [0, 3, 40])
+    }
+
+    hear(tab, each(Hearing.all))
+    tab.click("Save lineup")
+    expect lineup_of(coach, 2027) == ["", ""] and says_legs_changed(tab)
+    expect legs_shown(tab) == ["A to B · 3.0 km", "B to C · 37.0 km"]
+    expect (tab.value("Leg 1"), tab.value("Leg 2")) == ("Aiko", "Ben")
+    tab.click("Save lineup")
+    expect lineup_of(coach, 2027) == [aiko, ben]
   })
 }

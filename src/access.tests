@@ -4,7 +4,7 @@ import server/scenarios { TestClient, anonymous }
 import server/two_worlds
 import ../share/note { Kind, Writing }
 import ./account { joined, signed_in }
-import ./lineups { set_lineup }
+import ./lineups { legs_now, set_lineup }
 import ./main { play }
 import ./notes { as_seen }
 import ./people { invited }
@@ -42,7 +42,9 @@ test "only staff can tell what a member's email address is" with scenarios {
     add_year(coach, 2026, [0, 5])
     expect add_year(bo, 2027, [0, 5]) fails _
     lineup = coach.send(Server.lineups.of_year(2026))
-    expect bo.send(Server.lineups.save(2026, Edit.of(lineup, lineup))) fails _
+    expect bo.send(
+      Server.lineups.save(2026, legs_now(coach, 2026), Edit.of(lineup, lineup))
+    ) fails _
     expect move_to(bo, 2026, [0, 6]) fails _
     expect remove_year(bo, 2026) fails _
   })

@@ -1,10 +1,10 @@
 // Who runs each leg.
-import calls { Edit }
+import calls { Edit, Seen }
 import server/backend { Staff, User }
 import ../share/course { Leg }
 import ./access
 import ./account
-import ./meaning { changes_only_year, is_in_lineup, is_lineup_of, ran_in }
+import ./meaning { are_legs_of, changes_only_year, is_in_lineup, is_lineup_of, ran_in }
 import ./state { State }
 import ./years { Edition }
 
@@ -59,8 +59,17 @@ export query of_year(_: Staff, db: State, year: Int) -> List<Slot> {
 }
 
 // The whole lineup is saved at once, so that two runners can swap legs.
-export mutation save(_: Staff, edit db: State, year: Int, lineup: Edit<List<Slot>>) -> List<Slot> {
+export mutation save(
+  _: Staff,
+  edit db: State,
+  year: Int,
+  legs: Seen<List<Leg>>,
+  lineup: Edit<List<Slot>>,
+) -> List<Slot> {
   claim if succeeds and (old db).is_valid() { changes_only_year(old db, db, year) }
+
+  // Nobody is put on road that the sender didn't see as that leg.
+  claim if succeeds { are_legs_of(db, year, legs.value) }
 
   // What was chosen is saved, and only over the lineup that was seen.
   claim if succeeds { is_lineup_of(db, year, result) }

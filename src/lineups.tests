@@ -16,7 +16,11 @@ pub fn set_lineup(staff: TestClient, year: Int, runner_ids: [Str]) {
   }
 
   saved = staff.send(Server.lineups.of_year(year))
-  _ = staff.send(Server.lineups.save(year, Edit.of(saved, chosen)))
+  _ = staff.send(Server.lineups.save(year, legs_now(staff, year), Edit.of(saved, chosen)))
+}
+
+pub fn legs_now(reader: TestClient, year: Int) -> Seen<List<Leg>> {
+  Seen.of(edition_of(reader, year).course.legs())
 }
 
 fn lineup_of(staff: TestClient, year: Int) -> List<Text> {
@@ -54,8 +58,9 @@ test "a lineup that's wrong, out of date or sent by a member changes nothing" wi
       and e.message == "They aren't on the team."
     expect set_lineup(coach, 2027, ["", "", "", id]) fails e and e.message.contains("each leg once")
     expect set_lineup(aiko, 2027, [id, "", ""]) fails e and e.kind is :forbidden
-    expect coach.send(Server.lineups.save(2027, Edit.of(empty, empty))) fails e
-      and e.code == "changed_elsewhere"
+    expect coach.send(
+      Server.lineups.save(2027, legs_now(coach, 2027), Edit.of(empty, empty))
+    ) fails e and e.code == "changed_elsewhere"
     expect lineup_of(coach, 2027) == ["", id, ""]
   })
 }

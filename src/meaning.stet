@@ -1,6 +1,7 @@
 // What the rules' words mean, for claims to use. These go by the saved rows alone, and call none of
 // the code that they judge.
 import ../share/briefing { Briefing, Entry }
+import ../share/course { Leg }
 import ../share/note { Note, Writing }
 import ../share/road { Km, Stretch, is_on }
 import ./lineups { Slot }
@@ -62,6 +63,17 @@ pub spec fn is_lineup_of(db: State, year: Int, slots: [Slot]) -> Bool {
     and every i, slot in slots {
       slot.leg == i + 1 and slot.runner_id == db.runners.row((current, i + 1))
     }
+}
+
+// These are all of the year's legs as they stand.
+pub spec fn are_legs_of(db: State, year: Int, legs: [Leg]) -> Bool {
+  current = db.years.row(year) else return false
+  points = db.versions.row(current)?.course.points else return false
+  legs.size == points.size - 1 and every i, leg in legs {
+    leg.number == i + 1
+      and (leg.start_name, leg.road.from) == (points[i].name, points[i].km)
+      and (leg.finish_name, leg.road.to) == (points[i + 1].name, points[i + 1].km)
+  }
 }
 
 pub spec fn fits(writing: Writing, road: Stretch) -> Bool {

@@ -1,4 +1,5 @@
 // Where a coach or a manager says who runs each leg.
+import calls { Seen }
 import drafts
 import editing { Draft }
 import router
@@ -28,7 +29,7 @@ view LineupScreen(year: Int) at "/course/{year}/lineup" in Shell {
     edits={edit @draft}
     key={year}
     on.submit={
-      await Server.lineups.save(@edition.year, form)
+      await Server.lineups.save(@edition.year, Seen.of(@edition.course.legs()), form)
       router.push("/course/{year}")
     }
   >

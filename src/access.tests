@@ -2,6 +2,7 @@ import calls { Edit }
 import server/access_test { Customer }
 import server/scenarios { TestClient, anonymous }
 import server/two_worlds
+import ../share/lineup { Picks }
 import ../share/note { Kind, Writing }
 import ./account { joined, signed_in }
 import ./lineups { legs_now, set_lineup }
@@ -41,7 +42,7 @@ test "only staff can tell what a member's email address is" with scenarios {
     // The test can't make up a valid course, so Bo tries these calls here.
     add_year(coach, 2026, [0, 5])
     expect add_year(bo, 2027, [0, 5]) fails _
-    lineup = coach.send(Server.lineups.of_year(2026))
+    lineup = Picks(coach.send(Server.lineups.of_year(2026)))
     expect bo.send(
       Server.lineups.save(2026, legs_now(coach, 2026), Edit.of(lineup, lineup))
     ) fails _

@@ -2,14 +2,14 @@
 import calls { Edit, Seen }
 import server/backend { Staff, User }
 import ../share/course { Leg }
+import ../share/lineup { Picks, Slot }
 import ./access
 import ./account
-import ./meaning { are_legs_of, changes_only_year, is_in_lineup, is_lineup_of, ran_in }
+import ./meaning { are_legs_of, are_picks_of, changes_only_year, is_in_lineup, ran_in }
 import ./state { State }
 import ./years { Edition }
 
 pub data Teammate { key id: Text, name: Text }
-pub data Slot { key leg: Int, runner_id: Text? }
 pub data Run { version_id: Text, year: Int, leg: Leg, runner: Teammate, is_own: Bool }
 
 // The year and number of each leg that someone has in the lineups as they stand.
@@ -64,18 +64,20 @@ export mutation save(
   edit db: State,
   year: Int,
   legs: Seen<List<Leg>>,
-  lineup: Edit<List<Slot>>,
-) -> List<Slot> {
+  picks: Edit<Picks>,
+) -> Picks {
   claim if succeeds and (old db).is_valid() { changes_only_year(old db, db, year) }
 
   // Nobody is put on road that the sender didn't see as that leg.
   claim if succeeds { are_legs_of(db, year, legs.value) }
 
   // What was chosen is saved, and only over the lineup that was seen.
-  claim if succeeds { is_lineup_of(db, year, result) }
+  claim if succeeds { are_picks_of(db, year, result) }
   claim if succeeds {
-    any seen: List<Slot> {
-      is_lineup_of(old db, year, seen) and lineup.over(seen) returns typed and typed == result
+    any seen: Picks {
+      are_picks_of(old db, year, seen)
+        and picks.over(seen) returns typed
+        and typed.slots == result.slots
     }
   }
 
@@ -89,15 +91,17 @@ export mutation save(
   }
 
   edition = access.edition(db, year)
+  legs.check_unchanged(edition.course.legs())
   saved = slots(db, edition)
-  chosen = lineup.over(saved)
-  if chosen.map(slot => slot.leg) != saved.map(slot => slot.leg) {
+  typed = picks.over(Picks(saved)).slots
+  chosen = typed[..min(typed.size, saved.size)]
+  if Picks(chosen).slots != typed {
     fail calls.invalid("A lineup has to list each leg once, in order.")
   }
 
   _ = db.cut_legs.remove_range(:under(year))
   set_runners(edit db, edition.version_id, chosen)
-  chosen
+  Picks(chosen)
 }
 
 fn set_runners(edit db: State, version_id: Text, chosen: [Slot]) {
@@ -118,7 +122,7 @@ fn set_runners(edit db: State, version_id: Text, chosen: [Slot]) {
     }
 
     id = slot.runner_id else continue
-    field: Text = "lineup[{i}].runner_id"
+    field: Text = "slots[{i}].runner_id"
     name = db.names.get(id) else fail calls.invalid("They aren't on the team.", field: field)
     if db.leg_run_by(version_id, id) is some(leg) {
       fail calls.invalid("{name} already has leg {leg}.", field: field)

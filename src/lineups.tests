@@ -15,8 +15,9 @@ pub fn set_lineup(staff: TestClient, year: Int, runner_ids: [Str]) {
     chosen.push(Slot { leg: i + 1, runner_id: if id == "" { none } else { Text(id) } })
   }
 
-  saved = staff.send(Server.lineups.of_year(year))
-  _ = staff.send(Server.lineups.save(year, legs_now(staff, year), Edit.of(saved, chosen)))
+  (saved, legs) = (staff.send(Server.lineups.of_year(year)), legs_now(staff, year))
+  picks = Edit.of(Picks(saved), Picks { ..Picks(chosen), chosen_for: legs.value })
+  _ = staff.send(Server.lineups.save(year, legs, picks))
 }
 
 pub fn legs_now(reader: TestClient, year: Int) -> Seen<List<Leg>> {
@@ -51,7 +52,7 @@ test "runners swap legs, and keep their numbers when the handovers move" with sc
 test "a lineup that's wrong, out of date or sent by a member changes nothing" with scenarios {
   play(() => {
     (coach, (aiko, id)) = (coach_with_two_years(), invited("Aiko"))
-    empty = coach.send(Server.lineups.of_year(2027))
+    empty = Picks(coach.send(Server.lineups.of_year(2027)))
     set_lineup(coach, 2027, ["", id, ""])
     expect set_lineup(coach, 2027, [id, id, ""]) fails e and e.message == "Aiko already has leg 1."
     expect set_lineup(coach, 2027, ["who", "", ""]) fails e
@@ -185,12 +186,39 @@ test "a manager picks the lineup, and is told if someone has two legs" with scen
 
 // ## Legs that change while a lineup is being picked
 
-// How the page that has the form learns of a change.
-type Hearing = not_yet | live | by_reload
+// Mio has chosen Aiko for leg 1 of 2027 and Ben for leg 2, and hasn't saved. If there's a leg 3,
+// she's already down for that.
+data Picking { coach: TestClient, tab: BrowserTab, aiko: Text, ben: Text }
 
-fn hear(tab: BrowserTab, how: Hearing) {
-  if how is :live { wait(5s) }
-  if how is :by_reload { tab.reload() }
+fn picking(distances: [Km]) -> Picking {
+  (coach, (mio, mio_id)) = (signed_in("coach"), invited("Mio", :manager))
+  ((_, aiko), (_, ben)) = (invited("Aiko"), invited("Ben"))
+  for year in [2026, 2027] { add_year(coach, year, distances) }
+  if distances.size > 3 { set_lineup(coach, 2027, ["", "", mio_id]) }
+  tab = mio.open_tab("/course/2027/lineup")
+  tab.type("Leg 1", "Aiko")
+  tab.type("Leg 2", "Ben")
+  wait(2s)
+  Picking { coach, tab, aiko, ben }
+}
+
+fn enter_again(coach: TestClient, distances: [Km]) {
+  remove_year(coach, 2027)
+  add_year(coach, 2027, distances)
+}
+
+type Timing = during_save | before_save | before_reload
+
+fn save_around(tab: BrowserTab, timing: Timing, change: fn()) {
+  if timing is :during_save {
+    tab.set_network(:late_request(3s))
+    tab.click("Save lineup")
+    tab.set_network(:ok)
+  }
+
+  change()
+  if timing is :before_reload { tab.reload() } else { wait(10s) }
+  if timing is not :during_save { tab.click("Save lineup") }
 }
 
 fn legs_shown(tab: BrowserTab) -> List<Text> { tab.texts(css(".tiles small.muted")) }
@@ -200,26 +228,84 @@ test "a lineup is stopped once if its legs have changed, and keeps its choices"
     with scenarios, test_tabs {
   set_time_limit(5m)
   play(() => {
-    (coach, (mio, _)) = (signed_in("coach"), invited("Mio", :manager))
-    ((_, aiko), (_, ben)) = (invited("Aiko"), invited("Ben"))
-    add_year(coach, 2027, [0, 10, 20])
-    tab = mio.open_tab("/course/2027/lineup")
-    tab.type("Leg 1", "Aiko")
-    tab.type("Leg 2", "Ben")
-    wait(2s)
-    if each(true, false) {
-      remove_year(coach, 2027)
-      add_year(coach, 2027, [0, 3, 40])
-    } else {
-      move_to(coach, 2027, [0, 3, 40])
-    }
+    Picking { coach, tab, aiko, ben } = picking([0, 10, 20])
+    save_around(tab, each(Timing.all), () => {
+      if each(true, false) {
+        enter_again(coach, [0, 3, 40])
+      } else {
+        move_to(coach, 2027, [0, 3, 40])
+      }
+    })
 
-    hear(tab, each(Hearing.all))
-    tab.click("Save lineup")
     expect lineup_of(coach, 2027) == ["", ""] and says_legs_changed(tab)
     expect legs_shown(tab) == ["A to B · 3.0 km", "B to C · 37.0 km"]
     expect (tab.value("Leg 1"), tab.value("Leg 2")) == ("Aiko", "Ben")
     tab.click("Save lineup")
     expect lineup_of(coach, 2027) == [aiko, ben]
+  })
+}
+
+test "a lineup is stopped just once if legs are added or cut, even legs that have runners"
+    with scenarios, test_tabs {
+  set_time_limit(5m)
+  play(() => {
+    Picking { coach, tab, aiko, ben } = picking([0, 10, 20, 30])
+    (before, count) = (lineup_of(coach, 2027), each(1, 2, 4))
+    distances = List.filled_by(count + 1, i => Km.units(i * 10_000))
+    save_around(tab, each(Timing.all), () => move_to(coach, 2027, distances))
+    expect lineup_of(coach, 2027)[0] == "" and says_legs_changed(tab)
+    expect legs_shown(tab).size == count
+    tab.click("Save lineup")
+    chosen: List<Text> = [aiko, ben, before[2], ""]
+    expect lineup_of(coach, 2027) == chosen[..count]
+  })
+}
+
+test "a lineup isn't stopped if its year's points are as they were" with scenarios, test_tabs {
+  set_time_limit(5m)
+  play(() => {
+    Picking { coach, tab, aiko, ben } = picking([0, 10, 20])
+    save_around(tab, each(Timing.before_save, Timing.before_reload), () => {
+      if each(true, false) {
+        move_to(coach, 2026, [0, 3, 40])
+      } else {
+        enter_again(coach, [0, 10, 20])
+      }
+    })
+
+    expect lineup_of(coach, 2027) == [aiko, ben]
+  })
+}
+
+test "neither a later choice nor a double click gets a lineup past a change of legs"
+    with scenarios, test_tabs {
+  set_time_limit(2m)
+  play(() => {
+    Picking { coach, tab, aiko, .. } = picking([0, 10, 20])
+    for finish in [Km(30), 40] {
+      move_to(coach, 2027, [0, 3, finish])
+      wait(5s)
+      tab.type("Leg 2", "")
+      tab.press("escape")
+      tab.double_click("Save lineup")
+      expect lineup_of(coach, 2027) == ["", ""]
+    }
+
+    tab.click("Save lineup")
+    expect lineup_of(coach, 2027) == [aiko, ""]
+  })
+}
+
+test "choices that are taken back don't stop those that are made for the new legs"
+    with scenarios, test_tabs {
+  set_time_limit(2m)
+  play(() => {
+    Picking { coach, tab, ben, .. } = picking([0, 10, 20])
+    for leg in ["Leg 2", "Leg 1"] { tab.type(leg, "") }
+    move_to(coach, 2027, [0, 3, 40])
+    wait(5s)
+    tab.type("Leg 1", "Ben")
+    tab.click("Save lineup")
+    expect lineup_of(coach, 2027) == [ben, ""]
   })
 }

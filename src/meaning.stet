@@ -2,9 +2,9 @@
 // the code that they judge.
 import ../share/briefing { Briefing, Entry }
 import ../share/course { Leg }
+import ../share/lineup { Picks, Slot }
 import ../share/note { Note, Writing }
 import ../share/road { Km, Stretch, is_on }
-import ./lineups { Slot }
 import ./state { SavedNote, State, name_key }
 
 pub spec fn is_called(db: State, user_id: Text, name: Text) -> Bool {
@@ -63,6 +63,17 @@ pub spec fn is_lineup_of(db: State, year: Int, slots: [Slot]) -> Bool {
     and every i, slot in slots {
       slot.leg == i + 1 and slot.runner_id == db.runners.row((current, i + 1))
     }
+}
+
+// The same, followed by empty slots.
+pub spec fn are_picks_of(db: State, year: Int, picks: Picks) -> Bool {
+  current = db.years.row(year) else return false
+  points = db.versions.row(current)?.course.points else return false
+  picks.slots.size >= points.size - 1 and every i, slot in picks.slots {
+    slot.leg == i + 1
+      and slot.runner_id
+        == if i + 1 < points.size { db.runners.row((current, i + 1)) } else { none }
+  }
 }
 
 // These are all of the year's legs as they stand.

@@ -3,9 +3,10 @@ import calls { Edit, Seen }
 import time
 import server/backend { Now, Tx, User }
 import ../share/course { Course, Point, Year, first_out_of_order, max_legs }
+import ../share/lineup { Slot }
 import ../share/road { km }
 import ./access
-import ./lineups { Slot }
+import ./lineups
 import ./meaning { changes_only_year, is_in_lineup, is_lineup_of, ran, ran_in }
 import ./state { State, Version }
 

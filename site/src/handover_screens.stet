@@ -6,9 +6,10 @@ import icons { Icon }
 import router
 import time
 import ../../share/course { Point, Year, max_legs }
+import ../../share/lineup { Slot }
 import ../../share/road { km }
 import ../../src/account
-import ../../src/lineups { Slot }
+import ../../src/lineups
 import ../../src/people { Person }
 import ../../src/years { Edition }
 import ./layout { Shell }

@@ -6,6 +6,7 @@ import router
 import text_search
 import widgets/combobox { Option }
 import ../../share/course { Leg }
+import ../../share/lineup { Picks }
 import ../../share/road { km }
 import ../../src/lineups
 import ../../src/people { Person }
@@ -17,7 +18,25 @@ view LineupScreen(year: Int) at "/course/{year}/lineup" in Shell {
   live lineup = await Server.lineups.of_year(year)
   live everyone = await Server.people.list()
   live team = as_options(@everyone)
-  var draft = Draft.of(@lineup)
+  live legs = @edition.course.legs()
+  live legs_seen = @draft.chosen_for.value() else @legs
+  var draft = Draft.of(Picks(@lineup))
+  var has_new_legs = false
+
+  task remember_legs {
+    restart on @draft.slots
+
+    has_chosen = @draft.slots.value() != Picks(@lineup).slots
+    @draft.chosen_for.set(if has_chosen { some(@legs_seen) } else { none })
+  }
+
+  // Once they've been told of a change, their choices are for the new legs.
+  fn tell_of_change(seen: List<Leg>) {
+    @has_new_legs = seen != @legs
+    if not @has_new_legs { return }
+    @draft.chosen_for.set(@legs)
+    for i in @legs.size..@draft.slots.size { @draft.slots[i].runner_id.set(none) }
+  }
 
   <title>"The {year} lineup"</title>
   <hgroup>
@@ -29,16 +48,30 @@ view LineupScreen(year: Int) at "/course/{year}/lineup" in Shell {
     edits={edit @draft}
     key={year}
     on.submit={
-      await Server.lineups.save(@edition.year, Seen.of(@edition.course.legs()), form)
+      // The form may stop this press itself, for a change to the lineup, and then no catch runs.
+      seen = @legs_seen
+      tell_of_change(seen)
+
+      // allow(unchecked-edit): these are the legs that they chose for, which a refresh leaves alone.
+      await Server.lineups.save(@edition.year, Seen.of(seen), form) catch error {
+        tell_of_change(seen)
+        fail error
+      }
+
       router.push("/course/{year}")
     }
   >
     <div class="tiles">
-      for i, slot in @draft {
+      for i, slot in @draft.slots {
         leg = @edition.course.leg(slot.leg.value() else 0) else continue
-        <RunnerField leg={leg} team={@team} runner_id={edit @draft[i].runner_id}/>
+        <RunnerField leg={leg} team={@team} runner_id={edit @draft.slots[i].runner_id}/>
       }
     </div>
+    if @has_new_legs {
+      <p class="alert warning" role="alert">
+        "The legs have changed since you chose these runners. Check the new ones above, and save again."
+      </p>
+    }
     <drafts.Autosave name="lineup"/>
     <footer>
       <button class="primary">"Save lineup"</button>

@@ -264,3 +264,43 @@ test "a coach who cuts a leg is stopped if it has just been given a runner"
     expect edition_of(coach, 2027).course.leg_count() == 2
   })
 }
+
+// ## Runners whom a move puts on other road
+
+// Aiko ran from A at km 0 to C at 20, and Ben from there to D at 30.
+fn coach_who_forgot_b() -> TestClient {
+  (coach, (_, aiko), (_, ben)) = (signed_in("coach"), invited("Aiko"), invited("Ben"))
+  coach.send(Server.years.add(2026, course_at([0, 10, 20, 30]).points.filter(it => it.name != "B")))
+  set_lineup(coach, 2026, [aiko, ben])
+  coach
+}
+
+test "a coach who adds a forgotten handover is told who will be on other road"
+    with scenarios, test_tabs {
+  play(() => {
+    coach = coach_who_forgot_b()
+    (tab, before) = (coach.open_tab("/years/2026/edit"), coach.send(Server.lineups.of_year(2026)))
+    tab.click("Split leg 1")
+    tab.type("Handover 1: place", "B")
+    tab.type("Handover 1: road km", "10")
+    expect warnings(tab) == [
+      "Ben keeps leg 2, but goes from “C to D” (20.0–30.0 km) to “B to C” (10.0–20.0 km), which share no road. Check the lineup afterwards.",
+    ]
+
+    tab.click("Save course")
+    expect coach.send(Server.lineups.of_year(2026)) == before + [Slot { leg: 3, runner_id: none }]
+  })
+}
+
+fn warned_of(tab: BrowserTab) -> List<Text> { warnings(tab).map(it => Text(it.cut(' ').0)) }
+
+test "one metre is shared road, and a handover isn't" with scenarios, test_tabs {
+  play(() => {
+    tab = coach_who_forgot_b().open_tab("/years/2026/edit")
+    tab.type("Handover 1: road km", "10")
+    tab.type("Finish: road km", "20.001")
+    expect warned_of(tab).is_empty()
+    tab.type("Finish: road km", "20")
+    expect warned_of(tab) == ["Ben"]
+  })
+}

@@ -83,6 +83,17 @@ export mutation move_handovers(
     }
   }
 
+  // Everyone who stays keeps their leg's number, and the coach saw them on it. So the form had
+  // what it needed to name those whose road changes.
+  claim if succeeds and (old db).is_valid() {
+    every key: (Text, Int) {
+      (id, leg) = key
+      if is_in_lineup(db, id, year, leg) {
+        is_in_lineup(old db, id, year, leg) and lineup.value.get(leg - 1)?.runner_id == id
+      }
+    }
+  }
+
   // A move never stops a note from an old screen, and never lets anyone new write from one.
   claim if succeeds and (old db).is_valid() {
     every key: (Text, Text, Int) {

@@ -8,6 +8,7 @@ import ./lineups { set_lineup }
 import ./main { play }
 import ./people { invited }
 import ./team { Team, small_team }
+import ./overview
 
 pub fn edition_of(reader: TestClient, year: Int) -> Edition {
   reader.send(Server.years.list()).first_where(it => it.year == year) else panic("no such year")
@@ -302,5 +303,60 @@ test "one metre is shared road, and a handover isn't" with scenarios, test_tabs 
     expect warned_of(tab).is_empty()
     tab.type("Finish: road km", "20")
     expect warned_of(tab) == ["Ben"]
+  })
+}
+
+// The points are a few metres apart, so that legs often touch or barely overlap.
+type Metre = Int where 0 <= it <= 7
+type Layout = (Metre, Metre, Metre)
+type LegNumber = Int where 1 <= it <= 3
+
+fn distances_in(layout: Layout) -> List<Km> {
+  metres = [Int(layout.0), layout.0 + 2, layout.1, layout.2]
+  List.filled_by(10, i => Km.units(i)).filter(it => metres.has(it.units))
+}
+
+fn type_course(tab: BrowserTab, course: Course) {
+  (shown, wanted) = (tab.count(css(".point")), course.points.size)
+  for _ in wanted..shown { tab.click("Remove Handover 1") }
+  for _ in shown..wanted { tab.click("Split leg 1") }
+  for i, point in course.points {
+    title: Text = if i == 0 { "Start" } else if i == wanted - 1 { "Finish" } else { "Handover {i}" }
+    tab.type("{title}: place", point.name)
+    tab.type("{title}: road km", "{point.km}")
+  }
+}
+
+fn metres_run_by(reader: TestClient, name: Str) -> List<Int> {
+  legs = (reader.send(Server.overview.of_year(2026)) else panic("no course")).legs
+  road = legs.first_where(it => it.runner?.name == name)?.outline.leg.road else return []
+  List.filled_by(road.length().units, i => road.from.units + i)
+}
+
+test "the form names just the runners whom its move leaves with none of their road" (
+  moves: [(Layout, LegNumber?); 5],
+) with scenarios, test_tabs {
+  set_time_limit(5m)
+  play(() => {
+    (coach, names) = (signed_in("coach"), ["Aiko", "Ben", "Chie"])
+    (ids, tab) = (names.map(name => invited(name).1), coach.open_tab("/"))
+    add_year(coach, 2026, [0, 0.003, 0.006, 0.009])
+    for (layout, empty_leg) in moves {
+      count = edition_of(coach, 2026).course.leg_count()
+      runners = List.filled_by(count, i => if empty_leg == i + 1 { "" } else { ids[i][..] })
+      set_lineup(coach, 2026, runners)
+      before = names.map(name => metres_run_by(coach, name))
+
+      course = course_at(distances_in(layout))
+      tab.visit("/years/2026/edit")
+      type_course(tab, course)
+      named = warned_of(tab)
+      tab.click("Save course")
+      expect edition_of(coach, 2026).course.legs() == course.legs()
+      for i, name in names {
+        keeps_some = metres_run_by(coach, name).any(metre => before[i].has(metre))
+        expect named.has(name) == (not before[i].is_empty() and not keeps_some)
+      }
+    }
   })
 }

@@ -1,7 +1,7 @@
 # Notes
 
 ## Open questions
-- **Should runners follow their road when a handover is added or removed?** They keep their leg's number. So adding a forgotten handover to an old year puts the later runners on road that they never ran, until the lineup is corrected.
+There are none.
 
 ## Rules that must always hold
 ### Who may do what
@@ -28,6 +28,7 @@ One server holds one team's notebook, for one road.
 11. Nobody's save silently undoes someone else's.
 12. No rename or invitation makes two people share a name who didn't already.
 13. A lineup is only saved for the legs that its sender saw.
+14. A move never puts a runner on wholly different road unless the coach's form named them first.
 
 ## Other rules
 - Distances are in kilometres, exact to the metre.
@@ -46,7 +47,8 @@ One server holds one team's notebook, for one road.
 - A retired note stays in the notebook, and describes nothing until it's brought back.
 - A note is edited in the distances of the leg that it was written from, and can't be moved out of that leg.
 - When handovers move, each runner keeps their leg's number. A runner whose number has gone leaves the lineup, and the coach's form names them first. A move is refused if the lineup has changed since the coach looked.
-- A lineup's save is stopped if the places or distances of the year's points differ from those that were shown at its first choice, even after a reload. The form says that the legs have changed, shows the new ones, and keeps the choices for the legs that remain, so the next Save works. If a chosen leg's saved runner has changed too, the form first asks which to keep.
+- Before a move is saved, the coach's form names each runner whose new leg would share no road with their old one. It gives both routes with their distances, and says to check the lineup afterwards. Meeting at a handover isn't sharing road. The coach can still save.
+ if the places or distances of the year's points differ from those that were shown at its first choice, even after a reload. The form says that the legs have changed, shows the new ones, and keeps the choices for the legs that remain, so the next Save works. If a chosen leg's saved runner has changed too, the form first asks which to keep.
 - A runner can write on their leg in any version of the course in which they were down for it, so a move never stops a note from being saved. Being taken off the leg closes every version of it, and being put back opens them again.
 - A runner whose number has gone can still write on that leg from an old screen. That ends when the year's lineup is next saved, even unchanged, or when they put their name on another of its legs.
 - Someone who is taken off a leg can still edit, retire or delete the notes that they wrote on it.

@@ -306,6 +306,40 @@ test "one metre is shared road, and a handover isn't" with scenarios, test_tabs 
   })
 }
 
+test "a runner is named first even if it takes another coach's save to put them on other road"
+    with scenarios, test_tabs {
+  set_time_limit(5m)
+  play(() => {
+    (coach, (oda, oda_id)) = (signed_in("coach"), invited("Oda", :coach))
+    add_year(coach, 2026, [0, 20, 30])
+    tab = coach.open_tab("/years/2026/edit")
+    tab.click("Split leg 1")
+    tab.type("Handover 1: place", "Bridge")
+    tab.type("Handover 1: road km", "10")
+    wait(2s)
+    expect warned_of(tab).is_empty()
+
+    if each(false, true) {
+      move_to(oda, 2026, [0, 20, 30, 40])
+      set_lineup(oda, 2026, ["", "", oda_id])
+    } else {
+      set_lineup(oda, 2026, ["", oda_id])
+    }
+
+    if each(false, true) { tab.reload() } else { wait(5s) }
+
+    // The points and the lineup can each stop one press.
+    var named = List<Text>()
+    for _ in 0..3 {
+      if not tab.is_visible("Save course") { break }
+      named = warned_of(tab)
+      tab.click("Save course")
+    }
+
+    expect edition_of(coach, 2026).course.points[1].name == "Bridge" and named == ["Oda"]
+  })
+}
+
 // The points are a few metres apart, so that legs often touch or barely overlap.
 type Metre = Int where 0 <= it <= 7
 type Layout = (Metre, Metre, Metre)

@@ -5,9 +5,9 @@ import editing { Draft }
 import icons { Icon }
 import router
 import time
-import ../../share/course { Point, Year, max_legs }
+import ../../share/course { Course, Leg, Point, Year, first_out_of_order, max_legs }
 import ../../share/lineup { Slot }
-import ../../share/road { km }
+import ../../share/road { km, span }
 import ../../src/account
 import ../../src/lineups
 import ../../src/people { Person }
@@ -115,6 +115,9 @@ view MoveHandovers(year: Int) at "/years/{year}/edit" in Shell {
       }
     >
       <PointFields points={edit @draft}/>
+      if typed_course(@draft) is some(typed) {
+        <MovedRunners saved={@edition.course} typed={typed} lineup={@lineup} everyone={@everyone}/>
+      }
       <CutRunners cut={@lineup.filter(slot => slot.leg >= @draft.size)} everyone={@everyone}/>
       <drafts.Autosave name="course"/>
       <footer>
@@ -134,6 +137,26 @@ view MoveHandovers(year: Int) at "/years/{year}/edit" in Shell {
     <OnlyCoaches/>
   }
 }
+
+// This is none until the points make a course that could be saved.
+fn typed_course(draft: Draft<List<Point>>) -> Course? {
+  points = try draft.value()
+  is_valid = 2 <= points.size <= max_legs + 1 and first_out_of_order(points) is none
+  if is_valid { Course { points } } else { none }
+}
+
+view MovedRunners(saved: Course, typed: Course, lineup: [Slot], everyone: [Person]) {
+  for slot in lineup {
+    (some(was), some(now)) = (saved.leg(slot.leg), typed.leg(slot.leg)) else continue
+    if was.road.overlaps(now.road) { continue }
+    runner = everyone.first_where(person => slot.runner_id == person.id) else continue
+    <p class="alert warning" role="alert">
+      "{runner.name} keeps leg {slot.leg}, but goes from {in_full(was)} to {in_full(now)}, which share no road. Check the lineup afterwards."
+    </p>
+  }
+}
+
+fn in_full(leg: Leg) -> Text { "“{leg.route()}” ({span(leg.road)})" }
 
 view CutRunners(cut: [Slot], everyone: [Person]) {
   for slot in cut {

@@ -1,8 +1,11 @@
 import test_tabs { BrowserTab, becomes_true, css }
 import server/scenarios
+import ./account { signed_in }
+import ./lineups { set_lineup }
 import ./main { play }
+import ./people { invited }
 import ./team { Team, small_team, write }
-import ./years { drawn_at, move_to }
+import ./years { add_year, drawn_at, move_to }
 
 // On the road, there's a hill from km 3 to 4.5, wind from 6 to 9, and a shrine at 10.
 fn team_with_notes() -> Team {
@@ -95,5 +98,26 @@ test "what only reaches a handover isn't said to cross it" with scenarios, test_
     expect timeline(tab)[1] == "0.0–5.0 km Nobody has described these 5.0 km. Ask Aiko."
     tab.visit("/course/2027/legs/3")
     expect timeline(tab)[1] == "0.0–8.0 km Nobody has described these 8.0 km."
+  })
+}
+
+// ## Who is asked about a gap
+
+fn asked_in(tab: BrowserTab, year: Int) -> Text {
+  tab.visit("/course/{year}/legs/1")
+  gap = tab.texts(css(".timeline .gap p"))[0]
+  Text(gap.cut_text(" Ask ").1?.strip_suffix(".") else "")
+}
+
+test "a gap doesn't say to ask someone who has yet to run it" with scenarios, test_tabs {
+  play(() => {
+    coach = signed_in("coach")
+    for i, name in ["Aiko", "Ben", "Chie"] {
+      add_year(coach, 2025 + i, [0, 10])
+      set_lineup(coach, 2025 + i, [invited(name).1])
+    }
+
+    tab = coach.open_tab("/")
+    expect [2025, 2026, 2027].map(year => asked_in(tab, year)) == ["Ben", "Aiko", "Ben or Aiko"]
   })
 }

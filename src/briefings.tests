@@ -121,3 +121,29 @@ test "a gap doesn't say to ask someone who has yet to run it" with scenarios, te
     expect [2025, 2026, 2027].map(year => asked_in(tab, year)) == ["Ben", "Aiko", "Ben or Aiko"]
   })
 }
+
+type Runner = aiko | ben | chie | dai
+
+test "a gap names the three latest runners of other years that have been run" (
+  runners: [Runner?; 6],
+) with scenarios, test_tabs {
+  set_time_limit(5m)
+  play(() => {
+    (coach, ids) = (signed_in("coach"), Runner.all.map(runner => invited(runner.name).1))
+    for age, runner in runners {
+      add_year(coach, 2027 - age, [0, 10])
+      if runner is some(who) { set_lineup(coach, 2027 - age, [ids[Int(who)]]) }
+    }
+
+    tab = coach.open_tab("/")
+    for shown in 0..runners.size {
+      var due = List<Text>()
+      for age in 1..runners.size {
+        name = runners[age]?.name else continue
+        if age != shown and not due.has(name) and due.size < 3 { due.push(name) }
+      }
+
+      expect asked_in(tab, 2027 - shown) == due.join(" or ")
+    }
+  })
+}

@@ -44,6 +44,7 @@ One server holds one team's notebook, for one road.
 - A spot describes no length. It divides an undescribed stretch in two, and takes nothing off it.
 - There's no limit on one person's notes, since everyone is invited.
 - A note that's wholly before a year's start or after its finish is listed under "Off this course".
+- A gap says to ask up to three other people who most recently had some of it in another year's leg. A leg in the newest year doesn't count.
 - A retired note stays in the notebook, and describes nothing until it's brought back.
 - A note is edited in the distances of the leg that it was written from, and can't be moved out of that leg.
 - When handovers move, each runner keeps their leg's number. A runner whose number has gone leaves the lineup, and the coach's form names them first. A move is refused if the lineup has changed since the coach looked.

@@ -10,7 +10,7 @@ import ./state { State }
 import ./years { Edition }
 
 pub data Teammate { key id: Text, name: Text }
-pub data Run { version_id: Text, year: Int, leg: Leg, runner: Teammate, is_own: Bool }
+pub data Run { version_id: Text, year: Int, leg: Leg, runner: Teammate, is_own: Bool, is_this_year: Bool }
 
 // The year and number of each leg that someone has in the lineups as they stand.
 pub data Placings { runner_id: Text, legs: List<(Int, Int)> }
@@ -41,9 +41,10 @@ pub fn runner_of(db: State, edition: Edition, leg: Int) -> Teammate? {
 pub fn all_runs(db: State, user: User) -> List<Run> {
   access.editions(db).flat_map(edition => {
     Edition { version_id, year, course } = edition
+    is_this_year = not access.is_earlier_year(db, year)
     course.legs().filter_map(leg => {
       runner = try runner_of(db, edition, leg.number)
-      some(Run { version_id, year, leg, is_own: runner.id == user.id, runner })
+      some(Run { version_id, year, leg, is_own: runner.id == user.id, runner, is_this_year })
     })
   })
 }

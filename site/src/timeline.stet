@@ -113,12 +113,13 @@ view GapText(at: Stretch, page: LegPage) {
 
 const max_to_ask = 3
 
-// The other people who have most recently had some of the gap in their leg.
+// The other people who have most recently had some of the gap in their leg. This year's runners
+// may have yet to run theirs.
 fn whom_to_ask(page: LegPage, gap: Stretch) -> List<Text> {
   place = page.briefing.leg.on_road(gap)
   var names = List<Text>()
   for run in page.runs.filter(it => not it.is_own and it.leg.road.overlaps(place)) {
-    if run.year != page.edition.year and not names.has(run.runner.name) {
+    if not run.is_this_year and run.year != page.edition.year and not names.has(run.runner.name) {
       names.push(run.runner.name)
     }
   }

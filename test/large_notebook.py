@@ -2,7 +2,8 @@
 """Fills the built server with 30 years of the longest course and 3,000 of the longest notes.
 
 It then checks that the newest year's briefings come quickly, and that they lose no distance.
-Last, it opens the page in Chromium, and reads back what each screen shows.
+It invites a runner for every leg. Last, it opens the page in Chromium, and reads back what each
+screen shows.
 """
 import http.cookiejar
 import json
@@ -27,9 +28,10 @@ browser = urllib.request.build_opener(
 )
 
 
-def call(name, **arguments):
+def call(name, /, **arguments):
     headers = {"content-type": "application/json", "origin": URL}
-    request = urllib.request.Request(f"{URL}/_calls/{name}", json.dumps(arguments).encode(), headers)
+    body = json.dumps(arguments, default=float).encode()
+    request = urllib.request.Request(f"{URL}/_calls/{name}", body, headers)
     return json.loads(browser.open(request, timeout=30).read() or "null", parse_float=Decimal)
 
 
@@ -87,6 +89,20 @@ def check_server():
     assert sum(at["to"] - at["from"] for at in parts) == len(YEARS) * LEGS * NOTE_KM
 
 
+def fill_lineup():
+    with timed("Inviting a runner for every leg"):
+        for i in range(LEGS):
+            name = "走" * 97 + f"{i:03}"
+            call("people/invite", name=name, email=f"runner{i}@example.com", role="member")
+    ids = [person["id"] for person in call("people/list") if person["is_invited"]]
+    legs = [it["outline"]["leg"] for it in call("overview/of_year", year=YEARS[-1])["legs"]]
+    slots = [{"leg": i + 1, "runner_id": id} for i, id in enumerate(ids)]
+    picks = {"was": {"slots": call("lineups/of_year", year=YEARS[-1])}, "now": {"slots": slots}}
+    with timed("Saving their lineup"):
+        call("lineups/save", year=YEARS[-1], legs=legs, picks=picks)
+    assert call("lineups/of_year", year=YEARS[-1]) == slots
+
+
 def texts(selector):
     return f"[...document.querySelectorAll('{selector}')].map(it => it.textContent)"
 
@@ -122,12 +138,20 @@ def check_page(tab):
         tab.send("Input.insertText", text=wanted[-1])
         tab.wait_for(rows, [wanted])
 
+    visit(f"/course/{YEARS[-1]}/lineup", texts(".tiles label") + ".length", LEGS)
+    visit(f"/years/{YEARS[-1]}/edit", texts(".leg-length") + ".length", LEGS)
+    with timed("Naming everyone whom a move displaces"):
+        tab.evaluate("document.querySelector('[aria-label=\"Remove Start\"]').click()")
+        tab.wait_for(texts("form .alert.warning") + ".length", LEGS)
+
 
 with tempfile.TemporaryDirectory(ignore_cleanup_errors=True) as folder:
     settings = {"DATA": f"{folder}/data", "ADMIN_EMAIL": EMAIL, "ADMIN_PASSWORD": PASSWORD}
+    settings["SMTP"] = "log"
     server = subprocess.Popen([os.environ["PROGRAM"]], env=os.environ | settings)
     try:
         check_server()
+        fill_lineup()
         if program := os.environ.get("CHROME_PATH") or shutil.which("chromium"):
             with Tab(program, f"{folder}/profile") as tab:
                 check_page(tab)

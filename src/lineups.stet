@@ -10,7 +10,15 @@ import ./state { State }
 import ./years { Edition }
 
 pub data Teammate { key id: Text, name: Text }
-pub data Run { version_id: Text, year: Int, leg: Leg, runner: Teammate, is_own: Bool, is_this_year: Bool }
+
+pub data Run {
+  version_id: Text,
+  year: Int,
+  leg: Leg,
+  runner: Teammate,
+  is_own: Bool,
+  is_this_year: Bool,
+}
 
 // The year and number of each leg that someone has in the lineups as they stand.
 pub data Placings { runner_id: Text, legs: List<(Int, Int)> }

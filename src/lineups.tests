@@ -309,3 +309,14 @@ test "choices that are taken back don't stop those that are made for the new leg
     expect lineup_of(coach, 2027) == [ben, ""]
   })
 }
+
+test "discarding a stopped lineup takes its warning away" with scenarios, test_tabs {
+  set_time_limit(2m)
+  play(() => {
+    Picking { coach, tab, .. } = picking([0, 10, 20])
+    save_around(tab, :before_reload, () => move_to(coach, 2027, [0, 3, 40]))
+    tab.click("Discard")
+    tab.click("Discard them all")
+    expect tab.value("Leg 1") == "" and not says_legs_changed(tab)
+  })
+}

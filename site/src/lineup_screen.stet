@@ -26,6 +26,7 @@ view LineupScreen(year: Int) at "/course/{year}/lineup" in Shell {
   task remember_legs {
     restart on @draft.slots
 
+    if @draft.chosen_for.value() is none { @has_new_legs = false }  // as after Discard
     has_chosen = @draft.slots.value() != Picks(@lineup).slots
     @draft.chosen_for.set(if has_chosen { some(@legs_seen) } else { none })
   }
@@ -52,7 +53,7 @@ view LineupScreen(year: Int) at "/course/{year}/lineup" in Shell {
       seen = @legs_seen
       tell_of_change(seen)
 
-      // allow(unchecked-edit): these are the legs that they chose for, which a refresh leaves alone.
+      // allow(unchecked-edit): a refresh doesn't change the legs that they chose for.
       await Server.lineups.save(@edition.year, Seen.of(seen), form) catch error {
         tell_of_change(seen)
         fail error

@@ -12,12 +12,13 @@ A note is saved at its distance along the road, and never by its distance in a l
 - share/ has the arithmetic. Start at share/briefing.stet.
 - src/ is the server. src/state.stet has the data and its rules, and src/access.stet says who may do what.
 - site/ is the page.
-- NOTES.md has the rules in plain words, and the open questions.
+- NOTES.md has the rules in plain words.
 
 ## What's proved
 `stet prove` shows these for every change that the server can make. They're checked again at each save.
 - Changing the course never touches a note, and no version of a course is ever altered or dropped.
 - Only a coach changes the course. Only a coach or a manager changes someone else's name, or which leg they run.
+- Nobody takes or is given a name that someone else has, apart from a coach who is added from the server's settings. People who already share a name can keep it.
 - A new note is saved under its writer's account, on a leg that they were down for and haven't been taken off. A coach can write on any leg.
 - A note stays within the leg that it was written from, and only its writer rewords or moves it.
 - Retiring a note or bringing it back leaves its place and its words alone, whoever does it.
@@ -27,8 +28,11 @@ It shows these of the calls that save:
 - An edited note is measured from that same start. Adding, editing, retiring or deleting a note touches no other.
 - Moving handovers changes nobody's right to write from an old screen. Once a lineup is saved, a runner can write on no version of a leg that it doesn't give them. The same goes for a leg that they took their name off, and for a year that's removed. Nothing stops them from then taking an empty leg of an earlier year.
 - A year is only removed if its handovers and its lineup are as the coach saw them. A note, a lineup or a year's handovers are only saved over what was seen, and a member only takes a leg that's empty and only gives up their own.
+- A lineup is only saved if the legs that come with it have the year's current places and distances.
+- After a move, everyone in that year's lineup has the leg's number that they had, and that the coach saw.
 - A move only takes a runner out of the lineup if their leg is cut, and the coach saw them on it. Withdrawing an invitation only empties the legs that its person was seen to have.
 - Adding a year never replaces one. Adding, moving or removing a year, or saving its lineup, leaves every other year's course and lineup alone.
+- No rename or invitation makes two people share a name who didn't already.
 
 It shows these of what the server sends:
 - Every leg has a briefing, which goes by its year's current handovers. The form for notes gets the one for the version that it names.
@@ -45,7 +49,8 @@ And of the arithmetic:
 - They trust Stet's store and sign-in, and leave out a call that panics or a disk that fails. Checking a new note's writer and distances is proved not to panic.
 - Some rest on each year having its course, and each runner a leg that exists. That's proved of every change, and checked on the saved rows when a new release starts.
 - A claim's words, such as "ran" and "is on", are defined in src/meaning.stet, src/overview.stet and share/road.stet.
-- They go by accounts, and the screens show names. A member can take a teammate's name.
+- Two names count as the same if `name_key`, in src/state.stet, says so. That it ignores letter case and spaces is only tested.
+- Look-alike letters aren't caught. "Aiko" with a Cyrillic or a full-width "A", or with an invisible character other than a space, counts as another name.
 
 ## What's only checked at run time
 - Nobody has two legs in one lineup.
@@ -53,6 +58,9 @@ And of the arithmetic:
 ## What's only tested
 `stet test --thorough --scripts` covers the rest. Its scripts need Python 3 and Chromium.
 - That the page names the version that its writer saw, including after a reload, a late request or a lost reply, and sends what was seen with a move, a removal or a withdrawal.
+- That a lineup is sent with the legs that were shown at its first choice, and keeps its choices when it's stopped.
+- That the coach's forms name each runner whom a move leaves with none of their road, and say when a new year will become this year.
+- That a notebook with shared names still works, and that the settings can always add a coach.
 - That the slider and the links from gaps fill in the right distances, and that unsaved work is kept and can be found again.
 - That the screens show the right figures and drawings, and the right names of places, runners and writers.
 - That valid changes other than a new note are accepted, that members pick their own leg only in earlier years, and who is asked about a gap.

@@ -117,7 +117,7 @@ test "a gap doesn't say to ask someone who has yet to run it" with scenarios, te
       set_lineup(coach, 2025 + i, [invited(name).1])
     }
 
-    tab = coach.open_tab("/")
+    tab = coach.open_tab("/years")
     expect [2025, 2026, 2027].map(year => asked_in(tab, year)) == ["Ben", "Aiko", "Ben or Aiko"]
   })
 }
@@ -135,7 +135,7 @@ test "a gap names the three latest runners of other years that have been run" (
       if runner is some(who) { set_lineup(coach, 2027 - age, [ids[Int(who)]]) }
     }
 
-    tab = coach.open_tab("/")
+    tab = coach.open_tab("/years")
     for shown in 0..runners.size {
       var due = List<Text>()
       for age in 1..runners.size {

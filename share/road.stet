@@ -37,6 +37,23 @@ pub fn Stretch.measured_from(self, start: Km) -> Stretch {
   Stretch { from: @from - start, to: @to - start }
 }
 
+// Makes one of any stretches that meet or overlap. They have to be in the order that they begin.
+pub fn joined(stretches: [Stretch]) -> List<Stretch> {
+  var open = stretches.first() else return []
+  var found = List<Stretch>()
+  for next in stretches {
+    if next.from > open.to {
+      found.push(open)
+      open = next
+    } else {
+      open = Stretch { from: open.from, to: max(open.to, next.to) }
+    }
+  }
+
+  found.push(open)
+  found
+}
+
 // As in "3.0" or "21.097". It drops only zeros, so the figures on a screen add up.
 pub fn figure(distance: Km) -> Text {
   digits = distance.text().without_trailing_zeros()

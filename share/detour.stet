@@ -1,0 +1,16 @@
+// A detour is a road that one year takes in place of some of the main road.
+import ./course { PlaceName, RoadKm }
+import ./road { Km, Stretch }
+
+pub type DetourKm = Km where 0.001 <= it <= 100, "Enter a length from 0.001 to 100 km."
+
+// `leaves` and `rejoins` are on the main road. `length` is its own, and may be the shorter way.
+pub data Detour { name: PlaceName, leaves: RoadKm, rejoins: RoadKm, length: DetourKm }
+
+// Two detours are the same road exactly when these match.
+pub fn Detour.distances(self) -> (Km, Km, Km) { (@leaves, @rejoins, @length) }
+
+// How much further it makes the run. That's below zero for a shortcut.
+pub fn Detour.extra(self) -> Km { @length - (@rejoins - @leaves) }
+
+pub fn Detour.bypassed(self) -> Stretch { Stretch { from: @leaves, to: @rejoins } }

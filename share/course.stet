@@ -1,8 +1,12 @@
-// A course is the points at which one year's race starts, hands over and finishes.
+// A course is the points at which one year's race starts, hands over and finishes, and the detours
+// that it takes.
+import ./detour { Detour }
 import ./road { Km, Stretch }
+import ./route { Route }
 
 // The longest ekiden that has been run had 72 legs over 1,064 km.
 pub const max_legs = 100
+pub const max_detours = 100
 
 pub type Year = Int where 1900 <= it <= 9999, "Enter a year, such as 2027."
 
@@ -15,8 +19,28 @@ pub type PlaceName = Text
 // The id lets two coaches' edits of one list be matched up.
 pub data Point { key id: Int, name: PlaceName, km: RoadKm }
 
-pub data Course { points: List<Point> }
-  where 2 <= points.size <= max_legs + 1 and first_out_of_order(points) is none
+pub data DetourRow { key id: Int, detour: Detour }
+
+pub data Course { points: List<Point>, detours: List<DetourRow> = [] }
+  where 2 <= points.size <= max_legs + 1
+    and first_out_of_order(points) is none
+    and detours_fit(points, detours)
+
+// Each lies within one leg, and rejoins the main road by the time that the next leaves it.
+fn detours_fit(points: [Point], rows: [DetourRow]) -> Bool {
+  if rows.size > max_detours { return false }
+  for i, row in rows {
+    if i > 0 and row.detour.leaves < rows[i - 1].detour.rejoins { return false }
+    if not is_within_a_leg(points, row.detour) { return false }
+  }
+
+  true
+}
+
+fn is_within_a_leg(points: [Point], detour: Detour) -> Bool {
+  next = points.partition_point(point => point.km <= detour.leaves)
+  0 < next < points.size and detour.leaves < detour.rejoins <= points[next].km
+}
 
 // Returns the position of the first point that isn't further along than the one before it.
 pub fn first_out_of_order(points: [Point]) -> Int? {
@@ -30,9 +54,17 @@ pub fn first_out_of_order(points: [Point]) -> Int? {
 }
 
 // Legs are numbered from 1.
-pub data Leg { key number: Int, start_name: Text, finish_name: Text, road: Stretch }
+pub data Leg {
+  key number: Int,
+  start_name: Text,
+  finish_name: Text,
+  road: Stretch,
+  detours: List<Detour> = [],
+}
 
-pub fn Leg.route(self) -> Text { "{@start_name} to {@finish_name}" }
+pub fn Leg.ends(self) -> Text { "{@start_name} to {@finish_name}" }
+pub fn Leg.route(self) -> Route { Route { road: @road, detours: @detours } }
+pub fn Leg.length(self) -> Km { @route().length() }
 
 // `at` is measured from the leg's start.
 pub fn Leg.on_road(self, at: Stretch) -> Stretch {
@@ -52,12 +84,14 @@ pub fn Course.leg(self, number: Int) -> Leg? {
 
   if not 1 <= number <= @leg_count() { return none }
   (start, finish) = (@points[number - 1], @points[number])
-  Leg {
-    number,
-    start_name: start.name,
-    finish_name: finish.name,
-    road: Stretch { from: start.km, to: finish.km },
-  }
+  Route { road, detours } = take @route_along(Stretch { from: start.km, to: finish.km })
+  Leg { number, start_name: start.name, finish_name: finish.name, road, detours }
+}
+
+// The way that this year goes along some of the main road.
+pub fn Course.route_along(self, road: Stretch) -> Route {
+  within = @detours.filter(row => road.from <= row.detour.leaves and row.detour.rejoins <= road.to)
+  Route { road, detours: within.map(row => row.detour) }
 }
 
 pub fn Course.legs(self) -> List<Leg> { List.filled_by(@leg_count(), i => @leg(i + 1) else never) }
@@ -67,4 +101,6 @@ pub fn Course.road(self) -> Stretch {
   Stretch { from: @points[0].km, to: @points[@leg_count()].km }
 }
 
-pub fn Course.route(self) -> Text { "{@points[0].name} to {@points[@leg_count()].name}" }
+pub fn Course.route(self) -> Route { @route_along(@road()) }
+
+pub fn Course.ends(self) -> Text { "{@points[0].name} to {@points[@leg_count()].name}" }

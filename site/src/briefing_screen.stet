@@ -23,14 +23,14 @@ view BriefingScreen(
   <LegLinks year={year} number={number} count={@page.edition.course.leg_count()}/>
   <header>
     <hgroup>
-      <h1>"Leg {number}: {briefing.leg.route()}"</h1>
+      <h1>"Leg {number}: {briefing.leg.ends()}"</h1>
       <p>"The {year} briefing. Distances are measured from {briefing.leg.start_name}."</p>
     </hgroup>
     <Buttons page={@page}/>
   </header>
   <dl class="stats">
     <div><dt>"Runner"</dt><dd>{@page.runner?.name else "Nobody yet"}</dd></div>
-    <div><dt>"Length"</dt><dd>{km(briefing.leg.road.length())}</dd></div>
+    <div><dt>"Length"</dt><dd>{km(briefing.leg.length())}</dd></div>
     <div><dt>"Notes"</dt><dd>"{briefing.entries.size}"</dd></div>
     <div><dt>"Undescribed"</dt><dd>{km(briefing.undescribed())}</dd></div>
   </dl>

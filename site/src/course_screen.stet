@@ -34,7 +34,7 @@ view CourseView(found: Overview?, me: Me, children: view()) {
       <OwnLeg year={page.edition.year} outline={page.legs[number - 1].outline}/>
     }
     <dl class="stats">
-      <div><dt>"Length"</dt><dd>{km(page.edition.course.road().length())}</dd></div>
+      <div><dt>"Length"</dt><dd>{km(page.edition.course.route().length())}</dd></div>
       <div><dt>"Legs"</dt><dd>"{page.legs.size}"</dd></div>
       <div><dt>"Notes"</dt><dd>"{page.on_course.size}"</dd></div>
       <div><dt>"Undescribed"</dt><dd>{km(page.legs.sum(it => it.outline.undescribed()))}</dd></div>
@@ -56,7 +56,7 @@ view Heading(page: Overview, me: Me) {
   <header>
     <hgroup>
       <h1>"The {year} course"</h1>
-      <p>{page.edition.course.route()}</p>
+      <p>{page.edition.course.ends()}</p>
     </hgroup>
     if me.is_staff {
       <a class="button" href="/course/{year}/lineup">"Pick the lineup"</a>
@@ -73,9 +73,7 @@ view OwnLeg(year: Int, outline: Outline) {
   <div class="own-leg row">
     <hgroup>
       <h2>"Leg {leg.number} is yours"</h2>
-      <p>
-        "{leg.route()} · {km(leg.road.length())} · {outline.note_count.with_noun("note", "notes")}"
-      </p>
+      <p>"{leg.ends()} · {km(leg.length())} · {outline.note_count.with_noun("note", "notes")}"</p>
     </hgroup>
     <a class="button primary" href="/course/{year}/legs/{leg.number}">"Read your briefing"</a>
   </div>

@@ -156,7 +156,7 @@ view MovedRunners(saved: Course, typed: Course, lineup: [Slot], everyone: [Perso
   }
 }
 
-fn in_full(leg: Leg) -> Text { "“{leg.route()}” ({span(leg.road)})" }
+fn in_full(leg: Leg) -> Text { "“{leg.ends()}” ({span(leg.road)})" }
 
 view CutRunners(cut: [Slot], everyone: [Person]) {
   for slot in cut {

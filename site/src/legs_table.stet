@@ -12,9 +12,9 @@ fn LegRow.new(summary: LegSummary) -> LegRow {
   LegSummary { outline, runner } = summary
   LegRow {
     number: outline.leg.number,
-    route: outline.leg.route(),
+    route: outline.leg.ends(),
     runner: runner?.name,
-    length: outline.leg.road.length(),
+    length: outline.leg.length(),
     notes: outline.note_count,
     undescribed: outline.undescribed(),
   }

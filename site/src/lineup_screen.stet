@@ -102,7 +102,7 @@ view RunnerField(leg: Leg, team: List<Option>, edit runner_id: Draft<Text?>) {
       options={team.filter(option => text_search.contains(option.label, @search))}
       on.search={@search = value}
     />
-    <small class="muted">"{leg.route()} · {km(leg.road.length())}"</small>
+    <small class="muted">"{leg.ends()} · {km(leg.length())}"</small>
   </div>
 }
 

@@ -12,7 +12,7 @@ import ./road_chart { Chart, GapLane, KindLanes, Lane, Mark, NoteMark }
 
 pub view NoteFields(page: WritingPage, edit draft: Draft<Writing>) {
   live leg = page.briefing.leg
-  live typed = typed_stretch(@draft, @leg.road.length())
+  live typed = typed_stretch(@draft, @leg.length())
 
   <PlacePicker
     page={page}
@@ -84,7 +84,7 @@ fn distance_at(step: Int, ends: [Km]) -> Km {
 
 // Shows what's known of the leg, over a slider in metres. A press on a gap picks all of that.
 view PlacePicker(page: WritingPage, typed: Stretch?, on.pick: Stretch) {
-  live whole = Stretch { from: 0, to: page.briefing.leg.road.length() }
+  live whole = Stretch { from: 0, to: page.briefing.leg.length() }
   live placed = typed else Stretch { from: 0, to: 0 }
   var range = Range { low: 0, high: 0 }
 

@@ -28,7 +28,7 @@ view RunCard(own: OwnRun) {
       <h3>
         <a href="/course/{run.year}/legs/{leg.number}">"Your leg {leg.number}, {run.year}"</a>
       </h3>
-      <p>{leg.route()}</p>
+      <p>{leg.ends()}</p>
     </hgroup>
     <p>
       if own.gaps.is_empty() {

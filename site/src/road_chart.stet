@@ -65,7 +65,7 @@ pub view LegsLane(whole: Stretch, edition: Edition, own_leg: Int? = none) {
       <Mark
         whole={whole}
         at={leg.road}
-        label="{edition.year}, leg {leg.number}: {leg.route()}, {km(leg.road.length())}"
+        label="{edition.year}, leg {leg.number}: {leg.ends()}, {km(leg.length())}"
         href="/course/{edition.year}/legs/{leg.number}"
         class={if own_leg == leg.number { "leg own" } else { "leg" }}
       >
@@ -110,7 +110,7 @@ pub view GapLane(children: view()) {
 
 // Its marks link to the rows of the leg's briefing.
 pub view LegChart(briefing: Briefing) {
-  whole = Stretch { from: 0, to: briefing.leg.road.length() }
+  whole = Stretch { from: 0, to: briefing.leg.length() }
 
   <Chart whole={whole} label="The leg at a glance" unit="Leg km">
     <KindLanes pins={briefing.pins()}>

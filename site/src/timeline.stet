@@ -57,11 +57,7 @@ pub view Timeline(page: LegPage, pace: Pace?) {
         </Row>
       }
     }
-    <Row
-      pace={pace}
-      at={Stretch { from: leg.road.length(), to: leg.road.length() }}
-      class="handover"
-    >
+    <Row pace={pace} at={Stretch { from: leg.length(), to: leg.length() }} class="handover">
       <strong>
         if is_last { "Finish at {leg.finish_name}" } else { "Hand over at {leg.finish_name}" }
       </strong>

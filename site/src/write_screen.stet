@@ -35,7 +35,7 @@ view WriteScreen(
   </nav>
   <hgroup>
     <h1>"Add notes to leg {number}, {year}"</h1>
-    <p>"{leg.route()}, {km(leg.road.length())}. Give the distances as your watch showed them."</p>
+    <p>"{leg.ends()}, {km(leg.length())}. Give the distances as your watch showed them."</p>
   </hgroup>
   <Warning page={@page}/>
   <form

@@ -62,7 +62,7 @@ view YearRow(season: Season, is_coach: Bool) {
   <li>
     <div>
       <a href="/course/{year}"><strong>"The {year} course"</strong></a>
-      <small>"{legs} · {km(course.road().length())} · {course.route()}"</small>
+      <small>"{legs} · {km(course.route().length())} · {course.ends()}"</small>
     </div>
     if is_coach {
       <a class="button small" href="/years/{year}/edit" aria-label="Move {year}'s handovers">

@@ -1,10 +1,11 @@
-// Each year's handover points, which the coach enters.
+// Each year's handover points and detours, which the coach enters.
 import calls { Edit, Seen }
 import time
 import server/backend { Now, Tx, User }
-import ../share/course { Course, Point, Year, first_out_of_order, max_legs }
+import ../share/course { Course, DetourRow, Point, Year, first_out_of_order, max_detours, max_legs }
 import ../share/lineup { Slot }
 import ../share/road { km }
+import ../share/typed_course { TypedCourse }
 import ./access
 import ./lineups
 import ./meaning { changes_only_year, is_in_lineup, is_lineup_of, ran, ran_in }
@@ -36,9 +37,10 @@ export mutation add(
   edit tx: Tx,
   year: Year,
   points: List<Point>,
+  detours: List<DetourRow> = [],
 ) {
   claim if succeeds {
-    (old db).years.row(year) is none and points_now(db, year) == points
+    (old db).years.row(year) is none and is_saved_as(db, year, TypedCourse { points, detours })
   }
 
   claim if succeeds { changes_only_year(old db, db, year) }
@@ -53,7 +55,7 @@ export mutation add(
     fail calls.invalid("You can only plan as far ahead as next year.", field: "year")
   }
 
-  save_version(edit db, edit tx, year, checked_course(points))
+  save_version(edit db, edit tx, year, checked_course(TypedCourse { points, detours }))
 }
 
 export mutation move_handovers(
@@ -62,15 +64,15 @@ export mutation move_handovers(
   edit tx: Tx,
   year: Year,
   lineup: Seen<List<Slot>>,
-  points: Edit<List<Point>>,
-) -> List<Point> {
+  change: Edit<TypedCourse>,
+) -> TypedCourse {
   claim if succeeds { changes_only_year(old db, db, year) }
 
-  // What was typed is saved, and only over the points that were seen.
+  // What was typed is saved, and only over the points and detours that were seen.
   claim if succeeds {
-    points_now(old db, year) is some(seen)
-      and points.over(seen) returns typed
-      and points_now(db, year) == typed
+    course_now(old db, year) is some(seen)
+      and change.over(TypedCourse { points: seen.points, detours: seen.detours }) returns typed
+      and is_saved_as(db, year, typed)
   }
 
   // Nobody leaves the lineup unless the coach saw them on a leg that's being cut.
@@ -78,7 +80,7 @@ export mutation move_handovers(
     every key: (Text, Int) {
       (id, leg) = key
       if is_in_lineup(old db, id, year, leg) and not is_in_lineup(db, id, year, leg) {
-        leg >= result.size and lineup.value.get(leg - 1)?.runner_id == id
+        leg >= result.points.size and lineup.value.get(leg - 1)?.runner_id == id
       }
     }
   }
@@ -106,14 +108,14 @@ export mutation move_handovers(
 
   access.check_is_coach(user)
   saved = access.edition(db, year)
-  course = checked_course(points.over(saved.course.points))
+  course = checked_course(change.over(TypedCourse(saved.course)))
   lineup.check_unchanged(lineups.slots(db, saved))
   if course != saved.course {
     save_version(edit db, edit tx, year, course)
     lineups.carry_over(edit db, saved, access.edition(db, year))
   }
 
-  course.points
+  TypedCourse(course)
 }
 
 // The year's versions stay, since notes were written from them.
@@ -138,8 +140,14 @@ export mutation remove(user: User, edit db: State, seen: Seen<Season>) {
   _ = db.cut_legs.remove_range(:under(year))
 }
 
-spec fn points_now(db: State, year: Int) -> List<Point>? {
-  db.versions.row(try db.years.row(year))?.course.points
+spec fn course_now(db: State, year: Int) -> Course? {
+  db.versions.row(try db.years.row(year))?.course
+}
+
+spec fn is_saved_as(db: State, year: Int, typed: TypedCourse) -> Bool {
+  course_now(db, year) is some(saved)
+    and saved.points == typed.points
+    and is_permutation(saved.detours, typed.detours)
 }
 
 fn save_version(edit db: State, edit tx: Tx, year: Year, course: Course) {
@@ -149,7 +157,8 @@ fn save_version(edit db: State, edit tx: Tx, year: Year, course: Course) {
 }
 
 // Points that are out of order aren't sorted, since one of them has most likely been mistyped.
-fn checked_course(points: [Point]) -> Course {
+fn checked_course(typed: TypedCourse) -> Course {
+  TypedCourse { points, detours } = typed
   if not 2 <= points.size <= max_legs + 1 {
     fail calls.invalid("A course needs a start, a finish, and at most {max_legs} legs.")
   }
@@ -166,5 +175,20 @@ fn checked_course(points: [Point]) -> Course {
     )
   }
 
-  Course { points }
+  if detours.size > max_detours {
+    fail calls.invalid(
+      "A year can have at most {max_detours} detours.",
+      field: "detours[{max_detours}].detour.name",
+    )
+  }
+
+  if Set.of(detours.map(row => row.id)).size != detours.size {
+    fail calls.invalid("A detour is listed twice.")
+  }
+
+  if typed.first_misplaced() is some(fault) {
+    fail calls.invalid(fault.reason, field: "detours[{fault.position}].detour.{fault.field}")
+  }
+
+  typed.course()
 }

@@ -1,8 +1,10 @@
 import tasks
 import test_tabs { BrowserTab, css, open_tab, wait }
 import server/scenarios { TestClient }
-import ../share/course { course_at }
+import ../share/course { as_rows, course_at }
+import ../share/detour { Detour }
 import ../share/road { Km }
+import ../share/route { bypass }
 import ./account { join_by_form, signed_in }
 import ./lineups { set_lineup }
 import ./main { play }
@@ -14,12 +16,13 @@ pub fn edition_of(reader: TestClient, year: Int) -> Edition {
   reader.send(Server.years.list()).first_where(it => it.year == year) else panic("no such year")
 }
 
-pub fn add_year(coach: TestClient, year: Year, distances: [Km]) {
-  coach.send(Server.years.add(year, course_at(distances).points))
+pub fn add_year(coach: TestClient, year: Year, distances: [Km], detours: [Detour] = []) {
+  coach.send(Server.years.add(year, course_at(distances).points, as_rows(detours)))
 }
 
-pub fn move_to(coach: TestClient, year: Year, distances: [Km]) {
-  change = Edit.of(edition_of(coach, year).course.points, course_at(distances).points)
+pub fn move_to(coach: TestClient, year: Year, distances: [Km], detours: [Detour] = []) {
+  typed = TypedCourse { points: course_at(distances).points, detours: as_rows(detours) }
+  change = Edit.of(TypedCourse(edition_of(coach, year).course), typed)
   lineup = Seen.of(season_as_seen(coach, year).value.lineup)
   _ = coach.send(Server.years.move_handovers(year, lineup, change))
 }
@@ -78,8 +81,13 @@ test "a coach on an old screen can't undo another coach's move" with scenarios {
     (first, (second, _)) = (signed_in("coach"), invited("Oda", :coach))
     add_year(first, 2027, [0, 5, 12])
     (seen, whole) = (edition_of(second, 2027), season_as_seen(second, 2027))
-    move_to(first, 2027, [0, 6, 12])
-    late = Edit.of(seen.course.points, course_at([0, 5, 13]).points)
+    if each(true, false) {
+      move_to(first, 2027, [0, 6, 12])
+    } else {
+      move_to(first, 2027, [0, 5, 12], detours: [Detour { ..bypass, rejoins: 5 }])
+    }
+
+    late = Edit.of(TypedCourse(seen.course), TypedCourse(course_at([0, 5, 13])))
     expect second.send(Server.years.move_handovers(2027, Seen.of(whole.value.lineup), late)) fails e
       and e.code == "changed_elsewhere"
     expect second.send(Server.years.remove(whole)) fails e and e.code == "changed_elsewhere"

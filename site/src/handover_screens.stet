@@ -5,9 +5,10 @@ import editing { Draft }
 import icons { Icon }
 import router
 import time
-import ../../share/course { Course, Leg, Point, Year, first_out_of_order, max_legs }
+import ../../share/course { Course, Leg, Point, Year, first_out_of_order, max_detours, max_legs }
 import ../../share/lineup { Slot }
 import ../../share/road { km, span }
+import ../../share/typed_course { TypedCourse }
 import ../../src/account
 import ../../src/lineups
 import ../../src/people { Person }
@@ -97,7 +98,7 @@ view MoveHandovers(year: Int) at "/years/{year}/edit" in Shell {
   live lineup = await Server.lineups.of_year(year)
   live everyone = await Server.people.list()
   live decision = calls.deciding_on(@lineup)
-  var draft = Draft.of(@edition.course.points)
+  var draft = Draft.of(TypedCourse(@edition.course))
 
   <title>"The {year} handovers"</title>
   <hgroup>
@@ -114,11 +115,14 @@ view MoveHandovers(year: Int) at "/years/{year}/edit" in Shell {
         router.push("/course/{year}")
       }
     >
-      <PointFields points={edit @draft}/>
+      <PointFields points={edit @draft.points}/>
       if typed_course(@draft) is some(typed) {
         <MovedRunners saved={@edition.course} typed={typed} lineup={@lineup} everyone={@everyone}/>
       }
-      <CutRunners cut={@lineup.filter(slot => slot.leg >= @draft.size)} everyone={@everyone}/>
+      <CutRunners
+        cut={@lineup.filter(slot => slot.leg >= @draft.points.size)}
+        everyone={@everyone}
+      />
       <drafts.Autosave name="course"/>
       <footer>
         <button class="primary">"Save course"</button>
@@ -138,11 +142,14 @@ view MoveHandovers(year: Int) at "/years/{year}/edit" in Shell {
   }
 }
 
-// This is none until the points make a course that could be saved.
-fn typed_course(draft: Draft<List<Point>>) -> Course? {
-  points = try draft.value()
-  is_valid = 2 <= points.size <= max_legs + 1 and first_out_of_order(points) is none
-  if is_valid { Course { points } } else { none }
+// This is none until the points and detours make a course that could be saved.
+fn typed_course(draft: Draft<TypedCourse>) -> Course? {
+  typed = try draft.value()
+  is_valid = 2 <= typed.points.size <= max_legs + 1
+    and first_out_of_order(typed.points) is none
+    and typed.detours.size <= max_detours
+    and typed.first_misplaced() is none
+  if is_valid { typed.course() } else { none }
 }
 
 view MovedRunners(saved: Course, typed: Course, lineup: [Slot], everyone: [Person]) {

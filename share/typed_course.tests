@@ -1,0 +1,26 @@
+import ./course { as_rows, course_at }
+import ./road { Km }
+
+type Metre = Int where 0 <= it <= 8
+
+test "detours are accepted, in any order, just if each has road of its own within one leg" (
+  ends: [(Metre, Metre); 3],
+) {
+  points = course_at([0.001, 0.004, 0.007]).points
+  for count in 1..=ends.size {
+    var detours = List<Detour>(), bypassed = List<Int>(), is_valid = true
+    for (from, to) in ends[..count] {
+      detours.push(Detour { name: "X", leaves: Km.units(from), rejoins: Km.units(to), length: 1 })
+      is_valid = is_valid and (1 <= from < to <= 4 or 4 <= from < to <= 7)
+      for metre in from..to { bypassed.push(metre) }
+    }
+
+    typed = TypedCourse { points, detours: as_rows(detours) }
+    if not is_valid or Set.of(bypassed).size < bypassed.size {
+      expect typed.first_misplaced()?.position == count - 1
+      return
+    }
+
+    expect typed.first_misplaced() is none and typed.course().detours.size == count
+  }
+}

@@ -2,16 +2,18 @@
 import ./course { Course, Leg }
 import ./gaps { gaps_between }
 import ./note { Note, Pin }
-import ./road { Km, Stretch, is_on }
+import ./position { are_parts_of, is_on, length_of }
+import ./road { Km, Stretch }
+import ./route { Ruler }
 
-// `at` is the part of the note that's on the leg.
-pub data Entry { note: Note, at: Stretch }
+// `parts` has each unbroken part of the note that the leg runs.
+pub data Entry { note: Note, parts: List<Stretch> } where not parts.is_empty()
 
 // The entries and the gaps are measured from the leg's start, and come in the order they're run.
 pub data Briefing { leg: Leg, entries: List<Entry>, gaps: List<Stretch> }
 
 pub fn Briefing.undescribed(self) -> Km { @outline().undescribed() }
-pub fn Briefing.pins(self) -> List<Pin> { @entries.map(entry => entry.note.pin(entry.at)) }
+pub fn Briefing.pins(self) -> List<Pin> { @entries.map(entry => entry.note.pin(entry.parts)) }
 
 // A briefing without its notes, for a screen that shows every leg.
 pub data Outline { leg: Leg, note_count: Int, gaps: List<Stretch> }
@@ -24,45 +26,48 @@ pub fn Outline.undescribed(self) -> Km { @gaps.sum(gap => gap.length()) }
 
 pub fn brief(leg: Leg, notes: [Note]) -> Briefing {
   claim result.leg == leg
-  claim is_permutation(result.entries, notes.filter_map(note => entry_for(leg, note)))
   claim every id: Text {
-    result.entries.count(entry => entry.note.id == id)
-      == notes.count(note => note.id == id and not note.is_retired and is_on(leg.road, note.place))
+    result.entries.count(entry => entry.note.id == id) == notes.count(
+      note => note.id == id and not note.is_retired and is_on(leg.route(), note.place)
+    )
   }
 
   claim every entry in result.entries {
     notes.has(entry.note)
-      and leg.road.from + entry.at.from == max(leg.road.from, entry.note.place.from)
-      and leg.road.from + entry.at.to == min(leg.road.to, entry.note.place.to)
+      and not entry.note.is_retired
+      and are_parts_of(leg.route(), entry.note.place, entry.parts)
   }
 
   claim every i in 1..result.entries.size {
-    result.entries[i - 1].at.from <= result.entries[i].at.from
+    result.entries[i - 1].parts[0].from <= result.entries[i].parts[0].from
   }
 
-  claim every gap in result.gaps { 0 <= gap.from < gap.to <= leg.road.to - leg.road.from }
+  claim every gap in result.gaps { 0 <= gap.from < gap.to <= length_of(leg.route()) }
   claim every i in 1..result.gaps.size { result.gaps[i - 1].to <= result.gaps[i].from }
 
   // A runner is never left with a metre that has neither a note nor a warning that there's none.
   claim every metre: Km {
-    if 0 <= metre < leg.road.to - leg.road.from {
-      result.gaps.any(gap => gap.covers(metre)) != result.entries.any(it => it.at.covers(metre))
+    if 0 <= metre < length_of(leg.route()) {
+      result.gaps.any(gap => gap.covers(metre))
+        != result.entries.any(entry => entry.parts.any(part => part.covers(metre)))
     }
   }
 
-  entries = notes.filter_map(note => entry_for(leg, note)).sorted_by(entry => entry.at.from)
-  gaps = gaps_between(entries.map(entry => entry.at), leg.road.length())
-  Briefing { leg, entries, gaps }
+  ruler = leg.ruler()
+  entries = notes.filter_map(note => entry_for(ruler, note)).sorted_by(entry => entry.parts[0].from)
+  described = entries.flat_map(entry => entry.parts).sorted_by(part => part.from)
+  Briefing { leg, entries, gaps: gaps_between(described, leg.length()) }
 }
 
-fn entry_for(leg: Leg, note: Note) -> Entry? {
-  claim (result is none) == (note.is_retired or part_on(leg.road, note.place) is none)
+fn entry_for(ruler: Ruler, note: Note) -> Entry? {
+  claim (result is none) == (note.is_retired or not is_on(ruler.route, note.place))
   claim if result is some(entry) {
-    entry.note == note and part_on(leg.road, note.place) == entry.at
+    entry.note == note and are_parts_of(ruler.route, note.place, entry.parts)
   }
 
   if note.is_retired { return none }
-  Entry { note, at: try part_on(leg.road, note.place) }
+  parts = ruler.parts_of(note.place)
+  if parts.is_empty() { none } else { Entry { note, parts } }
 }
 
 // Returns the part of `place` that's on `leg`, measured from the leg's start. A spot at a handover

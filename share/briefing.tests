@@ -1,8 +1,10 @@
-import ./course { course_at }
+import ./course { course_at, whole_road }
 import ./road { span }
+import ./route { Route }
 
 fn note_at(from: Km, to: Km, is_retired: Bool = false) -> Note {
-  place = Stretch { from, to }
+  place = Ruler(Route { road: whole_road, detours: [] })
+    .place_at(Stretch { from, to }.measured_from(whole_road.from))
   Note { id: "", kind: :climb, text: "", place, author: "", year: 2026, leg: 1, is_retired }
 }
 
@@ -12,7 +14,7 @@ fn briefings(notes: [Note]) -> List<Briefing> {
 }
 
 fn entries(notes: [Note]) -> List<Text> {
-  briefings(notes).map(it => it.entries.map(entry => span(entry.at)).join(", "))
+  briefings(notes).map(it => it.entries.flat_map(entry => entry.parts).map(span).join(", "))
 }
 
 fn gaps_in(notes: [Note]) -> List<Text> { briefings(notes).map(it => it.gaps.map(span).join(", ")) }
@@ -56,10 +58,11 @@ test "briefings agree with walking the road a metre at a time" (
   var on_road = -15
   for leg in course_at(points.sorted().map(it => Km.units(it))).legs() {
     briefing = brief(leg, notes)
-    for step in 0..leg.road.length().units {
+    parts = briefing.entries.flat_map(entry => entry.parts)
+    for step in 0..leg.length().units {
       expected =
         ends.count(((a, b, is_retired)) => not is_retired and (a <= on_road) != (b <= on_road))
-      expect briefing.entries.count(it => it.at.from.units <= step < it.at.to.units) == expected
+      expect parts.count(it => it.from.units <= step < it.to.units) == expected
       expect briefing.gaps.count(it => it.from.units <= step < it.to.units) == max(0, 1 - expected)
       on_road += 1
     }

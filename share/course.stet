@@ -2,13 +2,16 @@
 // that it takes.
 import ./detour { Detour }
 import ./road { Km, Stretch }
-import ./route { Route }
+import ./route { Route, Ruler }
 
 // The longest ekiden that has been run had 72 legs over 1,064 km.
 pub const max_legs = 100
 pub const max_detours = 100
 
 pub type Year = Int where 1900 <= it <= 9999, "Enter a year, such as 2027."
+
+// All the main road that a course could use.
+pub const whole_road = Stretch { from: -2_000, to: 2_000 }
 
 // The road's km 0 never moves, so a start that's moved back past it is below zero.
 pub type RoadKm = Km where -2_000 <= it <= 2_000, "Enter a distance of up to 2,000 km."
@@ -64,12 +67,8 @@ pub data Leg {
 
 pub fn Leg.ends(self) -> Text { "{@start_name} to {@finish_name}" }
 pub fn Leg.route(self) -> Route { Route { road: @road, detours: @detours } }
+pub fn Leg.ruler(self) -> Ruler { Ruler(@route()) }
 pub fn Leg.length(self) -> Km { @route().length() }
-
-// `at` is measured from the leg's start.
-pub fn Leg.on_road(self, at: Stretch) -> Stretch {
-  Stretch { from: @road.from + at.from, to: @road.from + at.to }
-}
 
 pub fn Course.leg_count(self) -> Int { @points.size - 1 }
 

@@ -14,3 +14,5 @@ pub fn Detour.distances(self) -> (Km, Km, Km) { (@leaves, @rejoins, @length) }
 pub fn Detour.extra(self) -> Km { @length - (@rejoins - @leaves) }
 
 pub fn Detour.bypassed(self) -> Stretch { Stretch { from: @leaves, to: @rejoins } }
+
+pub fn names_of(detours: [Detour]) -> Text { detours.map(detour => detour.name).join(" and ") }

@@ -1,4 +1,5 @@
 // What a note says.
+import ./place { Place }
 import ./road { Km, Stretch }
 
 pub table Kind | label: Str {
@@ -17,24 +18,23 @@ pub type NoteText = Text
 // A note as its writer gives it, measured from the start of their own leg. A spot has no `to`.
 pub data Writing { kind: Kind, from: Km, to: Km?, text: NoteText }
 
-// A note as the team reads it. `place` is on the road, and `year` and `leg` say what its writer
-// ran.
+// A note as the team reads it. `year` and `leg` say what its writer ran.
 pub data Note {
   key id: Text,
   kind: Kind,
   text: Text,
-  place: Stretch,
+  place: Place,
   author: Text,
   year: Int,
   leg: Int,
   is_retired: Bool,
 }
 
-// As much of a note as a chart or a list shows.
-pub data Pin { key id: Text, kind: Kind, excerpt: Text, at: Stretch }
+// As much of a note as a chart shows.
+pub data Pin { key id: Text, kind: Kind, excerpt: Text, parts: List<Stretch> }
 
-pub fn Note.pin(self, at: Stretch) -> Pin {
-  Pin { id: @id, kind: @kind, excerpt: excerpt_of(@text), at }
+pub fn Note.pin(self, take parts: List<Stretch>) -> Pin {
+  Pin { id: @id, kind: @kind, excerpt: excerpt_of(@text), parts }
 }
 
 pub fn excerpt_of(text: Str) -> Text {

@@ -14,12 +14,6 @@ pub fn Stretch.covers(self, metre: Km) -> Bool { @from <= metre < @to }
 
 pub fn Stretch.overlaps(self, other: Stretch) -> Bool { @from < other.to and other.from < @to }
 
-// A stretch is on a road if they share a metre. A spot is, even at either end.
-pub spec fn is_on(road: Stretch, place: Stretch) -> Bool {
-  if place.from == place.to { return road.from <= place.from <= road.to }
-  max(road.from, place.from) < min(road.to, place.to)
-}
-
 // The shortest stretch that has this one and all the others in it.
 pub fn Stretch.extended_over(self, others: [Stretch]) -> Stretch {
   var from = @from, to = @to

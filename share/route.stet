@@ -1,12 +1,29 @@
 // Converts between places and the distances that a runner's watch shows on one route.
 import ./detour { Detour }
 import ./place { Piece, Place }
+import ./position { are_parts_of, is_place_between, length_of }
 import ./road { Km, Stretch, joined }
 
 // The way from one end of `road` to the other. The detours are within it, and in order.
 pub data Route { road: Stretch, detours: List<Detour> }
 
-pub fn Route.length(self) -> Km { @road.length() + @detours.sum(detour => detour.extra()) }
+pub fn Route.length(self) -> Km {
+  claim result == length_of(self)
+
+  @road.length() + @detours.sum(detour => detour.extra())
+}
+
+pub fn Route.takes(self, detour: Detour) -> Bool {
+  @detours.any(it => it.distances() == detour.distances())
+}
+
+// Whether some of the place is on road that this bypasses, or on a detour that it doesn't take.
+pub fn Route.avoids_some_of(self, place: Place) -> Bool {
+  place.pieces.any(piece => match piece.detour {
+    some(detour) => not @takes(detour)
+    none => @detours.any(it => it.bypassed().overlaps(piece.along))
+  })
+}
 
 // One piece of a route, which begins `start` into it.
 data Section { piece: Piece, start: Km }
@@ -57,12 +74,16 @@ fn main_road(from: Km, to: Km, start: Km) -> Section {
 
 // The road that's covered between two distances from the route's start.
 pub fn Ruler.place_at(self, at: Stretch) -> Place {
+  claim is_place_between(@route, at.from, at.to, result)
+
   Place { is_spot: at.is_spot(), pieces: @sections.filter_map(section => section.piece_at(at)) }
 }
 
 // Returns each unbroken part of `place` that's on the route, measured from its start. A spot at
 // either end is on it, so both runners see one at a handover. A stretch that only touches it isn't.
 pub fn Ruler.parts_of(self, place: Place) -> List<Stretch> {
+  claim are_parts_of(@route, place, result)
+
   var parts = List<Stretch>()
   for section in @sections {
     for piece in place.pieces {

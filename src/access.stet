@@ -76,7 +76,11 @@ pub fn all_notes(db: State) -> List<Note> {
   }
 
   var found = db.notes.all().map(row => notes.shown(db, row.key(), row.value()))
-  found.sort_by(it => (it.place.from, it.place.to))
+  found.sort_by(note => {
+    at = note.place.on_road()
+    (at.from, at.to)
+  })
+
   found
 }
 

@@ -4,7 +4,7 @@ import ../share/briefing { Briefing, brief }
 import ../share/course { Leg }
 import ./access
 import ./lineups { Run, Teammate }
-import ./meaning { has_each_once, has_notes_on, has_right_gaps, is_briefing_for, road_of }
+import ./meaning { has_each_once, has_notes_on, has_right_gaps, is_briefing_for, route_of }
 import ./state { State }
 import ./years { Edition }
 
@@ -21,7 +21,7 @@ pub data LegPage {
 
 export query for_leg(user: User, db: State, year: Int, number: Int) -> LegPage {
   claim if db.is_valid() {
-    succeeds == (db.years.row(year) is some(id) and road_of(db, id, number) is not none)
+    succeeds == (db.years.row(year) is some(id) and route_of(db, id, number) is not none)
   }
 
   claim if succeeds {
@@ -70,9 +70,9 @@ export query for_writing(user: User, db: State, version_id: Text, number: Int) -
 
 fn from_all_notes(db: State, leg: Leg) -> Briefing {
   claim result.leg == leg and has_right_gaps(result)
-  claim has_notes_on(db, leg.road, result.entries)
+  claim has_notes_on(db, leg.route(), result.entries)
 
   briefing = brief(leg, access.all_notes(db))
-  prove has_each_once(db, leg.road, briefing.entries)
+  prove has_each_once(db, leg.route(), briefing.entries)
   briefing
 }

@@ -4,14 +4,20 @@
 //     2026      A-------Aiko--------B--------Ben--------C-------------------D
 //     2027      A--Chie-.   .-----B---------------------C-------------------D
 //                       Bypass, 3.2 km
-import server/scenarios { TestClient }
+import calls { Edit }
+import test_tabs { BrowserTab, css }
+import server/scenarios { TestClient, kill, start }
 import ../share/course { as_rows, course_at }
 import ../share/detour { Detour }
-import ../share/road { Km }
+import ../share/note { Writing }
+import ../share/road { Km, span }
 import ../share/route { bypass }
 import ./account { signed_in }
 import ./lineups { set_lineup }
 import ./main { play }
+import ./briefings
+import ./notes
+import ./overview
 import ./people { invited }
 import ./team { Team, write }
 import ./years { add_year, edition_of, move_to }
@@ -35,9 +41,142 @@ pub fn team_with_bypass() -> Team {
   Team { coach, aiko, ben, chie }
 }
 
+pub fn add_chies_notes(chie: TestClient) {
+  _ = write(chie, 2027, 1, 3, 8, "Rough", kind: :surface)
+  _ = write(chie, 2027, 1, 5, none, "Tunnel", kind: :landmark)
+  _ = write(chie, 2027, 1, 7.2, none, "Sign", kind: :landmark)
+  _ = write(chie, 2027, 1, 4, 7.2, "Crosswind", kind: :wind)
+}
+
+pub fn briefed(reader: TestClient, year: Int, leg: Int) -> List<Text> {
+  entries = reader.send(Server.briefings.for_leg(year, leg)).briefing.entries
+  entries.map(entry => "{entry.note.text} {entry.parts.map(span).join(", ")}")
+}
+
+fn gaps(reader: TestClient, year: Int, leg: Int) -> Text {
+  reader.send(Server.briefings.for_leg(year, leg)).briefing.gaps.map(span).join(", ")
+}
+
+pub fn off_course(reader: TestClient, year: Int) -> List<Text> {
+  (reader.send(Server.overview.of_year(year)) else panic("no course")).off_course.map(
+    it => it.excerpt
+  )
+}
+
 fn leg_lengths(reader: TestClient, year: Int) -> List<Km> {
   edition_of(reader, year).course.legs().map(leg => leg.length())
 }
+
+test "a briefing has the parts of each note that its leg runs, even after a restart"
+    with scenarios {
+  play(() => {
+    coach = team_with_bypass().coach
+    kill()
+    start([])
+    expect leg_lengths(coach, 2027) == [10.2, 11, 10]
+    expect briefed(coach, 2027, 1) == ["Wind 3.0–4.0 km, 7.2–8.2 km", "Hill 9.2–10.2 km"]
+    expect gaps(coach, 2027, 1) == "0.0–3.0 km, 4.0–7.2 km, 8.2–9.2 km"
+    expect briefed(coach, 2027, 2) == ["Hill 0.0–1.0 km", "Gate 4.0 km"]
+    expect off_course(coach, 2027) == ["Bridge"]
+    expect briefed(coach, 2026, 1) == ["Wind 3.0–7.0 km", "Bridge 5.0 km", "Hill 8.0–10.0 km"]
+    expect briefed(coach, 2026, 2) == ["Gate 3.0 km"] and off_course(coach, 2026).is_empty()
+  })
+}
+
+test "a note belongs to the road that its writer ran" with scenarios {
+  play(() => {
+    chie = team_with_bypass().chie
+    add_chies_notes(chie)
+    expect briefed(chie, 2027, 1) == [
+      "Rough 3.0–8.0 km",
+      "Wind 3.0–4.0 km, 7.2–8.2 km",
+      "Crosswind 4.0–7.2 km",
+      "Tunnel 5.0 km",
+      "Sign 7.2 km",
+      "Hill 9.2–10.2 km",
+    ]
+    expect briefed(chie, 2026, 1) == [
+      "Rough 3.0–4.0 km, 6.0–6.8 km",
+      "Wind 3.0–7.0 km",
+      "Bridge 5.0 km",
+      "Sign 6.0 km",
+      "Hill 8.0–10.0 km",
+    ]
+    expect off_course(chie, 2026) == ["Crosswind", "Tunnel"]
+    _ = write(chie, 2027, 1, 10.2, none, "Line")
+    expect write(chie, 2027, 1, 10.201, none, "No") fails e
+      and e.message == "Leg 1 runs from 0 to 10.2 km."
+  })
+}
+
+test "an edit is measured on the route that its note was written from" with scenarios {
+  play(() => {
+    Team { coach, chie, .. } = team_with_bypass()
+    id = write(chie, 2027, 1, 9, none, "Post")
+    move_to(coach, 2027, points_2027)
+    was = chie.send(Server.notes.one(id)).writing
+    expect was.from == 9
+    _ = chie.send(Server.notes.update(id, Edit.of(was, Writing { ..was, from: 5, to: 10.2 })))
+    expect briefed(chie, 2027, 1).has("Post 6.0–9.0 km")
+    move_to(coach, 2027, points_2027, detours: [bypass])
+    expect briefed(chie, 2027, 1).has("Post 5.0–10.2 km")
+  })
+}
+
+test "a note's own screen and the notebook name the detours that it's on"
+    with scenarios, test_tabs {
+  play(() => {
+    chie = team_with_bypass().chie
+    add_chies_notes(chie)
+    tab = chie.open_tab("/course/2026")
+    expect tab.texts(css(".off-course li"))
+      == ["Crosswind 0.0–3.2 km along Bypass", "Tunnel 1.0 km along Bypass"]
+    tab.click("Tunnel")
+    expect tab.is_visible("Leg 1 in 2027, 5.0 km from A, on Bypass")
+    expect tab.texts(css(".list li"))
+      == ["In 2027: leg 1 at 5.0 km, on Bypass", "In 2026: off the course, on Bypass"]
+
+    tab.click("All notes")
+    expect tab.texts(css("tbody tr", showing: "Bypass")) == [
+      "Rough Surface 3.0–4.0 km, then 0.0–3.2 km along Bypass, then 6.0–6.8 km Chie 2027 In use",
+      "Crosswind Wind 0.0–3.2 km along Bypass Chie 2027 In use",
+      "Tunnel Landmark 1.0 km along Bypass Chie 2027 In use",
+    ]
+    tab.click("Rough")
+    expect tab.texts(css(".list li")) == [
+      "In 2027: leg 1 at 3.0–8.0 km, partly on Bypass",
+      "In 2026: leg 1 at 3.0–4.0 km, then leg 1 at 6.0–6.8 km. Partly on another route (Bypass).",
+    ]
+  })
+}
+
+test "what's on another route is left out of how far a note goes beyond a leg"
+    with scenarios, test_tabs {
+  play(() => {
+    Team { coach, chie, .. } = team_with_bypass()
+    _ = write(chie, 2027, 1, 3, 8, "Rough", kind: :surface)
+    move_to(coach, 2027, [3.25, 3.5, 6.5, 6.75], detours: [bypass])
+    tab = chie.open_tab("/course/2027/legs/1")
+    expect entries(tab) == [
+      "0.0–0.25 km Surface Rough Chie · 2027, leg 1 Begins 0.25 km before this leg Goes on 4.5 km past this leg",
+      "0.0–0.25 km Wind Wind Aiko · 2026, leg 1 Begins 0.25 km before this leg Goes on 1.5 km past this leg Partly on another route",
+    ]
+
+    tab.click("Leg 2 →")
+    expect entries(tab) == [
+      "0.0–0.5 km Wind Wind Aiko · 2026, leg 1 Begins 0.5 km before this leg Partly on another route",
+      "0.0–4.2 km Surface Rough Chie · 2027, leg 1 On Bypass Begins 0.5 km before this leg Goes on 0.3 km past this leg",
+      "3.7–4.2 km Wind Wind Aiko · 2026, leg 1 Goes on 0.5 km past this leg Partly on another route",
+    ]
+
+    tab.click("Leg 3 →")
+    expect entries(tab)[1].contains("Begins 1.5 km before this leg")
+  })
+}
+
+fn entries(tab: BrowserTab) -> List<Text> { tab.texts(css(".timeline .entry")) }
+
+// ## Entering detours
 
 test "a detour that doesn't fit is refused, with the reason at that detour" with scenarios {
   play(() => {
@@ -70,6 +209,9 @@ test "a detour that doesn't fit is refused, with the reason at that detour" with
 
     move_to(coach, 2027, points_2027, detours: [shortcut, bypass])
     expect leg_lengths(coach, 2027) == [8.7, 11, 10]
+    expect briefed(coach, 2027, 1) == ["Wind 3.0–4.0 km"]
+    expect gaps(coach, 2027, 1) == "0.0–3.0 km, 4.0–8.7 km"
+    expect briefed(coach, 2027, 2) == ["Hill 0.0–1.0 km", "Gate 4.0 km"]
   })
 }
 

@@ -1,10 +1,13 @@
 // What the rules' words mean, for claims to use. These go by the saved rows alone, and call none of
 // the code that they judge.
 import ../share/briefing { Briefing, Entry }
-import ../share/course { Leg }
+import ../share/course { Course, Leg }
 import ../share/lineup { Picks, Slot }
 import ../share/note { Note, Writing }
-import ../share/road { Km, Stretch, is_on }
+import ../share/place { Place }
+import ../share/position { are_parts_of, is_place_between, is_within, length_of, passes, position }
+import ../share/road { Km, Stretch }
+import ../share/route { Route }
 import ./state { SavedNote, State, name_key }
 
 pub spec fn is_called(db: State, user_id: Text, name: Text) -> Bool {
@@ -21,11 +24,21 @@ pub spec fn shares_no_new_name(before: State, after: State) -> Bool {
   }
 }
 
-// The road that a leg covered in one version of a course.
-pub spec fn road_of(db: State, version_id: Text, leg: Int) -> Stretch? {
-  points = (try db.versions.row(version_id)).course.points
-  if not 1 <= leg < points.size { return none }
-  Stretch { from: points[leg - 1].km, to: points[leg].km }
+// The way that a leg went in one version of a course.
+pub spec fn route_of(db: State, version_id: Text, leg: Int) -> Route? {
+  course = (try db.versions.row(version_id)).course
+  if not 1 <= leg < course.points.size { return none }
+  route_between(course, leg - 1, leg)
+}
+
+// The way from one of a course's points to a later one.
+pub spec fn route_between(course: Course, first: Int, last: Int) -> Route {
+  require 0 <= first <= last < course.points.size
+
+  road = Stretch { from: course.points[first].km, to: course.points[last].km }
+  taken =
+    course.detours.filter(it => road.from <= it.detour.leaves and it.detour.rejoins <= road.to)
+  Route { road, detours: taken.map(it => it.detour) }
 }
 
 // They had the leg in that version, and either still have it or lost it only because it was cut.
@@ -82,45 +95,61 @@ pub spec fn are_legs_of(db: State, year: Int, legs: [Leg]) -> Bool {
   points = db.versions.row(current)?.course.points else return false
   legs.size == points.size - 1 and every i, leg in legs {
     leg.number == i + 1
-      and (leg.start_name, leg.road.from) == (points[i].name, points[i].km)
-      and (leg.finish_name, leg.road.to) == (points[i + 1].name, points[i + 1].km)
+      and (leg.start_name, leg.finish_name) == (points[i].name, points[i + 1].name)
+      and route_of(db, current, i + 1) == Route { road: leg.road, detours: leg.detours }
   }
 }
 
-pub spec fn fits(writing: Writing, road: Stretch) -> Bool {
-  0 <= writing.from <= (writing.to else writing.from) <= road.to - road.from
+pub spec fn fits(writing: Writing, route: Route) -> Bool {
+  0 <= writing.from <= (writing.to else writing.from) <= length_of(route)
 }
 
-// The note says what was written, at the distances given from the start of this road.
-pub spec fn records(saved: SavedNote, writing: Writing, road: Stretch) -> Bool {
+// The note says what was written, at the distances given from the start of this route.
+pub spec fn records(saved: SavedNote, writing: Writing, route: Route) -> Bool {
   saved.kind == writing.kind
     and saved.text == writing.text
-    and saved.place.from == road.from + writing.from
-    and saved.place.to == road.from + (writing.to else writing.from)
+    and saved.place.from == route.road.from + writing.from
+    and saved.place.to == route.road.from + (writing.to else writing.from)
 }
 
 // ## What's sent to a reader
+
+// The place is the road that the writer's distances cover, on the route that they were looking at.
+pub spec fn is_place_of(db: State, saved: SavedNote, place: Place) -> Bool {
+  seen = route_of(db, saved.version_id, saved.leg) else return false
+  is_place_between(seen, saved.place.from - seen.road.from, saved.place.to - seen.road.from, place)
+}
+
+// Whether a runner who has come this far along a route is on road that the note's writer described.
+pub spec fn describes(db: State, saved: SavedNote, route: Route, run: Km) -> Bool {
+  seen = route_of(db, saved.version_id, saved.leg) else return false
+  (from, to) = (saved.place.from - seen.road.from, saved.place.to - seen.road.from)
+  is_within(route, run, from == to)
+    and passes(seen, from, to, position(route.road.from, route.detours, run, from == to))
+}
+
+pub spec fn is_on_route(db: State, saved: SavedNote, route: Route) -> Bool {
+  any run: Km { describes(db, saved, route, run) }
+}
 
 pub spec fn is_as_saved(db: State, note: Note) -> Bool {
   db.notes.row(note.id) is some(saved)
     and note.kind == saved.kind
     and note.text == saved.text
-    and note.place == saved.place
+    and is_place_of(db, saved, note.place)
     and note.is_retired == saved.is_retired
 }
 
-// The entries are the notes in use on this road, once each, cut to it and measured from its start.
-pub spec fn has_notes_on(db: State, road: Stretch, entries: [Entry]) -> Bool {
-  has_each_once(db, road, entries) and every entry in entries {
-    is_as_saved(db, entry.note)
-      and road.from + entry.at.from == max(road.from, entry.note.place.from)
-      and road.from + entry.at.to == min(road.to, entry.note.place.to)
+// The entries are the notes in use on this route, once each, in the parts that it runs.
+pub spec fn has_notes_on(db: State, route: Route, entries: [Entry]) -> Bool {
+  has_each_once(db, route, entries) and every entry in entries {
+    is_as_saved(db, entry.note) and are_parts_of(route, entry.note.place, entry.parts)
   }
 }
 
-pub spec fn has_each_once(db: State, road: Stretch, entries: [Entry]) -> Bool {
+pub spec fn has_each_once(db: State, route: Route, entries: [Entry]) -> Bool {
   every id: Text {
-    is_due = db.notes.row(id) is some(saved) and not saved.is_retired and is_on(road, saved.place)
+    is_due = db.notes.row(id) is some(it) and not it.is_retired and is_on_route(db, it, route)
     entries.count(entry => entry.note.id == id) == if is_due { 1 } else { 0 }
   }
 }
@@ -128,20 +157,21 @@ pub spec fn has_each_once(db: State, road: Stretch, entries: [Entry]) -> Bool {
 // The gaps are the rest of the leg, with no metre twice.
 pub spec fn has_right_gaps(briefing: Briefing) -> Bool {
   Briefing { leg, entries, gaps } = briefing
-  length = leg.road.to - leg.road.from
+  length = length_of(Route { road: leg.road, detours: leg.detours })
   are_within = every gap in gaps { 0 <= gap.from < gap.to <= length }
   are_in_order = every i in 1..gaps.size { gaps[i - 1].to <= gaps[i].from }
   are_within and are_in_order and every metre: Km {
     if 0 <= metre < length {
-      gaps.any(gap => gap.covers(metre)) != entries.any(it => it.at.covers(metre))
+      gaps.any(gap => gap.covers(metre))
+        != entries.any(entry => entry.parts.any(part => part.covers(metre)))
     }
   }
 }
 
 pub spec fn is_briefing_for(db: State, version_id: Text, leg: Int, briefing: Briefing) -> Bool {
-  road = briefing.leg.road
+  route = Route { road: briefing.leg.road, detours: briefing.leg.detours }
   briefing.leg.number == leg
-    and road_of(db, version_id, leg) == road
-    and has_notes_on(db, road, briefing.entries)
+    and route_of(db, version_id, leg) == route
+    and has_notes_on(db, route, briefing.entries)
     and has_right_gaps(briefing)
 }

@@ -1,12 +1,12 @@
 // Writing notes, and looking after them.
 import calls { Edit, Seen }
 import server/backend { Tx, User }
-import ../share/course { Leg }
+import ../share/course { Leg, max_detours }
 import ../share/note { Note, Writing }
 import ../share/road { Stretch, km }
 import ./access
 import ./account
-import ./meaning { fits, ran, records, road_of }
+import ./meaning { fits, is_place_of, ran, records, route_of }
 import ./roles { Role }
 import ./state { SavedNote, State }
 
@@ -26,13 +26,18 @@ pub data NoteDetail {
 }
 
 pub fn shown(db: State, id: Str, saved: SavedNote) -> Note {
+  claim is_place_of(db, saved, result.place)
+
+  (year, leg) = db.versions.read(saved.version_id, it => (it.year, it.course.leg(saved.leg)))
+    else panic("versions are kept")
+  seen = leg else panic("a note's leg is part of its version")
   Note {
     id,
     kind: saved.kind,
     text: saved.text,
-    place: saved.place,
+    place: seen.ruler().place_at(saved.place.measured_from(seen.road.from)),
     author: account.name_of(db, saved.author_id),
-    year: db.versions.read(saved.version_id, it => it.year) else panic("versions are kept"),
+    year,
     leg: saved.leg,
     is_retired: saved.is_retired,
   }
@@ -44,9 +49,9 @@ export query one(user: User, db: State, id: Text) -> NoteDetail {
   // The form for editing starts from the same leg that `update` will measure in.
   claim if succeeds {
     db.notes.row(id) is some(it)
-      and road_of(db, it.version_id, it.leg) == result.leg.road
+      and route_of(db, it.version_id, it.leg) == result.leg.route()
       and (result.version_id, result.leg.number) == (it.version_id, it.leg)
-      and records(it, result.writing, result.leg.road)
+      and records(it, result.writing, result.leg.route())
   }
 
   saved = access.note(db, user, id, :read)
@@ -72,15 +77,15 @@ export mutation add(
   leg: Int,
   writing: Writing,
 ) -> Text {
-  spec seen = road_of(old db, version_id, leg)
+  spec seen = route_of(old db, version_id, leg)
   spec may_write = user.role >= Role.coach.rank() or ran(old db, user.id, version_id, leg)
 
   // A valid note is accepted however old its screen is, and no other is.
-  claim succeeds == (may_write and seen is some(road) and fits(writing, road))
+  claim succeeds == (may_write and seen is some(route) and fits(writing, route))
   claim if succeeds {
     db.notes.row(result) is some(saved)
-      and seen is some(road)
-      and records(saved, writing, road)
+      and seen is some(route)
+      and records(saved, writing, route)
       and (saved.author_id, saved.version_id, saved.leg) == (user.id, version_id, leg)
       and not saved.is_retired
       and (old db).notes.row(result) is none
@@ -110,12 +115,12 @@ export mutation update(user: User, edit db: State, id: Text, change: Edit<Writin
   claim if succeeds {
     (old db).notes.row(id) is some(was)
       and db.notes.row(id) is some(now)
-      and road_of(old db, was.version_id, was.leg) is some(road)
+      and route_of(old db, was.version_id, was.leg) is some(route)
       and now.is_retired == was.is_retired
       and db.notes.differs_only_at(old db.notes, id)
-      and records(now, result, road)
+      and records(now, result, route)
       and any seen: Writing {
-        records(was, seen, road) and change.over(seen) returns typed and records(now, typed, road)
+        records(was, seen, route) and change.over(seen) returns typed and records(now, typed, route)
       }
   }
 
@@ -178,10 +183,12 @@ fn writers_leg(db: State, saved: SavedNote) -> Leg {
 }
 
 fn checked_place(leg: Leg, writing: Writing) -> Stretch {
-  proved require -2_000 <= leg.road.from and leg.road.to <= 2_000
+  proved require -2_000 <= leg.road.from
+    and leg.road.to <= 2_000
+    and leg.detours.size <= max_detours
   claim never panics
 
-  (from, to, length) = (writing.from, writing.to else writing.from, leg.road.length())
+  (from, to, length) = (writing.from, writing.to else writing.from, leg.length())
   outside: Text = "Leg {leg.number} runs from 0 to {km(length)}."
   if not 0 <= from <= length { fail calls.invalid(outside, field: "from") }
   if to > length { fail calls.invalid(outside, field: "to") }
@@ -189,7 +196,7 @@ fn checked_place(leg: Leg, writing: Writing) -> Stretch {
     fail calls.invalid("A note can't end before it begins.", field: "to")
   }
 
-  leg.on_road(Stretch { from, to })
+  Stretch { from: leg.road.from + from, to: leg.road.from + to }
 }
 
 fn as_written(saved: SavedNote, leg: Leg) -> Writing {

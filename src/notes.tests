@@ -12,7 +12,10 @@ import ./briefings
 const hill = Writing { kind: :climb, from: 1, to: 2.5, text: "Hill" }
 
 pub fn places(reader: TestClient) -> List<Text> {
-  reader.send(Server.notes.list()).map(note => "{note.text} {note.place.from} {note.place.to}")
+  reader.send(Server.notes.list()).map(note => {
+    at = note.place.on_road()
+    "{note.text} {at.from} {at.to}"
+  })
 }
 
 pub fn as_seen(reader: TestClient, id: Str) -> Seen<Revision> {

@@ -1,23 +1,30 @@
 // One year's whole course.
 import server/backend { User }
 import ../share/briefing { Briefing, Outline, brief }
-import ../share/note { Note, Pin, excerpt_of }
-import ../share/road { Stretch, is_on }
+import ../share/note { Kind, Note, Pin, excerpt_of }
+import ../share/place { Place }
+import ../share/position { are_parts_of, is_on }
+import ../share/route { Route, Ruler }
 import ./access
 import ./lineups { Teammate }
-import ./meaning { has_each_once, has_notes_on, is_as_saved, is_briefing_for }
+import ./meaning {
+  has_each_once, has_notes_on, is_as_saved, is_briefing_for, is_on_route, is_place_of,
+  route_between,
+}
 import ./state { SavedNote, State }
 import ./years { Edition }
 
 pub data LegSummary { outline: Outline, runner: Teammate? }
 
-// `on_course` is measured along the road. `off_course` has the notes that are wholly before this
-// year's start or after its finish.
+// A note that has no part on this year's route.
+pub data Stray { key id: Text, kind: Kind, excerpt: Text, place: Place }
+
+// `on_course` is measured along the year's route, from its start.
 pub data Overview {
   edition: Edition,
   legs: List<LegSummary>,
   on_course: List<Pin>,
-  off_course: List<Pin>,
+  off_course: List<Stray>,
   own_leg: Int?,
 }
 
@@ -37,12 +44,12 @@ export query of_year(user: User, db: State, year: Int?) -> Overview? {
 
   edition = access.edition(db, year else (try access.editions(db).first()).year)
   in_use = notes_in_use(db)
-  road = edition.course.road()
-  on_course = pins_on(road, in_use)
-  prove has_pins_on(db, road, on_course)
+  ruler = Ruler(edition.course.route())
+  on_course = pins_on(ruler, in_use)
+  prove has_pins_on(db, ruler.route, on_course)
 
-  off_course = pins_off(road, in_use)
-  prove has_pins_off(db, road, off_course)
+  off_course = strays_from(ruler, in_use)
+  prove has_strays(db, ruler.route, off_course)
 
   Overview {
     edition,
@@ -71,8 +78,8 @@ fn summaries(db: State, edition: Edition, notes: [Note]) -> List<LegSummary> {
     invariant every i, it in found { is_outline_for(db, edition.version_id, i + 1, it.outline) }
 
     briefing = brief(leg, notes)
-    prove has_each_once(db, leg.road, briefing.entries)
-    prove has_notes_on(db, leg.road, briefing.entries)
+    prove has_each_once(db, leg.route(), briefing.entries)
+    prove has_notes_on(db, leg.route(), briefing.entries)
     prove is_briefing_for(db, edition.version_id, done + 1, briefing)
     outline = briefing.outline()
     found.push(LegSummary { outline, runner: lineups.runner_of(db, edition, leg.number) })
@@ -81,24 +88,31 @@ fn summaries(db: State, edition: Edition, notes: [Note]) -> List<LegSummary> {
   found
 }
 
-fn pins_on(road: Stretch, notes: [Note]) -> List<Pin> {
+fn pins_on(ruler: Ruler, notes: [Note]) -> List<Pin> {
   claim every id: Text {
     result.count(pin => pin.id == id)
-      == notes.count(note => note.id == id and is_on(road, note.place))
+      == notes.count(note => note.id == id and is_on(ruler.route, note.place))
   }
 
-  notes.filter_map(note => note.place.clipped_to(road).map(at => note.pin(at)))
+  notes.filter_map(note => {
+    parts = ruler.parts_of(note.place)
+    if parts.is_empty() { none } else { some(note.pin(parts)) }
+  })
 }
 
-fn pins_off(road: Stretch, notes: [Note]) -> List<Pin> {
+fn strays_from(ruler: Ruler, notes: [Note]) -> List<Stray> {
   claim every id: Text {
-    result.count(pin => pin.id == id)
-      == notes.count(note => note.id == id and not is_on(road, note.place))
+    result.count(stray => stray.id == id)
+      == notes.count(note => note.id == id and not is_on(ruler.route, note.place))
   }
 
-  claim every pin in result { notes.any(note => pin == note.pin(note.place)) }
+  claim every stray in result { notes.any(note => stray == Stray(note)) }
 
-  notes.filter(note => note.place.clipped_to(road) is none).map(note => note.pin(note.place))
+  notes.filter(note => ruler.parts_of(note.place).is_empty()).map(note => Stray(note))
+}
+
+fn Stray.new(note: Note) -> Stray {
+  Stray { id: note.id, kind: note.kind, excerpt: excerpt_of(note.text), place: note.place }
 }
 
 // ## What the claims mean
@@ -135,36 +149,39 @@ spec fn is_outline_for(db: State, version_id: Text, leg: Int, outline: Outline) 
 
 // Each note that's in use is listed once, as on the course or as off it.
 spec fn has_every_note(db: State, page: Overview) -> Bool {
-  points = page.edition.course.points
-  whole = Stretch { from: points[0].km, to: points[points.size - 1].km }
-  has_pins_on(db, whole, page.on_course) and has_pins_off(db, whole, page.off_course)
+  course = page.edition.course
+  whole = route_between(course, 0, course.points.size - 1)
+  has_pins_on(db, whole, page.on_course) and has_strays(db, whole, page.off_course)
 }
 
-spec fn has_pins_on(db: State, road: Stretch, pins: [Pin]) -> Bool {
+spec fn has_pins_on(db: State, route: Route, pins: [Pin]) -> Bool {
   is_complete = every id: Text {
-    is_due = db.notes.row(id) is some(it) and not it.is_retired and is_on(road, it.place)
+    is_due = db.notes.row(id) is some(it) and not it.is_retired and is_on_route(db, it, route)
     pins.count(pin => pin.id == id) == if is_due { 1 } else { 0 }
   }
 
   is_complete and every pin in pins {
     db.notes.row(pin.id) is some(saved)
-      and quotes(pin, saved)
-      and pin.at.from == max(road.from, saved.place.from)
-      and pin.at.to == min(road.to, saved.place.to)
+      and quotes(pin.kind, pin.excerpt, saved)
+      and any place: Place {
+        is_place_of(db, saved, place) and are_parts_of(route, place, pin.parts)
+      }
   }
 }
 
-spec fn has_pins_off(db: State, road: Stretch, pins: [Pin]) -> Bool {
+spec fn has_strays(db: State, route: Route, strays: [Stray]) -> Bool {
   is_complete = every id: Text {
-    is_off = db.notes.row(id) is some(it) and not it.is_retired and not is_on(road, it.place)
-    pins.count(pin => pin.id == id) == if is_off { 1 } else { 0 }
+    is_off = db.notes.row(id) is some(it) and not it.is_retired and not is_on_route(db, it, route)
+    strays.count(stray => stray.id == id) == if is_off { 1 } else { 0 }
   }
 
-  is_complete and every pin in pins {
-    db.notes.row(pin.id) is some(saved) and quotes(pin, saved) and pin.at == saved.place
+  is_complete and every stray in strays {
+    db.notes.row(stray.id) is some(saved)
+      and quotes(stray.kind, stray.excerpt, saved)
+      and is_place_of(db, saved, stray.place)
   }
 }
 
-spec fn quotes(pin: Pin, saved: SavedNote) -> Bool {
-  pin.kind == saved.kind and pin.excerpt == excerpt_of(saved.text)
+spec fn quotes(kind: Kind, excerpt: Text, saved: SavedNote) -> Bool {
+  kind == saved.kind and excerpt == excerpt_of(saved.text)
 }

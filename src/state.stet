@@ -22,8 +22,9 @@ pub fn name_key(name: Str) -> Text {
 // the old one, since someone may still be looking at it.
 pub data Version { year: Year, course: Course }
 
-// `place` is measured along the road, so it doesn't depend on any handover. `version_id` and `leg`
-// record what the writer measured from.
+// `version_id` and `leg` give the route that the writer was looking at, and a version never
+// changes. `place` is their distances plus the road km of that leg's start. Past a detour that's no
+// longer a road km, so read it through `notes.shown`.
 pub data SavedNote {
   author_id: Text,
   version_id: Text,
@@ -233,7 +234,7 @@ pub State is saved_state.Stored {
       ((version_id, number, place)) => after.versions.get(version_id) is some(version)
         and version.course.leg(number) is some(leg)
         and leg.road.from <= place.from
-        and place.to <= leg.road.to,
+        and place.to <= leg.road.from + leg.length(),
     )
     kept_within_leg = checks.keeps_rule("a note lies within its writer's leg", within_leg)
     proved require kept_within_leg

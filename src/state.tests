@@ -1,6 +1,9 @@
 // These tests break each rule in `State.rules` on purpose. The mutations never do, so nothing else
 // would notice if a rule were weakened or removed.
 import ../share/course { course_at }
+import ../share/detour { Detour, DetourKm }
+import ../share/road { Km }
+import ../share/route { bypass }
 
 const hill = SavedNote {
   author_id: "ann",
@@ -29,7 +32,10 @@ fn sample_state() -> State {
 
 // Returns the name of the first rule that this edit breaks, or "" if it breaks none.
 fn broken_rule(user_id: Str, role: Role, make_edit: fn(edit State)) -> Text {
-  before = sample_state()
+  broken_from(sample_state(), user_id, role, make_edit)
+}
+
+fn broken_from(before: State, user_id: Str, role: Role, make_edit: fn(edit State)) -> Text {
   var after = copy before, tx = saved_state.fake_tx(user_id, Moment.epoch(), role.rank())
   make_edit(edit after)
   saved_state.run_rules(before, after, edit tx)
@@ -181,4 +187,15 @@ test "a note lies within its writer's leg" {
     place,
     revision: 1,
   })) == "a note lies within its writer's leg"
+}
+
+test "a note's leg is as long as the route that its writer ran" {
+  (length, end): (DetourKm, Km) = each((3.2, 13.2), (0.5, 10.5))
+  course = course_at([0, 12], detours: [Detour { ..bypass, length }])
+  for (to, rule) in [(end, ""), (end + 0.001, "a note lies within its writer's leg")] {
+    var before = sample_state()
+    before.versions.put("v2", Version { year: 2027, course })
+    note = SavedNote { ..hill, version_id: "v2", leg: 1, place: Stretch { from: 6, to } }
+    expect broken_from(before, "ann", :coach, db => db.notes.put("new", note)) == rule
+  }
 }

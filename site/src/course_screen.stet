@@ -1,10 +1,10 @@
 // One year's course at a glance.
 import icons { Icon }
 import ../../share/briefing { Outline }
-import ../../share/note { Pin }
 import ../../share/road { Stretch, km, span }
+import ../../share/route { Ruler }
 import ../../src/account { Me }
-import ../../src/overview { Overview }
+import ../../src/overview { Overview, Stray }
 import ../../src/wanted
 import ./kinds { KindIcon }
 import ./layout { Shell }
@@ -43,7 +43,7 @@ view CourseView(found: Overview?, me: Me, children: view()) {
     <h2>"The briefings"</h2>
     <LegsTable year={page.edition.year} legs={page.legs}/>
     children()
-    if not page.off_course.is_empty() { <section><OffCourse pins={page.off_course}/></section> }
+    if not page.off_course.is_empty() { <section><OffCourse notes={page.off_course}/></section> }
   } else {
     <NoCourse is_coach={me.is_coach}/>
   }
@@ -81,6 +81,7 @@ view OwnLeg(year: Int, outline: Outline) {
 
 view CourseChart(page: Overview) {
   whole = page.edition.course.road()
+  ruler = Ruler(page.edition.course.route())
 
   handovers = page.edition.course.points.map(point => Stretch { from: point.km, to: point.km })
 
@@ -89,16 +90,26 @@ view CourseChart(page: Overview) {
     <LegsLane whole={whole} edition={page.edition} own_leg={page.own_leg}/>
     <KindLanes pins={page.on_course}>
       view mark(pin) {
-        <NoteMark whole={whole} pin={pin} href="/notes/{pin.id}"/>
+        for part in pin.parts key part.from.units {
+          place = ruler.place_at(part)
+          <NoteMark
+            whole={whole}
+            pin={pin}
+            at={place.on_road()}
+            place={place.in_words()}
+            href="/notes/{pin.id}"
+          />
+        }
       }
     </KindLanes>
     <GapLane>
       for summary in page.legs key summary.outline.leg.number {
         leg = summary.outline.leg
+        along_leg = leg.ruler()
         for gap in summary.outline.gaps key gap.from.units {
           <Mark
             whole={whole}
-            at={leg.on_road(gap)}
+            at={along_leg.place_at(gap).on_road()}
             label="Undescribed, leg {leg.number} at {span(gap)}"
             href="/course/{page.edition.year}/legs/{leg.number}#gap-{gap.from.units}"
             class="gap"
@@ -109,16 +120,21 @@ view CourseChart(page: Overview) {
   </Chart>
 }
 
-view OffCourse(pins: [Pin]) {
+view OffCourse(notes: [Stray]) {
   <hgroup>
     <h2>"Off this course"</h2>
-    <p>"These are before the start or after the finish. They'll be back if the race is."</p>
+    <p>
+      "These are before the start, after the finish or on another route. They'll be back if the race is."
+    </p>
   </hgroup>
   <ul class="list off-course">
-    for pin in pins {
+    for note in notes {
       <li>
-        <KindIcon kind={pin.kind}/>
-        <div><a href="/notes/{pin.id}">{pin.excerpt}</a></div>
+        <KindIcon kind={note.kind}/>
+        <div>
+          <a href="/notes/{note.id}">{note.excerpt}</a>
+          if not note.place.detours().is_empty() { <small>{note.place.in_words()}</small> }
+        </div>
       </li>
     }
   </ul>

@@ -2,13 +2,15 @@
 import editing { Draft }
 import icons { Icon }
 import widgets/range_slider { Range }
-import ../../share/briefing { part_on }
+import ../../share/detour { names_of }
 import ../../share/note { Kind, Writing }
+import ../../share/place { Place }
 import ../../share/road { Km, Stretch, km, span }
+import ../../share/route { Route }
 import ../../src/briefings { WritingPage }
 import ../../src/years { Edition }
 import ./kinds { KindLabel }
-import ./road_chart { Chart, GapLane, KindLanes, Lane, Mark, NoteMark }
+import ./road_chart { Chart, GapLane, Lane, LegNotes, Mark }
 
 pub view NoteFields(page: WritingPage, edit draft: Draft<Writing>) {
   live leg = page.briefing.leg
@@ -33,7 +35,7 @@ pub view NoteFields(page: WritingPage, edit draft: Draft<Writing>) {
     </div>
     <p role="status">
       if @typed is some(at) and page.this_year is some(newest) and newest != page.edition {
-        "In {newest.year}: {whereabouts(newest, @leg.on_road(at))}"
+        "In {newest.year}: {whereabouts(newest, @leg.ruler().place_at(at))}"
       }
     </p>
   </div>
@@ -62,12 +64,27 @@ fn typed_stretch(draft: Draft<Writing>, length: Km) -> Stretch? {
 }
 
 // Where a place on the road falls in one year's legs.
-pub fn whereabouts(edition: Edition, place: Stretch) -> Text {
-  parts = edition.course.legs().filter_map(leg => {
-    part_on(leg.road, place).map(at => "leg {leg.number} at {span(at)}")
+pub fn whereabouts(edition: Edition, place: Place) -> Text {
+  parts = edition.course.legs().flat_map(leg => {
+    ruler = leg.ruler()
+    ruler.parts_of(place)
+      .map(at => "leg {leg.number} at {span(at)}{ruler.place_at(at).on_detours()}")
   })
 
-  if parts.is_empty() { "off the course" } else { parts.join(", then ") }
+  if parts.is_empty() { return "off the course{place.on_detours()}" }
+  found = parts.join(", then ")
+  if elsewhere(edition.course.route(), place) is some(words) { "{found}. {words}." } else { found }
+}
+
+// What to say of a note that's on this route, if some of it is on another.
+pub fn elsewhere(route: Route, place: Place) -> Text? {
+  if not route.avoids_some_of(place) { return none }
+  others = place.detours().filter(detour => not route.takes(detour))
+  if others.is_empty() {
+    "Partly on another route"
+  } else {
+    "Partly on another route ({names_of(others)})"
+  }
 }
 
 const slider_step = 50
@@ -103,11 +120,7 @@ view PlacePicker(page: WritingPage, typed: Stretch?, on.pick: Stretch) {
   }
 
   <Chart whole={@whole} label="The leg, which is {km(@whole.to)} long" unit="Leg km">
-    <KindLanes pins={page.briefing.pins()}>
-      view mark(pin) {
-        <NoteMark whole={@whole} pin={pin} href="/notes/{pin.id}"/>
-      }
-    </KindLanes>
+    <LegNotes whole={@whole} briefing={page.briefing}/>
     <GapLane>
       for gap in page.briefing.gaps key gap.from.units {
         <Mark

@@ -5,7 +5,7 @@ import editing { Draft }
 import locale
 import router
 import widgets/dialog
-import ../../share/road { span }
+import ../../share/road { Stretch, span }
 import ../../src/briefings { WritingPage }
 import ../../src/notes { NoteDetail }
 import ../../src/years { Edition }
@@ -18,7 +18,8 @@ view NoteScreen(id: Text) at "/notes/{id}" in Shell {
   live detail = await Server.notes.one(id)
   live editions = await Server.years.list()
 
-  (note, leg) = (@detail.note, @detail.leg)
+  NoteDetail { note, leg, writing, .. } = @detail
+  written = Stretch { from: writing.from, to: writing.to else writing.from }
 
   <title>"A note by {note.author}"</title>
   <nav><a href="/notes">"All notes"</a></nav>
@@ -26,7 +27,7 @@ view NoteScreen(id: Text) at "/notes/{id}" in Shell {
     <hgroup>
       <h1>"A note by {note.author}"</h1>
       <p>
-        "Leg {note.leg} in {note.year}, {span(note.place.measured_from(leg.road.from))} from {leg.start_name}"
+        "Leg {note.leg} in {note.year}, {span(written)} from {leg.start_name}{note.place.on_detours()}"
       </p>
     </hgroup>
     <Buttons detail={@detail}/>
@@ -77,17 +78,24 @@ view Buttons(detail: NoteDetail) {
 
 view EachYear(detail: NoteDetail, editions: [Edition]) {
   note = detail.note
-  whole = note.place.extended_over(editions.map(edition => edition.course.road()))
+  at = note.place.on_road()
+  whole = at.extended_over(editions.map(edition => edition.course.road()))
 
   <h2>"The same place, year by year"</h2>
   <Chart whole={whole} label="The note over each year's legs" unit="Road km">
-    <KindLanes pins={[note.pin(note.place)]}>
+    <KindLanes pins={[note.pin([at])]}>
       view mark(pin) {
-        <NoteMark whole={whole} pin={pin} href="/notes/{note.id}"/>
+        <NoteMark
+          whole={whole}
+          pin={pin}
+          at={at}
+          place={note.place.in_words()}
+          href="/notes/{note.id}"
+        />
       }
     </KindLanes>
     for edition in editions { <LegsLane whole={whole} edition={edition}/> }
-    <Guides whole={whole} stretches={[note.place]}/>
+    <Guides whole={whole} stretches={[at]}/>
   </Chart>
   <ul class="list">
     for edition in editions {

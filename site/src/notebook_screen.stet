@@ -2,7 +2,7 @@
 import fields
 import extra/data_table { DataTable, column }
 import ../../share/note { Kind, Note }
-import ../../share/road { Km, Stretch, span }
+import ../../share/road { Km }
 import ../../src/notes
 import ./kinds { KindLabel }
 import ./layout { Shell }
@@ -12,7 +12,7 @@ data NoteRow {
   text: Text,
   kind: Kind,
   from: Km,
-  to: Km,
+  place: Text,
   author: Text,
   year: Text,
   status: Text,
@@ -23,7 +23,16 @@ NoteRow is fields.Fields
 fn NoteRow.new(note: Note) -> NoteRow {
   Note { id, text, kind, place, author, year, is_retired, .. } = note
   status = if is_retired { "Retired" } else { "In use" }
-  NoteRow { id, text, kind, from: place.from, to: place.to, author, year: "{year}", status }
+  NoteRow {
+    id,
+    text,
+    kind,
+    from: place.on_road().from,
+    place: place.in_words(),
+    author,
+    year: "{year}",
+    status,
+  }
 }
 
 view NotebookScreen() at "/notes" in Shell {
@@ -33,7 +42,7 @@ view NotebookScreen() at "/notes" in Shell {
   live columns = [
     column("text", "Note", sortable: false, cell_class: "wrap"),
     column("kind", "Kind", options: @kinds),
-    column("from", "On the road"),
+    column("from", "On the road", cell_class: "wrap"),
     column("author", "Writer", filter: true),
     column("year", "Year", filter: true),
     column("status", "Status", filter: true),
@@ -54,7 +63,7 @@ view NotebookScreen() at "/notes" in Shell {
       match field {
         "text" => <a class="row-link" href="/notes/{row.id}">{row.text}</a>
         "kind" => <KindLabel kind={row.kind}/>
-        "from" => "{span(Stretch { from: row.from, to: row.to })}"
+        "from" => "{row.place}"
         else => "{@table.cell_text(row, field)}"
       }
     }

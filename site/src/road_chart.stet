@@ -88,14 +88,39 @@ pub view KindLanes(pins: [Pin], mark: view(Pin)) {
   }
 }
 
-pub view NoteMark(whole: Stretch, pin: Pin, href: Href) {
+// One part of a note, which is drawn over `at`. `place` says where that is in words.
+pub view NoteMark(whole: Stretch, pin: Pin, at: Stretch, place: Str, href: Href) {
   <Mark
     whole={whole}
-    at={pin.at}
-    label="{pin.kind.label}, {span(pin.at)}: {pin.excerpt}"
+    at={at}
+    label="{pin.kind.label}, {place}: {pin.excerpt}"
     href={href}
     class="kind-{pin.kind.name}"
   />
+}
+
+// The notes on a chart of one leg. Their marks link to their own screens, or else to their rows.
+pub view LegNotes(whole: Stretch, briefing: Briefing, has_rows: Bool = false) {
+  ruler = briefing.leg.ruler()
+
+  <KindLanes pins={briefing.pins()}>
+    view mark(pin) {
+      for i, at in pin.parts key at.from.units {
+        <NoteMark
+          whole={whole}
+          pin={pin}
+          at={at}
+          place="{span(at)}{ruler.place_at(at).on_detours()}"
+          href={if has_rows { "#note-{row_id(pin.id, i)}" } else { "/notes/{pin.id}" }}
+        />
+      }
+    }
+  </KindLanes>
+}
+
+// Tells apart the briefing's rows for the parts of one note.
+pub fn row_id(note_id: Str, part: Int) -> Text {
+  if part == 0 { note_id } else { "{note_id}-{part}" }
 }
 
 pub view GapLane(children: view()) {
@@ -113,11 +138,7 @@ pub view LegChart(briefing: Briefing) {
   whole = Stretch { from: 0, to: briefing.leg.length() }
 
   <Chart whole={whole} label="The leg at a glance" unit="Leg km">
-    <KindLanes pins={briefing.pins()}>
-      view mark(pin) {
-        <NoteMark whole={whole} pin={pin} href="#note-{pin.id}"/>
-      }
-    </KindLanes>
+    <LegNotes whole={whole} briefing={briefing} has_rows={true}/>
     <GapLane>
       for gap in briefing.gaps key gap.from.units {
         <Mark

@@ -1,36 +1,53 @@
 // A leg's notes and gaps, in the order that its runner will meet them.
 import ../../share/briefing { Briefing, Entry, part_on }
-import ../../share/course { Leg }
-import ../../share/road { Stretch, km, span }
+import ../../share/course { whole_road }
+import ../../share/detour { names_of }
+import ../../share/place { Place }
+import ../../share/road { Km, Stretch, km, span }
+import ../../share/route { Route, Ruler }
 import ../../src/briefings { LegPage }
 import ./kinds { KindLabel }
+import ./note_fields { elsewhere }
 import ./own_runs { write_link }
 import ./pace { Pace }
+import ./road_chart { row_id }
 
-type Step = note(Entry) | gap(Stretch)
-
-fn Step.at(self) -> Stretch {
-  match self {
-    :note(entry) => entry.at
-    :gap(at) => at
-  }
-}
-
-fn Step.id(self) -> Text {
-  match self {
-    :note(entry) => entry.note.id
-    :gap(at) => span(at)
-  }
-}
+// A note has a step for each of its parts. It goes by positions, so it isn't copied for each.
+type Subject = note(entry: Int, part: Int) | gap
+data Step { key id: Text, at: Stretch, subject: Subject }
 
 fn steps(briefing: Briefing) -> List<Step> {
-  all = briefing.entries.map(entry => Step.note(entry)) + briefing.gaps.map(at => Step.gap(at))
-  all.sorted_by(step => (step.at().from, step.at().to))
+  var all = List<Step>()
+  for i, entry in briefing.entries {
+    for part, at in entry.parts {
+      all.push(Step { id: row_id(entry.note.id, part), at, subject: :note(i, part) })
+    }
+  }
+
+  for at in briefing.gaps { all.push(Step { id: span(at), at, subject: :gap }) }
+  all.sorted_by(step => (step.at.from, step.at.to))
 }
+
+// The way that the year goes up to this leg, along it and after it. Beyond the course's ends,
+// that's by the main road.
+data Surroundings { whole: Route, before: Ruler, leg: Ruler, after: Ruler }
+
+fn Surroundings.new(page: LegPage) -> Surroundings {
+  (course, leg) = (page.edition.course, page.briefing.leg)
+  Surroundings {
+    whole: course.route(),
+    before: Ruler(course.route_along(Stretch { ..whole_road, to: leg.road.from })),
+    leg: leg.ruler(),
+    after: Ruler(course.route_along(Stretch { ..whole_road, from: leg.road.to })),
+  }
+}
+
+fn length_on(ruler: Ruler, place: Place) -> Km { ruler.parts_of(place).sum(part => part.length()) }
 
 pub view Timeline(page: LegPage, pace: Pace?) {
   leg = page.briefing.leg
   is_last = leg.number == page.edition.course.leg_count()
+  around = Surroundings(page)
 
   <ol class="timeline" aria-label="Briefing">
     <Row pace={pace} at={Stretch { from: 0, to: 0 }} class="handover">
@@ -42,18 +59,21 @@ pub view Timeline(page: LegPage, pace: Pace?) {
         }
       </strong>
     </Row>
-    for step in steps(page.briefing) key step.id() {
-      match step {
-        :note(entry) => <Row
-          pace={pace}
-          at={entry.at}
-          id="note-{entry.note.id}"
-          class="entry kind-{entry.note.kind.name}"
-        >
-          <EntryText entry={entry} leg={leg}/>
-        </Row>
-        :gap(at) => <Row pace={pace} at={at} id="gap-{at.from.units}" class="gap">
-          <GapText at={at} page={page}/>
+    for step in steps(page.briefing) {
+      match step.subject {
+        :note(i, part) => {
+          entry = page.briefing.entries[i]
+          <Row
+            pace={pace}
+            at={step.at}
+            id="note-{step.id}"
+            class="entry kind-{entry.note.kind.name}"
+          >
+            <EntryText entry={entry} part={part} around={around}/>
+          </Row>
+        }
+        :gap => <Row pace={pace} at={step.at} id="gap-{step.at.from.units}" class="gap">
+          <GapText at={step.at} page={page}/>
         </Row>
       }
     }
@@ -75,8 +95,9 @@ view Row(pace: Pace?, at: Stretch, children: view(), ...li) {
   </li>
 }
 
-view EntryText(entry: Entry, leg: Leg) {
+view EntryText(entry: Entry, part: Int, around: Surroundings) {
   note = entry.note
+  detours = around.leg.place_at(entry.parts[part]).detours()
 
   <KindLabel kind={note.kind}/>
   <p class="note-text">{note.text}</p>
@@ -84,12 +105,20 @@ view EntryText(entry: Entry, leg: Leg) {
     <small>
       <a class="muted" href="/notes/{note.id}">"{note.author} · {note.year}, leg {note.leg}"</a>
     </small>
-    if note.place.from < leg.road.from {
-      <span class="badge">"Begins {km(leg.road.from - note.place.from)} before this leg"</span>
+    if not detours.is_empty() { <span class="badge">"On {names_of(detours)}"</span> }
+    if part == 0 {
+      before = length_on(around.before, note.place)
+      if before > 0 {
+        <span class="badge">"Begins {km(before)} before this leg"</span>
+      }
     }
-    if note.place.to > leg.road.to {
-      <span class="badge">"Goes on {km(note.place.to - leg.road.to)} past this leg"</span>
+    if part == entry.parts.size - 1 {
+      after = length_on(around.after, note.place)
+      if after > 0 {
+        <span class="badge">"Goes on {km(after)} past this leg"</span>
+      }
     }
+    if elsewhere(around.whole, note.place) is some(words) { <span class="badge">{words}</span> }
   </div>
 }
 
@@ -112,7 +141,7 @@ const max_to_ask = 3
 // The other people who have most recently had some of the gap in their leg. This year's runners
 // may have yet to run theirs.
 fn whom_to_ask(page: LegPage, gap: Stretch) -> List<Text> {
-  place = page.briefing.leg.on_road(gap)
+  place = page.briefing.leg.ruler().place_at(gap).on_road()
   var names = List<Text>()
   for run in page.runs.filter(it => not it.is_own and it.leg.road.overlaps(place)) {
     if not run.is_this_year and run.year != page.edition.year and not names.has(run.runner.name) {
@@ -128,7 +157,7 @@ fn whom_to_ask(page: LegPage, gap: Stretch) -> List<Text> {
 fn link_to_describe(page: LegPage, gap: Stretch) -> Href? {
   leg = page.briefing.leg
   if page.may_write { return write_link(page.edition.version_id, leg.number, gap) }
-  place = leg.on_road(gap)
+  place = leg.ruler().place_at(gap).on_road()
   run = try page.runs.first_where(it => it.is_own and it.leg.road.overlaps(place))
   write_link(run.version_id, run.leg.number, try part_on(run.leg.road, place))
 }

@@ -2,7 +2,8 @@
 import ./course { Course, Leg }
 import ./gaps { gaps_between }
 import ./note { Note, Pin }
-import ./position { are_parts_of, is_on, length_of }
+import ./place { Place }
+import ./position { are_parts_of, is_at, is_on, length_of, route_between }
 import ./road { Km, Stretch }
 import ./route { Ruler }
 
@@ -70,55 +71,23 @@ fn entry_for(ruler: Ruler, note: Note) -> Entry? {
   if parts.is_empty() { none } else { Entry { note, parts } }
 }
 
-// Returns the part of `place` that's on `leg`, measured from the leg's start. A spot at a handover
-// is on both legs, since both runners see it. A stretch that only ends there is on one.
-pub fn part_on(leg: Stretch, place: Stretch) -> Stretch? {
-  claim if place.is_spot() { (result is not none) == (leg.from <= place.from <= leg.to) }
-  claim if result is some(part) {
-    0 <= part.from
-      and leg.from + part.to <= leg.to
-      and place.from <= leg.from + part.from
-      and leg.from + part.to <= place.to
-      and part.is_spot() == place.is_spot()
-  }
-
-  // Each metre of a note is shown on the leg that has it.
-  claim every metre: Km {
-    if leg.covers(metre) and place.covers(metre) {
-      result is some(part) and part.from <= metre - leg.from < part.to
-    }
-  }
-
-  (try place.clipped_to(leg)).measured_from(leg.from)
-}
-
 // ## No distance is lost at a handover
 
-// However the course is divided, a note's parts add up to all of it that's on the course.
-pub proof fn parts_add_up(course: Course, place: Stretch) {
-  claim shown_in_first(course.points.size - 1, course, place)
-    == shared_length(course.points[0].km, course.points[course.points.size - 1].km, place)
+// However the course is divided, each metre of it is in one leg, since their lengths add up to its
+// own. That leg shows a note there exactly if the undivided course would.
+pub proof fn parts_add_up(course: Course, number: Int, place: Place, metre: Km) {
+  require 1 <= number < course.points.size
 
-  parts_add_up_in_first(course.points.size - 1, course, place)
+  spec whole = route_between(course, 0, course.points.size - 1)
+  spec leg = route_between(course, number - 1, number)
+  claim run_in_first(course.points.size - 1, course) == length_of(whole)
+  claim if not place.is_spot and 0 <= metre < length_of(leg) {
+    is_at(leg, metre, place) == is_at(whole, run_in_first(number - 1, course) + metre, place)
+  }
 }
 
-proof fn parts_add_up_in_first(legs: Int, course: Course, place: Stretch) {
-  require 0 <= legs < course.points.size
-  claim shown_in_first(legs, course, place)
-    == shared_length(course.points[0].km, course.points[legs].km, place)
-  claim course.points[0].km <= course.points[legs].km
-
-  if legs > 0 { parts_add_up_in_first(legs - 1, course, place) }
-}
-
-// How many metres of `place` are shown in the course's first so many legs.
-spec fn shown_in_first(legs: Int, course: Course, place: Stretch) -> Int {
-  if legs <= 0 { return 0 }
-  leg = course.leg(legs) else return 0
-  shown = if part_on(leg.road, place) is some(part) { part.to.units - part.from.units } else { 0 }
-  shown_in_first(legs - 1, course, place) + shown
-}
-
-spec fn shared_length(start: Km, finish: Km, place: Stretch) -> Int {
-  max(0, min(finish.units, place.to.units) - max(start.units, place.from.units))
+// The total length of the course's first so many legs.
+spec fn run_in_first(legs: Int, course: Course) -> Km {
+  if not 1 <= legs < course.points.size { return 0 }
+  run_in_first(legs - 1, course) + length_of(route_between(course, legs - 1, legs))
 }

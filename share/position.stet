@@ -2,6 +2,7 @@
 // start, and calls none of the code that it judges.
 //
 // A distance stands for the spot that's there, or else for the metre that begins there.
+import ./course { Course }
 import ./detour { Detour }
 import ./place { Piece, Place }
 import ./road { Km, Stretch }
@@ -22,6 +23,16 @@ pub spec fn position(start: Km, detours: [Detour], run: Km, is_spot: Bool) -> Po
 pub spec fn road_of(detour: Detour?) -> (Km, Km, Km)? {
   it = try detour
   (it.leaves, it.rejoins, it.length)
+}
+
+// The way from one of a course's points to a later one.
+pub spec fn route_between(course: Course, first: Int, last: Int) -> Route {
+  require 0 <= first <= last < course.points.size
+
+  road = Stretch { from: course.points[first].km, to: course.points[last].km }
+  taken =
+    course.detours.filter(it => road.from <= it.detour.leaves and it.detour.rejoins <= road.to)
+  Route { road, detours: taken.map(it => it.detour) }
 }
 
 pub spec fn length_of(route: Route) -> Km {

@@ -2,18 +2,22 @@
 import server/backend { User }
 import ../share/briefing { Briefing, brief }
 import ../share/course { Leg }
+import ../share/road { Stretch }
 import ./access
 import ./lineups { Run, Teammate }
 import ./meaning { has_each_once, has_notes_on, has_right_gaps, is_briefing_for, route_of }
 import ./state { State }
 import ./years { Edition }
 
+// `parts` are those of a briefing's leg that were in this run too.
+pub data SharedRun { run: Run, parts: List<Stretch> }
+
 // `runs` has everyone who has had any of this road in their leg, in any year.
 pub data LegPage {
   edition: Edition,
   briefing: Briefing,
   runner: Teammate?,
-  runs: List<Run>,
+  runs: List<SharedRun>,
   may_write: Bool,
   may_add_self: Bool,
   may_remove_self: Bool,
@@ -38,11 +42,19 @@ export query for_leg(user: User, db: State, year: Int, number: Int) -> LegPage {
     edition,
     briefing: from_all_notes(db, leg),
     runner,
-    runs: lineups.all_runs(db, user).filter(run => run.leg.road.overlaps(leg.road)),
+    runs: runs_over(leg, lineups.all_runs(db, user)),
     may_write: access.may_write_on(db, user, edition.version_id, number),
     may_add_self: is_earlier and runner is none and own_leg is none,
     may_remove_self: is_earlier and own_leg == number,
   }
+}
+
+fn runs_over(leg: Leg, runs: [Run]) -> List<SharedRun> {
+  ruler = leg.ruler()
+  runs.filter_map(run => {
+    parts = ruler.shared_with(run.leg.route())
+    if parts.is_empty() { none } else { some(SharedRun { run, parts }) }
+  })
 }
 
 // `edition` and `briefing` are for the version that the writer has open. `leg_now` is what that

@@ -16,7 +16,7 @@ import ./account { signed_in }
 import ./lineups { set_lineup }
 import ./main { play }
 import ./briefings
-import ./notes
+import ./notes { as_seen }
 import ./overview
 import ./people { invited }
 import ./team { Team, write }
@@ -175,6 +175,51 @@ test "what's on another route is left out of how far a note goes beyond a leg"
 }
 
 fn entries(tab: BrowserTab) -> List<Text> { tab.texts(css(".timeline .entry")) }
+
+// ## Who knows the road
+
+fn gap_rows(tab: BrowserTab) -> List<Text> { tab.texts(css(".timeline .gap")) }
+
+test "past runners are asked about, and offered, only the road that they ran"
+    with scenarios, test_tabs {
+  play(() => {
+    aiko = team_with_bypass().aiko
+    wind = aiko.send(Server.notes.list())[0].id
+    aiko.send(Server.notes.set_retired(as_seen(aiko, wind), true))
+    tab = aiko.open_tab("/course/2027/legs/1")
+    expect gap_rows(tab) == ["0.0–9.2 km Nobody has described these 9.2 km. Describe it"]
+    expect tab.texts(css(".other-runs li")) == ["Aiko 2026, leg 1 0.0–4.0 km, 7.2–10.2 km"]
+    tab.click("Describe it")
+    expect tab.is_visible("Add notes to leg 1, 2026")
+    expect (tab.value("At km"), tab.value("Until km")) == ("0.000", "4.000")
+    tab.visit("/")
+    expect tab.texts(css(".own-runs .button")) == ["0.0–4.0 km", "6.0–8.0 km"]
+
+    aiko.send(Server.notes.set_retired(as_seen(aiko, wind), false))
+    tab.visit("/course/2027/legs/1")
+    expect gap_rows(tab)[1] == "4.0–7.2 km Nobody has described these 3.2 km."
+    tab.click(css("#gap-8200 a"))
+    expect (tab.value("At km"), tab.value("Until km")) == ("7.000", "8.000")
+  })
+}
+
+test "someone who ran a detour is asked about it only in years that take the same one"
+    with scenarios, test_tabs {
+  play(() => {
+    Team { coach, chie, .. } = team_with_bypass()
+    add_year(coach, 2028, [4, 6], detours: [bypass])
+    expect gap_rows(coach.open_tab("/course/2028/legs/1"))
+      == ["0.0–3.2 km Nobody has described these 3.2 km. Ask Chie. Describe it"]
+    tab = chie.open_tab("/")
+    expect tab.texts(css(".own-runs .button")) == ["4.0–7.2 km"]
+
+    move_to(coach, 2028, [4, 6], detours: [Detour { ..bypass, length: 3.3 }])
+    tab.reload()
+    expect tab.count(css(".own-runs .button")) == 0
+    tab.visit("/course/2028/legs/1")
+    expect tab.is_visible("Nobody is down for it in another year.")
+  })
+}
 
 // ## Entering detours
 

@@ -1,11 +1,13 @@
 // What the rules' words mean, for claims to use. These go by the saved rows alone, and call none of
 // the code that they judge.
 import ../share/briefing { Briefing, Entry }
-import ../share/course { Course, Leg }
+import ../share/course { Leg }
 import ../share/lineup { Picks, Slot }
 import ../share/note { Note, Writing }
 import ../share/place { Place }
-import ../share/position { are_parts_of, is_place_between, is_within, length_of, passes, position }
+import ../share/position {
+  are_parts_of, is_place_between, is_within, length_of, passes, position, route_between,
+}
 import ../share/road { Km, Stretch }
 import ../share/route { Route }
 import ./state { SavedNote, State, name_key }
@@ -29,16 +31,6 @@ pub spec fn route_of(db: State, version_id: Text, leg: Int) -> Route? {
   course = (try db.versions.row(version_id)).course
   if not 1 <= leg < course.points.size { return none }
   route_between(course, leg - 1, leg)
-}
-
-// The way from one of a course's points to a later one.
-pub spec fn route_between(course: Course, first: Int, last: Int) -> Route {
-  require 0 <= first <= last < course.points.size
-
-  road = Stretch { from: course.points[first].km, to: course.points[last].km }
-  taken =
-    course.detours.filter(it => road.from <= it.detour.leaves and it.detour.rejoins <= road.to)
-  Route { road, detours: taken.map(it => it.detour) }
 }
 
 // They had the leg in that version, and either still have it or lost it only because it was cut.

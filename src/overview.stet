@@ -3,13 +3,12 @@ import server/backend { User }
 import ../share/briefing { Briefing, Outline, brief }
 import ../share/note { Kind, Note, Pin, excerpt_of }
 import ../share/place { Place }
-import ../share/position { are_parts_of, is_on }
+import ../share/position { are_parts_of, is_on, route_between }
 import ../share/route { Route, Ruler }
 import ./access
 import ./lineups { Teammate }
 import ./meaning {
   has_each_once, has_notes_on, is_as_saved, is_briefing_for, is_on_route, is_place_of,
-  route_between,
 }
 import ./state { SavedNote, State }
 import ./years { Edition }

@@ -1,6 +1,6 @@
 // Matches this year's gaps with the people who have run them.
 import server/backend { User }
-import ../share/briefing { brief, part_on }
+import ../share/briefing { brief }
 import ../share/road { Stretch }
 import ./access
 import ./lineups { Run }
@@ -11,11 +11,12 @@ import ./state { State }
 pub data OwnRun { run: Run, gaps: List<Stretch> }
 
 export query from_me(user: User, db: State) -> List<OwnRun> {
-  road = (access.editions(db).first() else return []).course.road()
+  route = (access.editions(db).first() else return []).course.route()
   notes = access.all_notes(db)
   lineups.all_runs(db, user).filter(run => run.is_own).map(run => {
-    still_raced = part_on(run.leg.road, road) else return OwnRun { run, gaps: [] }
-    gaps = brief(run.leg, notes).gaps.filter_map(gap => gap.clipped_to(still_raced))
+    still_raced = run.leg.ruler().shared_with(route)
+    gaps =
+      brief(run.leg, notes).gaps.flat_map(gap => still_raced.filter_map(it => gap.clipped_to(it)))
     OwnRun { run, gaps }
   })
 }

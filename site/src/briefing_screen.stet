@@ -1,6 +1,5 @@
 // One leg's briefing, measured from its runner's own start.
 import icons { Icon }
-import ../../share/briefing { part_on }
 import ../../share/road { km, span }
 import ../../src/briefings { LegPage }
 import ../../src/lineups
@@ -89,15 +88,15 @@ view Buttons(page: LegPage) {
 }
 
 view OtherRuns(page: LegPage) {
-  others = page.runs.filter(run => run.year != page.edition.year)
+  others = page.runs.filter(it => it.run.year != page.edition.year)
 
   <h2>"Who else knows this road"</h2>
   if others.is_empty() {
     <p class="muted">"Nobody is down for it in another year."</p>
   }
   <ul class="list other-runs">
-    for run in others key "{run.year} {run.leg.number}" {
-      shared = part_on(page.briefing.leg.road, run.leg.road) else continue
+    for shared in others key "{shared.run.year} {shared.run.leg.number}" {
+      run = shared.run
       <li>
         <div>
           {run.runner.name}
@@ -107,7 +106,7 @@ view OtherRuns(page: LegPage) {
             </a>
           </small>
         </div>
-        <span class="number muted">{span(shared)}</span>
+        <span class="number muted">{shared.parts.map(span).join(", ")}</span>
       </li>
     }
   </ul>

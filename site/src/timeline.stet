@@ -1,11 +1,12 @@
 // A leg's notes and gaps, in the order that its runner will meet them.
-import ../../share/briefing { Briefing, Entry, part_on }
+import ../../share/briefing { Briefing, Entry }
 import ../../share/course { whole_road }
 import ../../share/detour { names_of }
 import ../../share/place { Place }
 import ../../share/road { Km, Stretch, km, span }
 import ../../share/route { Route, Ruler }
 import ../../src/briefings { LegPage }
+import ../../src/lineups { Run }
 import ./kinds { KindLabel }
 import ./note_fields { elsewhere }
 import ./own_runs { write_link }
@@ -141,9 +142,8 @@ const max_to_ask = 3
 // The other people who have most recently had some of the gap in their leg. This year's runners
 // may have yet to run theirs.
 fn whom_to_ask(page: LegPage, gap: Stretch) -> List<Text> {
-  place = page.briefing.leg.ruler().place_at(gap).on_road()
   var names = List<Text>()
-  for run in page.runs.filter(it => not it.is_own and it.leg.road.overlaps(place)) {
+  for run in runs_over(page, gap).filter(it => not it.is_own) {
     if not run.is_this_year and run.year != page.edition.year and not names.has(run.runner.name) {
       names.push(run.runner.name)
     }
@@ -157,7 +157,11 @@ fn whom_to_ask(page: LegPage, gap: Stretch) -> List<Text> {
 fn link_to_describe(page: LegPage, gap: Stretch) -> Href? {
   leg = page.briefing.leg
   if page.may_write { return write_link(page.edition.version_id, leg.number, gap) }
-  place = leg.ruler().place_at(gap).on_road()
-  run = try page.runs.first_where(it => it.is_own and it.leg.road.overlaps(place))
-  write_link(run.version_id, run.leg.number, try part_on(run.leg.road, place))
+  run = try runs_over(page, gap).first_where(it => it.is_own)
+  parts = run.leg.ruler().parts_of(leg.ruler().place_at(gap))
+  write_link(run.version_id, run.leg.number, parts[0])
+}
+
+fn runs_over(page: LegPage, gap: Stretch) -> List<Run> {
+  page.runs.filter(it => it.parts.any(part => part.overlaps(gap))).map(it => it.run)
 }

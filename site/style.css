@@ -6,6 +6,7 @@
 :root {
   --font-heading: "Iowan Old Style", "Hiragino Mincho ProN", "Yu Mincho", Georgia, serif;
   --sash: light-dark(#c2381f, #ff8a6e);
+  --detour: light-dark(#0c7068, #5fd4c6);
 }
 
 form.full { max-width: none }

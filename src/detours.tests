@@ -5,7 +5,7 @@
 //     2027      A--Chie-.   .-----B---------------------C-------------------D
 //                       Bypass, 3.2 km
 import calls { Edit }
-import test_tabs { BrowserTab, css }
+import test_tabs { BrowserTab, css, wait }
 import server/scenarios { TestClient, kill, start }
 import ../share/course { as_rows, course_at }
 import ../share/detour { Detour }
@@ -16,11 +16,11 @@ import ./account { signed_in }
 import ./lineups { set_lineup }
 import ./main { play }
 import ./briefings
-import ./notes { as_seen }
+import ./notes { as_seen, open_form }
 import ./overview
 import ./people { invited }
 import ./team { Team, write }
-import ./years { add_year, edition_of, move_to }
+import ./years { add_year, drawn_at, edition_of, move_to }
 
 pub const points_2027: List<Km> = [0, 9, 20, 30]
 pub const shortcut = Detour { name: "Shortcut", leaves: 6, rejoins: 9, length: 1.5 }
@@ -175,6 +175,109 @@ test "what's on another route is left out of how far a note goes beyond a leg"
 }
 
 fn entries(tab: BrowserTab) -> List<Text> { tab.texts(css(".timeline .entry")) }
+
+test "a briefing says where each detour begins and ends, and times go by the route"
+    with scenarios, test_tabs {
+  play(() => {
+    coach = team_with_bypass().coach
+    tab = coach.open_tab("/course/2027/legs/1?target=3:20")
+    expect tab.texts(css(".stats dd")) == ["Chie", "10.2 km", "2", "7.2 km"]
+    expect tab.texts(css(".timeline > li")) == [
+      "0.0 km 0:00 Start at A",
+      "0.0–3.0 km 0:00 Nobody has described these 3.0 km. Ask Aiko. Describe it",
+      "3.0–4.0 km 10:00 Wind Wind Aiko · 2026, leg 1 Partly on another route",
+      "4.0 km 13:20 Bypass begins This detour is 3.2 km long.",
+      "4.0–7.2 km 13:20 Nobody has described these 3.2 km. Describe it",
+      "7.2 km 24:00 Bypass ends",
+      "7.2–8.2 km 24:00 Wind Wind Aiko · 2026, leg 1 Partly on another route",
+      "8.2–9.2 km 27:20 Nobody has described these 1.0 km. Ask Aiko. Describe it",
+      "9.2–10.2 km 30:40 Climb Hill Aiko · 2026, leg 1 Goes on 1.0 km past this leg",
+      "10.2 km 34:00 Hand over at B",
+    ]
+    expect tab.count(css(".screen-only .junction, .junction.screen-only")) == 0
+    expect drawn_at(tab, "Detour, 4.0–7.2 km: Bypass") == "left: 39.21%; width: 31.37%;"
+    second_part = tab.attribute("Wind, 7.2–8.2 km: Wind", "href") else panic("no link")
+    expect tab.texts(css("{second_part} .distance")) == ["7.2–8.2 km 24:00"]
+
+    move_to(coach, 2027, points_2027, detours: [bypass, shortcut])
+    tab.visit("/course/2027/legs/1")
+    expect tab.texts(css(".junction .body strong"))
+      == ["Bypass begins", "Bypass ends", "Shortcut begins", "Shortcut ends"]
+  })
+}
+
+test "the charts of a course and the years mark a detour over the road that it bypasses"
+    with scenarios, test_tabs {
+  play(() => {
+    chie = team_with_bypass().chie
+    _ = write(chie, 2027, 1, 5.6, none, "Tunnel", kind: :landmark)
+    (tab, mark) = (chie.open_tab("/"), "2027, Bypass: 3.2 km in place of road 4.0–6.0 km")
+    expect tab.texts(css(".stats dd")) == ["31.2 km", "3", "4", "27.2 km"]
+    expect tab.texts(css("tbody tr", showing: "Leg")) == [
+      "Leg 1: A to B Chie 10.2 km 3 7.2 km",
+      "Leg 2: B to C Nobody yet 11.0 km 2 10.0 km",
+      "Leg 3: C to D Nobody yet 10.0 km 0 10.0 km",
+    ]
+    expect tab.texts(css(".off-course li")) == ["Bridge"]
+    expect drawn_at(tab, mark) == "left: 13.33%; width: 6.66%;"
+    expect drawn_at(tab, "Wind, 6.0–7.0 km: Wind") == "left: 20%; width: 3.33%;"
+    expect drawn_at(tab, "Landmark, 1.6 km along Bypass: Tunnel") == "left: 16.66%; width: 0%;"
+    expect drawn_at(tab, "Undescribed, leg 1 at 8.2–9.2 km") == "left: 23.33%; width: 3.33%;"
+
+    tab.click("Years")
+    expect tab.texts(css(".list small"))
+      == ["3 legs · 31.2 km · A to D", "3 legs · 30.0 km · A to D"]
+    expect drawn_at(tab, mark) == "left: 13.33%; width: 6.66%;"
+    expect tab.texts(css(".detour-name")) == ["Bypass"]
+  })
+}
+
+// ## Old screens
+
+const words = "What should the next runner know?"
+
+fn type_spot(tab: BrowserTab, at: Str, text: Str) {
+  tab.type("At km", at)
+  tab.click(css("input[value=corner]"))
+  tab.type(words, text)
+}
+
+fn corners(reader: TestClient) -> List<Text> {
+  briefed(reader, 2027, 1).filter(it => it.starts_with("Corner"))
+}
+
+test "a note goes by the detours that its form showed, through a reload and an edit"
+    with scenarios, test_tabs {
+  set_time_limit(2m)
+  play(() => {
+    Team { coach, chie, .. } = team_with_bypass()
+    (first, second) = (open_form(chie, 2027, 1), open_form(chie, 2027, 1))
+    type_spot(second, "9", "Corner two")
+    wait(2s)
+    move_to(coach, 2027, points_2027)
+    type_spot(first, "5", "Corner one")
+    first.click("Save note")
+    second.reload()
+    expect second.screen().contains("The coach has changed this leg.")
+    expect second.is_visible("In 2027: leg 1 at 7.8 km") and second.is_visible("Bypass")
+    second.click("Save note")
+    expect off_course(chie, 2027) == ["Corner one"] and corners(chie) == ["Corner two 7.8 km"]
+
+    for note in chie.send(Server.notes.list()).filter(it => it.kind is :corner) {
+      first.visit("/notes/{note.id}/edit")
+      first.type(words, "{note.text}!")
+      first.click("Save note")
+    }
+
+    expect off_course(chie, 2027) == ["Corner one!"] and corners(chie) == ["Corner two! 7.8 km"]
+
+    fresh = open_form(chie, 2027, 1)
+    move_to(coach, 2027, points_2027, detours: [bypass])
+    type_spot(fresh, "8", "Corner three")
+    fresh.click("Save note")
+    expect corners(chie) == ["Corner one! 5.0 km", "Corner two! 9.0 km", "Corner three 9.2 km"]
+  })
+}
 
 // ## Who knows the road
 

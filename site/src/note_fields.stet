@@ -10,7 +10,7 @@ import ../../share/route { Route }
 import ../../src/briefings { WritingPage }
 import ../../src/years { Edition }
 import ./kinds { KindLabel }
-import ./road_chart { Chart, GapLane, Lane, LegNotes, Mark }
+import ./road_chart { Chart, GapLane, Lane, LegDetours, LegNotes, Mark }
 
 pub view NoteFields(page: WritingPage, edit draft: Draft<Writing>) {
   live leg = page.briefing.leg
@@ -120,6 +120,7 @@ view PlacePicker(page: WritingPage, typed: Stretch?, on.pick: Stretch) {
   }
 
   <Chart whole={@whole} label="The leg, which is {km(@whole.to)} long" unit="Leg km">
+    <LegDetours whole={@whole} leg={page.briefing.leg}/>
     <LegNotes whole={@whole} briefing={page.briefing}/>
     <GapLane>
       for gap in page.briefing.gaps key gap.from.units {

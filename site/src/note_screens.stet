@@ -38,6 +38,9 @@ view NoteScreen(id: Text) at "/notes/{id}" in Shell {
   <div class="card stack">
     <KindLabel kind={note.kind}/>
     <p class="note-text">{note.text}</p>
+    for i, detour in note.place.detours() key i {
+      <small class="muted">"{detour.name} is a detour of {detour.in_words()}."</small>
+    }
     <small class="muted">"Written {locale.date_time(@detail.written_at)}"</small>
   </div>
   <EachYear detail={@detail} editions={@editions}/>

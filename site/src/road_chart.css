@@ -65,6 +65,11 @@
 .mark.leg::before { content: ""; height: 100% }
 .mark.own { background: var(--sash); color: var(--background) }
 
+.mark.detour { inset-block: 0 auto; height: 0.4rem; border-radius: 0 0 3px 3px; background: var(--detour) }
+.track:has(.detour) { height: 1.5rem; background: none }
+.detour-name { position: absolute; bottom: 0; display: flex; color: var(--detour); font-size: 0.75rem; line-height: 1rem }
+.detour-name strong { overflow: hidden; color: inherit; text-overflow: ellipsis; white-space: nowrap }
+
 .guides { position: absolute; grid-column: 2 / 3; inset: 1rem 0 2.125rem; pointer-events: none }
 .guides span {
   position: absolute;

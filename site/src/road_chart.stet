@@ -2,6 +2,7 @@
 // that the drawing covers.
 import icons { Icon }
 import ../../share/briefing { Briefing }
+import ../../share/course { Leg }
 import ../../share/note { Kind, Pin }
 import ../../share/road { Km, Stretch, km, span }
 import ../../src/years { Edition }
@@ -57,11 +58,13 @@ pub view Guides(whole: Stretch, stretches: [Stretch]) {
   </div>
 }
 
-// One year's legs, each of which links to its briefing.
+// One year's legs and detours, each of which links to its briefing.
 pub view LegsLane(whole: Stretch, edition: Edition, own_leg: Int? = none) {
+  legs = edition.course.legs()
+
   <Lane>
     view label() { <strong>"{edition.year}"</strong> }
-    for leg in edition.course.legs() {
+    for leg in legs {
       <Mark
         whole={whole}
         at={leg.road}
@@ -73,7 +76,60 @@ pub view LegsLane(whole: Stretch, edition: Edition, own_leg: Int? = none) {
       </Mark>
     }
   </Lane>
+  <DetourLane
+    whole={whole}
+    marks={legs.flat_map(leg => leg.detours.map(detour => DetourMark {
+      name: detour.name,
+      at: detour.bypassed(),
+      label: "{edition.year}, {detour.name}: {detour.in_words()}",
+      href: "/course/{edition.year}/legs/{leg.number}",
+    }))}
+  />
 }
+
+// The detours on a chart of one leg. Their marks link to their rows, if there are any.
+pub view LegDetours(whole: Stretch, leg: Leg, has_rows: Bool = false) {
+  <DetourLane
+    whole={whole}
+    marks={leg.ruler().detours().map(((detour, at)) => DetourMark {
+      name: detour.name,
+      at,
+      label: "Detour, {span(at)}: {detour.name}",
+      href: if has_rows { some("#detour-{at.from.units}") } else { none },
+    })}
+  />
+}
+
+data DetourMark { name: Text, at: Stretch, label: Text, href: Href? }
+
+// A name is often wider than its mark, so it may spread halfway to the next on either side.
+view DetourLane(whole: Stretch, marks: [DetourMark]) {
+  if marks.is_empty() { return }
+  <Lane>
+    view label() {
+      <Icon name={icons.signpost}/>
+      <span class="wide-only">"Detours"</span>
+    }
+    for i, it in marks key it.at.from.units {
+      from = if i == 0 { whole.from } else { halfway(marks[i - 1].at.to, it.at.from) }
+      to = if marks.get(i + 1) is some(next) { halfway(it.at.to, next.at.from) } else { whole.to }
+      middle = halfway(it.at.from, it.at.to)
+      <span
+        class="detour-name"
+        aria-hidden="true"
+        style.left="{percent(from - whole.from, whole)}%"
+        style.width="{percent(to - from, whole)}%"
+      >
+        <i style.flex-grow="{(middle - from).units}"></i>
+        <strong>{it.name}</strong>
+        <i style.flex-grow="{(to - middle).units}"></i>
+      </span>
+      <Mark whole={whole} at={it.at} label={it.label} href={it.href} class="detour"/>
+    }
+  </Lane>
+}
+
+fn halfway(from: Km, to: Km) -> Km { from + Km.units((to - from).units / 2) }
 
 // A lane for each kind of note that's among `pins`.
 pub view KindLanes(pins: [Pin], mark: view(Pin)) {
@@ -138,6 +194,7 @@ pub view LegChart(briefing: Briefing) {
   whole = Stretch { from: 0, to: briefing.leg.length() }
 
   <Chart whole={whole} label="The leg at a glance" unit="Leg km">
+    <LegDetours whole={whole} leg={briefing.leg} has_rows={true}/>
     <LegNotes whole={whole} briefing={briefing} has_rows={true}/>
     <GapLane>
       for gap in briefing.gaps key gap.from.units {

@@ -46,6 +46,7 @@ li:last-child .body { padding-bottom: 0; border-color: transparent }
 .details { --gap: 0.25rem 0.75rem }
 
 .handover .body::before { border-radius: 2px; background: var(--foreground); rotate: 45deg }
+.junction .body::before { border: 3px solid var(--detour); border-radius: 2px; background: var(--background); rotate: 45deg }
 
 .gap .distance { color: var(--muted-foreground); font-weight: 400 }
 .gap .body { border-left-style: dotted }

@@ -1,7 +1,7 @@
-// A leg's notes and gaps, in the order that its runner will meet them.
+// A leg's notes, gaps and detours, in the order that its runner will meet them.
 import ../../share/briefing { Briefing, Entry }
 import ../../share/course { whole_road }
-import ../../share/detour { names_of }
+import ../../share/detour { Detour, names_of }
 import ../../share/place { Place }
 import ../../share/road { Km, Stretch, km, span }
 import ../../share/route { Route, Ruler }
@@ -14,11 +14,17 @@ import ./pace { Pace }
 import ./road_chart { row_id }
 
 // A note has a step for each of its parts. It goes by positions, so it isn't copied for each.
-type Subject = note(entry: Int, part: Int) | gap
+type Subject = note(entry: Int, part: Int) | gap | leaves(Detour) | rejoins(Detour)
 data Step { key id: Text, at: Stretch, subject: Subject }
 
 fn steps(briefing: Briefing) -> List<Step> {
   var all = List<Step>()
+  for (detour, at) in briefing.leg.ruler().detours() {
+    (begins, ends) = (Stretch { ..at, to: at.from }, Stretch { ..at, from: at.to })
+    all.push(Step { id: "leaves-{at.from.units}", at: begins, subject: :leaves(detour) })
+    all.push(Step { id: "rejoins-{at.to.units}", at: ends, subject: :rejoins(detour) })
+  }
+
   for i, entry in briefing.entries {
     for part, at in entry.parts {
       all.push(Step { id: row_id(entry.note.id, part), at, subject: :note(i, part) })
@@ -75,6 +81,18 @@ pub view Timeline(page: LegPage, pace: Pace?) {
         }
         :gap => <Row pace={pace} at={step.at} id="gap-{step.at.from.units}" class="gap">
           <GapText at={step.at} page={page}/>
+        </Row>
+        :leaves(detour) => <Row
+          pace={pace}
+          at={step.at}
+          id="detour-{step.at.from.units}"
+          class="junction"
+        >
+          <strong>"{detour.name} begins"</strong>
+          <small class="muted">"This detour is {km(detour.length)} long."</small>
+        </Row>
+        :rejoins(detour) => <Row pace={pace} at={step.at} class="junction">
+          <strong>"{detour.name} ends"</strong>
         </Row>
       }
     }

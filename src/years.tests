@@ -205,7 +205,7 @@ test "a new year starts from the last one, and the years are drawn on one road"
   })
 }
 
-fn warnings(tab: BrowserTab) -> List<Text> { tab.texts(css("form .alert.warning")) }
+pub fn warnings(tab: BrowserTab) -> List<Text> { tab.texts(css("form .alert.warning")) }
 
 test "the form for a new year says when it will replace this year" with scenarios, test_tabs {
   play(() => {

@@ -1,18 +1,23 @@
-// The coach's forms for entering a year's handovers, and for moving them.
+// The coach's forms for entering a year's handovers and detours, and for moving them.
 import calls
 import drafts
 import editing { Draft }
 import icons { Icon }
 import router
 import time
-import ../../share/course { Course, Leg, Point, Year, first_out_of_order, max_detours, max_legs }
+import ../../share/course {
+  Course, DetourRow, Leg, Point, Year, first_out_of_order, max_detours, max_legs,
+}
+import ../../share/detour { Detour }
 import ../../share/lineup { Slot }
-import ../../share/road { km, span }
+import ../../share/road { Stretch, km, span }
+import ../../share/route { Route }
 import ../../share/typed_course { TypedCourse }
 import ../../src/account
 import ../../src/lineups
 import ../../src/people { Person }
 import ../../src/years { Edition }
+import ./detour_fields { DetourFields, measured }
 import ./layout { Shell }
 
 view NewYear() at "/years/new" in Shell {
@@ -24,26 +29,26 @@ view NewYear() at "/years/new" in Shell {
     <h1>"Add a year"</h1>
     <p>
       if @editions.first() is some(last) {
-        "These are {last.year}'s points, so change just the ones that differ. "
+        "These are {last.year}'s points and detours, so change just the ones that differ. "
       }
       "Add earlier years too, so that alumni can write about the legs that they ran."
     </p>
   </hgroup>
-  if @me.is_coach { <NewYearForm key={1} last={@editions.first()}/> } else { <OnlyCoaches/> }
+  if @me.is_coach { <NewYearForm key={1} editions={@editions}/> } else { <OnlyCoaches/> }
 }
 
 // The year is in the draft too, so that points which are brought back keep theirs.
-data Plan { year: Year, points: List<Point> }
+data Plan { year: Year, points: List<Point>, detours: List<DetourRow> }
 
-view NewYearForm(last: Edition?) {
-  var suggested = year_to_plan(last, time.date(Clock.now()).year)
+view NewYearForm(editions: [Edition]) {
+  var suggested = year_to_plan(editions.first(), time.date(Clock.now()).year)
   var draft = Draft<Plan>.blank().preset((edit plan) => {
     plan.year.set(@suggested)
-    start_from(edit plan.points, last)
+    start_from(edit plan, editions.first())
   })
 
   fn add(plan: Plan) -> Year {
-    await Server.years.add(plan.year, plan.points)
+    await Server.years.add(plan.year, plan.points, plan.detours)
     plan.year
   }
 
@@ -60,8 +65,11 @@ view NewYearForm(last: Edition?) {
     <div class="year">
       <label>"Year" <input inputmode="numeric" value={edit @draft.year} required/></label>
     </div>
-    <PointFields points={edit @draft.points}/>
-    if last is some(newest) and @draft.year.value() is some(year) and year > newest.year {
+    <PointFields points={edit @draft.points} detours={measured(@draft.detours)}/>
+    <DetourFields rows={edit @draft.detours} other_years={editions}/>
+    if editions.first() is some(newest)
+        and @draft.year.value() is some(year)
+        and year > newest.year {
       <p class="alert warning" role="alert">
         "{year} will become this year. Members can then change their own place in the {newest.year} lineup."
       </p>
@@ -82,27 +90,34 @@ view NewYearForm(last: Edition?) {
   </form>
 }
 
-fn year_to_plan(last: Edition?, calendar_year: Int) -> Int {
+fn year_to_plan(last: read Edition?, calendar_year: Int) -> Int {
   if last?.year == calendar_year { calendar_year + 1 } else { calendar_year }
 }
 
-fn start_from(edit points: Draft<List<Point>>, last: Edition?) {
-  if last is some(edition) { return points.set(edition.course.points) }
-  for id in 0..2 { points.add().id.set(id) }
-  points[0].km.set(0)
+fn start_from(edit plan: Draft<Plan>, last: read Edition?) {
+  if last is some(edition) {
+    plan.points.set(edition.course.points)
+    plan.detours.set(edition.course.detours)
+    return
+  }
+
+  for id in 0..2 { plan.points.add().id.set(id) }
+  plan.points[0].km.set(0)
 }
 
 view MoveHandovers(year: Int) at "/years/{year}/edit" in Shell {
   live me = await Server.account.me()
   live edition = await Server.years.one(year)
+  live editions = await Server.years.list()
+  live other_years = @editions.filter(it => it.year != year)
   live lineup = await Server.lineups.of_year(year)
   live everyone = await Server.people.list()
   live decision = calls.deciding_on(@lineup)
   var draft = Draft.of(TypedCourse(@edition.course))
 
-  <title>"The {year} handovers"</title>
+  <title>"The {year} handovers and detours"</title>
   <hgroup>
-    <h1>"The {year} handovers"</h1>
+    <h1>"The {year} handovers and detours"</h1>
     <p>"Every note keeps its place on the road, and the briefings are measured again."</p>
   </hgroup>
   if @me.is_coach {
@@ -115,7 +130,8 @@ view MoveHandovers(year: Int) at "/years/{year}/edit" in Shell {
         router.push("/course/{year}")
       }
     >
-      <PointFields points={edit @draft.points}/>
+      <PointFields points={edit @draft.points} detours={measured(@draft.detours)}/>
+      <DetourFields rows={edit @draft.detours} other_years={@other_years}/>
       if typed_course(@draft) is some(typed) {
         <MovedRunners saved={@edition.course} typed={typed} lineup={@lineup} everyone={@everyone}/>
       }
@@ -155,7 +171,7 @@ fn typed_course(draft: Draft<TypedCourse>) -> Course? {
 view MovedRunners(saved: Course, typed: Course, lineup: [Slot], everyone: [Person]) {
   for slot in lineup {
     (some(was), some(now)) = (saved.leg(slot.leg), typed.leg(slot.leg)) else continue
-    if was.road.overlaps(now.road) { continue }
+    if not was.ruler().shared_with(now.route()).is_empty() { continue }
     runner = everyone.first_where(person => slot.runner_id == person.id) else continue
     <p class="alert warning" role="alert">
       "{runner.name} keeps leg {slot.leg}, but goes from {in_full(was)} to {in_full(now)}, which share no road. Check the lineup afterwards."
@@ -163,7 +179,10 @@ view MovedRunners(saved: Course, typed: Course, lineup: [Slot], everyone: [Perso
   }
 }
 
-fn in_full(leg: Leg) -> Text { "“{leg.ends()}” ({span(leg.road)})" }
+fn in_full(leg: Leg) -> Text {
+  detours = leg.detours.map(detour => ", with {detour.name}, {detour.in_words()}")
+  "“{leg.ends()}” ({span(leg.road)}{detours.join("")})"
+}
 
 view CutRunners(cut: [Slot], everyone: [Person]) {
   for slot in cut {
@@ -176,7 +195,7 @@ view CutRunners(cut: [Slot], everyone: [Person]) {
 
 view OnlyCoaches() { <p class="alert">"Only a coach can change the course."</p> }
 
-view PointFields(edit points: Draft<List<Point>>) {
+view PointFields(edit points: Draft<List<Point>>, detours: [Detour]) {
   fn split_after(index: Int) {
     var added = Draft<Point>.blank()
     added.id.set(Random.below(1 << 50))
@@ -184,7 +203,7 @@ view PointFields(edit points: Draft<List<Point>>) {
   }
 
   <p class="muted">
-    "Measure every year from the same km 0, such as the first year's start line. If the start has moved, give its own distance from there, with a minus if it's further back."
+    "Measure every year from the same km 0, such as the first year's start line. If the start has moved, give its own distance from there, with a minus if it's further back. Measure along the main road, and leave out any detours."
   </p>
   <ol>
     for i, point in @points {
@@ -220,7 +239,9 @@ view PointFields(edit points: Draft<List<Point>>) {
         </div>
         if not is_finish {
           <div class="between">
-            <span class="leg-length">"Leg {i + 1}{length_between(point, @points[i + 1])}"</span>
+            <span class="leg-length">
+              "Leg {i + 1}{length_between(point, @points[i + 1], detours)}"
+            </span>
             if @points.size <= max_legs {
               <button
                 type="button"
@@ -238,8 +259,17 @@ view PointFields(edit points: Draft<List<Point>>) {
   </ol>
 }
 
-// This is empty until both points have distances that are in order.
-fn length_between(start: Draft<Point>, finish: Draft<Point>) -> Text {
+// This is empty until both points have distances that are in order, and the leg's detours fit.
+fn length_between(start: Draft<Point>, finish: Draft<Point>, typed: [Detour]) -> Text {
   (some(from), some(to)) = (start.km.value(), finish.km.value()) else return ""
-  if from < to { " · {km(to - from)}" } else { "" }
+  if to <= from { return "" }
+  road = Stretch { from, to }
+  detours = typed.filter(it => it.bypassed().overlaps(road)).sorted_by(it => it.leaves)
+  var reached = from
+  for detour in detours {
+    if detour.leaves < reached or to < detour.rejoins { return "" }
+    reached = detour.rejoins
+  }
+
+  " · {km(Route { road, detours }.length())}"
 }

@@ -6,6 +6,7 @@ import router
 import text_search
 import widgets/combobox { Option }
 import ../../share/course { Leg }
+import ../../share/detour { names_of }
 import ../../share/lineup { Picks }
 import ../../share/road { km }
 import ../../src/lineups
@@ -102,7 +103,10 @@ view RunnerField(leg: Leg, team: List<Option>, edit runner_id: Draft<Text?>) {
       options={team.filter(option => text_search.contains(option.label, @search))}
       on.search={@search = value}
     />
-    <small class="muted">"{leg.ends()} · {km(leg.length())}"</small>
+    <small class="muted">
+      "{leg.ends()} · {km(leg.length())}"
+      if not leg.detours.is_empty() { " · by {names_of(leg.detours)}" }
+    </small>
   </div>
 }
 

@@ -29,6 +29,8 @@ pub data Place { is_spot: Bool, pieces: List<Piece> }
 // The detours that it's on.
 pub fn Place.detours(self) -> List<Detour> { @pieces.filter_map(piece => piece.detour) }
 
+pub fn Place.has_main_road(self) -> Bool { @pieces.any(piece => piece.detour is none) }
+
 pub fn Place.on_road(self) -> Stretch {
   Stretch { from: @pieces[0].on_road().from, to: @pieces[@pieces.size - 1].on_road().to }
 }
@@ -46,9 +48,5 @@ pub fn Place.in_words(self) -> Text {
 pub fn Place.on_detours(self) -> Text {
   detours = @detours()
   if detours.is_empty() { return "" }
-  if detours.size < @pieces.size {
-    ", partly on {names_of(detours)}"
-  } else {
-    ", on {names_of(detours)}"
-  }
+  if @has_main_road() { ", partly on {names_of(detours)}" } else { ", on {names_of(detours)}" }
 }

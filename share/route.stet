@@ -25,10 +25,15 @@ pub fn Route.avoids_some_of(self, place: Place) -> Bool {
   })
 }
 
-// One piece of a route, which begins `start` into it.
-data Section { piece: Piece, start: Km }
+// One piece of a route. `at` is measured from the route's start.
+data Section { piece: Piece, at: Stretch }
 
-fn Section.at(self) -> Stretch { Stretch { from: @start, to: @start + @piece.along.length() } }
+fn Section.new(detour: Detour?, from: Km, to: Km, start: Km) -> Section {
+  Section {
+    piece: Piece { detour, along: Stretch { from, to } },
+    at: Stretch { from: start, to: start + (to - from) },
+  }
+}
 
 // A spot at a junction belongs to the main road, so that it's on both routes.
 fn Section.clip(self, along: Stretch) -> Stretch? {
@@ -40,13 +45,15 @@ fn Section.clip(self, along: Stretch) -> Stretch? {
 }
 
 fn Section.piece_at(self, at: Stretch) -> Piece? {
-  along = try @clip(at.measured_from(@start - @piece.along.from))
+  if at.to < @at.from or @at.to < at.from { return none }
+  along = try @clip(at.measured_from(@at.from - @piece.along.from))
   Piece { detour: @piece.detour, along }
 }
 
 fn Section.part_of(self, piece: Piece) -> Stretch? {
+  if piece.along.to < @piece.along.from or @piece.along.to < piece.along.from { return none }
   if not piece.is_on_same_road(@piece) { return none }
-  (try @clip(piece.along)).measured_from(@piece.along.from - @start)
+  (try @clip(piece.along)).measured_from(@piece.along.from - @at.from)
 }
 
 // A route that's been laid out for measuring. Main road and detours take turns, so where two
@@ -56,20 +63,15 @@ pub type Ruler { pub readonly route: Route, sections: List<Section> }
 pub fn Ruler.new(route: Route) -> Ruler {
   var sections = List<Section>(), km = route.road.from, run: Km = 0
   for detour in route.detours {
-    sections.push(main_road(km, detour.leaves, run))
+    sections.push(Section(none, km, detour.leaves, run))
     run += detour.leaves - km
-    along = Stretch { from: 0, to: detour.length }
-    sections.push(Section { piece: Piece { detour, along }, start: run })
+    sections.push(Section(detour, 0, detour.length, run))
     run += detour.length
     km = detour.rejoins
   }
 
-  sections.push(main_road(km, route.road.to, run))
+  sections.push(Section(none, km, route.road.to, run))
   Ruler { route, sections }
-}
-
-fn main_road(from: Km, to: Km, start: Km) -> Section {
-  Section { piece: Piece { detour: none, along: Stretch { from, to } }, start }
 }
 
 // The road that's covered between two distances from the route's start.
@@ -102,5 +104,5 @@ pub fn Ruler.shared_with(self, other: Route) -> List<Stretch> {
 
 // Each detour, with where it begins and ends as measured from the route's start.
 pub fn Ruler.detours(self) -> List<(Detour, Stretch)> {
-  @sections.filter_map(section => section.piece.detour.map(detour => (detour, section.at())))
+  @sections.filter_map(section => section.piece.detour.map(detour => (detour, section.at)))
 }

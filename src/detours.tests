@@ -167,7 +167,7 @@ test "what's on another route is left out of how far a note goes beyond a leg"
     tab.click("Leg 2 →")
     expect entries(tab) == [
       "0.0–0.5 km Wind Wind Aiko · 2026, leg 1 Begins 0.5 km before this leg Partly on another route",
-      "0.0–4.2 km Surface Rough Chie · 2027, leg 1 On Bypass Begins 0.5 km before this leg Goes on 0.3 km past this leg",
+      "0.0–4.2 km Surface Rough Chie · 2027, leg 1 Partly on Bypass Begins 0.5 km before this leg Goes on 0.3 km past this leg",
       "3.7–4.2 km Wind Wind Aiko · 2026, leg 1 Goes on 0.5 km past this leg Partly on another route",
     ]
 

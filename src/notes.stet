@@ -25,7 +25,7 @@ pub data NoteDetail {
   may_remove: Bool,
 }
 
-pub fn shown(db: State, id: Str, saved: SavedNote) -> Note {
+pub fn shown(db: State, id: Str, take saved: SavedNote) -> Note {
   claim is_place_of(db, saved, result.place)
 
   (year, leg) = db.versions.read(saved.version_id, it => (it.year, it.course.leg(saved.leg)))

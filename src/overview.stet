@@ -62,7 +62,9 @@ export query of_year(user: User, db: State, year: Int?) -> Overview? {
 fn notes_in_use(db: State) -> List<Note> {
   claim are_all_in_use(db, result)
 
-  access.all_notes(db).filter(note => not note.is_retired)
+  var notes = access.all_notes(db)
+  notes.retain(note => not note.is_retired)
+  notes
 }
 
 fn summaries(db: State, edition: Edition, notes: [Note]) -> List<LegSummary> {

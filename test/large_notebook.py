@@ -5,43 +5,11 @@ It then checks that the newest year's briefings come quickly, and that they lose
 It invites a runner for every leg. Last, it opens the page in Chromium, and reads back what each
 screen shows.
 """
-import http.cookiejar
-import json
-import os
-import shutil
-import subprocess
-import tempfile
-import time
-import urllib.request
 from concurrent.futures import ThreadPoolExecutor
-from contextlib import contextmanager
-from decimal import Decimal
 
-from chromium import Tab
+from served import call, in_chromium, serving, texts, timed, visit
 
-URL = os.environ["URL"].rstrip("/")
-EMAIL, PASSWORD = "coach@example.com", "a-password"
 YEARS, LEGS, NOTE_KM = range(1990, 2020), 100, 4
-cookies = http.cookiejar.CookieJar()
-browser = urllib.request.build_opener(
-    urllib.request.ProxyHandler({}), urllib.request.HTTPCookieProcessor(cookies)
-)
-
-
-def call(name, /, **arguments):
-    headers = {"content-type": "application/json", "origin": URL}
-    body = json.dumps(arguments, default=float).encode()
-    request = urllib.request.Request(f"{URL}/_calls/{name}", body, headers)
-    return json.loads(browser.open(request, timeout=30).read() or "null", parse_float=Decimal)
-
-
-def wait_for_server():
-    for _ in range(300):
-        try:
-            return browser.open(f"{URL}/healthz")
-        except OSError:
-            time.sleep(0.1)
-    raise SystemExit("The server didn't start.")
 
 
 def points_for(year):
@@ -63,16 +31,7 @@ def write_on_every_leg(edition):
         call("notes/add", version_id=edition["version_id"], leg=leg, writing=writing)
 
 
-@contextmanager
-def timed(what):
-    began = time.monotonic()
-    yield
-    print(f"{what} took {time.monotonic() - began:.2f} s.")
-
-
 def check_server():
-    wait_for_server()
-    call("account/sign_in", email=EMAIL, password=PASSWORD)
     for year in YEARS:
         call("years/add", year=year, points=points_for(year))
     with ThreadPoolExecutor(8) as pool:
@@ -84,7 +43,7 @@ def check_server():
         pages = [call("briefings/for_leg", year=YEARS[-1], number=i + 1) for i in range(LEGS)]
     entries = [page["briefing"]["entries"] for page in pages]
     assert [leg["outline"]["note_count"] for leg in legs] == [len(on_leg) for on_leg in entries]
-    parts = [entry["at"] for on_leg in entries for entry in on_leg]
+    parts = [at for on_leg in entries for entry in on_leg for at in entry["parts"]]
     assert len(parts) > len(YEARS) * LEGS, "some notes should span a handover"
     assert sum(at["to"] - at["from"] for at in parts) == len(YEARS) * LEGS * NOTE_KM
 
@@ -103,61 +62,39 @@ def fill_lineup():
     assert call("lineups/of_year", year=YEARS[-1]) == slots
 
 
-def texts(selector):
-    return f"[...document.querySelectorAll('{selector}')].map(it => it.textContent)"
-
-
 def check_page(tab):
-    for cookie in cookies:
-        tab.send("Network.setCookie", name=cookie.name, value=cookie.value, url=URL)
     version_id, stats = call("years/list")[0]["version_id"], texts(".stats dd")
 
-    def visit(path, script, expected):
-        with timed(f"The screen at {path}"):
-            tab.send("Page.navigate", url=URL + path)
-            tab.wait_for(script, expected)
-
     # Nobody has described road km 0 to 1, 5 to 11, or 1,002.25 to 1,010.
-    visit("/", stats, ["1010.0 km", "100", "3000", "14.75 km"])
+    visit(tab, "/", stats, ["1010.0 km", "100", "3000", "14.75 km"])
     with timed("Showing a note that was saved elsewhere"):
         writing = {"kind": "climb", "from": 0, "to": 1, "text": "Hill"}
         note_id = call("notes/add", version_id=version_id, leg=1, writing=writing)
         tab.wait_for(stats, ["1010.0 km", "100", "3001", "13.75 km"])
 
     # Leg 2 has 20 years' notes on leg 2, and 25 years' notes on leg 3.
-    visit(f"/course/{YEARS[-1]}/legs/2", texts(".entry") + ".length", 45)
-    visit(f"/write/{version_id}/2", texts(".mark.kind-wind") + ".length", 45)
+    visit(tab, f"/course/{YEARS[-1]}/legs/2", texts(".entry") + ".length", 45)
+    visit(tab, f"/write/{version_id}/2", texts(".mark.kind-wind") + ".length", 45)
     for path in ["/years", f"/notes/{note_id}"]:
-        visit(path, texts(".mark.leg") + ".length", len(YEARS) * LEGS)
+        visit(tab, path, texts(".mark.leg") + ".length", len(YEARS) * LEGS)
 
     rows = texts("tbody .row-link")
-    visit("/notes", rows + "[0]", "Hill")
+    visit(tab, "/notes", rows + "[0]", "Hill")
     with timed("Finding the last note"):
         wanted = text_for(YEARS[-1], LEGS)
         tab.evaluate("document.querySelector('input[type=search]').focus()")
         tab.send("Input.insertText", text=wanted[-1])
         tab.wait_for(rows, [wanted])
 
-    visit(f"/course/{YEARS[-1]}/lineup", texts(".tiles label") + ".length", LEGS)
-    visit(f"/years/{YEARS[-1]}/edit", texts(".leg-length") + ".length", LEGS)
+    visit(tab, f"/course/{YEARS[-1]}/lineup", texts(".tiles label") + ".length", LEGS)
+    visit(tab, f"/years/{YEARS[-1]}/edit", texts(".leg-length") + ".length", LEGS)
     with timed("Naming everyone whom a move displaces"):
         tab.evaluate("document.querySelector('[aria-label=\"Remove Start\"]').click()")
         tab.wait_for(texts("form .alert.warning") + ".length", LEGS)
 
 
-with tempfile.TemporaryDirectory(ignore_cleanup_errors=True) as folder:
-    settings = {"DATA": f"{folder}/data", "ADMIN_EMAIL": EMAIL, "ADMIN_PASSWORD": PASSWORD}
-    settings["SMTP"] = "log"
-    server = subprocess.Popen([os.environ["PROGRAM"]], env=os.environ | settings)
-    try:
+if __name__ == "__main__":
+    with serving():
         check_server()
         fill_lineup()
-        if program := os.environ.get("CHROME_PATH") or shutil.which("chromium"):
-            with Tab(program, f"{folder}/profile") as tab:
-                check_page(tab)
-        else:
-            with open(os.environ["SKIP_FILE"], "w") as reason:
-                reason.write("The server passed, but there's no Chromium to open the page in.")
-    finally:
-        server.terminate()
-        server.wait()
+        in_chromium(check_page)

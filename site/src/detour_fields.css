@@ -8,7 +8,7 @@
 .detour > button { margin-top: 1.5rem }
 
 .offers { max-height: 20rem; overflow-y: auto }
-.offers:empty { display: none }
+.offers small { white-space: normal }
 
 @media (width < 48rem) {
   .detour { grid-template-columns: minmax(0, 1fr) 2.25rem }

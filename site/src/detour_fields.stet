@@ -9,6 +9,7 @@ import ../../src/years { Edition }
 pub view DetourFields(edit rows: Draft<List<DetourRow>>, other_years: [Edition]) {
   live offers = offers_from(other_years)
   live taken = Set.of(measured(@rows).map(detour => detour.distances()))
+  live untaken = @offers.filter(offer => not @taken.has(offer.detour.distances()))
 
   fn add(offered: Detour?) {
     var added = Draft<DetourRow>.blank()
@@ -73,15 +74,17 @@ pub view DetourFields(edit rows: Draft<List<DetourRow>>, other_years: [Edition])
     </fieldset>
   }
   if @rows.size < max_detours {
-    <ul class="list offers">
-      for i, offer in @offers key i {
-        if @taken.has(offer.detour.distances()) { continue }
-        <OfferRow offer={offer} on.take={add(offer.detour)}/>
-      }
-    </ul>
     <div>
       <button type="button" on.click={add(none)}><Icon name={icons.plus}/>"Add a detour"</button>
     </div>
+    if not @untaken.is_empty() {
+      <h3>"Other years' detours"</h3>
+      <ul class="list offers">
+        for offer in @untaken key offer.detour.in_words() {
+          <OfferRow offer={offer} on.take={add(offer.detour)}/>
+        }
+      </ul>
+    }
   }
 }
 

@@ -116,7 +116,7 @@ view Row(pace: Pace?, at: Stretch, children: view(), ...li) {
 
 view EntryText(entry: Entry, part: Int, around: Surroundings) {
   note = entry.note
-  detours = around.leg.place_at(entry.parts[part]).detours()
+  here = around.leg.place_at(entry.parts[part])
 
   <KindLabel kind={note.kind}/>
   <p class="note-text">{note.text}</p>
@@ -124,7 +124,12 @@ view EntryText(entry: Entry, part: Int, around: Surroundings) {
     <small>
       <a class="muted" href="/notes/{note.id}">"{note.author} · {note.year}, leg {note.leg}"</a>
     </small>
-    if not detours.is_empty() { <span class="badge">"On {names_of(detours)}"</span> }
+    if not here.detours().is_empty() {
+      <span class="badge">
+        if here.has_main_road() { "Partly on " } else { "On " }
+        {names_of(here.detours())}
+      </span>
+    }
     if part == 0 {
       before = length_on(around.before, note.place)
       if before > 0 {

@@ -33,9 +33,38 @@ pub fn Stretch.measured_from(self, start: Km) -> Stretch {
 
 // Makes one of any stretches that meet or overlap. They have to be in the order that they begin.
 pub fn joined(stretches: [Stretch]) -> List<Stretch> {
+  proved require every i in 0..stretches.size {
+    every earlier in 0..i { stretches[earlier].from <= stretches[i].from }
+  }
+
+  claim every i in 1..result.size { result[i - 1].to < result[i].from }
+  claim every it in result { has_ends_among(it, stretches) }
+  claim every it in stretches {
+    result.any(whole => whole.from <= it.from and it.to <= whole.to)
+  }
+
+  claim every metre: Km {
+    if result.any(it => it.covers(metre)) { stretches.any(it => it.covers(metre)) }
+  }
+
   var open = stretches.first() else return []
   var found = List<Stretch>()
-  for next in stretches {
+  for done, next in stretches {
+    invariant every i in 1..found.size { found[i - 1].to < found[i].from }
+    invariant every it in found { it.to < open.from and has_ends_among(it, stretches) }
+    invariant has_ends_among(open, stretches)
+    invariant every later in stretches[done..] { open.from <= later.from }
+    invariant every it in stretches[..done] {
+      (open.from <= it.from and it.to <= open.to)
+        or found.any(whole => whole.from <= it.from and it.to <= whole.to)
+    }
+
+    invariant every metre: Km {
+      if open.covers(metre) or found.any(it => it.covers(metre)) {
+        stretches.any(it => it.covers(metre))
+      }
+    }
+
     if next.from > open.to {
       found.push(open)
       open = next
@@ -46,6 +75,12 @@ pub fn joined(stretches: [Stretch]) -> List<Stretch> {
 
   found.push(open)
   found
+}
+
+// It begins with all of one of the parts, and ends where one does.
+spec fn has_ends_among(whole: Stretch, parts: [Stretch]) -> Bool {
+  parts.any(it => it.from == whole.from and it.to <= whole.to)
+    and parts.any(it => it.to == whole.to)
 }
 
 // As in "3.0" or "21.097". It drops only zeros, so the figures on a screen add up.

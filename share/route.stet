@@ -1,7 +1,10 @@
 // Converts between places and the distances that a runner's watch shows on one route.
 import ./detour { Detour }
 import ./place { Piece, Place }
-import ./position { are_parts_of, is_place_between, length_of }
+import ./position {
+  Position, are_parts_of, is_at, is_between, is_in_piece, is_place_between, is_within, length_of,
+  passes, position, road_of,
+}
 import ./road { Km, Stretch, joined }
 
 // The way from one end of `road` to the other. The detours are within it, and in order.
@@ -26,7 +29,8 @@ pub fn Route.avoids_some_of(self, place: Place) -> Bool {
 }
 
 // One piece of a route. `at` is measured from the route's start.
-data Section { piece: Piece, at: Stretch }
+type Section { piece: Piece, at: Stretch }
+  claim @at.to - @at.from == @piece.along.to - @piece.along.from
 
 fn Section.new(detour: Detour?, from: Km, to: Km, start: Km) -> Section {
   Section {
@@ -45,12 +49,27 @@ fn Section.clip(self, along: Stretch) -> Stretch? {
 }
 
 fn Section.piece_at(self, at: Stretch) -> Piece? {
+  claim if result is some(piece) { piece.along.is_spot() == at.is_spot() }
+  claim every run: Km {
+    (result is some(piece) and is_in_piece(piece, @position_at(run)))
+      == (is_between(at.from, at.to, run) and @has(run, at.is_spot()))
+  }
+
   if at.to < @at.from or @at.to < at.from { return none }
   along = try @clip(at.measured_from(@at.from - @piece.along.from))
   Piece { detour: @piece.detour, along }
 }
 
 fn Section.part_of(self, piece: Piece) -> Stretch? {
+  claim if result is some(part) {
+    @at.from <= part.from and part.to <= @at.to and part.is_spot() == piece.along.is_spot()
+  }
+
+  claim every run: Km {
+    (result is some(part) and is_between(part.from, part.to, run))
+      == (@has(run, piece.along.is_spot()) and is_in_piece(piece, @position_at(run)))
+  }
+
   if piece.along.to < @piece.along.from or @piece.along.to < piece.along.from { return none }
   if not piece.is_on_same_road(@piece) { return none }
   (try @clip(piece.along)).measured_from(@piece.along.from - @at.from)
@@ -59,10 +78,39 @@ fn Section.part_of(self, piece: Piece) -> Stretch? {
 // A route that's been laid out for measuring. Main road and detours take turns, so where two
 // detours meet, there's a section of main road with no length.
 pub type Ruler { pub readonly route: Route, sections: List<Section> }
+  claim every section in @sections { 0 <= section.at.from and section.at.to <= length_of(@route) }
+  claim every section in @sections { section.follows(@route) }
+  claim every run: Km {
+    every is_spot: Bool {
+      if is_within(@route, run, is_spot) { @sections.any(section => section.has(run, is_spot)) }
+    }
+  }
 
 pub fn Ruler.new(route: Route) -> Ruler {
   var sections = List<Section>(), km = route.road.from, run: Km = 0
-  for detour in route.detours {
+  for done, detour in route.detours {
+    invariant run
+      == km
+        - route.road.from
+        + route.detours[..done].sum(it => it.length - (it.rejoins - it.leaves))
+    invariant run >= 0
+      and every section in sections { 0 <= section.at.from and section.at.to <= run }
+    invariant every section in sections { section.follows(route) }
+    invariant every earlier: Km {
+      every is_spot: Bool {
+        if 0 <= earlier < run { sections.any(section => section.has(earlier, is_spot)) }
+      }
+    }
+
+    invariant every later: Km {
+      every is_spot: Bool {
+        if later >= run {
+          position(route.road.from, route.detours, later, is_spot)
+            == position(km, route.detours[done..], later - run, is_spot)
+        }
+      }
+    }
+
     sections.push(Section(none, km, detour.leaves, run))
     run += detour.leaves - km
     sections.push(Section(detour, 0, detour.length, run))
@@ -78,6 +126,18 @@ pub fn Ruler.new(route: Route) -> Ruler {
 pub fn Ruler.place_at(self, at: Stretch) -> Place {
   claim is_place_between(@route, at.from, at.to, result)
 
+  prove every section in @sections {
+    every it: Position {
+      if section.piece_at(at) is some(piece) and is_in_piece(piece, it) {
+        passes(@route, at.from, at.to, it)
+      }
+    }
+  } by {
+    run = it.km - section.piece.along.from + section.at.from
+    prove section.position_at(run) == it
+    prove is_between(at.from, at.to, run) and section.has(run, at.is_spot())
+  }
+
   Place { is_spot: at.is_spot(), pieces: @sections.filter_map(section => section.piece_at(at)) }
 }
 
@@ -87,8 +147,25 @@ pub fn Ruler.parts_of(self, place: Place) -> List<Stretch> {
   claim are_parts_of(@route, place, result)
 
   var parts = List<Stretch>()
-  for section in @sections {
-    for piece in place.pieces {
+  for done, section in @sections {
+    invariant every part in parts { fits(@route, place, part) }
+    invariant every run: Km {
+      if @sections[..done].any(it => it.has(run, place.is_spot)) and is_at(@route, run, place) {
+        parts.any(part => is_between(part.from, part.to, run))
+      }
+    }
+
+    spec before = parts
+    for tried, piece in place.pieces {
+      invariant every part in parts { fits(@route, place, part) }
+      invariant every part in before { parts.has(part) }
+      invariant every run: Km {
+        if section.has(run, place.is_spot)
+            and place.pieces[..tried].any(it => is_in_piece(it, section.position_at(run))) {
+          parts.any(part => is_between(part.from, part.to, run))
+        }
+      }
+
       if section.part_of(piece) is some(part) { parts.push(part) }
     }
   }
@@ -105,4 +182,36 @@ pub fn Ruler.shared_with(self, other: Route) -> List<Stretch> {
 // Each detour, with where it begins and ends as measured from the route's start.
 pub fn Ruler.detours(self) -> List<(Detour, Stretch)> {
   @sections.filter_map(section => section.piece.detour.map(detour => (detour, section.at)))
+}
+
+// ## What the proofs' steps mean
+
+spec fn Section.has(self, run: Km, is_spot: Bool) -> Bool {
+  if not is_spot { return @at.from <= run < @at.to }
+  if @piece.detour is none { @at.from <= run <= @at.to } else { @at.from < run < @at.to }
+}
+
+spec fn Section.position_at(self, run: Km) -> Position {
+  Position { detour: road_of(@piece.detour), km: @piece.along.from + run - @at.from }
+}
+
+// All along the section, it has the runner where they really are.
+spec fn Section.follows(self, route: Route) -> Bool {
+  every run: Km {
+    every is_spot: Bool {
+      if @has(run, is_spot) {
+        position(route.road.from, route.detours, run, is_spot) == @position_at(run)
+      }
+    }
+  }
+}
+
+// A runner is at the place all through this part of the route.
+spec fn fits(route: Route, place: Place, part: Stretch) -> Bool {
+  0 <= part.from
+    and part.to <= length_of(route)
+    and (part.from == part.to) == place.is_spot
+    and every run: Km {
+      if is_between(part.from, part.to, run) { is_at(route, run, place) }
+    }
 }

@@ -1,9 +1,9 @@
 // Turns notes on the road into one leg's briefing.
-import ./course { Course, Leg }
+import ./course { Leg }
 import ./gaps { gaps_between }
+import ./handovers  // so that its proof is checked
 import ./note { Note, Pin }
-import ./place { Place }
-import ./position { are_parts_of, is_at, is_on, length_of, route_between }
+import ./position { are_parts_of, is_on, length_of }
 import ./road { Km, Stretch }
 import ./route { Ruler }
 
@@ -56,8 +56,26 @@ pub fn brief(leg: Leg, notes: [Note]) -> Briefing {
 
   ruler = leg.ruler()
   entries = notes.filter_map(note => entry_for(ruler, note)).sorted_by(entry => entry.parts[0].from)
-  described = entries.flat_map(entry => entry.parts).sorted_by(part => part.from)
-  Briefing { leg, entries, gaps: gaps_between(described, leg.length()) }
+  prove every entry in entries { are_parts_of(leg.route(), entry.note.place, entry.parts) }
+
+  Briefing { leg, entries, gaps: gaps_around(entries, leg.length()) }
+}
+
+fn gaps_around(entries: [Entry], length: Km) -> List<Stretch> {
+  proved require every entry in entries {
+    every part in entry.parts { part.to <= length }
+  }
+
+  claim every gap in result { 0 <= gap.from < gap.to <= length }
+  claim every i in 1..result.size { result[i - 1].to <= result[i].from }
+  claim every metre: Km {
+    if 0 <= metre < length {
+      result.any(gap => gap.covers(metre))
+        != entries.any(entry => entry.parts.any(part => part.covers(metre)))
+    }
+  }
+
+  gaps_between(entries.flat_map(entry => entry.parts).sorted_by(part => part.from), length)
 }
 
 fn entry_for(ruler: Ruler, note: Note) -> Entry? {
@@ -69,25 +87,4 @@ fn entry_for(ruler: Ruler, note: Note) -> Entry? {
   if note.is_retired { return none }
   parts = ruler.parts_of(note.place)
   if parts.is_empty() { none } else { Entry { note, parts } }
-}
-
-// ## No distance is lost at a handover
-
-// However the course is divided, each metre of it is in one leg, since their lengths add up to its
-// own. That leg shows a note there exactly if the undivided course would.
-pub proof fn parts_add_up(course: Course, number: Int, place: Place, metre: Km) {
-  require 1 <= number < course.points.size
-
-  spec whole = route_between(course, 0, course.points.size - 1)
-  spec leg = route_between(course, number - 1, number)
-  claim run_in_first(course.points.size - 1, course) == length_of(whole)
-  claim if not place.is_spot and 0 <= metre < length_of(leg) {
-    is_at(leg, metre, place) == is_at(whole, run_in_first(number - 1, course) + metre, place)
-  }
-}
-
-// The total length of the course's first so many legs.
-spec fn run_in_first(legs: Int, course: Course) -> Km {
-  if not 1 <= legs < course.points.size { return 0 }
-  run_in_first(legs - 1, course) + length_of(route_between(course, legs - 1, legs))
 }

@@ -2,7 +2,7 @@
 // start, and calls none of the code that it judges.
 //
 // A distance stands for the spot that's there, or else for the metre that begins there.
-import ./course { Course }
+import ./course { Course, DetourRow }
 import ./detour { Detour }
 import ./place { Piece, Place }
 import ./road { Km, Stretch }
@@ -30,13 +30,19 @@ pub spec fn route_between(course: Course, first: Int, last: Int) -> Route {
   require 0 <= first <= last < course.points.size
 
   road = Stretch { from: course.points[first].km, to: course.points[last].km }
-  taken =
-    course.detours.filter(it => road.from <= it.detour.leaves and it.detour.rejoins <= road.to)
-  Route { road, detours: taken.map(it => it.detour) }
+  Route { road, detours: detours_between(course.detours, road.from, road.to) }
+}
+
+pub spec fn detours_between(rows: [DetourRow], from: Km, to: Km) -> List<Detour> {
+  rows.filter(row => from <= row.detour.leaves and row.detour.rejoins <= to).map(row => row.detour)
 }
 
 pub spec fn length_of(route: Route) -> Km {
-  route.road.to - route.road.from + route.detours.sum(it => it.length - (it.rejoins - it.leaves))
+  run_between(route.road.from, route.detours, route.road.to)
+}
+
+pub spec fn run_between(from: Km, detours: [Detour], to: Km) -> Km {
+  to - from + detours.sum(it => it.length - (it.rejoins - it.leaves))
 }
 
 // Whether this is the spot from `from` to `to`, or one of the stretch's metres.
@@ -77,6 +83,8 @@ pub spec fn is_at(route: Route, run: Km, place: Place) -> Bool {
 }
 
 pub spec fn is_on(route: Route, place: Place) -> Bool {
+  opaque
+
   any run: Km { is_at(route, run, place) }
 }
 

@@ -2,8 +2,8 @@
 import ./detour { Detour }
 import ./place { Piece, Place }
 import ./position {
-  Position, are_parts_of, is_at, is_between, is_in_piece, is_place_between, is_within, length_of,
-  passes, position, road_of,
+  Position, are_parts_of, is_at, is_between, is_in_piece, is_on, is_place_between, is_within,
+  length_of, passes, position, road_of,
 }
 import ./road { Km, Stretch, joined }
 
@@ -87,6 +87,8 @@ pub type Ruler { pub readonly route: Route, sections: List<Section> }
   }
 
 pub fn Ruler.new(route: Route) -> Ruler {
+  claim result.route == route
+
   var sections = List<Section>(), km = route.road.from, run: Km = 0
   for done, detour in route.detours {
     invariant run
@@ -145,6 +147,9 @@ pub fn Ruler.place_at(self, at: Stretch) -> Place {
 // either end is on it, so both runners see one at a handover. A stretch that only touches it isn't.
 pub fn Ruler.parts_of(self, place: Place) -> List<Stretch> {
   claim are_parts_of(@route, place, result)
+  claim result.is_empty() != is_on(@route, place) by {
+    if result.first() is some(part) { prove is_at(@route, part.from, place) }
+  }
 
   var parts = List<Stretch>()
   for done, section in @sections {

@@ -5,7 +5,9 @@ import ../share/course { Leg }
 import ../share/road { Stretch }
 import ./access
 import ./lineups { Run, Teammate }
-import ./meaning { has_each_once, has_notes_on, has_right_gaps, is_briefing_for, route_of }
+import ./meaning {
+  are_where_described, has_each_once, has_notes_on, has_right_gaps, is_briefing_for, route_of,
+}
 import ./state { State }
 import ./years { Edition }
 
@@ -84,7 +86,9 @@ fn from_all_notes(db: State, leg: Leg) -> Briefing {
   claim result.leg == leg and has_right_gaps(result)
   claim has_notes_on(db, leg.route(), result.entries)
 
-  briefing = brief(leg, access.all_notes(db))
+  notes = access.all_notes(db)
+  briefing = brief(leg, notes)
+  proof are_where_described(db, notes, leg.route())
   prove has_each_once(db, leg.route(), briefing.entries)
   briefing
 }

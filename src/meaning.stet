@@ -6,7 +6,8 @@ import ../share/lineup { Picks, Slot }
 import ../share/note { Note, Writing }
 import ../share/place { Place }
 import ../share/position {
-  are_parts_of, is_place_between, is_within, length_of, passes, position, route_between,
+  are_parts_of, is_at, is_on, is_place_between, is_within, length_of, passes, position,
+  route_between,
 }
 import ../share/road { Km, Stretch }
 import ../share/route { Route }
@@ -121,7 +122,26 @@ pub spec fn describes(db: State, saved: SavedNote, route: Route, run: Km) -> Boo
 }
 
 pub spec fn is_on_route(db: State, saved: SavedNote, route: Route) -> Bool {
+  opaque
+
   any run: Km { describes(db, saved, route, run) }
+}
+
+// So a place's parts on any route are just where its writer described the road.
+pub proof fn is_where_described(db: State, saved: SavedNote, place: Place, route: Route) {
+  require is_place_of(db, saved, place)
+  claim every run: Km { is_at(route, run, place) == describes(db, saved, route, run) }
+  claim is_on(route, place) == is_on_route(db, saved, route)
+}
+
+pub proof fn are_where_described(db: State, notes: [Note], route: Route) {
+  require every note in notes { is_as_saved(db, note) }
+  claim every note in notes {
+    db.notes.row(note.id) is some(saved)
+      and is_on(route, note.place) == is_on_route(db, saved, route)
+  } by {
+    if db.notes.row(note.id) is some(saved) { is_where_described(db, saved, note.place, route) }
+  }
 }
 
 pub spec fn is_as_saved(db: State, note: Note) -> Bool {

@@ -8,7 +8,8 @@ import ../share/route { Route, Ruler }
 import ./access
 import ./lineups { Teammate }
 import ./meaning {
-  has_each_once, has_notes_on, is_as_saved, is_briefing_for, is_on_route, is_place_of,
+  are_where_described, has_each_once, has_notes_on, is_as_saved, is_briefing_for, is_on_route,
+  is_place_of,
 }
 import ./state { SavedNote, State }
 import ./years { Edition }
@@ -44,6 +45,7 @@ export query of_year(user: User, db: State, year: Int?) -> Overview? {
   edition = access.edition(db, year else (try access.editions(db).first()).year)
   in_use = notes_in_use(db)
   ruler = Ruler(edition.course.route())
+  proof are_where_described(db, in_use, ruler.route)
   on_course = pins_on(ruler, in_use)
   prove has_pins_on(db, ruler.route, on_course)
 
@@ -79,6 +81,7 @@ fn summaries(db: State, edition: Edition, notes: [Note]) -> List<LegSummary> {
     invariant every i, it in found { is_outline_for(db, edition.version_id, i + 1, it.outline) }
 
     briefing = brief(leg, notes)
+    proof are_where_described(db, notes, leg.route())
     prove has_each_once(db, leg.route(), briefing.entries)
     prove has_notes_on(db, leg.route(), briefing.entries)
     prove is_briefing_for(db, edition.version_id, done + 1, briefing)
@@ -95,10 +98,23 @@ fn pins_on(ruler: Ruler, notes: [Note]) -> List<Pin> {
       == notes.count(note => note.id == id and is_on(ruler.route, note.place))
   }
 
-  notes.filter_map(note => {
-    parts = ruler.parts_of(note.place)
-    if parts.is_empty() { none } else { some(note.pin(parts)) }
-  })
+  claim every pin in result {
+    notes.any(
+      note => pin == note.pin(pin.parts) and are_parts_of(ruler.route, note.place, pin.parts)
+    )
+  }
+
+  notes.filter_map(note => pin_on(ruler, note))
+}
+
+fn pin_on(ruler: Ruler, note: Note) -> Pin? {
+  claim (result is none) != is_on(ruler.route, note.place)
+  claim if result is some(pin) {
+    pin == note.pin(pin.parts) and are_parts_of(ruler.route, note.place, pin.parts)
+  }
+
+  parts = ruler.parts_of(note.place)
+  if parts.is_empty() { none } else { note.pin(parts) }
 }
 
 fn strays_from(ruler: Ruler, notes: [Note]) -> List<Stray> {

@@ -1,7 +1,7 @@
 // Turns notes on the road into one leg's briefing.
 import ./course { Leg }
 import ./gaps { gaps_between }
-import ./handovers  // so that its proof is checked
+import ./leg_proofs  // so that its proofs are checked
 import ./note { Note, Pin }
 import ./position { are_parts_of, is_on, length_of }
 import ./road { Km, Stretch }

@@ -1,6 +1,6 @@
 import ./course { course_at, whole_road }
 import ./road { span }
-import ./route { Route }
+import ./route { Route, Sketch, parts_walked, walk }
 
 fn note_at(from: Km, to: Km, is_retired: Bool = false) -> Note {
   place = Ruler(Route { road: whole_road, detours: [] })
@@ -69,4 +69,44 @@ test "briefings agree with walking the road a metre at a time" (
   }
 
   expect on_road == 15
+}
+
+test "a briefing agrees with walking its route and each writer's" (
+  own: Sketch,
+  written: List<(Sketch?, u8, u8)>,
+) {
+  (route, steps) = (own.route(), walk(own.route()))
+  var notes = List<Note>(), expected = List<Entry>()
+  for i, (sketch, a, b) in written {
+    seen = sketch?.route() else route
+    ends = [Int(a), b].map(it => it % (seen.length().units + 1)).sorted()
+    place = Ruler(seen).place_at(Stretch { from: Km.units(ends[0]), to: Km.units(ends[1]) })
+    notes.push(Note { ..note_at(0, 0), id: "{i}", place })
+    parts = parts_walked(steps, walk(seen), ends[0], ends[1])
+    if not parts.is_empty() { expected.push(Entry { note: notes[i], parts }) }
+  }
+
+  // Only a note ends a gap, so one goes on through a junction.
+  parts = expected.flat_map(entry => entry.parts)
+  var gaps = List<Stretch>()
+  for metre in 0..steps.size / 2 {
+    var gap = Stretch { from: Km.units(metre), to: Km.units(metre + 1) }
+    if parts.any(part => part.from <= gap.from < part.to) { continue }
+    if gaps.last()?.to == gap.from and not parts.any(part => part.from == gap.from) {
+      gap = Stretch { ..gaps.pop() else never, to: gap.to }
+    }
+
+    gaps.push(gap)
+  }
+
+  leg = Leg {
+    number: 1,
+    start_name: "A",
+    finish_name: "B",
+    road: route.road,
+    detours: route.detours,
+  }
+
+  entries_in_order = expected.sorted_by(entry => entry.parts[0].from)
+  expect brief(leg, notes) == Briefing { leg, entries: entries_in_order, gaps }
 }

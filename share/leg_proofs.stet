@@ -1,8 +1,8 @@
-// Proves that no distance is lost at a handover. Only the first claims are for a reader.
+// Proofs about a course's legs. The two that are public are for a reader, and the rest are steps.
 import ./course { Course, DetourRow }
 import ./detour { Detour }
 import ./place { Place }
-import ./position { detours_between, is_at, length_of, position, route_between, run_between }
+import ./position { Position, detours_between, is_at, is_within, length_of, position, road_of, route_between, run_between }
 import ./road { Km }
 
 // However the course is divided, each metre of it is in one leg, since their lengths add up to its
@@ -27,6 +27,35 @@ pub proof fn parts_add_up(course: Course, number: Int, place: Place, metre: Km) 
   if 0 <= metre < length_of(leg) {
     passes_first(before.road.from, before.detours, before.road.to, onward.detours, metre)
     stays_in_first(leg.road.from, leg.detours, leg.road.to, after.detours, metre)
+  }
+}
+
+// A runner is never taken to be on road that their year bypasses, or on another year's detour. So
+// nobody is briefed on a bridge that they won't cross.
+pub proof fn stays_on_own_route(course: Course, number: Int, run: Km, is_spot: Bool) {
+  require 1 <= number < course.points.size
+  spec leg = route_between(course, number - 1, number)
+  claim if is_within(leg, run, is_spot) {
+    is_run(leg.road.from, leg.detours, leg.road.to, position(leg.road.from, leg.detours, run, is_spot), is_spot)
+  }
+
+  divides_at(course, number - 1, number, number)
+  if is_within(leg, run, is_spot) { keeps_to(leg.road.from, leg.detours, leg.road.to, run, is_spot) }
+}
+
+spec fn is_run(from: Km, detours: [Detour], to: Km, at: Position, is_spot: Bool) -> Bool {
+  if at.detour is not none { return detours.any(it => road_of(it) == at.detour and 0 <= at.km < it.length) }
+  from <= at.km <= to and every it in detours {
+    at.km < it.leaves or it.rejoins <= at.km or (is_spot and at.km == it.leaves)
+  }
+}
+
+proof fn keeps_to(from: Km, detours: [Detour], to: Km, run: Km, is_spot: Bool) {
+  require are_in_order(from, detours, to) and 0 <= run <= run_between(from, detours, to)
+  claim is_run(from, detours, to, position(from, detours, run, is_spot), is_spot)
+
+  if detours.first() is some(next) and run >= next.leaves - from + next.length {
+    keeps_to(next.rejoins, detours[1..], to, run - (next.leaves - from) - next.length, is_spot)
   }
 }
 

@@ -2,7 +2,10 @@
 import ./course { Course, DetourRow }
 import ./detour { Detour }
 import ./place { Place }
-import ./position { Position, detours_between, is_at, is_within, length_of, position, road_of, route_between, run_between }
+import ./position {
+  Position, detours_between, is_at, is_within, length_of, position, road_of, route_between,
+  run_between,
+}
 import ./road { Km }
 
 // However the course is divided, each metre of it is in one leg, since their lengths add up to its
@@ -34,17 +37,29 @@ pub proof fn parts_add_up(course: Course, number: Int, place: Place, metre: Km) 
 // nobody is briefed on a bridge that they won't cross.
 pub proof fn stays_on_own_route(course: Course, number: Int, run: Km, is_spot: Bool) {
   require 1 <= number < course.points.size
+
   spec leg = route_between(course, number - 1, number)
   claim if is_within(leg, run, is_spot) {
-    is_run(leg.road.from, leg.detours, leg.road.to, position(leg.road.from, leg.detours, run, is_spot), is_spot)
+    is_run(
+      leg.road.from,
+      leg.detours,
+      leg.road.to,
+      position(leg.road.from, leg.detours, run, is_spot),
+      is_spot,
+    )
   }
 
   divides_at(course, number - 1, number, number)
-  if is_within(leg, run, is_spot) { keeps_to(leg.road.from, leg.detours, leg.road.to, run, is_spot) }
+  if is_within(leg, run, is_spot) {
+    keeps_to(leg.road.from, leg.detours, leg.road.to, run, is_spot)
+  }
 }
 
 spec fn is_run(from: Km, detours: [Detour], to: Km, at: Position, is_spot: Bool) -> Bool {
-  if at.detour is not none { return detours.any(it => road_of(it) == at.detour and 0 <= at.km < it.length) }
+  if at.detour is not none {
+    return detours.any(it => road_of(it) == at.detour and 0 <= at.km < it.length)
+  }
+
   from <= at.km <= to and every it in detours {
     at.km < it.leaves or it.rejoins <= at.km or (is_spot and at.km == it.leaves)
   }

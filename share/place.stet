@@ -35,6 +35,12 @@ pub fn Place.on_road(self) -> Stretch {
   Stretch { from: @pieces[0].on_road().from, to: @pieces[@pieces.size - 1].on_road().to }
 }
 
+// A key that sorts places along the road.
+pub fn Place.order(self) -> (Km, Km) {
+  at = @on_road()
+  (at.from, at.to)
+}
+
 // As in "3.0–4.0 km, then 0.0–1.5 km along Bypass".
 pub fn Place.in_words(self) -> Text {
   words = @pieces.map(piece => {

@@ -175,7 +175,29 @@ pub fn Ruler.parts_of(self, place: Place) -> List<Stretch> {
     }
   }
 
-  if parts.size < 2 { parts } else { joined(parts.sorted_by(part => part.from)) }
+  prove every run: Km {
+    parts.any(part => is_between(part.from, part.to, run)) == is_at(@route, run, place)
+  }
+
+  if parts.size < 2 { parts } else { unbroken(parts, place.is_spot) }
+}
+
+// Passing a junction doesn't break a part.
+fn unbroken(parts: [Stretch], are_spots: Bool) -> List<Stretch> {
+  proved require every part in parts { (part.from == part.to) == are_spots }
+  claim every it in result {
+    (it.from == it.to) == are_spots
+      and parts.any(part => part.from == it.from)
+      and parts.any(part => part.to == it.to)
+  }
+
+  claim every i in 1..result.size { result[i - 1].to < result[i].from }
+  claim every run: Km {
+    result.any(it => is_between(it.from, it.to, run))
+      == parts.any(it => is_between(it.from, it.to, run))
+  }
+
+  joined(parts.sorted_by(part => part.from))
 }
 
 // The parts of this route that the other one runs too.

@@ -76,11 +76,12 @@ pub fn all_notes(db: State) -> List<Note> {
   }
 
   var found = db.notes.all().map(row => notes.shown(db, row.key(), row.value()))
-  found.sort_by(note => {
-    at = note.place.on_road()
-    (at.from, at.to)
-  })
+  prove found.map(note => note.id) == db.notes.all().keys()
+  prove every id: Text {
+    found.count(note => note.id == id) == db.notes.all().keys().count(key => key == id)
+  }
 
+  found.sort_by(note => note.place.order())
   found
 }
 

@@ -109,6 +109,8 @@ pub spec fn records(saved: SavedNote, writing: Writing, route: Route) -> Bool {
 
 // The place is the road that the writer's distances cover, on the route that they were looking at.
 pub spec fn is_place_of(db: State, saved: SavedNote, place: Place) -> Bool {
+  opaque
+
   seen = route_of(db, saved.version_id, saved.leg) else return false
   is_place_between(seen, saved.place.from - seen.road.from, saved.place.to - seen.road.from, place)
 }

@@ -26,7 +26,8 @@ pub data NoteDetail {
 }
 
 pub fn shown(db: State, id: Str, take saved: SavedNote) -> Note {
-  claim is_place_of(db, saved, result.place)
+  claim result.id == id and is_place_of(db, saved, result.place)
+  claim (result.kind, result.text, result.is_retired) == (saved.kind, saved.text, saved.is_retired)
 
   (year, leg) = db.versions.read(saved.version_id, it => (it.year, it.course.leg(saved.leg)))
     else panic("versions are kept")

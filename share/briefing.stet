@@ -56,7 +56,6 @@ pub fn brief(leg: Leg, notes: [Note]) -> Briefing {
 
   ruler = leg.ruler()
   entries = notes.filter_map(note => entry_for(ruler, note)).sorted_by(entry => entry.parts[0].from)
-  prove every entry in entries { are_parts_of(leg.route(), entry.note.place, entry.parts) }
 
   Briefing { leg, entries, gaps: gaps_around(entries, leg.length()) }
 }

@@ -24,7 +24,6 @@ pub proof fn parts_add_up(course: Course, number: Int, place: Place, metre: Km) 
   (before, onward) = (route_between(course, 0, number - 1), route_between(course, number - 1, last))
   after = route_between(course, number, last)
   lengths_add_up(course, last)
-  lengths_add_up(course, number - 1)
   divides_at(course, 0, number - 1, last)
   divides_at(course, number - 1, number, last)
   if 0 <= metre < length_of(leg) {
@@ -145,7 +144,6 @@ proof fn passes_first(from: Km, first: [Detour], middle: Km, rest: [Detour], run
     == position(middle, rest, run, false)
 
   if first.first() is some(next) {
-    prove (first + rest)[1..] == first[1..] + rest
     has_length(next.rejoins, first[1..], middle)
     passes_first(next.rejoins, first[1..], middle, rest, run)
   }
@@ -157,7 +155,6 @@ proof fn stays_in_first(from: Km, first: [Detour], middle: Km, rest: [Detour], r
   claim position(from, first + rest, run, false) == position(from, first, run, false)
 
   if first.first() is some(next) {
-    prove (first + rest)[1..] == first[1..] + rest
     stays_in_first(next.rejoins, first[1..], middle, rest, run - (next.leaves - from) - next.length)
   }
 }

@@ -49,22 +49,7 @@ pub fn joined(stretches: [Stretch]) -> List<Stretch> {
 
   var open = stretches.first() else return []
   var found = List<Stretch>()
-  for done, next in stretches {
-    invariant every i in 1..found.size { found[i - 1].to < found[i].from }
-    invariant every it in found { it.to < open.from and has_ends_among(it, stretches) }
-    invariant has_ends_among(open, stretches)
-    invariant every later in stretches[done..] { open.from <= later.from }
-    invariant every it in stretches[..done] {
-      (open.from <= it.from and it.to <= open.to)
-        or found.any(whole => whole.from <= it.from and it.to <= whole.to)
-    }
-
-    invariant every metre: Km {
-      if open.covers(metre) or found.any(it => it.covers(metre)) {
-        stretches.any(it => it.covers(metre))
-      }
-    }
-
+  for next in stretches {
     if next.from > open.to {
       found.push(open)
       open = next

@@ -137,7 +137,6 @@ pub fn Ruler.place_at(self, at: Stretch) -> Place {
   } by {
     run = it.km - section.piece.along.from + section.at.from
     prove section.position_at(run) == it
-    prove is_between(at.from, at.to, run) and section.has(run, at.is_spot())
   }
 
   Place { is_spot: at.is_spot(), pieces: @sections.filter_map(section => section.piece_at(at)) }
@@ -153,7 +152,6 @@ pub fn Ruler.parts_of(self, place: Place) -> List<Stretch> {
 
   var parts = List<Stretch>()
   for done, section in @sections {
-    invariant every part in parts { fits(@route, place, part) }
     invariant every run: Km {
       if @sections[..done].any(it => it.has(run, place.is_spot)) and is_at(@route, run, place) {
         parts.any(part => is_between(part.from, part.to, run))

@@ -75,10 +75,13 @@ pub fn all_notes(db: State) -> List<Note> {
     result.count(note => note.id == id) == if db.notes.row(id) is none { 0 } else { 1 }
   }
 
-  var found = db.notes.all().map(row => notes.shown(db, row.key(), row.value()))
-  prove found.map(note => note.id) == db.notes.all().keys()
-  prove every id: Text {
-    found.count(note => note.id == id) == db.notes.all().keys().count(key => key == id)
+  var found = List<Note>()
+  ids = db.notes.all().keys()
+  for done, id in ids {
+    invariant every note in found { is_as_saved(db, note) }
+    invariant found.map(note => note.id) == ids[..done]
+
+    found.push(notes.shown(db, id, db.notes.get(id) else panic("its key was just listed")))
   }
 
   found.sort_by(note => note.place.order())

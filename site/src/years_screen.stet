@@ -48,7 +48,7 @@ view YearRow(season: Season, is_coach: Bool) {
     runners = season.lineup.count(slot => slot.runner_id is not none).with_noun("runner", "runners")
     is_sure = await dialog.confirm(
       "Remove the {season.edition.year} course?",
-      detail: "Its handovers and its lineup of {runners} will go. Its notes will stay where they are on the road.",
+      detail: "Its handovers, any detours and its lineup of {runners} will go. Its notes will stay where they are on the road.",
       accept: "Remove",
       is_destructive: true,
     )

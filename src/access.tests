@@ -2,8 +2,10 @@ import calls { Edit }
 import server/access_test { Customer }
 import server/scenarios { TestClient, anonymous }
 import server/two_worlds
+import ../share/detour { Detour }
 import ../share/lineup { Picks }
 import ../share/note { Kind, Writing }
+import ../share/route { bypass }
 import ./account { joined, signed_in }
 import ./lineups { legs_now, set_lineup }
 import ./main { play }
@@ -102,8 +104,9 @@ fn first_year(name: Str) -> Int {
 }
 
 fn change_course(coach: TestClient, year: Int) {
-  add_year(coach, year, [0, 5, 12, 20])
-  move_to(coach, year, [0, 6, 12, 20])
+  detours = [Detour { ..bypass, rejoins: 5 }, Detour { ..bypass, leaves: 7, rejoins: 9 }]
+  add_year(coach, year, [0, 5, 12, 20], detours: detours)
+  move_to(coach, year, [0, 6, 12, 20], detours: detours)
   remove_year(coach, year)
 }
 

@@ -1,7 +1,8 @@
 # Notes
 
 ## Open questions
-There are none.
+- Should a writer who isn't down for the corrected leg be able to measure a note again? That's someone who was taken off it, whose year was removed and entered again, or who is no longer a coach. For now they can't, since the note would count as written from a leg that they didn't run, against rule 4. They're told why, and can do it once they're in the lineup.
+- What should become of a note that goes past the end of the corrected leg? For now it can't be measured again, since that would break rule 4 or rule 15. Its writer is told why, and can edit its distances first.
 
 ## Rules that must always hold
 ### Who may do what
@@ -10,7 +11,7 @@ One server holds one team's notebook, for one road.
 | Who | May |
 |-|-|
 | A visitor | Only sign in. People join by invitation, so a rival team can't read the notes |
-| A member, who is a runner or one of the alumni | Read every course, briefing and note. Write notes on a leg that they ran. Edit, retire or delete their own notes. Put their name on an empty leg of an earlier year, or take it off |
+| A member, who is a runner or one of the alumni | Read every course, briefing and note. Write notes on a leg that they ran. Edit, retire or delete their own notes, or measure them again. Put their name on an empty leg of an earlier year, or take it off |
 | A manager | Also say who runs each leg, see email addresses, and invite or disable members |
 | A coach | Also enter, move and remove a year's handovers and detours, write on any leg, retire or delete any note, and give out roles |
 
@@ -29,6 +30,8 @@ One server holds one team's notebook, for one road.
 12. No rename or invitation makes two people share a name who didn't already.
 13. A lineup is only saved for the legs that its sender saw.
 14. A move never puts a runner on wholly different road unless the coach's form named them first.
+15. Measuring a note again changes neither the words nor the distances that its writer gave.
+16. A note only moves when its own writer asks.
 
 ## Other rules
 - Distances are in kilometres, exact to the metre.
@@ -44,7 +47,12 @@ One server holds one team's notebook, for one road.
 - Every length, distance within a leg and target time goes by the route that's run. A briefing says where each detour begins and ends, in print too.
 - The charts of a leg, a course and the years mark each detour by name. Those in road km draw a detour, and whatever is on it, over the road that it bypasses.
 - Adding, changing, renaming or removing a detour counts as a move.
-- Correcting a mistyped handover counts as a move, so the notes that were written from it keep their place on the road.
+- Correcting a mistyped handover counts as a move, so each note that was written from it keeps its place on the road until its writer measures it again.
+- A note's screen offers "Measure it again" to its writer alone, when that year's leg of the same number starts or ends at a different road km from the one that it was written from, or takes different detours. Names make no difference, and there's no offer if that year or leg has gone.
+- The offer says that the leg has changed and that it's for a course that was entered wrongly. It shows where the note is in that year, and where it would be.
+- One press measures the note's distances along the corrected leg, from its start. The note then counts as written from that leg, and can be measured again after another correction. It keeps its address, words, kind, writer and date, and stays retired if it was. Nothing else changes.
+- That press is stopped if the note, or its corrected leg's ends or detours, have changed since the offer was shown. The screen then shows the offer as it stands.
+- An edit that was begun before its note was measured again is stopped once, even after a reload. The form says so, shows the corrected leg and keeps what was typed, so the next Save works.
 - Points that are out of order are refused, and not sorted.
 - A spot that's exactly at a handover is in both legs. A stretch that only ends there is in one.
 - A spot that's exactly where a detour leaves or rejoins is on both routes, and counts as being on the main road. A stretch that only touches a route isn't on it.

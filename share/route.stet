@@ -20,6 +20,12 @@ pub fn Route.takes(self, detour: Detour) -> Bool {
   @detours.any(it => it.distances() == detour.distances())
 }
 
+// The detours' names make no difference.
+pub fn Route.is_same_way(self, other: Route) -> Bool {
+  @road == other.road
+    and @detours.map(it => it.distances()) == other.detours.map(it => it.distances())
+}
+
 // Whether some of the place is on road that this bypasses, or on a detour that it doesn't take.
 pub fn Route.avoids_some_of(self, place: Place) -> Bool {
   place.pieces.any(piece => match piece.detour {

@@ -7,6 +7,7 @@ import ../share/lineup { Picks }
 import ../share/note { Kind, Writing }
 import ../share/route { bypass }
 import ./account { joined, signed_in }
+import ./corrections { measure_again }
 import ./lineups { legs_now, set_lineup }
 import ./main { play }
 import ./notes { as_seen }
@@ -126,6 +127,10 @@ fn set_up_notes(coach: TestClient, runner: TestClient, leaver: TestClient, name:
     before = runner.send(Server.notes.one(id)).writing
     _ = runner.send(Server.notes.update(id, Edit.of(before, Writing { ..before, kind })))
   }
+
+  move_to(coach, year, [0, 6, 12, 20])
+  measure_again(runner, id)
+  move_to(coach, year, [0, 5, 12, 20])
 
   // This changes nothing, so the test can send it again.
   written = runner.send(Server.notes.one(id)).writing

@@ -55,7 +55,7 @@ pub fn briefed(reader: TestClient, year: Int, leg: Int) -> List<Text> {
   entries.map(entry => "{entry.note.text} {entry.parts.map(span).join(", ")}")
 }
 
-fn gaps(reader: TestClient, year: Int, leg: Int) -> Text {
+pub fn gaps(reader: TestClient, year: Int, leg: Int) -> Text {
   reader.send(Server.briefings.for_leg(year, leg)).briefing.gaps.map(span).join(", ")
 }
 

@@ -4,16 +4,26 @@ import server/backend { Tx, User }
 import ../share/course { Leg, max_detours }
 import ../share/note { Note, Writing }
 import ../share/road { Stretch, km }
+import ../share/route { Route }
 import ./access
 import ./account
 import ./meaning { fits, is_place_of, ran, records, route_of }
 import ./roles { Role }
 import ./state { SavedNote, State }
+import ./years { Edition }
 
 // Which note someone decided about, and how many changes it had had when they saw it.
 pub data Revision { note_id: Text, number: Int }
 
-// `version_id` and `leg` are the ones that the note was written from.
+// What a note's leg has since become, in its year's current course. `obstacle` says why the note
+// can't be measured along it.
+pub data Correction { edition: Edition, leg: Leg, obstacle: Text? }
+
+// The note and the corrected route, as its writer saw them when they chose to measure it again.
+pub data Offer { revision: Revision, route: Route }
+
+// `version_id` and `leg` are the ones that the note was written from. Only its writer is sent the
+// `correction`.
 pub data NoteDetail {
   note: Note,
   revision: Revision,
@@ -23,6 +33,7 @@ pub data NoteDetail {
   written_at: Moment,
   may_edit: Bool,
   may_remove: Bool,
+  correction: Correction?,
 }
 
 pub fn shown(db: State, id: Str, take saved: SavedNote) -> Note {
@@ -57,6 +68,7 @@ export query one(user: User, db: State, id: Text) -> NoteDetail {
 
   saved = access.note(db, user, id, :read)
   leg = writers_leg(db, saved)
+  may_edit = access.note_refusal(user, saved, :update) is none
   NoteDetail {
     note: shown(db, id, saved),
     revision: Revision { note_id: id, number: saved.revision },
@@ -64,8 +76,9 @@ export query one(user: User, db: State, id: Text) -> NoteDetail {
     version_id: saved.version_id,
     leg,
     written_at: saved.written_at,
-    may_edit: access.note_refusal(user, saved, :update) is none,
+    may_edit,
     may_remove: access.note_refusal(user, saved, :remove) is none,
+    correction: if may_edit { correction_for(db, user, saved) } else { none },
   }
 }
 
@@ -109,7 +122,7 @@ export mutation add(
   id
 }
 
-// The distances are still measured in the leg that the note was first written from.
+// The distances are still measured in the leg that the note counts as written from.
 export mutation update(user: User, edit db: State, id: Text, change: Edit<Writing>) -> Writing {
   // What was typed replaces just what was seen, and both are measured from the same start. So an
   // edit that leaves the distances alone leaves the note where it was.
@@ -140,6 +153,42 @@ export mutation update(user: User, edit db: State, id: Text, change: Edit<Writin
   }
 
   as_written(edited, leg)
+}
+
+// Keeps the writer's distances, and measures them along the leg as the coach has since corrected it.
+export mutation measure_again(user: User, edit db: State, seen: Seen<Offer>) {
+  id = seen.value.revision.note_id
+  saved = access.note(db, user, id, :update)
+  Correction { edition, leg, obstacle } = correction_for(db, user, saved)
+    else fail calls.invalid("This note has no corrected leg to be measured along.")
+  revision = Revision { note_id: id, number: saved.revision }
+  seen.check_unchanged(Offer { revision, route: leg.route() })
+  if obstacle is some(reason) { fail calls.invalid(reason) }
+  db.notes.put(id, SavedNote {
+    ..saved,
+    version_id: edition.version_id,
+    place: checked_place(leg, as_written(saved, writers_leg(db, saved))),
+    revision: saved.revision + 1,
+  })
+}
+
+// This is none if the note's leg goes the same way as it did, or has gone.
+fn correction_for(db: State, user: User, saved: SavedNote) -> Correction? {
+  year = access.version(db, saved.version_id).year
+  edition = access.version(db, try db.years.get(year))
+  (was, leg) = (writers_leg(db, saved), try edition.course.leg(saved.leg))
+  if leg.route().is_same_way(was.route()) { return none }
+
+  end = saved.place.to - was.road.from
+  obstacle: Text? = if not access.may_write_on(db, user, edition.version_id, leg.number) {
+    "You aren't down for leg {leg.number} in {year}, so you can't measure a note along it."
+  } else if end > leg.length() {
+    "Leg {leg.number} is now {km(leg.length())} long, and this note reaches {km(end)}. To measure it again, first edit its distances to fit."
+  } else {
+    none
+  }
+
+  Correction { edition, leg, obstacle }
 }
 
 // A retired note stays in the notebook, and is left out of the briefings.

@@ -6,7 +6,7 @@ import server/saved_state
 import server/store
 import ../share/course { Course, Year }
 import ../share/note { Kind, NoteText }
-import ../share/road { Stretch }
+import ../share/road { Km, Stretch }
 import ./roles { Role }
 
 // A form shows the message that follows each `where`.
@@ -22,9 +22,9 @@ pub fn name_key(name: Str) -> Text {
 // the old one, since someone may still be looking at it.
 pub data Version { year: Year, course: Course }
 
-// `version_id` and `leg` give the route that the writer was looking at, and a version never
-// changes. `place` is their distances plus the road km of that leg's start. Past a detour that's no
-// longer a road km, so read it through `notes.shown`.
+// `version_id` and `leg` give the route that the writer was looking at when they wrote the note or
+// last measured it again, and a version never changes. `place` is their distances plus the road km
+// of that leg's start. Past a detour that's no longer a road km, so read it through `notes.shown`.
 pub data SavedNote {
   author_id: Text,
   version_id: Text,
@@ -186,10 +186,12 @@ pub State is saved_state.Stored {
 
     has_same_leg = notes.all_changes(before.notes, (_, old_note, new_note) => {
       (some(was), some(now)) = (old_note, new_note) else return true
-      now.version_id == was.version_id and now.leg == was.leg
+      now.leg == was.leg
+        and (now.version_id == was.version_id or is_measured_again(before, was, now))
     })
 
-    kept_legs = tx.keeps_rule("a note stays with the leg that it was written from", has_same_leg)
+    kept_legs =
+      tx.keeps_rule("a note stays with its leg, unless it's only measured again", has_same_leg)
     proved require kept_legs
 
     only_retires = notes.all_changes(before.notes, (_, old_note, new_note) => {
@@ -241,6 +243,21 @@ pub State is saved_state.Stored {
 
     proved require if before.is_valid() and checks.have_passed() { after.is_valid() }
   }
+}
+
+// Whether the note has the same distances on its year's current course, and says nothing new.
+fn is_measured_again(db: State, was: SavedNote, now: SavedNote) -> Bool {
+  (year, old_start) = year_and_start(db, was) else return false
+  (_, new_start) = year_and_start(db, now) else return false
+  db.years.get(year) == now.version_id
+    and now.place.measured_from(new_start) == was.place.measured_from(old_start)
+    and now
+      == SavedNote { ..was, version_id: now.version_id, place: now.place, revision: now.revision }
+}
+
+fn year_and_start(db: State, note: SavedNote) -> (Year, Km)? {
+  version = try db.versions.get(note.version_id)
+  (version.year, (try version.course.leg(note.leg)).road.from)
 }
 
 // Whether the note was only retired, brought back or deleted.

@@ -159,10 +159,55 @@ fn broken_by_own_edit(edited: SavedNote) -> Text {
   broken_rule("ann", :coach, db => db.notes.put("hill", edited))
 }
 
+const stays_with_leg = "a note stays with its leg, unless it's only measured again"
+
 test "a note stays with the leg that it was written from" {
   next = SavedNote { ..hill, revision: 1 }
   moved = each(SavedNote { ..next, version_id: "v0" }, SavedNote { ..next, leg: 1 })
-  expect broken_by_own_edit(moved) == "a note stays with the leg that it was written from"
+  expect broken_by_own_edit(moved) == stays_with_leg
+}
+
+// The hill is still 1 to 2 km into leg 2, which starts at road km 8 in "v2".
+const measured_hill = SavedNote {
+  ..hill,
+  version_id: "v2",
+  place: Stretch { from: 9, to: 10 },
+  revision: 1,
+}
+
+// The rule that saving this would break, once "v2" is 2026's course. 2027's has the same points.
+fn broken_after_correction(user_id: Str, role: Role, runner_id: Str, edited: SavedNote) -> Text {
+  var before = sample_state()
+  courses: List<(Text, Year)> = [("v2", 2026), ("v3", 2027)]
+  for (id, year) in courses {
+    before.versions.put(id, Version { year, course: course_at([0, 8, 12]) })
+    before.years.put(year, id)
+    before.runners.put((id, 2), runner_id)
+  }
+
+  broken_from(before, user_id, role, db => db.notes.put("hill", edited))
+}
+
+test "measuring a note again only takes it to its year's current leg, at the same distances" {
+  expect broken_after_correction("ann", :member, "ann", measured_hill) == ""
+  wrong = each(
+    SavedNote { ..measured_hill, place: Stretch { from: 8.999, to: 10 } },
+    SavedNote { ..measured_hill, place: Stretch { from: 9, to: 10.001 } },
+    SavedNote { ..measured_hill, text: "Flat" },
+    SavedNote { ..measured_hill, kind: :wind },
+    SavedNote { ..measured_hill, written_at: Moment.epoch() + 1s },
+    SavedNote { ..measured_hill, is_retired: true },
+    SavedNote { ..measured_hill, version_id: "v3" },
+    SavedNote { ..measured_hill, version_id: "v0", place: Stretch { from: 5, to: 6 } },
+    SavedNote { ..measured_hill, leg: 1, place: Stretch { from: 1, to: 2 } },
+  )
+  expect broken_after_correction("ann", :coach, "ann", wrong) == stays_with_leg
+}
+
+test "only its writer measures a note again, and only along their own leg" {
+  rule = "people write in their own name, on their own leg"
+  expect broken_after_correction("bo", each(Role.all), each("ann", "bo"), measured_hill) == rule
+  expect broken_after_correction("ann", :member, "bo", measured_hill) == rule
 }
 
 test "retiring a note or bringing it back does no more" {

@@ -4,7 +4,6 @@ import drafts
 import editing { Draft }
 import router
 import widgets/toasts
-import ../../share/course { Leg }
 import ../../share/note { Writing }
 import ../../share/road { Km, km }
 import ../../src/briefings { WritingPage }
@@ -63,14 +62,9 @@ view Warning(page: WritingPage) {
     <p class="alert warning" role="alert">
       "You aren't down for this leg, so you can't write on it."
     </p>
-  } else if not (page.leg_now is some(now) and is_same_way(now, leg)) {
+  } else if not (page.leg_now is some(now) and now.route().is_same_way(leg.route())) {
     <p class="alert warning" role="alert">
       "The coach has changed this leg. Go on measuring from {leg.start_name}, as it's shown here, and your note will land in the right place."
     </p>
   }
-}
-
-fn is_same_way(one: Leg, other: Leg) -> Bool {
-  one.road == other.road
-    and one.detours.map(it => it.distances()) == other.detours.map(it => it.distances())
 }

@@ -18,6 +18,10 @@ pub type NoteText = Text
 // A note as its writer gives it, measured from the start of their own leg. A spot has no `to`.
 pub data Writing { kind: Kind, from: Km, to: Km?, text: NoteText }
 
+// A note as its form for editing holds it. The page keeps the id of the version that it showed at
+// the first change in `typed_on`, so that it comes back with the typing after a reload.
+pub data Rewriting { writing: Writing, typed_on: Text? = none }
+
 // A note as the team reads it. `year` and `leg` say what its writer ran.
 pub data Note {
   key id: Text,

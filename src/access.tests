@@ -10,7 +10,7 @@ import ./account { joined, signed_in }
 import ./corrections { measure_again }
 import ./lineups { legs_now, set_lineup }
 import ./main { play }
-import ./notes { as_seen }
+import ./notes { as_seen, rewrite }
 import ./people { invited }
 import ./team { write }
 import ./years { add_year, edition_of, move_to, remove_year }
@@ -125,7 +125,7 @@ fn set_up_notes(coach: TestClient, runner: TestClient, leaver: TestClient, name:
   id = write(runner, year, 1, 1, 2, "The hill of {name}")
   for kind in Kind.all {
     before = runner.send(Server.notes.one(id)).writing
-    _ = runner.send(Server.notes.update(id, Edit.of(before, Writing { ..before, kind })))
+    _ = rewrite(runner, id, before, Writing { ..before, kind })
   }
 
   move_to(coach, year, [0, 6, 12, 20])
@@ -134,7 +134,7 @@ fn set_up_notes(coach: TestClient, runner: TestClient, leaver: TestClient, name:
 
   // This changes nothing, so the test can send it again.
   written = runner.send(Server.notes.one(id)).writing
-  _ = runner.send(Server.notes.update(id, Edit.of(written, written)))
+  _ = rewrite(runner, id, written, written)
   runner.send(
     Server.notes.delete(as_seen(runner, write(runner, year, 1, 3, 4, "A slip by {name}")))
   )

@@ -72,6 +72,16 @@ pub data WritingPage {
 export query for_writing(user: User, db: State, version_id: Text, number: Int) -> WritingPage {
   claim if succeeds { is_briefing_for(db, version_id, number, result.briefing) }
 
+  writing_page(user, db, version_id, number)
+}
+
+// The same, for the leg that a note counts as written from.
+export query for_editing(user: User, db: State, id: Text) -> WritingPage {
+  saved = access.note(db, user, id, :read)
+  writing_page(user, db, saved.version_id, saved.leg)
+}
+
+fn writing_page(user: User, db: State, version_id: Text, number: Int) -> WritingPage {
   (edition, current) = (access.version(db, version_id), access.editions(db))
   WritingPage {
     edition,

@@ -6,10 +6,11 @@
 //     2027             A--------Chie------B-----------------C--------D
 import calls { Edit, Seen }
 import tasks
+import test_tabs { BrowserTab, becomes_true, css, wait }
 import server/scenarios { TestClient, kill, start }
 import ../share/course { course_at }
 import ../share/detour { Detour }
-import ../share/note { Writing }
+import ../share/note { Rewriting, Writing }
 import ../share/road { Km }
 import ../share/route { bypass }
 import ../share/typed_course { TypedCourse }
@@ -17,7 +18,7 @@ import ./account { signed_in }
 import ./detours { briefed, gaps, off_course }
 import ./lineups { set_lineup }
 import ./main { play }
-import ./notes { NoteDetail, Offer, as_seen }
+import ./notes { NoteDetail, Offer, as_seen, rewrite }
 import ./people { invited }
 import ./team { Team, write }
 import ./years { add_year, edition_of, move_to, remove_year }
@@ -62,7 +63,7 @@ pub fn measure_again(writer: TestClient, id: Str) {
 
 fn edit_end(writer: TestClient, id: Str, to: Km) {
   was = detail_of(writer, id).writing
-  _ = writer.send(Server.notes.update(id, Edit.of(was, Writing { ..was, to })))
+  _ = rewrite(writer, id, was, Writing { ..was, to })
 }
 
 test "a note that's measured again has its distances on the corrected leg, and nothing else changes"
@@ -277,5 +278,87 @@ test "a note that's measured again during another correction never lands on a le
     expect times <= 1
     expect briefed(ben, 2027, 2)
       == [if times == 1 { "Hill 14.3–16.3 km" } else { "Hill 5.3–7.3 km" }]
+  })
+}
+
+// ## Editing
+
+test "an edit that races with measuring again never goes on a leg that its form didn't show"
+    with scenarios {
+  set_time_limit(2m)
+  play(() => {
+    (Team { ben, .. }, Notes { hill, .. }) = corrected_notebook()
+    NoteDetail { writing, version_id, .. } = detail_of(ben, hill)
+    change = Edit.of(Rewriting { writing }, Rewriting { writing: Writing { ..writing, to: 16 } })
+    editing = Server.notes.update(hill, version_id, change)
+    measuring = Server.notes.measure_again(offer_as_seen(ben, hill))
+    taken = simulate(only: [], () => {
+      tasks.map_index(2, i => {
+        if i == 0 {
+          ben.post_call(editing).status() < 300
+        } else {
+          ben.post_call(measuring).status() < 300
+        }
+      })
+    })
+
+    expect taken[0] != taken[1]
+    expect briefed(ben, 2027, 2) == [if taken[0] { "Hill 5.3–8.3 km" } else { "Hill 14.3–16.3 km" }]
+  })
+}
+
+fn shows_leg_of(tab: BrowserTab, length: Str) -> Bool {
+  tab.count(css("[aria-label='The leg, which is {length} km long']")) == 1
+}
+
+type Meanwhile = left_open | reloaded | closed | unheard
+
+test "an edit from before its note was measured again is stopped once, and keeps its typing"
+    with scenarios, test_tabs {
+  set_time_limit(2m)
+  play(() => {
+    (Team { ben, .. }, Notes { hill, .. }) = corrected_notebook()
+    var tab = ben.open_tab("/notes/{hill}/edit")
+    expect shows_leg_of(tab, "29.7")
+    tab.type("Until km", "16")
+    wait(2s)
+    meanwhile = each(Meanwhile.all)
+    if meanwhile is :closed { tab.close() }
+    if meanwhile is :unheard {
+      tab.set_network(:late_request(5s))
+      tab.click("Save note")
+    }
+
+    measure_again(ben, hill)
+    wait(20s)
+    if meanwhile is :reloaded { tab.reload() }
+    if meanwhile is :closed {
+      tab = ben.open_tab("/")
+      tab.click("Finish your note")
+    }
+
+    if meanwhile is :unheard { tab.set_network(:ok) } else { tab.click("Save note") }
+    expect tab.screen().contains("You've measured this note again since you began this edit.")
+    expect briefed(ben, 2027, 2) == ["Hill 14.3–16.3 km"]
+    expect shows_leg_of(tab, "20.7") and tab.value("Until km") == "16"
+    tab.click("Save note")
+    expect briefed(ben, 2027, 2) == ["Hill 14.3–17.3 km"] and tab.address() == "/notes/{hill}"
+    expect not tab.is_visible("Finish your note")
+  })
+}
+
+test "an edit that's begun after its note was measured again goes by the corrected leg"
+    with scenarios, test_tabs {
+  play(() => {
+    (Team { ben, .. }, Notes { hill, .. }) = corrected_notebook()
+    tab = ben.open_tab("/notes/{hill}/edit")
+    measure_again(ben, hill)
+    if each(false, true) { tab.reload() }
+    expect becomes_true(5s, () => shows_leg_of(tab, "20.7"))
+    expect (tab.value("At km"), tab.value("Until km")) == ("13.000", "15.000")
+    tab.type("Until km", "16")
+    expect tab.is_visible("In 2027: leg 2 at 14.3–17.3 km")
+    tab.click("Save note")
+    expect briefed(ben, 2027, 2) == ["Hill 14.3–17.3 km"]
   })
 }

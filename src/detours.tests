@@ -18,7 +18,7 @@ import ./account { signed_in }
 import ./lineups { set_lineup }
 import ./main { play }
 import ./briefings
-import ./notes { as_seen, open_form }
+import ./notes { as_seen, open_form, rewrite }
 import ./overview
 import ./people { invited }
 import ./team { Team, write }
@@ -118,7 +118,7 @@ test "an edit is measured on the route that its note was written from" with scen
     move_to(coach, 2027, points_2027)
     was = chie.send(Server.notes.one(id)).writing
     expect was.from == 9
-    _ = chie.send(Server.notes.update(id, Edit.of(was, Writing { ..was, from: 5, to: 10.2 })))
+    _ = rewrite(chie, id, was, Writing { ..was, from: 5, to: 10.2 })
     expect briefed(chie, 2027, 1).has("Post 6.0–9.0 km")
     move_to(coach, 2027, points_2027, detours: [bypass])
     expect briefed(chie, 2027, 1).has("Post 5.0–10.2 km")

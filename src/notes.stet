@@ -2,7 +2,7 @@
 import calls { Edit, Seen }
 import server/backend { Tx, User }
 import ../share/course { Leg, max_detours }
-import ../share/note { Note, Writing }
+import ../share/note { Note, Rewriting, Writing }
 import ../share/road { Stretch, km }
 import ../share/route { Route }
 import ./access
@@ -122,8 +122,18 @@ export mutation add(
   id
 }
 
-// The distances are still measured in the leg that the note counts as written from.
-export mutation update(user: User, edit db: State, id: Text, change: Edit<Writing>) -> Writing {
+// The distances are still measured in the leg that the note counts as written from. `version_id`
+// names the one that the form showed.
+export mutation update(
+  user: User,
+  edit db: State,
+  id: Text,
+  version_id: Text,
+  change: Edit<Rewriting>,
+) -> Rewriting {
+  // Distances that were typed before the note was measured again never go on the corrected leg.
+  claim if succeeds { db.notes.row(id)?.version_id == version_id }
+
   // What was typed replaces just what was seen, and both are measured from the same start. So an
   // edit that leaves the distances alone leaves the note where it was.
   claim if succeeds {
@@ -132,18 +142,26 @@ export mutation update(user: User, edit db: State, id: Text, change: Edit<Writin
       and route_of(old db, was.version_id, was.leg) is some(route)
       and now.is_retired == was.is_retired
       and db.notes.differs_only_at(old db.notes, id)
-      and records(now, result, route)
-      and any seen: Writing {
-        records(was, seen, route) and change.over(seen) returns typed and records(now, typed, route)
+      and records(now, result.writing, route)
+      and any seen: Rewriting {
+        records(was, seen.writing, route)
+          and change.over(seen) returns typed
+          and records(now, typed.writing, route)
       }
   }
 
   saved = access.note(db, user, id, :update)
+  if version_id != saved.version_id {
+    fail calls.invalid(
+      "You've measured this note again since you began this edit. Check its distances on the corrected leg above, and save again."
+    ).with_code("measured_again")
+  }
+
   leg = writers_leg(db, saved)
-  writing = change.over(as_written(saved, leg))
+  writing = change.over(Rewriting { writing: as_written(saved, leg) }).writing
   edited = SavedNote {
     ..saved,
-    place: checked_place(leg, writing),
+    place: checked_place(leg, writing, path: "writing."),
     kind: writing.kind,
     text: writing.text,
   }
@@ -152,10 +170,11 @@ export mutation update(user: User, edit db: State, id: Text, change: Edit<Writin
     db.notes.put(id, SavedNote { ..edited, revision: saved.revision + 1 })
   }
 
-  as_written(edited, leg)
+  Rewriting { writing: as_written(edited, leg) }
 }
 
-// Keeps the writer's distances, and measures them along the leg as the coach has since corrected it.
+// Keeps the writer's distances, and measures them along the leg as the coach has since corrected
+// it.
 export mutation measure_again(user: User, edit db: State, seen: Seen<Offer>) {
   id = seen.value.revision.note_id
   saved = access.note(db, user, id, :update)
@@ -232,7 +251,8 @@ fn writers_leg(db: State, saved: SavedNote) -> Leg {
   access.leg(access.version(db, saved.version_id), saved.leg)
 }
 
-fn checked_place(leg: Leg, writing: Writing) -> Stretch {
+// `path` is what leads to the writing's fields in its form.
+fn checked_place(leg: Leg, writing: Writing, path: Str = "") -> Stretch {
   proved require -2_000 <= leg.road.from
     and leg.road.to <= 2_000
     and leg.detours.size <= max_detours
@@ -240,10 +260,10 @@ fn checked_place(leg: Leg, writing: Writing) -> Stretch {
 
   (from, to, length) = (writing.from, writing.to else writing.from, leg.length())
   outside: Text = "Leg {leg.number} runs from 0 to {km(length)}."
-  if not 0 <= from <= length { fail calls.invalid(outside, field: "from") }
-  if to > length { fail calls.invalid(outside, field: "to") }
+  if not 0 <= from <= length { fail calls.invalid(outside, field: "{path}from") }
+  if to > length { fail calls.invalid(outside, field: "{path}to") }
   if to < from {
-    fail calls.invalid("A note can't end before it begins.", field: "to")
+    fail calls.invalid("A note can't end before it begins.", field: "{path}to")
   }
 
   Stretch { from: leg.road.from + from, to: leg.road.from + to }

@@ -22,6 +22,13 @@ pub fn as_seen(reader: TestClient, id: Str) -> Seen<Revision> {
   Seen.of(reader.send(Server.notes.one(id)).revision)
 }
 
+// Edits a note from a form that shows the leg that it counts as written from.
+pub fn rewrite(writer: TestClient, id: Str, was: Writing, now: Writing) -> Writing {
+  version_id = writer.send(Server.notes.one(id)).version_id
+  change = Edit.of(Rewriting { writing: was }, Rewriting { writing: now })
+  writer.send(Server.notes.update(id, version_id, change)).writing
+}
+
 test "a note keeps its place when its handovers move, its year goes or it's reworded"
     with scenarios {
   play(() => {
@@ -30,7 +37,7 @@ test "a note keeps its place when its handovers move, its year goes or it's rewo
     move_to(coach, 2026, [-1, 7, 12, 20])
     expect places(ben) == ["Hill 6.000 7.500"]
     remove_year(coach, 2026)
-    _ = ben.send(Server.notes.update(id, Edit.of(hill, Writing { ..hill, text: "Wall" })))
+    _ = rewrite(ben, id, hill, Writing { ..hill, text: "Wall" })
     kill()
     start([])
     expect places(ben) == ["Wall 6.000 7.500"]
@@ -89,9 +96,8 @@ test "a note has to lie within its leg, ends included" with scenarios {
     expect write(ben, 2026, 2, 3, 2, "No") fails e and e.message.contains("end before it begins")
     _ = write(ben, 2026, 2, 7, none, "Line")
     id = write(ben, 2026, 2, 1, 2.5, "Hill")
-    expect ben.send(Server.notes.update(id, Edit.of(hill, Writing { ..hill, to: 8 }))) fails e
-      and e.field == "to"
-    _ = ben.send(Server.notes.update(id, Edit.of(hill, Writing { ..hill, from: 0, to: 7 })))
+    expect rewrite(ben, id, hill, Writing { ..hill, to: 8 }) fails e and e.field == "writing.to"
+    _ = rewrite(ben, id, hill, Writing { ..hill, from: 0, to: 7 })
     expect places(ben) == ["Hill 5.000 12.000", "Line 12.000 12.000"]
   })
 }
@@ -116,8 +122,7 @@ test "a coach can retire or delete a note, but only its writer can reword it" wi
     id = write(ben, 2026, 2, 1, 2.5, "Hill")
     seen = as_seen(aiko, id)
     for other in [copy coach, copy aiko] {
-      expect other.send(Server.notes.update(id, Edit.of(hill, hill))) fails e
-        and e.kind is :forbidden
+      expect rewrite(other, id, hill, hill) fails e and e.kind is :forbidden
     }
 
     expect aiko.send(Server.notes.set_retired(seen, true)) fails e and e.kind is :forbidden
@@ -136,8 +141,8 @@ test "a late edit can't undo another, and doesn't bring back a retired note" wit
     id = write(ben, 2026, 2, 1, 2.5, "Hill")
     coach.send(Server.notes.set_retired(as_seen(coach, id), true))
     (seen, gust) = (as_seen(coach, id), Writing { kind: :wind, from: 3, to: none, text: "Gust" })
-    expect ben.send(Server.notes.update(id, Edit.of(hill, gust))) == gust
-    expect ben.send(Server.notes.update(id, Edit.of(hill, Writing { ..hill, to: 4 }))) fails e
+    expect rewrite(ben, id, hill, gust) == gust
+    expect rewrite(ben, id, hill, Writing { ..hill, to: 4 }) fails e
       and e.code == "changed_elsewhere"
     expect coach.send(Server.notes.delete(seen)) fails e and e.code == "changed_elsewhere"
     expect places(ben) == ["Gust 8.000 8.000"] and ben.send(Server.notes.one(id)).note.is_retired
@@ -224,7 +229,7 @@ test "someone who is taken off a leg still looks after their notes on it" with s
     id = write(ben, 2026, 2, 1, 2.5, "Hill")
     move_to(coach, 2026, [0, 7, 12, 20])
     set_lineup(coach, 2026, ["", "", ""])
-    _ = ben.send(Server.notes.update(id, Edit.of(hill, Writing { ..hill, to: 3 })))
+    _ = rewrite(ben, id, hill, Writing { ..hill, to: 3 })
     for is_retired in [true, false] {
       ben.send(Server.notes.set_retired(as_seen(ben, id), is_retired))
       expect places(ben) == ["Hill 6.000 8.000"]
@@ -392,6 +397,9 @@ test "a writer corrects a note in its own leg's distances, retires it and delete
     tab.click("Ben · 2026, leg 2")
     tab.click("Edit")
     expect tab.value("At km") == "1.000"
+    tab.type("Until km", "8")
+    tab.click("Save note")
+    expect tab.texts(css(".distances .field-error")) == ["Leg 2 runs from 0 to 7.0 km."]
     tab.type("Until km", "3")
     tab.click("Save note")
     expect tab.is_visible("Leg 2 in 2026, 1.0–3.0 km from B")

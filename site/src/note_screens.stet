@@ -5,6 +5,7 @@ import editing { Draft }
 import locale
 import router
 import widgets/dialog
+import ../../share/note { Rewriting }
 import ../../share/road { Stretch, span }
 import ../../src/briefings { WritingPage }
 import ../../src/notes { NoteDetail }
@@ -109,24 +110,36 @@ view EachYear(detail: NoteDetail, editions: [Edition]) {
 
 view EditScreen(id: Text) at "/notes/{id}/edit" in Shell {
   live detail = await Server.notes.one(id)
-  live page = Server.briefings.for_writing(@detail.version_id, @detail.leg.number)
+  live page = await Server.briefings.for_editing(id)
 
   <title>"Edit a note"</title>
   <hgroup>
     <h1>"Edit a note"</h1>
     <p>
-      "The distances are on leg {@detail.note.leg} of {@detail.note.year}, as it was when the note was written."
+      "The distances are on leg {@detail.note.leg} of {@detail.note.year}, as it was when the note was written or last measured again."
     </p>
   </hgroup>
   if not @detail.may_edit {
     <p class="alert">"Only its writer can change a note."</p>
-  } else if @page is some(page) {
-    <EditForm key={id} detail={@detail} page={page}/>
+  } else {
+    <EditForm key={id} detail={@detail} page={@page}/>
   }
 }
 
 view EditForm(detail: NoteDetail, page: WritingPage) {
-  var draft = Draft.of(detail.writing)
+  live version_seen = if @draft.typed_on.value() is some(it) and it != @refused_version { it } else { page.edition.version_id }
+  var draft = Draft.of(Rewriting { writing: detail.writing })
+
+  // Once they've been told that the leg has changed, their distances are for the one that's shown.
+  // That may come after the refusal does.
+  var refused_version: Text? = none
+
+  task remember_version {
+    restart on @draft.writing, @version_seen
+
+    has_typed = @draft.writing.value() != detail.writing
+    @draft.typed_on.set(if has_typed { some(@version_seen) } else { none })
+  }
 
   id = detail.note.id
 
@@ -135,11 +148,16 @@ view EditForm(detail: NoteDetail, page: WritingPage) {
     edits={edit @draft}
     key={id}
     on.submit={
-      await Server.notes.update(id, form)
+      seen = @version_seen
+      await Server.notes.update(id, seen, form) catch error {
+        if error.code == "measured_again" { @refused_version = seen }
+        fail error
+      }
+
       router.return_to("/notes/{id}")
     }
   >
-    <NoteFields page={page} draft={edit @draft}/>
+    <NoteFields page={page} draft={edit @draft.writing}/>
     <drafts.Autosave name="note"/>
     <footer>
       <button class="primary">"Save note"</button>

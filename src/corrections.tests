@@ -362,3 +362,112 @@ test "an edit that's begun after its note was measured again goes by the correct
     expect briefed(ben, 2027, 2) == ["Hill 14.3–17.3 km"]
   })
 }
+
+// ## The offer on a note's screen
+
+const button = "Measure it again"
+
+fn offered_places(tab: BrowserTab) -> List<Text> { tab.texts(css(".correction li")) }
+
+test "a note's screen shows its writer where it is and would be, and one press takes the offer"
+    with scenarios, test_tabs {
+  play(() => {
+    (Team { coach, ben, .. }, Notes { hill, .. }) = corrected_notebook()
+    tab = ben.open_tab("/notes/{hill}")
+    expect tab.is_visible("Leg 2 of 2026 has changed")
+    expect tab.has_text(css(".correction"), "If the course had been entered wrongly")
+    expect offered_places(tab)
+      == ["In 2026 it's now: leg 2 at 4.0–6.0 km", "It would be: leg 2 at 13.0–15.0 km"]
+    tab.click(button)
+    expect not tab.is_visible(button) and tab.address() == "/notes/{hill}"
+    expect tab.is_visible("Leg 2 in 2026, 13.0–15.0 km from B")
+    expect tab.texts(css(".list li"))
+      == ["In 2027: leg 2 at 14.3–16.3 km", "In 2026: leg 2 at 13.0–15.0 km"]
+
+    tab.click("Edit")
+    tab.type("Until km", "16")
+    tab.click("Save note")
+    move_to(coach, 2026, [0, 21, 42, 60])
+    expect becomes_true(5s, () => tab.is_visible(button))
+    expect offered_places(tab)
+      == ["In 2026 it's now: leg 2 at 13.3–16.3 km", "It would be: leg 2 at 13.0–16.0 km"]
+    wait(1s)
+    tab.click(button)
+    expect briefed(ben, 2027, 2) == ["Hill 14.0–17.0 km"]
+  })
+}
+
+test "a writer retires a note, measures it again and brings it back, with one press each"
+    with scenarios, test_tabs {
+  play(() => {
+    (Team { ben, .. }, Notes { gate, .. }) = corrected_notebook()
+    tab = ben.open_tab("/notes/{gate}")
+    tab.click("Retire")
+    expect offered_places(tab)
+      == ["In 2026 it's now: leg 1 at 15.3 km", "It would be: leg 2 at 3.0 km"]
+    tab.click(button)
+    tab.click("Bring back")
+    expect briefed(ben, 2027, 2) == ["Gate 4.3 km", "Hill 5.3–7.3 km"]
+  })
+}
+
+test "the offer names a detour, and nobody else's screen has it" with scenarios, test_tabs {
+  play(() => {
+    (Team { coach, aiko, .. }, Notes { bridge, .. }) = corrected_notebook()
+    move_to(coach, 2026, corrected, detours: [bypass])
+    expect offered_places(aiko.open_tab("/notes/{bridge}"))
+      == ["In 2026 it's now: off the course", "It would be: leg 1 at 5.0 km, on Bypass"]
+    tab = coach.open_tab("/notes/{bridge}")
+    expect tab.is_visible("A note by Aiko") and tab.count(css(".correction")) == 0
+  })
+}
+
+test "a writer is told why a note can't be measured again, and can edit it to fit"
+    with scenarios, test_tabs {
+  play(() => {
+    (Team { coach, ben, .. }, Notes { hill, .. }) = corrected_notebook()
+    move_to(coach, 2026, [0, 28, 42, 60])
+    tab = ben.open_tab("/notes/{hill}")
+    expect tab.is_disabled(button)
+    expect tab.has_text(css(".correction .alert"), "Leg 2 is now 14.0 km long")
+    expect offered_places(tab) == ["In 2026 it's now: leg 1 at 25.3–27.3 km"]
+    tab.click("Edit")
+    tab.type("Until km", "14")
+    tab.click("Save note")
+    expect offered_places(tab)[1] == "It would be: leg 2 at 13.0–14.0 km"
+    tab.click(button)
+    expect briefed(ben, 2027, 2) == ["Hill 21.0–22.0 km"]
+  })
+}
+
+test "a press is stopped if the leg is corrected again under the offer, or while it's on its way"
+    with scenarios, test_tabs {
+  play(() => {
+    (Team { coach, ben, .. }, Notes { hill, .. }) = corrected_notebook()
+    (tab, is_late) = (ben.open_tab("/notes/{hill}"), each(false, true))
+    if is_late {
+      tab.set_network(:late_request(5s))
+      tab.click(button)
+    }
+
+    move_to(coach, 2026, [0, 21, 42, 60])
+    wait(30s)
+    if is_late { tab.set_network(:ok) } else { tab.click(button) }
+    expect briefed(ben, 2027, 2) == ["Hill 5.3–7.3 km"]
+    expect offered_places(tab)[0] == "In 2026 it's now: leg 2 at 4.3–6.3 km"
+    tab.click(button)
+    expect briefed(ben, 2027, 2) == ["Hill 14.0–16.0 km"]
+  })
+}
+
+test "a press whose reply is lost doesn't take the next correction too" with scenarios, test_tabs {
+  play(() => {
+    (Team { coach, ben, .. }, Notes { hill, .. }) = corrected_notebook()
+    tab = ben.open_tab("/notes/{hill}")
+    tab.set_network(:lost_reply(1))
+    tab.click(button)
+    move_to(coach, 2026, [0, 21, 42, 60])
+    wait(45s)
+    expect briefed(ben, 2027, 2) == ["Hill 14.3–16.3 km"] and tab.is_visible(button)
+  })
+}

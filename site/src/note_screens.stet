@@ -8,7 +8,7 @@ import widgets/dialog
 import ../../share/note { Rewriting }
 import ../../share/road { Stretch, span }
 import ../../src/briefings { WritingPage }
-import ../../src/notes { NoteDetail }
+import ../../src/notes { Correction, NoteDetail, Offer }
 import ../../src/years { Edition }
 import ./kinds { KindLabel }
 import ./layout { Shell }
@@ -44,6 +44,9 @@ view NoteScreen(id: Text) at "/notes/{id}" in Shell {
     }
     <small class="muted">"Written {locale.date_time(@detail.written_at)}"</small>
   </div>
+  if @detail.correction is some(correction) {
+    <MeasureAgain detail={@detail} correction={correction} written={written}/>
+  }
   <EachYear detail={@detail} editions={@editions}/>
 }
 
@@ -77,6 +80,36 @@ view Buttons(detail: NoteDetail) {
     if detail.may_edit {
       <a class="button primary" href="/notes/{note.id}/edit">"Edit"</a>
     }
+  </div>
+}
+
+// `written` has the distances that the note's writer gave.
+view MeasureAgain(detail: NoteDetail, correction: Correction, written: Stretch) {
+  live decision =
+    calls.deciding_on(Offer { revision: detail.revision, route: correction.leg.route() })
+
+  Correction { edition, leg, obstacle } = correction
+
+  <div class="card stack correction">
+    <h2>"Leg {leg.number} of {edition.year} has changed"</h2>
+    <p>
+      "If the course had been entered wrongly, measure this note again. It keeps your distances, and goes by the corrected leg, from {leg.start_name}. If the race itself changed, leave the note where it is."
+    </p>
+    <ul class="list">
+      <li><div>"In {edition.year} it's now: {whereabouts(edition, detail.note.place)}"</div></li>
+      if written.to <= leg.length() {
+        <li><div>"It would be: {whereabouts(edition, leg.ruler().place_at(written))}"</div></li>
+      }
+    </ul>
+    if obstacle is some(reason) { <p class="alert warning">{reason}</p> }
+    <div class="row">
+      <button
+        disabled={obstacle is not none}
+        on.click={await Server.notes.measure_again(@decision.seen)}
+      >
+        "Measure it again"
+      </button>
+    </div>
   </div>
 }
 

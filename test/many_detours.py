@@ -2,11 +2,12 @@
 """Gives each of the large notebook's 30 years 100 detours of its own, with a note across each.
 
 A later year then has a single leg, with 100 of the longest detours and notes that cross them all.
+Last, those detours are corrected, and one of the notes is measured again.
 """
 from concurrent.futures import ThreadPoolExecutor
 
 from large_notebook import LEGS, YEARS, points_for
-from served import call, in_chromium, serving, texts, timed, visit
+from served import call, in_chromium, press, serving, texts, timed, visit
 
 LONG_YEAR, LONG_NOTES, LONG_KM = YEARS[-1] + 1, 30, 10_910
 
@@ -87,7 +88,28 @@ def check_page(tab, version_id, note_id):
         tab.wait_for(lengths, "Leg 1 · 16.25 km")
 
 
+def check_measuring_again(tab, note_id):
+    """Each of the long leg's detours is corrected, so its notes are left with only the main road."""
+    was = call("years/one", year=LONG_YEAR)["course"]
+    now = {"points": was["points"], "detours": detours_for(YEARS[-1], 100)}
+    for row in now["detours"]:
+        row["detour"]["rejoins"] -= 0.5
+    lineup = call("lineups/of_year", year=LONG_YEAR)
+    call("years/move_handovers", year=LONG_YEAR, lineup=lineup, change={"was": was, "now": now})
+
+    places = texts(".correction li") + ".map(it => it.split('leg 1 at').length - 1)"
+    visit(tab, f"/notes/{note_id}", places, [101, 1])
+    with timed("Measuring the longest note again"):
+        press(tab, "Measure it again")
+        tab.wait_for(places, [])
+    entries = call("briefings/for_leg", year=LONG_YEAR, number=1)["briefing"]["entries"]
+    parts = [entry["parts"] for entry in entries if entry["note"]["id"] == note_id]
+    assert parts == [[{"from": 0, "to": LONG_KM}]]
+    visit(tab, f"/notes/{note_id}/edit", texts(".mark.detour") + ".length", 100)
+
+
 with serving():
     check_many_legs()
     ids = check_one_leg()
     in_chromium(lambda tab: check_page(tab, *ids))
+    in_chromium(lambda tab: check_measuring_again(tab, ids[1]))

@@ -5,6 +5,7 @@ In old_notebook.tar.gz, 2026 has points at km 0, 10, 20 and 30, and four notes.
 """
 import tarfile
 import tempfile
+from contextlib import contextmanager
 from pathlib import Path
 
 from served import call, serving
@@ -36,11 +37,16 @@ def check(year, expected):
     assert found == expected, found
 
 
-with tempfile.TemporaryDirectory() as data:
-    with tarfile.open(Path(__file__).with_suffix(".tar.gz")) as saved:
-        for file in saved:
-            Path(data, file.name).write_bytes(saved.extractfile(file).read())
+@contextmanager
+def unpacked(name):
+    with tempfile.TemporaryDirectory() as data:
+        with tarfile.open(Path(__file__).with_name(name)) as saved:
+            for file in saved:
+                Path(data, file.name).write_bytes(saved.extractfile(file).read())
+        yield data
 
+
+def add_a_detour(data):
     with serving(data):
         check(2026, BRIEFED_IN_2026)
         points = call("years/one", year=2026)["course"]["points"]
@@ -53,3 +59,8 @@ with tempfile.TemporaryDirectory() as data:
         check(2027, BRIEFED_IN_2027)
         off_course = call("overview/of_year", year=2027)["off_course"]
         assert [note["excerpt"] for note in off_course] == ["Bridge"]
+
+
+if __name__ == "__main__":
+    with unpacked("old_notebook.tar.gz") as data:
+        add_a_detour(data)

@@ -72,6 +72,11 @@ def in_chromium(check):
             check(tab)
 
 
+def press(tab, label):
+    buttons = "[...document.querySelectorAll('button')]"
+    tab.evaluate(f"{buttons}.find(it => it.textContent == '{label}').click()")
+
+
 def texts(selector):
     return f"[...document.querySelectorAll('{selector}')].map(it => it.textContent)"
 

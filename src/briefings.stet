@@ -77,6 +77,12 @@ export query for_writing(user: User, db: State, version_id: Text, number: Int) -
 
 // The same, for the leg that a note counts as written from.
 export query for_editing(user: User, db: State, id: Text) -> WritingPage {
+  claim if succeeds {
+    db.notes.row(id) is some(it)
+      and result.edition.version_id == it.version_id
+      and is_briefing_for(db, it.version_id, it.leg, result.briefing)
+  }
+
   saved = access.note(db, user, id, :read)
   writing_page(user, db, saved.version_id, saved.leg)
 }

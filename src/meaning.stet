@@ -6,7 +6,7 @@ import ../share/lineup { Picks, Slot }
 import ../share/note { Note, Writing }
 import ../share/place { Place }
 import ../share/position {
-  are_parts_of, is_at, is_on, is_place_between, is_within, length_of, passes, position,
+  are_parts_of, is_at, is_on, is_place_between, is_within, length_of, passes, position, road_of,
   route_between,
 }
 import ../share/road { Km, Stretch }
@@ -103,6 +103,26 @@ pub spec fn records(saved: SavedNote, writing: Writing, route: Route) -> Bool {
     and saved.text == writing.text
     and saved.place.from == route.road.from + writing.from
     and saved.place.to == route.road.from + (writing.to else writing.from)
+}
+
+// The id of the current version of the year that the note was written in.
+pub spec fn current_version(db: State, saved: SavedNote) -> Text? {
+  db.years.row((try db.versions.row(saved.version_id)).year)
+}
+
+// The way that the note's leg now goes, if it has other ends or detours than it was written from.
+pub spec fn corrected_route(db: State, saved: SavedNote) -> Route? {
+  was = try route_of(db, saved.version_id, saved.leg)
+  now = try route_of(db, try current_version(db, saved), saved.leg)
+  has_same_detours = now.detours.size == was.detours.size
+    and every i, detour in now.detours { road_of(detour) == road_of(was.detours[i]) }
+  if now.road == was.road and has_same_detours { none } else { some(now) }
+}
+
+// Where a note begins and ends, from the start of the leg that it counts as written from.
+pub spec fn distances_given(db: State, saved: SavedNote) -> (Km, Km)? {
+  start = (try route_of(db, saved.version_id, saved.leg)).road.from
+  (saved.place.from - start, saved.place.to - start)
 }
 
 // ## What's sent to a reader

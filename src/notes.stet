@@ -3,11 +3,14 @@ import calls { Edit, Seen }
 import server/backend { Tx, User }
 import ../share/course { Leg, max_detours }
 import ../share/note { Note, Rewriting, Writing }
+import ../share/position { length_of }
 import ../share/road { Stretch, km }
 import ../share/route { Route }
 import ./access
 import ./account
-import ./meaning { fits, is_place_of, ran, records, route_of }
+import ./meaning {
+  corrected_route, current_version, distances_given, fits, is_place_of, ran, records, route_of,
+}
 import ./roles { Role }
 import ./state { SavedNote, State }
 import ./years { Edition }
@@ -64,6 +67,12 @@ export query one(user: User, db: State, id: Text) -> NoteDetail {
       and route_of(db, it.version_id, it.leg) == result.leg.route()
       and (result.version_id, result.leg.number) == (it.version_id, it.leg)
       and records(it, result.writing, result.leg.route())
+  }
+
+  // Its writer, and nobody else, is shown the leg that `measure_again` would measure along.
+  claim if succeeds and db.notes.row(id) is some(it) {
+    result.correction?.leg.route()
+      == if it.author_id == user.id { corrected_route(db, it) } else { none }
   }
 
   saved = access.note(db, user, id, :read)
@@ -176,6 +185,31 @@ export mutation update(
 // Keeps the writer's distances, and measures them along the leg as the coach has since corrected
 // it.
 export mutation measure_again(user: User, edit db: State, seen: Seen<Offer>) {
+  spec asked = seen.value.revision.note_id
+  claim db.notes.differs_only_at(old db.notes, asked)
+  claim identical(db, State { ..old db, notes: db.notes })
+  claim succeeds == may_take(old db, user, seen.value)
+
+  // It then counts as written from the leg that its writer was shown.
+  claim if succeeds {
+    (old db).notes.row(asked) is some(was)
+      and db.notes.row(asked) is some(now)
+      and current_version(old db, was) == now.version_id
+      and route_of(db, now.version_id, now.leg) == seen.value.route
+      and now
+        == SavedNote { ..was, version_id: now.version_id, place: now.place, revision: now.revision }
+  }
+
+  // Whatever has become of the course, no note is lost or left saying what its writer didn't.
+  claim every any_id: Text {
+    if (old db).notes.row(any_id) is some(was) {
+      db.notes.row(any_id) is some(now)
+        and now.text == was.text
+        and distances_given(db, now) == distances_given(old db, was)
+        and (now == was or was.author_id == user.id)
+    }
+  }
+
   id = seen.value.revision.note_id
   saved = access.note(db, user, id, :update)
   Correction { edition, leg, obstacle } = correction_for(db, user, saved)
@@ -189,6 +223,19 @@ export mutation measure_again(user: User, edit db: State, seen: Seen<Offer>) {
     place: checked_place(leg, as_written(saved, writers_leg(db, saved))),
     revision: saved.revision + 1,
   })
+}
+
+// It's their note, it and its corrected leg are as they saw them, and it could be written there.
+spec fn may_take(db: State, user: User, offer: Offer) -> Bool {
+  saved = db.notes.row(offer.revision.note_id) else return false
+  current = current_version(db, saved) else return false
+  (from, to) = distances_given(db, saved) else return false
+  saved.author_id == user.id
+    and saved.revision == offer.revision.number
+    and corrected_route(db, saved) == offer.route
+    and (user.role >= Role.coach.rank() or ran(db, user.id, current, saved.leg))
+    and 0 <= from
+    and to <= length_of(offer.route)
 }
 
 // This is none if the note's leg goes the same way as it did, or has gone.

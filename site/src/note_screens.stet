@@ -160,7 +160,12 @@ view EditScreen(id: Text) at "/notes/{id}/edit" in Shell {
 }
 
 view EditForm(detail: NoteDetail, page: WritingPage) {
-  live version_seen = if @draft.typed_on.value() is some(it) and it != @refused_version { it } else { page.edition.version_id }
+  live version_seen = if @draft.typed_on.value() is some(it) and it != @refused_version {
+    it
+  } else {
+    page.edition.version_id
+  }
+
   var draft = Draft.of(Rewriting { writing: detail.writing })
 
   // Once they've been told that the leg has changed, their distances are for the one that's shown.

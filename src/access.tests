@@ -4,7 +4,7 @@ import server/scenarios { TestClient, anonymous }
 import server/two_worlds
 import ../share/detour { Detour }
 import ../share/lineup { Picks }
-import ../share/note { Kind, Writing }
+import ../share/note { Kind, Rewriting, Writing }
 import ../share/route { bypass }
 import ./account { joined, signed_in }
 import ./corrections { measure_again }
@@ -133,8 +133,10 @@ fn set_up_notes(coach: TestClient, runner: TestClient, leaver: TestClient, name:
   move_to(coach, year, [0, 5, 12, 20])
 
   // This changes nothing, so the test can send it again.
-  written = runner.send(Server.notes.one(id)).writing
-  _ = rewrite(runner, id, written, written)
+  saved = runner.send(Server.notes.one(id))
+  written = Rewriting { writing: saved.writing }
+  change = Edit.of(written, Rewriting { ..written, typed_on: saved.version_id })
+  _ = runner.send(Server.notes.update(id, saved.version_id, change))
   runner.send(
     Server.notes.delete(as_seen(runner, write(runner, year, 1, 3, 4, "A slip by {name}")))
   )

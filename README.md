@@ -19,48 +19,58 @@ A year can have up to 100 detours, and each lies within one leg. So **a handover
 - NOTES.md has the rules in plain words.
 
 ## What's proved
-`stet prove` shows these for every change that the server can make. They're checked again at each save.
-- Changing the course or its detours never touches a note, and no version of a course is ever altered or dropped.
-- Only a coach changes the course. Only a coach or a manager changes someone else's name, or which leg they run.
+`stet prove` shows these of the server, for every input. None of them covers the page.
+
+**Writing notes**
+- A new note is accepted exactly when it fits its leg and its writer may write there, however old their screen is. A coach may write on any leg. Anyone else has to have been down for it, and not been taken off it.
+- It's saved under its writer's account, at the distances that they gave, on the version of the course that their form named.
+- A note always lies within the leg that it was written from. An edit is measured from that leg's start, and is only saved if its form names that version of the course.
+- Only its writer rewords or moves a note. Only they or a coach can retire it, bring it back or delete it. Retiring it or bringing it back leaves its words and its place alone.
+- Adding, changing or deleting one note touches no other.
+
+**Measuring a note again**
+- The offer goes to the note's writer alone, and just when that year's leg of the same number now has other ends or detours.
+- It's accepted exactly when the writer takes that offer, the note and the leg are as they saw them, the note fits, and they may write on that leg.
+- The note keeps its words, distances, kind, writer and date, and stays retired if it was. It then counts as written from the corrected leg. No course or lineup changes.
+- There's no other way for a note to change the leg that it counts as written from.
+
+**The course**
+- Only a coach changes the course. That never touches a note, and no version of a course is ever altered or dropped.
+- Adding a year never replaces one. A change to one year's course or lineup leaves the other years alone.
+- When handovers or detours move, each runner keeps their leg's number. A runner only leaves the lineup if that number has gone. Either way, the coach saw them on that leg.
+- A move changes nobody's right to write from an old screen.
+
+**Lineups and names**
+- Only a coach or a manager changes someone else's name, or which leg they run. A member only takes a leg that's empty, and only gives up their own.
+- A runner can't write on any version of a leg once a lineup is saved without them on it, they take their name off it, or its year is removed. That lasts until they're down for it again.
 - Nobody takes or is given a name that someone else has, apart from a coach who is added from the server's settings. People who already share a name can keep it.
-- A new note is saved under its writer's account, on a leg that they were down for and haven't been taken off. A coach can write on any leg.
-- A note stays within the leg that it was written from, as its writer's route measured that, and only its writer rewords or moves it.
-- A note only comes to count as written from another leg by being measured again. That's along the leg of the same number in its year's current course, with the same words, distances, kind, writer and date, and it stays retired or in use. Only its writer can do it, and they have to be down for that leg or be a coach.
-- Retiring a note or bringing it back leaves its place and its words alone, whoever does it.
 
-It shows these of the calls that save:
-- A new note is accepted exactly when it fits its leg's route and its writer may write there, however old their screen is. It's saved at the distances given, from the leg's start in the version that was named.
-- A note is measured again exactly when its writer asks, its leg has other ends or detours than it was written from, it and that leg are as they saw them, it fits, and they may write there. No course or lineup changes.
-- An edit is measured from the start of the leg that the note counts as written from, and is only saved if it names that version.
-- Adding, editing, retiring, deleting or measuring a note again touches no other.
-- Moving handovers changes nobody's right to write from an old screen. Once a lineup is saved, a runner can write on no version of a leg that it doesn't give them. The same goes for a leg that they took their name off, and for a year that's removed. Nothing stops them from then taking an empty leg of an earlier year.
-- A year is only removed if its handovers, its detours and its lineup are as the coach saw them. A note, a lineup or a year's handovers and detours are only saved over what was seen, and a member only takes a leg that's empty and only gives up their own.
-- A lineup is only saved if the legs that come with it have the year's current places, distances and detours.
-- After a move, everyone in that year's lineup has the leg's number that they had, and that the coach saw.
-- A move only takes a runner out of the lineup if their leg is cut, and the coach saw them on it. Withdrawing an invitation only empties the legs that its person was seen to have.
-- Adding a year never replaces one. Adding, moving or removing a year, or saving its lineup, leaves every other year's course and lineup alone.
-- No rename or invitation makes two people share a name who didn't already.
+**Saving from an old screen**
+- A note, a lineup, or a year's handovers and detours are only saved over what their sender saw.
+- A lineup is only saved if the year's points and detours are as its sender saw them.
+- A year is only removed if its course and its lineup are as the coach saw them.
+- Withdrawing an invitation only empties the legs that its person was seen to have.
 
-It shows these of what the server sends:
-- Every leg has a briefing, which goes by its year's current handovers and detours. The form for notes gets the one for the version that it names, or that the note being edited counts as written from.
-- A note comes with its corrected leg just when the reader wrote it, and that leg still exists with other ends or detours.
-- A note's place is just the road that its writer's distances cover, on the route that they were looking at.
-- A briefing has each saved note that's on its leg's route and isn't retired, once, with its own words. It has no others. Each is given in just the parts that the leg runs, measured along the route from its start, and no two of a note's parts meet.
-- Each metre of the leg's route is in a note or in a gap, and never in both.
-- The whole course is for the year that was asked for, or else the newest. It has the gaps and the count of notes of such a briefing for each leg, and lists each note in use once, at its place, as on the course or off it. Cutting a note to its first words is only tested.
-
-And of the arithmetic:
-- A briefing's notes are put in the order that they begin, and each one's parts in the order that they're run.
-- However the course is divided, its legs' lengths add up to its own, and each metre of a leg has the notes that it has on the undivided course. So no distance is lost or counted twice.
-- No distance on a leg is taken to be on road that the leg bypasses, or on a detour that it doesn't take.
+**Briefings**
+- Every leg has a briefing, which goes by its year's current handovers and detours. A form for writing or editing a note gets the briefing for its own version of the course.
+- A briefing has every note that's on its leg's route and isn't retired. It has each once, with its own words, and has no others.
+- A note is briefed on just the road that its writer's distances covered, on the route that they were looking at. It's given in unbroken parts, measured from the runner's own start.
+- Each metre of a leg is in a note or in a gap, and never in both.
+- However the course is divided, its legs add up to its length, and each metre keeps its notes. So no distance is lost or counted twice.
+- Nobody is briefed on road that their leg bypasses, or on a detour that it doesn't take.
+- Notes are put in the order that they begin, and each one's parts in the order that they're run.
+- The overview of a course is for the year that was asked for, or else the newest. Each leg has the gaps and the count of notes that a briefing would. Each note that isn't retired is listed once, at its place, as on the course or off it.
 
 ### Where the proofs stop
-- They begin at a call's arguments and end at its reply, so they say nothing of the page.
+- They begin at a request and end at its reply. So "as they saw it" means as their request says. That the page sends what it showed, and shows what it's sent, is only tested.
+- "May write there" goes by the lineups, and earlier years' are on trust. A member can take an empty leg of an earlier year, even one that they were just taken off, and then write on it.
+- They take each course as the coach entered it. They can't tell whether it was mistyped, or whether a corrected leg is the road that a note's writer really ran.
+- A note's place is proved as far as the briefings and the overview. Its own screen and the Notebook use the same proved code, but their replies are only tested. So are the writer, year and detour names that are shown with a note, and cutting it to its first words.
 - They trust Stet's store and sign-in, and leave out a call that panics or a disk that fails. Checking a new note's writer and distances is proved not to panic.
 - Some rest on each year having its course, and each runner a leg that exists. That's proved of every change, and checked on the saved rows when a new release starts.
-- A claim's words, such as "ran" and "is on", are defined in src/meaning.stet, src/overview.stet and share/position.stet.
-- Two names count as the same if `name_key`, in src/state.stet, says so. That it ignores letter case and spaces is only tested.
-- Look-alike letters aren't caught. "Aiko" with a Cyrillic or a full-width "A", or with an invisible character other than a space, counts as another name.
+- That names are compared without letter case or spaces is only tested. Look-alike letters aren't caught, so "Aiko" with a Cyrillic or a full-width "A", or with an invisible character other than a space, counts as another name.
+
+The claims' words, such as "ran" and "is on", are defined in src/meaning.stet, src/overview.stet and share/position.stet. The rules in src/state.stet are also checked at each save.
 
 ## What's only checked at run time
 - Nobody has two legs in one lineup.

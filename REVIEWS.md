@@ -30,3 +30,31 @@ Each of these follows the rules as they're written, and could hurt someone.
 - **Should the Notebook's search find a detour's name?** A row shows "1.3 km along Bypass", and searching for "Bypass" finds nothing.
 
 I also tried two gaps that you've already accepted. A member can take a teammate's name by adding an invisible character to it. With 40,000 of the longest notes, the server refuses to list them for the Notebook screen, though it still sent the whole course and a briefing. It listed 20,000.
+
+## 2027-01-08, a second look at the same code
+I found one small bug. It can lose a few seconds of typing, and no saved note. The two bugs above haven't been mended yet.
+
+### What I tried
+I looked where the review above didn't.
+- Ten random notebooks in Chromium. "Begins before", "Goes on past", "Partly on another route", target times, the gaps offered to past runners and their links all matched a model of my own.
+- About 900 random steps on the coach's form, with reloads and a second coach saving meanwhile. Each of 97 saves stored what the form showed, and named every runner who was cut or moved to other road. Random steps from ten screens caused no panic.
+- Five forms on a slow line, with the page's script still on its way. Drafts for two gaps of one leg, two people at one device, and a session that ends during a note.
+- Notes with markup, control characters, leading blank lines and 1,000 emoji, each written and then edited. Odd addresses, four browser languages, a phone's screen, printing, and dragging the slider.
+- Picking runners whose names look alike, or who are renamed or withdrawn meanwhile. Saving a course and a lineup from the page with 100 legs, 100 detours, the longest place names and 400 people.
+- Two coaches who demote each other at once, and a member's or an invited person's address as ADMIN_EMAIL.
+- A data file that's cut short or altered, a missing folder with DATA_THERE set, and two servers on one folder. The server refused to start each time, and said why.
+
+I couldn't try README.md's Dockerfile or backups, since this machine lacks the tools for `stet deploy` and `stet release --verify`.
+
+### Bugs
+**1. Editing a note, or describing a gap, wipes what's typed before the page's script has come.**
+- Input: Ben has a note, "Hill", at 20–21 km of his leg. He's signed in, but his browser hasn't cached the page's script. He loads the address of that note's edit form, and as soon as it shows, changes the words to "Hill, steeper". The same goes for a gap's link, such as /write/VERSION/2?from=0.000&to=20.000.
+- Right answer: his typing stays in the form, as it does in the blank form for notes and in "Add a year". NOTES.md says that an unsaved note "stays on that device until it's saved, canceled or discarded".
+- What it did: when the script came, the words went back to "Hill", or to nothing for a gap. A notice said "This page has changed, and your text may not have been saved", and quoted them. There was no draft and no "Finish your note", and after a reload the notice had gone too.
+- How likely: the form shows for 1.6 seconds before this happens, with Chromium slowed to a phone on a 1.6 Mbit/s line, and for 4 seconds at 160 kbit/s. I didn't see it once the script was cached.
+
+### For the owner to decide
+- **Should inviting a new name at an invited person's address be stopped?** Dai is invited, and is down for leg 2. A manager invites Eri, but enters Dai's address. The page says "Their invitation is on its way". Dai is now called Eri, so the course shows Eri on leg 2. Dai's first link stops working, and Eri gets no mail.
+- **Should disabling a coach end the invitations that they sent?** A coach invites an address of their own as a coach, and is then disabled. The link still works, and lets them back in as a coach. The invitation is listed under People, but nothing says who sent it.
+- **Should a printed briefing be written for its runner?** When the coach prints Aiko's, a gap that she ran last year says "Ask Aiko or Ben". The sheet also has the target times, but not the pace that they're for.
+- **Should an unsaved course survive another change to the same point?** A coach changes B's distance, adds a handover, removes a detour, and leaves the form. Another coach renames B. "Finish the course" then puts none of the three back. It lists the typing to copy, and says "You removed a row", but not which.

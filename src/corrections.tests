@@ -12,7 +12,7 @@ import ../share/course { course_at }
 import ../share/detour { Detour }
 import ../share/note { Rewriting, Writing }
 import ../share/road { Km }
-import ../share/route { bypass }
+import ../share/route { Route, bypass }
 import ../share/typed_course { TypedCourse }
 import ./account { signed_in }
 import ./detours { briefed, gaps, off_course }
@@ -20,7 +20,7 @@ import ./lineups { set_lineup }
 import ./main { play }
 import ./notes { NoteDetail, Offer, as_seen, rewrite }
 import ./people { invited }
-import ./team { Team, write }
+import ./team { Team, small_team, write }
 import ./years { add_year, edition_of, move_to, remove_year }
 
 const mistyped: List<Km> = [0, 12.3, 42, 60]
@@ -469,5 +469,58 @@ test "a press whose reply is lost doesn't take the next correction too" with sce
     move_to(coach, 2026, [0, 21, 42, 60])
     wait(45s)
     expect briefed(ben, 2027, 2) == ["Hill 14.3–16.3 km"] and tab.is_visible(button)
+  })
+}
+
+// ## A leg that's now other road
+
+// Aiko wrote a bridge at 5 of leg 1, and Ben a hill at 3–4 of leg 2. This returns their ids.
+fn notebook_missing_a_handover() -> (Team, Text, Text) {
+  team = small_team()
+  move_to(team.coach, 2026, [0, 20, 30])
+  (bridge, hill) =
+    (write(team.aiko, 2026, 1, 5, none, "Bridge"), write(team.ben, 2026, 2, 3, 4, "Hill"))
+  (team, bridge, hill)
+}
+
+test "adding a forgotten handover doesn't offer to move a note onto road that its writer never ran"
+    with scenarios, test_tabs {
+  play(() => {
+    (Team { coach, aiko, ben, .. }, bridge, hill) = notebook_missing_a_handover()
+    move_to(coach, 2026, [0, 10, 20, 30])
+    (tab, was) = (ben.open_tab("/notes/{hill}"), detail_of(ben, hill))
+    expect not tab.is_visible(button) and offered_places(tab).is_empty()
+    expect tab.texts(css(".correction > *")) == [
+      "Leg 2 of 2026 is now other road",
+      "It has none of the road km that it had when you measured this note, so the note stays where it is.",
+    ]
+
+    seen = Seen.of(Offer { revision: was.revision, route: route_now(ben, 2) })
+    expect ben.send(Server.notes.measure_again(seen)) fails e
+      and e.message == "Leg 2 is now other road, so this note stays where it is."
+    expect detail_of(ben, hill) == was and briefed(ben, 2026, 3) == ["Hill 3.0–4.0 km"]
+    expect coach.open_tab("/notes/{hill}").count(css(".correction")) == 0
+    expect aiko.open_tab("/notes/{bridge}").is_enabled(button)
+
+    move_to(coach, 2026, [0, 10, 20.001, 30])
+    expect becomes_true(5s, () => tab.is_visible(button))
+    expect tab.is_enabled(button) and not tab.screen().contains("other road")
+  })
+}
+
+fn route_now(reader: TestClient, number: Int) -> Route {
+  (edition_of(reader, 2026).course.leg(number) else panic("no such leg")).route()
+}
+
+test "a leg that's all detour still overlaps itself when that detour is corrected"
+    with scenarios, test_tabs {
+  play(() => {
+    Team { coach, ben, .. } = small_team()
+    move_to(coach, 2026, [0, 4, 6, 20], detours: [bypass])
+    tunnel = write(ben, 2026, 2, 1, none, "Tunnel")
+    move_to(coach, 2026, [0, 4, 6, 20], detours: [Detour { ..bypass, length: 3.5 }])
+    tab = ben.open_tab("/notes/{tunnel}")
+    tab.click(button)
+    expect tab.is_visible("In 2026: leg 2 at 1.0 km, on Bypass")
   })
 }

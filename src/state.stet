@@ -6,7 +6,7 @@ import server/saved_state
 import server/store
 import ../share/course { Course, Year }
 import ../share/note { Kind, NoteText }
-import ../share/road { Km, Stretch }
+import ../share/road { Stretch }
 import ./roles { Role }
 
 // A form shows the message that follows each `where`.
@@ -194,6 +194,14 @@ pub State is saved_state.Stored {
       tx.keeps_rule("a note stays with its leg, unless it's only measured again", has_same_leg)
     proved require kept_legs
 
+    overlaps_old_leg = notes.all_changes(before.notes, (_, old_note, new_note) => {
+      (some(was), some(now)) = (old_note, new_note) else return true
+      now.version_id == was.version_id or have_overlapping_legs(before, was, now)
+    })
+
+    kept_near = tx.keeps_rule("a note is never measured again along other road", overlaps_old_leg)
+    proved require kept_near
+
     only_retires = notes.all_changes(before.notes, (_, old_note, new_note) => {
       was = old_note else return true
       new_note?.is_retired == was.is_retired or says_nothing_new(was, new_note)
@@ -247,17 +255,24 @@ pub State is saved_state.Stored {
 
 // Whether the note has the same distances on its year's current course, and says nothing new.
 fn is_measured_again(db: State, was: SavedNote, now: SavedNote) -> Bool {
-  (year, old_start) = year_and_start(db, was) else return false
-  (_, new_start) = year_and_start(db, now) else return false
+  (year, old_road) = year_and_road(db, was) else return false
+  (_, new_road) = year_and_road(db, now) else return false
   db.years.get(year) == now.version_id
-    and now.place.measured_from(new_start) == was.place.measured_from(old_start)
+    and now.place.measured_from(new_road.from) == was.place.measured_from(old_road.from)
     and now
       == SavedNote { ..was, version_id: now.version_id, place: now.place, revision: now.revision }
 }
 
-fn year_and_start(db: State, note: SavedNote) -> (Year, Km)? {
+// Whether some metre of main road lies between the ends of both notes' legs.
+fn have_overlapping_legs(db: State, was: SavedNote, now: SavedNote) -> Bool {
+  (_, old_road) = year_and_road(db, was) else return false
+  (_, new_road) = year_and_road(db, now) else return false
+  max(old_road.from, new_road.from) < min(old_road.to, new_road.to)
+}
+
+fn year_and_road(db: State, note: SavedNote) -> (Year, Stretch)? {
   version = try db.versions.get(note.version_id)
-  (version.year, (try version.course.leg(note.leg)).road.from)
+  (version.year, (try version.course.leg(note.leg)).road)
 }
 
 // Whether the note was only retired, brought back or deleted.

@@ -204,6 +204,25 @@ test "measuring a note again only takes it to its year's current leg, at the sam
   expect broken_after_correction("ann", :coach, "ann", wrong) == stays_with_leg
 }
 
+test "a note is never measured again along other road" {
+  rule = "a note is never measured again along other road"
+  cases: List<(Km, Km, Text)> = [
+    (1, 4, rule),
+    (1, 5, rule),
+    (1, 5.001, ""),
+    (1, 20, ""),
+    (11.999, 20, ""),
+    (12, 20, rule),
+  ]
+  for (from, to, broken) in cases {
+    var before = sample_state()
+    before.versions.put("v2", Version { year: 2026, course: course_at([0, from, to]) })
+    before.years.put(2026, "v2")
+    measured = SavedNote { ..measured_hill, place: Stretch { from: from + 1, to: from + 2 } }
+    expect broken_from(before, "ann", :coach, db => db.notes.put("hill", measured)) == broken
+  }
+}
+
 test "only its writer measures a note again, and only along their own leg" {
   rule = "people write in their own name, on their own leg"
   expect broken_after_correction("bo", each(Role.all), each("ann", "bo"), measured_hill) == rule

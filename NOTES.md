@@ -1,8 +1,7 @@
 # Notes
 
 ## Open questions
-- Should a writer who isn't down for the corrected leg be able to measure a note again? That's someone who was taken off it, whose year was removed and entered again, or who is no longer a coach. For now they can't, since the note would count as written from a leg that they didn't run, against rule 4. They're told why, and can do it once they're in the lineup.
-- What should become of a note that goes past the end of the corrected leg? For now it can't be measured again, since that would break rule 4 or rule 15. Its writer is told why, and can edit its distances first.
+There are none.
 
 ## Rules that must always hold
 ### Who may do what
@@ -32,6 +31,7 @@ One server holds one team's notebook, for one road.
 14. A move never puts a runner on wholly different road unless the coach's form named them first.
 15. Measuring a note again changes neither the words nor the distances that its writer gave.
 16. A note only moves when its own writer asks.
+17. A note is never measured again along a leg that doesn't overlap its old one in road km.
 
 ## Other rules
 - Distances are in kilometres, exact to the metre.
@@ -49,6 +49,8 @@ One server holds one team's notebook, for one road.
 - Adding, changing, renaming or removing a detour counts as a move.
 - Correcting a mistyped handover counts as a move, so each note that was written from it keeps its place on the road until its writer measures it again.
 - A note's screen offers "Measure it again" to its writer alone, when that year's leg of the same number starts or ends at a different road km from the one that it was written from, or takes different detours. Names make no difference, and there's no offer if that year or leg has gone.
+- Nor is there an offer if the two legs don't overlap in road km. Meeting at a handover isn't overlap, and detours make no difference. The writer is told instead that the leg is now other road, and that the note stays where it is.
+- A writer who isn't down for the corrected leg can't take the offer until they are, unless they're a coach. A note that goes past the corrected leg's end has to be edited to fit first. Either way, the offer says why.
 - The offer says that the leg has changed and that it's for a course that was entered wrongly. It shows where the note is in that year, and where it would be.
 - One press measures the note's distances along the corrected leg, from its start. The note then counts as written from that leg, and can be measured again after another correction. It keeps its address, words, kind, writer and date, and stays retired if it was. Nothing else changes.
 - That press is stopped if the note, or its corrected leg's ends or detours, have changed since the offer was shown. The screen then shows the offer as it stands.

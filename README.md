@@ -11,6 +11,8 @@ Each save of a year's handovers and detours adds a version of its course, which 
 
 So correcting a mistyped handover or detour doesn't move the notes that were written from it. Each note's screen then offers its writer "Measure it again", which saves the same distances with the year's current version. The note has to fit the corrected leg, and its writer has to be down for that leg or be a coach.
 
+**A note can't be measured again along a leg that doesn't overlap its old one in road km,** as when a forgotten handover gives its leg's number to other road. It stays where it is. If the whole leg really was entered in the wrong place, its notes have to be written again.
+
 A year can have up to 100 detours, and each lies within one leg. So **a handover can't be on a detour,** though one can begin or end at a handover. Two detours are the same road only if they leave and rejoin at the same road km, and have the same length.
 
 - share/ has the arithmetic. Start at share/briefing.stet, and then share/route.stet.

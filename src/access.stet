@@ -46,6 +46,11 @@ pub fn version(db: State, version_id: Str) -> Edition {
   Edition { version_id, year: saved.year, course: saved.course }
 }
 
+// What that course has since become. It's none if its year has been removed.
+pub fn current_edition(db: State, version_id: Str) -> Edition? {
+  version(db, try db.years.get(version(db, version_id).year))
+}
+
 pub fn leg(edition: Edition, number: Int) -> Leg {
   edition.course.leg(number) else fail calls.not_found("There's no leg {number} in {edition.year}.")
 }

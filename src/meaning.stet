@@ -110,8 +110,18 @@ pub spec fn current_version(db: State, saved: SavedNote) -> Text? {
   db.years.row((try db.versions.row(saved.version_id)).year)
 }
 
-// The way that the note's leg now goes, if it has other ends or detours than it was written from.
+// The note's year still has a leg of its number, but not a metre of road km is in both.
+pub spec fn is_leg_elsewhere(db: State, saved: SavedNote) -> Bool {
+  was = route_of(db, saved.version_id, saved.leg) else return false
+  current = current_version(db, saved) else return false
+  now = route_of(db, current, saved.leg) else return false
+  now.road.to <= was.road.from or was.road.to <= now.road.from
+}
+
+// The way that the note's leg now goes, if it has other ends or detours than it was written from,
+// and isn't elsewhere.
 pub spec fn corrected_route(db: State, saved: SavedNote) -> Route? {
+  if is_leg_elsewhere(db, saved) { return none }
   was = try route_of(db, saved.version_id, saved.leg)
   now = try route_of(db, try current_version(db, saved), saved.leg)
   has_same_detours = now.detours.size == was.detours.size

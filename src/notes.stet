@@ -9,7 +9,7 @@ import ../share/route { Route }
 import ./access
 import ./account
 import ./meaning {
-  corrected_route, current_version, distances_given, fits, is_place_of, ran, records, route_of,
+  corrected_route, current_version, distances_given, fits, is_leg_elsewhere, is_place_of, ran, records, route_of,
 }
 import ./roles { Role }
 import ./state { SavedNote, State }
@@ -26,7 +26,7 @@ pub data Correction { edition: Edition, leg: Leg, obstacle: Text? }
 pub data Offer { revision: Revision, route: Route }
 
 // `version_id` and `leg` are the ones that the note was written from. Only its writer is sent the
-// `correction`.
+// `correction`, or is told that there's none because the leg `is_other_road` now.
 pub data NoteDetail {
   note: Note,
   revision: Revision,
@@ -37,6 +37,7 @@ pub data NoteDetail {
   may_edit: Bool,
   may_remove: Bool,
   correction: Correction?,
+  is_other_road: Bool,
 }
 
 pub fn shown(db: State, id: Str, take saved: SavedNote) -> Note {
@@ -73,6 +74,7 @@ export query one(user: User, db: State, id: Text) -> NoteDetail {
   claim if succeeds and db.notes.row(id) is some(it) {
     result.correction?.leg.route()
       == if it.author_id == user.id { corrected_route(db, it) } else { none }
+      and result.is_other_road == (it.author_id == user.id and is_leg_elsewhere(db, it))
   }
 
   saved = access.note(db, user, id, :read)
@@ -88,6 +90,7 @@ export query one(user: User, db: State, id: Text) -> NoteDetail {
     may_edit,
     may_remove: access.note_refusal(user, saved, :remove) is none,
     correction: if may_edit { correction_for(db, user, saved) } else { none },
+    is_other_road: may_edit and is_other_road(db, saved),
   }
 }
 
@@ -212,6 +215,10 @@ export mutation measure_again(user: User, edit db: State, seen: Seen<Offer>) {
 
   id = seen.value.revision.note_id
   saved = access.note(db, user, id, :update)
+  if is_other_road(db, saved) {
+    fail calls.invalid("Leg {saved.leg} is now other road, so this note stays where it is.")
+  }
+
   Correction { edition, leg, obstacle } = correction_for(db, user, saved)
     else fail calls.invalid("This note has no corrected leg to be measured along.")
   revision = Revision { note_id: id, number: saved.revision }
@@ -238,16 +245,28 @@ spec fn may_take(db: State, user: User, offer: Offer) -> Bool {
     and to <= length_of(offer.route)
 }
 
-// This is none if the note's leg goes the same way as it did, or has gone.
+// Whether the number of the note's leg now belongs to another part of the road, as it does once a
+// forgotten handover has been added before it.
+fn is_other_road(db: State, saved: SavedNote) -> Bool {
+  claim if succeeds { result == is_leg_elsewhere(db, saved) }
+  claim if fails { corrected_route(db, saved) is none }
+
+  now = access.current_edition(db, saved.version_id)?.course.leg(saved.leg) else return false
+  not now.road.overlaps(writers_leg(db, saved).road)
+}
+
+// This is none if the note's leg goes the same way as it did, is other road, or has gone.
 fn correction_for(db: State, user: User, saved: SavedNote) -> Correction? {
-  year = access.version(db, saved.version_id).year
-  edition = access.version(db, try db.years.get(year))
+  claim if succeeds { result?.leg.route() == corrected_route(db, saved) }
+  claim if fails { corrected_route(db, saved) is none }
+
+  edition = try access.current_edition(db, saved.version_id)
   (was, leg) = (writers_leg(db, saved), try edition.course.leg(saved.leg))
-  if leg.route().is_same_way(was.route()) { return none }
+  if not leg.route().corrects(was.route()) { return none }
 
   end = saved.place.to - was.road.from
   obstacle: Text? = if not access.may_write_on(db, user, edition.version_id, leg.number) {
-    "You aren't down for leg {leg.number} in {year}, so you can't measure a note along it."
+    "You aren't down for leg {leg.number} in {edition.year}, so you can't measure a note along it."
   } else if end > leg.length() {
     "Leg {leg.number} is now {km(leg.length())} long, and this note reaches {km(end)}. To measure it again, first edit its distances to fit."
   } else {

@@ -46,6 +46,13 @@ view NoteScreen(id: Text) at "/notes/{id}" in Shell {
   </div>
   if @detail.correction is some(correction) {
     <MeasureAgain detail={@detail} correction={correction} written={written}/>
+  } else if @detail.is_other_road {
+    <div class="card stack correction">
+      <h2>"Leg {note.leg} of {note.year} is now other road"</h2>
+      <p>
+        "It has none of the road km that it had when you measured this note, so the note stays where it is."
+      </p>
+    </div>
   }
   <EachYear detail={@detail} editions={@editions}/>
 }

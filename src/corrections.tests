@@ -18,7 +18,7 @@ import ./account { signed_in }
 import ./detours { briefed, gaps, off_course }
 import ./lineups { set_lineup }
 import ./main { play }
-import ./notes { NoteDetail, Offer, as_seen, rewrite }
+import ./notes { NoteDetail, Offer, as_seen, fill_in, open_form, rewrite }
 import ./people { invited }
 import ./team { Team, small_team, write }
 import ./years { add_year, edition_of, move_to, remove_year }
@@ -522,5 +522,51 @@ test "a leg that's all detour still overlaps itself when that detour is correcte
     tab = ben.open_tab("/notes/{tunnel}")
     tab.click(button)
     expect tab.is_visible("In 2026: leg 2 at 1.0 km, on Bypass")
+  })
+}
+
+// ## A form that's open during a correction
+
+const saves_as_shown =
+  "The coach has changed this leg. This form still saves to the leg that it shows, measured from B."
+
+const blank_form = "Open a blank form for the corrected leg"
+
+fn notice(tab: BrowserTab) -> List<Text> { tab.texts(css("main > .alert.warning p")) }
+
+test "an open form doesn't promise the right place, and leads to the corrected leg"
+    with scenarios, test_tabs {
+  play(() => {
+    Team { coach, ben, .. } = small_team()
+    move_to(coach, 2026, mistyped)
+    tab = open_form(ben, 2026, 2)
+    move_to(coach, 2026, corrected)
+    expect becomes_true(5s, () => tab.screen().contains("The coach has changed this leg."))
+    expect not tab.screen().contains("the right place")
+    expect notice(tab) == [
+      saves_as_shown,
+      "That's road 12.3–42.0 km, and the leg is now 21.3–42.0 km. If the course had been entered wrongly, open your note once it's saved, and press “Measure it again”.",
+      blank_form,
+    ]
+
+    fill_in(tab, "13", "15")
+    tab.click("Save note")
+    tab.click(blank_form)
+    expect shows_leg_of(tab, "20.7") and notice(tab).is_empty() and tab.value("At km") == ""
+    fill_in(tab, "3", "")
+    tab.type("What should the next runner know?", "Gate")
+    tab.click("Save note")
+    expect briefed(ben, 2026, 2) == ["Gate 3.0 km", "Hill 4.0–6.0 km"]
+    expect ben.send(Server.notes.list()).map(it => has_offer(ben, it.id)) == [false, true]
+  })
+}
+
+test "an open form whose leg is now other road only says where it saves" with scenarios, test_tabs {
+  play(() => {
+    (Team { coach, ben, .. }, _, _) = notebook_missing_a_handover()
+    tab = open_form(ben, 2026, 2)
+    move_to(coach, 2026, [0, 10, 20, 30])
+    expect becomes_true(5s, () => tab.screen().contains("The coach has changed this leg."))
+    expect notice(tab) == [saves_as_shown]
   })
 }

@@ -11,14 +11,14 @@ import server/scenarios { TestClient, kill, start }
 import ../share/course { course_at }
 import ../share/detour { Detour }
 import ../share/note { Rewriting, Writing }
-import ../share/road { Km }
+import ../share/road { Km, span }
 import ../share/route { Route, bypass }
 import ../share/typed_course { TypedCourse }
 import ./account { signed_in }
 import ./detours { briefed, gaps, off_course }
 import ./lineups { set_lineup }
 import ./main { play }
-import ./notes { NoteDetail, Offer, as_seen, fill_in, open_form, rewrite }
+import ./notes { NoteDetail, Offer, as_seen, fill_in, open_form, places, rewrite }
 import ./people { invited }
 import ./team { Team, small_team, write }
 import ./years { add_year, edition_of, move_to, remove_year }
@@ -568,5 +568,65 @@ test "an open form whose leg is now other road only says where it saves" with sc
     move_to(coach, 2026, [0, 10, 20, 30])
     expect becomes_true(5s, () => tab.screen().contains("The coach has changed this leg."))
     expect notice(tab) == [saves_as_shown]
+  })
+}
+
+type LegChange =
+  | another_leg
+  | start
+  | finish
+  | detour
+  | barely_overlapping
+  | only_meeting
+  | far_away
+  | cut
+  | cut_and_restored
+  | year_removed
+
+// Ben's leg 2 begins as road 5–12. Once it has been cut, he can only write on it as it was.
+test "whatever becomes of an open form's leg, its notice says just what its writer can then do"
+    with scenarios, test_tabs {
+  set_time_limit(5m)
+  play(() => {
+    (Team { coach, ben, .. }, change) = (small_team(), each(LegChange.all))
+    writer = if change is :year_removed { copy coach } else { copy ben }
+    tab = open_form(writer, 2026, 2)
+    fill_in(tab, "1", "2")
+    match change {
+      :another_leg => move_to(coach, 2026, [1, 5, 12, 21])
+      :start => move_to(coach, 2026, [0, 6, 12, 20])
+      :finish => move_to(coach, 2026, [0, 5, 13, 20])
+      :detour => move_to(coach, 2026, [0, 5, 12, 20], detours: [Detour { ..bypass, leaves: 5 }])
+      :barely_overlapping => move_to(coach, 2026, [0, 11.999, 15, 20])
+      :only_meeting => move_to(coach, 2026, [0, 12, 15, 20])
+      :far_away => move_to(coach, 2026, [0, 1, 4, 20])
+      :cut | :cut_and_restored => move_to(coach, 2026, [0, 20])
+      :year_removed => remove_year(coach, 2026)
+    }
+
+    if change is :cut_and_restored { move_to(coach, 2026, [0, 6, 12, 20]) }
+    wait(5s)
+    said = notice(tab)
+    expect said.first() == if change is :another_leg { none } else { some(saves_as_shown) }
+    tab.click("Save note")
+    expect places(writer) == ["Hill 6.000 7.000"]
+
+    id = writer.send(Server.notes.list())[0].id
+    if not has_offer(writer, id) or detail_of(writer, id).correction?.obstacle is not none {
+      expect said.size <= 1 and not tab.is_visible(blank_form)
+      return
+    }
+
+    expect said[1].contains("5.0–12.0 km") and said[1].contains(span(route_now(writer, 2).road))
+    expect said[1].contains(button) and said[1].contains("detours") == (change is :detour)
+    measure_again(writer, id)
+
+    // What's half typed for the old leg doesn't follow the link.
+    fill_in(tab, "3", "")
+    tab.click(blank_form)
+    expect tab.value("At km") == "" and notice(tab).is_empty()
+    fill_in(tab, "2.5", "")
+    tab.click("Save note")
+    expect briefed(writer, 2026, 2) == ["Hill 1.0–2.0 km", "Hill 2.5 km"]
   })
 }

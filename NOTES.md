@@ -55,6 +55,7 @@ One server holds one team's notebook, for one road.
 - One press measures the note's distances along the corrected leg, from its start. The note then counts as written from that leg, and can be measured again after another correction. It keeps its address, words, kind, writer and date, and stays retired if it was. Nothing else changes.
 - That press is stopped if the note, or its corrected leg's ends or detours, have changed since the offer was shown. The screen then shows the offer as it stands.
 - An edit that was begun before its note was measured again is stopped once, even after a reload. The form says so, shows the corrected leg and keeps what was typed, so the next Save works.
+- A form for adding notes goes on saving to the leg that it shows once that has changed, and says just that. If its writer could measure such a note again, it also gives both legs' road km, says to press "Measure it again" afterwards if the course had been entered wrongly, and links to a blank form for the corrected leg. That needs them to be down for the corrected leg, or a coach. Anything unsaved stays behind as a draft.
 - Points that are out of order are refused, and not sorted.
 - A spot that's exactly at a handover is in both legs. A stretch that only ends there is in one.
 - A spot that's exactly where a detour leaves or rejoins is on both routes, and counts as being on the main road. A stretch that only touches a route isn't on it.

@@ -6,9 +6,10 @@ import ../share/road { Stretch }
 import ./access
 import ./lineups { Run, Teammate }
 import ./meaning {
-  are_where_described, has_each_once, has_notes_on, has_right_gaps, is_briefing_for, route_of,
+  are_where_described, corrected_route, current_version, has_each_once, has_leg_now, has_notes_on,
+  has_right_gaps, is_briefing_for, route_of,
 }
-import ./state { State }
+import ./state { SavedNote, State }
 import ./years { Edition }
 
 // `parts` are those of a briefing's leg that were in this run too.
@@ -59,18 +60,32 @@ fn runs_over(leg: Leg, runs: [Run]) -> List<SharedRun> {
   })
 }
 
-// `edition` and `briefing` are for the version that the writer has open. `leg_now` is what that
-// year's leg of the same number has since become.
+// `edition` and `briefing` are for the version that the writer has open. `edition_now` is what
+// that has since become. `may_measure_again` says whether a note that's saved from it, and that
+// fits, could be measured again along that one.
 pub data WritingPage {
   edition: Edition,
   briefing: Briefing,
-  leg_now: Leg?,
+  edition_now: Edition?,
   this_year: Edition?,
   may_write: Bool,
+  may_measure_again: Bool,
 }
 
 export query for_writing(user: User, db: State, version_id: Text, number: Int) -> WritingPage {
   claim if succeeds { is_briefing_for(db, version_id, number, result.briefing) }
+
+  // The form only points to measuring again if a note from it would have an offer that they may
+  // take.
+  claim if succeeds {
+    every saved: SavedNote {
+      if (saved.version_id, saved.leg) == (version_id, number) {
+        result.edition_now?.version_id == current_version(db, saved)
+          and result.may_measure_again
+            == (corrected_route(db, saved) is not none and has_leg_now(db, user, saved))
+      }
+    }
+  }
 
   writing_page(user, db, version_id, number)
 }
@@ -88,13 +103,19 @@ export query for_editing(user: User, db: State, id: Text) -> WritingPage {
 }
 
 fn writing_page(user: User, db: State, version_id: Text, number: Int) -> WritingPage {
-  (edition, current) = (access.version(db, version_id), access.editions(db))
+  (edition, edition_now) = (access.version(db, version_id), access.current_edition(db, version_id))
+  leg = access.leg(edition, number)
+  may_measure_again = edition_now is some(now)
+    and now.course.leg(number) is some(leg_now)
+    and leg_now.route().corrects(leg.route())
+    and access.may_write_on(db, user, now.version_id, number)
   WritingPage {
     edition,
-    briefing: from_all_notes(db, access.leg(edition, number)),
-    leg_now: current.first_where(it => it.year == edition.year)?.course.leg(number),
-    this_year: current.first(),
+    briefing: from_all_notes(db, leg),
+    edition_now,
+    this_year: access.editions(db).first(),
     may_write: access.may_write_on(db, user, version_id, number),
+    may_measure_again,
   }
 }
 

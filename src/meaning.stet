@@ -1,5 +1,6 @@
 // What the rules' words mean, for claims to use. These go by the saved rows alone, and call none of
 // the code that they judge.
+import server/backend { User }
 import ../share/briefing { Briefing, Entry }
 import ../share/course { Leg }
 import ../share/lineup { Picks, Slot }
@@ -11,6 +12,7 @@ import ../share/position {
 }
 import ../share/road { Km, Stretch }
 import ../share/route { Route }
+import ./roles { Role }
 import ./state { SavedNote, State, name_key }
 
 pub spec fn is_called(db: State, user_id: Text, name: Text) -> Bool {
@@ -108,6 +110,12 @@ pub spec fn records(saved: SavedNote, writing: Writing, route: Route) -> Bool {
 // The id of the current version of the year that the note was written in.
 pub spec fn current_version(db: State, saved: SavedNote) -> Text? {
   db.years.row((try db.versions.row(saved.version_id)).year)
+}
+
+// They may write on the note's leg as it now stands.
+pub spec fn has_leg_now(db: State, user: User, saved: SavedNote) -> Bool {
+  current = current_version(db, saved) else return false
+  user.role >= Role.coach.rank() or ran(db, user.id, current, saved.leg)
 }
 
 // The note's year still has a leg of its number, but not a metre of road km is in both.

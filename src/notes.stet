@@ -9,7 +9,8 @@ import ../share/route { Route }
 import ./access
 import ./account
 import ./meaning {
-  corrected_route, current_version, distances_given, fits, is_leg_elsewhere, is_place_of, ran, records, route_of,
+  corrected_route, current_version, distances_given, fits, has_leg_now, is_leg_elsewhere,
+  is_place_of, ran, records, route_of,
 }
 import ./roles { Role }
 import ./state { SavedNote, State }
@@ -73,7 +74,7 @@ export query one(user: User, db: State, id: Text) -> NoteDetail {
   // Its writer, and nobody else, is shown the leg that `measure_again` would measure along.
   claim if succeeds and db.notes.row(id) is some(it) {
     result.correction?.leg.route()
-      == if it.author_id == user.id { corrected_route(db, it) } else { none }
+        == if it.author_id == user.id { corrected_route(db, it) } else { none }
       and result.is_other_road == (it.author_id == user.id and is_leg_elsewhere(db, it))
   }
 
@@ -235,12 +236,11 @@ export mutation measure_again(user: User, edit db: State, seen: Seen<Offer>) {
 // It's their note, it and its corrected leg are as they saw them, and it could be written there.
 spec fn may_take(db: State, user: User, offer: Offer) -> Bool {
   saved = db.notes.row(offer.revision.note_id) else return false
-  current = current_version(db, saved) else return false
   (from, to) = distances_given(db, saved) else return false
   saved.author_id == user.id
     and saved.revision == offer.revision.number
     and corrected_route(db, saved) == offer.route
-    and (user.role >= Role.coach.rank() or ran(db, user.id, current, saved.leg))
+    and has_leg_now(db, user, saved)
     and 0 <= from
     and to <= length_of(offer.route)
 }

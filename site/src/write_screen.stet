@@ -4,8 +4,9 @@ import drafts
 import editing { Draft }
 import router
 import widgets/toasts
+import ../../share/course { Leg }
 import ../../share/note { Writing }
-import ../../share/road { Km, km }
+import ../../share/road { Km, km, span }
 import ../../src/briefings { WritingPage }
 import ../../src/notes
 import ./layout { Shell }
@@ -27,7 +28,7 @@ view WriteScreen(
 
   <title>"Add notes"</title>
   <nav>
-    if @page.leg_now is none {
+    if leg_now(@page) is none {
       <a href="/">"Back to the course"</a>
     } else {
       <a href="/course/{year}/legs/{number}">"Back to the briefing"</a>
@@ -55,6 +56,8 @@ view WriteScreen(
   </form>
 }
 
+fn leg_now(page: WritingPage) -> Leg? { page.edition_now?.course.leg(page.briefing.leg.number) }
+
 view Warning(page: WritingPage) {
   leg = page.briefing.leg
 
@@ -62,9 +65,27 @@ view Warning(page: WritingPage) {
     <p class="alert warning" role="alert">
       "You aren't down for this leg, so you can't write on it."
     </p>
-  } else if not (page.leg_now is some(now) and now.route().is_same_way(leg.route())) {
-    <p class="alert warning" role="alert">
-      "The coach has changed this leg. Go on measuring from {leg.start_name}, as it's shown here, and your note will land in the right place."
-    </p>
+  } else if not (leg_now(page) is some(now) and now.route().is_same_way(leg.route())) {
+    <div class="alert warning" role="alert">
+      <div class="stack">
+        <p>
+          "The coach has changed this leg. This form still saves to the leg that it shows, measured from {leg.start_name}."
+        </p>
+        if page.may_measure_again
+            and page.edition_now is some(edition)
+            and leg_now(page) is some(now) {
+          <p>
+            "That's road {span(leg.road)}, and the leg is now {span(now.road)}"
+            if now.road == leg.road { " with different detours" }
+            ". If the course had been entered wrongly, open your note once it's saved, and press “Measure it again”."
+          </p>
+          <p>
+            <a href="/write/{edition.version_id}/{now.number}">
+              "Open a blank form for the corrected leg"
+            </a>
+          </p>
+        }
+      </div>
+    </div>
   }
 }

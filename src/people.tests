@@ -1,6 +1,7 @@
-import test_tabs { css, open_tab, wait }
+import test_tabs { BrowserTab, css, open_tab, wait }
 import server/scenarios { TestClient, anonymous, checkpoint }
 import ./account { mailed_code, name_is_taken, signed_in }
+import ./briefings
 import ./lineups { set_lineup }
 import ./main { play }
 import ./people
@@ -114,5 +115,57 @@ test "an invitation can be sent again, and holds its name until it's withdrawn" 
     expect mio.send(another) fails e and e.message == name_is_taken
     mio.send(Server.people.withdraw(Seen.of(Placings { runner_id: id_of(mio, "Chie"), legs: [] })))
     mio.send(another)
+  })
+}
+
+// ## An address that's already invited
+
+fn invite_by_form(tab: BrowserTab, name: Str, email: Str) {
+  tab.type("Their name", name)
+  tab.type("Their email", email)
+  tab.click("Invite")
+}
+
+fn accept(code: Str) {
+  anonymous().send(Server.reset.set_password(code, "a-password"))
+}
+
+test "inviting someone else at an invited person's address is refused, and changes nothing"
+    with scenarios, test_tabs {
+  play(() => {
+    (coach, (mio, _), first) = (signed_in("coach"), invited("Mio", :manager), checkpoint())
+    coach.send(Server.people.invite("Dai", "dai@example.com", :member))
+    code = mailed_code("Dai", first)
+    add_year(coach, 2027, [0, 4, 20])
+    set_lineup(coach, 2027, ["", id_of(coach, "Dai")])
+
+    (tab, since) = (mio.open_tab("/people"), checkpoint())
+    invite_by_form(tab, "Eri", "DAI@example.com")
+    wait(1m)
+    expect coach.send(Server.briefings.for_leg(2027, 2)).runner?.name == "Dai"
+    expect tab.texts(css(".field-error"))
+      == ["Dai is already invited at this address, as a member."]
+    expect tab.is_focused("Their email") and since.outgoing_calls("MAIL").is_empty()
+    if each(false, true) { return accept(code) }
+
+    invite_by_form(tab, "dai", "DAI@example.com")
+    accept(mailed_code("Dai", since))
+  })
+}
+
+test "an invitation that's sent again has to have the same role" with scenarios, test_tabs {
+  play(() => {
+    (coach, (mio, _), first) = (signed_in("coach"), invited("Mio", :manager), checkpoint())
+    coach.send(Server.people.invite("Gen", "gen@example.com", :manager))
+    _ = mailed_code("Gen", first)
+
+    (tab, since) = (each(copy coach, copy mio).open_tab("/people"), checkpoint())
+    invite_by_form(tab, "Gen", "gen@example.com")
+    expect coach.send(Server.people.list()).first_where(it => it.name == "Gen")?.role
+      == Role.manager
+    expect tab.texts(css(".field-error"))
+      == ["Gen is already invited at this address, as a manager."]
+    coach.send(Server.people.invite("Gen", "gen@example.com", :manager))
+    accept(mailed_code("Gen", since))
   })
 }

@@ -75,6 +75,9 @@ Invitation is backend.Change {
   fn save(self, staff: Staff, edit db: State, edit tx: Tx) {
     claim shares_no_new_name(old db, db)
 
+    // An invitation only gives a role to someone who is new.
+    claim before members.set_role(id: given_to) { (old db).names.row(given_to) is none }
+
     if @role is not :member { roles.check_at_least(staff.role, :coach) }
     member = password_reset.invite(edit tx, @email, members.as_staff(staff), database)
     members.set_role(edit tx, member.id, @role.rank(), members.as_staff(staff), database)

@@ -1,3 +1,4 @@
+import tasks
 import test_tabs { BrowserTab, css, open_tab, wait }
 import server/scenarios { TestClient, anonymous, checkpoint }
 import ./account { mailed_code, name_is_taken, signed_in }
@@ -7,6 +8,7 @@ import ./main { play }
 import ./people
 import ./reset
 import ./roles { Role }
+import ./state { name_key }
 import ./years { add_year }
 
 // Returns someone whom the coach has invited, and their account's id.
@@ -167,5 +169,67 @@ test "an invitation that's sent again has to have the same role" with scenarios,
       == ["Gen is already invited at this address, as a manager."]
     coach.send(Server.people.invite("Gen", "gen@example.com", :manager))
     accept(mailed_code("Gen", since))
+  })
+}
+
+table Spelling | text: Str | person: Str {
+  dai          | "Dai"     | "Dai"
+  spaced_dai   | " d AI"   | "Dai"
+  eri          | "Eri"     | "Eri"
+}
+
+table Address | text: Str           | mailbox: Str {
+  plain       | "one@example.com"   | "one"
+  capitals    | "ONE@Example.com"   | "one"
+  padded      | " one@example.com " | "one"
+  other       | "two@example.com"   | "two"
+}
+
+data Attempt { by_coach: Bool, name: Spelling, address: Address, role: Role }
+type Attempts = List<Attempt> where 4 <= it.size <= 10
+
+// `first` has the person and the role of the first invitation that went to each mailbox.
+test "through any invitations, each address keeps the person and the role that it was first given" (
+  attempts: Attempts,
+) with test_tabs, scenarios {
+  set_time_limit(2m)
+  play(() => {
+    (coach, (mio, _)) = (signed_in("coach"), invited("Mio", :manager))
+    var first = Map<Text, (Text, Role)>()
+    for Attempt { by_coach, name, address, role } in attempts {
+      (was, since) = (coach.send(Server.people.list()), checkpoint())
+      inviting = Server.people.invite(Text(name.text), Text(address.text), role)
+      reply = if by_coach { coach.post_call(inviting) } else { mio.post_call(inviting) }
+      wait(1m)
+
+      wanted = (Text(name.person), role)
+      is_free = not first.any((_, it) => it.0 == name.person)
+      fits = if first.get(address.mailbox) is some(held) { held == wanted } else { is_free }
+      is_sent = fits and (by_coach or role is :member)
+      expect (reply.status() == 200) == is_sent
+      expect since.outgoing_calls("MAIL").size == if is_sent { 1 } else { 0 }
+      if is_sent { first[address.mailbox] = wanted }
+
+      everyone = coach.send(Server.people.list())
+      expect everyone.size == first.size + 2 and (is_sent or everyone == was)
+      for mailbox, (person, given) in first {
+        now = everyone.first_where(it => it.email.lower_ascii() == "{mailbox}@example.com")
+          else never
+        expect (name_key(now.name), now.role) == (name_key(person), given)
+      }
+    }
+  })
+}
+
+test "of three people who are invited at one address at once, one is" with scenarios {
+  play(() => {
+    coach = signed_in("coach")
+    wanted: List<(UserName, Role)> = [("Dai", :member), ("Eri", :member), ("Dai", :manager)]
+    statuses = simulate(only: [], () => tasks.map_index(3, i => {
+      coach.post_call(Server.people.invite(wanted[i].0, "one@example.com", wanted[i].1)).status()
+    }))
+
+    saved = coach.send(Server.people.list()).first_where(it => it.is_invited) else never
+    expect statuses == wanted.map(it => if it == (saved.name, saved.role) { 200 } else { 400 })
   })
 }

@@ -128,6 +128,15 @@ pub State is saved_state.Stored {
     kept_names = tx.keeps_rule("only staff can set someone else's name", only_own_name or is_staff)
     proved require kept_names
 
+    // Staff name someone once, by inviting them. Sending that again may only respell the name.
+    is_same_person = names.all_changes(before.names, (id, old_name, new_name) => {
+      (some(_), some(name)) = (old_name, new_name) else return true
+      id == tx.user_id or before.has_name(id, name)
+    })
+
+    kept_people = tx.keeps_rule("nobody is renamed by someone else", is_same_person)
+    proved require kept_people
+
     // This isn't an invariant, since older notebooks may have shared names. Only the server's
     // settings add someone as a coach by a change of their own, and that always has to work.
     is_unshared = names.all_changes(before.names, (id, old_name, new_name) => {

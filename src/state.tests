@@ -49,6 +49,15 @@ test "only staff can set someone else's name" {
     == "only staff can set someone else's name"
 }
 
+test "nobody is renamed by someone else" {
+  role = each(Role.manager, Role.coach)
+  expect broken_rule("bo", role, db => db.names.put("dai", "Eri"))
+    == "nobody is renamed by someone else"
+  expect broken_rule("bo", role, db => db.names.put("dai", "D ai")) == ""
+  expect broken_rule("bo", role, db => db.names.remove("dai")) == ""
+  expect broken_rule("dai", :member, db => db.names.put("dai", "Eri")) == ""
+}
+
 test "nobody takes a name that someone else has" {
   rule = "nobody takes a name that someone else has"
   expect broken_rule("dai", each(Role.all), db => db.names.put("dai", "ai ko")) == rule

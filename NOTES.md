@@ -32,6 +32,7 @@ One server holds one team's notebook, for one road.
 15. Measuring a note again changes neither the words nor the distances that its writer gave.
 16. A note only moves when its own writer asks.
 17. A note is never measured again along a leg that doesn't overlap its old one in road km.
+18. An invitation never changes who an invited person is, or their role.
 
 ## Other rules
 - Distances are in kilometres, exact to the metre.
@@ -79,5 +80,6 @@ One server holds one team's notebook, for one road.
 - An unsaved note, course or lineup stays on that device until it's saved, canceled or discarded, and the other screens link to it.
 - Someone who is disabled keeps their notes and their place in the lineups. Withdrawing an invitation frees that person's legs, which it lists first. It's refused if they've changed since.
 - A rename or an invitation is refused if someone else has that name, even someone who is disabled or only invited. Letter case and all spaces are ignored. The message is at the name, and suggests adding something such as a class year.
+- An invitation to an address that's already invited is refused unless it has the same role and the same name, ignoring letter case and spaces. The message is at the address, and says who is invited there and as what. A refusal changes nothing and sends no mail. One that's accepted sends a new link, and spells the name as it was just typed.
 - People can respell their own name, and an invitation can be sent again, even if the name is shared.
 - People who already share a name keep it, but can't go back to it once they've changed it. A coach who is added from the server's settings is called "Coach", even if someone else is.

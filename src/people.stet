@@ -61,7 +61,9 @@ export query list(staff: Staff) -> List<Person> {
   })
 }
 
-// Adds a member, and mails them a link. Until they've used it, inviting them again sends a new one.
+// Adds a member, and mails them a link. Until they've used it, inviting them again by the same name
+// and role sends a new one.
+//
 // Checking the mail settings needs a port, which a transaction can't use. So this returns `After`,
 // and Invitation's `save` is the transaction.
 export mutation invite(_: Staff, name: UserName, email: Text, role: Role) -> After<Invitation, ()> {
@@ -79,10 +81,24 @@ Invitation is backend.Change {
     claim before members.set_role(id: given_to) { (old db).names.row(given_to) is none }
 
     if @role is not :member { roles.check_at_least(staff.role, :coach) }
+
+    // This is also checked first, or a manager would only be told that someone outranks them.
+    if tx.members.by_name(@email) is some(holder) and holder.invited { @check_is_for(db, holder) }
     member = password_reset.invite(edit tx, @email, members.as_staff(staff), database)
-    members.set_role(edit tx, member.id, @role.rank(), members.as_staff(staff), database)
+    if db.names.has(member.id) {
+      @check_is_for(db, member)
+    } else {
+      members.set_role(edit tx, member.id, @role.rank(), members.as_staff(staff), database)
+    }
+
     account.set_name(edit db, member.id, @name)
   }
+}
+
+fn Invitation.check_is_for(self, db: State, invited: members.Member) {
+  if db.has_name(invited.id, @name) and invited.role == @role.rank() { return }
+  (name, role) = (account.name_of(db, invited.id), roles.with_rank(invited.role))
+  fail calls.invalid("{name} is already invited at this address, as a {role.name}.", field: "email")
 }
 
 // Removes someone who hasn't accepted, which ends their link and frees their address.

@@ -178,6 +178,7 @@ table Spelling | text: Str | person: Str {
   eri          | "Eri"     | "Eri"
 }
 
+// One that's padded isn't an address at all, so it's always refused.
 table Address | text: Str           | mailbox: Str {
   plain       | "one@example.com"   | "one"
   capitals    | "ONE@Example.com"   | "one"
@@ -205,7 +206,7 @@ test "through any invitations, each address keeps the person and the role that i
       wanted = (Text(name.person), role)
       is_free = not first.any((_, it) => it.0 == name.person)
       fits = if first.get(address.mailbox) is some(held) { held == wanted } else { is_free }
-      is_sent = fits and (by_coach or role is :member)
+      is_sent = fits and (by_coach or role is :member) and address is not :padded
       expect (reply.status() == 200) == is_sent
       expect since.outgoing_calls("MAIL").size == if is_sent { 1 } else { 0 }
       if is_sent { first[address.mailbox] = wanted }

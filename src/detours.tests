@@ -21,7 +21,7 @@ import ./briefings
 import ./notes { as_seen, open_form, rewrite }
 import ./overview
 import ./people { invited }
-import ./team { Team, write }
+import ./team { Team, small_team, write }
 import ./years { add_year, drawn_at, edition_of, move_to, warnings }
 
 pub const points_2027: List<Km> = [0, 9, 20, 30]
@@ -553,5 +553,35 @@ test "a change of detours stops a lineup once, and it keeps its choices" with sc
     expect tab.texts(css(".tiles small.muted"))[0] == shown
     tab.click("Save lineup")
     expect coach.send(Server.lineups.of_year(2027))[1].runner_id == ben.send(Server.account.me()).id
+  })
+}
+
+// ## Renaming a detour
+
+const named_points: List<Km> = [0, 4, 14, 20]
+const south = Detour { name: "South Road", leaves: 5, rejoins: 6, length: 2 }
+const north = Detour { name: "North Road", leaves: 8, rejoins: 9, length: 2 }
+
+test "a note's detour goes by the name that its year now gives it" with scenarios, test_tabs {
+  play(() => {
+    Team { coach, chie, .. } = small_team()
+    move_to(coach, 2026, named_points)
+    move_to(coach, 2027, named_points, detours: [south, north])
+    id = write(chie, 2027, 2, 2, none, "Tunnel")
+    swapped = [Detour { ..south, name: north.name }, Detour { ..north, name: south.name }]
+    move_to(coach, 2027, named_points, detours: swapped)
+    is_taken_out = each(false, true)
+    if is_taken_out { move_to(coach, 2027, named_points) }
+
+    name = if is_taken_out { "South Road" } else { "North Road" }
+    tab = chie.open_tab("/notes/{id}")
+    expect tab.is_visible("Leg 2 in 2027, 2.0 km from B, on {name}")
+    expect tab.is_visible("{name} is a detour of 2.0 km in place of road 5.0–6.0 km.")
+    expect tab.is_visible("In 2026: off the course, on {name}")
+    expect tab.is_visible("Measure it again") == is_taken_out
+    tab.visit("/notes")
+    expect tab.texts(css("tbody tr")) == ["Tunnel Climb 1.0 km along {name} Chie 2027 In use"]
+    tab.visit("/course/2026")
+    expect tab.texts(css(".off-course li")) == ["Tunnel 1.0 km along {name}"]
   })
 }

@@ -22,7 +22,7 @@ import ./notes { as_seen, open_form, rewrite }
 import ./overview
 import ./people { invited }
 import ./team { Team, small_team, write }
-import ./years { add_year, drawn_at, edition_of, move_to, warnings }
+import ./years { add_year, drawn_at, edition_of, move_to, remove_year, warnings }
 
 pub const points_2027: List<Km> = [0, 9, 20, 30]
 pub const shortcut = Detour { name: "Shortcut", leaves: 6, rejoins: 9, length: 1.5 }
@@ -583,5 +583,70 @@ test "a note's detour goes by the name that its year now gives it" with scenario
     expect tab.texts(css("tbody tr")) == ["Tunnel Climb 1.0 km along {name} Chie 2027 In use"]
     tab.visit("/course/2026")
     expect tab.texts(css(".off-course li")) == ["Tunnel 1.0 km along {name}"]
+  })
+}
+
+// What becomes of "Old Road" in the year that it was written from, and what that makes its name.
+table Fate     | own_name: Str {
+  kept         | "Old Road"
+  renamed      | "Own Road"
+  in_other_leg | "Own Road"
+  reentered    | "Own Road"
+  remeasured   | "Old Road"
+  taken_out    | "Old Road"
+  year_removed | "Old Road"
+}
+
+fn names_in(texts: [Text]) -> List<Text> {
+  known: List<Text> = ["Old Road", "Own Road", "Their Road"]
+  known.filter(name => texts.any(text => text.contains(name)))
+}
+
+// Ben's tunnel is on a detour of 2026, and his hill is partly on it. 2027 may take it too.
+test "every screen names a detour as the year shown does, or else its note's year, or its writer"
+    with scenarios, test_tabs {
+  set_time_limit(5m)
+  play(() => {
+    (Team { coach, ben, .. }, fate, is_shared) = (small_team(), each(Fate.all), each(false, true))
+    (old_road, own_road) =
+      (Detour { ..south, name: "Old Road" }, Detour { ..south, name: "Own Road" })
+    move_to(coach, 2026, named_points, detours: [old_road])
+    (tunnel, _) = (write(ben, 2026, 2, 2, none, "Tunnel"), write(ben, 2026, 2, 2, 4, "Hill"))
+    if is_shared {
+      move_to(coach, 2027, named_points, detours: [Detour { ..south, name: "Their Road" }])
+    }
+
+    match fate {
+      :kept => {}
+      :renamed => move_to(coach, 2026, named_points, detours: [own_road, north])
+      :in_other_leg => move_to(coach, 2026, [0, 7, 14, 20], detours: [own_road])
+      :remeasured => move_to(coach, 2026, named_points, detours: [Detour { ..own_road, length: 3 }])
+      :taken_out => move_to(coach, 2026, named_points)
+      :reentered | :year_removed => remove_year(coach, 2026)
+    }
+
+    if fate is :reentered { add_year(coach, 2026, named_points, detours: [own_road]) }
+    own: List<Text> = [Text(fate.own_name)]
+    in_2027: List<Text> = if is_shared { ["Their Road"] } else { own }
+
+    tab = ben.open_tab("/notes/{tunnel}")
+    for part in ["main > header p", ".card:has(.note-text)"] {
+      expect names_in(tab.texts(css(part))) == own
+    }
+
+    expect tab.is_visible("Climb, 1.0 km along {own[0]}: Tunnel")
+    lines = tab.texts(css("main > .list li"))
+    expect names_in(lines[..1]) == in_2027
+    if fate is not :year_removed { expect names_in(lines[1..]) == own }
+
+    tab.click("Edit")
+    expect tab.texts(css(".detour-name")) == ["Old Road"]
+    expect names_in(tab.texts(css(".distances [role=status]"))) == in_2027
+    tab.visit("/notes")
+    expect names_in(tab.texts(css("tbody tr"))) == own
+    tab.visit("/course/2027")
+    expect names_in(tab.texts(css(".off-course li, .detour-name"))) == in_2027
+    tab.visit("/course/2027/legs/2")
+    expect names_in(entries(tab)) == in_2027
   })
 }

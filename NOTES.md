@@ -62,7 +62,7 @@ One server holds one team's notebook, for one road.
 - A spot that's exactly where a detour leaves or rejoins is on both routes, and counts as being on the main road. A stretch that only touches a route isn't on it.
 - A note that's broken up is shown at each unbroken part, and counted once. Passing a junction doesn't itself break a note or a gap.
 - A note says that it's partly on another route if any of it is on road that the year bypasses, or on a detour that the year doesn't take. "Begins before" and "Goes on past" add up the rest of it that's outside the leg.
-- Wherever a note's place is given, any detour that it's on is named. That's by the year's own name for it if the year takes it, and otherwise by the name that its writer saw.
+- Wherever a note's place is given, any detour that it's on is named. That's as the year that's being shown names it, if that year takes it. Otherwise it's as the note's own year now names it, and failing that, as its writer saw it. A note's heading and card, and the Notebook, go by the note's own year. A form draws its own leg as it was, but its line about where the note falls this year follows this rule.
 - A spot describes no length. It divides an undescribed stretch in two, and takes nothing off it.
 - There's no limit on one person's notes, since everyone is invited.
 - A note with no part on a year's route is listed under "Off this course".

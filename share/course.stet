@@ -1,6 +1,8 @@
 // A course is the points at which one year's race starts, hands over and finishes, and the detours
 // that it takes.
 import ./detour { Detour }
+import ./place { Piece, Place }
+import ./position { Position, is_in_place }
 import ./road { Km, Stretch }
 import ./route { Route, Ruler }
 
@@ -91,6 +93,27 @@ pub fn Course.leg(self, number: Int) -> Leg? {
 pub fn Course.route_along(self, road: Stretch) -> Route {
   within = @detours.filter(row => road.from <= row.detour.leaves and row.detour.rejoins <= road.to)
   Route { road, detours: within.map(row => row.detour) }
+}
+
+// The same place, in which each detour that this year takes goes by this year's name for it.
+pub fn Course.with_own_names(self, place: Place) -> Place {
+  claim result.is_spot == place.is_spot
+  claim every at: Position { is_in_place(result, at) == is_in_place(place, at) }
+
+  pieces = place.pieces.map(piece => {
+    Piece { detour: piece.detour.map(it => @with_own_name(it)), along: piece.along }
+  })
+
+  Place { is_spot: place.is_spot, pieces }
+}
+
+fn Course.with_own_name(self, detour: Detour) -> Detour {
+  row = @detours.get(@detours.partition_point(it => it.detour.leaves < detour.leaves))
+  if row is some(own) and own.detour.distances() == detour.distances() {
+    own.detour
+  } else {
+    detour
+  }
 }
 
 pub fn Course.legs(self) -> List<Leg> { List.filled_by(@leg_count(), i => @leg(i + 1) else never) }

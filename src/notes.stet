@@ -41,6 +41,7 @@ pub data NoteDetail {
   is_other_road: Bool,
 }
 
+// Its detours are named as its own year now names them, or else as its writer saw them.
 pub fn shown(db: State, id: Str, take saved: SavedNote) -> Note {
   claim result.id == id and is_place_of(db, saved, result.place)
   claim (result.kind, result.text, result.is_retired) == (saved.kind, saved.text, saved.is_retired)
@@ -48,11 +49,17 @@ pub fn shown(db: State, id: Str, take saved: SavedNote) -> Note {
   (year, leg) = db.versions.read(saved.version_id, it => (it.year, it.course.leg(saved.leg)))
     else panic("versions are kept")
   seen = leg else panic("a note's leg is part of its version")
+  var place = seen.ruler().place_at(saved.place.measured_from(seen.road.from))
+  if db.years.get(year) is some(current) and current != saved.version_id {
+    place = db.versions.read(current, it => it.course.with_own_names(place))
+      else panic("each year has a course")
+  }
+
   Note {
     id,
     kind: saved.kind,
     text: saved.text,
-    place: seen.ruler().place_at(saved.place.measured_from(seen.road.from)),
+    place,
     author: account.name_of(db, saved.author_id),
     year,
     leg: saved.leg,

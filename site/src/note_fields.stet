@@ -35,7 +35,7 @@ pub view NoteFields(page: WritingPage, edit draft: Draft<Writing>) {
     </div>
     <p role="status">
       if @typed is some(at) and page.this_year is some(newest) and newest != page.edition {
-        "In {newest.year}: {whereabouts(newest, @leg.ruler().place_at(at))}"
+        "In {newest.year}: {whereabouts(newest, place_of(page, at))}"
       }
     </p>
   </div>
@@ -61,6 +61,12 @@ fn typed_stretch(draft: Draft<Writing>, length: Km) -> Stretch? {
   from = try draft.from.value()
   to = draft.to.value() else from
   if 0 <= from <= to <= length { Stretch { from, to } } else { none }
+}
+
+// Where a note at these distances would be, with its detours named as they will be once it's saved.
+fn place_of(page: WritingPage, at: Stretch) -> Place {
+  place = page.briefing.leg.ruler().place_at(at)
+  if page.edition_now is some(now) { now.course.with_own_names(place) } else { place }
 }
 
 // Where a place on the road falls in one year's legs.

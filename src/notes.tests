@@ -439,3 +439,23 @@ test "saving the lineup as it stands is enough to close a leg that was cut"
     expect not can_write(chie, seen, 2)
   })
 }
+
+// ## A note whose course has gone
+
+test "a spot's screen opens when there are no years, and it can be edited and retired"
+    with scenarios, test_tabs {
+  play(() => {
+    Team { coach, ben, .. } = small_team()
+    remove_year(coach, 2027)
+    move_to(coach, 2026, [0, 12.3, 42, 60])
+    id = write(ben, 2026, 2, 3, none, "Gate")
+    remove_year(coach, 2026)
+    tab = ben.open_tab("/notes/{id}")
+    expect tab.is_visible("Leg 2 in 2026, 3.0 km from B") and tab.is_visible("Climb, 15.3 km: Gate")
+    tab.click("Edit")
+    tab.type("At km", "4")
+    tab.click("Save note")
+    tab.click("Retire")
+    expect tab.is_visible("Climb, 16.3 km: Gate") and tab.is_visible("Bring back")
+  })
+}

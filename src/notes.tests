@@ -1,7 +1,9 @@
 import tasks
 import test_tabs { BrowserTab, becomes_true, css, wait }
 import server/scenarios { TestClient, anonymous, kill, start }
+import ../share/course { Year }
 import ../share/road { Km }
+import ../share/route { Sketch }
 import ./account { signed_in }
 import ./lineups { set_lineup }
 import ./main { play }
@@ -457,5 +459,35 @@ test "a spot's screen opens when there are no years, and it can be edited and re
     tab.click("Save note")
     tab.click("Retire")
     expect tab.is_visible("Climb, 16.3 km: Gate") and tab.is_visible("Bring back")
+  })
+}
+
+type Mark = Int where 0 <= it <= 20
+
+// The note's year becomes one of these courses, or goes if there's none. So does the year after it.
+test "every saved note's screen opens, whatever has become of the course" (
+  written_on: Sketch,
+  ends: (Mark, Mark?),
+  later: (Sketch?, Sketch?),
+) with scenarios, test_tabs {
+  set_time_limit(5m)
+  play(() => {
+    (coach, route) = (signed_in("coach"), written_on.route())
+    add_year(coach, 2026, [route.road.from, route.road.to], detours: route.detours)
+    from = min(Km.units(ends.0), route.length())
+    to = ends.1.map(more => min(from + Km.units(more), route.length()))
+    id = write(coach, 2026, 1, from, to, "Hill")
+    remove_year(coach, 2026)
+    for (year, sketch) in [(Year(2026), later.0), (Year(2027), later.1)] {
+      Route { road, detours } = sketch?.route() else continue
+      add_year(coach, year, [road.from, road.to], detours: detours)
+    }
+
+    // A panic in the page fails the test.
+    tab = coach.open_tab("/notes")
+    tab.click("Hill")
+    expect tab.address() == "/notes/{id}" and tab.texts(css(".note-text")) == ["Hill"]
+    expect tab.count(css(".chart .mark.kind-climb")) == 1 and tab.is_visible("Edit")
+    expect tab.count(css("main > .list li")) == coach.send(Server.years.list()).size
   })
 }

@@ -33,6 +33,7 @@ One server holds one team's notebook, for one road.
 16. A note only moves when its own writer asks.
 17. A note is never measured again along a leg that doesn't overlap its old one in road km.
 18. An invitation never changes who an invited person is, or their role.
+19. Every saved note's screen opens, whatever has become of the course.
 
 ## Other rules
 - Distances are in kilometres, exact to the metre.
@@ -46,7 +47,7 @@ One server holds one team's notebook, for one road.
 - A detour may begin or end at its leg's points, and may meet another. Any other is refused, with the reason at that detour. Of two that overlap, that's the one further down the form. They can be entered in any order, and are saved in the order that they're run.
 - Two detours are the same road exactly when all three distances match, whatever their names. Otherwise they share nothing. The form says so, and offers those that other years take. A new year starts with the newest year's detours.
 - Every length, distance within a leg and target time goes by the route that's run. A briefing says where each detour begins and ends, in print too.
-- The charts of a leg, a course and the years mark each detour by name. Those in road km draw a detour, and whatever is on it, over the road that it bypasses.
+- The charts of a leg, a course and the years mark each detour by name. Those in road km draw a detour, and whatever is on it, over the road that it bypasses. If there are no years, a note's chart covers the leg that it was written from.
 - Adding, changing, renaming or removing a detour counts as a move.
 - Correcting a mistyped handover counts as a move, so each note that was written from it keeps its place on the road until its writer measures it again.
 - A note's screen offers "Measure it again" to its writer alone, when that year's leg of the same number starts or ends at a different road km from the one that it was written from, or takes different detours. Names make no difference, and there's no offer if that year or leg has gone.

@@ -123,7 +123,13 @@ view MeasureAgain(detail: NoteDetail, correction: Correction, written: Stretch) 
 view EachYear(detail: NoteDetail, editions: [Edition]) {
   note = detail.note
   at = note.place.on_road()
-  whole = at.extended_over(editions.map(edition => edition.course.road()))
+
+  // A chart has to cover some road, and a spot alone doesn't.
+  whole = if editions.is_empty() {
+    detail.leg.road
+  } else {
+    at.extended_over(editions.map(edition => edition.course.road()))
+  }
 
   <h2>"The same place, year by year"</h2>
   <Chart whole={whole} label="The note over each year's legs" unit="Road km">

@@ -320,3 +320,31 @@ test "discarding a stopped lineup takes its warning away" with scenarios, test_t
     expect tab.value("Leg 1") == "" and not says_legs_changed(tab)
   })
 }
+
+// ## A leg that two people fill at once
+
+fn theirs(tab: BrowserTab) -> List<Text> {
+  tab.screen().lines().filter(line => line.starts_with("Someone else")).map(line => Text(line))
+}
+
+test "a lineup that's stopped by someone else's choice names their runner"
+    with scenarios, test_tabs {
+  play(() => {
+    (coach, (_, aiko), (mio, mio_id)) =
+      (coach_with_two_years(), invited("Aiko"), invited("Mio", :manager))
+    tab = coach.open_tab("/course/2027/lineup")
+    tab.type("Leg 3", "Aiko")
+    expect theirs(tab).is_empty()
+    set_lineup(mio, 2027, ["", "", mio_id])
+    wait(5s)
+    tab.click("Save lineup")
+    expect lineup_of(coach, 2027) == ["", "", mio_id] and not tab.screen().contains(mio_id)
+    expect theirs(tab) == ["Someone else has put Mio on this leg."] and tab.is_focused("Leg 3")
+
+    (answer, kept) = each(("Keep mine", aiko), ("Use theirs", mio_id))
+    tab.click(answer)
+    expect theirs(tab).is_empty()
+    tab.click("Save lineup")
+    expect lineup_of(coach, 2027) == ["", "", kept] and tab.address() == "/course/2027"
+  })
+}

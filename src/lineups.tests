@@ -348,3 +348,62 @@ test "a lineup that's stopped by someone else's choice names their runner"
     expect lineup_of(coach, 2027) == ["", "", kept] and tab.address() == "/course/2027"
   })
 }
+
+// Whether any account's id is on the screen.
+fn shows_an_id(tab: BrowserTab, staff: TestClient) -> Bool {
+  screen = tab.screen()
+  staff.send(Server.people.list()).any(person => screen.contains(person.id))
+}
+
+// The runner that leg 3 had, the one that the coach picks, and the one that Mio saves meanwhile.
+// Two people are called Coach, so the list of runners gives their addresses.
+test "whoever two people pick for a leg, and whenever, the form says who's there in words"
+    with scenarios, test_tabs {
+  set_time_limit(5m)
+  play(() => {
+    kill()
+    start(["ADMIN_EMAIL=oda@example.com"])
+    (coach, (mio, _), _, _) =
+      (coach_with_two_years(), invited("Mio", :manager), invited("Aiko"), invited("Ben"))
+    ids = Map.of(coach.send(Server.people.list()), it => (Text(it.email.cut('@').0), it.id))
+    (was, mine, saved, said): (Text, Text, Text, Text) = each(
+      ("ben", "Aiko", "mio", "Someone else has put Mio on this leg."),
+      ("ben", "", "mio", "Someone else has put Mio on this leg."),
+      ("", "Aiko", "oda", "Someone else has put Coach (oda@example.com) on this leg."),
+      ("ben", "Aiko", "", "Someone else has changed this leg, which is now empty."),
+    )
+
+    set_lineup(mio, 2027, ["", "", ids.get(was) else ""])
+    (tab, saved_id) = (coach.open_tab("/course/2027/lineup"), ids.get(saved) else "")
+    tab.type("Leg 3", mine)
+    tab.press("tab")
+    wait(2s)
+    save_around(tab, each(Timing.all), () => set_lineup(mio, 2027, ["", "", saved_id]))
+    expect not shows_an_id(tab, coach) and theirs(tab) == [said]
+    tab.click("Use theirs")
+    expect not shows_an_id(tab, coach) and theirs(tab).is_empty()
+    tab.click("Save lineup")
+    expect lineup_of(coach, 2027) == ["", "", saved_id] and tab.address() == "/course/2027"
+  })
+}
+
+test "an unsaved choice isn't shown as an id once its runner or its year has gone"
+    with scenarios, test_tabs {
+  set_time_limit(2m)
+  play(() => {
+    coach = coach_with_two_years()
+    coach.send(Server.people.invite("Aiko", "aiko@example.com", :member))
+    id = (coach.send(Server.people.list()).first_where(it => it.is_invited) else never).id
+    tab = coach.open_tab("/course/2027/lineup")
+    tab.type("Leg 3", "Aiko")
+    wait(2s)
+    if each(false, true) {
+      remove_year(coach, 2027)
+    } else {
+      coach.send(Server.people.withdraw(Seen.of(Placings { runner_id: id, legs: [] })))
+    }
+
+    if each(false, true) { tab.reload() } else { wait(10s) }
+    expect not tab.screen().contains(id)
+  })
+}

@@ -74,6 +74,7 @@ One server holds one team's notebook, for one road.
 - When handovers move, each runner keeps their leg's number. A runner whose number has gone leaves the lineup, and the coach's form names them first. A move is refused if the lineup has changed since the coach looked.
 - Before a move is saved, the coach's form names each runner whose new leg would share no road with their old one. It gives both routes with their distances and detours, and says to check the lineup afterwards. Meeting at a handover isn't sharing road. The coach can still save.
 - A lineup's save is stopped if the places or distances of the year's points, or its detours, differ from those that were shown at its first choice, even after a reload. The form says that the legs have changed, shows the new ones, and keeps the choices for the legs that remain, so the next Save works. If a chosen leg's saved runner has changed too, the form first asks which to keep.
+- When a lineup's form asks which of two choices to keep, it names the saved runner as the list of runners does, or says that the leg is now empty.
 - A runner can write on their leg in any version of the course in which they were down for it, so a move never stops a note from being saved. Being taken off the leg closes every version of it, and being put back opens them again.
 - A runner whose number has gone can still write on that leg from an old screen. That ends when the year's lineup is next saved, even unchanged, or when they put their name on another of its legs.
 - Someone who is taken off a leg can still edit, retire or delete the notes that they wrote on it.

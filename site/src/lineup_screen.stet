@@ -66,7 +66,12 @@ view LineupScreen(year: Int) at "/course/{year}/lineup" in Shell {
     <div class="tiles">
       for i, slot in @draft.slots {
         leg = @edition.course.leg(slot.leg.value() else 0) else continue
-        <RunnerField leg={leg} team={@team} runner_id={edit @draft.slots[i].runner_id}/>
+        <RunnerField
+          leg={leg}
+          team={@team}
+          saved_id={@lineup.get(i)?.runner_id}
+          runner_id={edit @draft.slots[i].runner_id}
+        />
       }
     </div>
     if @has_new_legs {
@@ -90,19 +95,31 @@ view LineupScreen(year: Int) at "/course/{year}/lineup" in Shell {
   </form>
 }
 
-view RunnerField(leg: Leg, team: List<Option>, edit runner_id: Draft<Text?>) {
+// `saved_id` is who has the leg in the lineup as it stands.
+view RunnerField(leg: Leg, team: List<Option>, saved_id: Text?, edit runner_id: Draft<Text?>) {
   var search = ""
 
   <div>
     <label for="runner-{leg.number}">"Leg {leg.number}"</label>
-    <combobox.SelectField
-      id="runner-{leg.number}"
-      placeholder="Nobody yet"
-      value={edit @runner_id}
-      saved={team.first_where(option => option.value == @runner_id.text())}
-      options={team.filter(option => text_search.contains(option.label, @search))}
-      on.search={@search = value}
-    />
+    // When the form asks whose choice to keep, it quotes an input's saved value, which here is an
+    // id. It quotes nothing for this group, whose last line is shown only with that question.
+    <div class="runner" role="group" form-part={edit @runner_id}>
+      <combobox.SelectField
+        id="runner-{leg.number}"
+        placeholder="Nobody yet"
+        value={edit @runner_id}
+        saved={team.first_where(option => option.value == @runner_id.text())}
+        options={team.filter(option => text_search.contains(option.label, @search))}
+        on.search={@search = value}
+      />
+      <small class="theirs">
+        if saved_id is none {
+          "Someone else has changed this leg, which is now empty."
+        } else if team.first_where(option => option.value == saved_id) is some(runner) {
+          "Someone else has put {runner.label} on this leg."
+        }
+      </small>
+    </div>
     <small class="muted">
       "{leg.ends()} · {km(leg.length())}"
       if not leg.detours.is_empty() { " · by {names_of(leg.detours)}" }

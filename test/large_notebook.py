@@ -7,7 +7,7 @@ screen shows.
 """
 from concurrent.futures import ThreadPoolExecutor
 
-from served import call, in_chromium, serving, texts, timed, visit
+from served import call, in_chromium, press, serving, texts, timed, visit
 
 YEARS, LEGS, NOTE_KM = range(1990, 2020), 100, 4
 
@@ -48,18 +48,38 @@ def check_server():
     assert sum(at["to"] - at["from"] for at in parts) == len(YEARS) * LEGS * NOTE_KM
 
 
+def name_for(i):
+    return "走" * 97 + f"{i:03}"
+
+
+def save_lineup(slots):
+    legs = [it["outline"]["leg"] for it in call("overview/of_year", year=YEARS[-1])["legs"]]
+    picks = {"was": {"slots": call("lineups/of_year", year=YEARS[-1])}, "now": {"slots": slots}}
+    with timed("Saving a lineup"):
+        call("lineups/save", year=YEARS[-1], legs=legs, picks=picks)
+    assert call("lineups/of_year", year=YEARS[-1]) == slots
+
+
 def fill_lineup():
     with timed("Inviting a runner for every leg"):
         for i in range(LEGS):
-            name = "走" * 97 + f"{i:03}"
-            call("people/invite", name=name, email=f"runner{i}@example.com", role="member")
+            call("people/invite", name=name_for(i), email=f"runner{i}@example.com", role="member")
     ids = [person["id"] for person in call("people/list") if person["is_invited"]]
-    legs = [it["outline"]["leg"] for it in call("overview/of_year", year=YEARS[-1])["legs"]]
-    slots = [{"leg": i + 1, "runner_id": id} for i, id in enumerate(ids)]
-    picks = {"was": {"slots": call("lineups/of_year", year=YEARS[-1])}, "now": {"slots": slots}}
-    with timed("Saving their lineup"):
-        call("lineups/save", year=YEARS[-1], legs=legs, picks=picks)
-    assert call("lineups/of_year", year=YEARS[-1]) == slots
+    save_lineup([{"leg": i + 1, "runner_id": id} for i, id in enumerate(ids)])
+
+
+def check_clash(tab):
+    """The coach picks another runner for leg 1, while the whole lineup is reversed elsewhere."""
+    tab.evaluate("document.querySelector('#runner-1').select()")
+    tab.send("Input.insertText", text=name_for(1))
+    ids = [slot["runner_id"] for slot in call("lineups/of_year", year=YEARS[-1])]
+    save_lineup([{"leg": i + 1, "runner_id": id} for i, id in enumerate(reversed(ids))])
+    with timed("Asking whose choice to keep"):
+        tab.wait_for(f"document.querySelector('#runner-{LEGS}').value", name_for(0))
+        press(tab, "Save lineup")
+        shown = "[...document.querySelectorAll('.theirs')].filter(it => it.offsetParent)"
+        said = f"Someone else has put {name_for(LEGS - 1)} on this leg."
+        tab.wait_for(shown + ".map(it => it.textContent)", [said])
 
 
 def check_page(tab):
@@ -87,6 +107,7 @@ def check_page(tab):
         tab.wait_for(rows, [wanted])
 
     visit(tab, f"/course/{YEARS[-1]}/lineup", texts(".tiles label") + ".length", LEGS)
+    check_clash(tab)
     visit(tab, f"/years/{YEARS[-1]}/edit", texts(".leg-length") + ".length", LEGS)
     with timed("Naming everyone whom a move displaces"):
         tab.evaluate("document.querySelector('[aria-label=\"Remove Start\"]').click()")

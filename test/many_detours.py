@@ -1,6 +1,7 @@
 #!/usr/bin/env python3
 """Gives each of the large notebook's 30 years 100 detours of its own, with a note across each.
 
+It renames them all.
 A later year then has a single leg, with 100 of the longest detours and notes that cross them all.
 Last, those detours are corrected, and one of the notes is measured again.
 """
@@ -10,6 +11,7 @@ from large_notebook import LEGS, YEARS, points_for
 from served import call, in_chromium, press, serving, texts, timed, visit
 
 LONG_YEAR, LONG_NOTES, LONG_KM = YEARS[-1] + 1, 30, 10_910
+BLANK_FORM = "Open a blank form for the corrected leg"
 
 
 def detours_for(year, length):
@@ -45,6 +47,22 @@ def check_many_legs():
     assert on_legs == sum(length_of(pin["parts"]) for pin in course["on_course"])
     own = [entry["parts"] for entry in entries if entry["note"]["year"] == YEARS[-1]]
     assert own == [[{"from": 1, "to": 5}]] * LEGS
+
+
+def check_renaming():
+    for edition in call("years/list"):
+        year, was = edition["year"], edition["course"]
+        now = {"points": was["points"], "detours": detours_for(year, 2)}
+        for row in now["detours"]:
+            row["detour"]["name"] = f"{year}" + row["detour"]["name"][4:]
+        lineup = call("lineups/of_year", year=year)
+        call("years/move_handovers", year=year, lineup=lineup, change={"was": was, "now": now})
+
+    with timed("The whole course, with every detour renamed"):
+        call("overview/of_year", year=YEARS[-1])
+    for note in call("notes/list"):
+        [name] = [it["detour"]["name"] for it in note["place"]["pieces"] if it.get("detour")]
+        assert name == f"{note['year']}{'迂' * 53}{note['leg'] - 1:03}"
 
 
 def check_one_leg():
@@ -88,7 +106,7 @@ def check_page(tab, version_id, note_id):
         tab.wait_for(lengths, "Leg 1 · 16.25 km")
 
 
-def check_measuring_again(tab, note_id):
+def check_measuring_again(tab, version_id, note_id):
     """Each of the long leg's detours is corrected, so its notes are left with only the main road."""
     was = call("years/one", year=LONG_YEAR)["course"]
     now = {"points": was["points"], "detours": detours_for(YEARS[-1], 100)}
@@ -97,6 +115,7 @@ def check_measuring_again(tab, note_id):
     lineup = call("lineups/of_year", year=LONG_YEAR)
     call("years/move_handovers", year=LONG_YEAR, lineup=lineup, change={"was": was, "now": now})
 
+    visit(tab, f"/write/{version_id}/1", texts(".alert.warning a"), [BLANK_FORM])
     places = texts(".correction li") + ".map(it => it.split('leg 1 at').length - 1)"
     visit(tab, f"/notes/{note_id}", places, [101, 1])
     with timed("Measuring the longest note again"):
@@ -110,6 +129,7 @@ def check_measuring_again(tab, note_id):
 
 with serving():
     check_many_legs()
+    check_renaming()
     ids = check_one_leg()
     in_chromium(lambda tab: check_page(tab, *ids))
-    in_chromium(lambda tab: check_measuring_again(tab, ids[1]))
+    in_chromium(lambda tab: check_measuring_again(tab, *ids))

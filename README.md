@@ -15,6 +15,11 @@ So correcting a mistyped handover or detour doesn't move the notes that were wri
 
 A year can have up to 100 detours, and each lies within one leg. So **a handover can't be on a detour,** though one can begin or end at a handover. Two detours are the same road only if they leave and rejoin at the same road km, and have the same length.
 
+There are two more limits:
+- **A disabled person's invitations work until they're withdrawn.** After disabling a manager or a coach, look through those marked "Invited" under People.
+- **Typing that's done before the page has loaded may only be quoted back,** and not kept in its form or as a draft.
+
+Where the code is:
 - share/ has the arithmetic. Start at share/briefing.stet, and then share/route.stet.
 - src/ is the server. src/state.stet has the data and its rules, and src/access.stet says who may do what.
 - site/ is the page.
@@ -31,7 +36,9 @@ A year can have up to 100 detours, and each lies within one leg. So **a handover
 - Adding, changing or deleting one note touches no other.
 
 **Measuring a note again**
-- The offer goes to the note's writer alone, and just when that year's leg of the same number now has other ends or detours.
+- A note is never measured again along a leg that doesn't overlap its old one in road km.
+- The offer goes to the note's writer alone, and just when that year's leg of the same number overlaps the old one, and now has other ends or detours. They alone are told when it doesn't overlap.
+- A form for adding notes is told to mention it just when a note from that form would have the offer, and its writer may write on the corrected leg.
 - It's accepted exactly when the writer takes that offer, the note and the leg are as they saw them, the note fits, and they may write on that leg.
 - The note keeps its words, distances, kind, writer and date, and stays retired if it was. It then counts as written from the corrected leg. No course or lineup changes.
 - There's no other way for a note to change the leg that it counts as written from.
@@ -43,8 +50,9 @@ A year can have up to 100 detours, and each lies within one leg. So **a handover
 - A move changes nobody's right to write from an old screen.
 
 **Lineups and names**
-- Only a coach or a manager changes someone else's name, or which leg they run. A member only takes a leg that's empty, and only gives up their own.
+- Only a coach or a manager names someone else, or changes which leg they run. A member only takes a leg that's empty, and only gives up their own.
 - A runner can't write on any version of a leg once a lineup is saved without them on it, they take their name off it, or its year is removed. That lasts until they're down for it again.
+- Nobody is renamed by someone else, apart from letter case and spaces. So an invitation never changes who an invited person is. It only gives a role to someone who has no name in the notebook yet.
 - Nobody takes or is given a name that someone else has, apart from a coach who is added from the server's settings. People who already share a name can keep it.
 
 **Saving from an old screen**
@@ -82,12 +90,15 @@ The claims' words, such as "ran" and "is on", are defined in src/meaning.stet, s
 `stet test --thorough --scripts` covers the rest. Its scripts need Python 3 and Chromium.
 - That the page names the version that its writer saw, including after a reload, a late request or a lost reply, and sends what was seen with a move, a removal or a withdrawal.
 - That the offer to measure a note again shows where it is and would be, says why if it can't be taken, and is sent as it was shown.
+- What an open form says once its leg has changed, and that its link leads to a blank form for the corrected leg.
 - That an edit names the version that was shown at its first change, and keeps its typing when it's stopped.
-- That a lineup is sent with the legs that were shown at its first choice, and keeps its choices when it's stopped.
+- That a lineup is sent with the legs that were shown at its first choice, keeps its choices when it's stopped, and names the runner whom someone else has saved.
 - That just the detours which don't fit are refused, with the reason at that detour, and that the forms offer other years' detours and show each leg's real length.
 - That a junction doesn't divide a gap, what's said of a note that goes beyond a leg or is partly on another route, and the names of detours.
 - That a notebook from before there were detours, or before notes could be measured again, opens as it was.
 - That the coach's forms name each runner whom a move leaves with none of their road, and say when a new year will become this year.
+- That an invitation to an address that's already invited is refused just when its name or role differs, and that a refusal sends no mail and leaves the first link working. One that's sent again keeps its role because Stet's sign-in does, and that's tested too.
+- That every note's screen opens, whatever has become of the course.
 - That a notebook with shared names still works, and that the settings can always add a coach.
 - That the slider and the links from gaps fill in the right distances, and that unsaved work is kept and can be found again.
 - That the screens show the right figures and drawings, and the right names of places, runners and writers.

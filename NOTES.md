@@ -36,52 +36,42 @@ One server holds one team's notebook, for one road.
 19. Every saved note's screen opens, whatever has become of the course.
 
 ## Other rules
-- Distances are in kilometres, exact to the metre.
-- "This year" is the newest year that the coach has entered. A year becomes an earlier one as soon as a later one is entered, even if its race hasn't been run.
-- Before the coach saves a year that's later than the newest, the form says that it will become this year, and that members can then change their own place in the lineup of the year that it replaces.
-- Earlier years' lineups are on trust, even for a leg that staff have just emptied. Staff can disable someone who abuses that.
-- A year can be entered as far ahead as the next calendar year, and has at most 100 legs.
-- Every year is measured from the same km 0. A start that's further back than that has a negative distance.
-- The start and the finish may move along the main road, as the handovers do. Points keep their road km, whatever detours come before them.
-- A year has at most 100 detours. Each has a name like a point's, the road km where it leaves, a later one where it rejoins, and its own length, from 1 m to 100 km. It may be a shortcut.
-- A detour may begin or end at its leg's points, and may meet another. Any other is refused, with the reason at that detour. Of two that overlap, that's the one further down the form. They can be entered in any order, and are saved in the order that they're run.
-- Two detours are the same road exactly when all three distances match, whatever their names. Otherwise they share nothing. The form says so, and offers those that other years take. A new year starts with the newest year's detours.
-- Every length, distance within a leg and target time goes by the route that's run. A briefing says where each detour begins and ends, in print too.
-- The charts of a leg, a course and the years mark each detour by name. Those in road km draw a detour, and whatever is on it, over the road that it bypasses. If there are no years, a note's chart covers the leg that it was written from.
-- Adding, changing, renaming or removing a detour counts as a move.
-- Correcting a mistyped handover counts as a move, so each note that was written from it keeps its place on the road until its writer measures it again.
-- A note's screen offers "Measure it again" to its writer alone, when that year's leg of the same number starts or ends at a different road km from the one that it was written from, or takes different detours. Names make no difference, and there's no offer if that year or leg has gone.
-- Nor is there an offer if the two legs don't overlap in road km. Meeting at a handover isn't overlap, and detours make no difference. The writer is told instead that the leg is now other road, and that the note stays where it is.
-- A writer who isn't down for the corrected leg can't take the offer until they are, unless they're a coach. A note that goes past the corrected leg's end has to be edited to fit first. Either way, the offer says why.
-- The offer says that the leg has changed and that it's for a course that was entered wrongly. It shows where the note is in that year, and where it would be.
-- One press measures the note's distances along the corrected leg, from its start. The note then counts as written from that leg, and can be measured again after another correction. It keeps its address, words, kind, writer and date, and stays retired if it was. Nothing else changes.
-- That press is stopped if the note, or its corrected leg's ends or detours, have changed since the offer was shown. The screen then shows the offer as it stands.
-- An edit that was begun before its note was measured again is stopped once, even after a reload. The form says so, shows the corrected leg and keeps what was typed, so the next Save works.
-- A form for adding notes goes on saving to the leg that it shows once that has changed, and says just that. If its writer could measure such a note again, it also gives both legs' road km, says to press "Measure it again" afterwards if the course had been entered wrongly, and links to a blank form for the corrected leg. That needs them to be down for the corrected leg, or a coach. Anything unsaved stays behind as a draft.
-- Points that are out of order are refused, and not sorted.
-- A spot that's exactly at a handover is in both legs. A stretch that only ends there is in one.
-- A spot that's exactly where a detour leaves or rejoins is on both routes, and counts as being on the main road. A stretch that only touches a route isn't on it.
-- A note that's broken up is shown at each unbroken part, and counted once. Passing a junction doesn't itself break a note or a gap.
-- A note says that it's partly on another route if any of it is on road that the year bypasses, or on a detour that the year doesn't take. "Begins before" and "Goes on past" add up the rest of it that's outside the leg.
-- Wherever a note's place is given, any detour that it's on is named. That's as the year that's being shown names it, if that year takes it. Otherwise it's as the note's own year now names it, and failing that, as its writer saw it. A note's heading and card, and the Notebook, go by the note's own year. A form draws its own leg as it was, but its line about where the note falls this year follows this rule.
-- A spot describes no length. It divides an undescribed stretch in two, and takes nothing off it.
-- There's no limit on one person's notes, since everyone is invited.
-- A note with no part on a year's route is listed under "Off this course".
-- A gap says to ask up to three other people who most recently had some of it in another year's leg. A leg in the newest year doesn't count.
-- Whom a gap says to ask, "Who else knows this road", and the gaps and links offered to past runners all go by the road that each really ran. If someone ran several parts of a gap, its link opens the first.
-- A retired note stays in the notebook, and describes nothing until it's brought back.
-- A note is edited in the distances of the leg that it was written from, and can't be moved out of that leg.
-- When handovers move, each runner keeps their leg's number. A runner whose number has gone leaves the lineup, and the coach's form names them first. A move is refused if the lineup has changed since the coach looked.
-- Before a move is saved, the coach's form names each runner whose new leg would share no road with their old one. It gives both routes with their distances and detours, and says to check the lineup afterwards. Meeting at a handover isn't sharing road. The coach can still save.
-- A lineup's save is stopped if the places or distances of the year's points, or its detours, differ from those that were shown at its first choice, even after a reload. The form says that the legs have changed, shows the new ones, and keeps the choices for the legs that remain, so the next Save works. If a chosen leg's saved runner has changed too, the form first asks which to keep.
-- When a lineup's form asks which of two choices to keep, it names the saved runner as the list of runners does, or says that the leg is now empty.
-- A runner can write on their leg in any version of the course in which they were down for it, so a move never stops a note from being saved. Being taken off the leg closes every version of it, and being put back opens them again.
-- A runner whose number has gone can still write on that leg from an old screen. That ends when the year's lineup is next saved, even unchanged, or when they put their name on another of its legs.
-- Someone who is taken off a leg can still edit, retire or delete the notes that they wrote on it.
-- Removing a year drops its lineup, so only a coach can still write on it, and keeps its notes. It's refused if the handovers, the detours or the lineup have changed since the coach looked.
+### Years and courses
+- Every year is measured from the same km 0, exact to the metre, and a start that's further back is negative. Points keep their road km whatever detours come before them, and are refused if they're out of order. Lengths, distances within a leg and target times go by the route that's run.
+- "This year" is the newest that's entered, even if an earlier one's race hasn't been run. It can be as far ahead as the next calendar year. The form for a later one says that it will become this year, and that members can then change their own place in the lineup of the one that it replaces.
+- A detour has a name, and a length from 1 m to 100 km, so it may be a shortcut. Detours may meet, and can be entered in any order. One that doesn't fit is refused with the reason at that detour, or at the later of two that overlap. A new year starts with the newest year's, and the form offers those of other years.
+- Any change to a year's points or detours is a move, even a correction or a new name. The coach's form first names each runner whose leg's number will go, and gives both routes of each who'd share no road with their old leg. Meeting at a handover isn't sharing road. The coach can still save.
+
+### Who can write
+- A runner can write on their leg in any version of the course in which they were down for it. Taking them off it closes every version, and putting them back opens them again. If a move cuts their leg, it stays open until that lineup is next saved, even unchanged, or they take another of its legs. Removing a year drops its lineup.
+- Someone who is taken off a leg can still edit, retire or delete their notes on it. An edit uses the distances of the leg that the note was written from.
+
+### Briefings
+- A spot describes no length, but divides a gap in two. One that's exactly at a handover is in both legs. One that's exactly at a detour's junction is on the main road, and on both routes. A stretch that only touches a leg or a route isn't on it.
+- A note is shown at each unbroken part and counted once, and a junction doesn't itself break a note or a gap. It says if it's partly on road that the year bypasses, or on a detour that the year doesn't take. "Begins before" and "Goes on past" add up the rest of it that's outside the leg. A note with no part on a year's route is listed under "Off this course".
+- A gap says to ask up to three other people who most recently ran some of it in another year, not counting this year. That, "Who else knows this road" and the gaps offered to past runners go by the road that each really ran. A gap's link opens the first part of it that they ran.
+- A briefing says where each detour begins and ends, in print too, and the charts mark each by name. A chart in road km draws a detour and its notes over the road that it bypasses. If there are no years, a note's chart covers the leg that it was written from.
+- Wherever a note's place is given, its detours are named as the year that's shown names them, or else as the note's own year now does, or else as its writer saw them. A note's heading and card, and the Notebook, count as showing its own year. A form's chart keeps the names that it opened with.
+
+### Correcting a leg
+- A leg is corrected when its year's leg of the same number has other ends or detours, and overlaps it in road km. Names make no difference. If the two only meet or are apart, a note's writer is told that the leg is now other road. If the leg or its year has gone, they're told nothing.
+- The offer to measure a note again says that it's for a course that was entered wrongly, and shows where the note is and would be. If its writer isn't down for the corrected leg, it says so. Otherwise it says if the note has to be edited to fit. The note keeps its address, and can be measured again after another correction.
+- An open form for adding notes says when its leg has changed, and that it still saves to the leg that it shows. If its writer could measure such a note again, it also gives both legs' road km, says to do that afterwards, and links to a blank form for the corrected leg.
+
+### Stopped saves and drafts
+- A save is stopped if what it depends on has changed since its sender looked, even through a reload. The screen then shows things as they stand, and keeps what was typed or chosen, so the next press works.
+
+  | This | Also depends on |
+  |-|-|
+  | Moving or removing a year | Its lineup |
+  | A lineup | The year's points and detours, with their names, as shown at the first choice. Choices for legs that have gone are dropped. If a chosen leg's runner has changed, the form names them or says that it's empty, and asks which to keep |
+  | Editing a note | Its not having been measured again |
+  | Measuring a note again | The corrected leg's ends and detours |
+  | Withdrawing an invitation | That person's legs, which it lists first and then frees |
+
 - An unsaved note, course or lineup stays on that device until it's saved, canceled or discarded, and the other screens link to it.
-- Someone who is disabled keeps their notes and their place in the lineups. Withdrawing an invitation frees that person's legs, which it lists first. It's refused if they've changed since.
-- A rename or an invitation is refused if someone else has that name, even someone who is disabled or only invited. Letter case and all spaces are ignored. The message is at the name, and suggests adding something such as a class year.
-- An invitation to an address that's already invited is refused unless it has the same role and the same name, ignoring letter case and spaces. The message is at the address, and says who is invited there and as what. A refusal changes nothing and sends no mail. One that's accepted sends a new link, and spells the name as it was just typed.
-- People can respell their own name, and an invitation can be sent again, even if the name is shared.
-- People who already share a name keep it, but can't go back to it once they've changed it. A coach who is added from the server's settings is called "Coach", even if someone else is.
+
+### People
+- Names are compared without letter case or spaces, and those who are disabled or only invited count too. A refusal is at the name, and suggests adding something such as a class year. People who already share a name can keep or respell it, but can't go back to it. A coach who is added from the server's settings is called "Coach", even if someone else is.
+- An invitation to an address that's already invited needs the same name and role, and then sends a new link and spells the name as it was just typed. Otherwise the message at the address says who is invited there and as what, and no mail is sent.
+- Someone who is disabled keeps their notes and their place in the lineups.

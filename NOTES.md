@@ -59,14 +59,14 @@ One server holds one team's notebook, for one road.
 - An open form for adding notes says when its leg has changed, and that it still saves to the leg that it shows. If its writer could measure such a note again, it also gives both legs' road km, says to do that afterwards, and links to a blank form for the corrected leg.
 
 ### Stopped saves and drafts
-- A save is stopped if what it depends on has changed since its sender looked, even through a reload. The screen then shows things as they stand, and keeps what was typed or chosen, so the next press works.
+- A save is stopped if what it depends on has changed since its sender looked. The screen then shows things as they stand, and keeps what was typed or chosen, so the next press works.
 
   | This | Also depends on |
   |-|-|
   | Moving or removing a year | Its lineup |
-  | A lineup | The year's points and detours, with their names, as shown at the first choice. Choices for legs that have gone are dropped. If a chosen leg's runner has changed, the form names them or says that it's empty, and asks which to keep |
-  | Editing a note | Its not having been measured again |
-  | Measuring a note again | The corrected leg's ends and detours |
+  | A lineup | The year's points and detours, with their names, as shown at the first choice, even after a reload. Choices for legs that have gone are dropped. If a chosen leg's runner has changed, the form names them or says that it's empty, and asks which to keep |
+  | Editing a note | Whether it has been measured again since the edit began, even after a reload |
+  | Measuring a note again | The corrected leg's ends and detours, with the detours' names |
   | Withdrawing an invitation | That person's legs, which it lists first and then frees |
 
 - An unsaved note, course or lineup stays on that device until it's saved, canceled or discarded, and the other screens link to it.

@@ -76,6 +76,14 @@ test "signing in takes the right password, which its owner can change" with scen
   })
 }
 
+test "a visitor is told to ask for an invitation, and can only sign in" with scenarios, test_tabs {
+  play(() => {
+    tab = open_tab("/")
+    expect tab.is_visible("New here? Ask your coach or manager for an invitation.")
+    expect tab.texts(css("button, a")) == ["Sign in", "Forgot your password?"]
+  })
+}
+
 test "nobody joins without the code that was mailed to their address" with scenarios {
   play(() => {
     since = checkpoint()

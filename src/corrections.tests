@@ -460,6 +460,24 @@ test "a press is stopped if the leg is corrected again under the offer, or while
   })
 }
 
+test "a press is stopped once if a detour is renamed under the offer" with scenarios, test_tabs {
+  play(() => {
+    Team { coach, aiko, .. } = small_team()
+    move_to(coach, 2026, [0, 9, 20])
+    sign = write(aiko, 2026, 1, 8, none, "Sign")
+    move_to(coach, 2026, [0, 9, 20], detours: [bypass])
+    tab = aiko.open_tab("/notes/{sign}")
+    move_to(coach, 2026, [0, 9, 20], detours: [Detour { ..bypass, name: "Ring" }])
+
+    // The server stops her, unless her page has had time to hear of the change itself.
+    wait(each(0s, 5s))
+    tab.click(button)
+    expect briefed(aiko, 2026, 1) == ["Sign 9.2 km"]
+    tab.click(button)
+    expect briefed(aiko, 2026, 1) == ["Sign 8.0 km"]
+  })
+}
+
 test "a press whose reply is lost doesn't take the next correction too" with scenarios, test_tabs {
   play(() => {
     (Team { coach, ben, .. }, Notes { hill, .. }) = corrected_notebook()
@@ -505,6 +523,29 @@ test "adding a forgotten handover doesn't offer to move a note onto road that it
     move_to(coach, 2026, [0, 10, 20.001, 30])
     expect becomes_true(5s, () => tab.is_visible(button))
     expect tab.is_enabled(button) and not tab.screen().contains("other road")
+  })
+}
+
+test "a writer is given just the first reason that a note can't be measured again"
+    with scenarios, test_tabs {
+  play(() => {
+    Team { coach, ben, .. } = small_team()
+    move_to(coach, 2026, [0, 20, 30])
+    hill = write(ben, 2026, 2, 3, 8, "Hill")
+    set_lineup(coach, 2026, ["", ""])
+    move_to(coach, 2026, [0, 25, 30])
+    tab = ben.open_tab("/notes/{hill}")
+    expect tab.is_disabled(button)
+    expect tab.texts(css(".correction .alert"))
+      == ["You aren't down for leg 2 in 2026, so you can't measure a note along it."]
+
+    move_to(coach, 2026, [0, 10, 20, 30])
+    expect becomes_true(5s, () => tab.is_visible("Leg 2 of 2026 is now other road"))
+    expect not tab.screen().contains("You aren't down") and not tab.is_visible(button)
+
+    move_to(coach, 2026, [0, 20, 30])
+    expect becomes_true(5s, () => tab.count(css(".correction")) == 0)
+    expect briefed(ben, 2026, 2) == ["Hill 3.0–8.0 km"]
   })
 }
 
@@ -568,6 +609,25 @@ test "an open form whose leg is now other road only says where it saves" with sc
     move_to(coach, 2026, [0, 10, 20, 30])
     expect becomes_true(5s, () => tab.screen().contains("The coach has changed this leg."))
     expect notice(tab) == [saves_as_shown]
+  })
+}
+
+test "an open form has no notice when its detour is only renamed" with scenarios, test_tabs {
+  play(() => {
+    Team { coach, aiko, .. } = small_team()
+    remove_year(coach, 2027)
+    move_to(coach, 2026, [0, 9, 20], detours: [bypass])
+    tab = open_form(aiko, 2026, 1)
+    move_to(coach, 2026, [0, 9, 20], detours: [Detour { ..bypass, name: "Ring" }])
+    wait(5s)
+    expect notice(tab).is_empty() and tab.texts(css(".detour-name")) == ["Bypass"]
+    fill_in(tab, "5", "")
+    expect tab.is_visible("In 2026: leg 1 at 5.0 km, on Ring")
+    tab.click("Save note")
+    tab.visit("/notes")
+    expect tab.is_visible("1.0 km along Ring")
+    tab.click("Hill")
+    expect tab.is_visible("A note by Aiko") and tab.count(css(".correction")) == 0
   })
 }
 

@@ -125,6 +125,27 @@ test "an edit is measured on the route that its note was written from" with scen
   })
 }
 
+test "a note keeps its writer's distances past a shortcut, on a leg that starts before km 0"
+    with scenarios, test_tabs {
+  play(() => {
+    Team { coach, aiko, .. } = small_team()
+    move_to(coach, 2026, [-2, 9, 20], detours: [
+      Detour { ..shortcut, leaves: 4, rejoins: 8, length: 1 },
+    ])
+    move_to(coach, 2027, [0, 9, 20])
+    id = write(aiko, 2026, 1, 5, 8, "Hill")
+    tab = aiko.open_tab("/notes")
+    expect tab.is_visible("3.0–4.0 km, then 0.0–1.0 km along Shortcut, then 8.0–9.0 km")
+    tab.visit("/notes/{id}/edit")
+    expect (tab.value("At km"), tab.value("Until km")) == ("5.000", "8.000")
+    tab.type("Until km", "8.001")
+    tab.click("Save note")
+    expect tab.texts(css(".field-error")) == ["Leg 1 runs from 0 to 8.0 km."]
+    expect briefed(aiko, 2027, 1) == ["Hill 3.0–4.0 km, 8.0–9.0 km"]
+    expect briefed(aiko, 2027, 2).is_empty()
+  })
+}
+
 test "a note's own screen and the notebook name the detours that it's on"
     with scenarios, test_tabs {
   play(() => {
@@ -423,6 +444,33 @@ test "the form shows each leg's real length, and each fault at its detour"
     tab.click("Save course")
     saved = coach.send(Server.years.list())[0].course
     expect saved.detours.map(row => row.detour.name) == ["Shortcut", "Bypass"]
+  })
+}
+
+test "the form measures the legs that make sense, and names no runner until the whole course does"
+    with scenarios, test_tabs {
+  play(() => {
+    tab = team_with_bypass().coach.open_tab("/years/2026/edit")
+    tab.type("Handover 1: road km", "22")
+    tab.click("Add a detour")
+    tab.type("Detour 1: name", "Loop")
+    type_detour(tab, 1, "29", "31", "3")
+    expect lengths_shown(tab) == ["Leg 1 · 22.0 km", "Leg 2", "Leg 3"]
+    tab.click("Save course")
+    expect tab.texts(css(".field-error")) == ["This has to be further along than B, at 22.0 km."]
+    expect warnings(tab).is_empty()
+
+    tab.type("Handover 2: road km", "25")
+    expect lengths_shown(tab) == ["Leg 1 · 22.0 km", "Leg 2 · 3.0 km", "Leg 3"]
+    tab.click("Save course")
+    expect tab.texts(css(".field-error")) == ["This is past the finish, at 30.0 km."]
+    expect warnings(tab).is_empty()
+
+    tab.type("Detour 1: rejoins at road km", "30")
+    expect lengths_shown(tab)[2] == "Leg 3 · 7.0 km"
+    expect warnings(tab) == [
+      "Ben keeps leg 2, but goes from “B to C” (10.0–20.0 km) to “B to C” (22.0–25.0 km), which share no road. Check the lineup afterwards.",
+    ]
   })
 }
 

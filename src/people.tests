@@ -172,6 +172,23 @@ test "an invitation that's sent again has to have the same role" with scenarios,
   })
 }
 
+test "nobody is invited at an account's address, and a manager can't invite a manager again"
+    with test_tabs, scenarios {
+  play(() => {
+    (coach, _, (mio, _)) = (signed_in("coach"), invited("Aiko"), invited("Mio", :manager))
+    (first, inviting_gen) = (checkpoint(), Server.people.invite("Gen", "gen@example.com", :manager))
+    coach.send(inviting_gen)
+    _ = mailed_code("Gen", first)
+
+    (was, since) = (coach.send(Server.people.list()), checkpoint())
+    expect coach.send(Server.people.invite("Eri", "aiko@example.com", :manager)) fails e
+      and e.message == "That name or email address already has an account."
+    expect mio.send(inviting_gen) fails e and e.message == "You aren't allowed to do that."
+    wait(1m)
+    expect coach.send(Server.people.list()) == was and since.outgoing_calls("MAIL").is_empty()
+  })
+}
+
 table Spelling | text: Str | person: Str {
   dai          | "Dai"     | "Dai"
   spaced_dai   | " d AI"   | "Dai"

@@ -26,12 +26,6 @@ pub fn Route.is_same_way(self, other: Route) -> Bool {
     and @detours.map(it => it.distances()) == other.detours.map(it => it.distances())
 }
 
-// Whether this could be what the coach meant by `was`: it goes another way, and overlaps it in road
-// km, whatever their detours.
-pub fn Route.corrects(self, was: Route) -> Bool {
-  @road.overlaps(was.road) and not @is_same_way(was)
-}
-
 // Whether some of the place is on road that this bypasses, or on a detour that it doesn't take.
 pub fn Route.avoids_some_of(self, place: Place) -> Bool {
   place.pieces.any(piece => match piece.detour {

@@ -3,12 +3,12 @@
 import calls
 import server/backend { User }
 import ../share/course { Leg }
+import ../share/edition { Edition }
 import ../share/note { Note }
 import ./meaning { is_as_saved }
 import ./notes
 import ./roles { Role }
 import ./state { SavedNote, State }
-import ./years { Edition }
 
 pub fn is_coach(user: User) -> Bool { user.role >= Role.coach.rank() }
 pub fn is_staff(user: User) -> Bool { user.role >= Role.manager.rank() }

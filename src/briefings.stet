@@ -2,6 +2,8 @@
 import server/backend { User }
 import ../share/briefing { Briefing, brief }
 import ../share/course { Leg }
+import ../share/edition { Edition }
+import ../share/leg_now { LegNow }
 import ../share/road { Stretch }
 import ./access
 import ./lineups { Run, Teammate }
@@ -10,7 +12,6 @@ import ./meaning {
   has_right_gaps, is_briefing_for, route_of,
 }
 import ./state { SavedNote, State }
-import ./years { Edition }
 
 // `parts` are those of a briefing's leg that were in this run too.
 pub data SharedRun { run: Run, parts: List<Stretch> }
@@ -105,9 +106,7 @@ export query for_editing(user: User, db: State, id: Text) -> WritingPage {
 fn writing_page(user: User, db: State, version_id: Text, number: Int) -> WritingPage {
   (edition, edition_now) = (access.version(db, version_id), access.current_edition(db, version_id))
   leg = access.leg(edition, number)
-  may_measure_again = edition_now is some(now)
-    and now.course.leg(number) is some(leg_now)
-    and leg_now.route().corrects(leg.route())
+  may_measure_again = LegNow(leg, edition_now) is :corrected(now, _)
     and access.may_write_on(db, user, now.version_id, number)
   WritingPage {
     edition,

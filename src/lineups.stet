@@ -2,12 +2,12 @@
 import calls { Edit, Seen }
 import server/backend { Staff, User }
 import ../share/course { Leg }
+import ../share/edition { Edition }
 import ../share/lineup { Picks, Slot }
 import ./access
 import ./account
 import ./meaning { are_legs_of, are_picks_of, changes_only_year, is_in_lineup, ran_in }
 import ./state { State }
-import ./years { Edition }
 
 pub data Teammate { key id: Text, name: Text }
 

@@ -119,7 +119,7 @@ pub spec fn has_leg_now(db: State, user: User, saved: SavedNote) -> Bool {
 }
 
 // The note's year still has a leg of its number, but not a metre of road km is in both.
-pub spec fn is_leg_elsewhere(db: State, saved: SavedNote) -> Bool {
+pub spec fn is_other_road(db: State, saved: SavedNote) -> Bool {
   was = route_of(db, saved.version_id, saved.leg) else return false
   current = current_version(db, saved) else return false
   now = route_of(db, current, saved.leg) else return false
@@ -127,9 +127,9 @@ pub spec fn is_leg_elsewhere(db: State, saved: SavedNote) -> Bool {
 }
 
 // The way that the note's leg now goes, if it has other ends or detours than it was written from,
-// and isn't elsewhere.
+// and isn't other road.
 pub spec fn corrected_route(db: State, saved: SavedNote) -> Route? {
-  if is_leg_elsewhere(db, saved) { return none }
+  if is_other_road(db, saved) { return none }
   was = try route_of(db, saved.version_id, saved.leg)
   now = try route_of(db, try current_version(db, saved), saved.leg)
   has_same_detours = now.detours.size == was.detours.size

@@ -2,6 +2,8 @@
 import calls { Edit, Seen }
 import server/backend { Tx, User }
 import ../share/course { Leg, max_detours }
+import ../share/edition { Edition }
+import ../share/leg_now { LegNow }
 import ../share/note { Note, Rewriting, Writing }
 import ../share/position { length_of }
 import ../share/road { Stretch, km }
@@ -9,12 +11,11 @@ import ../share/route { Route }
 import ./access
 import ./account
 import ./meaning {
-  corrected_route, current_version, distances_given, fits, has_leg_now, is_leg_elsewhere,
-  is_place_of, ran, records, route_of,
+  corrected_route, current_version, distances_given, fits, has_leg_now, is_other_road, is_place_of,
+  ran, records, route_of,
 }
 import ./roles { Role }
 import ./state { SavedNote, State }
-import ./years { Edition }
 
 // Which note someone decided about, and how many changes it had had when they saw it.
 pub data Revision { note_id: Text, number: Int }
@@ -82,12 +83,13 @@ export query one(user: User, db: State, id: Text) -> NoteDetail {
   claim if succeeds and db.notes.row(id) is some(it) {
     result.correction?.leg.route()
         == if it.author_id == user.id { corrected_route(db, it) } else { none }
-      and result.is_other_road == (it.author_id == user.id and is_leg_elsewhere(db, it))
+      and result.is_other_road == (it.author_id == user.id and is_other_road(db, it))
   }
 
   saved = access.note(db, user, id, :read)
   leg = writers_leg(db, saved)
   may_edit = access.note_refusal(user, saved, :update) is none
+  now = if may_edit { some(leg_now(db, saved)) } else { none }
   NoteDetail {
     note: shown(db, id, saved),
     revision: Revision { note_id: id, number: saved.revision },
@@ -97,8 +99,8 @@ export query one(user: User, db: State, id: Text) -> NoteDetail {
     written_at: saved.written_at,
     may_edit,
     may_remove: access.note_refusal(user, saved, :remove) is none,
-    correction: if may_edit { correction_for(db, user, saved) } else { none },
-    is_other_road: may_edit and is_other_road(db, saved),
+    correction: if now is some(it) { correction_for(db, user, saved, it) } else { none },
+    is_other_road: now is some(:other_road),
   }
 }
 
@@ -223,11 +225,12 @@ export mutation measure_again(user: User, edit db: State, seen: Seen<Offer>) {
 
   id = seen.value.revision.note_id
   saved = access.note(db, user, id, :update)
-  if is_other_road(db, saved) {
+  now = leg_now(db, saved)
+  if now is :other_road {
     fail calls.invalid("Leg {saved.leg} is now other road, so this note stays where it is.")
   }
 
-  Correction { edition, leg, obstacle } = correction_for(db, user, saved)
+  Correction { edition, leg, obstacle } = correction_for(db, user, saved, now)
     else fail calls.invalid("This note has no corrected leg to be measured along.")
   revision = Revision { note_id: id, number: saved.revision }
   seen.check_unchanged(Offer { revision, route: leg.route() })
@@ -252,26 +255,18 @@ spec fn may_take(db: State, user: User, offer: Offer) -> Bool {
     and to <= length_of(offer.route)
 }
 
-// Whether the number of the note's leg now belongs to another part of the road, as it does once a
-// forgotten handover has been added before it.
-fn is_other_road(db: State, saved: SavedNote) -> Bool {
-  claim if succeeds { result == is_leg_elsewhere(db, saved) }
-  claim if fails { corrected_route(db, saved) is none }
+fn leg_now(db: State, saved: SavedNote) -> LegNow {
+  claim if succeeds { (result is :other_road) == is_other_road(db, saved) }
+  claim corrected_route(db, saved)
+    == if succeeds and result is :corrected(_, leg) { some(leg.route()) } else { none }
 
-  now = access.current_edition(db, saved.version_id)?.course.leg(saved.leg) else return false
-  not now.road.overlaps(writers_leg(db, saved).road)
+  LegNow(writers_leg(db, saved), access.current_edition(db, saved.version_id))
 }
 
-// This is none if the note's leg goes the same way as it did, is other road, or has gone.
-fn correction_for(db: State, user: User, saved: SavedNote) -> Correction? {
-  claim if succeeds { result?.leg.route() == corrected_route(db, saved) }
-  claim if fails { corrected_route(db, saved) is none }
-
-  edition = try access.current_edition(db, saved.version_id)
-  (was, leg) = (writers_leg(db, saved), try edition.course.leg(saved.leg))
-  if not leg.route().corrects(was.route()) { return none }
-
-  end = saved.place.to - was.road.from
+// This is none unless the note's leg has been corrected.
+fn correction_for(db: State, user: User, saved: SavedNote, now: LegNow) -> Correction? {
+  :corrected(edition, leg) = now else return none
+  end = saved.place.to - writers_leg(db, saved).road.from
   obstacle: Text? = if not access.may_write_on(db, user, edition.version_id, leg.number) {
     "You aren't down for leg {leg.number} in {edition.year}, so you can't measure a note along it."
   } else if end > leg.length() {

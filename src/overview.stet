@@ -1,6 +1,7 @@
 // One year's whole course.
 import server/backend { User }
 import ../share/briefing { Briefing, Outline, brief }
+import ../share/edition { Edition }
 import ../share/note { Kind, Note, Pin, excerpt_of }
 import ../share/place { Place }
 import ../share/position { are_parts_of, is_on, route_between }
@@ -12,7 +13,6 @@ import ./meaning {
   is_place_of,
 }
 import ./state { SavedNote, State }
-import ./years { Edition }
 
 pub data LegSummary { outline: Outline, runner: Teammate? }
 

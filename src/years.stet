@@ -3,6 +3,7 @@ import calls { Edit, Seen }
 import time
 import server/backend { Now, Tx, User }
 import ../share/course { Course, DetourRow, Point, Year, first_out_of_order, max_detours, max_legs }
+import ../share/edition { Edition }
 import ../share/lineup { Slot }
 import ../share/road { km }
 import ../share/typed_course { TypedCourse }
@@ -10,9 +11,6 @@ import ./access
 import ./lineups
 import ./meaning { changes_only_year, is_in_lineup, is_lineup_of, ran, ran_in }
 import ./state { State, Version }
-
-// One year's race, as one version of its course has it.
-pub data Edition { version_id: Text, key year: Year, course: Course }
 
 // All that goes when a year is removed.
 pub data Season { edition: Edition, lineup: List<Slot> }

@@ -3,14 +3,15 @@ import test_tabs { BrowserTab, css, open_tab, wait }
 import server/scenarios { TestClient }
 import ../share/course { as_rows, course_at }
 import ../share/detour { Detour }
+import ../share/edition { Edition }
 import ../share/road { Km }
 import ../share/route { bypass }
 import ./account { join_by_form, signed_in }
 import ./lineups { set_lineup }
 import ./main { play }
+import ./overview
 import ./people { invited }
 import ./team { Team, small_team }
-import ./overview
 
 pub fn edition_of(reader: TestClient, year: Int) -> Edition {
   reader.send(Server.years.list()).first_where(it => it.year == year) else panic("no such year")

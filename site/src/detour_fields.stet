@@ -3,8 +3,8 @@ import editing { Draft }
 import icons { Icon }
 import ../../share/course { DetourRow, max_detours }
 import ../../share/detour { Detour }
+import ../../share/edition { Edition }
 import ../../share/road { Km }
-import ../../src/years { Edition }
 
 pub view DetourFields(edit rows: Draft<List<DetourRow>>, other_years: [Edition]) {
   live offers = offers_from(other_years)

@@ -9,6 +9,7 @@ import ../../share/course {
   Course, DetourRow, Leg, Point, Year, first_out_of_order, max_detours, max_legs,
 }
 import ../../share/detour { Detour }
+import ../../share/edition { Edition }
 import ../../share/lineup { Slot }
 import ../../share/road { Stretch, km, span }
 import ../../share/route { Route }
@@ -16,7 +17,7 @@ import ../../share/typed_course { TypedCourse }
 import ../../src/account
 import ../../src/lineups
 import ../../src/people { Person }
-import ../../src/years { Edition }
+import ../../src/years
 import ./detour_fields { DetourFields, measured }
 import ./layout { Shell }
 

@@ -3,12 +3,12 @@ import editing { Draft }
 import icons { Icon }
 import widgets/range_slider { Range }
 import ../../share/detour { names_of }
+import ../../share/edition { Edition }
 import ../../share/note { Kind, Writing }
 import ../../share/place { Place }
 import ../../share/road { Km, Stretch, km, span }
 import ../../share/route { Route }
 import ../../src/briefings { WritingPage }
-import ../../src/years { Edition }
 import ./kinds { KindLabel }
 import ./road_chart { Chart, GapLane, Lane, LegDetours, LegNotes, Mark }
 

@@ -5,11 +5,12 @@ import editing { Draft }
 import locale
 import router
 import widgets/dialog
+import ../../share/edition { Edition }
 import ../../share/note { Rewriting }
 import ../../share/road { Stretch, span }
 import ../../src/briefings { WritingPage }
 import ../../src/notes { Correction, NoteDetail, Offer }
-import ../../src/years { Edition }
+import ../../src/years
 import ./kinds { KindLabel }
 import ./layout { Shell }
 import ./note_fields { NoteFields, whereabouts }

@@ -3,9 +3,9 @@
 import icons { Icon }
 import ../../share/briefing { Briefing }
 import ../../share/course { Leg }
+import ../../share/edition { Edition }
 import ../../share/note { Kind, Pin }
 import ../../share/road { Km, Stretch, km, span }
-import ../../src/years { Edition }
 import ./kinds { KindIcon }
 
 pub view Chart(whole: Stretch, label: Str, unit: Str, children: view()) {

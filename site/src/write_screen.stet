@@ -4,7 +4,7 @@ import drafts
 import editing { Draft }
 import router
 import widgets/toasts
-import ../../share/course { Leg }
+import ../../share/leg_now { LegNow }
 import ../../share/note { Writing }
 import ../../share/road { Km, km, span }
 import ../../src/briefings { WritingPage }
@@ -25,10 +25,11 @@ view WriteScreen(
   })
 
   (year, leg) = (@page.edition.year, @page.briefing.leg)
+  now = LegNow(leg, @page.edition_now)
 
   <title>"Add notes"</title>
   <nav>
-    if leg_now(@page) is none {
+    if now is :gone {
       <a href="/">"Back to the course"</a>
     } else {
       <a href="/course/{year}/legs/{number}">"Back to the briefing"</a>
@@ -38,7 +39,7 @@ view WriteScreen(
     <h1>"Add notes to leg {number}, {year}"</h1>
     <p>"{leg.ends()}, {km(leg.length())}. Give the distances as your watch showed them."</p>
   </hgroup>
-  <Warning page={@page}/>
+  <Warning page={@page} now={now}/>
   <form
     class="card full"
     edits={edit @draft}
@@ -56,31 +57,27 @@ view WriteScreen(
   </form>
 }
 
-fn leg_now(page: WritingPage) -> Leg? { page.edition_now?.course.leg(page.briefing.leg.number) }
-
-view Warning(page: WritingPage) {
+view Warning(page: WritingPage, now: LegNow) {
   leg = page.briefing.leg
 
   if not page.may_write {
     <p class="alert warning" role="alert">
       "You aren't down for this leg, so you can't write on it."
     </p>
-  } else if not (leg_now(page) is some(now) and now.route().is_same_way(leg.route())) {
+  } else if now is not :unchanged {
     <div class="alert warning" role="alert">
       <div class="stack">
         <p>
           "The coach has changed this leg. This form still saves to the leg that it shows, measured from {leg.start_name}."
         </p>
-        if page.may_measure_again
-            and page.edition_now is some(edition)
-            and leg_now(page) is some(now) {
+        if page.may_measure_again and now is :corrected(edition, corrected) {
           <p>
-            "That's road {span(leg.road)}, and the leg is now {span(now.road)}"
-            if now.road == leg.road { " with different detours" }
+            "That's road {span(leg.road)}, and the leg is now {span(corrected.road)}"
+            if corrected.road == leg.road { " with different detours" }
             ". If the course had been entered wrongly, open your note once it's saved, and press “Measure it again”."
           </p>
           <p>
-            <a href="/write/{edition.version_id}/{now.number}">
+            <a href="/write/{edition.version_id}/{corrected.number}">
               "Open a blank form for the corrected leg"
             </a>
           </p>

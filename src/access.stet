@@ -5,6 +5,7 @@ import server/backend { User }
 import ../share/course { Leg }
 import ../share/edition { Edition }
 import ../share/note { Note }
+import ./editions
 import ./meaning { is_as_saved }
 import ./notes
 import ./roles { Role }
@@ -17,54 +18,16 @@ pub fn check_is_coach(user: User) {
   if not is_coach(user) { fail calls.forbidden("Only a coach can change the course.") }
 }
 
-// ## Courses
-
-// Each year's course as it stands, with the newest year first.
-pub fn editions(db: State) -> List<Edition> {
-  claim if succeeds and db.is_valid() and result.first() is some(first) {
-    every year: Int { db.years.row(year) is none or year <= first.year }
-  }
-
-  newest_first(db).map(year => edition(db, year))
-}
-
-fn newest_first(db: State) -> List<Int> {
-  claim every year: Int { result.has(year) == (db.years.row(year) is not none) }
-  claim every year in result { year <= result[0] }
-
-  db.years.all().keys().reversed()
-}
-
-// A year's course as it stands.
-pub fn edition(db: State, year: Int) -> Edition {
-  version(db, db.years.get(year) else fail calls.not_found("There's no course for {year}."))
-}
-
-// A course as someone saw it, even if the coach has changed or removed it since.
-pub fn version(db: State, version_id: Str) -> Edition {
-  saved = db.versions.get(version_id) else fail calls.not_found("There's no such course.")
-  Edition { version_id, year: saved.year, course: saved.course }
-}
-
-// What that course has since become. It's none if its year has been removed.
-pub fn current_edition(db: State, version_id: Str) -> Edition? {
-  version(db, try db.years.get(version(db, version_id).year))
-}
-
-pub fn leg(edition: Edition, number: Int) -> Leg {
-  edition.course.leg(number) else fail calls.not_found("There's no leg {number} in {edition.year}.")
-}
-
-pub fn is_earlier_year(db: State, year: Int) -> Bool { db.years.all().after(year).count() > 0 }
+// ## Lineups
 
 // A course whose lineup members may add themselves to.
 pub fn earlier_edition(db: State, version_id: Str) -> Edition {
-  seen = version(db, version_id)
+  seen = editions.of_version(db, version_id)
   if db.years.get(seen.year) != version_id {
     fail calls.invalid("The {seen.year} legs have changed since you saw them. Have another look.")
   }
 
-  if not is_earlier_year(db, seen.year) {
+  if not editions.is_earlier_year(db, seen.year) {
     fail calls.forbidden("A coach or a manager picks this year's lineup.")
   }
 
@@ -100,14 +63,14 @@ pub fn may_write_on(db: State, user: User, version_id: Str, number: Int) -> Bool
 pub fn leg_to_write_on(db: State, user: User, version_id: Str, number: Int) -> Leg {
   claim never panics
 
-  seen = version(db, version_id)
+  seen = editions.of_version(db, version_id)
   if not may_write_on(db, user, version_id, number) {
     fail calls.forbidden(
       "You aren't down for leg {number} in {seen.year}, so you can't write on it."
     )
   }
 
-  leg(seen, number)
+  editions.leg(seen, number)
 }
 
 // To remove a note is to retire it or delete it.

@@ -6,6 +6,7 @@ import ../share/edition { Edition }
 import ../share/leg_now { LegNow }
 import ../share/road { Stretch }
 import ./access
+import ./editions
 import ./lineups { Run, Teammate }
 import ./meaning {
   are_where_described, corrected_route, current_version, has_each_once, has_leg_now, has_notes_on,
@@ -37,11 +38,11 @@ export query for_leg(user: User, db: State, year: Int, number: Int) -> LegPage {
       and is_briefing_for(db, result.edition.version_id, number, result.briefing)
   }
 
-  edition = access.edition(db, year)
-  leg = access.leg(edition, number)
+  edition = editions.of_year(db, year)
+  leg = editions.leg(edition, number)
   runner = lineups.runner_of(db, edition, number)
   own_leg = db.leg_run_by(edition.version_id, user.id)
-  is_earlier = access.is_earlier_year(db, year)
+  is_earlier = editions.is_earlier_year(db, year)
   LegPage {
     edition,
     briefing: from_all_notes(db, leg),
@@ -104,15 +105,15 @@ export query for_editing(user: User, db: State, id: Text) -> WritingPage {
 }
 
 fn writing_page(user: User, db: State, version_id: Text, number: Int) -> WritingPage {
-  (edition, edition_now) = (access.version(db, version_id), access.current_edition(db, version_id))
-  leg = access.leg(edition, number)
+  (edition, edition_now) = (editions.of_version(db, version_id), editions.current(db, version_id))
+  leg = editions.leg(edition, number)
   may_measure_again = LegNow(leg, edition_now) is :corrected(now, _)
     and access.may_write_on(db, user, now.version_id, number)
   WritingPage {
     edition,
     briefing: from_all_notes(db, leg),
     edition_now,
-    this_year: access.editions(db).first(),
+    this_year: editions.all(db).first(),
     may_write: access.may_write_on(db, user, version_id, number),
     may_measure_again,
   }

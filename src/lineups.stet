@@ -6,6 +6,7 @@ import ../share/edition { Edition }
 import ../share/lineup { Picks, Slot }
 import ./access
 import ./account
+import ./editions
 import ./meaning { are_legs_of, are_picks_of, changes_only_year, is_in_lineup, ran_in }
 import ./state { State }
 
@@ -47,9 +48,9 @@ pub fn runner_of(db: State, edition: Edition, leg: Int) -> Teammate? {
 
 // Every leg that has a runner, with the newest year first.
 pub fn all_runs(db: State, user: User) -> List<Run> {
-  access.editions(db).flat_map(edition => {
+  editions.all(db).flat_map(edition => {
     Edition { version_id, year, course } = edition
-    is_this_year = not access.is_earlier_year(db, year)
+    is_this_year = not editions.is_earlier_year(db, year)
     course.legs().filter_map(leg => {
       runner = try runner_of(db, edition, leg.number)
       some(Run { version_id, year, leg, is_own: runner.id == user.id, runner, is_this_year })
@@ -64,7 +65,7 @@ pub fn slots(db: State, edition: Edition) -> List<Slot> {
 }
 
 export query of_year(_: Staff, db: State, year: Int) -> List<Slot> {
-  slots(db, access.edition(db, year))
+  slots(db, editions.of_year(db, year))
 }
 
 // The whole lineup is saved at once, so that two runners can swap legs.
@@ -99,7 +100,7 @@ export mutation save(
     }
   }
 
-  edition = access.edition(db, year)
+  edition = editions.of_year(db, year)
   legs.check_unchanged(edition.course.legs())
   saved = slots(db, edition)
   typed = picks.over(Picks(saved)).slots
@@ -149,7 +150,7 @@ export mutation add_self(user: User, edit db: State, version_id: Text, leg: Int)
   }
 
   edition = access.earlier_edition(db, version_id)
-  _ = access.leg(edition, leg)
+  _ = editions.leg(edition, leg)
   if runner_of(db, edition, leg) is some(runner) {
     fail calls.invalid("{runner.name} is already down for that leg. A manager can correct it.")
   }

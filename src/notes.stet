@@ -10,6 +10,7 @@ import ../share/road { Stretch, km }
 import ../share/route { Route }
 import ./access
 import ./account
+import ./editions
 import ./meaning {
   corrected_route, current_version, distances_given, fits, has_leg_now, is_other_road, is_place_of,
   ran, records, route_of,
@@ -260,7 +261,7 @@ fn leg_now(db: State, saved: SavedNote) -> LegNow {
   claim corrected_route(db, saved)
     == if succeeds and result is :corrected(_, leg) { some(leg.route()) } else { none }
 
-  LegNow(writers_leg(db, saved), access.current_edition(db, saved.version_id))
+  LegNow(writers_leg(db, saved), editions.current(db, saved.version_id))
 }
 
 // This is none unless the note's leg has been corrected.
@@ -316,7 +317,7 @@ fn note_as_seen(
 }
 
 fn writers_leg(db: State, saved: SavedNote) -> Leg {
-  access.leg(access.version(db, saved.version_id), saved.leg)
+  editions.leg(editions.of_version(db, saved.version_id), saved.leg)
 }
 
 // `path` is what leads to the writing's fields in its form.

@@ -7,6 +7,7 @@ import ../share/place { Place }
 import ../share/position { are_parts_of, is_on, route_between }
 import ../share/route { Route, Ruler }
 import ./access
+import ./editions
 import ./lineups { Teammate }
 import ./meaning {
   are_where_described, has_each_once, has_notes_on, is_as_saved, is_briefing_for, is_on_route,
@@ -42,7 +43,7 @@ export query of_year(user: User, db: State, year: Int?) -> Overview? {
   claim if succeeds and result is some(page) { has_every_leg(db, page) }
   claim if succeeds and result is some(page) { has_every_note(db, page) }
 
-  edition = access.edition(db, year else (try access.editions(db).first()).year)
+  edition = editions.of_year(db, year else (try editions.all(db).first()).year)
   in_use = notes_in_use(db)
   ruler = Ruler(edition.course.route())
   proof are_where_described(db, in_use, ruler.route)

@@ -3,6 +3,7 @@ import server/backend { User }
 import ../share/briefing { brief }
 import ../share/road { Stretch }
 import ./access
+import ./editions
 import ./lineups { Run }
 import ./state { State }
 
@@ -11,7 +12,7 @@ import ./state { State }
 pub data OwnRun { run: Run, gaps: List<Stretch> }
 
 export query from_me(user: User, db: State) -> List<OwnRun> {
-  route = (access.editions(db).first() else return []).course.route()
+  route = (editions.all(db).first() else return []).course.route()
   notes = access.all_notes(db)
   lineups.all_runs(db, user).filter(run => run.is_own).map(run => {
     still_raced = run.leg.ruler().shared_with(route)

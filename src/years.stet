@@ -8,6 +8,7 @@ import ../share/lineup { Slot }
 import ../share/road { km }
 import ../share/typed_course { TypedCourse }
 import ./access
+import ./editions
 import ./lineups
 import ./meaning { changes_only_year, is_in_lineup, is_lineup_of, ran, ran_in }
 import ./state { State, Version }
@@ -20,13 +21,13 @@ fn season(db: State, edition: Edition) -> Season {
 }
 
 // The newest year comes first.
-export query list(_: User, db: State) -> List<Edition> { access.editions(db) }
+export query list(_: User, db: State) -> List<Edition> { editions.all(db) }
 
 export query seasons(_: User, db: State) -> List<Season> {
-  access.editions(db).map(edition => season(db, edition))
+  editions.all(db).map(edition => season(db, edition))
 }
 
-export query one(_: User, db: State, year: Int) -> Edition { access.edition(db, year) }
+export query one(_: User, db: State, year: Int) -> Edition { editions.of_year(db, year) }
 
 export mutation add(
   user: User,
@@ -105,12 +106,12 @@ export mutation move_handovers(
   }
 
   access.check_is_coach(user)
-  saved = access.edition(db, year)
+  saved = editions.of_year(db, year)
   course = checked_course(change.over(TypedCourse(saved.course)))
   lineup.check_unchanged(lineups.slots(db, saved))
   if course != saved.course {
     save_version(edit db, edit tx, year, course)
-    lineups.carry_over(edit db, saved, access.edition(db, year))
+    lineups.carry_over(edit db, saved, editions.of_year(db, year))
   }
 
   TypedCourse(course)
@@ -133,7 +134,7 @@ export mutation remove(user: User, edit db: State, seen: Seen<Season>) {
 
   access.check_is_coach(user)
   year = seen.value.edition.year
-  seen.check_unchanged(season(db, access.edition(db, year)))
+  seen.check_unchanged(season(db, editions.of_year(db, year)))
   db.years.remove(year)
   _ = db.cut_legs.remove_range(:under(year))
 }

@@ -4,10 +4,7 @@ import calls
 import server/backend { User }
 import ../share/course { Leg }
 import ../share/edition { Edition }
-import ../share/note { Note }
 import ./editions
-import ./meaning { is_as_saved }
-import ./notes
 import ./roles { Role }
 import ./state { SavedNote, State }
 
@@ -35,26 +32,6 @@ pub fn earlier_edition(db: State, version_id: Str) -> Edition {
 }
 
 // ## Notes
-
-// In the order that they come along the road.
-pub fn all_notes(db: State) -> List<Note> {
-  claim every note in result { is_as_saved(db, note) }
-  claim every id: Text {
-    result.count(note => note.id == id) == if db.notes.row(id) is none { 0 } else { 1 }
-  }
-
-  var found = List<Note>()
-  ids = db.notes.all().keys()
-  for done, id in ids {
-    invariant every note in found { is_as_saved(db, note) }
-    invariant found.map(note => note.id) == ids[..done]
-
-    found.push(notes.shown(db, id, db.notes.get(id) else panic("its key was just listed")))
-  }
-
-  found.sort_by(note => note.place.order())
-  found
-}
 
 pub fn may_write_on(db: State, user: User, version_id: Str, number: Int) -> Bool {
   is_coach(user) or db.has_leg(user.id, version_id, number)

@@ -12,6 +12,7 @@ import ./meaning {
   are_where_described, corrected_route, current_version, has_each_once, has_leg_now, has_notes_on,
   has_right_gaps, is_briefing_for, route_of,
 }
+import ./saved_notes
 import ./state { SavedNote, State }
 
 // `parts` are those of a briefing's leg that were in this run too.
@@ -123,7 +124,7 @@ fn from_all_notes(db: State, leg: Leg) -> Briefing {
   claim result.leg == leg and has_right_gaps(result)
   claim has_notes_on(db, leg.route(), result.entries)
 
-  notes = access.all_notes(db)
+  notes = saved_notes.all(db)
   briefing = brief(leg, notes)
   proof are_where_described(db, notes, leg.route())
   prove has_each_once(db, leg.route(), briefing.entries)

@@ -103,8 +103,8 @@ pub spec fn fits(writing: Writing, route: Route) -> Bool {
 pub spec fn records(saved: SavedNote, writing: Writing, route: Route) -> Bool {
   saved.kind == writing.kind
     and saved.text == writing.text
-    and saved.place.from == route.road.from + writing.from
-    and saved.place.to == route.road.from + (writing.to else writing.from)
+    and saved.shifted_distances.from == route.road.from + writing.from
+    and saved.shifted_distances.to == route.road.from + (writing.to else writing.from)
 }
 
 // The id of the current version of the year that the note was written in.
@@ -140,7 +140,7 @@ pub spec fn corrected_route(db: State, saved: SavedNote) -> Route? {
 // Where a note begins and ends, from the start of the leg that it counts as written from.
 pub spec fn distances_given(db: State, saved: SavedNote) -> (Km, Km)? {
   start = (try route_of(db, saved.version_id, saved.leg)).road.from
-  (saved.place.from - start, saved.place.to - start)
+  (saved.shifted_distances.from - start, saved.shifted_distances.to - start)
 }
 
 // ## What's sent to a reader
@@ -150,13 +150,19 @@ pub spec fn is_place_of(db: State, saved: SavedNote, place: Place) -> Bool {
   opaque
 
   seen = route_of(db, saved.version_id, saved.leg) else return false
-  is_place_between(seen, saved.place.from - seen.road.from, saved.place.to - seen.road.from, place)
+  is_place_between(
+    seen,
+    saved.shifted_distances.from - seen.road.from,
+    saved.shifted_distances.to - seen.road.from,
+    place,
+  )
 }
 
 // Whether a runner who has come this far along a route is on road that the note's writer described.
 pub spec fn describes(db: State, saved: SavedNote, route: Route, run: Km) -> Bool {
   seen = route_of(db, saved.version_id, saved.leg) else return false
-  (from, to) = (saved.place.from - seen.road.from, saved.place.to - seen.road.from)
+  (from, to) =
+    (saved.shifted_distances.from - seen.road.from, saved.shifted_distances.to - seen.road.from)
   is_within(route, run, from == to)
     and passes(seen, from, to, position(route.road.from, route.detours, run, from == to))
 }

@@ -1,25 +1,23 @@
 // Writing notes, and looking after them.
 import calls { Edit, Seen }
 import server/backend { Tx, User }
-import ../share/course { Leg, max_detours }
+import ../share/course { Leg }
 import ../share/edition { Edition }
 import ../share/leg_now { LegNow }
 import ../share/note { Note, Rewriting, Writing }
 import ../share/position { length_of }
-import ../share/road { Stretch, km }
+import ../share/road { km }
 import ../share/route { Route }
 import ./access
 import ./account
 import ./editions
 import ./meaning {
-  corrected_route, current_version, distances_given, fits, has_leg_now, is_other_road, is_place_of,
-  ran, records, route_of,
+  corrected_route, current_version, distances_given, fits, has_leg_now, is_other_road, ran, records,
+  route_of,
 }
 import ./roles { Role }
+import ./saved_notes { Revision, as_written, checked_and_shifted, writers_leg }
 import ./state { SavedNote, State }
-
-// Which note someone decided about, and how many changes it had had when they saw it.
-pub data Revision { note_id: Text, number: Int }
 
 // What a note's leg has since become, in its year's current course. `obstacle` says why the note
 // can't be measured along it.
@@ -43,33 +41,7 @@ pub data NoteDetail {
   is_other_road: Bool,
 }
 
-// Its detours are named as its own year now names them, or else as its writer saw them.
-pub fn shown(db: State, id: Str, take saved: SavedNote) -> Note {
-  claim result.id == id and is_place_of(db, saved, result.place)
-  claim (result.kind, result.text, result.is_retired) == (saved.kind, saved.text, saved.is_retired)
-
-  (year, leg) = db.versions.read(saved.version_id, it => (it.year, it.course.leg(saved.leg)))
-    else panic("versions are kept")
-  seen = leg else panic("a note's leg is part of its version")
-  var place = seen.ruler().place_at(saved.place.measured_from(seen.road.from))
-  if db.years.get(year) is some(current) and current != saved.version_id {
-    place = db.versions.read(current, it => it.course.with_own_names(place))
-      else panic("each year has a course")
-  }
-
-  Note {
-    id,
-    kind: saved.kind,
-    text: saved.text,
-    place,
-    author: account.name_of(db, saved.author_id),
-    year,
-    leg: saved.leg,
-    is_retired: saved.is_retired,
-  }
-}
-
-export query list(_: User, db: State) -> List<Note> { access.all_notes(db) }
+export query list(_: User, db: State) -> List<Note> { saved_notes.all(db) }
 
 export query one(user: User, db: State, id: Text) -> NoteDetail {
   // The form for editing starts from the same leg that `update` will measure in.
@@ -92,7 +64,7 @@ export query one(user: User, db: State, id: Text) -> NoteDetail {
   may_edit = access.note_refusal(user, saved, :update) is none
   now = if may_edit { some(leg_now(db, saved)) } else { none }
   NoteDetail {
-    note: shown(db, id, saved),
+    note: saved_notes.shown(db, id, saved),
     revision: Revision { note_id: id, number: saved.revision },
     writing: as_written(saved, leg),
     version_id: saved.version_id,
@@ -129,14 +101,15 @@ export mutation add(
       and db.notes.differs_only_at(old db.notes, result)
   }
 
-  place = checked_place(access.leg_to_write_on(db, user, version_id, leg), writing)
+  shifted_distances =
+    checked_and_shifted(access.leg_to_write_on(db, user, version_id, leg), writing)
   Writing { kind, text, .. } = writing
   id = tx.new_id()
   db.notes.insert(id, SavedNote {
     author_id: user.id,
     version_id,
     leg,
-    place,
+    shifted_distances,
     kind,
     text,
     written_at: tx.now,
@@ -184,7 +157,7 @@ export mutation update(
   writing = change.over(Rewriting { writing: as_written(saved, leg) }).writing
   edited = SavedNote {
     ..saved,
-    place: checked_place(leg, writing, path: "writing."),
+    shifted_distances: checked_and_shifted(leg, writing, path: "writing."),
     kind: writing.kind,
     text: writing.text,
   }
@@ -210,8 +183,12 @@ export mutation measure_again(user: User, edit db: State, seen: Seen<Offer>) {
       and db.notes.row(asked) is some(now)
       and current_version(old db, was) == now.version_id
       and route_of(db, now.version_id, now.leg) == seen.value.route
-      and now
-        == SavedNote { ..was, version_id: now.version_id, place: now.place, revision: now.revision }
+      and now == SavedNote {
+        ..was,
+        version_id: now.version_id,
+        shifted_distances: now.shifted_distances,
+        revision: now.revision,
+      }
   }
 
   // Whatever has become of the course, no note is lost or left saying what its writer didn't.
@@ -239,7 +216,7 @@ export mutation measure_again(user: User, edit db: State, seen: Seen<Offer>) {
   db.notes.put(id, SavedNote {
     ..saved,
     version_id: edition.version_id,
-    place: checked_place(leg, as_written(saved, writers_leg(db, saved))),
+    shifted_distances: checked_and_shifted(leg, as_written(saved, writers_leg(db, saved))),
     revision: saved.revision + 1,
   })
 }
@@ -267,7 +244,7 @@ fn leg_now(db: State, saved: SavedNote) -> LegNow {
 // This is none unless the note's leg has been corrected.
 fn correction_for(db: State, user: User, saved: SavedNote, now: LegNow) -> Correction? {
   :corrected(edition, leg) = now else return none
-  end = saved.place.to - writers_leg(db, saved).road.from
+  end = saved.distances(writers_leg(db, saved)).to
   obstacle: Text? = if not access.may_write_on(db, user, edition.version_id, leg.number) {
     "You aren't down for leg {leg.number} in {edition.year}, so you can't measure a note along it."
   } else if end > leg.length() {
@@ -314,32 +291,4 @@ fn note_as_seen(
   saved = access.note(db, user, seen.value.note_id, action)
   seen.check_unchanged(Revision { note_id: seen.value.note_id, number: saved.revision })
   saved
-}
-
-fn writers_leg(db: State, saved: SavedNote) -> Leg {
-  editions.leg(editions.of_version(db, saved.version_id), saved.leg)
-}
-
-// `path` is what leads to the writing's fields in its form.
-fn checked_place(leg: Leg, writing: Writing, path: Str = "") -> Stretch {
-  proved require -2_000 <= leg.road.from
-    and leg.road.to <= 2_000
-    and leg.detours.size <= max_detours
-  claim never panics
-
-  (from, to, length) = (writing.from, writing.to else writing.from, leg.length())
-  outside: Text = "Leg {leg.number} runs from 0 to {km(length)}."
-  if not 0 <= from <= length { fail calls.invalid(outside, field: "{path}from") }
-  if to > length { fail calls.invalid(outside, field: "{path}to") }
-  if to < from {
-    fail calls.invalid("A note can't end before it begins.", field: "{path}to")
-  }
-
-  Stretch { from: leg.road.from + from, to: leg.road.from + to }
-}
-
-fn as_written(saved: SavedNote, leg: Leg) -> Writing {
-  at = saved.place.measured_from(leg.road.from)
-  to = if at.is_spot() { none } else { some(at.to) }
-  Writing { kind: saved.kind, from: at.from, to, text: saved.text }
 }

@@ -6,13 +6,13 @@ import ../share/note { Kind, Note, Pin, excerpt_of }
 import ../share/place { Place }
 import ../share/position { are_parts_of, is_on, route_between }
 import ../share/route { Route, Ruler }
-import ./access
 import ./editions
 import ./lineups { Teammate }
 import ./meaning {
   are_where_described, has_each_once, has_notes_on, is_as_saved, is_briefing_for, is_on_route,
   is_place_of,
 }
+import ./saved_notes
 import ./state { SavedNote, State }
 
 pub data LegSummary { outline: Outline, runner: Teammate? }
@@ -65,7 +65,7 @@ export query of_year(user: User, db: State, year: Int?) -> Overview? {
 fn notes_in_use(db: State) -> List<Note> {
   claim are_all_in_use(db, result)
 
-  var notes = access.all_notes(db)
+  var notes = saved_notes.all(db)
   notes.retain(note => not note.is_retired)
   notes
 }

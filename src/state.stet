@@ -4,7 +4,7 @@ import unicode
 import server/members
 import server/saved_state
 import server/store
-import ../share/course { Course, Year }
+import ../share/course { Course, Leg, Year }
 import ../share/note { Kind, NoteText }
 import ../share/road { Stretch }
 import ./roles { Role }
@@ -23,18 +23,32 @@ pub fn name_key(name: Str) -> Text {
 pub data Version { year: Year, course: Course }
 
 // `version_id` and `leg` give the route that the writer was looking at when they wrote the note or
-// last measured it again, and a version never changes. `place` is their distances plus the road km
-// of that leg's start. Past a detour that's no longer a road km, so read it through `notes.shown`.
+// last measured it again, and a version never changes.
 pub data SavedNote {
   author_id: Text,
   version_id: Text,
   leg: Int,
-  place: Stretch,
+
+  // The writer's distances, each plus the road km of that leg's start. These were road km until
+  // there were detours, and past a detour they aren't. So only use them through `distances`.
+  shifted_distances: Stretch,
   kind: Kind,
   text: NoteText,
   written_at: Moment,
   is_retired: Bool = false,
   revision: Int = 0,
+}
+
+pub SavedNote is store.Row { shifted_distances as "place" }
+
+// As its writer gave them, from the start of the leg that it counts as written from.
+pub fn SavedNote.distances(self, leg: Leg) -> Stretch {
+  @shifted_distances.measured_from(leg.road.from)
+}
+
+// The reverse of that, for saving distances that were measured along this leg.
+pub fn shifted(distances: Stretch, leg: Leg) -> Stretch {
+  Stretch { from: leg.road.from + distances.from, to: leg.road.from + distances.to }
 }
 
 pub data RunnerIndexes { entry: store.Index<(Text, Text)> }
@@ -249,11 +263,11 @@ pub State is saved_state.Stored {
 
     within_leg = after.notes.all_new_values(
       before.notes,
-      note => (note.version_id, note.leg, note.place),
-      ((version_id, number, place)) => after.versions.get(version_id) is some(version)
+      note => (note.version_id, note.leg, note.shifted_distances),
+      ((version_id, number, shifted_distances)) => after.versions.get(version_id) is some(version)
         and version.course.leg(number) is some(leg)
-        and leg.road.from <= place.from
-        and place.to <= leg.road.from + leg.length(),
+        and leg.road.from <= shifted_distances.from
+        and shifted_distances.to <= leg.road.from + leg.length(),
     )
     kept_within_leg = checks.keeps_rule("a note lies within its writer's leg", within_leg)
     proved require kept_within_leg
@@ -267,9 +281,14 @@ fn is_measured_again(db: State, was: SavedNote, now: SavedNote) -> Bool {
   (year, old_road) = year_and_road(db, was) else return false
   (_, new_road) = year_and_road(db, now) else return false
   db.years.get(year) == now.version_id
-    and now.place.measured_from(new_road.from) == was.place.measured_from(old_road.from)
-    and now
-      == SavedNote { ..was, version_id: now.version_id, place: now.place, revision: now.revision }
+    and now.shifted_distances.measured_from(new_road.from)
+      == was.shifted_distances.measured_from(old_road.from)
+    and now == SavedNote {
+      ..was,
+      version_id: now.version_id,
+      shifted_distances: now.shifted_distances,
+      revision: now.revision,
+    }
 }
 
 // Whether some metre of main road lies between the ends of both notes' legs.

@@ -9,7 +9,7 @@ const hill = SavedNote {
   author_id: "ann",
   version_id: "v1",
   leg: 2,
-  place: Stretch { from: 6, to: 7 },
+  shifted_distances: Stretch { from: 6, to: 7 },
   kind: :climb,
   text: "Hill",
   written_at: Moment.epoch(),
@@ -153,7 +153,7 @@ test "only its writer rewords or moves a note" {
   rule = "only its writer rewords or moves a note"
   edited = each(
     SavedNote { ..hill, text: "Flat", revision: 1 },
-    SavedNote { ..hill, place: Stretch { from: 6, to: 8 }, revision: 1 },
+    SavedNote { ..hill, shifted_distances: Stretch { from: 6, to: 8 }, revision: 1 },
   )
   retired = SavedNote { ..hill, is_retired: true, revision: 1 }
   expect broken_rule("ann", :member, db => db.notes.put("hill", edited)) == ""
@@ -180,7 +180,7 @@ test "a note stays with the leg that it was written from" {
 const measured_hill = SavedNote {
   ..hill,
   version_id: "v2",
-  place: Stretch { from: 9, to: 10 },
+  shifted_distances: Stretch { from: 9, to: 10 },
   revision: 1,
 }
 
@@ -200,15 +200,15 @@ fn broken_after_correction(user_id: Str, role: Role, runner_id: Str, edited: Sav
 test "measuring a note again only takes it to its year's current leg, at the same distances" {
   expect broken_after_correction("ann", :member, "ann", measured_hill) == ""
   wrong = each(
-    SavedNote { ..measured_hill, place: Stretch { from: 8.999, to: 10 } },
-    SavedNote { ..measured_hill, place: Stretch { from: 9, to: 10.001 } },
+    SavedNote { ..measured_hill, shifted_distances: Stretch { from: 8.999, to: 10 } },
+    SavedNote { ..measured_hill, shifted_distances: Stretch { from: 9, to: 10.001 } },
     SavedNote { ..measured_hill, text: "Flat" },
     SavedNote { ..measured_hill, kind: :wind },
     SavedNote { ..measured_hill, written_at: Moment.epoch() + 1s },
     SavedNote { ..measured_hill, is_retired: true },
     SavedNote { ..measured_hill, version_id: "v3" },
-    SavedNote { ..measured_hill, version_id: "v0", place: Stretch { from: 5, to: 6 } },
-    SavedNote { ..measured_hill, leg: 1, place: Stretch { from: 1, to: 2 } },
+    SavedNote { ..measured_hill, version_id: "v0", shifted_distances: Stretch { from: 5, to: 6 } },
+    SavedNote { ..measured_hill, leg: 1, shifted_distances: Stretch { from: 1, to: 2 } },
   )
   expect broken_after_correction("ann", :coach, "ann", wrong) == stays_with_leg
 }
@@ -227,7 +227,11 @@ test "a note is never measured again along other road" {
     var before = sample_state()
     before.versions.put("v2", Version { year: 2026, course: course_at([0, from, to]) })
     before.years.put(2026, "v2")
-    measured = SavedNote { ..measured_hill, place: Stretch { from: from + 1, to: from + 2 } }
+    measured = SavedNote {
+      ..measured_hill,
+      shifted_distances: Stretch { from: from + 1, to: from + 2 },
+    }
+
     expect broken_from(before, "ann", :coach, db => db.notes.put("hill", measured)) == broken
   }
 }
@@ -242,7 +246,7 @@ test "retiring a note or bringing it back does no more" {
   retired = SavedNote { ..hill, is_retired: true, revision: 1 }
   changed = each(
     SavedNote { ..retired, text: "Flat" },
-    SavedNote { ..retired, place: Stretch { from: 6, to: 8 } },
+    SavedNote { ..retired, shifted_distances: Stretch { from: 6, to: 8 } },
   )
   expect broken_by_own_edit(retired) == ""
   expect broken_by_own_edit(changed) == "retiring a note or bringing it back does no more"
@@ -254,10 +258,10 @@ test "each change to a note is a new revision" {
 }
 
 test "a note lies within its writer's leg" {
-  place = each(Stretch { from: 4.999, to: 7 }, Stretch { from: 6, to: 12.001 })
+  shifted_distances = each(Stretch { from: 4.999, to: 7 }, Stretch { from: 6, to: 12.001 })
   expect broken_rule("ann", :member, db => db.notes.put("hill", SavedNote {
     ..hill,
-    place,
+    shifted_distances,
     revision: 1,
   })) == "a note lies within its writer's leg"
 }
@@ -268,7 +272,13 @@ test "a note's leg is as long as the route that its writer ran" {
   for (to, rule) in [(end, ""), (end + 0.001, "a note lies within its writer's leg")] {
     var before = sample_state()
     before.versions.put("v2", Version { year: 2027, course })
-    note = SavedNote { ..hill, version_id: "v2", leg: 1, place: Stretch { from: 6, to } }
+    note = SavedNote {
+      ..hill,
+      version_id: "v2",
+      leg: 1,
+      shifted_distances: Stretch { from: 6, to },
+    }
+
     expect broken_from(before, "ann", :coach, db => db.notes.put("new", note)) == rule
   }
 }

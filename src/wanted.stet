@@ -2,9 +2,9 @@
 import server/backend { User }
 import ../share/briefing { brief }
 import ../share/road { Stretch }
-import ./access
 import ./editions
 import ./lineups { Run }
+import ./saved_notes
 import ./state { State }
 
 // `gaps` are the parts of the run that are on this year's course and that nobody has described.
@@ -13,7 +13,7 @@ pub data OwnRun { run: Run, gaps: List<Stretch> }
 
 export query from_me(user: User, db: State) -> List<OwnRun> {
   route = (editions.all(db).first() else return []).course.route()
-  notes = access.all_notes(db)
+  notes = saved_notes.all(db)
   lineups.all_runs(db, user).filter(run => run.is_own).map(run => {
     still_raced = run.leg.ruler().shared_with(route)
     gaps =

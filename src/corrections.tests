@@ -18,7 +18,7 @@ import ./account { signed_in }
 import ./detours { briefed, gaps, off_course }
 import ./lineups { set_lineup }
 import ./main { play }
-import ./notes { NoteDetail, Offer, as_seen, fill_in, open_form, places, rewrite }
+import ./notes { NoteDetail, as_seen, fill_in, open_form, places, rewrite }
 import ./people { invited }
 import ./team { Team, small_team, write }
 import ./years { add_year, edition_of, move_to, remove_year }

@@ -2,29 +2,15 @@
 import calls { Edit, Seen }
 import server/backend { Tx, User }
 import ../share/course { Leg }
-import ../share/edition { Edition }
-import ../share/leg_now { LegNow }
 import ../share/note { Note, Rewriting, Writing }
-import ../share/position { length_of }
-import ../share/road { km }
-import ../share/route { Route }
 import ./access
-import ./account
-import ./editions
-import ./meaning {
-  corrected_route, current_version, distances_given, fits, has_leg_now, is_other_road, ran, records,
-  route_of,
+import ./corrections {
+  Correction, Offer, correction_for, is_measured_as_offered, keeps_what_was_written, may_take,
 }
+import ./meaning { corrected_route, fits, is_other_road, ran, records, route_of }
 import ./roles { Role }
 import ./saved_notes { Revision, as_written, checked_and_shifted, writers_leg }
 import ./state { SavedNote, State }
-
-// What a note's leg has since become, in its year's current course. `obstacle` says why the note
-// can't be measured along it.
-pub data Correction { edition: Edition, leg: Leg, obstacle: Text? }
-
-// The note and the corrected route, as its writer saw them when they chose to measure it again.
-pub data Offer { revision: Revision, route: Route }
 
 // `version_id` and `leg` are the ones that the note was written from. Only its writer is sent the
 // `correction`, or is told that there's none because the leg `is_other_road` now.
@@ -62,7 +48,7 @@ export query one(user: User, db: State, id: Text) -> NoteDetail {
   saved = access.note(db, user, id, :read)
   leg = writers_leg(db, saved)
   may_edit = access.note_refusal(user, saved, :update) is none
-  now = if may_edit { some(leg_now(db, saved)) } else { none }
+  now = if may_edit { some(corrections.leg_now(db, saved)) } else { none }
   NoteDetail {
     note: saved_notes.shown(db, id, saved),
     revision: Revision { note_id: id, number: saved.revision },
@@ -170,90 +156,15 @@ export mutation update(
 }
 
 // Keeps the writer's distances, and measures them along the leg as the coach has since corrected
-// it.
+// it. src/corrections.stet has the work, and says what these claims mean.
 export mutation measure_again(user: User, edit db: State, seen: Seen<Offer>) {
-  spec asked = seen.value.revision.note_id
-  claim db.notes.differs_only_at(old db.notes, asked)
+  claim db.notes.differs_only_at(old db.notes, seen.value.revision.note_id)
   claim identical(db, State { ..old db, notes: db.notes })
   claim succeeds == may_take(old db, user, seen.value)
+  claim if succeeds { is_measured_as_offered(old db, db, seen.value) }
+  claim keeps_what_was_written(old db, db, user)
 
-  // It then counts as written from the leg that its writer was shown.
-  claim if succeeds {
-    (old db).notes.row(asked) is some(was)
-      and db.notes.row(asked) is some(now)
-      and current_version(old db, was) == now.version_id
-      and route_of(db, now.version_id, now.leg) == seen.value.route
-      and now == SavedNote {
-        ..was,
-        version_id: now.version_id,
-        shifted_distances: now.shifted_distances,
-        revision: now.revision,
-      }
-  }
-
-  // Whatever has become of the course, no note is lost or left saying what its writer didn't.
-  claim every any_id: Text {
-    if (old db).notes.row(any_id) is some(was) {
-      db.notes.row(any_id) is some(now)
-        and now.text == was.text
-        and distances_given(db, now) == distances_given(old db, was)
-        and (now == was or was.author_id == user.id)
-    }
-  }
-
-  id = seen.value.revision.note_id
-  saved = access.note(db, user, id, :update)
-  now = leg_now(db, saved)
-  if now is :other_road {
-    fail calls.invalid("Leg {saved.leg} is now other road, so this note stays where it is.")
-  }
-
-  Correction { edition, leg, obstacle } = correction_for(db, user, saved, now)
-    else fail calls.invalid("This note has no corrected leg to be measured along.")
-  revision = Revision { note_id: id, number: saved.revision }
-  seen.check_unchanged(Offer { revision, route: leg.route() })
-  if obstacle is some(reason) { fail calls.invalid(reason) }
-  db.notes.put(id, SavedNote {
-    ..saved,
-    version_id: edition.version_id,
-    shifted_distances: checked_and_shifted(leg, as_written(saved, writers_leg(db, saved))),
-    revision: saved.revision + 1,
-  })
-}
-
-// It's their note, it and its corrected leg are as they saw them, and it could be written there.
-spec fn may_take(db: State, user: User, offer: Offer) -> Bool {
-  saved = db.notes.row(offer.revision.note_id) else return false
-  (from, to) = distances_given(db, saved) else return false
-  saved.author_id == user.id
-    and saved.revision == offer.revision.number
-    and corrected_route(db, saved) == offer.route
-    and has_leg_now(db, user, saved)
-    and 0 <= from
-    and to <= length_of(offer.route)
-}
-
-fn leg_now(db: State, saved: SavedNote) -> LegNow {
-  claim if succeeds { (result is :other_road) == is_other_road(db, saved) }
-  claim corrected_route(db, saved)
-    == if succeeds and result is :corrected(_, leg) { some(leg.route()) } else { none }
-
-  LegNow(writers_leg(db, saved), editions.current(db, saved.version_id))
-}
-
-// This is none unless the note's leg has been corrected.
-fn correction_for(db: State, user: User, saved: SavedNote, now: LegNow) -> Correction? {
-  :corrected(edition, leg) = now else return none
-  end = saved.distances(writers_leg(db, saved)).to
-  obstacle: Text? = if not access.may_write_on(db, user, edition.version_id, leg.number) {
-    "You aren't down for leg {leg.number} in {edition.year}, so you can't measure a note along it."
-  } else if end > leg.length() {
-    "Leg {leg.number} is now {km(leg.length())} long, and this note reaches {km(end)}. To measure it again, first edit its distances to fit."
-  } else {
-    none
-  }
-
-  Correction { edition, leg, obstacle }
+  db.notes.put(seen.value.revision.note_id, corrections.measured_again(db, user, seen))
 }
 
 // A retired note stays in the notebook, and is left out of the briefings.

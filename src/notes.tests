@@ -3,13 +3,13 @@ import test_tabs { BrowserTab, becomes_true, css, wait }
 import server/scenarios { TestClient, anonymous, kill, start }
 import ../share/course { Year }
 import ../share/road { Km }
-import ../share/route { Sketch }
+import ../share/route { Route, Sketch }
 import ./account { signed_in }
+import ./briefings
 import ./lineups { set_lineup }
 import ./main { play }
 import ./team { Team, small_team, write }
 import ./years { add_year, edition_of, move_to, remove_year }
-import ./briefings
 
 const hill = Writing { kind: :climb, from: 1, to: 2.5, text: "Hill" }
 

@@ -9,7 +9,8 @@ import ../../share/edition { Edition }
 import ../../share/note { Rewriting }
 import ../../share/road { Stretch, span }
 import ../../src/briefings { WritingPage }
-import ../../src/notes { Correction, NoteDetail, Offer }
+import ../../src/corrections { Correction, Offer }
+import ../../src/notes { NoteDetail }
 import ../../src/years
 import ./kinds { KindLabel }
 import ./layout { Shell }

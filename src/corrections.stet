@@ -24,8 +24,12 @@ pub data Offer { revision: Revision, route: Route }
 
 pub fn leg_now(db: State, saved: SavedNote) -> LegNow {
   claim if succeeds { (result is :other_road) == is_other_road(db, saved) }
-  claim corrected_route(db, saved)
-    == if succeeds and result is :corrected(_, leg) { some(leg.route()) } else { none }
+  claim if succeeds {
+    (result is :corrected(_, _)) == (corrected_route(db, saved) is not none)
+  }
+
+  claim if succeeds and result is :corrected(_, leg) { corrected_route(db, saved) == leg.route() }
+  claim if fails { corrected_route(db, saved) is none }
 
   LegNow(writers_leg(db, saved), editions.current(db, saved.version_id))
 }

@@ -1,5 +1,7 @@
-// What the server saves, and the rules that it follows. Rows are held in memory, and each change is
-// synced to a log on disk before the reply is sent.
+// What the server saves. Rows are held in memory, and each change is synced to a log on disk before
+// the reply is sent.
+part rules
+
 import unicode
 import server/members
 import server/saved_state
@@ -125,186 +127,4 @@ pub const store_options: saved_state.Options = saved_state.Options {
     // This lets one coach remove another who has left.
     top_role: Role.coach.rank(),
   },
-}
-
-pub State is saved_state.Stored {
-  keeps_members = true
-  keeps_jobs = true
-  staff_role = Role.manager.rank()  // The lowest rank for an export that takes `Staff`.
-
-  // This runs after every change, whichever mutation, job or sign-up made it. If a rule is broken,
-  // nothing is saved.
-  fn rules(before: State, after: State, edit tx: saved_state.Tx) {
-    State { names, versions, years, runners, notes, cut_legs } = after
-    (is_staff, is_coach) = (tx.role >= Role.manager.rank(), tx.role >= Role.coach.rank())
-
-    only_own_name = names.all_changes(before.names, (member_id, _, _) => member_id == tx.user_id)
-    kept_names = tx.keeps_rule("only staff can set someone else's name", only_own_name or is_staff)
-    proved require kept_names
-
-    // Staff name someone once, by inviting them. Sending that again may only respell the name.
-    is_same_person = names.all_changes(before.names, (id, old_name, new_name) => {
-      (some(_), some(name)) = (old_name, new_name) else return true
-      id == tx.user_id or before.has_name(id, name)
-    })
-
-    kept_people = tx.keeps_rule("nobody is renamed by someone else", is_same_person)
-    proved require kept_people
-
-    // This isn't an invariant, since older notebooks may have shared names. Only the server's
-    // settings add someone as a coach by a change of their own, and that always has to work.
-    is_unshared = names.all_changes(before.names, (id, old_name, new_name) => {
-      name = new_name else return true
-      is_from_settings = old_name is none and id == tx.user_id and is_coach
-      is_from_settings or before.has_name(id, name) or not after.is_anothers_name(id, name)
-    })
-
-    kept_apart = tx.keeps_rule("nobody takes a name that someone else has", is_unshared)
-    proved require kept_apart
-
-    versions_are_fixed = versions.all_old_rows(before.versions, _ => false)
-    kept_versions = tx.keeps_rule("legs that someone may have seen are kept", versions_are_fixed)
-    proved require kept_versions
-
-    is_same_course = versions.all_changes(before.versions, (_, _, _) => false)
-      and years.all_changes(before.years, (_, _, _) => false)
-    kept_course = tx.keeps_rule("only a coach changes the course", is_same_course or is_coach)
-    proved require kept_course
-
-    only_own_leg = runners.all_old_rows(before.runners, id => id == tx.user_id)
-      and runners.all_new_values(before.runners, id => id, id => id == tx.user_id)
-      and cut_legs.all_changes(before.cut_legs, ((_, id, _), _, _) => id == tx.user_id)
-    kept_lineups =
-      tx.keeps_rule("only staff say which leg someone else runs", only_own_leg or is_staff)
-    proved require kept_lineups
-
-    was_theirs = cut_legs.all_changes(before.cut_legs, ((year, id, leg), _, added) => {
-      added is none or before.runner_now(year, leg) == id
-    })
-
-    kept_cut_legs = tx.keeps_rule("a cut leg stays open only to its last runner", was_theirs)
-    proved require kept_cut_legs
-
-    is_same_notes = notes.all_changes(before.notes, (_, _, _) => false)
-    kept_places =
-      tx.keeps_rule("changing the course never touches a note", is_same_course or is_same_notes)
-    proved require kept_places
-
-    from_own_leg = notes.all_new_values(
-      before.notes,
-      note => (note.author_id, note.version_id, note.leg),
-      ((author_id, version_id, leg)) => author_id == tx.user_id
-        and (is_coach or before.has_leg(author_id, version_id, leg)),
-    )
-    kept_writers = tx.keeps_rule("people write in their own name, on their own leg", from_own_leg)
-    proved require kept_writers
-
-    only_own_words = notes.all_changes(before.notes, (_, old_note, new_note) => {
-      was = old_note else return true
-      was.author_id == tx.user_id or (is_coach and says_nothing_new(was, new_note))
-    })
-
-    kept_words = tx.keeps_rule("only its writer rewords or moves a note", only_own_words)
-    proved require kept_words
-
-    has_same_leg = notes.all_changes(before.notes, (_, old_note, new_note) => {
-      (some(was), some(now)) = (old_note, new_note) else return true
-      now.leg == was.leg
-        and (now.version_id == was.version_id or is_measured_again(before, was, now))
-    })
-
-    kept_legs =
-      tx.keeps_rule("a note stays with its leg, unless it's only measured again", has_same_leg)
-    proved require kept_legs
-
-    overlaps_old_leg = notes.all_changes(before.notes, (_, old_note, new_note) => {
-      (some(was), some(now)) = (old_note, new_note) else return true
-      now.version_id == was.version_id or have_overlapping_legs(before, was, now)
-    })
-
-    kept_near = tx.keeps_rule("a note is never measured again along other road", overlaps_old_leg)
-    proved require kept_near
-
-    only_retires = notes.all_changes(before.notes, (_, old_note, new_note) => {
-      was = old_note else return true
-      new_note?.is_retired == was.is_retired or says_nothing_new(was, new_note)
-    })
-
-    kept_retired = tx.keeps_rule("retiring a note or bringing it back does no more", only_retires)
-    proved require kept_retired
-
-    // Otherwise someone could delete a note over a change that they hadn't seen.
-    is_counted = notes.all_changes(before.notes, (_, old_note, new_note) => {
-      (some(was), some(now)) = (old_note, new_note) else return true
-      now.revision > was.revision
-    })
-
-    kept_revisions = tx.keeps_rule("each change to a note is a new revision", is_counted)
-    proved require kept_revisions
-  }
-
-  // These are also tested on the saved rows whenever a new release starts.
-  fn invariants(before: State, after: State, edit checks: saved_state.Checks) {
-    has_course = after.years.all_changes(before.years, (year, _, current) => {
-      id = current else return true
-      after.versions.get(id) is some(version) and version.year == year
-    })
-
-    kept_years = checks.keeps_rule("each year has a course of its own", has_course)
-    proved require kept_years
-
-    has_legs = after.runners.all_changes(before.runners, ((id, leg), _, runner) => {
-      runner is none
-        or (after.versions.read(id, it => 1 <= leg <= it.course.leg_count()) else false)
-    })
-
-    kept_runners = checks.keeps_rule("a runner's leg is part of the course", has_legs)
-    proved require kept_runners
-
-    within_leg = after.notes.all_new_values(
-      before.notes,
-      note => (note.version_id, note.leg, note.shifted_distances),
-      ((version_id, number, shifted_distances)) => after.versions.get(version_id) is some(version)
-        and version.course.leg(number) is some(leg)
-        and leg.road.from <= shifted_distances.from
-        and shifted_distances.to <= leg.road.from + leg.length(),
-    )
-    kept_within_leg = checks.keeps_rule("a note lies within its writer's leg", within_leg)
-    proved require kept_within_leg
-
-    proved require if before.is_valid() and checks.have_passed() { after.is_valid() }
-  }
-}
-
-// Whether the note has the same distances on its year's current course, and says nothing new.
-fn is_measured_again(db: State, was: SavedNote, now: SavedNote) -> Bool {
-  (year, old_road) = year_and_road(db, was) else return false
-  (_, new_road) = year_and_road(db, now) else return false
-  db.years.get(year) == now.version_id
-    and now.shifted_distances.measured_from(new_road.from)
-      == was.shifted_distances.measured_from(old_road.from)
-    and now == SavedNote {
-      ..was,
-      version_id: now.version_id,
-      shifted_distances: now.shifted_distances,
-      revision: now.revision,
-    }
-}
-
-// Whether some metre of main road lies between the ends of both notes' legs.
-fn have_overlapping_legs(db: State, was: SavedNote, now: SavedNote) -> Bool {
-  (_, old_road) = year_and_road(db, was) else return false
-  (_, new_road) = year_and_road(db, now) else return false
-  max(old_road.from, new_road.from) < min(old_road.to, new_road.to)
-}
-
-fn year_and_road(db: State, note: SavedNote) -> (Year, Stretch)? {
-  version = try db.versions.get(note.version_id)
-  (version.year, (try version.course.leg(note.leg)).road)
-}
-
-// Whether the note was only retired, brought back or deleted.
-fn says_nothing_new(was: SavedNote, changed: SavedNote?) -> Bool {
-  now = changed else return true
-  now == SavedNote { ..was, is_retired: now.is_retired, revision: now.revision }
 }

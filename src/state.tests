@@ -168,7 +168,8 @@ fn broken_by_own_edit(edited: SavedNote) -> Text {
   broken_rule("ann", :coach, db => db.notes.put("hill", edited))
 }
 
-const stays_with_leg = "a note stays with its leg, unless it's only measured again"
+const stays_with_leg =
+  "a note stays with its leg, unless it's only measured again along one that overlaps it"
 
 test "a note stays with the leg that it was written from" {
   next = SavedNote { ..hill, revision: 1 }
@@ -214,14 +215,13 @@ test "measuring a note again only takes it to its year's current leg, at the sam
 }
 
 test "a note is never measured again along other road" {
-  rule = "a note is never measured again along other road"
   cases: List<(Km, Km, Text)> = [
-    (1, 4, rule),
-    (1, 5, rule),
+    (1, 4, stays_with_leg),
+    (1, 5, stays_with_leg),
     (1, 5.001, ""),
     (1, 20, ""),
     (11.999, 20, ""),
-    (12, 20, rule),
+    (12, 20, stays_with_leg),
   ]
   for (from, to, broken) in cases {
     var before = sample_state()

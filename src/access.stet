@@ -1,7 +1,9 @@
-// Who may do what. Queries and mutations ask these functions, and don't test the user themselves.
-// Everyone who can sign in was invited to the team, and may read the whole notebook.
+// Who may do what. Everyone who can sign in was invited to the team, and may read the whole
+// notebook. An export that takes `Staff` is only for managers and coaches. For anything finer than
+// that, queries and mutations ask these functions, and don't test the user themselves.
 import calls
-import server/backend { User }
+import server/backend { Staff, User }
+import server/members { Member }
 import ../share/course { Leg }
 import ../share/edition { Edition }
 import ./editions
@@ -15,9 +17,43 @@ pub fn check_is_coach(user: User) {
   if not is_coach(user) { fail calls.forbidden("Only a coach can change the course.") }
 }
 
+// ## People
+
+// Staff can change those of a lower rank, and coaches can also demote or disable each other. Nobody
+// can change their own account, so a coach is always left. Stet's `members` enforces that, and this
+// tells the page.
+pub fn may_change(staff: Staff, member: Member) -> Bool {
+  member.role < staff.role
+    or (member.role == staff.role and staff.role >= Role.coach.rank() and member.id != staff.id)
+}
+
+pub fn check_may_give_roles(staff: Staff) {
+  if staff.role < Role.coach.rank() { fail calls.forbidden("You aren't allowed to do that.") }
+}
+
+pub fn check_may_invite_as(staff: Staff, role: Role) {
+  if role is not :member { check_may_give_roles(staff) }
+}
+
 // ## Lineups
 
-// A course whose lineup members may add themselves to.
+pub fn may_add_self(db: State, user: User, edition: Edition, leg: Int) -> Bool {
+  editions.is_earlier_year(db, edition.year)
+    and not db.runners.has((edition.version_id, leg))
+    and db.leg_run_by(edition.version_id, user.id) is none
+}
+
+pub fn may_remove_self(db: State, user: User, edition: Edition, leg: Int) -> Bool {
+  db.leg_run_by(edition.version_id, user.id) == leg and editions.is_earlier_year(db, edition.year)
+}
+
+pub fn check_is_down_for(db: State, user: User, version_id: Text, leg: Int) {
+  if db.runners.get((version_id, leg)) != user.id {
+    fail calls.forbidden("You aren't down for that leg.")
+  }
+}
+
+// A course whose lineup members may add themselves to, or take themselves off.
 pub fn earlier_edition(db: State, version_id: Str) -> Edition {
   seen = editions.of_version(db, version_id)
   if db.years.get(seen.year) != version_id {

@@ -41,17 +41,14 @@ export query for_leg(user: User, db: State, year: Int, number: Int) -> LegPage {
 
   edition = editions.of_year(db, year)
   leg = editions.leg(edition, number)
-  runner = lineups.runner_of(db, edition, number)
-  own_leg = db.leg_run_by(edition.version_id, user.id)
-  is_earlier = editions.is_earlier_year(db, year)
   LegPage {
     edition,
     briefing: from_all_notes(db, leg),
-    runner,
+    runner: lineups.runner_of(db, edition, number),
     runs: runs_over(leg, lineups.all_runs(db, user)),
     may_write: access.may_write_on(db, user, edition.version_id, number),
-    may_add_self: is_earlier and runner is none and own_leg is none,
-    may_remove_self: is_earlier and own_leg == number,
+    may_add_self: access.may_add_self(db, user, edition, number),
+    may_remove_self: access.may_remove_self(db, user, edition, number),
   }
 }
 

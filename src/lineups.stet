@@ -171,10 +171,7 @@ export mutation remove_self(user: User, edit db: State, version_id: Text, leg: I
   }
 
   edition = access.earlier_edition(db, version_id)
-  if db.runners.get((version_id, leg)) != user.id {
-    fail calls.forbidden("You aren't down for that leg.")
-  }
-
+  access.check_is_down_for(db, user, version_id, leg)
   db.runners.remove((version_id, leg))
   db.cut_legs.remove((edition.year, user.id, leg))
 }

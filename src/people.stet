@@ -1,6 +1,4 @@
-// What managers and coaches do to other people's accounts. Each can change those of a lower rank,
-// and coaches can also demote or disable each other. Nobody can change their own, so a coach is
-// always left.
+// What managers and coaches do to other people's accounts.
 //
 // Nothing here sets a password or an address, since whoever can do that can sign in as anyone, and
 // read what's private to them. People choose their own passwords, by a link that's mailed to them.
@@ -9,14 +7,13 @@ import fields
 import server/backend { After, Staff, Tx }
 import server/members
 import server/password_reset
-import ./account
+import ./access
 import ./account { UserName }
 import ./account_mail
 import ./lineups { Placings }
 import ./meaning { is_in_lineup, shares_no_new_name }
-import ./roles
 import ./roles { Role }
-import ./state { database, State }
+import ./state { State, database }
 
 // If the role went to whoever joined first, a stranger could take over a new server. If no coach
 // can sign in, a new ADMIN_EMAIL adds another, who can then disable the old ones.
@@ -55,8 +52,7 @@ export query list(staff: Staff) -> List<Person> {
     role: roles.with_rank(member.role),
     is_invited: member.invited,
     is_disabled: member.disabled,
-    may_change: member.role < staff.role
-      or (member.role == staff.role and staff.role >= Role.coach.rank() and member.id != staff.id),
+    may_change: access.may_change(staff, member),
     placings: lineups.placings(database.state(), member.id),
   })
 }
@@ -80,7 +76,7 @@ Invitation is backend.Change {
     // An invitation only gives a role to someone who is new.
     claim before members.set_role(id: given_to) { (old db).names.row(given_to) is none }
 
-    if @role is not :member { roles.check_at_least(staff.role, :coach) }
+    access.check_may_invite_as(staff, @role)
 
     // This is also checked first, or a manager would only be told that someone outranks them.
     if tx.members.by_name(@email) is some(holder) and holder.invited { @check_is_for(db, holder) }
@@ -121,7 +117,7 @@ export mutation withdraw(staff: Staff, edit db: State, edit tx: Tx, seen: Seen<P
 }
 
 export mutation set_role(staff: Staff, edit _db: State, edit tx: Tx, id: Text, role: Role) {
-  roles.check_at_least(staff.role, :coach)
+  access.check_may_give_roles(staff)
   members.set_role(edit tx, id, role.rank(), members.as_staff(staff), database)
 }
 

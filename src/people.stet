@@ -78,13 +78,14 @@ Invitation is backend.Change {
 
     access.check_may_invite_as(staff, @role)
 
-    // This is also checked first, or a manager would only be told that someone outranks them.
+    // This comes before `invite`, which would only tell a manager that someone outranks them.
     if tx.members.by_name(@email) is some(holder) and holder.invited { @check_is_for(db, holder) }
     member = password_reset.invite(edit tx, @email, members.as_staff(staff), database)
-    if db.names.has(member.id) {
-      @check_is_for(db, member)
-    } else {
+    if not db.names.has(member.id) {
       members.set_role(edit tx, member.id, @role.rank(), members.as_staff(staff), database)
+    } else if not db.has_name(member.id, @name) {
+      // No request gets here, but the proof that nobody is renamed can't see inside `invite`.
+      panic("`invite` either adds someone, or returns the holder who was just checked")
     }
 
     account.set_name(edit db, member.id, @name)

@@ -155,6 +155,22 @@ test "inviting someone else at an invited person's address is refused, and chang
   })
 }
 
+test "an invitation that has expired, or whose person is disabled, still holds its address"
+    with scenarios, test_tabs {
+  play(() => {
+    coach = signed_in("coach")
+    coach.send(Server.people.invite("Dai", "dai@example.com", :member))
+    if each(false, true) {
+      wait(200h)
+    } else {
+      coach.send(Server.people.set_disabled(id_of(coach, "Dai"), true))
+    }
+
+    expect coach.send(Server.people.invite("Eri", "dai@example.com", :member)) fails e
+      and e.message == "Dai is already invited at this address, as a member."
+  })
+}
+
 test "an invitation that's sent again has to have the same role" with scenarios, test_tabs {
   play(() => {
     (coach, (mio, _), first) = (signed_in("coach"), invited("Mio", :manager), checkpoint())

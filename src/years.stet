@@ -2,10 +2,9 @@
 import calls { Edit, Seen }
 import time
 import server/backend { Now, Tx, User }
-import ../share/course { Course, DetourRow, Point, Year, first_out_of_order, max_detours, max_legs }
+import ../share/course { Course, DetourRow, Point, Year }
 import ../share/edition { Edition }
 import ../share/lineup { Slot }
-import ../share/road { km }
 import ../share/typed_course { TypedCourse }
 import ./access
 import ./editions
@@ -155,39 +154,7 @@ fn save_version(edit db: State, edit tx: Tx, year: Year, course: Course) {
   db.years.put(year, id)
 }
 
-// Points that are out of order aren't sorted, since one of them has most likely been mistyped.
 fn checked_course(typed: TypedCourse) -> Course {
-  TypedCourse { points, detours } = typed
-  if not 2 <= points.size <= max_legs + 1 {
-    fail calls.invalid("A course needs a start, a finish, and at most {max_legs} legs.")
-  }
-
-  if Set.of(points.map(point => point.id)).size != points.size {
-    fail calls.invalid("A point is listed twice.")
-  }
-
-  if first_out_of_order(points) is some(i) {
-    previous = points[i - 1]
-    fail calls.invalid(
-      "This has to be further along than {previous.name}, at {km(previous.km)}.",
-      field: "points[{i}].km",
-    )
-  }
-
-  if detours.size > max_detours {
-    fail calls.invalid(
-      "A year can have at most {max_detours} detours.",
-      field: "detours[{max_detours}].detour.name",
-    )
-  }
-
-  if Set.of(detours.map(row => row.id)).size != detours.size {
-    fail calls.invalid("A detour is listed twice.")
-  }
-
-  if typed.first_misplaced() is some(fault) {
-    fail calls.invalid(fault.reason, field: "detours[{fault.position}].detour.{fault.field}")
-  }
-
+  if typed.first_fault() is some(fault) { fail calls.invalid(fault.reason, field: fault.field) }
   typed.course()
 }

@@ -5,15 +5,12 @@ import editing { Draft }
 import icons { Icon }
 import router
 import time
-import ../../share/course {
-  Course, DetourRow, Leg, Point, Year, first_out_of_order, max_detours, max_legs,
-}
+import ../../share/course { Course, DetourRow, Leg, Point, Year, max_legs }
 import ../../share/detour { Detour }
 import ../../share/edition { Edition }
 import ../../share/lineup { Slot }
-import ../../share/road { Stretch, km, span }
-import ../../share/route { Route }
-import ../../share/typed_course { TypedCourse }
+import ../../share/road { km, span }
+import ../../share/typed_course { TypedCourse, leg_length }
 import ../../src/account
 import ../../src/lineups
 import ../../src/people { Person }
@@ -162,11 +159,7 @@ view MoveHandovers(year: Int) at "/years/{year}/edit" in Shell {
 // This is none until the points and detours make a course that could be saved.
 fn typed_course(draft: Draft<TypedCourse>) -> Course? {
   typed = try draft.value()
-  is_valid = 2 <= typed.points.size <= max_legs + 1
-    and first_out_of_order(typed.points) is none
-    and typed.detours.size <= max_detours
-    and typed.first_misplaced() is none
-  if is_valid { typed.course() } else { none }
+  if typed.first_fault() is none { typed.course() } else { none }
 }
 
 view MovedRunners(saved: Course, typed: Course, lineup: [Slot], everyone: [Person]) {
@@ -263,14 +256,6 @@ view PointFields(edit points: Draft<List<Point>>, detours: [Detour]) {
 // This is empty until both points have distances that are in order, and the leg's detours fit.
 fn length_between(start: Draft<Point>, finish: Draft<Point>, typed: [Detour]) -> Text {
   (some(from), some(to)) = (start.km.value(), finish.km.value()) else return ""
-  if to <= from { return "" }
-  road = Stretch { from, to }
-  detours = typed.filter(it => it.bypassed().overlaps(road)).sorted_by(it => it.leaves)
-  var reached = from
-  for detour in detours {
-    if detour.leaves < reached or to < detour.rejoins { return "" }
-    reached = detour.rejoins
-  }
-
-  " · {km(Route { road, detours }.length())}"
+  length = leg_length(from, to, typed) else return ""
+  " · {km(length)}"
 }

@@ -2,21 +2,19 @@
 import calls
 import drafts
 import editing { Draft }
-import icons { Icon }
 import router
 import time
-import ../../share/course { Course, DetourRow, Leg, Point, Year, max_legs }
-import ../../share/detour { Detour }
+import ../../share/course { DetourRow, Point, Year }
 import ../../share/edition { Edition }
-import ../../share/lineup { Slot }
-import ../../share/road { km, span }
-import ../../share/typed_course { TypedCourse, leg_length }
+import ../../share/typed_course { TypedCourse }
 import ../../src/account
 import ../../src/lineups
-import ../../src/people { Person }
+import ../../src/people
 import ../../src/years
 import ./detour_fields { DetourFields, measured }
 import ./layout { Shell }
+import ./point_fields { PointFields }
+import ./runner_warnings { CutRunners, MovedRunners }
 
 view NewYear() at "/years/new" in Shell {
   live me = await Server.account.me()
@@ -63,8 +61,7 @@ view NewYearForm(editions: [Edition]) {
     <div class="year">
       <label>"Year" <input inputmode="numeric" value={edit @draft.year} required/></label>
     </div>
-    <PointFields points={edit @draft.points} detours={measured(@draft.detours)}/>
-    <DetourFields rows={edit @draft.detours} other_years={editions}/>
+    <CourseFields points={edit @draft.points} detours={edit @draft.detours} other_years={editions}/>
     if editions.first() is some(newest)
         and @draft.year.value() is some(year)
         and year > newest.year {
@@ -73,18 +70,7 @@ view NewYearForm(editions: [Edition]) {
       </p>
     }
     <drafts.Autosave name="course"/>
-    <footer>
-      <button class="primary">"Save course"</button>
-      <button
-        type="button"
-        on.click={
-          form.reset()
-          router.push("/years")
-        }
-      >
-        "Cancel"
-      </button>
-    </footer>
+    <CourseFooter/>
   </form>
 }
 
@@ -128,134 +114,53 @@ view MoveHandovers(year: Int) at "/years/{year}/edit" in Shell {
         router.push("/course/{year}")
       }
     >
-      <PointFields points={edit @draft.points} detours={measured(@draft.detours)}/>
-      <DetourFields rows={edit @draft.detours} other_years={@other_years}/>
-      if typed_course(@draft) is some(typed) {
-        <MovedRunners saved={@edition.course} typed={typed} lineup={@lineup} everyone={@everyone}/>
+      <CourseFields
+        points={edit @draft.points}
+        detours={edit @draft.detours}
+        other_years={@other_years}
+      />
+      if @draft.value() is some(typed) and typed.first_fault() is none {
+        <MovedRunners
+          saved={@edition.course}
+          typed={typed.course()}
+          lineup={@lineup}
+          everyone={@everyone}
+        />
       }
       <CutRunners
         cut={@lineup.filter(slot => slot.leg >= @draft.points.size)}
         everyone={@everyone}
       />
       <drafts.Autosave name="course"/>
-      <footer>
-        <button class="primary">"Save course"</button>
-        <button
-          type="button"
-          on.click={
-            form.reset()
-            router.push("/years")
-          }
-        >
-          "Cancel"
-        </button>
-      </footer>
+      <CourseFooter/>
     </form>
   } else {
     <OnlyCoaches/>
   }
 }
 
-// This is none until the points and detours make a course that could be saved.
-fn typed_course(draft: Draft<TypedCourse>) -> Course? {
-  typed = try draft.value()
-  if typed.first_fault() is none { typed.course() } else { none }
+view CourseFields(
+  edit points: Draft<List<Point>>,
+  edit detours: Draft<List<DetourRow>>,
+  other_years: [Edition],
+) {
+  <PointFields points={edit @points} detours={measured(@detours)}/>
+  <DetourFields rows={edit @detours} other_years={other_years}/>
 }
 
-view MovedRunners(saved: Course, typed: Course, lineup: [Slot], everyone: [Person]) {
-  for slot in lineup {
-    (some(was), some(now)) = (saved.leg(slot.leg), typed.leg(slot.leg)) else continue
-    if not was.ruler().shared_with(now.route()).is_empty() { continue }
-    runner = everyone.first_where(person => slot.runner_id == person.id) else continue
-    <p class="alert warning" role="alert">
-      "{runner.name} keeps leg {slot.leg}, but goes from {in_full(was)} to {in_full(now)}, which share no road. Check the lineup afterwards."
-    </p>
-  }
-}
-
-fn in_full(leg: Leg) -> Text {
-  detours = leg.detours.map(detour => ", with {detour.name}, {detour.in_words()}")
-  "“{leg.ends()}” ({span(leg.road)}{detours.join("")})"
-}
-
-view CutRunners(cut: [Slot], everyone: [Person]) {
-  for slot in cut {
-    runner = everyone.first_where(person => slot.runner_id == person.id) else continue
-    <p class="alert warning" role="alert">
-      "{runner.name} will leave the lineup, since there will be no leg {slot.leg}."
-    </p>
-  }
+view CourseFooter() {
+  <footer>
+    <button class="primary">"Save course"</button>
+    <button
+      type="button"
+      on.click={
+        form.reset()
+        router.push("/years")
+      }
+    >
+      "Cancel"
+    </button>
+  </footer>
 }
 
 view OnlyCoaches() { <p class="alert">"Only a coach can change the course."</p> }
-
-view PointFields(edit points: Draft<List<Point>>, detours: [Detour]) {
-  fn split_after(index: Int) {
-    var added = Draft<Point>.blank()
-    added.id.set(Random.below(1 << 50))
-    @points.insert(index + 1, added)
-  }
-
-  <p class="muted">
-    "Measure every year from the same km 0, such as the first year's start line. If the start has moved, give its own distance from there, with a minus if it's further back. Measure along the main road, and leave out any detours."
-  </p>
-  <ol>
-    for i, point in @points {
-      is_finish = i == @points.size - 1
-      title: Text = if i == 0 { "Start" } else if is_finish { "Finish" } else { "Handover {i}" }
-      <li>
-        <div class="point">
-          <strong>{title}</strong>
-          <div>
-            <input
-              aria-label="{title}: place"
-              placeholder="Place"
-              value={edit @points[i].name}
-              required
-            />
-          </div>
-          <div>
-            <label class="input">
-              <input aria-label="{title}: road km" value={edit @points[i].km} required/>
-              <span>"km"</span>
-            </label>
-          </div>
-          if @points.size > 2 {
-            <button
-              type="button"
-              class="ghost icon"
-              aria-label="Remove {title}"
-              on.click={_ = @points.remove(i)}
-            >
-              <Icon name={icons.x}/>
-            </button>
-          }
-        </div>
-        if not is_finish {
-          <div class="between">
-            <span class="leg-length">
-              "Leg {i + 1}{length_between(point, @points[i + 1], detours)}"
-            </span>
-            if @points.size <= max_legs {
-              <button
-                type="button"
-                class="link"
-                aria-label="Split leg {i + 1}"
-                on.click={split_after(i)}
-              >
-                "Split with a handover"
-              </button>
-            }
-          </div>
-        }
-      </li>
-    }
-  </ol>
-}
-
-// This is empty until both points have distances that are in order, and the leg's detours fit.
-fn length_between(start: Draft<Point>, finish: Draft<Point>, typed: [Detour]) -> Text {
-  (some(from), some(to)) = (start.km.value(), finish.km.value()) else return ""
-  length = leg_length(from, to, typed) else return ""
-  " · {km(length)}"
-}

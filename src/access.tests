@@ -6,7 +6,7 @@ import ../share/detour { Detour }
 import ../share/lineup { Picks }
 import ../share/note { Kind, Rewriting, Writing }
 import ../share/route { bypass }
-import ./account { joined, signed_in }
+import ./account { signed_in }
 import ./corrections { measure_again }
 import ./lineups { legs_now, set_lineup }
 import ./main { play }
@@ -66,7 +66,7 @@ const changes_course =
 // This is called for each of two users, on one server. If the test can't make an export work, it
 // prints a line to add here, and a release waits for that.
 fn set_up_users(name: Str) -> Customer {
-  (user, signed_out, coach) = (joined(name), joined("old-{name}"), signed_in("coach"))
+  (user, signed_out, coach) = (invited(name).0, invited("old-{name}").0, signed_in("coach"))
   expect signed_out.post("/_calls/sign_out", "").status() == 204
   ((clerk, _), (leaver, leaver_id)) =
     (invited("clerk-{name}", :manager), invited("left-{name}", :manager))

@@ -1,12 +1,9 @@
-// Joining, signing in, and a user's own account.
+// Signing in, and a user's own account.
 import calls { Edit }
-import error
 import server/backend { Password, Session, User }
-import ../share/joining { anyone_may_join }
 import ./access
-import ./account_mail
 import ./meaning { is_called, shares_no_new_name }
-import ./state { database, State }
+import ./state { State, database }
 
 pub type UserName = state.UserName
 
@@ -53,10 +50,8 @@ fn own_name(db: State, user: User) -> UserName {
   db.names.get(user.id) else panic("every account is saved with a name")
 }
 
-// The page calls this twice: the first call mails a code, and the second brings it. Without that, a
-// stranger could take someone's address, and be given their records by staff who go by it. The
-// function that's passed last runs in the transaction that adds the user. It can refuse them or
-// save rows.
+// The notes are the team's edge over its rivals, so a coach or a manager invites each person. The
+// page never calls this, and it tells anyone who does why they can't join.
 export mutation join(
   edit session: Session,
   name: UserName,
@@ -66,11 +61,7 @@ export mutation join(
 ) by anyone {
   safe to repeat
 
-  if not anyone_may_join { fail calls.forbidden("You need an invitation to join.") }
-  account_mail.check_can_send()
-  backend.sign_up_with_code(edit session, email, password, code, database, (draft, user) => {
-    set_name(edit draft.state, user.id, name) catch _ { fail error.new(400, name_is_taken) }
-  })
+  fail calls.forbidden("You need an invitation to join.")
 }
 
 export mutation sign_in(edit session: Session, email: Text, password: Password) by anyone {

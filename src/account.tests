@@ -1,59 +1,27 @@
-// Scenes get their users from `joined`, `signed_in` and `join_by_form`, and from people.tests.
 import tasks
-import test_tabs { BrowserTab, css, open_tab }
+import test_tabs { BrowserTab, css, open_tab, wait }
 import server/scenarios {
-  Checkpoint, Reply, TestClient, anonymous, as_user, becomes_true, checkpoint, kill, last_as_reply,
-  start,
+  Checkpoint, TestClient, anonymous, as_user, becomes_true, checkpoint, kill, last_as_reply, start,
 }
 import ./lineups { set_lineup }
 import ./main { play }
+import ./notes
 import ./people { invited }
 import ./team { write }
 import ./years { add_year }
-import ./notes
 
-// `Server.FILE.NAME(…)` makes the call that the page would. A client's `send` sends it and returns
-// the result, or fails as it would on the page. `post_call` returns the whole reply.
-pub fn joined(name: Str) -> TestClient {
-  if not anyone_may_join { return invited(name).0 }
-  since = checkpoint()
-  _ = post_join(name, none)
-  as_user(name).with_login(post_join(name, mailed_code(name, since)))
-}
-
-fn post_join(name: Str, code: Text?) -> Reply {
-  anonymous().post_call(Server.account.join(name, "{name}@example.com", "a-password", code))
-}
-
-// Returns the code in the newest mail to them, which starts with that or with a link that ends in
-// it.
+// Returns the code that ends the link in the newest mail to them.
 pub fn mailed_code(name: Str, since: Checkpoint) -> Text {
   to_them: Text = "MAIL {name.lower_ascii()}@example.com"
   expect becomes_true(20s, () => not since.outgoing_calls(to_them).is_empty())
   line = copy last_as_reply(since.outgoing_calls(to_them)).body.lines()[0]
-  Text(line.cut('#').1 else line)
+  Text(line.cut('#').1 else panic("no link"))
 }
 
 // The settings in `play` add a coach, who is `signed_in("coach")`.
 pub fn signed_in(name: Str) -> TestClient {
   signing_in = Server.account.sign_in("{name}@example.com", "a-password")
   as_user(name).with_login(anonymous().post_call(signing_in))
-}
-
-pub fn join_by_form(tab: BrowserTab, name: Str) {
-  if not anyone_may_join {
-    _ = invited(name)
-    return sign_in_by_form(tab, name, "a-password")
-  }
-
-  tab.click("Create an account")
-  tab.type("Email", "{name}@example.com")
-  tab.type("Name", name)
-  tab.type("Password", "a-password")
-  since = checkpoint()
-  tab.click("Join")
-  tab.type("Code", mailed_code(name, since))
-  tab.click("Join")
 }
 
 pub fn sign_in_by_form(tab: BrowserTab, name: Str, password: Str) {
@@ -64,7 +32,7 @@ pub fn sign_in_by_form(tab: BrowserTab, name: Str, password: Str) {
 
 test "signing in takes the right password, which its owner can change" with scenarios, test_tabs {
   play(() => {
-    (_, tab) = (joined("ann"), open_tab("/"))
+    (_, tab) = (invited("ann").0, open_tab("/"))
     sign_in_by_form(tab, "ann", "a-wrong-one")
     expect tab.is_visible("Those details don't match an account.")
     sign_in_by_form(tab, "ann", "a-password")
@@ -84,20 +52,22 @@ test "a visitor is told to ask for an invitation, and can only sign in" with sce
   })
 }
 
-test "nobody joins without the code that was mailed to their address" with scenarios {
+test "nobody joins without an invitation, or is mailed a code to join" with scenarios, test_tabs {
   play(() => {
     since = checkpoint()
-    _ = post_join("ann", none)
-    code = if anyone_may_join { mailed_code("ann", since) } else { "" }
-    refusal = if anyone_may_join { "That code is wrong" } else { "You need an invitation" }
-    expect post_join("bo", code).contains(refusal)
+    joining = Server.account.join("bo", "bo@example.com", "a-password", each(none, some("")))
+    expect anonymous().send(joining) fails e
+      and e.kind is :forbidden
+      and e.message == "You need an invitation to join."
+    wait(1m)
+    expect since.outgoing_calls("MAIL").is_empty()
     expect anonymous().send(Server.account.sign_in("bo@example.com", "a-password")) fails _
   })
 }
 
 test "a member changes the name that signs their notes" with scenarios, test_tabs {
   play(() => {
-    ann = joined("ann")
+    ann = invited("ann").0
     tab = ann.open_tab("/account")
     tab.type("Your name", "Ann Sato")
     tab.click("Save name")
@@ -119,7 +89,7 @@ fn rename_to(person: TestClient, name: UserName) {
 
 test "a member can respell their name, but can't take a teammate's" with scenarios, test_tabs {
   play(() => {
-    (coach, _, ben) = (signed_in("coach"), joined("Aiko"), joined("Ben"))
+    (coach, _, ben) = (signed_in("coach"), invited("Aiko").0, invited("Ben").0)
     (ken, ken_id) = invited("Ken")
     rename_to(ken, "佐藤 健")
     coach.send(Server.people.set_disabled(ken_id, true))
@@ -143,7 +113,7 @@ test "a member can respell their name, but can't take a teammate's" with scenari
 
 test "of three people who take one name at once, one gets it" with scenarios {
   play(() => {
-    (coach, members) = (signed_in("coach"), ["Aiko", "Ben"].map(name => (joined(name), name)))
+    (coach, members) = (signed_in("coach"), ["Aiko", "Ben"].map(name => (invited(name).0, name)))
     replies = simulate(only: [], () => tasks.map_index(3, i => {
       if members.get(i) is some((member, name)) {
         member.post_call(Server.account.rename(renaming(name, "Chie")))
@@ -167,7 +137,7 @@ test "a notebook with a shared name opens and works, and the settings can always
       start(["ADMIN_EMAIL={name}@example.com"])
     }
 
-    (coach, ben, namesakes) = (signed_in("coach"), joined("Ben"), ["one", "two"].map(signed_in))
+    (coach, ben, namesakes) = (signed_in("coach"), invited("Ben").0, ["one", "two"].map(signed_in))
     ids = namesakes.map(person => person.send(Server.account.me()).id)
     for id in ids { coach.send(Server.people.set_role(id, :member)) }
     rename_to(coach, "Oda")

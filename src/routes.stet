@@ -3,8 +3,6 @@ import server/backend
 import server/http
 import ./account
 import ./account_mail
-import ./wanted
-import ./years
 import ./briefings
 import ./lineups
 import ./notes
@@ -12,8 +10,9 @@ import ./overview
 import ./people
 import ./reset
 import ./state { database }
+import ./wanted
+import ./years
 
-// To keep one user from filling the server, add `calls_per_tenant` (`stet doc OVERLOAD`).
 pub fn config() -> http.Config {
   http.Config {
     logged_params: ["id"],  // The log shows each mutation's id, so it mustn't be a secret.
@@ -32,7 +31,6 @@ pub fn add(edit router: backend.Router) {
   people.add_routes(edit router)
   reset.add_routes(edit router)
   backend.add_sign_out(edit router, database)
-  router.background(() => account_mail.send_codes(database))
   router.background(() => account_mail.send_links(database))
 }
 

@@ -6,7 +6,7 @@ import ../share/detour { Detour }
 import ../share/edition { Edition }
 import ../share/road { Km }
 import ../share/route { bypass }
-import ./account { join_by_form, signed_in }
+import ./account { sign_in_by_form, signed_in }
 import ./lineups { set_lineup }
 import ./main { play }
 import ./overview
@@ -136,7 +136,8 @@ test "if a year is removed as someone puts their name on it, just one of them su
 test "a new notebook is empty, and a sign-out clears every tab" with scenarios, test_tabs {
   play(() => {
     tab = open_tab("/")
-    join_by_form(tab, "Aiko")
+    _ = invited("Aiko")
+    sign_in_by_form(tab, "Aiko", "a-password")
     expect tab.is_visible("No course yet")
     open_tab("/").click("Sign out")
     expect tab.is_visible("Sign in") and not tab.is_visible("No course yet")

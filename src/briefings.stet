@@ -1,4 +1,4 @@
-// The notes, measured again for one year's legs.
+// One leg's briefing, for its own screen and for the forms that write notes on it.
 import server/backend { User }
 import ../share/briefing { Briefing, brief }
 import ../share/course { Leg }

@@ -47,7 +47,7 @@ test "last year's notes are measured from this year's start" with scenarios, tes
   })
 }
 
-test "an open briefing is measured again when the coach moves its start" with scenarios, test_tabs {
+test "an open briefing follows when the coach moves its start" with scenarios, test_tabs {
   play(() => {
     team = team_with_notes()
     tab = team.chie.open_tab("/course/2027/legs/2")

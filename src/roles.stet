@@ -3,7 +3,7 @@
 
 pub type Role = member | manager | coach
 
-// The gap is for roles that you add later, since a saved rank can't change its meaning.
+// Accounts are saved with these ranks, so they can't change.
 pub table Role.rank(self) -> Int {
   :member  => 0
   :manager => 1

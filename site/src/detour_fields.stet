@@ -7,14 +7,14 @@ import ../../share/edition { Edition }
 import ../../share/road { Km }
 
 pub view DetourFields(edit rows: Draft<List<DetourRow>>, other_years: [Edition]) {
-  live offers = offers_from(other_years)
+  live all_known = known_detours(other_years)
   live taken = Set.of(measured(@rows).map(detour => detour.distances()))
-  live untaken = @offers.filter(offer => not @taken.has(offer.detour.distances()))
+  live untaken = @all_known.filter(known => not @taken.has(known.detour.distances()))
 
-  fn add(offered: Detour?) {
+  fn add(chosen: Detour?) {
     var added = Draft<DetourRow>.blank()
     added.id.set(Random.below(1 << 50))
-    if offered is some(detour) { added.detour.set(detour) }
+    if chosen is some(detour) { added.detour.set(detour) }
     @rows.push(added)
   }
 
@@ -80,8 +80,8 @@ pub view DetourFields(edit rows: Draft<List<DetourRow>>, other_years: [Edition])
     if not @untaken.is_empty() {
       <h3>"Other years' detours"</h3>
       <ul class="list offers">
-        for offer in @untaken key offer.detour.in_words() {
-          <OfferRow offer={offer} on.take={add(offer.detour)}/>
+        for known in @untaken key known.detour.in_words() {
+          <KnownDetourRow known={known} on.take={add(known.detour)}/>
         }
       </ul>
     }
@@ -89,27 +89,27 @@ pub view DetourFields(edit rows: Draft<List<DetourRow>>, other_years: [Edition])
 }
 
 // A detour that other years take, by the name that the newest of them gives it.
-data Offer { detour: Detour, years: List<Int> }
+data KnownDetour { detour: Detour, years: List<Int> }
 
-fn offers_from(editions: [Edition]) -> List<Offer> {
-  var found = Map<(Km, Km, Km), Offer>()
+fn known_detours(editions: [Edition]) -> List<KnownDetour> {
+  var found = Map<(Km, Km, Km), KnownDetour>()
   for edition in editions {
     for row in edition.course.detours {
-      offer = Offer { detour: row.detour, years: [] }
-      found.get_or_insert(row.detour.distances(), offer).years.push(edition.year)
+      known = KnownDetour { detour: row.detour, years: [] }
+      found.get_or_insert(row.detour.distances(), known).years.push(edition.year)
     }
   }
 
-  found.values().sorted_by(offer => offer.detour.leaves)
+  found.values().sorted_by(known => known.detour.leaves)
 }
 
-view OfferRow(offer: Offer, on.take) {
-  detour = offer.detour
+view KnownDetourRow(known: KnownDetour, on.take) {
+  detour = known.detour
 
   <li>
     <div>
       {detour.name}
-      <small>"{detour.in_words()} · {offer.years.map(year => "{year}").join(", ")}"</small>
+      <small>"{detour.in_words()} · {known.years.map(year => "{year}").join(", ")}"</small>
     </div>
     <button
       type="button"

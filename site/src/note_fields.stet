@@ -2,14 +2,12 @@
 import editing { Draft }
 import icons { Icon }
 import widgets/range_slider { Range }
-import ../../share/detour { names_of }
-import ../../share/edition { Edition }
 import ../../share/note { Kind, Writing }
 import ../../share/place { Place }
 import ../../share/road { Km, Stretch, km, span }
-import ../../share/route { Route }
 import ../../src/briefings { WritingPage }
 import ./kinds { KindLabel }
+import ./place_words { whereabouts }
 import ./road_chart { Chart, GapLane, Lane, LegDetours, LegNotes, Mark }
 
 pub view NoteFields(page: WritingPage, edit draft: Draft<Writing>) {
@@ -67,30 +65,6 @@ fn typed_stretch(draft: Draft<Writing>, length: Km) -> Stretch? {
 fn place_of(page: WritingPage, at: Stretch) -> Place {
   place = page.briefing.leg.ruler().place_at(at)
   if page.edition_now is some(now) { now.course.with_own_names(place) } else { place }
-}
-
-// Where a place on the road falls in one year's legs.
-pub fn whereabouts(edition: Edition, place: Place) -> Text {
-  parts = edition.course.legs().flat_map(leg => {
-    ruler = leg.ruler()
-    ruler.parts_of(place)
-      .map(at => "leg {leg.number} at {span(at)}{ruler.place_at(at).on_detours()}")
-  })
-
-  if parts.is_empty() { return "off the course{place.on_detours()}" }
-  found = parts.join(", then ")
-  if elsewhere(edition.course.route(), place) is some(words) { "{found}. {words}." } else { found }
-}
-
-// What to say of a note that's on this route, if some of it is on another.
-pub fn elsewhere(route: Route, place: Place) -> Text? {
-  if not route.avoids_some_of(place) { return none }
-  others = place.detours().filter(detour => not route.takes(detour))
-  if others.is_empty() {
-    "Partly on another route"
-  } else {
-    "Partly on another route ({names_of(others)})"
-  }
 }
 
 const slider_step = 50

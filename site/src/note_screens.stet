@@ -14,7 +14,8 @@ import ../../src/notes { NoteDetail }
 import ../../src/years
 import ./kinds { KindLabel }
 import ./layout { Shell }
-import ./note_fields { NoteFields, whereabouts }
+import ./note_fields { NoteFields }
+import ./place_words { whereabouts }
 import ./road_chart { Chart, Guides, KindLanes, LegsLane, NoteMark }
 
 view NoteScreen(id: Text) at "/notes/{id}" in Shell {

@@ -8,9 +8,9 @@ import ../../share/route { Route, Ruler }
 import ../../src/briefings { LegPage }
 import ../../src/lineups { Run }
 import ./kinds { KindLabel }
-import ./note_fields { elsewhere }
 import ./own_runs { write_link }
 import ./pace { Pace }
+import ./place_words { other_route_remark }
 import ./road_chart { row_id }
 
 // A note has a step for each of its parts. It goes by positions, so it isn't copied for each.
@@ -142,7 +142,9 @@ view EntryText(entry: Entry, part: Int, around: Surroundings) {
         <span class="badge">"Goes on {km(after)} past this leg"</span>
       }
     }
-    if elsewhere(around.whole, note.place) is some(words) { <span class="badge">{words}</span> }
+    if other_route_remark(around.whole, note.place) is some(words) {
+      <span class="badge">{words}</span>
+    }
   </div>
 }
 

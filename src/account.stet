@@ -52,6 +52,7 @@ fn own_name(db: State, user: User) -> UserName {
 
 // The notes are the team's edge over its rivals, so a coach or a manager invites each person. The
 // page never calls this, and it tells anyone who does why they can't join.
+// allow(unread): the parameters' names are part of the call, so they stay as its callers send them.
 export mutation join(
   edit session: Session,
   name: UserName,

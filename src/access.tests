@@ -6,14 +6,14 @@ import ../share/detour { Detour }
 import ../share/lineup { Picks }
 import ../share/note { Kind, Rewriting, Writing }
 import ../share/route { bypass }
-import ./account { signed_in }
-import ./corrections { measure_again }
-import ./lineups { legs_now, set_lineup }
+import ./account
+import ./helpers/accounts { invited, signed_in }
+import ./helpers/courses { add_year, edition_of, legs_now, move_to, remove_year, set_lineup }
+import ./helpers/writing { as_seen, measure_again, rewrite, write }
+import ./lineups
 import ./main { play }
-import ./notes { as_seen, rewrite }
-import ./people { invited }
-import ./team { write }
-import ./years { add_year, edition_of, move_to, remove_year }
+import ./notes
+import ./people
 
 // This fails if a user can see or change what's another's, or use what's only for staff. It finds
 // each export by itself. What the team is meant to share is listed here.

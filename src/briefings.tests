@@ -1,11 +1,11 @@
 import test_tabs { BrowserTab, becomes_true, css }
 import server/scenarios
-import ./account { signed_in }
-import ./lineups { set_lineup }
+import ./helpers/accounts { invited, signed_in }
+import ./helpers/courses { add_year, move_to, set_lineup }
+import ./helpers/screens { drawn_at }
+import ./helpers/teams { Team, small_team }
+import ./helpers/writing { write }
 import ./main { play }
-import ./people { invited }
-import ./team { Team, small_team, write }
-import ./years { add_year, drawn_at, move_to }
 
 // On the road, there's a hill from km 3 to 4.5, wind from 6 to 9, and a shrine at 10.
 fn team_with_notes() -> Team {

@@ -14,14 +14,16 @@ import ../share/note { Rewriting, Writing }
 import ../share/road { Km, span }
 import ../share/route { Route, bypass }
 import ../share/typed_course { TypedCourse }
-import ./account { signed_in }
-import ./detours { briefed, gaps, off_course }
-import ./lineups { set_lineup }
+import ./helpers/accounts { invited, signed_in }
+import ./helpers/courses { add_year, edition_of, move_to, remove_year, set_lineup }
+import ./helpers/reading { briefed, detail_of, gaps, has_offer, off_course, places }
+import ./helpers/screens { fill_in, open_form }
+import ./helpers/teams { Team, small_team }
+import ./helpers/writing { as_seen, measure_again, offer_as_seen, rewrite, write }
+import ./lineups
 import ./main { play }
-import ./notes { NoteDetail, as_seen, fill_in, open_form, places, rewrite }
-import ./people { invited }
-import ./team { Team, small_team, write }
-import ./years { add_year, edition_of, move_to, remove_year }
+import ./notes { NoteDetail }
+import ./years
 
 const mistyped: List<Km> = [0, 12.3, 42, 60]
 const corrected: List<Km> = [0, 21.3, 42, 60]
@@ -46,19 +48,6 @@ fn corrected_notebook() -> (Team, Notes) {
   set_lineup(coach, 2027, [chie_id, "", ""])
   move_to(coach, 2026, corrected)
   (Team { coach, aiko, ben, chie }, ids)
-}
-
-fn detail_of(reader: TestClient, id: Str) -> NoteDetail { reader.send(Server.notes.one(id)) }
-fn has_offer(reader: TestClient, id: Str) -> Bool { detail_of(reader, id).correction is not none }
-
-fn offer_as_seen(writer: TestClient, id: Str) -> Seen<Offer> {
-  detail = detail_of(writer, id)
-  leg = detail.correction?.leg else panic("there's no offer")
-  Seen.of(Offer { revision: detail.revision, route: leg.route() })
-}
-
-pub fn measure_again(writer: TestClient, id: Str) {
-  writer.send(Server.notes.measure_again(offer_as_seen(writer, id)))
 }
 
 fn edit_end(writer: TestClient, id: Str, to: Km) {
@@ -594,8 +583,7 @@ test "an open form doesn't promise the right place, and leads to the corrected l
     tab.click("Save note")
     tab.click(blank_form)
     expect shows_leg_of(tab, "20.7") and notice(tab).is_empty() and tab.value("At km") == ""
-    fill_in(tab, "3", "")
-    tab.type("What should the next runner know?", "Gate")
+    fill_in(tab, "3", "", text: "Gate")
     tab.click("Save note")
     expect briefed(ben, 2026, 2) == ["Gate 3.0 km", "Hill 4.0–6.0 km"]
     expect ben.send(Server.notes.list()).map(it => has_offer(ben, it.id)) == [false, true]

@@ -11,18 +11,20 @@ import server/scenarios { TestClient, kill, start }
 import ../share/course { as_rows, course_at }
 import ../share/detour { Detour }
 import ../share/note { Writing }
-import ../share/road { Km, span }
+import ../share/road { Km }
 import ../share/route { bypass }
 import ../share/typed_course { TypedCourse }
-import ./account { signed_in }
-import ./lineups { set_lineup }
+import ./account
+import ./helpers/accounts { invited, signed_in }
+import ./helpers/courses { add_year, edition_of, move_to, remove_year, set_lineup }
+import ./helpers/reading { briefed, gaps, off_course }
+import ./helpers/screens { drawn_at, fill_in, open_form, warnings, words_field }
+import ./helpers/teams { Team, small_team }
+import ./helpers/writing { as_seen, rewrite, write }
+import ./lineups
 import ./main { play }
-import ./briefings
-import ./notes { as_seen, open_form, rewrite }
-import ./overview
-import ./people { invited }
-import ./team { Team, small_team, write }
-import ./years { add_year, drawn_at, edition_of, move_to, remove_year, warnings }
+import ./notes
+import ./years
 
 pub const points_2027: List<Km> = [0, 9, 20, 30]
 pub const shortcut = Detour { name: "Shortcut", leaves: 6, rejoins: 9, length: 1.5 }
@@ -48,21 +50,6 @@ pub fn add_chies_notes(chie: TestClient) {
   _ = write(chie, 2027, 1, 5, none, "Tunnel", kind: :landmark)
   _ = write(chie, 2027, 1, 7.2, none, "Sign", kind: :landmark)
   _ = write(chie, 2027, 1, 4, 7.2, "Crosswind", kind: :wind)
-}
-
-pub fn briefed(reader: TestClient, year: Int, leg: Int) -> List<Text> {
-  entries = reader.send(Server.briefings.for_leg(year, leg)).briefing.entries
-  entries.map(entry => "{entry.note.text} {entry.parts.map(span).join(", ")}")
-}
-
-pub fn gaps(reader: TestClient, year: Int, leg: Int) -> Text {
-  reader.send(Server.briefings.for_leg(year, leg)).briefing.gaps.map(span).join(", ")
-}
-
-pub fn off_course(reader: TestClient, year: Int) -> List<Text> {
-  (reader.send(Server.overview.of_year(year)) else panic("no course")).off_course.map(
-    it => it.excerpt
-  )
 }
 
 fn leg_lengths(reader: TestClient, year: Int) -> List<Km> {
@@ -257,14 +244,6 @@ test "the charts of a course and the years mark a detour over the road that it b
 
 // ## Old screens
 
-const words = "What should the next runner know?"
-
-fn type_spot(tab: BrowserTab, at: Str, text: Str) {
-  tab.type("At km", at)
-  tab.click(css("input[value=corner]"))
-  tab.type(words, text)
-}
-
 fn corners(reader: TestClient) -> List<Text> {
   briefed(reader, 2027, 1).filter(it => it.starts_with("Corner"))
 }
@@ -275,10 +254,10 @@ test "a note goes by the detours that its form showed, through a reload and an e
   play(() => {
     Team { coach, chie, .. } = team_with_bypass()
     (first, second) = (open_form(chie, 2027, 1), open_form(chie, 2027, 1))
-    type_spot(second, "9", "Corner two")
+    fill_in(second, "9", "", text: "Corner two", kind: :corner)
     wait(2s)
     move_to(coach, 2027, points_2027)
-    type_spot(first, "5", "Corner one")
+    fill_in(first, "5", "", text: "Corner one", kind: :corner)
     first.click("Save note")
     second.reload()
     expect second.screen().contains("The coach has changed this leg.")
@@ -288,7 +267,7 @@ test "a note goes by the detours that its form showed, through a reload and an e
 
     for note in chie.send(Server.notes.list()).filter(it => it.kind is :corner) {
       first.visit("/notes/{note.id}/edit")
-      first.type(words, "{note.text}!")
+      first.type(words_field, "{note.text}!")
       first.click("Save note")
     }
 
@@ -296,7 +275,7 @@ test "a note goes by the detours that its form showed, through a reload and an e
 
     fresh = open_form(chie, 2027, 1)
     move_to(coach, 2027, points_2027, detours: [bypass])
-    type_spot(fresh, "8", "Corner three")
+    fill_in(fresh, "8", "", text: "Corner three", kind: :corner)
     fresh.click("Save note")
     expect corners(chie) == ["Corner one! 5.0 km", "Corner two! 9.0 km", "Corner three 9.2 km"]
   })

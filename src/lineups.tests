@@ -2,27 +2,11 @@ import tasks
 import test_tabs { BrowserTab, css, wait }
 import server/scenarios { TestClient, kill, start }
 import ../share/road { Km }
-import ./account { signed_in }
+import ./helpers/accounts { invited, signed_in }
+import ./helpers/courses { add_year, edition_of, legs_now, move_to, remove_year, set_lineup }
+import ./helpers/writing { can_write }
 import ./main { play }
-import ./notes { can_write }
-import ./people { invited }
-import ./years { add_year, edition_of, move_to, remove_year }
-
-// An id of "" leaves that leg empty.
-pub fn set_lineup(staff: TestClient, year: Int, runner_ids: [Str]) {
-  var chosen = List<Slot>()
-  for i, id in runner_ids {
-    chosen.push(Slot { leg: i + 1, runner_id: if id == "" { none } else { Text(id) } })
-  }
-
-  (saved, legs) = (staff.send(Server.lineups.of_year(year)), legs_now(staff, year))
-  picks = Edit.of(Picks(saved), Picks { ..Picks(chosen), chosen_for: legs.value })
-  _ = staff.send(Server.lineups.save(year, legs, picks))
-}
-
-pub fn legs_now(reader: TestClient, year: Int) -> Seen<List<Leg>> {
-  Seen.of(edition_of(reader, year).course.legs())
-}
+import ./people
 
 fn lineup_of(staff: TestClient, year: Int) -> List<Text> {
   staff.send(Server.lineups.of_year(year)).map(slot => slot.runner_id else "")

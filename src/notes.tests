@@ -4,32 +4,19 @@ import server/scenarios { TestClient, anonymous, kill, start }
 import ../share/course { Year }
 import ../share/road { Km }
 import ../share/route { Route, Sketch }
-import ./account { signed_in }
+import ./account
 import ./briefings
-import ./lineups { set_lineup }
+import ./helpers/accounts { signed_in }
+import ./helpers/courses { add_year, edition_of, move_to, remove_year, set_lineup }
+import ./helpers/reading { places }
+import ./helpers/screens { fill_in, open_form, words_field }
+import ./helpers/teams { Team, small_team }
+import ./helpers/writing { as_seen, can_write, rewrite, write }
+import ./lineups
 import ./main { play }
-import ./team { Team, small_team, write }
-import ./years { add_year, edition_of, move_to, remove_year }
+import ./years
 
 const hill = Writing { kind: :climb, from: 1, to: 2.5, text: "Hill" }
-
-pub fn places(reader: TestClient) -> List<Text> {
-  reader.send(Server.notes.list()).map(note => {
-    at = note.place.on_road()
-    "{note.text} {at.from} {at.to}"
-  })
-}
-
-pub fn as_seen(reader: TestClient, id: Str) -> Seen<Revision> {
-  Seen.of(reader.send(Server.notes.one(id)).revision)
-}
-
-// Edits a note from a form that shows the leg that it counts as written from.
-pub fn rewrite(writer: TestClient, id: Str, was: Writing, now: Writing) -> Writing {
-  version_id = writer.send(Server.notes.one(id)).version_id
-  change = Edit.of(Rewriting { writing: was }, Rewriting { writing: now })
-  writer.send(Server.notes.update(id, version_id, change)).writing
-}
 
 test "a note keeps its place when its handovers move, its year goes or it's reworded"
     with scenarios {
@@ -153,14 +140,6 @@ test "a late edit can't undo another, and doesn't bring back a retired note" wit
 
 // ## Losing a leg after its handovers have moved
 
-// Tries a note from that version's screen, which has to have said whether it would be taken.
-pub fn can_write(writer: TestClient, version_id: Str, leg: Int) -> Bool {
-  is_offered = writer.send(Server.briefings.for_writing(version_id, leg)).may_write
-  status = writer.post_call(Server.notes.add(version_id, leg, hill)).status()
-  expect status == if is_offered { 200 } else { 403 }
-  is_offered
-}
-
 fn own_id(person: TestClient) -> Text { person.send(Server.account.me()).id }
 
 test "a runner who is taken off a leg can't write on any version of it, until they're put back"
@@ -243,19 +222,6 @@ test "someone who is taken off a leg still looks after their notes on it" with s
 }
 
 // ## Through the page
-
-pub fn fill_in(tab: BrowserTab, from: Str, to: Str) {
-  tab.type("At km", from)
-  tab.type("Until km", to)
-  tab.click(css("input[value=climb]"))
-  tab.type("What should the next runner know?", "Hill")
-}
-
-pub fn open_form(writer: TestClient, year: Int, leg: Int) -> BrowserTab {
-  tab = writer.open_tab("/course/{year}/legs/{leg}")
-  tab.click("Add notes")
-  tab
-}
 
 test "a writer sees where their note falls this year, and is told of a slip"
     with scenarios, test_tabs {
@@ -427,7 +393,7 @@ test "a runner who is taken off the leg is told, and keeps what they typed"
     set_lineup(coach, 2027, ["", "", ""])
     expect becomes_true(5s, () => tab.is_disabled("Save note"))
     expect tab.is_visible("You aren't down for this leg, so you can't write on it.")
-    expect tab.value("What should the next runner know?") == "Hill"
+    expect tab.value(words_field) == "Hill"
   })
 }
 

@@ -1,11 +1,13 @@
 import test_tabs { css }
 import server/scenarios { TestClient }
 import ../share/road { Km }
-import ./account { signed_in }
+import ./helpers/accounts { signed_in }
+import ./helpers/courses { add_year, move_to }
+import ./helpers/screens { drawn_at }
+import ./helpers/teams { Team, small_team }
+import ./helpers/writing { as_seen, write }
 import ./main { play }
-import ./notes { as_seen }
-import ./team { Team, small_team, write }
-import ./years { add_year, drawn_at, move_to }
+import ./notes
 
 test "the course counts a shared note once, and keeps one that's now off it"
     with scenarios, test_tabs {

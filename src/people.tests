@@ -1,29 +1,15 @@
 import tasks
 import test_tabs { BrowserTab, css, open_tab, wait }
 import server/scenarios { TestClient, anonymous, checkpoint }
-import ./account { mailed_code, name_is_taken, signed_in }
+import ./account { name_is_taken }
 import ./briefings
-import ./lineups { set_lineup }
+import ./helpers/accounts { accept, id_of, invited, mailed_code, signed_in }
+import ./helpers/courses { add_year, set_lineup }
+import ./lineups
 import ./main { play }
 import ./people
-import ./reset
 import ./roles { Role }
 import ./state { name_key }
-import ./years { add_year }
-
-// Returns someone whom the coach has invited, and their account's id.
-pub fn invited(name: Str, role: Role = :member) -> (TestClient, Text) {
-  (coach, since) = (signed_in("coach"), checkpoint())
-  coach.send(Server.people.invite(name, "{name.lower_ascii()}@example.com", role))
-  anonymous().send(Server.reset.set_password(mailed_code(name, since), "a-password"))
-  (signed_in(name), id_of(coach, name))
-}
-
-fn id_of(staff: TestClient, name: Str) -> Text {
-  everyone = staff.send(Server.people.list())
-  copy (everyone.first_where(it => it.email == "{name.lower_ascii()}@example.com")
-    else panic("not listed")).id
-}
 
 test "a coach invites someone as a manager, demotes them, and disables them"
     with scenarios, test_tabs {
@@ -34,7 +20,7 @@ test "a coach invites someone as a manager, demotes them, and disables them"
     office.type("Their email", "ann@example.com")
     office.type("Their role", "manager")
     office.click("Invite")
-    anonymous().send(Server.reset.set_password(mailed_code("ann", since), "a-password"))
+    accept(mailed_code("ann", since))
 
     ann = signed_in("ann")
     expect ann.send(Server.people.list()).size == 2
@@ -126,10 +112,6 @@ fn invite_by_form(tab: BrowserTab, name: Str, email: Str) {
   tab.type("Their name", name)
   tab.type("Their email", email)
   tab.click("Invite")
-}
-
-fn accept(code: Str) {
-  anonymous().send(Server.reset.set_password(code, "a-password"))
 }
 
 test "inviting someone else at an invited person's address is refused, and changes nothing"

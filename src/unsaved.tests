@@ -1,13 +1,12 @@
 // Nothing that someone has begun in a form is lost before they've saved it or given it up.
 import test_tabs { BrowserTab, wait }
 import server/scenarios
+import ./helpers/courses { add_year, move_to, remove_year, set_lineup }
+import ./helpers/screens { fill_in, open_form, words_field }
+import ./helpers/teams { Team, small_team }
+import ./helpers/writing { as_seen, write }
 import ./main { play }
-import ./notes { as_seen, fill_in, open_form }
-import ./lineups { set_lineup }
-import ./team { Team, small_team, write }
-import ./years { add_year, move_to, remove_year }
-
-const words = "What should the next runner know?"
+import ./notes
 
 type Meanwhile = nothing | moved | leg_cut | taken_off | year_removed | year_added
 
@@ -32,7 +31,8 @@ test "whatever becomes of its leg, the first screen leads back to a half-written
 
     tab = chie.open_tab("/")
     tab.click("Finish your note")
-    expect (tab.address(), tab.value("Until km"), tab.value(words)) == (address, "2.5", "Hill")
+    expect (tab.address(), tab.value("Until km"), tab.value(words_field))
+      == (address, "2.5", "Hill")
     tab.click("Discard")
     tab.click("Course")
     expect not tab.is_visible("Finish your note")
@@ -92,7 +92,7 @@ test "an edit of a note that has been deleted can still be read, and discarded"
     Team { coach, ben, .. } = small_team()
     id = write(ben, 2026, 2, 1, 2.5, "Hill")
     tab = ben.open_tab("/notes/{id}/edit")
-    tab.type(words, "Steeper than it looks")
+    tab.type(words_field, "Steeper than it looks")
     wait(2s)
     tab.click("Years")
     coach.send(Server.notes.delete(as_seen(coach, id)))

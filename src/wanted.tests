@@ -1,8 +1,10 @@
 import test_tabs { css }
 import server/scenarios
+import ./helpers/courses { move_to }
+import ./helpers/screens { words_field }
+import ./helpers/teams { Team, small_team }
+import ./helpers/writing { write }
 import ./main { play }
-import ./team { Team, small_team, write }
-import ./years { move_to }
 
 test "a gap is offered to whoever ran it, in the distances of their own leg"
     with scenarios, test_tabs {
@@ -20,7 +22,7 @@ test "a gap is offered to whoever ran it, in the distances of their own leg"
     tab.click("Describe it")
     expect (tab.value("At km"), tab.value("Until km")) == ("4.000", "5.000")
     tab.click(css("input[value=surface]"))
-    tab.type("What should the next runner know?", "Cobbles")
+    tab.type(words_field, "Cobbles")
     tab.click("Save note")
     expect (tab.value("At km"), tab.value("Until km")) == ("", "")
     tab.visit("/course/2027/legs/2")

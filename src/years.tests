@@ -1,41 +1,17 @@
 import tasks
 import test_tabs { BrowserTab, css, open_tab, wait }
 import server/scenarios { TestClient }
-import ../share/course { as_rows, course_at }
+import ../share/course { course_at }
 import ../share/detour { Detour }
-import ../share/edition { Edition }
 import ../share/road { Km }
 import ../share/route { bypass }
-import ./account { sign_in_by_form, signed_in }
-import ./lineups { set_lineup }
+import ./helpers/accounts { invited, sign_in_by_form, signed_in }
+import ./helpers/courses { add_year, edition_of, move_to, remove_year, season_as_seen, set_lineup }
+import ./helpers/screens { drawn_at, warnings }
+import ./helpers/teams { Team, small_team }
+import ./lineups
 import ./main { play }
 import ./overview
-import ./people { invited }
-import ./team { Team, small_team }
-
-pub fn edition_of(reader: TestClient, year: Int) -> Edition {
-  reader.send(Server.years.list()).first_where(it => it.year == year) else panic("no such year")
-}
-
-pub fn add_year(coach: TestClient, year: Year, distances: [Km], detours: [Detour] = []) {
-  coach.send(Server.years.add(year, course_at(distances).points, as_rows(detours)))
-}
-
-pub fn move_to(coach: TestClient, year: Year, distances: [Km], detours: [Detour] = []) {
-  typed = TypedCourse { points: course_at(distances).points, detours: as_rows(detours) }
-  change = Edit.of(TypedCourse(edition_of(coach, year).course), typed)
-  lineup = Seen.of(season_as_seen(coach, year).value.lineup)
-  _ = coach.send(Server.years.move_handovers(year, lineup, change))
-}
-
-fn season_as_seen(reader: TestClient, year: Int) -> Seen<Season> {
-  listed = reader.send(Server.years.seasons())
-  Seen.of(listed.first_where(it => it.edition.year == year) else panic("no such year"))
-}
-
-pub fn remove_year(coach: TestClient, year: Int) {
-  coach.send(Server.years.remove(season_as_seen(coach, year)))
-}
 
 test "the coach adds years in any order, moves a handover and removes a year" with scenarios {
   play(() => {
@@ -207,8 +183,6 @@ test "a new year starts from the last one, and the years are drawn on one road"
   })
 }
 
-pub fn warnings(tab: BrowserTab) -> List<Text> { tab.texts(css("form .alert.warning")) }
-
 test "the form for a new year says when it will replace this year" with scenarios, test_tabs {
   play(() => {
     coach = signed_in("coach")
@@ -229,9 +203,6 @@ test "the form for a new year says when it will replace this year" with scenario
       == ["2028 will become this year. Members can then change their own place in the 2027 lineup."]
   })
 }
-
-// Where a part of a road chart is drawn.
-pub fn drawn_at(tab: BrowserTab, target: Str) -> Text { tab.attribute(target, "style") else "" }
 
 test "a coach is stopped if someone takes a leg while they're being asked to confirm"
     with scenarios, test_tabs {

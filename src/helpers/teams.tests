@@ -5,13 +5,8 @@
 //     2027      A--Ben--B-----Chie-----------C-----------D
 //                       4                    14
 import server/scenarios { TestClient }
-import ../share/note { Kind, NoteText, Writing }
-import ../share/road { Km }
-import ./account { signed_in }
-import ./lineups { set_lineup }
-import ./notes
-import ./people { invited }
-import ./years { add_year, edition_of }
+import ./accounts { invited, signed_in }
+import ./courses { add_year, set_lineup }
 
 pub data Team { coach: TestClient, aiko: TestClient, ben: TestClient, chie: TestClient }
 
@@ -24,18 +19,4 @@ pub fn small_team() -> Team {
   set_lineup(coach, 2026, [aiko_id, ben_id, ""])
   set_lineup(coach, 2027, [ben_id, chie_id, ""])
   Team { coach, aiko, ben, chie }
-}
-
-// Writes a note from the year's current legs, and returns its id.
-pub fn write(
-  author: TestClient,
-  year: Int,
-  leg: Int,
-  from: Km,
-  to: Km?,
-  text: NoteText,
-  kind: Kind = :climb,
-) -> Text {
-  version_id = edition_of(author, year).version_id
-  author.send(Server.notes.add(version_id, leg, Writing { kind, from, to, text }))
 }

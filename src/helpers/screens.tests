@@ -1,0 +1,24 @@
+// Fills in forms, and reads back what a screen shows.
+import test_tabs { BrowserTab, css }
+import server/scenarios { TestClient }
+import ../../share/note { Kind }
+
+pub const words_field = "What should the next runner know?"
+
+pub fn open_form(writer: TestClient, year: Int, leg: Int) -> BrowserTab {
+  tab = writer.open_tab("/course/{year}/legs/{leg}")
+  tab.click("Add notes")
+  tab
+}
+
+pub fn fill_in(tab: BrowserTab, from: Str, to: Str, text: Str = "Hill", kind: Kind = :climb) {
+  tab.type("At km", from)
+  tab.type("Until km", to)
+  tab.click(css("input[value={kind.name}]"))
+  tab.type(words_field, text)
+}
+
+pub fn warnings(tab: BrowserTab) -> List<Text> { tab.texts(css("form .alert.warning")) }
+
+// Where a part of a road chart is drawn.
+pub fn drawn_at(tab: BrowserTab, target: Str) -> Text { tab.attribute(target, "style") else "" }

@@ -6,8 +6,7 @@ import ../share/detour { Detour }
 import ../share/lineup { Picks }
 import ../share/note { Kind, Rewriting, Writing }
 import ../share/route { bypass }
-import ./account
-import ./helpers/accounts { invited, signed_in }
+import ./helpers/accounts { id_of, invited, signed_in }
 import ./helpers/courses { add_year, edition_of, legs_now, move_to, remove_year, set_lineup }
 import ./helpers/writing { as_seen, measure_again, rewrite, write }
 import ./lineups
@@ -112,13 +111,13 @@ fn change_course(coach: TestClient, year: Int) {
 }
 
 fn set_up_notes(coach: TestClient, runner: TestClient, leaver: TestClient, name: Str) {
-  (year, me) = (first_year(name), Server.account.me())
+  year = first_year(name)
   version_id = edition_of(coach, year).version_id
   runner.send(Server.lineups.add_self(version_id, 1))
   leaver.send(Server.lineups.add_self(version_id, 2))
 
   // These change nothing, so the test can have each user try them.
-  set_lineup(coach, year, [runner.send(me).id, leaver.send(me).id, ""])
+  set_lineup(coach, year, [id_of(coach, name), id_of(coach, "left-{name}"), ""])
   move_to(coach, year, [0, 5, 12, 20])
 
   _ = write(leaver, year, 2, 1, 2, "A last note for {name}")

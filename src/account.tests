@@ -3,7 +3,7 @@ import test_tabs { BrowserTab, css, open_tab, wait }
 import server/scenarios {
   Checkpoint, TestClient, anonymous, as_user, becomes_true, checkpoint, kill, last_as_reply, start,
 }
-import ./helpers/accounts { invited, sign_in_by_form, signed_in }
+import ./helpers/accounts { id_of, invited, sign_in_by_form, signed_in }
 import ./helpers/courses { add_year, set_lineup }
 import ./helpers/writing { write }
 import ./main { play }
@@ -118,7 +118,7 @@ test "a notebook with a shared name opens and works, and the settings can always
     }
 
     (coach, ben, namesakes) = (signed_in("coach"), invited("Ben").0, ["one", "two"].map(signed_in))
-    ids = namesakes.map(person => person.send(Server.account.me()).id)
+    ids = ["one", "two"].map(name => id_of(coach, name))
     for id in ids { coach.send(Server.people.set_role(id, :member)) }
     rename_to(coach, "Oda")
     kill()

@@ -1,9 +1,4 @@
-// The notebook that the scenes about measuring a note again begin with.
-//
-//     road km          0         12.3     20  21.3          42       60
-//     2026, as entered A---Aiko---B-----------Ben-----------C--------D
-//     2026, corrected  A---------Aiko----------B-----Ben----C--------D
-//     2027             A--------Chie------B-----------------C--------D
+// Measuring a note again, by calls to the server.
 import calls { Edit, Seen }
 import tasks
 import test_tabs { BrowserTab, becomes_true, css, wait }
@@ -14,41 +9,19 @@ import ../share/note { Rewriting, Writing }
 import ../share/road { Km, span }
 import ../share/route { Route, bypass }
 import ../share/typed_course { TypedCourse }
-import ./helpers/accounts { invited, signed_in }
+import ./helpers/accounts { invited }
 import ./helpers/courses { add_year, edition_of, move_to, remove_year, set_lineup }
 import ./helpers/reading { briefed, detail_of, gaps, has_offer, off_course, places }
 import ./helpers/screens { fill_in, open_form }
-import ./helpers/teams { Team, small_team }
+import ./helpers/teams {
+  Notes, Team, corrected_notebook, corrected_points, later_year_points, mistyped_points,
+  notebook_missing_a_handover, small_team,
+}
 import ./helpers/writing { as_seen, measure_again, offer_as_seen, rewrite, write }
 import ./lineups
 import ./main { play }
 import ./notes { NoteDetail }
 import ./years
-
-const mistyped: List<Km> = [0, 12.3, 42, 60]
-const corrected: List<Km> = [0, 21.3, 42, 60]
-const points_2027: List<Km> = [0, 20, 42, 60]
-
-// The ids of Aiko's bridge at 5, and of Ben's hill at 13–15 and gate at 3.
-data Notes { bridge: Text, hill: Text, gate: Text }
-
-fn corrected_notebook() -> (Team, Notes) {
-  coach = signed_in("coach")
-  ((aiko, aiko_id), (ben, ben_id)) = (invited("Aiko"), invited("Ben"))
-  (chie, chie_id) = invited("Chie")
-  add_year(coach, 2026, mistyped)
-  set_lineup(coach, 2026, [aiko_id, ben_id, ""])
-  ids = Notes {
-    bridge: write(aiko, 2026, 1, 5, none, "Bridge", kind: :landmark),
-    hill: write(ben, 2026, 2, 13, 15, "Hill"),
-    gate: write(ben, 2026, 2, 3, none, "Gate", kind: :landmark),
-  }
-
-  add_year(coach, 2027, points_2027)
-  set_lineup(coach, 2027, [chie_id, "", ""])
-  move_to(coach, 2026, corrected)
-  (Team { coach, aiko, ben, chie }, ids)
-}
 
 fn edit_end(writer: TestClient, id: Str, to: Km) {
   was = detail_of(writer, id).writing
@@ -133,10 +106,10 @@ test "only its writer can measure a note again, whatever anyone's role" with sce
 test "notes are measured again along a detour whose length was corrected" with scenarios {
   play(() => {
     (Team { coach, chie, .. }, _) = corrected_notebook()
-    move_to(coach, 2027, points_2027, detours: [bypass])
+    move_to(coach, 2027, later_year_points, detours: [bypass])
     (tunnel, sign) =
       (write(chie, 2027, 1, 5, none, "Tunnel"), write(chie, 2027, 1, 9, none, "Sign"))
-    move_to(coach, 2027, points_2027, detours: [Detour { ..bypass, length: 3.5 }])
+    move_to(coach, 2027, later_year_points, detours: [Detour { ..bypass, length: 3.5 }])
     expect off_course(chie, 2027) == ["Tunnel", "Bridge"]
     expect briefed(chie, 2027, 1) == ["Sign 9.3 km", "Gate 16.8 km"]
     expect briefed(chie, 2026, 1) == ["Bridge 5.0 km", "Sign 7.8 km", "Gate 15.3 km"]
@@ -145,7 +118,9 @@ test "notes are measured again along a detour whose length was corrected" with s
     expect detail_of(chie, tunnel).note.place.on_detours() == ", on Bypass"
     expect briefed(chie, 2026, 1) == ["Bridge 5.0 km", "Sign 7.5 km", "Gate 15.3 km"]
 
-    move_to(coach, 2027, points_2027, detours: [Detour { ..bypass, name: "Ring", length: 3.5 }])
+    move_to(coach, 2027, later_year_points, detours: [
+      Detour { ..bypass, name: "Ring", length: 3.5 },
+    ])
     expect not has_offer(chie, tunnel)
   })
 }
@@ -153,7 +128,7 @@ test "notes are measured again along a detour whose length was corrected" with s
 test "a note is measured again onto a detour that had been left out" with scenarios {
   play(() => {
     (Team { coach, aiko, .. }, Notes { bridge, .. }) = corrected_notebook()
-    move_to(coach, 2026, corrected, detours: [bypass])
+    move_to(coach, 2026, corrected_points, detours: [bypass])
     expect off_course(aiko, 2026) == ["Bridge"]
     measure_again(aiko, bridge)
     expect briefed(aiko, 2026, 1) == ["Bridge 5.0 km", "Gate 16.5 km"]
@@ -241,7 +216,7 @@ test "an offer is stopped by a change to its note or its leg, and not by one to 
     expect ben.send(Server.notes.measure_again(stale)) fails e and e.code == "changed_elsewhere"
     expect detail_of(ben, hill) == was
 
-    move_to(coach, 2026, corrected)
+    move_to(coach, 2026, corrected_points)
     (seen, by_coach) = (offer_as_seen(ben, hill), as_seen(coach, hill))
     move_to(coach, 2026, [0, 21.3, 42, 61])
     ben.send(Server.notes.measure_again(seen))
@@ -403,7 +378,7 @@ test "a writer retires a note, measures it again and brings it back, with one pr
 test "the offer names a detour, and nobody else's screen has it" with scenarios, test_tabs {
   play(() => {
     (Team { coach, aiko, .. }, Notes { bridge, .. }) = corrected_notebook()
-    move_to(coach, 2026, corrected, detours: [bypass])
+    move_to(coach, 2026, corrected_points, detours: [bypass])
     expect offered_places(aiko.open_tab("/notes/{bridge}"))
       == ["In 2026 it's now: off the course", "It would be: leg 1 at 5.0 km, on Bypass"]
     tab = coach.open_tab("/notes/{bridge}")
@@ -480,15 +455,6 @@ test "a press whose reply is lost doesn't take the next correction too" with sce
 }
 
 // ## A leg that's now other road
-
-// Aiko wrote a bridge at 5 of leg 1, and Ben a hill at 3–4 of leg 2. This returns their ids.
-fn notebook_missing_a_handover() -> (Team, Text, Text) {
-  team = small_team()
-  move_to(team.coach, 2026, [0, 20, 30])
-  (bridge, hill) =
-    (write(team.aiko, 2026, 1, 5, none, "Bridge"), write(team.ben, 2026, 2, 3, 4, "Hill"))
-  (team, bridge, hill)
-}
 
 test "adding a forgotten handover doesn't offer to move a note onto road that its writer never ran"
     with scenarios, test_tabs {
@@ -568,9 +534,9 @@ test "an open form doesn't promise the right place, and leads to the corrected l
     with scenarios, test_tabs {
   play(() => {
     Team { coach, ben, .. } = small_team()
-    move_to(coach, 2026, mistyped)
+    move_to(coach, 2026, mistyped_points)
     tab = open_form(ben, 2026, 2)
-    move_to(coach, 2026, corrected)
+    move_to(coach, 2026, corrected_points)
     expect becomes_true(5s, () => tab.screen().contains("The coach has changed this leg."))
     expect not tab.screen().contains("the right place")
     expect notice(tab) == [

@@ -1,9 +1,4 @@
-// The notebook that the scenes about detours begin with.
-//
-//     road km   0       4   6     9 10                  20                  30
-//     2026      A-------Aiko--------B--------Ben--------C-------------------D
-//     2027      A--Chie-.   .-----B---------------------C-------------------D
-//                       Bypass, 3.2 km
+// Notes and briefings on courses that have detours.
 import calls { Edit, Seen }
 import tasks
 import test_tabs { BrowserTab, css, wait }
@@ -14,43 +9,18 @@ import ../share/note { Writing }
 import ../share/road { Km }
 import ../share/route { bypass }
 import ../share/typed_course { TypedCourse }
-import ./account
 import ./helpers/accounts { invited, signed_in }
 import ./helpers/courses { add_year, edition_of, move_to, remove_year, set_lineup }
 import ./helpers/reading { briefed, gaps, off_course }
 import ./helpers/screens { drawn_at, fill_in, open_form, warnings, words_field }
-import ./helpers/teams { Team, small_team }
+import ./helpers/teams {
+  Team, add_chies_notes, bypass_year_points, shortcut, small_team, team_with_bypass,
+}
 import ./helpers/writing { as_seen, rewrite, write }
 import ./lineups
 import ./main { play }
 import ./notes
 import ./years
-
-pub const points_2027: List<Km> = [0, 9, 20, 30]
-pub const shortcut = Detour { name: "Shortcut", leaves: 6, rejoins: 9, length: 1.5 }
-
-// Aiko wrote a wind at 3–7, a bridge at 5 and a hill at 8–10. Ben wrote a gate at 3 on his leg.
-pub fn team_with_bypass() -> Team {
-  coach = signed_in("coach")
-  ((aiko, aiko_id), (ben, ben_id)) = (invited("Aiko"), invited("Ben"))
-  (chie, chie_id) = invited("Chie")
-  add_year(coach, 2026, [0, 10, 20, 30])
-  set_lineup(coach, 2026, [aiko_id, ben_id, ""])
-  _ = write(aiko, 2026, 1, 3, 7, "Wind", kind: :wind)
-  _ = write(aiko, 2026, 1, 5, none, "Bridge", kind: :landmark)
-  _ = write(aiko, 2026, 1, 8, 10, "Hill")
-  _ = write(ben, 2026, 2, 3, none, "Gate", kind: :landmark)
-  add_year(coach, 2027, points_2027, detours: [bypass])
-  set_lineup(coach, 2027, [chie_id, "", ""])
-  Team { coach, aiko, ben, chie }
-}
-
-pub fn add_chies_notes(chie: TestClient) {
-  _ = write(chie, 2027, 1, 3, 8, "Rough", kind: :surface)
-  _ = write(chie, 2027, 1, 5, none, "Tunnel", kind: :landmark)
-  _ = write(chie, 2027, 1, 7.2, none, "Sign", kind: :landmark)
-  _ = write(chie, 2027, 1, 4, 7.2, "Crosswind", kind: :wind)
-}
 
 fn leg_lengths(reader: TestClient, year: Int) -> List<Km> {
   edition_of(reader, year).course.legs().map(leg => leg.length())
@@ -102,12 +72,12 @@ test "an edit is measured on the route that its note was written from" with scen
   play(() => {
     Team { coach, chie, .. } = team_with_bypass()
     id = write(chie, 2027, 1, 9, none, "Post")
-    move_to(coach, 2027, points_2027)
+    move_to(coach, 2027, bypass_year_points)
     was = chie.send(Server.notes.one(id)).writing
     expect was.from == 9
     _ = rewrite(chie, id, was, Writing { ..was, from: 5, to: 10.2 })
     expect briefed(chie, 2027, 1).has("Post 6.0–9.0 km")
-    move_to(coach, 2027, points_2027, detours: [bypass])
+    move_to(coach, 2027, bypass_year_points, detours: [bypass])
     expect briefed(chie, 2027, 1).has("Post 5.0–10.2 km")
   })
 }
@@ -209,7 +179,7 @@ test "a briefing says where each detour begins and ends, and times go by the rou
     second_part = tab.attribute("Wind, 7.2–8.2 km: Wind", "href") else panic("no link")
     expect tab.texts(css("{second_part} .distance")) == ["7.2–8.2 km 24:00"]
 
-    move_to(coach, 2027, points_2027, detours: [bypass, shortcut])
+    move_to(coach, 2027, bypass_year_points, detours: [bypass, shortcut])
     tab.visit("/course/2027/legs/1")
     expect tab.texts(css(".junction .body strong"))
       == ["Bypass begins", "Bypass ends", "Shortcut begins", "Shortcut ends"]
@@ -256,7 +226,7 @@ test "a note goes by the detours that its form showed, through a reload and an e
     (first, second) = (open_form(chie, 2027, 1), open_form(chie, 2027, 1))
     fill_in(second, "9", "", text: "Corner two", kind: :corner)
     wait(2s)
-    move_to(coach, 2027, points_2027)
+    move_to(coach, 2027, bypass_year_points)
     fill_in(first, "5", "", text: "Corner one", kind: :corner)
     first.click("Save note")
     second.reload()
@@ -274,7 +244,7 @@ test "a note goes by the detours that its form showed, through a reload and an e
     expect off_course(chie, 2027) == ["Corner one!"] and corners(chie) == ["Corner two! 7.8 km"]
 
     fresh = open_form(chie, 2027, 1)
-    move_to(coach, 2027, points_2027, detours: [bypass])
+    move_to(coach, 2027, bypass_year_points, detours: [bypass])
     fill_in(fresh, "8", "", text: "Corner three", kind: :corner)
     fresh.click("Save note")
     expect corners(chie) == ["Corner one! 5.0 km", "Corner two! 9.0 km", "Corner three 9.2 km"]
@@ -343,7 +313,7 @@ test "a detour that doesn't fit is refused, with the reason at that detour" with
 
     for (leaves, rejoins, field, reason) in cases {
       both = [bypass, Detour { ..shortcut, leaves, rejoins }]
-      expect move_to(coach, 2027, points_2027, detours: both) fails e
+      expect move_to(coach, 2027, bypass_year_points, detours: both) fails e
         and (e.field else "", e.message) == ("detours[1].detour.{field}", reason)
       expect coach.send(Server.years.add(2028, before.course.points, as_rows(both))) fails e
         and e.message == reason
@@ -353,11 +323,11 @@ test "a detour that doesn't fit is refused, with the reason at that detour" with
       and e.field == "detours[0].detour.leaves"
       and e.message == "{passes_b} 5.0 km."
     (manager, _) = invited("Mio", :manager)
-    expect move_to(manager, 2027, points_2027, detours: [bypass, shortcut]) fails e
+    expect move_to(manager, 2027, bypass_year_points, detours: [bypass, shortcut]) fails e
       and e.kind is :forbidden
     expect coach.send(Server.years.list()).first() == before
 
-    move_to(coach, 2027, points_2027, detours: [shortcut, bypass])
+    move_to(coach, 2027, bypass_year_points, detours: [shortcut, bypass])
     expect leg_lengths(coach, 2027) == [8.7, 11, 10]
     expect briefed(coach, 2027, 1) == ["Wind 3.0–4.0 km"]
     expect gaps(coach, 2027, 1) == "0.0–3.0 km, 4.0–8.7 km"
@@ -496,11 +466,10 @@ test "the form offers each detour that other years take, and names who'd keep no
     with scenarios, test_tabs {
   set_time_limit(2m)
   play(() => {
-    Team { coach, aiko, ben, .. } = team_with_bypass()
+    Team { coach, aiko_id, ben_id, .. } = team_with_bypass()
     add_year(coach, 2024, [0, 10], detours: [Detour { ..bypass, name: "Old name" }, shortcut])
     add_year(coach, 2025, [0, 4, 6, 10])
-    me = Server.account.me()
-    set_lineup(coach, 2025, [aiko.send(me).id, ben.send(me).id, ""])
+    set_lineup(coach, 2025, [aiko_id, ben_id, ""])
     tab = coach.open_tab("/years/2025/edit")
     offers = css(".offers li > div")
     expect tab.texts(offers) == [
@@ -534,7 +503,7 @@ test "a coach's save keeps the detour that another has just added" with scenario
     (coach, (oda, _)) = (team_with_bypass().coach, invited("Oda", :coach))
     tab = coach.open_tab("/years/2027/edit")
     tab.type("Detour 1: length in km", "3.5")
-    move_to(oda, 2027, points_2027, detours: [bypass, shortcut])
+    move_to(oda, 2027, bypass_year_points, detours: [bypass, shortcut])
     wait(each(0s, 5s))
     tab.click("Save course")
     expect leg_lengths(coach, 2027)[0] == 8.7 and tab.value("Detour 2: name") == "Shortcut"
@@ -562,7 +531,7 @@ test "of two coaches who change the detours at once, just one succeeds" with sce
 test "a change of detours stops a lineup once, and it keeps its choices" with scenarios, test_tabs {
   set_time_limit(5m)
   play(() => {
-    Team { coach, ben, .. } = team_with_bypass()
+    Team { coach, ben_id, .. } = team_with_bypass()
     tab = invited("Mio", :manager).0.open_tab("/course/2027/lineup")
     tab.type("Leg 2", "Ben")
     wait(2s)
@@ -572,14 +541,14 @@ test "a change of detours stops a lineup once, and it keeps its choices" with sc
       ([], "A to B · 9.0 km"),
     )
 
-    move_to(coach, 2027, points_2027, detours: detours)
+    move_to(coach, 2027, bypass_year_points, detours: detours)
     if each(false, true) { tab.reload() } else { wait(10s) }
     tab.click("Save lineup")
     expect coach.send(Server.lineups.of_year(2027))[1].runner_id is none
     expect tab.screen().contains("legs have changed") and tab.value("Leg 2") == "Ben"
     expect tab.texts(css(".tiles small.muted"))[0] == shown
     tab.click("Save lineup")
-    expect coach.send(Server.lineups.of_year(2027))[1].runner_id == ben.send(Server.account.me()).id
+    expect coach.send(Server.lineups.of_year(2027))[1].runner_id == ben_id
   })
 }
 

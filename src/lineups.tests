@@ -2,7 +2,7 @@ import tasks
 import test_tabs { BrowserTab, css, wait }
 import server/scenarios { TestClient, kill, start }
 import ../share/road { Km }
-import ./helpers/accounts { invited, signed_in }
+import ./helpers/accounts { id_of, invited, signed_in }
 import ./helpers/courses { add_year, edition_of, legs_now, move_to, remove_year, set_lineup }
 import ./helpers/writing { can_write }
 import ./main { play }
@@ -85,7 +85,7 @@ test "withdrawing an invitation frees that person's leg" with scenarios {
   play(() => {
     coach = coach_with_two_years()
     coach.send(Server.people.invite("Aiko", "aiko@example.com", :member))
-    id = (coach.send(Server.people.list()).first_where(it => it.is_invited) else never).id
+    id = id_of(coach, "Aiko")
     set_lineup(coach, 2027, [id, "", ""])
     coach.send(Server.people.withdraw(calls.Seen.of(Placings { runner_id: id, legs: [(2027, 1)] })))
     expect lineup_of(coach, 2027) == ["", "", ""]
@@ -349,7 +349,7 @@ test "whoever two people pick for a leg, and whenever, the form says who's there
     start(["ADMIN_EMAIL=oda@example.com"])
     (coach, (mio, _), _, _) =
       (coach_with_two_years(), invited("Mio", :manager), invited("Aiko"), invited("Ben"))
-    ids = Map.of(coach.send(Server.people.list()), it => (Text(it.email.cut('@').0), it.id))
+    ids = Map.of(["ben", "mio", "oda"], name => (Text(name), id_of(coach, name)))
     (was, mine, saved, said): (Text, Text, Text, Text) = each(
       ("ben", "Aiko", "mio", "Someone else has put Mio on this leg."),
       ("ben", "", "mio", "Someone else has put Mio on this leg."),
@@ -377,7 +377,7 @@ test "an unsaved choice isn't shown as an id once its runner or its year has gon
   play(() => {
     coach = coach_with_two_years()
     coach.send(Server.people.invite("Aiko", "aiko@example.com", :member))
-    id = (coach.send(Server.people.list()).first_where(it => it.is_invited) else never).id
+    id = id_of(coach, "Aiko")
     tab = coach.open_tab("/course/2027/lineup")
     tab.type("Leg 3", "Aiko")
     wait(2s)

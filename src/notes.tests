@@ -4,7 +4,6 @@ import server/scenarios { TestClient, anonymous, kill, start }
 import ../share/course { Year }
 import ../share/road { Km }
 import ../share/route { Route, Sketch }
-import ./account
 import ./briefings
 import ./helpers/accounts { signed_in }
 import ./helpers/courses { add_year, edition_of, move_to, remove_year, set_lineup }
@@ -140,18 +139,16 @@ test "a late edit can't undo another, and doesn't bring back a retired note" wit
 
 // ## Losing a leg after its handovers have moved
 
-fn own_id(person: TestClient) -> Text { person.send(Server.account.me()).id }
-
 test "a runner who is taken off a leg can't write on any version of it, until they're put back"
     with scenarios {
   play(() => {
-    Team { coach, ben, chie, .. } = small_team()
+    Team { coach, ben, chie, ben_id, chie_id, .. } = small_team()
     seen = edition_of(chie, 2027).version_id
     for handover in [Km(5), 6] { move_to(coach, 2027, [0, handover, 14, 20]) }
-    set_lineup(coach, 2027, [own_id(ben), "", own_id(chie)])
+    set_lineup(coach, 2027, [ben_id, "", chie_id])
     expect not can_write(chie, seen, 2) and can_write(ben, seen, 1)
     expect not can_write(chie, seen, 3)
-    set_lineup(coach, 2027, [own_id(ben), own_id(chie), ""])
+    set_lineup(coach, 2027, [ben_id, chie_id, ""])
     expect can_write(chie, seen, 2)
   })
 }
@@ -170,21 +167,21 @@ test "a member who takes their name off a leg can't write on any version of it" 
 
 test "a runner whose leg was cut can write on it until that year's lineup is saved" with scenarios {
   play(() => {
-    Team { coach, ben, chie, .. } = small_team()
+    Team { coach, ben, chie, ben_id, .. } = small_team()
     seen = edition_of(chie, 2027).version_id
     move_to(coach, 2027, [0, 20])
     move_to(coach, 2027, [0, 9, 20])
     set_lineup(coach, 2026, ["", "", ""])
     expect can_write(chie, seen, 2)
-    set_lineup(coach, 2027, [own_id(ben), ""])
+    set_lineup(coach, 2027, [ben_id, ""])
     expect not can_write(chie, seen, 2) and can_write(ben, seen, 1)
   })
 }
 
 test "a member whose leg was cut gives it up by putting their name on another" with scenarios {
   play(() => {
-    Team { coach, ben, .. } = small_team()
-    set_lineup(coach, 2026, ["", own_id(ben), ""])
+    Team { coach, ben, ben_id, .. } = small_team()
+    set_lineup(coach, 2026, ["", ben_id, ""])
     seen = edition_of(ben, 2026).version_id
     move_to(coach, 2026, [0, 20])
     ben.send(Server.lineups.add_self(edition_of(ben, 2026).version_id, 1))

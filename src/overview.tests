@@ -12,7 +12,7 @@ import ./notes
 test "the course counts a shared note once, and keeps one that's now off it"
     with scenarios, test_tabs {
   play(() => {
-    Team { coach, aiko, ben, chie } = small_team()
+    Team { coach, aiko, ben, chie, .. } = small_team()
     _ = write(aiko, 2026, 1, 0, 2, "Moat")
     _ = write(aiko, 2026, 1, 1, 4.5, "Hill")
     ben.send(Server.notes.set_retired(as_seen(ben, write(ben, 2026, 2, 1, 4, "Roadworks")), true))

@@ -73,13 +73,12 @@ test "a coach on an old screen can't undo another coach's move" with scenarios {
 
 test "a year isn't removed if its lineup has changed since the coach looked" with scenarios {
   play(() => {
-    Team { coach, chie, .. } = small_team()
+    Team { coach, chie, aiko_id, ben_id, .. } = small_team()
     seen = season_as_seen(coach, 2026)
     if each(true, false) {
       chie.send(Server.lineups.add_self(seen.value.edition.version_id, 3))
     } else {
-      ids = seen.value.lineup.filter_map(slot => slot.runner_id)
-      set_lineup(coach, 2026, [ids[1], ids[0], ""])
+      set_lineup(coach, 2026, [ben_id, aiko_id, ""])
     }
 
     lineup = coach.send(Server.lineups.of_year(2026))

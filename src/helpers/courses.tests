@@ -6,6 +6,7 @@ import ../../share/detour { Detour }
 import ../../share/edition { Edition }
 import ../../share/lineup { Picks, Slot }
 import ../../share/road { Km }
+import ../../share/route { Route }
 import ../../share/typed_course { TypedCourse }
 import ../lineups
 import ../years { Season }
@@ -48,4 +49,12 @@ pub fn set_lineup(staff: TestClient, year: Int, runner_ids: [Str]) {
 
 pub fn legs_now(reader: TestClient, year: Int) -> Seen<List<Leg>> {
   Seen.of(edition_of(reader, year).course.legs())
+}
+
+pub fn leg_lengths(reader: TestClient, year: Int) -> List<Km> {
+  edition_of(reader, year).course.legs().map(leg => leg.length())
+}
+
+pub fn route_now(reader: TestClient, year: Int, number: Int) -> Route {
+  (edition_of(reader, year).course.leg(number) else panic("no such leg")).route()
 }

@@ -4,6 +4,7 @@ import server/scenarios { TestClient }
 import ../../share/note { Kind }
 
 pub const words_field = "What should the next runner know?"
+pub const measure_button = "Measure it again"
 
 pub fn open_form(writer: TestClient, year: Int, leg: Int) -> BrowserTab {
   tab = writer.open_tab("/course/{year}/legs/{leg}")
@@ -22,3 +23,11 @@ pub fn warnings(tab: BrowserTab) -> List<Text> { tab.texts(css("form .alert.warn
 
 // Where a part of a road chart is drawn.
 pub fn drawn_at(tab: BrowserTab, target: Str) -> Text { tab.attribute(target, "style") else "" }
+
+pub fn shows_leg_of(tab: BrowserTab, length: Str) -> Bool {
+  tab.count(css("[aria-label='The leg, which is {length} km long']")) == 1
+}
+
+pub fn entry_rows(tab: BrowserTab) -> List<Text> { tab.texts(css(".timeline .entry")) }
+
+pub fn gap_rows(tab: BrowserTab) -> List<Text> { tab.texts(css(".timeline .gap")) }

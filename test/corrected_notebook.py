@@ -1,9 +1,10 @@
 #!/usr/bin/env python3
 """Measures a note again in a notebook that was saved before that could be done.
 
-corrected_notebook.tar.gz has the notebook that src/corrections.tests begins with.
+corrected_notebook.tar.gz has the notebook that `corrected_notebook` makes, in
+src/helpers/teams.tests.
 """
-from old_notebook import check, unpacked
+from saved_notebooks import check, unpacked
 from served import PASSWORD, call, serving
 
 

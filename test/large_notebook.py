@@ -5,18 +5,8 @@ It then checks that the newest year's briefings come quickly, and that they lose
 It invites a runner for every leg. Last, it opens the page in Chromium, and reads back what each
 screen shows.
 """
-from concurrent.futures import ThreadPoolExecutor
-
+from full_size import LEGS, NOTE_KM, YEARS, points_for, write_on_every_leg
 from served import call, in_chromium, press, serving, texts, timed, visit
-
-YEARS, LEGS, NOTE_KM = range(1990, 2020), 100, 4
-
-
-def points_for(year):
-    """The handovers are 10 km apart, and move on by 250 m each year."""
-    handovers = [10 * leg + (year - YEARS[0]) / 4 for leg in range(1, LEGS)]
-    distances = [0, *handovers, 10 * LEGS + 10]
-    return [{"id": i, "name": f"Point {i}", "km": km} for i, km in enumerate(distances)]
 
 
 def text_for(year, leg):
@@ -24,18 +14,10 @@ def text_for(year, leg):
     return "風" * 999 + chr(ord("一") + (year - YEARS[0]) * LEGS + leg)
 
 
-def write_on_every_leg(edition):
-    for leg in range(1, LEGS + 1):
-        text = text_for(edition["year"], leg)
-        writing = {"kind": "wind", "from": 1, "to": 1 + NOTE_KM, "text": text}
-        call("notes/add", version_id=edition["version_id"], leg=leg, writing=writing)
-
-
 def check_server():
     for year in YEARS:
         call("years/add", year=year, points=points_for(year))
-    with ThreadPoolExecutor(8) as pool:
-        list(pool.map(write_on_every_leg, call("years/list")))
+    write_on_every_leg(text_for)
 
     with timed("The whole course"):
         legs = call("overview/of_year", year=YEARS[-1])["legs"]
@@ -114,8 +96,7 @@ def check_page(tab):
         tab.wait_for(texts("form .alert.warning") + ".length", LEGS)
 
 
-if __name__ == "__main__":
-    with serving():
-        check_server()
-        fill_lineup()
-        in_chromium(check_page)
+with serving():
+    check_server()
+    fill_lineup()
+    in_chromium(check_page)

@@ -5,9 +5,7 @@ It renames them all.
 A later year then has a single leg, with 100 of the longest detours and notes that cross them all.
 Last, those detours are corrected, and one of the notes is measured again.
 """
-from concurrent.futures import ThreadPoolExecutor
-
-from large_notebook import LEGS, YEARS, points_for
+from full_size import LEGS, YEARS, points_for, write_on_every_leg
 from served import call, in_chromium, press, serving, texts, timed, visit
 
 LONG_YEAR, LONG_NOTES, LONG_KM = YEARS[-1] + 1, 30, 10_910
@@ -25,17 +23,10 @@ def length_of(stretches):
     return sum(at["to"] - at["from"] for at in stretches)
 
 
-def write_on_every_leg(edition):
-    for leg in range(1, LEGS + 1):
-        writing = {"kind": "wind", "from": 1, "to": 5, "text": "Wind"}
-        call("notes/add", version_id=edition["version_id"], leg=leg, writing=writing)
-
-
 def check_many_legs():
     for year in YEARS:
         call("years/add", year=year, points=points_for(year), detours=detours_for(year, 2))
-    with ThreadPoolExecutor(8) as pool:
-        list(pool.map(write_on_every_leg, call("years/list")))
+    write_on_every_leg(lambda year, leg: "Wind")
 
     with timed("The whole course"):
         course = call("overview/of_year", year=YEARS[-1])

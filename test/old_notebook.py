@@ -3,11 +3,7 @@
 
 In old_notebook.tar.gz, 2026 has points at km 0, 10, 20 and 30, and four notes.
 """
-import tarfile
-import tempfile
-from contextlib import contextmanager
-from pathlib import Path
-
+from saved_notebooks import check, unpacked
 from served import call, serving
 
 BRIEFED_IN_2026 = [
@@ -20,30 +16,6 @@ BRIEFED_IN_2027 = [
     ("Hill 0-1, Gate 4-4", "1-4 4-11"),
     ("", "0-10"),
 ]
-
-
-def spans(stretches):
-    return " ".join(f"{float(at['from']):g}-{float(at['to']):g}" for at in stretches)
-
-
-def briefed(year, leg):
-    briefing = call("briefings/for_leg", year=year, number=leg)["briefing"]
-    notes = [f"{entry['note']['text']} {spans(entry['parts'])}" for entry in briefing["entries"]]
-    return ", ".join(notes), spans(briefing["gaps"])
-
-
-def check(year, expected):
-    found = [briefed(year, leg) for leg in (1, 2, 3)]
-    assert found == expected, found
-
-
-@contextmanager
-def unpacked(name):
-    with tempfile.TemporaryDirectory() as data:
-        with tarfile.open(Path(__file__).with_name(name)) as saved:
-            for file in saved:
-                Path(data, file.name).write_bytes(saved.extractfile(file).read())
-        yield data
 
 
 def add_a_detour(data):
@@ -61,6 +33,5 @@ def add_a_detour(data):
         assert [note["excerpt"] for note in off_course] == ["Bridge"]
 
 
-if __name__ == "__main__":
-    with unpacked("old_notebook.tar.gz") as data:
-        add_a_detour(data)
+with unpacked("old_notebook.tar.gz") as data:
+    add_a_detour(data)

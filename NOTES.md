@@ -44,7 +44,7 @@ One server holds one team's notebook, for one road.
 
 ### Who can write
 - A runner can write on their leg in any version of the course in which they were down for it. Taking them off it closes every version, and putting them back opens them again. If a move cuts their leg, it stays open until that lineup is next saved, even unchanged, or they take another of its legs. Removing a year drops its lineup.
-- Someone who is taken off a leg can still edit, retire or delete their notes on it. An edit uses the distances of the leg that the note was written from.
+- Someone who is taken off a leg can still edit, retire or delete their notes on it. An edit uses the distances of the leg that the note was written from, and can't move it out of that leg.
 
 ### Briefings
 - A spot describes no length, but divides a gap in two. One that's exactly at a handover is in both legs. One that's exactly at a detour's junction is on the main road, and on both routes. A stretch that only touches a leg or a route isn't on it.
@@ -72,6 +72,6 @@ One server holds one team's notebook, for one road.
 - An unsaved note, course or lineup stays on that device until it's saved, canceled or discarded, and the other screens link to it.
 
 ### People
-- Names are compared without letter case or spaces, and those who are disabled or only invited count too. A refusal is at the name, and suggests adding something such as a class year. People who already share a name can keep or respell it, but can't go back to it. A coach who is added from the server's settings is called "Coach", even if someone else is.
+- Names are compared without letter case or spaces, and those who are disabled or only invited count too. A refusal is at the name, and suggests adding something such as a class year. People who already share a name can keep or respell it, or be invited again under it, but can't go back to it. A coach who is added from the server's settings is called "Coach", even if someone else is.
 - An invitation to an address that's already invited needs the same name and role, and then sends a new link and spells the name as it was just typed. Otherwise the message at the address says who is invited there and as what, and no mail is sent.
 - Someone who is disabled keeps their notes and their place in the lineups.

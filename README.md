@@ -50,7 +50,7 @@ So correcting a mistyped handover or detour doesn't move any note. Instead, the 
 
 **Only a coach changes the course.** That never touches a note, an earlier version or another year. Each runner keeps their leg's number, or leaves the lineup if it has gone. Nobody gains or loses the right to write from an old screen when handovers move.
 
-**People keep their legs and their names.** Only a coach or a manager changes someone else's leg, and a runner who is taken off one can't write on it. Nobody is renamed by someone else, or takes a name that's in use, apart from a coach who is added from the server's settings. An invitation only gives a role to someone new.
+**People keep their legs and their names.** Only a coach or a manager changes someone else's leg, and a runner who is taken off one can't write on it until they're down for it again. Nobody is renamed by someone else, or takes a name that's in use, apart from a coach who is added from the server's settings. An invitation only gives a role to someone new.
 
 **An old screen can't undo someone's work.** A note, a lineup or a course is only saved over what its sender saw. The same goes for removing a year, and for the legs that a withdrawn invitation frees.
 
